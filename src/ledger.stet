@@ -1,0 +1,93 @@
+// What has been asked for and what has been rendered, which together say what's complete.
+import ./entry { Done, Plan, RenderTime }
+
+// One layer of one version of a shot. Frames are only neighbors within a track.
+pub data Track { shot: Text, version: Int, layer: Text }
+
+// A finished layer of a frame.
+pub data Render { frame: Int, at: Moment, machine: Text, took: RenderTime, bytes: Size }
+
+// Renders of every version are kept, since one can reach the log before its shot's line does, and
+// an old one still says something about costs.
+pub type Ledger {
+  pub readonly plans: Map<Text, Plan> = Map(),
+  pub readonly tracks: Map<Track, Map<Int, Render>> = Map(),
+}
+
+pub fn Ledger.new() -> Ledger { Ledger {} }
+
+pub fn track_of(plan: Plan, layer: Str) -> Track {
+  Track { shot: plan.shot, version: plan.version, layer }
+}
+
+spec fn Ledger.holds(self, track: Track, frame: Int) -> Bool {
+  @tracks.get(track) is some(renders) and renders.has(frame)
+}
+
+// Makes this the shot's current plan, unless a later version has been announced.
+pub fn Ledger.announce(edit self, plan: Plan) {
+  // The current version is the highest so far, and announcing it renders nothing.
+  claim @plans.get(plan.shot)?.version
+    == max(plan.version, (old @plans).get(plan.shot)?.version else 0)
+  claim every other: Text {
+    other == plan.shot or @plans.get(other) == (old @plans).get(other)
+  }
+
+  claim identical(@tracks, old @tracks)
+
+  @plans[plan.shot] = match @plans.get(plan.shot) {
+    some(current) if current.version > plan.version => return
+    // A change of frames or layers doesn't send a version to the back of the queue.
+    some(current) if current.version == plan.version => Plan { ..plan, at: current.at }
+    else => plan
+  }
+}
+
+// A retry takes the place of the render before it.
+pub fn Ledger.record(edit self, done: Done) {
+  // Just that layer of that frame is added, at the version that it was rendered for.
+  claim every track: Track, frame: Int {
+    @holds(track, frame)
+      == ((old self).holds(track, frame)
+        or (frame == done.frame
+          and track == Track { shot: done.shot, version: done.version, layer: done.layer }))
+  }
+
+  claim identical(@plans, old @plans)
+
+  track = Track { shot: done.shot, version: done.version, layer: done.layer }
+  edit renders = @tracks.get_or_insert(track, Map())
+  renders[done.frame] = Render {
+    frame: done.frame,
+    at: done.at,
+    machine: done.machine,
+    took: done.seconds,
+    bytes: done.bytes,
+  }
+}
+
+pub fn Ledger.render(self, track: Track, frame: Int) -> read Render? {
+  (try @tracks.get(track)).get(frame)
+}
+
+pub fn Ledger.is_complete(self, plan: Plan, frame: Int) -> Bool {
+  claim result == every layer in plan.layers {
+    @holds(Track { shot: plan.shot, version: plan.version, layer }, frame)
+  }
+
+  plan.layers.all(layer => @render(track_of(plan, layer), frame) is not none)
+}
+
+// The number of the shot's frames that are complete.
+pub fn Ledger.progress(self, plan: Plan) -> Size {
+  // Each frame counts once or not at all, however often it was rendered.
+  claim result == range_list(plan.first, plan.last + 1).count(frame => @is_complete(plan, frame))
+  claim result <= plan.last - plan.first + 1
+
+  var complete: Size = 0
+  for frame in plan.first..plan.last + 1 {
+    if @is_complete(plan, frame) { complete += 1 }
+  }
+
+  complete
+}

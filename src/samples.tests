@@ -1,0 +1,22 @@
+// Short ways for tests to write the entries of a log.
+import ./entry { Done, Name, Plan }
+
+// A time in the night, which starts at 22:00 UTC.
+pub fn minute(count: Int) -> Moment { Moment.from_seconds(1_799_445_600) + 1m * count }
+
+pub fn plan_of(shot: Str, frames: Int, version: Int = 1, layers: [Name] = ["beauty"]) -> Plan {
+  Plan { at: minute(0), shot, version, first: 1, last: frames, layers }
+}
+
+pub fn done_of(
+  shot: Str,
+  frame: Int,
+  machine: Str = "ada",
+  took: Duration = 10m,
+  bytes: Size = 5_000_000,
+  version: Int = 1,
+  layer: Str = "beauty",
+  at: Moment = minute(0),
+) -> Done {
+  Done { at, shot, version, frame, layer, machine, seconds: took, bytes }
+}

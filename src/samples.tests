@@ -1,5 +1,5 @@
 // Short ways for tests to write the entries of a log.
-import ./entry { Done, Name, Plan }
+import ./entry { Attempt, Done, Name, Plan }
 
 // A time in the night, which starts at 22:00 UTC.
 pub fn minute(count: Int) -> Moment { Moment.from_seconds(1_799_445_600) + 1m * count }
@@ -19,4 +19,15 @@ pub fn done_of(
   at: Moment = minute(0),
 ) -> Done {
   Done { at, shot, version, frame, layer, machine, seconds: took, bytes }
+}
+
+pub fn attempt_of(
+  shot: Str,
+  frame: Int,
+  machine: Str = "ada",
+  version: Int = 1,
+  layer: Str = "beauty",
+  at: Moment = minute(0),
+) -> Attempt {
+  Attempt { at, shot, version, frame, layer, machine }
 }

@@ -1,0 +1,70 @@
+// All that the log has said so far: the ledger, and what each machine is doing.
+import ./entry { Attempt, Done, Entry }
+import ./ledger { Ledger, Track }
+
+// A machine that reports only its completions is silent for a whole render, so its silence is
+// measured against its last one.
+const silent_renders = 3
+const min_silence = 15m
+
+// A machine works on one render at a time.
+pub data Machine { last_heard: Moment, last_took: Duration = 0s, job: Attempt? = none }
+
+pub type Farm {
+  pub readonly ledger: Ledger = Ledger.new(),
+  pub readonly machines: Map<Text, Machine> = Map(),
+}
+
+pub fn Farm.new() -> Farm { Farm {} }
+
+pub fn track_of_attempt(attempt: Attempt) -> Track {
+  Track { shot: attempt.shot, version: attempt.version, layer: attempt.layer }
+}
+
+// Entries count in the log's order, so that one wrong clock can't outrank every later line.
+pub fn Farm.apply(edit self, entry: Entry) {
+  match entry {
+    :shot(plan) => @ledger.announce(plan)
+    :start(attempt) => @start(attempt)
+    :failed(attempt) => @end(attempt)
+    :done(done) => {
+      @ledger.record(done)
+      @end(attempt_of(done))
+      @machines[done.machine].last_took = done.seconds
+    }
+  }
+}
+
+fn attempt_of(done: Done) -> Attempt {
+  Done { at, shot, version, frame, layer, machine, .. } = done
+  Attempt { at, shot, version, frame, layer, machine }
+}
+
+fn Farm.start(edit self, attempt: Attempt) {
+  // A start that reaches the log after its own completion would look hung for the rest of the
+  // night.
+  if @ledger.render(track_of_attempt(attempt), attempt.frame) is some(render)
+      and render.machine == attempt.machine
+      and render.at > attempt.at {
+    return
+  }
+
+  edit machine = @machines.get_or_insert(attempt.machine, Machine { last_heard: attempt.at })
+  machine.last_heard = attempt.at
+  machine.job = attempt
+}
+
+fn Farm.end(edit self, ended: Attempt) {
+  edit machine = @machines.get_or_insert(ended.machine, Machine { last_heard: ended.at })
+  machine.last_heard = ended.at
+
+  // Other work that ended after the job began shows that the job's own ending was never logged.
+  job = machine.job else return
+  is_same_work = Attempt { ..job, at: ended.at } == ended
+  if is_same_work or ended.at > job.at { machine.job = none }
+}
+
+// Returns whether the machine has no job and has been silent for too long to count on.
+pub fn Machine.is_away(self, now: Moment) -> Bool {
+  @job is none and now - @last_heard > max(min_silence, @last_took * silent_renders)
+}

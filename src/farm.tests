@@ -1,0 +1,45 @@
+import ./samples { done_of, minute }
+
+fn start_at(count: Int, frame: Int) -> Entry {
+  :start(samples.attempt_of("chase", frame, at: minute(count)))
+}
+
+fn done_at(count: Int, frame: Int) -> Entry { :done(done_of("chase", frame, at: minute(count))) }
+
+fn ada_after(entries: [Entry]) -> Machine {
+  var farm = Farm.new()
+  for entry in entries { farm.apply(entry) }
+  farm.machines["ada"]
+}
+
+test "a machine has a job from its start until it's done or fails" {
+  failure = Entry.failed(samples.attempt_of("chase", 1, at: minute(5)))
+  expect ada_after([start_at(0, 1)]).job?.frame == 1
+  expect ada_after([start_at(0, 1), each(done_at(10, 1), failure)]).job is none
+}
+
+test "lines that arrive out of order leave the right job" {
+  expect ada_after([done_at(10, 1), start_at(0, 1)]).job is none
+  expect ada_after([start_at(0, 1), start_at(10, 2), done_at(10, 1)]).job?.frame == 2
+}
+
+test "a finished frame can be started again" {
+  expect ada_after([done_at(10, 1), start_at(10, 1)]).job?.frame == 1
+}
+
+test "a job whose ending was never logged ends with the machine's next work" {
+  expect ada_after([start_at(0, 1), done_at(20, 2)]).job is none
+  expect ada_after([start_at(0, 1), start_at(20, 2)]).job?.frame == 2
+}
+
+test "a line from the far future doesn't outrank later ones" {
+  expect ada_after([start_at(9_000_000, 1), done_at(10, 1)]) == ada_after([done_at(10, 1)])
+}
+
+test "an idle machine is away after three of its renders, or a quarter of an hour" {
+  usual = ada_after([done_at(0, 1)])
+  expect not usual.is_away(minute(30)) and usual.is_away(minute(31))
+  quick = ada_after([:done(done_of("chase", 1, took: 1s))])
+  expect not quick.is_away(minute(15)) and quick.is_away(minute(16))
+  expect not ada_after([start_at(0, 1)]).is_away(minute(600))
+}

@@ -1,0 +1,142 @@
+// Rates each machine by comparing its frames with neighbors that other machines rendered.
+//
+// Slow frames prove nothing by themselves, since that part of the shot may just be heavy. So each
+// shot casts one vote on a machine, however many frames and layers it has, and one vote is never
+// enough.
+import ./ledger { Render }
+
+// How long a machine takes, in thousandths of what a typical one does. It's held within a factor of
+// twenty, beyond which a ratio is about the frames and not the machines.
+pub type Slowness = Int where 50 <= it <= 20_000
+
+pub const typical = 1000
+
+// Frames that are further apart than this are too unlike to compare machines by.
+const max_gap = 4
+
+// A neighbor's time depends on its own machine's rating, so the ratings are refined in rounds.
+const rounds = 6
+
+// `shots` is the number of shots in which the machine could be compared with another.
+pub type Rating { pub readonly slowness: Slowness = typical, pub readonly shots: Size = 0 }
+  claim @slowness == typical or @shots >= 2
+
+pub type Speeds { ratings: Map<Text, Rating> }
+
+// The renders of one track of a shot, in the order of their frames.
+pub data Series { shot: Text, renders: List<Render> }
+
+type Comparison { took: Duration, neighbor_took: Duration, neighbor: Text }
+
+// A machine's comparisons, by shot.
+type Evidence = Map<Text, List<Comparison>>
+
+pub fn Speeds.of(all_series: [Series]) -> Speeds {
+  evidence = gather_evidence(all_series)
+  var ratings = Map<Text, Rating>()
+  for _ in 0..rounds {
+    var known = relative_to_median(ratings)
+    for machine, by_shot in evidence {
+      rating = Rating.of(by_shot.map((_, comparisons) => vote(comparisons, known)))
+      known[machine] = rating.slowness
+      ratings[machine] = rating
+    }
+  }
+
+  Speeds { ratings }
+}
+
+fn gather_evidence(all_series: [Series]) -> Map<Text, Evidence> {
+  var evidence = Map<Text, Evidence>()
+  for series in all_series {
+    for index in 1..series.renders.size {
+      before = series.renders[index - 1]
+      after = series.renders[index]
+      if not are_comparable(before, after) { continue }
+      add_comparison(edit evidence, series.shot, before, after)
+      add_comparison(edit evidence, series.shot, after, before)
+    }
+  }
+
+  evidence
+}
+
+fn are_comparable(before: Render, after: Render) -> Bool {
+  before.machine != after.machine
+    and after.frame - before.frame <= max_gap
+    and min(before.took, after.took) > 0s
+}
+
+fn add_comparison(edit evidence: Map<Text, Evidence>, shot: Str, own: Render, neighbor: Render) {
+  edit by_shot = evidence.get_or_insert(own.machine, Map())
+  comparison = Comparison {
+    took: own.took,
+    neighbor_took: neighbor.took,
+    neighbor: neighbor.machine,
+  }
+
+  by_shot.get_or_insert(shot, []).push(comparison)
+}
+
+// Comparisons give only ratios, so "typical" is pinned to the median machine.
+fn relative_to_median(ratings: Map<Text, Rating>) -> Map<Text, Slowness> {
+  var known = Map<Text, Slowness>()
+  rated = ratings.filter_map((_, rating) => if rating.is_known() { rating.slowness } else { none })
+  if rated.is_empty() { return known }
+
+  median = rated.sorted()[(rated.size - 1) / 2]
+  for machine, rating in ratings {
+    if rating.is_known() {
+      known[machine] = within_range(rating.slowness * typical / median)
+    }
+  }
+
+  known
+}
+
+// What one shot says of a machine's slowness.
+fn vote(comparisons: [Comparison], known: Map<Text, Slowness>) -> Slowness {
+  cautious_median(comparisons.map(pair => {
+    within_range(pair.took * (known.get(pair.neighbor) else typical) / pair.neighbor_took)
+  }))
+}
+
+fn within_range(ratio: Int) -> Slowness { ratio.clamp(50, 20_000) }
+
+// The median, or of two middle values, whatever between them is nearest to typical.
+fn cautious_median(values: [Slowness]) -> Slowness {
+  require not values.is_empty()
+  claim if result > typical { 2 * values.count(value => value >= result) > values.size }
+  claim if result < typical { 2 * values.count(value => value <= result) > values.size }
+
+  in_order = values.sorted()
+  low = in_order[(values.size - 1) / 2]
+  high = in_order[values.size / 2]
+  if low > typical { low } else if high < typical { high } else { typical }
+}
+
+// `votes` has one for each shot.
+fn Rating.of(votes: [Slowness]) -> Rating {
+  // A machine is rated no slower than it was found to be in two different shots, and in most.
+  claim if result.slowness > typical {
+    agreeing = votes.count(vote => vote >= result.slowness)
+    agreeing >= 2 and 2 * agreeing > votes.size
+  }
+
+  claim result.shots == votes.size
+
+  if votes.size < 2 { return Rating { shots: votes.size } }
+  Rating { slowness: cautious_median(votes), shots: votes.size }
+}
+
+pub fn Rating.is_known(self) -> Bool { @shots >= 2 }
+
+pub fn Speeds.rating(self, machine: Str) -> Rating { @ratings.get(machine) else Rating {} }
+
+// How long a typical machine would have taken for this render.
+pub fn Speeds.cost(self, render: Render) -> Duration {
+  render.took * typical / @rating(render.machine).slowness
+}
+
+// How long this machine takes for work of this cost.
+pub fn Rating.time_for(self, cost: Duration) -> Duration { cost * @slowness / typical }

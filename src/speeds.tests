@@ -1,0 +1,71 @@
+import ./samples { minute }
+
+// Each letter of `machines` renders one frame, in as many minutes as the digit below it. A space is
+// a frame that's not finished.
+fn series(shot: Str, machines: Str, minutes: Str) -> Series {
+  var renders = List<Render>()
+  for frame, letter in machines.bytes {
+    if letter == ' ' { continue }
+    took = 1m * Int(minutes[frame] - '0')
+    renders.push(Render { frame, at: minute(0), machine: "{Char(letter)}", took, bytes: 1 })
+  }
+
+  Series { shot, renders }
+}
+
+fn slowness_of(machines: Str, all_series: [Series]) -> List<Int> {
+  speeds = Speeds.of(all_series)
+  machines.char_list().map(letter => Int(speeds.rating("{letter}").slowness))
+}
+
+test "a slow stretch isn't blamed on its machine, even if it shows in every layer" {
+  stretch = series("blast", "abacccccccccaba", "222888888888222")
+  expect slowness_of("abc", [stretch, stretch, stretch]) == [1000, 1000, 1000]
+}
+
+test "a machine that keeps up in another shot is cleared" {
+  stretch = series("blast", "abacccccccccaba", "222888888888222")
+  expect slowness_of("abc", [stretch, series("calm", "abcabc", "333333")]) == [1000, 1000, 1000]
+}
+
+test "a machine that's slow in two shots is blamed for the lesser of the two" {
+  stretch = series("blast", "abacccccccccaba", "222888888888222")
+  expect slowness_of("abc", [stretch, series("calm", "abcabc", "336336")]) == [1000, 1000, 2000]
+}
+
+test "speeds are found whichever machines are neighbors" {
+  one = series("one", "abcdeabcde", "1222612226")
+  two = series("two", "edcbaedcba", "6222162221")
+  expect slowness_of("abcde", [one, two]) == [500, 1000, 1000, 1000, 3000]
+}
+
+test "of two machines, the faster is typical" {
+  (machines, minutes) = each(("abab", "2424"), ("baba", "4242"))
+  found = slowness_of("ab", [series("one", machines, minutes), series("two", machines, minutes)])
+  expect found == [1000, 2000]
+}
+
+test "far frames, and frames that took no time, compare nothing" {
+  (machines, minutes) = each(("a    b", "1    9"), ("ab", "09"), ("", ""))
+  speeds = Speeds.of([series("one", machines, minutes), series("two", machines, minutes)])
+  expect speeds.rating("b") == Rating {}
+}
+
+test "a render's cost is corrected for its machine" {
+  one = series("one", "abab", "2626")
+  speeds = Speeds.of([one, Series { ..one, shot: "two" }])
+  expect speeds.cost(one.renders[1]) == 2m and speeds.rating("b").time_for(5m) == 15m
+}
+
+type Letter = a | b | c
+
+test "nothing in one shot can get a machine blamed" (frames: List<(Letter, u16)>) {
+  var wild = Series { shot: "wild", renders: [] }
+  for frame, (letter, minutes) in frames {
+    took = 1m * minutes
+    wild.renders.push(Render { frame, at: minute(0), machine: letter.name, took, bytes: 1 })
+  }
+
+  expect slowness_of("abc", [wild, wild]) == [1000, 1000, 1000]
+  expect slowness_of("abc", [wild, series("calm", "abcabca", "3333333")]) == [1000, 1000, 1000]
+}

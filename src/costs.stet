@@ -1,0 +1,129 @@
+// Estimates what a frame's layer will cost, which is the time that a typical machine takes for it.
+import ./ledger { Ledger, Track }
+import ./speeds { Series, Speeds }
+import ./suspects { Lineup, Suspicion }
+
+// Past the last finished frame, this many decide the estimate, so that one odd frame doesn't.
+const edge_neighbors = 3
+
+// What an estimate rests on, from the best to the roughest.
+pub table Basis | title: Str {
+  neighbors     | "its neighbors"
+  other_version | "another version"
+  other_shots   | "other shots"
+}
+
+pub data Estimate { cost: Duration, basis: Basis }
+
+type Point { frame: Int, cost: Duration }
+
+// The costs of a track's trusted renders, in the order of their frames.
+type Curve = List<Point> where not it.is_empty()
+
+pub type Costs {
+  pub readonly speeds: Speeds,
+  curves: Map<Track, Curve> = Map(),
+  suspects: Map<Track, Map<Int, Suspicion>> = Map(),
+  // The highest version that has a curve, for each shot and layer.
+  newest: Map<(Text, Text), Int> = Map(),
+  usual_by_layer: Map<Text, Duration> = Map(),
+  usual: Duration? = none,
+}
+
+pub fn Costs.of(ledger: Ledger) -> Costs {
+  lineups = ledger.tracks.map((track, renders) => {
+    (track, Lineup.new(renders.values().sorted_by(render => render.frame)))
+  })
+
+  series =
+    lineups.map(((track, lineup)) => Series { shot: track.shot, renders: lineup.full_sized() })
+
+  var costs = Costs { speeds: Speeds.of(series) }
+  for (track, lineup) in lineups { costs.add_track(track, lineup) }
+  costs.find_usual_costs()
+  costs
+}
+
+fn Costs.add_track(edit self, track: Track, lineup: Lineup) {
+  var points = List<Point>()
+  for index, render in lineup.renders {
+    if lineup.suspicion(index, @speeds) is some(suspicion) {
+      @suspects.get_or_insert(track, Map())[render.frame] = suspicion
+    } else {
+      points.push(Point { frame: render.frame, cost: @speeds.cost(render) })
+    }
+  }
+
+  if points.is_empty() { return }
+  @curves[track] = points
+  edit newest = @newest.get_or_insert((track.shot, track.layer), track.version)
+  newest = max(newest, track.version)
+}
+
+fn Costs.find_usual_costs(edit self) {
+  usual_by_track =
+    @curves.map((track, curve) => (track.layer, median(curve.map(point => point.cost))))
+  for layer, tracks in usual_by_track.group_by(((layer, _)) => layer) {
+    @usual_by_layer[layer] = median(tracks.map(((_, cost)) => cost))
+  }
+
+  if not usual_by_track.is_empty() { @usual = median(usual_by_track.map(((_, cost)) => cost)) }
+}
+
+// Of two middle values it's the higher, since a forecast had better be late than early.
+fn median(costs: [Duration]) -> Duration {
+  require not costs.is_empty()
+
+  costs.sorted()[costs.size / 2]
+}
+
+pub fn Costs.suspicion(self, track: Track, frame: Int) -> Suspicion? {
+  (try @suspects.get(track)).get(frame)
+}
+
+// Returns none only if nothing at all has been rendered that can be trusted.
+pub fn Costs.estimate(self, track: Track, frame: Int) -> Estimate? {
+  if @curves.get(track) is some(curve) {
+    return Estimate { cost: cost_at(curve, frame), basis: :neighbors }
+  }
+
+  if @newest.get((track.shot, track.layer)) is some(version) {
+    curve = @curves[Track { ..track, version }]
+    return Estimate { cost: cost_at(curve, frame), basis: :other_version }
+  }
+
+  Estimate { cost: try (@usual_by_layer.get(track.layer) else @usual), basis: :other_shots }
+}
+
+spec fn is_in_order(curve: [Point]) -> Bool {
+  every i in 0..curve.size, j in 0..i { curve[j].frame < curve[i].frame }
+}
+
+fn cost_at(curve: Curve, frame: Int) -> Duration {
+  // A frame between two finished ones costs no less than the cheaper, and no more than the dearer.
+  claim every i in 1..curve.size {
+    if is_in_order(curve) and curve[i - 1].frame < frame < curve[i].frame {
+      min(curve[i - 1].cost, curve[i].cost) <= result <= max(curve[i - 1].cost, curve[i].cost)
+    }
+  }
+
+  next = curve.partition_point(point => point.frame < frame)
+  if next == curve.size {
+    return median(curve.last_items(edge_neighbors).map(point => point.cost))
+  }
+
+  after = curve[next]
+  if after.frame == frame { return after.cost }
+  if next == 0 {
+    return median(curve.first_items(edge_neighbors).map(point => point.cost))
+  }
+
+  interpolate(curve[next - 1], after, frame)
+}
+
+fn interpolate(before: Point, after: Point, frame: Int) -> Duration {
+  require before.frame < frame < after.frame
+  claim min(before.cost, after.cost) <= result <= max(before.cost, after.cost)
+
+  before.cost + (after.cost - before.cost) * (frame - before.frame) / (after.frame - before.frame)
+}

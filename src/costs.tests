@@ -1,0 +1,77 @@
+import ./entry { Done }
+import ./samples { done_of }
+
+const beauty = Track { shot: "chase", version: 1, layer: "beauty" }
+
+fn costs_after(finished: [Done]) -> Costs {
+  var ledger = Ledger.new()
+  for done in finished { ledger.record(done) }
+  Costs.of(ledger)
+}
+
+fn Costs.minutes(self, frames: [Int]) -> List<Int> {
+  frames.filter_map(frame => @estimate(beauty, frame).map(estimate => estimate.cost / 1m))
+}
+
+test "a gap is filled by a line between its neighbors, in whatever order they finished" {
+  costs = costs_after([done_of("chase", 5, took: 18m), done_of("chase", 1, took: 10m)])
+  expect costs.minutes([1, 2, 3, 4, 5]) == [10, 12, 14, 16, 18]
+}
+
+test "one odd frame at the edge doesn't set the cost of all the rest" {
+  times = [1m, 7m, 8m, 9m, 10m, 90m]
+  costs = costs_after(List.filled_by(6, i => done_of("chase", 10 + i, took: times[i])))
+  expect costs.minutes([1, 100]) == [7, 10]
+}
+
+test "a neighbor from a slow machine is corrected" {
+  var finished = List<Done>()
+  for shot in ["chase", "calm"] {
+    for frame in [1, 3] { finished.push(done_of(shot, frame)) }
+    for frame in [2, 4, 6] { finished.push(done_of(shot, frame, "slug", 30m)) }
+  }
+
+  expect costs_after(finished).minutes([5, 7]) == [10, 10]
+}
+
+test "a slow stretch on one machine stays in the estimate" {
+  var finished = List<Done>()
+  for frame in 1..=4 {
+    finished.push(done_of("chase", frame, if frame % 2 == 0 { "ada" } else { "bea" }))
+  }
+
+  for frame in 5..=9 { finished.push(done_of("chase", frame, "cy", 40m)) }
+  expect costs_after(finished).minutes([10]) == [40]
+}
+
+test "a suspect frame is no neighbor" {
+  costs =
+    costs_after([done_of("chase", 1), done_of("chase", 2, "dud", 4s, 900), done_of("chase", 4)])
+  expect costs.suspicion(beauty, 2) == :tiny_and_fast(10m, 5_000_000)
+  expect costs.minutes([2, 3]) == [10, 10]
+}
+
+test "a machine that spoils frames in every shot isn't taken for a fast one" {
+  var finished = List<Done>()
+  for shot in ["chase", "calm", "blast"] {
+    finished.extend([done_of(shot, 1), done_of(shot, 2, "dud", 1m, 900), done_of(shot, 3, "bea")])
+  }
+
+  costs = costs_after(finished)
+  expect costs.suspicion(beauty, 2) is not none and not costs.speeds.rating("dud").is_known()
+}
+
+test "with no neighbors, the estimate comes from the nearest thing that's known" {
+  costs = costs_after([
+    done_of("chase", 1, took: 20m),
+    done_of("chase", 1, took: 30m, version: 2),
+    done_of("calm", 1, took: 2m, layer: "fx"),
+  ])
+  expect costs.estimate(Track { ..beauty, version: 3 }, 1)
+    == Estimate { cost: 30m, basis: :other_version }
+  expect costs.estimate(Track { ..beauty, layer: "fx" }, 1)
+    == Estimate { cost: 2m, basis: :other_shots }
+  expect costs.estimate(Track { ..beauty, layer: "fur" }, 1)
+    == Estimate { cost: 20m, basis: :other_shots }
+  expect costs_after([]).estimate(beauty, 1) is none
+}

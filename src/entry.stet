@@ -21,7 +21,7 @@ pub data Plan {
   first: FrameNumber,
   last: FrameNumber,
   layers: List<Name>,
-  priority: Int = 0,
+  priority: i32 = 0,
 }
   where first <= last, "the first frame is after the last",
     not layers.is_empty(), "a shot needs a layer",

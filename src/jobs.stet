@@ -34,3 +34,9 @@ pub fn Job.of(attempt: Attempt, costs: Costs, now: Moment) -> Job {
   is_hung = elapsed > max(expected * patience(estimate.basis), expected + min_overrun)
   Job { attempt, elapsed, expected, ends_at: now + remaining, is_hung }
 }
+
+// Compares two jobs for the same render.
+pub fn Job.is_better_hope_than(self, other: Job) -> Bool {
+  if @is_hung != other.is_hung { return other.is_hung }
+  @ends_at is some(own) and other.ends_at is some(others) and own < others
+}

@@ -1,0 +1,132 @@
+// Works out, for one moment, when every frame should be ready and which shots make the review.
+import ./costs { Costs }
+import ./entry { Plan }
+import ./farm { Farm, track_of_attempt }
+import ./jobs { Job }
+import ./ledger { Ledger, Track, track_of }
+import ./outlook { Outlook, State, Verdict, combine, verdict_on }
+import ./pool { Pool }
+
+pub data ShotForecast {
+  plan: Plan,
+  // For each of the plan's layers, the outlook of each frame from the first.
+  layers: List<List<Outlook>>,
+  frames: List<Outlook>,
+  complete_frames: Size,
+  ready_at: Moment?,
+  verdict: Verdict,
+}
+
+pub data Forecast {
+  now: Moment,
+  review: Moment,
+  costs: Costs,
+  // These are in the order that the farm is expected to take them.
+  shots: List<ShotForecast>,
+  // What each busy machine is doing.
+  jobs: Map<Text, Job>,
+  // The number of machines that are neither hung nor away.
+  working_machines: Size,
+}
+
+// What the forecast of each shot draws on. `leading_jobs` has the best hope for each running
+// render.
+type Planner { now: Moment, review: Moment, leading_jobs: Map<Track, Map<Int, Job>>, pool: Pool }
+
+pub fn Forecast.of(farm: Farm, now: Moment, review: Moment) -> Forecast {
+  costs = Costs.of(farm.ledger)
+  var jobs = Map<Text, Job>(), pool = Pool.new()
+  for name, machine in farm.machines {
+    if machine.is_away(now) { continue }
+    job = machine.job.map(attempt => Job.of(attempt, costs, now))
+    if job is some(running) { jobs[name] = running }
+    if job?.is_hung != true { pool.add(job?.ends_at else now, costs.speeds.rating(name)) }
+  }
+
+  working_machines = pool.size()
+  var planner = Planner { now, review, leading_jobs: leading_jobs(jobs), pool }
+  var shots = List<ShotForecast>()
+  for plan in farm.ledger.plans.values().sorted_by(plan => (-Int(plan.priority), plan.at)) {
+    shots.push(planner.forecast_shot(plan, farm.ledger, costs))
+  }
+
+  Forecast { now, review, costs, shots, jobs, working_machines }
+}
+
+// A render can be on two machines at once, as when a hung one is retried.
+fn leading_jobs(jobs: Map<Text, Job>) -> Map<Track, Map<Int, Job>> {
+  var leading = Map<Track, Map<Int, Job>>()
+  for _, job in jobs {
+    edit by_frame = leading.get_or_insert(track_of_attempt(job.attempt), Map())
+    edit best = by_frame.get_or_insert(job.attempt.frame, job)
+    if job.is_better_hope_than(best) { best = job }
+  }
+
+  leading
+}
+
+fn Planner.forecast_shot(edit self, plan: Plan, ledger: Ledger, costs: Costs) -> ShotForecast {
+  tracks = plan.layers.map(layer => track_of(plan, layer))
+  var layers = List.filled(tracks.size, List<Outlook>()), frames = List<Outlook>()
+  for frame in plan.first..=plan.last {
+    var parts = List<Outlook>()
+    for index, track in tracks {
+      part = @forecast_render(track, frame, ledger, costs)
+      parts.push(part)
+      layers[index].push(part)
+    }
+
+    frames.push(combine(parts))
+  }
+
+  complete_frames = ledger.progress(plan)
+  ready_at = combine(frames).ready_at
+  verdict = verdict_on(frames, @now, @review)
+  ShotForecast { plan, layers, frames, complete_frames, ready_at, verdict }
+}
+
+// Books the render on a machine, unless it's finished or under way.
+fn Planner.forecast_render(
+  edit self,
+  track: Track,
+  frame: Int,
+  ledger: Ledger,
+  costs: Costs,
+) -> Outlook {
+  // Nothing is shown as finished unless the log says so for this very version, layer and frame.
+  claim (result.state is :complete | :suspect) == (ledger.render(track, frame) is not none)
+
+  if ledger.render(track, frame) is some(render) {
+    state: State = if costs.suspicion(track, frame) is none { :complete } else { :suspect }
+
+    // It's finished by now, whatever its machine's clock said.
+    return Outlook { state, ready_at: min(render.at, @now), cost: costs.speeds.cost(render) }
+  }
+
+  cost = costs.estimate(track, frame)?.cost
+  job = @leading_job(track, frame)
+  if job is some(running) and not running.is_hung {
+    state: State = if @is_late(running.ends_at) { :late } else { :rendering }
+    return Outlook { state, ready_at: running.ends_at, cost }
+  }
+
+  // A hung render is booked as if it were restarted, to say whether that would save its shot.
+  ready_at = if cost is some(known) { @pool.book(known) } else { none }
+  state: State = if job is not none {
+    :hung
+  } else if @is_late(ready_at) {
+    :late
+  } else if ready_at is none {
+    :unknown
+  } else {
+    :waiting
+  }
+
+  Outlook { state, ready_at, cost }
+}
+
+fn Planner.leading_job(self, track: Track, frame: Int) -> Job? {
+  (try @leading_jobs.get(track)).get(frame)
+}
+
+fn Planner.is_late(self, ready_at: Moment?) -> Bool { ready_at is some(time) and time > @review }

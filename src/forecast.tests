@@ -1,0 +1,85 @@
+import ./entry { Entry }
+import ./samples { attempt_of, done_of, minute, plan_of }
+
+// The review is at minute 60.
+fn forecast_at(count: Int, entries: [Entry]) -> Forecast {
+  var farm = Farm.new()
+  for entry in entries { farm.apply(entry) }
+  Forecast.of(farm, minute(count), minute(60))
+}
+
+fn ShotForecast.states(self) -> Text { @frames.map(frame => frame.state.name).join(" ") }
+
+fn ShotForecast.minutes(self) -> List<Int> {
+  @frames.filter_map(frame => frame.ready_at.map(time => (time - minute(0)) / 1m))
+}
+
+// Ada and Bea have each just finished a frame of the chase, in ten minutes.
+fn chase_begun(frames: Int) -> List<Entry> {
+  [:shot(plan_of("chase", frames)), :done(done_of("chase", 1)), :done(done_of("chase", 2, "bea"))]
+}
+
+test "waiting frames are shared among the machines as they come free" {
+  shot = forecast_at(4, chase_begun(6) + [:start(attempt_of("chase", 3))]).shots[0]
+  expect shot.states() == "complete complete rendering waiting waiting waiting"
+  expect shot.minutes() == [0, 0, 10, 14, 20, 24]
+  expect (shot.complete_frames, shot.ready_at, shot.verdict) == (2, minute(24), :on_time)
+}
+
+test "a shot waits for those before it, unless its priority is higher" {
+  calm = plan_of("calm", 4)
+  in_turn = forecast_at(0, chase_begun(12) + [:shot(calm)]).shots
+  expect in_turn.map(shot => shot.verdict) == [:on_time, :late]
+  expect in_turn[1].states() == "waiting waiting late late"
+
+  hurried = forecast_at(0, chase_begun(12) + [:shot(Plan { ..calm, priority: 1 })]).shots
+  expect hurried.map(shot => "{shot.plan.shot} {shot.verdict.name}")
+    == ["calm on_time", "chase late"]
+}
+
+test "a slow machine takes longer over its share" {
+  var entries = List<Entry>()
+  for shot in ["chase", "calm"] {
+    entries.extend([:done(done_of(shot, 1)), :done(done_of(shot, 2, "slug", 25m))])
+  }
+
+  entries.push(:shot(plan_of("chase", 6)))
+  expect forecast_at(0, entries).shots[0].minutes().sorted() == [0, 0, 10, 20, 25, 30]
+}
+
+test "a hung frame holds up its shot until it's retried, and its machine isn't counted on" {
+  hung = chase_begun(3)
+    + [:start(attempt_of("chase", 3)), :done(done_of("calm", 1, "bea", at: minute(30)))]
+  before = forecast_at(35, hung)
+  expect before.shots[0].states() == "complete complete hung" and before.working_machines == 1
+  expect (before.shots[0].verdict, before.shots[0].ready_at) == (:stuck, minute(45))
+
+  after = forecast_at(35, hung + [:start(attempt_of("chase", 3, "bea", at: minute(33)))])
+  expect (after.shots[0].verdict, after.shots[0].ready_at) == (:on_time, minute(43))
+}
+
+test "a suspect frame counts as complete, but its shot needs a look until it's rendered again" {
+  spoiled = chase_begun(3) + [:done(done_of("chase", 3, "dud", 3s, 800))]
+  before = forecast_at(0, spoiled).shots[0]
+  expect (before.complete_frames, before.verdict) == (3, :check)
+  after = forecast_at(0, spoiled + [:done(done_of("chase", 3))]).shots[0]
+  expect (after.complete_frames, after.verdict) == (3, :ready)
+}
+
+test "work on an old version keeps its machine busy, and finishes nothing" {
+  entries =
+    chase_begun(2) + [:start(attempt_of("chase", 1)), :shot(plan_of("chase", 2, version: 2))]
+  shot = forecast_at(2, entries).shots[0]
+  expect shot.states() == "waiting waiting" and shot.minutes() == [12, 20]
+}
+
+test "nothing is promised when every machine has gone quiet, or nothing has finished" {
+  expect forecast_at(31, chase_begun(3)).shots[0].verdict == :unknown
+  just_begun = forecast_at(1, [:shot(plan_of("chase", 2)), :start(attempt_of("chase", 1))]).shots[0]
+  expect just_begun.states() == "rendering unknown" and just_begun.verdict == :unknown
+}
+
+test "a frame that's dated in the future is still finished" {
+  entries = chase_begun(4) + [:done(done_of("chase", 3, at: minute(9_000_000)))]
+  expect forecast_at(0, entries).shots[0].verdict == :on_time
+}

@@ -1,0 +1,80 @@
+import json
+import system { FakeDisk }
+import ./samples { done_of }
+
+with Fs, Disk, FileInfo, FileControl = FakeDisk.new()
+
+fn line_for(frame: Int) -> Text { json.encode(Entry.done(done_of("chase", frame))) + "\n" }
+
+fn append(text: [u8]) {
+  file = io.open_to_write("night.log")
+  file.write_at(file.size(), text)
+}
+
+fn follow(text: Str) -> Follower {
+  append(text)
+  Follower.open("night.log")
+}
+
+// Returns the frame of each new line, or the number of one that's bad.
+fn Follower.news(edit self) -> Text {
+  var found = List<Text>()
+  @read_new(line => found.push(match line {
+    :good(:done(done)) => "{done.frame}"
+    :good(_) => "other"
+    :bad(bad) => "bad:{bad.number}"
+  }))
+
+  found.join(" ")
+}
+
+test "each line is read once, wherever its writer pauses" (pauses: List<u8>) {
+  var log = follow(""), seen = List<Text>()
+  text = line_for(1) + "\r\n" + "oops\n" + line_for(2).replace("\n", "\r\n") + "\{\n" + line_for(3)
+  var written = 0
+  for size in pauses.map(pause => Int(pause)) + [text.size] {
+    piece = text.bytes[written..].first_items(size)
+    append(piece)
+    written += piece.size
+    seen.push(log.news())
+  }
+
+  expect seen.filter(news => not news.is_empty()).join(" ") == "1 bad:3 2 bad:5 3"
+}
+
+test "a whole last line needs no line break" {
+  var log = follow(line_for(1).trim())
+  expect log.news() == "1"
+  expect log.news() == ""
+}
+
+test "a rotated log is read to its end, and then the new one" {
+  var log = follow(line_for(1))
+  _ = log.news()
+  append(line_for(2) + "\{\"eve")
+  io.rename("night.log", "night.log.1")
+  append(line_for(3))
+  expect log.news() == "2 bad:3 3"
+}
+
+test "a log that's rewritten is read from the top, even if it has grown" {
+  var log = follow(line_for(1) + line_for(2))
+  _ = log.news()
+  io.open_to_write("night.log").resize(0)
+  frames = each("7", "7 8", "7 8 9")
+  for frame in frames.words() { append(line_for(frame.to_int() else panic("it's a number"))) }
+  expect log.news() == frames
+}
+
+test "a log that's missing for a while is picked up again" {
+  var log = follow("")
+  io.remove("night.log")
+  expect log.news() fails io.Error { reason: :missing, .. }
+  append(line_for(1))
+  expect log.news() == "1"
+}
+
+test "a folder isn't a log" {
+  io.make_folders("logs")
+  expect Follower.open("logs") fails io.Error { reason: :not_file, .. }
+}

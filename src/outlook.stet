@@ -7,14 +7,15 @@ pub type State = complete | waiting | rendering | unknown | late | suspect | hun
 // It and `ready_at` are none if they can't be estimated.
 pub data Outlook { state: State, ready_at: Moment? = none, cost: Duration? = none }
 
+// These are in the same kind of order.
 pub table Verdict | is_watchable: Bool {
   ready           | true
   on_time         | true
   tight           | true
+  unknown         | false
   check           | false
   stuck           | false
   late            | false
-  unknown         | false
 }
 
 // A shot is tight if a tenth more than its expected time would make it late.

@@ -1,0 +1,71 @@
+// The main page, with a row for each shot.
+import extra/term_ui as ui
+import extra/tui { Style }
+import ./app { App }
+import ./forecast { ShotForecast }
+import ./outlook { Verdict }
+import ./strip
+
+const max_title_width = 24
+
+pub table look(verdict: Verdict) -> (Str, Style) {
+  :ready   => ("ready", Style { color: :green })
+  :on_time => ("on time", Style { color: :cyan })
+  :tight   => ("tight", Style { color: :yellow })
+  :unknown => ("no ETA", Style {})
+  :check   => ("CHECK", Style { color: :yellow, bold: true })
+  :stuck   => ("STUCK", Style { color: :magenta, bold: true })
+  :late    => ("LATE", Style { color: :red, bold: true })
+}
+
+// The widths that every row shares, so that the strips line up.
+type Widths { title: Size, count: Size, time: Size }
+
+pub fn show(edit app: App) {
+  if app.forecast.shots.is_empty() {
+    ui.text("No shots yet. They'll appear as the log announces them.")
+    return ui.spacer()
+  }
+
+  shots = app.forecast.shots
+  order = app.listed_shots()
+  widths = Widths {
+    title: min(widest(shots, shot => title(shot)), max_title_width),
+    count: widest(shots, shot => "{shot.frames.size}/{shot.frames.size}"),
+    time: widest(shots, shot => ready_time(app, shot)),
+  }
+
+  before = order.find_where(index => app.selected_shot == shots[index].plan.shot) else 0
+  selected =
+    ui.list("shots", order.size, before, row => { show_row(app, shots[order[row]], widths) })
+  name = copy shots[order[selected]].plan.shot
+  app.selected_shot = name
+
+  help = if app.is_worst_first { "queue order" } else { "worst first" }
+  if ui.is_pressed(:char('w'), help: help) { app.toggle_order() }
+}
+
+fn widest(shots: [ShotForecast], text: fn(ShotForecast) -> Text) -> Size {
+  shots.map(shot => tui.display_width(text(shot))).max() else 0
+}
+
+pub fn title(shot: ShotForecast) -> Text { "{shot.plan.shot} v{shot.plan.version}" }
+
+pub fn ready_time(app: App, shot: ShotForecast) -> Text {
+  if shot.ready_at is some(time) { app.clock(time) } else { "--:--" }
+}
+
+fn show_row(app: App, shot: ShotForecast, widths: Widths) {
+  (verdict, style) = look(shot.verdict)
+  ui.row(gap: 1, () => {
+    ui.label(title(shot), width: :fixed(widths.title))
+    strip.show(shot.frames)
+    ui.label(
+      "{shot.complete_frames}/{shot.frames.size}",
+      align: :right,
+      width: :fixed(widths.count),
+    )
+    ui.label(ready_time(app, shot), align: :right, width: :fixed(widths.time + 1))
+    ui.label(verdict, style, width: :fixed(7))
+  })
+}

@@ -4,6 +4,7 @@ import zone { LocalTime, Zone }
 import ./farm { Farm }
 import ./follow { BadLine, Line }
 import ./forecast { Forecast, ShotForecast }
+import ./replay { Replay }
 import ./words
 
 // With nothing new in the log, the forecast is made again this often.
@@ -16,6 +17,8 @@ pub type App {
   pub readonly farm: Farm,
   pub readonly forecast: Forecast,
   has_news: Bool = false,
+  // It's none while a live log is followed.
+  pub replay: Replay? = none,
   pub readonly bad_lines: Size = 0,
   pub readonly last_bad_line: BadLine? = none,
   // Why the log can't be read just now.
@@ -65,6 +68,16 @@ pub fn App.advance_to(edit self, now: Moment) {
   if not @has_news and (now - @forecast.now).abs() < forecast_life { return }
   @forecast = Forecast.of(@farm, now, @forecast.review)
   @has_news = false
+}
+
+// Lets this much time pass on the wall, if a night is being replayed.
+pub fn App.play(edit self, wall_time: Duration) {
+  edit replay = @replay else return
+  var due = List<Line>()
+  replay.play(wall_time, entry => due.push(:good(entry)))
+  now = replay.now
+  for line in due { @receive(line) }
+  @advance_to(now)
 }
 
 pub fn App.move_review(edit self, steps: Int) {

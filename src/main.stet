@@ -7,10 +7,11 @@ import screen_io { ScreenIo }
 import system
 import terminal
 import time { TimeOfDay }
-import zone
+import zone { Zone }
 import extra/term_ui as ui
 import ./app { App }
-import ./follow { Follower }
+import ./follow { Follower, Line }
+import ./replay { Replay }
 import ./view
 
 // Follows a render farm's log, and shows which shots will be watchable at the morning review.
@@ -18,11 +19,13 @@ data Options {
   log: cli.File,
   // when the review begins, on the local clock
   review: TimeOfDay = TimeOfDay { hour: 9, minute: 0, second: 0, ms: 0 },
+  replay: Bool,  // play the log from its start, faster than it happened
 }
 
 Options is cli.Cli { log as "LOG", review as "--review HH:MM" }
 
 const poll_interval = 1s
+const replay_interval = 200ms
 
 // How long the program has to finish after a signal such as SIGTERM.
 const time_to_stop = 5s
@@ -37,10 +40,10 @@ fn poll(edit app: App, edit log: Follower) {
 }
 
 // A night's renders are too many to copy for each key, so the view runs without undo.
-fn run_on_screen(edit app: App, keep_up: fn(edit App)) -> ui.Ending {
+fn run_on_screen(edit app: App, interval: Duration, keep_up: fn(edit App)) -> ui.Ending {
   (ending, received) = terminal.full_screen(time_to_stop, screen => with ScreenIo = screen.io() {
     ui.run_without_undo(view: (edit provider) => with ui.View = edit provider {
-      if ui.every("poll", poll_interval) { keep_up(edit app) }
+      if ui.every("keep up", interval) { keep_up(edit app) }
       view.show(edit app)
     })
   }) catch e {
@@ -52,15 +55,40 @@ fn run_on_screen(edit app: App, keep_up: fn(edit App)) -> ui.Ending {
   ending
 }
 
-fn run(options: Options) -> ui.Ending {
-  local = zone.local(system.time_zone()) catch e { fail Failure { message: "{e}" } }
-  var log = Follower.open(options.log.path()) catch e {
-    fail Failure { message: "can't read the log: {e}" }
+fn follow_log(path: Path, local: Zone, review: TimeOfDay) -> ui.Ending {
+  var log = Follower.open(path) catch e { fail unreadable(e) }
+  var app = App.new(local, Clock.now(), review)
+  poll(edit app, edit log)
+  run_on_screen(edit app, poll_interval, (edit current) => poll(edit current, edit log))
+}
+
+fn read_log(path: Path) -> List<Line> {
+  var log = Follower.open(path), lines = List<Line>()
+  log.read_new(line => lines.push(line))
+  log.start_over(line => lines.push(line))
+  lines
+}
+
+fn replay_log(lines: [Line], local: Zone, review: TimeOfDay) -> ui.Ending {
+  entries = lines.filter_map(line => if line is :good(entry) { entry } else { none })
+  replay = Replay.new(entries) else fail Failure { message: "the log has no entries to replay" }
+  var app = App.new(local, replay.now, review)
+  app.replay = replay
+  for line in lines {
+    if line is :bad(_) { app.receive(line) }
   }
 
-  var app = App.new(local, Clock.now(), options.review)
-  poll(edit app, edit log)
-  run_on_screen(edit app, (edit current) => poll(edit current, edit log))
+  app.play(0s)
+  run_on_screen(edit app, replay_interval, (edit current) => current.play(replay_interval))
+}
+
+fn unreadable(error: io.Error) -> Failure { Failure { message: "can't read the log: {error}" } }
+
+fn run(options: Options) -> ui.Ending {
+  local = zone.local(system.time_zone()) catch e { fail Failure { message: "{e}" } }
+  if not options.replay { return follow_log(options.log.path(), local, options.review) }
+  lines = read_log(options.log.path()) catch e { fail unreadable(e) }
+  replay_log(lines, local, options.review)
 }
 
 fn main() -> u8 {

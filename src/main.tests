@@ -6,7 +6,7 @@ import tasks
 import unix { FakeTerminal }
 import extra/tui
 import ./entry { Entry }
-import ./samples { done_of, plan_of }
+import ./samples { done_of, minute, plan_of }
 
 with Env = FakeEnv { vars: Map(), arguments: ["night.log"] },
   Fs, Disk, FileInfo, FileControl = FakeDisk.new(),
@@ -44,6 +44,32 @@ test "the screen follows the log, and says when it can't" {
     },
   )
   expect Terminal.mode is :normal
+}
+
+test "a replay runs on the log's clock, and Space pauses it" {
+  run_as_written()
+  Env.arguments = ["night.log", "--replay", "--review", "07:30"]
+  write_log([:shot(plan_of("chase", 2)), :done(done_of("chase", 1, at: minute(20)))])
+  Stdin.after(1100ms, " ")
+  Stdin.after(20s, " ")
+  Stdin.after(40s, "q")
+  _ = tasks.all(
+    () => { expect main() == 0 },
+    () => {
+      paused = screen_in(15s)
+      expect paused.contains("07:30 review")
+        and paused.contains("now 22:05")
+        and paused.contains("0/2")
+      ended = screen_in(15s)
+      expect ended.contains("The replay has ended") and ended.contains("1/2")
+    },
+  )
+}
+
+test "an empty log can't be replayed" {
+  Env.arguments = ["night.log", "--replay"]
+  write_log([])
+  expect main() == 1 and Log.lines.any(line => line.contains("no entries"))
 }
 
 test "Ctrl-C isn't a success" {

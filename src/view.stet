@@ -3,6 +3,7 @@ import extra/term_ui as ui
 import extra/tui { Style }
 import ./app { App }
 import ./mosaic
+import ./replay { Replay }
 import ./strip
 import ./words
 
@@ -11,6 +12,7 @@ const warning = Style { color: :red, bold: true }
 pub fn show(edit app: App) {
   ui.column(height: :fill, padding: (1, 0), () => {
     show_headline(app)
+    if edit app.replay is some(replay) { show_replay(edit replay) }
     show_warnings(app)
     ui.separator()
     mosaic.show(edit app)
@@ -45,6 +47,22 @@ fn show_headline(app: App) {
       if left > 0s { "{words.duration(left)} to go" } else { "began {words.duration(-left)} ago" }
     )
   })
+}
+
+fn show_replay(edit replay: Replay) {
+  status = if replay.has_ended() {
+    "The replay has ended"
+  } else if replay.is_paused {
+    "Paused · Space plays"
+  } else {
+    "Replaying at {replay.pace()}× · Space pauses · < slower · > faster"
+  }
+
+  ui.label(status, Style { dim: true })
+
+  if ui.is_pressed(:char(' ')) { replay.is_paused = not replay.is_paused }
+  if ui.is_pressed(:char('<')) { replay.change_pace(-1) }
+  if ui.is_pressed(:char('>')) { replay.change_pace(1) }
 }
 
 // Says when the forecast may be wrong because some of the log is missing from it.

@@ -34,7 +34,7 @@ pub fn App.new(local: Zone, now: Moment, review_time: TimeOfDay) -> App {
 }
 
 // The first time after `now` that the local clock shows `review_time`.
-fn next_review(local: Zone, now: Moment, review_time: TimeOfDay) -> Moment {
+pub fn next_review(local: Zone, now: Moment, review_time: TimeOfDay) -> Moment {
   today = local.to_local(now).date
   review_today = moment_of(local, LocalTime { date: today, time: review_time })
   if review_today > now { return review_today }

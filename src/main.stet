@@ -9,18 +9,20 @@ import terminal
 import time { TimeOfDay }
 import zone { Zone }
 import extra/term_ui as ui
-import ./app { App }
+import ./app { App, next_review }
+import ./demo
 import ./follow { Follower, Line }
 import ./replay { Replay }
 import ./view
 
 // Follows a render farm's log, and shows which shots will be watchable at the morning review.
 data Options {
-  log: cli.File,
+  log: cli.File?,
   // when the review begins, on the local clock
   review: TimeOfDay = TimeOfDay { hour: 9, minute: 0, second: 0, ms: 0 },
   replay: Bool,  // play the log from its start, faster than it happened
-}
+  demo: Bool,    // play a made-up night, in place of a log
+} where demo == (log is none), "give either a LOG or --demo"
 
 Options is cli.Cli { log as "LOG", review as "--review HH:MM" }
 
@@ -82,12 +84,18 @@ fn replay_log(lines: [Line], local: Zone, review: TimeOfDay) -> ui.Ending {
   run_on_screen(edit app, replay_interval, (edit current) => current.play(replay_interval))
 }
 
+fn play_demo(local: Zone, review: TimeOfDay) -> ui.Ending {
+  start = next_review(local, Clock.now(), review) - demo.night_length
+  replay_log(demo.night(start).map(entry => Line.good(entry)), local, review)
+}
+
 fn unreadable(error: io.Error) -> Failure { Failure { message: "can't read the log: {error}" } }
 
 fn run(options: Options) -> ui.Ending {
   local = zone.local(system.time_zone()) catch e { fail Failure { message: "{e}" } }
-  if not options.replay { return follow_log(options.log.path(), local, options.review) }
-  lines = read_log(options.log.path()) catch e { fail unreadable(e) }
+  log = options.log else return play_demo(local, options.review)
+  if not options.replay { return follow_log(log.path(), local, options.review) }
+  lines = read_log(log.path()) catch e { fail unreadable(e) }
   replay_log(lines, local, options.review)
 }
 

@@ -72,6 +72,18 @@ test "an empty log can't be replayed" {
   expect main() == 1 and Log.lines.any(line => line.contains("no entries"))
 }
 
+test "the demo needs no log" {
+  run_as_written()
+  Env.arguments = ["--demo"]
+  Stdin.after(1s, "q")
+  expect main() == 0 and Stdout.out.contains("harbor_010")
+}
+
+test "it takes either a log or the demo" {
+  Env.arguments = if each(true, false) { ["--demo", "night.log"] } else { [] }
+  expect main() == 2
+}
+
 test "Ctrl-C isn't a success" {
   run_as_written()
   write_log([])

@@ -40,6 +40,21 @@ test "a shot that's three quarters done is forecast to within twenty minutes" {
   expect judged >= 10
 }
 
+// A shot that hasn't begun may be heavier than any so far, so a tight one can go either way.
+test "once the revision is in, shots that are on time make it, and those that are late don't" {
+  log = night(minute(0), each(u64(1), 2, 3))
+  for count in 240..=660 by 30 {
+    forecast = forecast_at(count, log)
+    for shot in forecast.shots {
+      makes_it = true_finish(log, shot.plan.shot) <= forecast.review
+      if shot.verdict is :ready | :on_time { expect makes_it }
+      if shot.verdict is :late { expect not makes_it }
+    }
+  }
+
+  expect forecast_at(540, log).shots.any(shot => shot.verdict is :late)
+}
+
 test "the hung machine and the spoiled renders are found, and nothing else is" {
   is_troubled = each(true, false)
   forecast = forecast_at(200, night(minute(0), 1, is_troubled))

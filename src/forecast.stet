@@ -1,5 +1,5 @@
 // Works out, for one moment, when every frame should be ready and which shots make the review.
-import ./costs { Costs }
+import ./costs { Costs, Estimate }
 import ./entry { Plan }
 import ./farm { Farm, track_of_attempt }
 import ./jobs { Job }
@@ -14,6 +14,8 @@ pub data ShotForecast {
   frames: List<Outlook>,
   complete_frames: Size,
   ready_at: Moment?,
+  // Much of the work that it waits for has no finished neighbors to be estimated from.
+  is_rough: Bool,
   verdict: Verdict,
 }
 
@@ -31,7 +33,15 @@ pub data Forecast {
 
 // What the forecast of each shot draws on. `leading_jobs` has the best hope for each running
 // render.
-type Planner { now: Moment, review: Moment, leading_jobs: Map<Track, Map<Int, Job>>, pool: Pool }
+type Planner {
+  now: Moment,
+  review: Moment,
+  leading_jobs: Map<Track, Map<Int, Job>>,
+  pool: Pool,
+  // The cost of all that's been booked, and of the part that wasn't estimated from neighbors.
+  booked: Duration = 0s,
+  guessed: Duration = 0s,
+}
 
 pub fn Forecast.of(farm: Farm, now: Moment, review: Moment) -> Forecast {
   costs = Costs.of(farm.ledger)
@@ -66,6 +76,7 @@ fn leading_jobs(jobs: Map<Text, Job>) -> Map<Track, Map<Int, Job>> {
 }
 
 fn Planner.forecast_shot(edit self, plan: Plan, ledger: Ledger, costs: Costs) -> ShotForecast {
+  booked_before = @booked
   tracks = plan.layers.map(layer => track_of(plan, layer))
   var layers = List.filled(tracks.size, List<Outlook>()), frames = List<Outlook>()
   for frame in plan.first..=plan.last {
@@ -81,8 +92,9 @@ fn Planner.forecast_shot(edit self, plan: Plan, ledger: Ledger, costs: Costs) ->
 
   complete_frames = ledger.progress(plan)
   ready_at = combine(frames).ready_at
-  verdict = verdict_on(frames, @now, @review)
-  ShotForecast { plan, layers, frames, complete_frames, ready_at, verdict }
+  is_rough = @booked > booked_before and @guessed * 4 > @booked
+  verdict = verdict_on(frames, @now, @review, is_rough)
+  ShotForecast { plan, layers, frames, complete_frames, ready_at, is_rough, verdict }
 }
 
 // Books the render on a machine, unless it's finished or under way.
@@ -103,7 +115,8 @@ fn Planner.forecast_render(
     return Outlook { state, ready_at: min(render.at, @now), cost: costs.speeds.cost(render) }
   }
 
-  cost = costs.estimate(track, frame)?.cost
+  estimate = costs.estimate(track, frame)
+  cost = estimate?.cost
   job = @leading_job(track, frame)
   if job is some(running) and not running.is_hung {
     state: State = if @is_late(running.ends_at) { :late } else { :rendering }
@@ -111,7 +124,7 @@ fn Planner.forecast_render(
   }
 
   // A hung render is booked as if it were restarted, to say whether that would save its shot.
-  ready_at = if cost is some(known) { @pool.book(known) } else { none }
+  ready_at = if estimate is some(known) { @book(known) } else { none }
   state: State = if job is not none {
     :hung
   } else if @is_late(ready_at) {
@@ -123,6 +136,12 @@ fn Planner.forecast_render(
   }
 
   Outlook { state, ready_at, cost }
+}
+
+fn Planner.book(edit self, estimate: Estimate) -> Moment? {
+  @booked += estimate.cost
+  if estimate.basis is not :neighbors { @guessed += estimate.cost }
+  @pool.book(estimate.cost)
 }
 
 fn Planner.leading_job(self, track: Track, frame: Int) -> Job? {

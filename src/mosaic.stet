@@ -52,7 +52,8 @@ fn widest(shots: [ShotForecast], text: fn(ShotForecast) -> Text) -> Size {
 pub fn title(shot: ShotForecast) -> Text { "{shot.plan.shot} v{shot.plan.version}" }
 
 pub fn ready_time(app: App, shot: ShotForecast) -> Text {
-  if shot.ready_at is some(time) { app.clock(time) } else { "--:--" }
+  time = shot.ready_at else return "--:--"
+  if shot.is_rough { "~{app.clock(time)}" } else { app.clock(time) }
 }
 
 fn show_row(app: App, shot: ShotForecast, widths: Widths) {
@@ -65,7 +66,7 @@ fn show_row(app: App, shot: ShotForecast, widths: Widths) {
       align: :right,
       width: :fixed(widths.count),
     )
-    ui.label(ready_time(app, shot), align: :right, width: :fixed(widths.time + 1))
+    ui.label(ready_time(app, shot), align: :right, width: :fixed(widths.time))
     ui.label(verdict, style, width: :fixed(7))
   })
 }

@@ -18,8 +18,10 @@ pub table Verdict | is_watchable: Bool {
   late            | false
 }
 
-// A shot is tight if a tenth more than its expected time would make it late.
-const margin_divisor = 10
+// A shot is tight if it would be late with this much more than its expected time.
+fn margin(remaining: Duration, is_rough: Bool) -> Duration {
+  if is_rough { remaining / 2 } else { remaining / 10 }
+}
 
 // The outlook of the whole, which is ready when its last part is and as bad as its worst.
 pub fn combine(parts: [Outlook]) -> Outlook {
@@ -47,7 +49,12 @@ fn later(a: Moment?, b: Moment?) -> Moment? { max(try a, try b) }
 
 fn total(a: Duration?, b: Duration?) -> Duration? { (try a) + (try b) }
 
-pub fn verdict_on(frames: [Outlook], now: Moment, review: Moment) -> Verdict {
+pub fn verdict_on(
+  frames: [Outlook],
+  now: Moment,
+  review: Moment,
+  is_rough: Bool = false,
+) -> Verdict {
   require not frames.is_empty()
   claim (result is :ready) == every frame in frames { frame.state is :complete }
 
@@ -68,5 +75,5 @@ pub fn verdict_on(frames: [Outlook], now: Moment, review: Moment) -> Verdict {
   if shot.state is :suspect { return :check }
 
   ready_at = shot.ready_at else return if now < review { :unknown } else { :late }
-  if ready_at + (ready_at - now) / margin_divisor > review { :tight } else { :on_time }
+  if ready_at + margin(ready_at - now, is_rough) > review { :tight } else { :on_time }
 }

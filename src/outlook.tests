@@ -18,6 +18,11 @@ test "a shot is on time, tight or late by its last frame" {
   expect verdict([part(:waiting, count), part(:complete, 0)]) == expected
 }
 
+test "a rough forecast needs more to spare" {
+  (count, expected) = each((73, Verdict.on_time), (74, :tight), (111, :late))
+  expect verdict_on([part(:waiting, count)], minute(0), minute(110), is_rough: true) == expected
+}
+
 test "a hung or suspect frame needs attention, unless the shot is late anyway" {
   expect verdict([part(:hung, 10), part(:suspect, 0)]) == :stuck
   expect verdict([part(:complete, 0), part(:suspect, 0)]) == :check

@@ -29,10 +29,12 @@ pub fn show(edit app: App) {
 fn show_headline(app: App) {
   forecast = app.forecast
   watchable = forecast.shots.count(shot => shot.verdict.is_watchable)
+  tight = forecast.shots.count(shot => shot.verdict is :tight)
   shots = forecast.shots.size.with_noun("shot", "shots")
   color: tui.Color = if watchable == forecast.shots.size { :green } else { :yellow }
   ui.row(gap: 2, () => {
-    headline = "{watchable} of {shots} watchable at the {app.clock(forecast.review)} review"
+    var headline = "{watchable} of {shots} watchable at the {app.clock(forecast.review)} review"
+    if tight > 0 { headline.add(", {tight} of them tight") }
     ui.label(headline, Style { color, bold: true }, width: :fill)
     ui.label("now {app.clock(forecast.now)}", Style { bold: true })
   })

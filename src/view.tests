@@ -57,7 +57,7 @@ test "the mosaic has a strip and a verdict for each shot" {
     "dawn v1 ■■ 2/2 22:00 ready",
     "calm v1 ■?■ 3/3 22:00 CHECK",
     "chase v2 ■H◆□ 1/4 22:50 STUCK",
-    "blast v1 □□□□×××× 0/8 23:30 LATE",
+    "blast v1 □□□□×××× 0/8 ~23:30 LATE",
   ]
 }
 

@@ -12,6 +12,8 @@ const forecast_life = 5s
 
 const review_step = 15m
 
+pub type Page = mosaic | shot(name: Text, frame: Int)
+
 pub type App {
   pub readonly local: Zone,
   pub readonly farm: Farm,
@@ -23,6 +25,7 @@ pub type App {
   pub readonly last_bad_line: BadLine? = none,
   // Why the log can't be read just now.
   pub log_problem: Text? = none,
+  pub page: Page = :mosaic,
   // It's a name, so that the selection stays with its shot when the order changes.
   pub selected_shot: Text? = none,
   pub readonly is_worst_first: Bool = false,
@@ -94,6 +97,10 @@ pub fn App.listed_shots(self) -> List<Int> {
   var order = List.filled_by(@forecast.shots.size, index => index)
   if @is_worst_first { order.sort_by(index => -Int(@forecast.shots[index].verdict)) }
   order
+}
+
+pub fn App.shot(self, name: Str) -> read ShotForecast? {
+  @forecast.shots.first_where(shot => shot.plan.shot == name)
 }
 
 pub fn App.clock(self, time: Moment) -> Text { words.clock(time, @forecast.now, @local) }

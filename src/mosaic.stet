@@ -38,11 +38,16 @@ pub fn show(edit app: App) {
   before = order.find_where(index => app.selected_shot == shots[index].plan.shot) else 0
   selected =
     ui.list("shots", order.size, before, row => { show_row(app, shots[order[row]], widths) })
-  name = copy shots[order[selected]].plan.shot
-  app.selected_shot = name
+  shot = shots[order[selected]]
+  app.selected_shot = shot.plan.shot
 
-  help = if app.is_worst_first { "queue order" } else { "worst first" }
-  if ui.is_pressed(:char('w'), help: help) { app.toggle_order() }
+  if ui.is_pressed(:enter) {
+    // It opens on the frame that most needs attention.
+    worst = shot.frames.find_max_by(frame => Int(frame.state)) else panic("a shot has a frame")
+    app.page = :shot(shot.plan.shot, shot.plan.first + worst)
+  }
+
+  if ui.is_pressed(:char('w')) { app.toggle_order() }
 }
 
 fn widest(shots: [ShotForecast], text: fn(ShotForecast) -> Text) -> Size {

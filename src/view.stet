@@ -1,9 +1,10 @@
 // The frame around every page: the headline, the legend and the keys.
 import extra/term_ui as ui
 import extra/tui { Style }
-import ./app { App }
+import ./app { App, Page }
 import ./mosaic
 import ./replay { Replay }
+import ./shot_page
 import ./strip
 import ./words
 
@@ -15,15 +16,31 @@ pub fn show(edit app: App) {
     if edit app.replay is some(replay) { show_replay(edit replay) }
     show_warnings(app)
     ui.separator()
-    mosaic.show(edit app)
+    show_page(edit app)
     ui.separator()
     strip.show_legend()
-    ui.key_help()
+    ui.label("{page_keys(app.page)}  +/- review  q quit", Style { dim: true })
   })
 
-  if ui.is_pressed(:char('+'), help: "later") or ui.is_pressed(:char('=')) { app.move_review(1) }
-  if ui.is_pressed(:char('-'), help: "earlier") { app.move_review(-1) }
-  if ui.is_pressed(:char('q'), help: "quit") { ui.quit() }
+  if ui.is_pressed(:char('+')) or ui.is_pressed(:char('=')) { app.move_review(1) }
+  if ui.is_pressed(:char('-')) { app.move_review(-1) }
+  if ui.is_pressed(:escape) { app.page = :mosaic }
+  if ui.is_pressed(:char('q')) { ui.quit() }
+}
+
+table page_keys(page: Page) -> Str {
+  :mosaic     => "Enter open  w worst first"
+  :shot(_, _) => "←/→ frame  [/] by ten  n next bad frame  Esc back"
+}
+
+fn show_page(edit app: App) {
+  match app.page {
+    :mosaic => mosaic.show(edit app)
+    :shot(name, frame) => {
+      shot = app.shot(name) else panic("a shot is never removed")
+      app.page = :shot(name, shot_page.show(app, shot, frame))
+    }
+  }
 }
 
 fn show_headline(app: App) {

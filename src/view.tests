@@ -6,6 +6,8 @@ import ./follow { BadLine }
 import ./samples { attempt_of, done_of, minute, plan_of }
 
 const down = "\x1b[B"
+const right = "\x1b[C"
+const escape = "\x1b"
 
 // It's 22:40 and the review is at 23:15. There's a shot that's ready, one with a suspect frame, one
 // with a hung frame, and one that's late.
@@ -78,6 +80,40 @@ test "the selection stays with its shot when another is put ahead of it" {
   app.receive(:good(:shot(entry.Plan { ..plan_of("rush", 1), priority: 9 })))
   app.advance_to(minute(40))
   expect screen_after(edit app).lines()[3].starts_with("rush") and app.selected_shot == "calm"
+}
+
+test "Enter opens a shot on its worst frame" {
+  var app = busy_night()
+  expect screen_after(edit app, down + down + "\r").lines()[3..15] == [
+    "chase v2 · 1 of 4 frames · 22:50 · STUCK",
+    "12m █▁",
+    "a frame ██▂",
+    "███▄",
+    "████",
+    "████",
+    "all ■H◆□",
+    "▲ frame 2",
+    "beauty ■H◆■",
+    "Looks hung on cy for 40m, expected 8m. Due 22:48 if restarted.",
+    "fx ■□□□",
+    "Waiting. About 2m, going by its neighbors. Due 22:47.",
+  ]
+}
+
+test "the keys move along a shot, and Esc goes back" {
+  var app = busy_night()
+  expect screen_after(edit app, down + "\r[").contains("Done at 22:00: ada wrote 5.0 MB in 10m.")
+  expect screen_after(edit app, "]" + right).contains("frame 3")
+  expect screen_after(edit app, "n").contains("Suspect: dud wrote 800 B in 3s, not 5.0 MB in 10m.")
+  expect screen_after(edit app, escape).contains("blast v1")
+}
+
+test "the cursor stays in a shot that's cut shorter while it's open" {
+  var app = busy_night()
+  app.page = :shot("blast", 8)
+  app.receive(:good(:shot(plan_of("blast", 2, version: 2))))
+  app.advance_to(minute(40))
+  expect screen_after(edit app).contains("frame 2")
 }
 
 test "lines that were skipped are reported" {

@@ -12,7 +12,7 @@ const forecast_life = 5s
 
 const review_step = 15m
 
-pub type Page = mosaic | shot(name: Text, frame: Int)
+pub type Page = mosaic | shot(name: Text, frame: Int) | alerts
 
 pub type App {
   pub readonly local: Zone,
@@ -28,6 +28,7 @@ pub type App {
   pub page: Page = :mosaic,
   // It's a name, so that the selection stays with its shot when the order changes.
   pub selected_shot: Text? = none,
+  pub selected_alert: Size = 0,
   pub readonly is_worst_first: Bool = false,
 }
 

@@ -1,6 +1,7 @@
 // The frame around every page: the headline, the legend and the keys.
 import extra/term_ui as ui
 import extra/tui { Style }
+import ./alerts_page
 import ./app { App, Page }
 import ./mosaic
 import ./replay { Replay }
@@ -24,18 +25,24 @@ pub fn show(edit app: App) {
 
   if ui.is_pressed(:char('+')) or ui.is_pressed(:char('=')) { app.move_review(1) }
   if ui.is_pressed(:char('-')) { app.move_review(-1) }
+  if ui.is_pressed(:char('a')) { app.page = :alerts }
   if ui.is_pressed(:escape) { app.page = :mosaic }
   if ui.is_pressed(:char('q')) { ui.quit() }
 }
 
 table page_keys(page: Page) -> Str {
-  :mosaic     => "Enter open  w worst first"
+  :mosaic     => "Enter open  w worst first  a alerts"
+  :alerts     => "Enter open  Esc back"
   :shot(_, _) => "←/→ frame  [/] by ten  n next bad frame  Esc back"
 }
 
 fn show_page(edit app: App) {
   match app.page {
-    :mosaic => mosaic.show(edit app)
+    :mosaic => {
+      mosaic.show(edit app)
+      alerts_page.show_summary(app)
+    }
+    :alerts => alerts_page.show(edit app)
     :shot(name, frame) => {
       shot = app.shot(name) else panic("a shot is never removed")
       app.page = :shot(name, shot_page.show(app, shot, frame))

@@ -116,6 +116,41 @@ test "the cursor stays in a shot that's cut shorter while it's open" {
   expect screen_after(edit app).contains("frame 2")
 }
 
+const busy_alerts: List<Text> = [
+  "hung chase 2 beauty on cy for 40m, expected 8m",
+  "suspect calm 2 beauty: dud wrote 800 B in 3s, not 5.0 MB in 10m",
+  "late blast will be 4 frames short, and needs 15m more",
+]
+
+test "hung frames, suspect frames and late shots are listed below the mosaic" {
+  var app = busy_night()
+  expect screen_after(edit app).lines()[18..21].join("\n") == busy_alerts.join("\n")
+}
+
+test "an alert opens on its frame" {
+  var app = busy_night()
+  expect screen_after(edit app, "a").lines()[3..6].join("\n") == busy_alerts.join("\n")
+  _ = screen_after(edit app, down + down + "\r")
+  expect app.page == :shot("blast", 5)
+}
+
+test "a machine is still reported as hung once its frame is retried" {
+  var app = busy_night()
+  app.receive(:good(:start(attempt_of("chase", 2, "bea", version: 2, at: minute(40)))))
+  app.advance_to(minute(40))
+  screen = screen_after(edit app)
+  expect screen.contains("expected 8m (not needed now)") and not screen.contains("STUCK")
+}
+
+test "renders of a version or a shot that was never announced are reported" {
+  var app = busy_night()
+  for shot in ["dawn", "stray"] { app.receive(:good(:done(done_of(shot, 1, version: 2)))) }
+  app.advance_to(minute(40))
+  expect screen_after(edit app).contains("and 2 more")
+  screen = screen_after(edit app, "a")
+  expect screen.contains("unplanned dawn has renders of v2") and screen.contains("unplanned stray")
+}
+
 test "lines that were skipped are reported" {
   var app = busy_night()
   for number in [4, 7] { app.receive(:bad(BadLine { number, reason: "it's torn" })) }

@@ -1,0 +1,91 @@
+// What the operator should look at, the most urgent first.
+import ./app { App }
+import ./entry { Attempt }
+import ./explain
+import ./forecast { ShotForecast }
+import ./ledger { Render, track_of }
+import ./suspects { Suspicion }
+import ./words
+
+pub type Kind = hung | suspect | late | unplanned
+
+// `frame` is where to look, in a shot that has a plan.
+pub data Alert { kind: Kind, shot: Text, frame: Int?, text: Text }
+
+pub fn find(app: App) -> List<Alert> {
+  hung_jobs(app)
+    + app.forecast.shots.flat_map(shot => suspect_renders(app, shot))
+    + app.forecast.shots.filter_map(shot => lateness(app, shot))
+    + unplanned_work(app)
+}
+
+// A job stays here after its frame is retried, since its machine is still stuck.
+fn hung_jobs(app: App) -> List<Alert> {
+  var alerts = List<Alert>()
+  for machine, job in app.forecast.jobs {
+    if not job.is_hung { continue }
+    attempt = job.attempt
+    remark = if holds_up_its_shot(app, attempt) { "" } else { " (not needed now)" }
+    text = "{attempt.frame} {attempt.layer} on {machine} {explain.job(job)}{remark}"
+    alerts.push(Alert { kind: :hung, shot: attempt.shot, frame: attempt.frame, text })
+  }
+
+  alerts
+}
+
+fn holds_up_its_shot(app: App, attempt: Attempt) -> Bool {
+  shot = app.shot(attempt.shot) else return true
+  if attempt.version != shot.plan.version { return attempt.version > shot.plan.version }
+  shot.plan.layers.find(attempt.layer) is some(layer)
+    and shot.layers[layer].get(attempt.frame - shot.plan.first)?.state == :hung
+}
+
+// A broken machine spoils many renders, so it gets one alert in each shot, with the first of them.
+fn suspect_renders(app: App, shot: ShotForecast) -> List<Alert> {
+  if shot.frames.all(frame => frame.state is not :suspect and frame.state is not :hung) {
+    return []
+  }
+
+  var found = List<(Render, Text, Suspicion)>()
+  for frame in shot.plan.first..=shot.plan.last {
+    for layer in shot.plan.layers {
+      track = track_of(shot.plan, layer)
+      suspicion = app.forecast.costs.suspicion(track, frame) else continue
+      render = app.farm.ledger.render(track, frame) else panic("only a render can be suspect")
+      found.push((render, layer, suspicion))
+    }
+  }
+
+  found.group_by(((render, _, _)) => render.machine).map((machine, group) => {
+    (render, layer, suspicion) = group[0]
+    more = if group.size > 1 { " +{group.size - 1}" } else { "" }
+    text = "{render.frame} {layer}{more}: {machine} {explain.suspect_result(render, suspicion)}"
+    Alert { kind: :suspect, shot: shot.plan.shot, frame: render.frame, text }
+  })
+}
+
+fn lateness(app: App, shot: ShotForecast) -> Alert? {
+  if shot.verdict is not :late { return none }
+
+  review = app.forecast.review
+  is_short = shot.frames.map(frame => not (frame.ready_at is some(time) and time <= review))
+  first = is_short.find(true).map(index => shot.plan.first + index)
+  var text = "will be {is_short.count(it => it).with_noun("frame", "frames")} short"
+  if shot.ready_at is some(time) { text.add(", and needs {words.duration(time - review)} more") }
+  Alert { kind: :late, shot: shot.plan.shot, frame: first, text }
+}
+
+// Otherwise a lost `shot` line would leave a shot off the screen, or an old version on it as ready.
+fn unplanned_work(app: App) -> List<Alert> {
+  ledger = app.farm.ledger
+  var versions = Set<(Text, Int)>()
+  for track, _ in ledger.tracks {
+    if ledger.plans.get(track.shot) is some(plan) and plan.version >= track.version { continue }
+    versions.add((track.shot, track.version))
+  }
+
+  versions.map(((shot, version)) => {
+    text = "has renders of v{version}, which no shot line has announced"
+    Alert { kind: :unplanned, shot, frame: none, text }
+  })
+}

@@ -12,7 +12,7 @@ const forecast_life = 5s
 
 const review_step = 15m
 
-pub type Page = mosaic | shot(name: Text, frame: Int) | alerts
+pub type Page = mosaic | shot(name: Text, frame: Int) | alerts | machines
 
 pub type App {
   pub readonly local: Zone,
@@ -29,6 +29,7 @@ pub type App {
   // It's a name, so that the selection stays with its shot when the order changes.
   pub selected_shot: Text? = none,
   pub selected_alert: Size = 0,
+  pub selected_machine: Size = 0,
   pub readonly is_worst_first: Bool = false,
 }
 

@@ -3,6 +3,7 @@ import extra/term_ui as ui
 import extra/tui { Style }
 import ./alerts_page
 import ./app { App, Page }
+import ./machines_page
 import ./mosaic
 import ./replay { Replay }
 import ./shot_page
@@ -26,12 +27,14 @@ pub fn show(edit app: App) {
   if ui.is_pressed(:char('+')) or ui.is_pressed(:char('=')) { app.move_review(1) }
   if ui.is_pressed(:char('-')) { app.move_review(-1) }
   if ui.is_pressed(:char('a')) { app.page = :alerts }
+  if ui.is_pressed(:char('m')) { app.page = :machines }
   if ui.is_pressed(:escape) { app.page = :mosaic }
   if ui.is_pressed(:char('q')) { ui.quit() }
 }
 
 table page_keys(page: Page) -> Str {
-  :mosaic     => "Enter open  w worst first  a alerts"
+  :mosaic     => "Enter open  w worst first  a alerts  m machines"
+  :machines   => "Esc back"
   :alerts     => "Enter open  Esc back"
   :shot(_, _) => "←/→ frame  [/] by ten  n next bad frame  Esc back"
 }
@@ -43,6 +46,7 @@ fn show_page(edit app: App) {
       alerts_page.show_summary(app)
     }
     :alerts => alerts_page.show(edit app)
+    :machines => machines_page.show(edit app)
     :shot(name, frame) => {
       shot = app.shot(name) else panic("a shot is never removed")
       app.page = :shot(name, shot_page.show(app, shot, frame))

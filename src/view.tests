@@ -151,6 +151,17 @@ test "renders of a version or a shot that was never announced are reported" {
   expect screen.contains("unplanned dawn has renders of v2") and screen.contains("unplanned stray")
 }
 
+test "m lists the machines, and rates only those that were compared in two shots" {
+  var app = busy_night()
+  expect screen_after(edit app, "m").lines()[3..8] == [
+    "Machine Takes Judged on Now",
+    "ada 1.0× 3 shots chase 3 beauty for 1m, expected 6m",
+    "bea 1.0× 3 shots free, last heard at 22:38",
+    "cy unrated 0 shots hung: chase 2 beauty for 40m, expected 8m",
+    "dud unrated 0 shots away, last heard at 22:00",
+  ]
+}
+
 test "lines that were skipped are reported" {
   var app = busy_night()
   for number in [4, 7] { app.receive(:bad(BadLine { number, reason: "it's torn" })) }

@@ -8,6 +8,9 @@ import ./strip
 
 const max_title_width = 24
 
+// There's always room for a ~, so that the strips don't shift as those come and go.
+const min_time_width = 6
+
 pub table look(verdict: Verdict) -> (Str, Style) {
   :ready   => ("ready", Style { color: :green })
   :on_time => ("on time", Style { color: :cyan })
@@ -32,7 +35,7 @@ pub fn show(edit app: App) {
   widths = Widths {
     title: min(widest(shots, shot => title(shot)), max_title_width),
     count: widest(shots, shot => "{shot.frames.size}/{shot.frames.size}"),
-    time: widest(shots, shot => ready_time(app, shot)),
+    time: max(widest(shots, shot => ready_time(app, shot)), min_time_width),
   }
 
   before = order.find_where(index => app.selected_shot == shots[index].plan.shot) else 0

@@ -15,8 +15,8 @@ pub table look(state: State) -> (Str, Style) {
 }
 
 table legend_title(state: State) -> Str {
-  :waiting => "due in time"
-  :unknown => "no estimate"
+  :waiting => "in time"
+  :unknown => "no ETA"
   else     => state.name
 }
 

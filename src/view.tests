@@ -63,6 +63,12 @@ test "the mosaic has a strip and a verdict for each shot" {
   ]
 }
 
+test "the whole legend fits in 80 columns" {
+  var app = busy_night()
+  expect screen_after(edit app).lines()[22]
+    == "■ complete □ in time ◆ rendering · no ETA × late ? suspect H hung"
+}
+
 test "a later review lets more shots in" {
   var app = busy_night()
   expect screen_after(edit app, "+++-").starts_with("2 of 4 shots watchable at the 23:45 review")

@@ -67,6 +67,8 @@ pub fn Ledger.record(edit self, done: Done) {
 }
 
 pub fn Ledger.render(self, track: Track, frame: Int) -> read Render? {
+  claim (result is not none) == @holds(track, frame)
+
   (try @tracks.get(track)).get(frame)
 }
 

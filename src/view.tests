@@ -1,7 +1,7 @@
 // A Session runs the view with no terminal.
 import time { TimeOfDay }
 import zone { Zone }
-import ./entry { Entry }
+import ./entry { Entry, RenderTime }
 import ./follow { BadLine }
 import ./samples { attempt_of, done_of, minute, plan_of }
 
@@ -182,4 +182,66 @@ test "any keys can be pressed on a screen of any size" (columns: u8, rows: u8, c
     session.send_event(events[choice % events.size])
     _ = render(edit session, edit app)
   }
+}
+
+type Few = Int where 1 <= it <= 3
+type Which = one | two
+type Event = plan | start | failed | done(RenderTime, Size)
+
+// The names are few so that lines meet, but times and sizes may be anything.
+data AnyLine {
+  event: Event,
+  at: Moment,
+  shot: Which,
+  version: Few,
+  frame: Few,
+  layer: Which,
+  machine: Few,
+}
+
+fn AnyLine.entry(self) -> Entry {
+  (shot, layer, machine) = (@shot.name, @layer.name, "node{@machine}")
+  attempt = attempt_of(shot, @frame, machine, @version, layer, @at)
+  match @event {
+    :plan => :shot(entry.Plan { ..plan_of(shot, @frame, @version, ["one", "two"]), at: @at })
+    :start => :start(attempt)
+    :failed => :failed(attempt)
+    :done(took, bytes) => :done(done_of(shot, @frame, machine, took, bytes, @version, layer, @at))
+  }
+}
+
+fn is_in_log(lines: [AnyLine], plan: entry.Plan, frame: Int, layer: Which) -> Bool {
+  lines.any(
+    line => line.event is :done(_, _)
+      and line.shot.name == plan.shot
+      and line.version == plan.version
+      and line.frame == frame
+      and line.layer == layer
+  )
+}
+
+test "any log can be shown, and no shot is ready without all its renders" (lines: List<AnyLine>) {
+  var app = App.new(Zone.new_utc(), minute(0), TimeOfDay { hour: 9, minute: 0, second: 0, ms: 0 })
+  for line in lines { app.receive(:good(line.entry())) }
+  app.advance_to(minute(40))
+
+  for shot in app.forecast.shots {
+    frames = List.filled_by(shot.plan.last, index => index + 1)
+    complete =
+      frames.count(frame => Which.all.all(layer => is_in_log(lines, shot.plan, frame, layer)))
+    expect shot.complete_frames == complete
+    if shot.verdict is :ready { expect complete == frames.size }
+  }
+
+  for keys in ["", "\r", "a", "m"] { _ = screen_after(edit app, keys) }
+}
+
+test "a night at either end of the calendar can be shown" {
+  now = time.parse(each("0000-01-01T00:00:00Z", "9999-12-31T23:59:59Z")) else panic("it's valid")
+  local = zone.parse_posix(each("UTC0", "HST10", "JST-9")) else panic("it's valid")
+  var app = App.new(local, now, TimeOfDay { hour: 9, minute: 0, second: 0, ms: 0 })
+  app.receive(:good(:shot(plan_of("chase", 2))))
+  app.receive(:good(:done(done_of("chase", 1, at: now))))
+  app.advance_to(now)
+  expect screen_after(edit app, "+").contains("1/2")
 }

@@ -31,9 +31,7 @@ pub type Costs {
 }
 
 pub fn Costs.of(ledger: Ledger) -> Costs {
-  lineups = ledger.tracks.map((track, renders) => {
-    (track, Lineup.new(renders.values().sorted_by(render => render.frame)))
-  })
+  lineups = suspects.line_up(ledger)
 
   series =
     lineups.map(((track, lineup)) => Series { shot: track.shot, renders: lineup.full_sized() })

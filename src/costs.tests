@@ -61,6 +61,18 @@ test "a machine that spoils frames in every shot isn't taken for a fast one" {
   expect costs.suspicion(beauty, 2) is not none and not costs.speeds.rating("dud").is_known()
 }
 
+test "a whole track from one machine is suspect if that machine spoiled a frame elsewhere" {
+  machine = each("dud", "cy")
+  costs = costs_after([
+    done_of("calm", 1),
+    done_of("calm", 2, "dud", 4s, 900),
+    done_of("calm", 3, "bea"),
+    done_of("chase", 1, machine, 4s, 900),
+    done_of("chase", 2, machine, 4s, 900),
+  ])
+  expect (costs.suspicion(beauty, each(1, 2)) is not none) == (machine == "dud")
+}
+
 test "with no neighbors, the estimate comes from the nearest thing that's known" {
   costs = costs_after([
     done_of("chase", 1, took: 20m),

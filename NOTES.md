@@ -13,3 +13,27 @@
 5. A frame between two finished neighbors is estimated between their costs, and a suspect frame is never used as a neighbor.
 6. A narrow screen never hides a bad frame behind the good ones that share its cell.
 7. The log is never changed, and a line that can't be read is reported, not dropped in silence.
+
+## Other rules
+The log:
+- Lines count in the log's order. A later `done` replaces an earlier one, and a finished layer stays finished while it's rendered again.
+- A second `shot` line for the same version changes its frames, layers or priority, and keeps its place in the queue. One for a lower version is ignored.
+- Renders of a shot or version that hasn't been announced are kept, and raise an alert until it is.
+- A shot may have a million renders (frames times layers), frame numbers may reach a billion either way, and a render may take a year. A line beyond those is skipped and reported, so that a slip can't use up the memory.
+- The screen gives the number of skipped lines, and the reason for the last.
+- A log that's rotated or rewritten is read from its top, and what was known before is kept. So restart the program for a new night.
+- The log has to be a plain file that exists at the start. If it goes missing later, the screen says so and keeps trying.
+
+The forecast:
+- The review is the first time that the local clock shows `--review` after the program starts, or in a replay, after the log's first line. It doesn't move on to the next day.
+- The farm is assumed to take shots by priority and then by age, and to give each render, frame by frame, to the first free machine.
+- A machine isn't counted on while it's hung, or if it has no job and has been silent for 15 minutes and for three times its last render.
+- Machines are compared on neighboring frames that are at most four apart. Each shot casts one vote, and the rating is the median vote, within 20 times typical either way.
+- Past the last finished frame, the estimate is the median of the nearest three. A layer with none goes by its newest version that has some, then by that layer in other shots, and then by all layers.
+- A time is rough if over a quarter of the work queued up to that shot's end has no neighbors. A shot is tight if a tenth more time would make it late, or half more if it's rough.
+- A stuck shot's time assumes that its hung frame is restarted now.
+
+Alerts:
+- A render looks hung after three times its estimate for that machine (ten times, with no neighbors), once it's also five minutes over. Until something has finished, nothing looks hung.
+- A render is suspect if its output is empty, or if it's under a fifth of the size and a quarter of the time of the nearest frames from other machines. It counts as complete, but its shot isn't called watchable until it's rendered again.
+- A layer that one machine rendered alone is compared with itself. If that machine has written tiny files, it's compared with the same layer elsewhere.

@@ -44,10 +44,13 @@ fn poll(edit app: App, edit log: Follower) {
 // A night's renders are too many to copy for each key, so the view runs without undo.
 fn run_on_screen(edit app: App, interval: Duration, keep_up: fn(edit App)) -> ui.Ending {
   (ending, received) = terminal.full_screen(time_to_stop, screen => with ScreenIo = screen.io() {
-    ui.run_without_undo(view: (edit provider) => with ui.View = edit provider {
-      if ui.every("keep up", interval) { keep_up(edit app) }
-      view.show(edit app)
-    })
+    ui.run_without_undo(
+      ui.Options { theme: view.theme },
+      (edit provider) => with ui.View = edit provider {
+        if ui.every("keep up", interval) { keep_up(edit app) }
+        view.show(edit app)
+      },
+    )
   }) catch e {
     fail Failure { message: "can't use the terminal: {e}" }
   }

@@ -39,8 +39,10 @@ pub fn show(edit app: App) {
   }
 
   before = order.find_where(index => app.selected_shot == shots[index].plan.shot) else 0
-  selected =
-    ui.list("shots", order.size, before, row => { show_row(app, shots[order[row]], widths) })
+  selected = ui.list("shots", order.size, before, row => {
+    show_row(app, shots[order[row]], widths, is_selected: row == before)
+  })
+
   shot = shots[order[selected]]
   app.selected_shot = shot.plan.shot
 
@@ -64,10 +66,10 @@ pub fn ready_time(app: App, shot: ShotForecast) -> Text {
   if shot.is_rough { "~{app.clock(time)}" } else { app.clock(time) }
 }
 
-fn show_row(app: App, shot: ShotForecast, widths: Widths) {
+fn show_row(app: App, shot: ShotForecast, widths: Widths, is_selected: Bool) {
   (verdict, style) = look(shot.verdict)
   ui.row(gap: 1, () => {
-    ui.label(title(shot), width: :fixed(widths.title))
+    ui.label(title(shot), Style { reverse: is_selected }, width: :fixed(widths.title))
     strip.show(shot.frames)
     ui.label(
       "{shot.complete_frames}/{shot.frames.size}",

@@ -46,14 +46,14 @@ pub fn cell_states(frames: [Outlook], width: Size) -> List<State> {
   states
 }
 
-// `cursor` is the index of a frame whose cell is highlighted.
+// `cursor` is the index of a frame whose cell is underlined.
 pub fn show(frames: [Outlook], cursor: Size? = none) {
   ui.canvas(height: :fixed(1), (edit canvas) => {
     if canvas.columns == 0 { return }
     marked = cursor.map(index => column_of(index, frames.size, canvas.columns))
     for column, state in cell_states(frames, canvas.columns) {
       (glyph, style) = look(state)
-      canvas.put(column, 0, glyph, Style { ..style, reverse: marked == column })
+      canvas.put(column, 0, glyph, Style { ..style, underline: marked == column })
     }
   })
 }

@@ -10,6 +10,9 @@ import ./shot_page
 import ./strip
 import ./words
 
+// In reverse video a full cell would look like an empty one, so the selection is underlined.
+pub const theme = ui.Theme { selection: Style { bold: true, underline: true } }
+
 const warning = Style { color: :red, bold: true }
 
 pub fn show(edit app: App) {

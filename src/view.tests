@@ -69,6 +69,12 @@ test "the whole legend fits in 80 columns" {
     == "■ complete □ in time ◆ rendering · no ETA × late ? suspect H hung"
 }
 
+test "the selected shot's name is in reverse video, and its cells aren't" {
+  var app = busy_night(), session = ui.Session.new((80, 24), theme)
+  session.send_keys(down)
+  expect ui.highlighted_text(render(edit session, edit app)).trim() == "calm v1"
+}
+
 test "a later review lets more shots in" {
   var app = busy_night()
   expect screen_after(edit app, "+++-").starts_with("2 of 4 shots watchable at the 23:45 review")

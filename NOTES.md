@@ -1,9 +1,7 @@
 # Notes
 
 ## Open questions
-- SPEC.md gives no format for the completion log. This program defines one, in JSON Lines, so a real farm needs a small hook or converter.
-- SPEC.md doesn't say what makes a version current. Here it's the highest that a `shot` line has announced, so going back to older work takes a new number.
-- "Comparison elsewhere" is taken to mean in another shot. So on a night with only one shot, every machine counts as typical.
+None.
 
 ## Rules that must always hold
 1. A frame is complete only when all its layers are rendered at the shot's current version.
@@ -16,6 +14,7 @@
 
 ## Other rules
 The log:
+- A shot's current version is the highest that a `shot` line has announced, so going back to older work takes a new number.
 - Lines count in the log's order. A later `done` replaces an earlier one, and a finished layer stays finished while it's rendered again.
 - A second `shot` line for the same version changes its frames, layers or priority, and keeps its place in the queue. One for a lower version is ignored.
 - Renders of a shot or version that hasn't been announced are kept, and raise an alert until it is.
@@ -28,6 +27,7 @@ The forecast:
 - The review is the first time that the local clock shows `--review` after the program starts, or in a replay, after the log's first line. It doesn't move on to the next day.
 - The farm is assumed to take shots by priority and then by age, and to give each render, frame by frame, to the first free machine.
 - A machine isn't counted on while it's hung, or if it has no job and has been silent for 15 minutes and for three times its last render.
+- "Comparison elsewhere" means in another shot. So on a night with only one shot, every machine counts as typical.
 - Machines are compared on neighboring frames that are at most four apart. Each shot casts one vote, and the rating is the median vote, within 20 times typical either way.
 - Past the last finished frame, the estimate is the median of the nearest three. A layer with none goes by its newest version that has some, then by that layer in other shots, and then by all layers.
 - A time is rough if over a quarter of the work queued up to that shot's end has no neighbors. A shot is tight if a tenth more time would make it late, or half more if it's rough.

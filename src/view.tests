@@ -251,3 +251,86 @@ test "a night at either end of the calendar can be shown" {
   app.advance_to(now)
   expect screen_after(edit app, "+").contains("1/2")
 }
+
+// What a frame comes out as. A space is one that hasn't begun.
+table time_and_size(kind: u8) -> (Duration, Size)? {
+  '.'  => (600s, 40_000_000)
+  'x'  => (4s, 2000)
+  'L'  => (4s, 8_000_000)
+  'l'  => (149s, 7_999_999)
+  's'  => (150s, 2000)
+  else => none
+}
+
+// Announces a version of the chase, and has the machines render it in turn, a letter to a frame.
+fn App.render_chase(edit self, kinds: Str, version: Int = 1, machines: Str = "abcdef") {
+  @receive(:good(:shot(plan_of("chase", kinds.size, version))))
+  for index, kind in kinds.bytes {
+    (took, bytes) = time_and_size(kind) else continue
+    machine = "{Char(machines[(index + 1) % machines.size])}"
+    @receive(:good(:done(done_of("chase", index + 1, machine, took, bytes, version))))
+  }
+
+  @advance_to(minute(5))
+}
+
+// The chase is the only shot, and the review is four hours off.
+fn chase_night(kinds: Str, machines: Str = "abcdef") -> App {
+  var app = App.new(Zone.new_utc(), minute(0), TimeOfDay { hour: 2, minute: 5, second: 0, ms: 0 })
+  app.render_chase(kinds, machines: machines)
+  app
+}
+
+// The chase's strip, progress and verdict, as the mosaic shows them.
+fn chase_row(take app: App) -> Text {
+  screen = screen_after(edit app)
+  row = screen.lines()[3].words().list()
+  "{row[2]} {row[3]} {row[5..].join(" ")}"
+}
+
+fn chase_frame(take app: App, frame: Int) -> Text {
+  app.page = :shot("chase", frame)
+  screen_after(edit app)
+}
+
+test "a run of spoiled frames holds its shot back until it's rendered again" {
+  var app = chase_night(".........xxxx...........")
+  expect chase_row(app) == "■■■■■■■■■????■■■■■■■■■■■ 24/24 CHECK"
+  screen = screen_after(edit app)
+  expect screen.starts_with("0 of 1 shot")
+  expect screen.contains("suspect chase 10 beauty: e wrote 2 kB in 4s, not 40.0 MB in 10m")
+
+  app.render_chase(".".repeat(24))
+  expect chase_row(app) == "■■■■■■■■■■■■■■■■■■■■■■■■ 24/24 ready"
+}
+
+test "a run is found however long it is" {
+  expect chase_row(chase_night(".xxxxxxxxxxxxxxxxxxxxxx."))
+    == "■??????????????????????■ 24/24 CHECK"
+}
+
+test "a run is found however many broken machines share it" {
+  machines = "abcdefa" + each("xyzxyzxyzxyz", "wxyzwxyzwxyz") + "abcdef"
+  expect chase_row(chase_night("......xxxxxxxxxxxx......", machines))
+    == "■■■■■■????????????■■■■■■ 24/24 CHECK"
+}
+
+test "a run is suspect only under a fifth of the size and a quarter of the time" {
+  expect chase_row(chase_night(".........LLLL..........."))
+    == "■■■■■■■■■■■■■■■■■■■■■■■■ 24/24 ready"
+  expect chase_row(chase_night(".........llll..........."))
+    == "■■■■■■■■■????■■■■■■■■■■■ 24/24 CHECK"
+  expect chase_row(chase_night(".........xsxx..........."))
+    == "■■■■■■■■■?■??■■■■■■■■■■■ 24/24 CHECK"
+}
+
+test "a run reaches over unfinished frames, and isn't used to estimate them" {
+  app = chase_night("........xxxx       .....")
+  expect chase_row(app) == "■■■■■■■■????□□□□□□□■■■■■ 17/24 CHECK"
+  expect chase_frame(app, 13).contains("About 10m, going by its neighbors")
+}
+
+test "a tiny run at the start or the end may be where an effect begins or ends" {
+  expect chase_row(chase_night(each("xxxxxxxxxxxx............", "............xxxxxxxxxxxx")))
+    == "■■■■■■■■■■■■■■■■■■■■■■■■ 24/24 ready"
+}

@@ -1,4 +1,8 @@
-import ./samples { minute }
+import sim
+import ./entry { Done }
+import ./farm { Farm }
+import ./forecast { Forecast }
+import ./samples { done_of, minute, plan_of }
 
 table time_and_size(kind: u8) -> (Duration, Size) {
   'x'  => (5s, 900)
@@ -41,4 +45,129 @@ test "a stretch that's tiny on every machine is just a light part of the shot" {
 test "a lone machine is compared with itself" {
   expect flags("aaaaaaa", "...x...") == "...?..."
   expect flags("a", "x") == "." and flags("", "") == ""
+}
+
+// The rest draws whole nights, and holds the forecast up against a slow reading of the rules.
+
+const frames_in_shot = 16
+
+// These lie on both sides of a fifth, and of a quarter, of each other.
+const drawn_sizes = [0, 2000, 2000, 100_000, 7_999_999, 8_000_000, 40_000_000, 300_000_000]
+const drawn_times = [0s, 4s, 4s, 30s, 60s, 149s, 150s, 600s, 3000s]
+
+// How long each machine takes, in halves of the drawn time.
+const drawn_paces = [2, 2, 6, 1, 2, 2, 2, 2]
+
+// Each track is rendered in full, but for a few gaps, by some of the machines. Then stretches of it
+// are rendered again, and may come out as anything, on those machines or on others.
+fn draw_night(shots: Int) -> List<Done> {
+  var night = List<Done>()
+  for shot in ["chase", "calm", "blast"][..shots] {
+    for version in sim.one_of([[1, 2, 4], [4, 1, 2], [2, 4, 1]])[..1 + Sim.below(3)] {
+      for layer in ["beauty", "fx"] {
+        full = done_of(shot, 1, took: 600s, bytes: 40_000_000, version: version, layer: layer)
+        draw_stretch(edit night, full, frames_in_shot, first_machine: 0)
+        for _ in 0..Sim.below(4) {
+          frame = 1 + Sim.below(frames_in_shot)
+          odd = Done {
+            ..full,
+            frame,
+            seconds: sim.one_of(drawn_times),
+            bytes: sim.one_of(drawn_sizes),
+          }
+
+          last = frame + Sim.below(frames_in_shot - frame + 1)
+          draw_stretch(edit night, odd, last, first_machine: sim.one_of([0, 4]))
+        }
+      }
+    }
+  }
+
+  night
+}
+
+fn draw_stretch(edit night: List<Done>, first: Done, last: Int, first_machine: Int) {
+  machines = 1 + Sim.below(drawn_paces.size - first_machine)
+  for frame in first.frame..=last {
+    if Sim.below(8) == 7 { continue }
+    machine = first_machine + frame % machines
+    seconds = first.seconds * drawn_paces[machine] / 2
+    night.push(Done { ..first, frame, machine: "node{machine}", seconds })
+  }
+}
+
+fn farm_after(night: [Done]) -> Farm {
+  var farm = Farm.new()
+  for done in night {
+    farm.apply(:shot(plan_of(done.shot, frames_in_shot, done.version, ["beauty", "fx"])))
+    farm.apply(:done(done))
+  }
+
+  farm
+}
+
+fn forecast_of(farm: Farm) -> Forecast { Forecast.of(farm, minute(5), minute(6000)) }
+
+fn is_far_below(render: Render, other: Render, speeds: Speeds) -> Bool {
+  render.bytes * 5 < other.bytes and speeds.cost(render) * 4 < speeds.cost(other)
+}
+
+// Tries every run that the render is part of.
+fn is_spoiled_in_dip(track: Map<Int, Render>, render: Render, speeds: Speeds) -> Bool {
+  renders = track.values()
+  bounds = renders.filter(other => is_far_below(render, other, speeds))
+  bounds.any(before => bounds.any(after => {
+    run = renders.filter(other => before.frame < other.frame < after.frame)
+    run.has(render) and run.all(other => other.bytes * 5 < min(before.bytes, after.bytes))
+  }))
+}
+
+test "no shot with a spoiled render is watchable" (_seed: u64) {
+  farm = farm_after(draw_night(1 + Sim.below(3)))
+  forecast = forecast_of(farm)
+  for track, renders in farm.ledger.tracks {
+    for frame, render in renders {
+      if not is_spoiled_in_dip(renders, render, forecast.costs.speeds) { continue }
+      expect forecast.costs.suspicion(track, frame) is not none
+      for shot in forecast.shots {
+        if (shot.plan.shot, shot.plan.version) != (track.shot, track.version) { continue }
+        expect not shot.verdict.is_watchable
+      }
+    }
+  }
+}
+
+// With one shot every machine is typical, so there's just one answer.
+test "nothing is suspect but by a rule" (_seed: u64) {
+  farm = farm_after(draw_night(1))
+  costs = forecast_of(farm).costs
+  for (track, lineup) in line_up(farm.ledger) {
+    for index, render in lineup.renders {
+      is_spoiled = lineup.suspicion(index, costs.speeds) is not none
+        or is_spoiled_in_dip(farm.ledger.tracks[track], render, costs.speeds)
+      expect (costs.suspicion(track, render.frame) is not none) == is_spoiled
+    }
+  }
+}
+
+test "suspects are left out of ratings and estimates, and full-sized others aren't" (_seed: u64) {
+  farm = farm_after(draw_night(2 + Sim.below(2)))
+  costs = forecast_of(farm).costs
+  var series = List<speeds.Series>()
+  for (track, lineup) in line_up(farm.ledger) {
+    renders = lineup.full_sized().filter(render => costs.suspicion(track, render.frame) is none)
+    series.push(speeds.Series { shot: track.shot, renders })
+
+    sound = lineup.renders.filter(render => costs.suspicion(track, render.frame) is none)
+    sound_costs = sound.map(render => costs.speeds.cost(render))
+    for frame in 1..=frames_in_shot {
+      estimate = costs.estimate(track, frame) else continue
+      expect (estimate.basis is :neighbors) == not sound.is_empty()
+      if sound.is_empty() { continue }
+      expect sound_costs.any(cost => cost <= estimate.cost)
+      expect sound_costs.any(cost => cost >= estimate.cost)
+    }
+  }
+
+  expect costs.speeds == Speeds.of(series)
 }

@@ -1,6 +1,6 @@
 // Estimates what a frame's layer will cost, which is the time that a typical machine takes for it.
 import ./ledger { Ledger, Track }
-import ./speeds { Series, Speeds }
+import ./speeds { Speeds }
 import ./suspects { Lineup, Suspicion }
 
 // Past the last finished frame, this many decide the estimate, so that one odd frame doesn't.
@@ -31,12 +31,8 @@ pub type Costs {
 }
 
 pub fn Costs.of(ledger: Ledger) -> Costs {
-  lineups = suspects.line_up(ledger)
-
-  series =
-    lineups.map(((track, lineup)) => Series { shot: track.shot, renders: lineup.full_sized() })
-
-  var costs = Costs { speeds: Speeds.of(series) }
+  var lineups = suspects.line_up(ledger)
+  var costs = Costs { speeds: suspects.judge(edit lineups) }
   for (track, lineup) in lineups { costs.add_track(track, lineup) }
   costs.find_usual_costs()
   costs
@@ -45,7 +41,7 @@ pub fn Costs.of(ledger: Ledger) -> Costs {
 fn Costs.add_track(edit self, track: Track, lineup: Lineup) {
   var points = List<Point>()
   for index, render in lineup.renders {
-    if lineup.suspicion(index, @speeds) is some(suspicion) {
+    if lineup.suspects.get(index) is some(suspicion) {
       @suspects.get_or_insert(track, Map())[render.frame] = suspicion
     } else {
       points.push(Point { frame: render.frame, cost: @speeds.cost(render) })

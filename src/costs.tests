@@ -61,6 +61,61 @@ test "a machine that spoils frames in every shot isn't taken for a fast one" {
   expect costs.suspicion(beauty, 2) is not none and not costs.speeds.rating("dud").is_known()
 }
 
+// Two shots, whose frames 4 to 11 go in turn to four machines that render nothing else.
+fn two_dips(took: Duration) -> List<Done> {
+  var finished = List<Done>()
+  for shot in ["chase", "calm"] {
+    for frame in 1..=14 {
+      finished.push(
+        if 4 <= frame <= 11 {
+          done_of(shot, frame, "dud{frame % 4}", took, 900)
+        } else {
+          done_of(shot, frame, "node{frame % 3}")
+        }
+      )
+    }
+  }
+
+  finished
+}
+
+test "machines that share a dip in every shot aren't taken for fast ones" {
+  costs = costs_after(two_dips(2m))
+  expect costs.suspicion(beauty, each(4..12)) == :tiny_and_fast(10m, 5_000_000)
+  expect costs.speeds.rating("dud{each(0..4)}").shots == 0
+}
+
+test "a dip that took its time isn't suspect, and still counts toward the ratings" {
+  costs = costs_after(two_dips(10m))
+  expect costs.suspicion(beauty, each(4..12)) is none
+  expect costs.speeds.rating("dud{each(0..4)}").shots == 2
+}
+
+test "times in a dip are corrected for machine speed" {
+  var finished = two_dips(6m)
+  for shot in ["dawn", "blast", "storm"] {
+    for frame in 1..=8 {
+      (machine, took) = if frame == 4 { ("dud3", 30m) } else { ("node{frame % 3}", 10m) }
+      finished.push(done_of(shot, frame, machine, took))
+    }
+  }
+
+  costs = costs_after(finished)
+  expect costs.suspicion(beauty, 7) == :tiny_and_fast(30m, 5_000_000)
+  expect costs.suspicion(beauty, 8) is none
+}
+
+test "what's usual for a dip is the least of the two around it, and of dips the widest" {
+  finished = two_dips(4s) + [
+    done_of("chase", 3, "node0", 8m, 9_000_000),
+    done_of("chase", 12, "node0", 12m, 4_000_000),
+    done_of("chase", 6, "dud2", 1m, 90_000),
+    done_of("chase", 9, "dud1", 1m, 90_000),
+  ]
+  expect costs_after(finished.filter(done => done.shot == "chase")).suspicion(beauty, each(6..10))
+    == :tiny_and_fast(8m, 4_000_000)
+}
+
 test "a whole track from one machine is suspect if that machine spoiled a frame elsewhere" {
   machine = each("dud", "cy")
   costs = costs_after([

@@ -2,16 +2,25 @@
 //
 // A broken machine fails quickly, so it takes many frames in a row, and those would vouch for each
 // other. So a render's witnesses are the nearest renders of other machines, one from each.
+//
+// A missing file spoils frames on every machine, witnesses included. So a run of tiny renders is
+// also held against the two on either side of it.
 import ./ledger { Ledger, Render, Track }
-import ./speeds { Speeds }
+import ./speeds { Series, Speeds }
 
 const witnesses_on_each_side = 3
 
-// A render is suspect if its witnesses are this many times larger, and this many times slower.
+// A render is suspect if what's usual is this many times larger, and this many times slower.
 const tiny_factor = 5
 const fast_factor = 4
 
 pub type Suspicion = empty | tiny_and_fast(usual_time: Duration, usual_bytes: Size)
+
+// What a render is held against. `cost` is on a typical machine.
+type Usual { cost: Duration, bytes: Size }
+
+// The positions of two renders, where all those between are tiny beside both. Dips can nest.
+type Dip { before: Int, after: Int }
 
 // The renders of one track in the order of their frames, each with its witnesses' positions.
 pub type Lineup {
@@ -19,6 +28,11 @@ pub type Lineup {
   witnesses: List<List<Int>>,
   // A render from another track, which takes the place of all the witnesses.
   outside_witness: Render? = none,
+  dips: List<Dip>,
+  // What `judge` has found, by position.
+  pub readonly suspects: Map<Int, Suspicion> = Map(),
+  // The positions that machines aren't rated on, besides those that the witnesses find tiny.
+  withheld: Set<Int> = Set(),
 }
 
 // A broken machine can take a whole track, and leave no witness in it. So if it has written tiny
@@ -73,7 +87,8 @@ fn Lineup.new(take renders: List<Render>) -> Lineup {
     }
   }
 
-  Lineup { renders, witnesses }
+  dips = find_dips(renders)
+  Lineup { renders, witnesses, dips }
 }
 
 // One step of a sweep along the track. `recent` has the last render of each of the last few
@@ -96,27 +111,100 @@ fn Lineup.usual<T: Copy + Ordered>(self, index: Int, measure: fn(Render) -> T) -
 
 fn Lineup.is_tiny(self, index: Int) -> Bool {
   bytes = @renders[index].bytes
-  bytes == 0 or (@usual(index, other => other.bytes) is some(usual) and bytes * tiny_factor < usual)
+  bytes == 0
+    or (@usual(index, other => other.bytes) is some(usual) and is_tiny_beside(bytes, usual))
 }
 
-// Machines are rated on these alone. Otherwise one that fails every frame would be rated as very
-// fast, and its times would then look normal.
-pub fn Lineup.full_sized(self) -> List<Render> {
+// A render is only passed by one scan for each factor of five in the sizes, so this is quick.
+fn find_dips(renders: [Render]) -> List<Dip> {
+  var dips = List<Dip>()
+  for before in 0..renders.size {
+    var largest: Size = 0
+    for after in before + 2..renders.size {
+      largest = max(largest, renders[after - 1].bytes)
+      if not is_tiny_beside(largest, renders[before].bytes) { break }
+      if is_tiny_beside(largest, renders[after].bytes) { dips.push(Dip { before, after }) }
+    }
+  }
+
+  dips
+}
+
+// Finds every lineup's suspects, and returns the machines' speeds without them.
+//
+// Each depends on the other, since a machine that was rated on its spoiled frames would look very
+// fast, and its times would then look normal. So a render that's small enough to be suspect is
+// withheld from the ratings until its time has cleared it. After that the suspects only grow, and
+// it's rare to need a second round.
+pub fn judge(edit lineups: List<(Track, Lineup)>) -> Speeds {
+  for edit pair in lineups { pair.1.withheld = pair.1.without_tiny(pair.1.in_dips()) }
+
+  loop {
+    speeds = Speeds.of(lineups.map(((track, lineup)) => {
+      Series { shot: track.shot, renders: lineup.rated() }
+    }))
+
+    var is_settled = true
+    for edit pair in lineups {
+      edit lineup = pair.1
+      lineup.find_suspects(speeds)
+      withheld = lineup.without_tiny(lineup.suspects.keys())
+      if withheld != lineup.withheld { is_settled = false }
+      lineup.withheld = withheld
+    }
+
+    if is_settled { return speeds }
+  }
+}
+
+fn Lineup.in_dips(self) -> List<Int> {
+  @dips.flat_map(dip => List.filled_by(dip.after - dip.before - 1, step => dip.before + 1 + step))
+}
+
+fn Lineup.without_tiny(self, positions: [Int]) -> Set<Int> {
+  Set.of(positions.filter(index => not @is_tiny(index)))
+}
+
+// Machines are rated on these alone.
+fn Lineup.rated(self) -> List<Render> {
   var kept = List<Render>()
   for index, render in @renders {
-    if not @is_tiny(index) { kept.push(render) }
+    if not @withheld.has(index) and not @is_tiny(index) { kept.push(render) }
   }
 
   kept
 }
 
-pub fn Lineup.suspicion(self, index: Int, speeds: Speeds) -> Suspicion? {
+// Where several rules fit, the last one here says what's usual.
+fn Lineup.find_suspects(edit self, speeds: Speeds) {
+  for dip in @dips.sorted_by(dip => dip.after - dip.before) {
+    (before, after) = (@renders[dip.before], @renders[dip.after])
+    cost = min(speeds.cost(before), speeds.cost(after))
+    usual = Usual { cost, bytes: min(before.bytes, after.bytes) }
+    for index in dip.before + 1..dip.after {
+      if compare(@renders[index], usual, speeds) is some(found) { @suspects[index] = found }
+    }
+  }
+
+  for index in 0..@renders.size {
+    if @suspicion(index, speeds) is some(found) { @suspects[index] = found }
+  }
+}
+
+// What the render's witnesses make of it.
+fn Lineup.suspicion(self, index: Int, speeds: Speeds) -> Suspicion? {
   render = @renders[index]
   if render.bytes == 0 { return :empty }
   if not @is_tiny(index) { return none }
 
-  usual_cost = try @usual(index, other => speeds.cost(other))
-  if speeds.cost(render) * fast_factor >= usual_cost { return none }
-  usual_time = speeds.rating(render.machine).time_for(usual_cost)
-  :tiny_and_fast(usual_time, try @usual(index, other => other.bytes))
+  cost = try @usual(index, other => speeds.cost(other))
+  compare(render, Usual { cost, bytes: try @usual(index, other => other.bytes) }, speeds)
 }
+
+fn compare(render: Render, usual: Usual, speeds: Speeds) -> Suspicion? {
+  if not is_tiny_beside(render.bytes, usual.bytes) { return none }
+  if speeds.cost(render) * fast_factor >= usual.cost { return none }
+  :tiny_and_fast(speeds.rating(render.machine).time_for(usual.cost), usual.bytes)
+}
+
+fn is_tiny_beside(bytes: Size, usual: Size) -> Bool { bytes * tiny_factor < usual }

@@ -38,7 +38,7 @@ test "nor do those of two broken machines" {
   expect flags("abcyzyzyzyzyzabc", "...xxxxxxxxxx...") == "...??????????..."
 }
 
-test "a stretch that's tiny on every machine is just a light part of the shot" {
+test "witnesses take a stretch that's tiny on every machine for a light part of the shot" {
   expect flags("abcdabcdabcdabcd", "xxxxxxxx........") == "................"
 }
 
@@ -153,12 +153,16 @@ test "nothing is suspect but by a rule" (_seed: u64) {
 test "suspects are left out of ratings and estimates, and full-sized others aren't" (_seed: u64) {
   farm = farm_after(draw_night(2 + Sim.below(2)))
   costs = forecast_of(farm).costs
-  var series = List<speeds.Series>()
+  var series = List<Series>()
   for (track, lineup) in line_up(farm.ledger) {
-    renders = lineup.full_sized().filter(render => costs.suspicion(track, render.frame) is none)
-    series.push(speeds.Series { shot: track.shot, renders })
+    var sound = List<Render>(), full_sized = List<Render>()
+    for index, render in lineup.renders {
+      if costs.suspicion(track, render.frame) is not none { continue }
+      sound.push(render)
+      if not lineup.is_tiny(index) { full_sized.push(render) }
+    }
 
-    sound = lineup.renders.filter(render => costs.suspicion(track, render.frame) is none)
+    series.push(Series { shot: track.shot, renders: full_sized })
     sound_costs = sound.map(render => costs.speeds.cost(render))
     for frame in 1..=frames_in_shot {
       estimate = costs.estimate(track, frame) else continue

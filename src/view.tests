@@ -334,3 +334,42 @@ test "a tiny run at the start or the end may be where an effect begins or ends" 
   expect chase_row(chase_night(each("xxxxxxxxxxxx............", "............xxxxxxxxxxxx")))
     == "■■■■■■■■■■■■■■■■■■■■■■■■ 24/24 ready"
 }
+
+test "a version that's all spoiled is suspect, and doesn't vouch for the next" {
+  var app = chase_night(".".repeat(24))
+  for version in [2, 3] {
+    app.render_chase("x".repeat(24), version)
+    expect chase_row(app) == "???????????????????????? 24/24 CHECK"
+    expect chase_frame(app, 1).contains("Suspect: b wrote 2 kB in 4s, not 40.0 MB in 10m.")
+  }
+
+  app.render_chase(".".repeat(24), 4)
+  expect chase_row(app) == "■■■■■■■■■■■■■■■■■■■■■■■■ 24/24 ready"
+}
+
+test "a spoiled version isn't used to estimate the rest of itself" {
+  var app = chase_night(".".repeat(24))
+  app.render_chase("xxxxxxxxxxxx            ", 2)
+  expect chase_row(app) == "????????????□□□□□□□□□□□□ 12/24 CHECK"
+  expect chase_frame(app, 13).contains("About 10m, going by another version")
+}
+
+test "a tiny run at the end is suspect if it wasn't tiny before, until it's rendered again" {
+  var app = chase_night(".".repeat(24))
+  app.render_chase("............xxxxxxxxxxxx", 2)
+  expect chase_row(app) == "■■■■■■■■■■■■???????????? 24/24 CHECK"
+  app.render_chase("            ............", 2)
+  expect chase_row(app) == "■■■■■■■■■■■■■■■■■■■■■■■■ 24/24 ready"
+}
+
+test "a run that was just as tiny in the version before is a light part of the shot" {
+  var app = chase_night("xxxxxxxxxxxx............")
+  app.render_chase("xxxxxxxxxxxx............", 2)
+  expect chase_row(app) == "■■■■■■■■■■■■■■■■■■■■■■■■ 24/24 ready"
+}
+
+test "a version is suspect only under a fifth of the size and a quarter of the time" {
+  var app = chase_night(".".repeat(24))
+  app.render_chase("ssssssssllllllllLLLLLLLL", 2)
+  expect chase_row(app) == "■■■■■■■■????????■■■■■■■■ 24/24 CHECK"
+}

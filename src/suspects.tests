@@ -1,4 +1,5 @@
 import sim
+import ./costs { Costs }
 import ./entry { Done }
 import ./farm { Farm }
 import ./forecast { Forecast }
@@ -122,12 +123,30 @@ fn is_spoiled_in_dip(track: Map<Int, Render>, render: Render, speeds: Speeds) ->
   }))
 }
 
+// Counts down through the earlier versions.
+fn is_spoiled_since_earlier(ledger: Ledger, track: Track, render: Render, costs: Costs) -> Bool {
+  for version in reverse 0..track.version {
+    earlier = Track { ..track, version }
+    other = ledger.render(earlier, render.frame) else continue
+    if costs.suspicion(earlier, render.frame) is none {
+      return is_far_below(render, other, costs.speeds)
+    }
+  }
+
+  false
+}
+
+fn is_spoiled(ledger: Ledger, track: Track, render: Render, costs: Costs) -> Bool {
+  is_spoiled_in_dip(ledger.tracks[track], render, costs.speeds)
+    or is_spoiled_since_earlier(ledger, track, render, costs)
+}
+
 test "no shot with a spoiled render is watchable" (_seed: u64) {
   farm = farm_after(draw_night(1 + Sim.below(3)))
   forecast = forecast_of(farm)
   for track, renders in farm.ledger.tracks {
     for frame, render in renders {
-      if not is_spoiled_in_dip(renders, render, forecast.costs.speeds) { continue }
+      if not is_spoiled(farm.ledger, track, render, forecast.costs) { continue }
       expect forecast.costs.suspicion(track, frame) is not none
       for shot in forecast.shots {
         if (shot.plan.shot, shot.plan.version) != (track.shot, track.version) { continue }
@@ -143,9 +162,9 @@ test "nothing is suspect but by a rule" (_seed: u64) {
   costs = forecast_of(farm).costs
   for (track, lineup) in line_up(farm.ledger) {
     for index, render in lineup.renders {
-      is_spoiled = lineup.suspicion(index, costs.speeds) is not none
-        or is_spoiled_in_dip(farm.ledger.tracks[track], render, costs.speeds)
-      expect (costs.suspicion(track, render.frame) is not none) == is_spoiled
+      fits_a_rule = lineup.suspicion(index, costs.speeds) is not none
+        or is_spoiled(farm.ledger, track, render, costs)
+      expect (costs.suspicion(track, render.frame) is not none) == fits_a_rule
     }
   }
 }

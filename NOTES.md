@@ -11,7 +11,7 @@ None.
 5. A frame between two finished neighbors is estimated between their costs, and a suspect frame is never used as a neighbor.
 6. A narrow screen never hides a bad frame behind the good ones that share its cell.
 7. The log is never changed, and a line that can't be read is reported, not dropped in silence.
-8. A shot with a render that the rule for dips describes is never called watchable, however many frames and machines are involved.
+8. A shot with a render that the rule for dips or the rule for earlier versions describes is never called watchable, however many frames and machines are involved.
 9. A suspect render is never used to estimate another frame, and never makes its machine look fast.
 
 ## Other rules
@@ -40,5 +40,6 @@ Alerts:
 - A render is suspect if its output is empty, or if it's under a fifth of the size and a quarter of the time of the nearest frames from other machines. It counts as complete, but its shot isn't called watchable until it's rendered again.
 - A layer that one machine rendered alone is compared with itself. If that machine has written tiny files, it's compared with the same layer elsewhere.
 - Among the finished renders of a layer and version, in frame order, a run is a dip if each is under a fifth of the size of both the render before the run and the one after it. A render in a dip is suspect if it also took under a quarter of the time of both.
-- For the usual size and time, an alert gives those of the nearest frames if they make the render suspect. Otherwise it gives the smaller size and the smaller time of the two around the dip, and where dips nest, that's the widest one that makes it suspect.
+- A render is suspect if it's under a fifth of the size and a quarter of the time of the same frame and layer in the newest earlier version that has it, passing over versions where it's suspect too.
+- For the usual size and time, an alert gives those of the nearest frames if they make the render suspect. Otherwise it gives the smaller size and the smaller time of the two around the dip, and where dips nest, that's the widest one that makes it suspect. Failing both, it gives the earlier version's.
 - Times are corrected for machine speed. A render that's small enough to be suspect is first judged by ratings that leave out all such renders, so that spoiled frames can't excuse each other. If it's cleared it counts toward the ratings, unless it's tiny beside the nearest frames.

@@ -116,6 +116,67 @@ test "what's usual for a dip is the least of the two around it, and of dips the 
     == :tiny_and_fast(8m, 4_000_000)
 }
 
+// A version of two shots. Its odd frames go to `machine`, and its even ones to a typical one.
+fn version_of(version: Int, machine: Str, took: Duration, bytes: Size) -> List<Done> {
+  var finished = List<Done>()
+  for shot in ["chase", "calm"] {
+    for frame in 1..=6 {
+      (name, time) = if frame % 2 == 1 { (machine, took) } else { ("ada", 10m) }
+      finished.push(done_of(shot, frame, name, time, bytes, version))
+    }
+  }
+
+  finished
+}
+
+test "a machine that spoils a version of every shot isn't taken for a fast one" {
+  costs = costs_after(version_of(1, "bea", 10m, 5_000_000) + version_of(2, "dud", 2m, 900))
+  expect costs.suspicion(Track { ..beauty, version: 2 }, each(1, 3, 5))
+    == :tiny_and_fast(10m, 5_000_000)
+  expect costs.speeds.rating("dud").shots == 0
+}
+
+test "a version that's only smaller still rates its machines, and is what the next is held against" {
+  costs = costs_after(
+    version_of(1, "bea", 10m, 5_000_000)
+      + version_of(2, "slug", 30m, 500_000)
+      + version_of(3, "dud", 2m, 900)
+  )
+  expect costs.speeds.rating("slug").slowness == 3000
+  expect costs.suspicion(Track { ..beauty, version: 2 }, 1) is none
+  expect costs.suspicion(Track { ..beauty, version: 3 }, 1) == :tiny_and_fast(10m, 500_000)
+}
+
+test "a render that's only found once its machine is rated slow is left out of the ratings too" {
+  finished = version_of(1, "bea", 10m, 5_000_000)
+    + version_of(2, "slug", 30m, 500_000)
+    + [done_of("dawn", 1), done_of("dawn", 2)]
+    + [done_of("dawn", 1, "slug", 6m, 900, 2), done_of("dawn", 2, "ada", 10m, 900, 2)]
+  costs = costs_after(finished)
+  expect costs.suspicion(Track { ..beauty, shot: "dawn", version: 2 }, 1)
+    == :tiny_and_fast(30m, 5_000_000)
+  expect costs.speeds.rating("slug").shots == 2
+}
+
+test "what's usual comes from the witnesses, or else the dip, or else the earlier version" {
+  var finished = List<Done>()
+  for frame in 1..=18 {
+    (took, bytes) = match frame {
+      4 | 9..=13 | 16..=18 => (4s, 900)
+      5 | 8 => (8m, 4_000_000)
+      else => (10m, 5_000_000)
+    }
+
+    finished.push(done_of("chase", frame, "node{frame}", took, bytes))
+    finished.push(done_of("chase", frame, "node{frame}", 20m, 9_000_000, version: 0))
+  }
+
+  costs = costs_after(finished)
+  expect costs.suspicion(beauty, 4) == :tiny_and_fast(10m, 5_000_000)
+  expect costs.suspicion(beauty, 11) == :tiny_and_fast(8m, 4_000_000)
+  expect costs.suspicion(beauty, 18) == :tiny_and_fast(20m, 9_000_000)
+}
+
 test "a whole track from one machine is suspect if that machine spoiled a frame elsewhere" {
   machine = each("dud", "cy")
   costs = costs_after([

@@ -4,7 +4,8 @@
 // other. So a render's witnesses are the nearest renders of other machines, one from each.
 //
 // A missing file spoils frames on every machine, witnesses included. So a run of tiny renders is
-// also held against the two on either side of it.
+// also held against the two on either side of it, and each render against its frame in an earlier
+// version.
 import ./ledger { Ledger, Render, Track }
 import ./speeds { Series, Speeds }
 
@@ -137,7 +138,15 @@ fn find_dips(renders: [Render]) -> List<Dip> {
 // withheld from the ratings until its time has cleared it. After that the suspects only grow, and
 // it's rare to need a second round.
 pub fn judge(edit lineups: List<(Track, Lineup)>) -> Speeds {
-  for edit pair in lineups { pair.1.withheld = pair.1.without_tiny(pair.1.in_dips()) }
+  histories = find_histories(lineups)
+  for history in histories {
+    var largest = Map<Int, Size>()
+    for position in history {
+      edit lineup = lineups[position].1
+      lineup.withheld = lineup.without_tiny(lineup.small_enough_to_suspect(largest))
+      if position != history.last() { lineup.note_sizes(edit largest) }
+    }
+  }
 
   loop {
     speeds = Speeds.of(lineups.map(((track, lineup)) => {
@@ -145,20 +154,60 @@ pub fn judge(edit lineups: List<(Track, Lineup)>) -> Speeds {
     }))
 
     var is_settled = true
-    for edit pair in lineups {
-      edit lineup = pair.1
-      lineup.find_suspects(speeds)
-      withheld = lineup.without_tiny(lineup.suspects.keys())
-      if withheld != lineup.withheld { is_settled = false }
-      lineup.withheld = withheld
+    for history in histories {
+      var earlier = Map<Int, Usual>()
+      for position in history {
+        edit lineup = lineups[position].1
+        lineup.find_suspects(earlier, speeds)
+        if position != history.last() { lineup.note_sound_renders(edit earlier, speeds) }
+
+        withheld = lineup.without_tiny(lineup.suspects.keys())
+        if withheld != lineup.withheld { is_settled = false }
+        lineup.withheld = withheld
+      }
     }
 
     if is_settled { return speeds }
   }
 }
 
-fn Lineup.in_dips(self) -> List<Int> {
-  @dips.flat_map(dip => List.filled_by(dip.after - dip.before - 1, step => dip.before + 1 + step))
+// For each layer of each shot, the positions of its lineups from the oldest version to the newest.
+fn find_histories(lineups: [(Track, Lineup)]) -> List<List<Int>> {
+  List
+    .filled_by(lineups.size, position => position)
+    .sorted_by(position => lineups[position].0.version)
+    .group_by(position => (lineups[position].0.shot, lineups[position].0.layer))
+    .values()
+}
+
+// `largest` has each frame's greatest size in earlier versions, since it isn't yet known which of
+// them a render will be held against.
+fn Lineup.small_enough_to_suspect(self, largest: Map<Int, Size>) -> List<Int> {
+  var small = List<Int>()
+  for dip in @dips {
+    for index in dip.before + 1..dip.after { small.push(index) }
+  }
+
+  for index, render in @renders {
+    bytes = largest.get(render.frame) else continue
+    if is_tiny_beside(render.bytes, bytes) { small.push(index) }
+  }
+
+  small
+}
+
+fn Lineup.note_sizes(self, edit largest: Map<Int, Size>) {
+  for render in @renders {
+    edit bytes = largest.get_or_insert(render.frame, render.bytes)
+    bytes = max(bytes, render.bytes)
+  }
+}
+
+fn Lineup.note_sound_renders(self, edit earlier: Map<Int, Usual>, speeds: Speeds) {
+  for index, render in @renders {
+    if @suspects.has(index) { continue }
+    earlier[render.frame] = Usual { cost: speeds.cost(render), bytes: render.bytes }
+  }
 }
 
 fn Lineup.without_tiny(self, positions: [Int]) -> Set<Int> {
@@ -175,8 +224,14 @@ fn Lineup.rated(self) -> List<Render> {
   kept
 }
 
-// Where several rules fit, the last one here says what's usual.
-fn Lineup.find_suspects(edit self, speeds: Speeds) {
+// `earlier` has each frame as it was in the newest earlier version where it isn't suspect. Where
+// several rules fit, the last one here says what's usual.
+fn Lineup.find_suspects(edit self, earlier: Map<Int, Usual>, speeds: Speeds) {
+  for index in 0..@renders.size {
+    usual = earlier.get(@renders[index].frame) else continue
+    if compare(@renders[index], usual, speeds) is some(found) { @suspects[index] = found }
+  }
+
   for dip in @dips.sorted_by(dip => dip.after - dip.before) {
     (before, after) = (@renders[dip.before], @renders[dip.after])
     cost = min(speeds.cost(before), speeds.cost(after))

@@ -116,12 +116,34 @@ fn Lineup.is_tiny(self, index: Int) -> Bool {
     or (@usual(index, other => other.bytes) is some(usual) and is_tiny_beside(bytes, usual))
 }
 
+spec fn is_dip(renders: [Render], before: Int, after: Int) -> Bool {
+  0 <= before and before + 1 < after < renders.size and every index in before + 1..after {
+    renders[index].bytes * 5 < min(renders[before].bytes, renders[after].bytes)
+  }
+}
+
 // A render is only passed by one scan for each factor of five in the sizes, so this is quick.
 fn find_dips(renders: [Render]) -> List<Dip> {
+  // Every dip is found, however long it is, and nothing else is.
+  claim every dip: Dip { result.has(dip) == is_dip(renders, dip.before, dip.after) }
+
   var dips = List<Dip>()
   for before in 0..renders.size {
+    invariant every dip: Dip {
+      dips.has(dip) == (dip.before < before and is_dip(renders, dip.before, dip.after))
+    }
+
     var largest: Size = 0
     for after in before + 2..renders.size {
+      invariant every index in before + 1..after - 1 { renders[index].bytes <= largest }
+      invariant largest == 0
+        or any index in before + 1..after - 1 { renders[index].bytes == largest }
+      invariant every dip: Dip {
+        dips.has(dip)
+          == ((dip.before < before or (dip.before == before and dip.after < after))
+            and is_dip(renders, dip.before, dip.after))
+      }
+
       largest = max(largest, renders[after - 1].bytes)
       if not is_tiny_beside(largest, renders[before].bytes) { break }
       if is_tiny_beside(largest, renders[after].bytes) { dips.push(Dip { before, after }) }

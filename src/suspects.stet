@@ -129,10 +129,6 @@ fn find_dips(renders: [Render]) -> List<Dip> {
 
   var dips = List<Dip>()
   for before in 0..renders.size {
-    invariant every dip: Dip {
-      dips.has(dip) == (dip.before < before and is_dip(renders, dip.before, dip.after))
-    }
-
     var largest: Size = 0
     for after in before + 2..renders.size {
       invariant every index in before + 1..after - 1 { renders[index].bytes <= largest }

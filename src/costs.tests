@@ -85,6 +85,16 @@ test "machines that share a dip in every shot aren't taken for fast ones" {
   expect costs.speeds.rating("dud{each(0..4)}").shots == 0
 }
 
+test "nor is one that rushes through a dip while the others there take their time" {
+  finished = two_dips(10m).map(done => {
+    if done.machine == "dud0" { Done { ..done, seconds: 2m } } else { done }
+  })
+
+  costs = costs_after(finished)
+  expect costs.suspicion(beauty, each(4, 8)) == :tiny_and_fast(10m, 5_000_000)
+  expect costs.speeds.rating("dud0").shots == 0
+}
+
 test "a dip that took its time isn't suspect, and still counts toward the ratings" {
   costs = costs_after(two_dips(10m))
   expect costs.suspicion(beauty, each(4..12)) is none

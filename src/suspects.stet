@@ -153,36 +153,24 @@ fn find_dips(renders: [Render]) -> List<Dip> {
 //
 // Each depends on the other, since a machine that was rated on its spoiled frames would look very
 // fast, and its times would then look normal. So a render that's small enough to be suspect is
-// withheld from the ratings until its time has cleared it. After that the suspects only grow, and
-// it's rare to need a second round.
+// withheld from the ratings until its time has cleared it. The ratings may then change and turn up
+// more suspects. None is ever taken back, so the rounds come to an end.
 pub fn judge(edit lineups: List<(Track, Lineup)>) -> Speeds {
   histories = find_histories(lineups)
-  for history in histories {
-    var largest = Map<Int, Size>()
-    for position in history {
-      edit lineup = lineups[position].1
-      lineup.withheld = lineup.without_tiny(lineup.small_enough_to_suspect(largest))
-      if position != history.last() { lineup.note_sizes(edit largest) }
-    }
-  }
+  for history in histories { withhold_small_renders(edit lineups, history) }
 
   loop {
     speeds = Speeds.of(lineups.map(((track, lineup)) => {
       Series { shot: track.shot, renders: lineup.rated() }
     }))
 
-    var is_settled = true
-    for history in histories {
-      var earlier = Map<Int, Usual>()
-      for position in history {
-        edit lineup = lineups[position].1
-        lineup.find_suspects(earlier, speeds)
-        if position != history.last() { lineup.note_sound_renders(edit earlier, speeds) }
+    for history in histories { find_suspects_in(edit lineups, history, speeds) }
 
-        withheld = lineup.without_tiny(lineup.suspects.keys())
-        if withheld != lineup.withheld { is_settled = false }
-        lineup.withheld = withheld
-      }
+    var is_settled = true
+    for edit pair in lineups {
+      withheld = pair.1.without_tiny(pair.1.suspects.keys())
+      if withheld != pair.1.withheld { is_settled = false }
+      pair.1.withheld = withheld
     }
 
     if is_settled { return speeds }
@@ -198,33 +186,38 @@ fn find_histories(lineups: [(Track, Lineup)]) -> List<List<Int>> {
     .values()
 }
 
-// `largest` has each frame's greatest size in earlier versions, since it isn't yet known which of
-// them a render will be held against.
-fn Lineup.small_enough_to_suspect(self, largest: Map<Int, Size>) -> List<Int> {
-  var small = List<Int>()
-  for dip in @dips {
-    for index in dip.before + 1..dip.after { small.push(index) }
-  }
+// It isn't yet known which earlier version a render will be held against, so this takes the
+// largest.
+fn withhold_small_renders(edit lineups: List<(Track, Lineup)>, history: [Int]) {
+  var largest = Map<Int, Size>()
+  for position in history {
+    edit lineup = lineups[position].1
+    var small = List<Int>()
+    for dip in lineup.dips {
+      for index in dip.before + 1..dip.after { small.push(index) }
+    }
 
-  for index, render in @renders {
-    bytes = largest.get(render.frame) else continue
-    if is_tiny_beside(render.bytes, bytes) { small.push(index) }
-  }
+    for index, render in lineup.renders {
+      earlier_bytes = largest.get(render.frame) else 0
+      if is_tiny_beside(render.bytes, earlier_bytes) { small.push(index) }
+      if position != history.last() { largest[render.frame] = max(earlier_bytes, render.bytes) }
+    }
 
-  small
-}
-
-fn Lineup.note_sizes(self, edit largest: Map<Int, Size>) {
-  for render in @renders {
-    edit bytes = largest.get_or_insert(render.frame, render.bytes)
-    bytes = max(bytes, render.bytes)
+    lineup.withheld = lineup.without_tiny(small)
   }
 }
 
-fn Lineup.note_sound_renders(self, edit earlier: Map<Int, Usual>, speeds: Speeds) {
-  for index, render in @renders {
-    if @suspects.has(index) { continue }
-    earlier[render.frame] = Usual { cost: speeds.cost(render), bytes: render.bytes }
+fn find_suspects_in(edit lineups: List<(Track, Lineup)>, history: [Int], speeds: Speeds) {
+  var earlier = Map<Int, Usual>()
+  for position in history {
+    edit lineup = lineups[position].1
+    lineup.find_suspects(earlier, speeds)
+    if position == history.last() { break }
+
+    for index, render in lineup.renders {
+      if lineup.suspects.has(index) { continue }
+      earlier[render.frame] = Usual { cost: speeds.cost(render), bytes: render.bytes }
+    }
   }
 }
 

@@ -14,7 +14,7 @@ PATIENCE_SECONDS = 90
 NOW = time.strftime("%Y-%m-%dT%H:%M:%SZ", time.gmtime())
 
 
-def write_night(log, shots, frames, layers, finished_frames, machines):
+def write_night(log, shots, frames, layers, finished_frames, machines, spoiled=()):
     names = [f"layer{index}" for index in range(layers)]
     count = 0
     for shot in range(shots):
@@ -25,6 +25,8 @@ def write_night(log, shots, frames, layers, finished_frames, machines):
                 count += 1
                 work = {"frame": frame, "layer": layer, "machine": f"node{count % machines}"}
                 result = {"seconds": 600 + count % 97, "bytes": 5_000_000}
+                if frame in spoiled:
+                    result = {"seconds": 4, "bytes": 2000}
                 print(json.dumps({"event": "done", **common, **work, **result}), file=log)
 
 
@@ -37,9 +39,9 @@ def wait_for(keyboard, text):
     print(f"  {text}: {time.monotonic() - began:.2f} s")
 
 
-def check(shots, frames, layers, finished_frames, machines):
+def check(shots, frames, layers, finished_frames, machines, spoiled=()):
     with open("night.log", "w") as log:
-        write_night(log, shots, frames, layers, finished_frames, machines)
+        write_night(log, shots, frames, layers, finished_frames, machines, spoiled)
 
     keyboard, terminal = pty.openpty()
     fcntl.ioctl(terminal, termios.TIOCSWINSZ, struct.pack("4H", 40, 120, 0, 0))
@@ -47,6 +49,9 @@ def check(shots, frames, layers, finished_frames, machines):
     os.close(terminal)
     try:
         wait_for(keyboard, f"{shots * finished_frames:,} of {shots * frames:,} frames")
+        if spoiled:
+            os.write(keyboard, b"\x0c")
+            wait_for(keyboard, "CHECK")
         for key, text in [(b"\r", "▲"), (b"m", "Judged"), (b"a", "Enter")]:
             # Only changed cells are sent, so Ctrl-L asks for the whole screen.
             os.write(keyboard, key + b"\x0c")
@@ -70,3 +75,4 @@ def check(shots, frames, layers, finished_frames, machines):
 
 check(shots=200, frames=100, layers=5, finished_frames=80, machines=499)
 check(shots=1, frames=100_000, layers=10, finished_frames=90_000, machines=499)
+check(shots=1, frames=1_000_000, layers=1, finished_frames=1_000_000, machines=499, spoiled=range(2, 1_000_000))

@@ -113,6 +113,85 @@ fn is_far_below(render: Render, other: Render, speeds: Speeds) -> Bool {
   render.bytes * 5 < other.bytes and speeds.cost(render) * 4 < speeds.cost(other)
 }
 
+fn lower_median<T: Copy + Ordered>(values: [T]) -> T { values.sorted()[(values.size - 1) / 2] }
+
+fn is_from_one_machine(renders: [Render]) -> Bool {
+  Set.of(renders.map(render => render.machine)).size == 1
+}
+
+// Walks away from the render in each direction, and takes the first from each of three machines.
+fn nearest_in_track(renders: [Render], render: Render) -> List<Render> {
+  is_alone = is_from_one_machine(renders)
+  var nearest = List<Render>()
+  for is_after in [false, true] {
+    side = renders
+      .filter(other => other.frame != render.frame and (other.frame > render.frame) == is_after)
+      .sorted_by(other => (other.frame - render.frame).abs())
+    var picked = List<Render>()
+    for other in side {
+      is_new = (picked + [render]).all(seen => seen.machine != other.machine)
+      if is_new or is_alone { picked.push(other) }
+    }
+
+    nearest.extend(picked.first_items(3))
+  }
+
+  nearest
+}
+
+fn is_tiny_among(render: Render, nearest: [Render]) -> Bool {
+  render.bytes == 0
+    or (not nearest.is_empty() and render.bytes * 5 < lower_median(nearest.map(it => it.bytes)))
+}
+
+fn is_tiny_in_track(renders: [Render], render: Render) -> Bool {
+  is_tiny_among(render, nearest_in_track(renders, render))
+}
+
+fn has_written_tiny_files(ledger: Ledger, machine: Str) -> Bool {
+  ledger.tracks.any((_, track) => {
+    renders = track.values()
+    renders.any(render => render.machine == machine and is_tiny_in_track(renders, render))
+  })
+}
+
+// A render of the layer from elsewhere, if that's what the track has to be held against.
+fn stand_in_for(ledger: Ledger, track: Track) -> Render? {
+  own = ledger.tracks[track].values()
+  if not is_from_one_machine(own) or not has_written_tiny_files(ledger, own[0].machine) {
+    return none
+  }
+
+  var examples = List<Render>()
+  for other, by_frame in ledger.tracks {
+    renders = by_frame.values().sorted_by(render => render.frame)
+    if other.layer != track.layer or is_from_one_machine(renders) { continue }
+    examples.push(renders.first_where(it => not is_tiny_in_track(renders, it)) else continue)
+  }
+
+  if examples.is_empty() { return none }
+  examples.sorted_by(example => example.bytes)[(examples.size - 1) / 2]
+}
+
+// Each of the track's renders in order, with those that count as its nearest.
+fn with_nearest(ledger: Ledger, track: Track) -> List<(Render, List<Render>)> {
+  renders = ledger.tracks[track].values().sorted_by(render => render.frame)
+  stand_in = stand_in_for(ledger, track)
+  renders.map(render => {
+    (render, if stand_in is some(other) { [other] } else { nearest_in_track(renders, render) })
+  })
+}
+
+// What the alert should say, if the render is empty or far below its nearest.
+fn suspicion_among(render: Render, nearest: [Render], speeds: Speeds) -> Suspicion? {
+  if render.bytes == 0 { return :empty }
+  if not is_tiny_among(render, nearest) { return none }
+  cost = lower_median(nearest.map(other => speeds.cost(other)))
+  if speeds.cost(render) * 4 >= cost { return none }
+  bytes = lower_median(nearest.map(other => other.bytes))
+  :tiny_and_fast(speeds.rating(render.machine).time_for(cost), bytes)
+}
+
 // Tries every run that the render is part of.
 fn is_spoiled_in_dip(track: Map<Int, Render>, render: Render, speeds: Speeds) -> Bool {
   renders = track.values()
@@ -156,13 +235,40 @@ test "no shot with a spoiled render is watchable" (_seed: u64) {
   }
 }
 
+test "a render that's far below its nearest is suspect, and they say what's usual" (_seed: u64) {
+  farm = farm_after(draw_night(1 + Sim.below(3)))
+  costs = forecast_of(farm).costs
+  for track, _ in farm.ledger.tracks {
+    for (render, nearest) in with_nearest(farm.ledger, track) {
+      expected = suspicion_among(render, nearest, costs.speeds) else continue
+      expect costs.suspicion(track, render.frame) == expected
+    }
+  }
+}
+
+// A drawn night seldom has odd frames in a track that one machine rendered alone.
+test "each pattern of spoiled frames on a lone machine is judged as the slow reading says" {
+  pattern = each(0..128)
+  renders = List.filled_by(7, frame => {
+    (took, bytes) = time_and_size(if ((pattern >> frame) & 1) == 1 { 'x' } else { '.' })
+    Render { frame, at: minute(0), machine: "ada", took, bytes }
+  })
+
+  lineup = Lineup.new(renders)
+  speeds = Speeds.of([])
+  for index, render in renders {
+    expect lineup.suspicion(index, speeds)
+      == suspicion_among(render, nearest_in_track(renders, render), speeds)
+  }
+}
+
 // With one shot every machine is typical, so there's just one answer.
 test "nothing is suspect but by a rule" (_seed: u64) {
   farm = farm_after(draw_night(1))
   costs = forecast_of(farm).costs
-  for (track, lineup) in line_up(farm.ledger) {
-    for index, render in lineup.renders {
-      fits_a_rule = lineup.suspicion(index, costs.speeds) is not none
+  for track, _ in farm.ledger.tracks {
+    for (render, nearest) in with_nearest(farm.ledger, track) {
+      fits_a_rule = suspicion_among(render, nearest, costs.speeds) is not none
         or is_spoiled(farm.ledger, track, render, costs)
       expect (costs.suspicion(track, render.frame) is not none) == fits_a_rule
     }
@@ -173,12 +279,12 @@ test "suspects are left out of ratings and estimates, and full-sized others aren
   farm = farm_after(draw_night(2 + Sim.below(2)))
   costs = forecast_of(farm).costs
   var series = List<Series>()
-  for (track, lineup) in line_up(farm.ledger) {
+  for track, _ in farm.ledger.tracks {
     var sound = List<Render>(), full_sized = List<Render>()
-    for index, render in lineup.renders {
+    for (render, nearest) in with_nearest(farm.ledger, track) {
       if costs.suspicion(track, render.frame) is not none { continue }
       sound.push(render)
-      if not lineup.is_tiny(index) { full_sized.push(render) }
+      if not is_tiny_among(render, nearest) { full_sized.push(render) }
     }
 
     series.push(Series { shot: track.shot, renders: full_sized })

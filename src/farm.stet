@@ -1,6 +1,6 @@
 // All that the log has said so far: the ledger, and what each machine is doing.
-import ./entry { Attempt, Done, Entry }
-import ./ledger { Ledger, Track }
+import ./entry { Attempt, Done, Entry, Plan }
+import ./ledger { Ledger, Track, is_for }
 
 // A machine that reports only its completions is silent for a whole render, so its silence is
 // measured against its last one.
@@ -13,6 +13,40 @@ pub data Machine { last_heard: Moment, last_took: Duration = 0s, job: Attempt? =
 pub type Farm {
   pub readonly ledger: Ledger = Ledger.new(),
   pub readonly machines: Map<Text, Machine> = Map(),
+  // Every entry that has been applied, in order.
+  pub readonly log: ProofOnly<List<Entry>> = proof_only([]),
+}
+  // The ledger has a render exactly when the log does, and it's the one from the last such line.
+  claim every track: Track, frame: Int {
+    match last_done(@log, track, frame) {
+      some(done) => @ledger.render(track, frame) is some(render) and render.is_from(done)
+      none => not @ledger.holds(track, frame)
+    }
+  }
+  // A shot has a plan exactly when it was announced, with the frames and layers of its current
+  // line.
+  claim every shot: Text {
+    match current_line(@log, shot) {
+      some(line) => @ledger.plans.get(shot) is some(plan) and Plan { ..plan, at: line.at } == line
+      none => not @ledger.plans.has(shot)
+    }
+  }
+
+pub spec fn last_done(log: [Entry], track: Track, frame: Int) -> Done? {
+  last = try log.last()
+  if last is :done(done) and is_for(done, track, frame) { return done }
+  last_done(log[..log.size - 1], track, frame)
+}
+
+// The last of the lines that announce the shot's highest version.
+pub spec fn current_line(log: [Entry], shot: Text) -> Plan? {
+  last = try log.last()
+  before = current_line(log[..log.size - 1], shot)
+  if last is :shot(line) and line.shot == shot and line.version >= (before?.version else 0) {
+    return line
+  }
+
+  before
 }
 
 pub fn Farm.new() -> Farm { Farm {} }
@@ -23,6 +57,9 @@ pub fn track_of_attempt(attempt: Attempt) -> Track {
 
 // Entries count in the log's order, so that one wrong clock can't outrank every later line.
 pub fn Farm.apply(edit self, entry: Entry) {
+  claim @log == old @log + [entry]
+
+  @log = proof_only(@log + [entry])
   match entry {
     :shot(plan) => @ledger.announce(plan)
     :start(attempt) => @start(attempt)

@@ -13,6 +13,10 @@ pub type Ledger {
   pub readonly plans: Map<Text, Plan> = Map(),
   pub readonly tracks: Map<Track, Map<Int, Render>> = Map(),
 }
+  claim every shot, plan in @plans { plan.shot == shot }
+  claim every _, renders in @tracks {
+    every frame, render in renders { render.frame == frame }
+  }
 
 pub fn Ledger.new() -> Ledger { Ledger {} }
 
@@ -20,8 +24,17 @@ pub fn track_of(plan: Plan, layer: Str) -> Track {
   Track { shot: plan.shot, version: plan.version, layer }
 }
 
-spec fn Ledger.holds(self, track: Track, frame: Int) -> Bool {
+pub spec fn Ledger.holds(self, track: Track, frame: Int) -> Bool {
   @tracks.get(track) is some(renders) and renders.has(frame)
+}
+
+pub spec fn is_for(done: Done, track: Track, frame: Int) -> Bool {
+  (done.shot, done.version, done.layer, done.frame)
+    == (track.shot, track.version, track.layer, frame)
+}
+
+pub spec fn Render.is_from(self, done: Done) -> Bool {
+  (@at, @machine, @took, @bytes) == (done.at, done.machine, done.seconds, done.bytes)
 }
 
 // Makes this the shot's current plan, unless a later version has been announced.
@@ -29,6 +42,15 @@ pub fn Ledger.announce(edit self, plan: Plan) {
   // The current version is the highest so far, and announcing it renders nothing.
   claim @plans.get(plan.shot)?.version
     == max(plan.version, (old @plans).get(plan.shot)?.version else 0)
+
+  // Its frames and layers are those of the last line for that version.
+  claim @plans.get(plan.shot) is some(current)
+    and if current.version == plan.version {
+      Plan { ..current, at: plan.at } == plan
+    } else {
+      (old @plans).get(plan.shot) == current
+    }
+
   claim every other: Text {
     other == plan.shot or @plans.get(other) == (old @plans).get(other)
   }
@@ -51,6 +73,15 @@ pub fn Ledger.record(edit self, done: Done) {
       == ((old self).holds(track, frame)
         or (frame == done.frame
           and track == Track { shot: done.shot, version: done.version, layer: done.layer }))
+  }
+
+  // It has the line's machine, time and size, and every other render stays as it was.
+  claim every track: Track, frame: Int {
+    if is_for(done, track, frame) {
+      @render(track, frame) is some(render) and render.is_from(done)
+    } else {
+      @render(track, frame) == (old self).render(track, frame)
+    }
   }
 
   claim identical(@plans, old @plans)

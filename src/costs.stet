@@ -71,7 +71,13 @@ fn median(costs: [Duration]) -> Duration {
   costs.sorted()[costs.size / 2]
 }
 
+pub spec fn Costs.is_suspect(self, track: Track, frame: Int) -> Bool {
+  @suspects.get(track) is some(found) and found.has(frame)
+}
+
 pub fn Costs.suspicion(self, track: Track, frame: Int) -> Suspicion? {
+  claim (result is not none) == @is_suspect(track, frame)
+
   (try @suspects.get(track)).get(frame)
 }
 

@@ -1,7 +1,10 @@
 // Works out, for one moment, when every frame should be ready and which shots make the review.
+part promises
+
 import ./costs { Costs, Estimate }
-import ./entry { Plan }
-import ./farm { Farm, track_of_attempt }
+import ./entry { Name, Plan }
+import ./facts { Facts, is_stuck, standing_shown }
+import ./farm { Farm, current_line, last_done, track_of_attempt }
 import ./jobs { Job }
 import ./ledger { Ledger, Track, track_of }
 import ./outlook { Outlook, State, Verdict, combine, verdict_on }
@@ -36,17 +39,67 @@ pub data Forecast {
 type Planner {
   now: Moment,
   review: Moment,
+  jobs: ProofOnly<Map<Text, Job>>,
   leading_jobs: Map<Track, Map<Int, Job>>,
   pool: Pool,
   // The cost of all that's been booked, and of the part that wasn't estimated from neighbors.
   booked: Duration = 0s,
   guessed: Duration = 0s,
 }
+  claim agrees_on_what_is_stuck(@leading_jobs, @jobs)
+
+// A shot is ready exactly when every frame is clean. Otherwise it's watchable exactly when it's
+// expected by the review, and no frame has a layer that's suspect or stuck.
+spec fn ShotForecast.is_true_to(self, facts: Facts, review: Moment) -> Bool {
+  frames = range_list(@plan.first, @plan.last + 1)
+  @frames.size == frames.size
+    and (every frame in frames {
+      facts.is_shown_by(@plan, frame, @frames[frame - @plan.first])
+    })
+    and (if @ready_at is some(whole) {
+      every outlook in @frames { outlook.ready_at is some(time) and time <= whole }
+    })
+    and @complete_frames == facts.ledger.progress(@plan)
+    and (@verdict is :ready) == (every frame in frames { facts.is_clean(@plan, frame) })
+    and @verdict.is_watchable
+      == (@verdict is :ready
+        or (@ready_at is some(time)
+          and time <= review
+          and not any frame in frames { facts.is_bad(@plan, frame) }))
+}
 
 pub fn Forecast.of(farm: Farm, now: Moment, review: Moment) -> Forecast {
+  claim result.now == now and result.review == review
+
+  // Each shot that was announced is there once, at its current version.
+  claim result.shots.size == farm.ledger.plans.size
+  claim every _, plan in farm.ledger.plans {
+    any shot in result.shots { shot.plan == plan }
+  }
+
+  claim every shot in result.shots {
+    current_line(farm.log, shot.plan.shot) is some(line)
+      and Plan { ..shot.plan, at: line.at } == line
+  }
+
+  // No machine's job is overlooked.
+  claim every name, machine in farm.machines {
+    if machine.job is some(attempt) { result.jobs.get(name) == Job.of(attempt, result.costs, now) }
+  }
+
+  claim every shot in result.shots {
+    shot.is_true_to(Facts { ledger: farm.ledger, costs: result.costs, jobs: result.jobs }, review)
+  }
+
   costs = Costs.of(farm.ledger)
   var jobs = Map<Text, Job>(), pool = Pool.new()
   for name, machine in farm.machines {
+    invariant every other, seen in farm.machines {
+      if not _rest.has(other) and seen.job is some(attempt) {
+        jobs.get(other) == Job.of(attempt, costs, now)
+      }
+    }
+
     if machine.is_away(now) { continue }
     job = machine.job.map(attempt => Job.of(attempt, costs, now))
     if job is some(running) { jobs[name] = running }
@@ -54,7 +107,14 @@ pub fn Forecast.of(farm: Farm, now: Moment, review: Moment) -> Forecast {
   }
 
   working_machines = pool.size()
-  var planner = Planner { now, review, leading_jobs: leading_jobs(jobs), pool }
+  var planner = Planner {
+    now,
+    review,
+    jobs: proof_only(jobs),
+    leading_jobs: leading_jobs(jobs),
+    pool,
+  }
+
   var shots = List<ShotForecast>()
   for plan in farm.ledger.plans.values().sorted_by(plan => (-Int(plan.priority), plan.at)) {
     shots.push(planner.forecast_shot(plan, farm.ledger, costs))
@@ -63,10 +123,35 @@ pub fn Forecast.of(farm: Farm, now: Moment, review: Moment) -> Forecast {
   Forecast { now, review, costs, shots, jobs, working_machines }
 }
 
+spec fn agrees_on_what_is_stuck(leading: Map<Track, Map<Int, Job>>, jobs: Map<Text, Job>) -> Bool {
+  every track: Track, frame: Int {
+    (job_in(leading, track, frame)?.is_hung == true) == is_stuck(jobs, track, frame)
+  }
+}
+
+spec fn job_in(leading: Map<Track, Map<Int, Job>>, track: Track, frame: Int) -> Job? {
+  (try leading.get(track)).get(frame)
+}
+
 // A render can be on two machines at once, as when a hung one is retried.
 fn leading_jobs(jobs: Map<Text, Job>) -> Map<Track, Map<Int, Job>> {
+  claim agrees_on_what_is_stuck(result, jobs)
+
   var leading = Map<Track, Map<Int, Job>>()
   for _, job in jobs {
+    invariant every track: Track, frame: Int {
+      if job_in(leading, track, frame) is some(best) {
+        best.is_for(track, frame) and any _, other in jobs { other == best }
+      }
+    }
+
+    invariant every name, other in jobs {
+      if not _rest.has(name) {
+        job_in(leading, track_of_attempt(other.attempt), other.attempt.frame) is some(best)
+          and (other.is_hung or not best.is_hung)
+      }
+    }
+
     edit by_frame = leading.get_or_insert(track_of_attempt(job.attempt), Map())
     edit best = by_frame.get_or_insert(job.attempt.frame, job)
     if job.is_better_hope_than(best) { best = job }
@@ -76,17 +161,22 @@ fn leading_jobs(jobs: Map<Text, Job>) -> Map<Track, Map<Int, Job>> {
 }
 
 fn Planner.forecast_shot(edit self, plan: Plan, ledger: Ledger, costs: Costs) -> ShotForecast {
+  claim result.plan == plan
+  claim result.is_true_to(Facts { ledger, costs, jobs: @jobs }, @review)
+  claim @review == old @review and identical(@jobs, old @jobs)
+
+  spec facts = Facts { ledger, costs, jobs: @jobs }
   booked_before = @booked
   tracks = plan.layers.map(layer => track_of(plan, layer))
   var layers = List.filled(tracks.size, List<Outlook>()), frames = List<Outlook>()
-  for frame in plan.first..=plan.last {
-    var parts = List<Outlook>()
-    for index, track in tracks {
-      part = @forecast_render(track, frame, ledger, costs)
-      parts.push(part)
-      layers[index].push(part)
+  for frame in plan.first..plan.last + 1 {
+    invariant frames.size == frame - plan.first
+    invariant every done in plan.first..frame {
+      facts.is_shown_by(plan, done, frames[done - plan.first])
     }
 
+    parts = @forecast_layers(tracks, frame, ledger, costs)
+    for index, part in parts { layers[index].push(part) }
     frames.push(combine(parts))
   }
 
@@ -95,6 +185,23 @@ fn Planner.forecast_shot(edit self, plan: Plan, ledger: Ledger, costs: Costs) ->
   is_rough = @booked > booked_before and @guessed * 4 > @booked
   verdict = verdict_on(frames, @now, @review, is_rough)
   ShotForecast { plan, layers, frames, complete_frames, ready_at, is_rough, verdict }
+}
+
+fn Planner.forecast_layers(
+  edit self,
+  tracks: [Track],
+  frame: Int,
+  ledger: Ledger,
+  costs: Costs,
+) -> List<Outlook> {
+  claim result.size == tracks.size
+  claim every index, track in tracks {
+    standing_shown(result[index]) == Facts { ledger, costs, jobs: @jobs }.standing(track, frame)
+  }
+
+  var parts = List<Outlook>()
+  for track in tracks { parts.push(@forecast_render(track, frame, ledger, costs)) }
+  parts
 }
 
 // Books the render on a machine, unless it's finished or under way.
@@ -107,6 +214,7 @@ fn Planner.forecast_render(
 ) -> Outlook {
   // Nothing is shown as finished unless the log says so for this very version, layer and frame.
   claim (result.state is :complete | :suspect) == (ledger.render(track, frame) is not none)
+  claim standing_shown(result) == Facts { ledger, costs, jobs: @jobs }.standing(track, frame)
 
   if ledger.render(track, frame) is some(render) {
     state: State = if costs.suspicion(track, frame) is none { :complete } else { :suspect }

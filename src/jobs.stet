@@ -2,6 +2,7 @@
 import ./costs { Basis, Costs }
 import ./entry { Attempt }
 import ./farm
+import ./ledger { Track }
 
 // A quick frame can take several times as long just by waiting for its files.
 const min_overrun = 5m
@@ -22,7 +23,14 @@ pub data Job {
   is_hung: Bool = false,
 }
 
+pub spec fn Job.is_for(self, track: Track, frame: Int) -> Bool {
+  (@attempt.shot, @attempt.version, @attempt.layer, @attempt.frame)
+    == (track.shot, track.version, track.layer, frame)
+}
+
 pub fn Job.of(attempt: Attempt, costs: Costs, now: Moment) -> Job {
+  claim result.attempt == attempt
+
   // A machine whose clock is ahead has still started by now.
   elapsed = max(now - attempt.at, 0s)
   estimate = costs.estimate(farm.track_of_attempt(attempt), attempt.frame)

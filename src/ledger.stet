@@ -21,6 +21,9 @@ pub type Ledger {
 pub fn Ledger.new() -> Ledger { Ledger {} }
 
 pub fn track_of(plan: Plan, layer: Str) -> Track {
+  // The claims about verdicts use this too.
+  claim result.shot == plan.shot and result.version == plan.version and result.layer == layer
+
   Track { shot: plan.shot, version: plan.version, layer }
 }
 

@@ -1,0 +1,42 @@
+// The harm that the forecast must never do, stated from the log to the verdict.
+part of forecast
+
+// This is about any one layer of any one frame of a shot on the screen.
+pub proof fn no_false_promise(
+  farm: Farm,
+  now: Moment,
+  review: Moment,
+  index: Int,
+  layer: Name,
+  frame: Int,
+) {
+  spec forecast = Forecast.of(farm, now, review)
+
+  require 0 <= index < forecast.shots.size
+
+  spec shot = forecast.shots[index]
+  spec track = track_of(shot.plan, layer)
+
+  require shot.plan.layers.has(layer), shot.plan.first <= frame <= shot.plan.last
+
+  // The shot isn't called ready unless the log has this render.
+  claim if shot.verdict is :ready { last_done(farm.log, track, frame) is not none }
+
+  // It isn't called watchable if this render is suspect, or is missing and stuck.
+  claim if shot.verdict.is_watchable {
+    if last_done(farm.log, track, frame) is none {
+      not is_stuck(forecast.jobs, track, frame)
+    } else {
+      not forecast.costs.is_suspect(track, frame)
+    }
+  }
+
+  spec facts = Facts { ledger: farm.ledger, costs: forecast.costs, jobs: forecast.jobs }
+  prove shot.is_true_to(facts, review)
+  prove range_list(shot.plan.first, shot.plan.last + 1)[frame - shot.plan.first] == frame
+  prove if shot.verdict is :ready { facts.is_clean(shot.plan, frame) }
+  prove if shot.verdict.is_watchable { not facts.is_bad(shot.plan, frame) }
+  prove if shot.verdict is :ready { facts.standing(track, frame) is :sound }
+  prove if shot.verdict.is_watchable { facts.standing(track, frame) is :sound | :to_come }
+  prove farm.ledger.holds(track, frame) == (last_done(farm.log, track, frame) is not none)
+}

@@ -32,6 +32,12 @@ pub type App {
   pub selected_machine: Size = 0,
   pub readonly is_worst_first: Bool = false,
 }
+  // The forecast that's kept is never behind the log without the app knowing.
+  claim @has_news or is_forecast_of(@farm, @forecast)
+
+spec fn is_forecast_of(farm: Farm, forecast: Forecast) -> Bool {
+  identical(forecast, Forecast.of(farm, forecast.now, forecast.review))
+}
 
 pub fn App.new(local: Zone, now: Moment, review_time: TimeOfDay) -> App {
   farm = Farm.new()
@@ -57,6 +63,12 @@ fn moment_of(local: Zone, wall: LocalTime) -> Moment {
 
 // The screen shows the line after the next `advance_to`.
 pub fn App.receive(edit self, line: Line) {
+  // A line is either applied or reported.
+  claim match line {
+    :good(entry) => @farm.log == old @farm.log + [entry]
+    :bad(bad) => @bad_lines == old @bad_lines + 1 and @last_bad_line == bad
+  }
+
   match line {
     :good(entry) => {
       @farm.apply(entry)
@@ -70,6 +82,8 @@ pub fn App.receive(edit self, line: Line) {
 }
 
 pub fn App.advance_to(edit self, now: Moment) {
+  claim is_forecast_of(@farm, @forecast) and (now - @forecast.now).abs() < 5s
+
   if not @has_news and (now - @forecast.now).abs() < forecast_life { return }
   @forecast = Forecast.of(@farm, now, @forecast.review)
   @has_news = false

@@ -3,6 +3,8 @@
 // Slow frames prove nothing by themselves, since that part of the shot may just be heavy. So each
 // shot casts one vote on a machine, however many frames and layers it has, and one vote is never
 // enough.
+part proofs/speeds
+
 import ./ledger { Render }
 
 // How long a machine takes, in thousandths of what a typical one does. It's held within a factor of
@@ -27,38 +29,85 @@ pub type Speeds { ratings: Map<Text, Rating> }
 pub data Series { shot: Text, renders: List<Render> }
 
 type Comparison { took: Duration, neighbor_took: Duration, neighbor: Text }
+  where took > 0s and neighbor_took > 0s
 
 // A machine's comparisons, by shot.
 type Evidence = Map<Text, List<Comparison>>
 
 pub fn Speeds.of(all_series: [Series]) -> Speeds {
+  // A machine is rated slow only on its own comparisons, with one vote for each shot.
+  claim every machine: Text {
+    if result.rating(machine).slowness > typical {
+      gather_evidence(all_series).get(machine) is some(by_shot)
+        and any known: Map<Text, Slowness> { result.rating(machine).is_borne_out(by_shot, known) }
+    }
+  }
+
+  // However many frames, layers and versions one shot has, it can't get a machine blamed.
+  claim every machine: Text {
+    result.rating(machine).slowness == typical or was_compared_in_two_shots(all_series, machine)
+  }
+
   evidence = gather_evidence(all_series)
   var ratings = Map<Text, Rating>()
   for _ in 0..rounds {
+    invariant is_fair(ratings, evidence)
+
     var known = relative_to_median(ratings)
     for machine, by_shot in evidence {
-      rating = Rating.of(by_shot.map((_, comparisons) => vote(comparisons, known)))
+      invariant is_fair(ratings, evidence)
+
+      rating = rate(by_shot, known)
+      prove rating.is_borne_out(by_shot, known)
       known[machine] = rating.slowness
       ratings[machine] = rating
     }
+  }
+
+  prove every machine, rating in ratings {
+    rating.slowness == typical or was_compared_in_two_shots(all_series, machine)
+  } by {
+    two_entries_are_two_shots(evidence, all_series, machine)
   }
 
   Speeds { ratings }
 }
 
 fn gather_evidence(all_series: [Series]) -> Map<Text, Evidence> {
+  // Each comparison is there, under the shot that it was made in, and nothing else is.
+  claim is_filed_right(result, all_series) and has_no_empty_shot(result)
+
   var evidence = Map<Text, Evidence>()
-  for series in all_series {
-    for index in 1..series.renders.size {
-      before = series.renders[index - 1]
-      after = series.renders[index]
-      if not are_comparable(before, after) { continue }
-      add_comparison(edit evidence, series.shot, before, after)
-      add_comparison(edit evidence, series.shot, after, before)
-    }
+  for at, series in all_series {
+    invariant is_filed_right(evidence, all_series[..at])
+
+    add_series(edit evidence, series)
   }
 
   evidence
+}
+
+fn add_series(edit evidence: Map<Text, Evidence>, series: Series) {
+  claim if has_no_empty_shot(old evidence) { has_no_empty_shot(evidence) }
+  claim every machine: Text, shot: Text, pair: Comparison {
+    is_filed(evidence, machine, shot, pair)
+      == (is_filed(old evidence, machine, shot, pair)
+        or (shot == series.shot and pair.is_within(series.renders, machine)))
+  }
+
+  for index in 1..series.renders.size {
+    invariant every machine: Text, shot: Text, pair: Comparison {
+      is_filed(evidence, machine, shot, pair)
+        == (is_filed(old evidence, machine, shot, pair)
+          or (shot == series.shot and pair.is_within(series.renders.first_items(index), machine)))
+    }
+
+    before = series.renders[index - 1]
+    after = series.renders[index]
+    if not are_comparable(before, after) { continue }
+    add_comparison(edit evidence, series.shot, before, after)
+    add_comparison(edit evidence, series.shot, after, before)
+  }
 }
 
 fn are_comparable(before: Render, after: Render) -> Bool {
@@ -68,6 +117,13 @@ fn are_comparable(before: Render, after: Render) -> Bool {
 }
 
 fn add_comparison(edit evidence: Map<Text, Evidence>, shot: Str, own: Render, neighbor: Render) {
+  proved require own.machine != neighbor.machine
+  claim every machine: Text, other: Text, pair: Comparison {
+    is_filed(evidence, machine, other, pair)
+      == (is_filed(old evidence, machine, other, pair)
+        or (other == shot and pair.is_of(machine, own, neighbor)))
+  }
+
   edit by_shot = evidence.get_or_insert(own.machine, Map())
   comparison = Comparison {
     took: own.took,
@@ -94,11 +150,37 @@ fn relative_to_median(ratings: Map<Text, Rating>) -> Map<Text, Slowness> {
   known
 }
 
+// `known` has what's believed so far of the other machines.
+fn rate(by_shot: Evidence, known: Map<Text, Slowness>) -> Rating {
+  claim result.is_borne_out(by_shot, known)
+
+  votes = by_shot.map((_, comparisons) => vote(comparisons, known))
+  rating = Rating.of(votes)
+  prove rating.is_borne_out(by_shot, known) by {
+    if rating.slowness > typical {
+      votes_are_shots(votes, by_shot.entry_list(), known, rating.slowness)
+    }
+  }
+
+  rating
+}
+
 // What one shot says of a machine's slowness.
 fn vote(comparisons: [Comparison], known: Map<Text, Slowness>) -> Slowness {
-  cautious_median(comparisons.map(pair => {
-    within_range(pair.took * (known.get(pair.neighbor) else typical) / pair.neighbor_took)
-  }))
+  claim every slowness in typical + 1..result + 1 { shows_slowness(comparisons, known, slowness) }
+
+  ratios = comparisons.map(pair => ratio(pair, known))
+  prove every at in 0..ratios.size {
+    if ratios[at] > typical { comparisons[at].slowness(known) >= ratios[at] }
+  }
+
+  cautious_median(ratios)
+}
+
+fn ratio(pair: Comparison, known: Map<Text, Slowness>) -> Slowness {
+  claim if result > typical { pair.slowness(known) >= result }
+
+  within_range(pair.took * (known.get(pair.neighbor) else typical) / pair.neighbor_took)
 }
 
 fn within_range(ratio: Int) -> Slowness { ratio.clamp(50, 20_000) }

@@ -1,7 +1,7 @@
 // Estimates what a frame's layer will cost, which is the time that a typical machine takes for it.
 import ./ledger { Ledger, Track }
 import ./speeds { Speeds }
-import ./suspects { Lineup, Suspicion }
+import ./suspects { Findings, Lineup, Suspects, Suspicion, judge, line_up }
 
 // Past the last finished frame, this many decide the estimate, so that one odd frame doesn't.
 const edge_neighbors = 3
@@ -22,8 +22,8 @@ type Curve = List<Point> where not it.is_empty()
 
 pub type Costs {
   pub readonly speeds: Speeds,
+  suspects: Map<Track, Suspects>,
   curves: Map<Track, Curve> = Map(),
-  suspects: Map<Track, Map<Int, Suspicion>> = Map(),
   // The highest version that has a curve, for each shot and layer.
   newest: Map<(Text, Text), Int> = Map(),
   usual_by_layer: Map<Text, Duration> = Map(),
@@ -31,21 +31,20 @@ pub type Costs {
 }
 
 pub fn Costs.of(ledger: Ledger) -> Costs {
-  var lineups = suspects.line_up(ledger)
-  var costs = Costs { speeds: suspects.judge(edit lineups) }
-  for (track, lineup) in lineups { costs.add_track(track, lineup) }
+  lineups = line_up(ledger)
+  Findings { speeds, suspects } = take judge(lineups)
+  var costs = Costs { speeds, suspects }
+  for track, lineup in lineups { costs.add_track(track, lineup) }
   costs.find_usual_costs()
   costs
 }
 
 fn Costs.add_track(edit self, track: Track, lineup: Lineup) {
   var points = List<Point>()
-  for index, render in lineup.renders {
-    if lineup.suspects.get(index) is some(suspicion) {
-      @suspects.get_or_insert(track, Map())[render.frame] = suspicion
-    } else {
-      points.push(Point { frame: render.frame, cost: @speeds.cost(render) })
-    }
+  suspects = @suspects[track]
+  for render in lineup.renders {
+    if suspects.has(render.frame) { continue }
+    points.push(Point { frame: render.frame, cost: @speeds.cost(render) })
   }
 
   if points.is_empty() { return }

@@ -30,21 +30,32 @@ pub type Lineup {
   // A render from another track, which takes the place of all the witnesses.
   outside_witness: Render? = none,
   dips: List<Dip>,
-  // What `judge` has found, by position.
-  pub readonly suspects: Map<Int, Suspicion> = Map(),
-  // The positions that machines aren't rated on, besides those that the witnesses find tiny.
-  withheld: Set<Int> = Set(),
+}
+
+// A track's suspect renders, by frame.
+pub type Suspects = Map<Int, Suspicion>
+
+pub data Findings { speeds: Speeds, suspects: Map<Track, Suspects> }
+
+// The positions in each track that machines aren't rated on, besides those that the witnesses find
+// tiny.
+type Withheld = Map<Track, Set<Int>>
+
+pub fn line_up(ledger: Ledger) -> Map<Track, Lineup> {
+  var lineups = Map<Track, Lineup>()
+  for track, renders in ledger.tracks {
+    lineups[track] = Lineup.new(renders.values().sorted_by(render => render.frame))
+  }
+
+  find_outside_witnesses(edit lineups)
+  lineups
 }
 
 // A broken machine can take a whole track, and leave no witness in it. So if it has written tiny
 // files elsewhere, such a track is held up against a usual render of the same layer.
-pub fn line_up(ledger: Ledger) -> List<(Track, Lineup)> {
-  var lineups = ledger.tracks.map((track, renders) => {
-    (track, Lineup.new(renders.values().sorted_by(render => render.frame)))
-  })
-
+fn find_outside_witnesses(edit lineups: Map<Track, Lineup>) {
   var doubted = Set<Text>(), examples = Map<Text, List<Render>>()
-  for (track, lineup) in lineups {
+  for track, lineup in lineups {
     var example: Render? = none
     for index, render in lineup.renders {
       if lineup.is_tiny(index) {
@@ -59,14 +70,12 @@ pub fn line_up(ledger: Ledger) -> List<(Track, Lineup)> {
     }
   }
 
-  for edit pair in lineups {
-    machine = pair.1.sole_machine() else continue
+  for track, edit lineup in lineups {
+    machine = lineup.sole_machine() else continue
     if not doubted.has(machine) { continue }
-    renders = examples.get(pair.0.layer) else continue
-    pair.1.outside_witness = renders.sorted_by(render => render.bytes)[(renders.size - 1) / 2]
+    renders = examples.get(track.layer) else continue
+    lineup.outside_witness = renders.sorted_by(render => render.bytes)[(renders.size - 1) / 2]
   }
-
-  lineups
 }
 
 fn Lineup.sole_machine(self) -> Text? {
@@ -155,43 +164,35 @@ fn find_dips(renders: [Render]) -> List<Dip> {
 // fast, and its times would then look normal. So a render that's small enough to be suspect is
 // withheld from the ratings until its time has cleared it. The ratings may then change and turn up
 // more suspects. None is ever taken back, so the rounds come to an end.
-pub fn judge(edit lineups: List<(Track, Lineup)>) -> Speeds {
+pub fn judge(lineups: Map<Track, Lineup>) -> Findings {
   histories = find_histories(lineups)
-  for history in histories { withhold_small_renders(edit lineups, history) }
+  var withheld = Withheld(), suspects = Map<Track, Suspects>()
+  for history in histories { withhold_small_renders(edit withheld, lineups, history) }
 
   loop {
-    speeds = Speeds.of(lineups.map(((track, lineup)) => {
-      Series { shot: track.shot, renders: lineup.rated() }
-    }))
+    speeds = Speeds.of(rated_series(lineups, withheld))
+    for history in histories { find_suspects_in(edit suspects, lineups, history, speeds) }
 
-    for history in histories { find_suspects_in(edit lineups, history, speeds) }
-
-    var is_settled = true
-    for edit pair in lineups {
-      withheld = pair.1.without_tiny(pair.1.suspects.keys())
-      if withheld != pair.1.withheld { is_settled = false }
-      pair.1.withheld = withheld
-    }
-
-    if is_settled { return speeds }
+    still_withheld = withhold_suspects(lineups, suspects)
+    if still_withheld == withheld { return Findings { speeds, suspects } }
+    withheld = still_withheld
   }
 }
 
-// For each layer of each shot, the positions of its lineups from the oldest version to the newest.
-fn find_histories(lineups: [(Track, Lineup)]) -> List<List<Int>> {
-  List
-    .filled_by(lineups.size, position => position)
-    .sorted_by(position => lineups[position].0.version)
-    .group_by(position => (lineups[position].0.shot, lineups[position].0.layer))
+// For each layer of each shot, its tracks from the oldest version to the newest.
+fn find_histories(lineups: Map<Track, Lineup>) -> List<List<Track>> {
+  lineups.keys()
+    .sorted_by(track => track.version)
+    .group_by(track => (track.shot, track.layer))
     .values()
 }
 
 // It isn't yet known which earlier version a render will be held against, so this takes the
 // largest.
-fn withhold_small_renders(edit lineups: List<(Track, Lineup)>, history: [Int]) {
+fn withhold_small_renders(edit withheld: Withheld, lineups: Map<Track, Lineup>, history: [Track]) {
   var largest = Map<Int, Size>()
-  for position in history {
-    edit lineup = lineups[position].1
+  for at, track in history {
+    lineup = lineups[track]
     var small = List<Int>()
     for dip in lineup.dips {
       for index in dip.before + 1..dip.after { small.push(index) }
@@ -200,60 +201,96 @@ fn withhold_small_renders(edit lineups: List<(Track, Lineup)>, history: [Int]) {
     for index, render in lineup.renders {
       earlier_bytes = largest.get(render.frame) else 0
       if is_tiny_beside(render.bytes, earlier_bytes) { small.push(index) }
-      if position != history.last() { largest[render.frame] = max(earlier_bytes, render.bytes) }
+      if at < history.size - 1 { largest[render.frame] = max(earlier_bytes, render.bytes) }
     }
 
-    lineup.withheld = lineup.without_tiny(small)
+    withheld[track] = Set.of(small.filter(index => not lineup.is_tiny(index)))
   }
 }
 
-fn find_suspects_in(edit lineups: List<(Track, Lineup)>, history: [Int], speeds: Speeds) {
-  var earlier = Map<Int, Usual>()
-  for position in history {
-    edit lineup = lineups[position].1
-    lineup.find_suspects(earlier, speeds)
-    if position == history.last() { break }
-
-    for index, render in lineup.renders {
-      if lineup.suspects.has(index) { continue }
-      earlier[render.frame] = Usual { cost: speeds.cost(render), bytes: render.bytes }
-    }
-  }
+fn withhold_suspects(lineups: Map<Track, Lineup>, suspects: Map<Track, Suspects>) -> Withheld {
+  var withheld = Withheld()
+  for track, lineup in lineups { withheld[track] = lineup.full_sized_among(suspects[track]) }
+  withheld
 }
 
-fn Lineup.without_tiny(self, positions: [Int]) -> Set<Int> {
-  Set.of(positions.filter(index => not @is_tiny(index)))
+fn Lineup.full_sized_among(self, suspects: Suspects) -> Set<Int> {
+  var positions = Set<Int>()
+  for index, render in @renders {
+    if suspects.has(render.frame) and not @is_tiny(index) { positions.add(index) }
+  }
+
+  positions
 }
 
 // Machines are rated on these alone.
-fn Lineup.rated(self) -> List<Render> {
+fn rated_series(lineups: Map<Track, Lineup>, withheld: Withheld) -> List<Series> {
+  lineups.map((track, lineup) => Series {
+    shot: track.shot,
+    renders: lineup.rated(withheld[track]),
+  })
+}
+
+fn Lineup.rated(self, withheld: Set<Int>) -> List<Render> {
   var kept = List<Render>()
   for index, render in @renders {
-    if not @withheld.has(index) and not @is_tiny(index) { kept.push(render) }
+    if not withheld.has(index) and not @is_tiny(index) { kept.push(render) }
   }
 
   kept
 }
 
-// `earlier` has each frame as it was in the newest earlier version where it isn't suspect. Where
-// several rules fit, the last one here says what's usual.
-fn Lineup.find_suspects(edit self, earlier: Map<Int, Usual>, speeds: Speeds) {
-  for index in 0..@renders.size {
-    usual = earlier.get(@renders[index].frame) else continue
-    if compare(@renders[index], usual, speeds) is some(found) { @suspects[index] = found }
+fn find_suspects_in(
+  edit suspects: Map<Track, Suspects>,
+  lineups: Map<Track, Lineup>,
+  history: [Track],
+  speeds: Speeds,
+) {
+  // This has each frame as it was in the newest earlier version where it isn't suspect.
+  var earlier = Map<Int, Usual>()
+  for at, track in history {
+    lineup = lineups[track]
+    edit found = suspects.get_or_insert(track, Map())
+    lineup.find_suspects(edit found, earlier, speeds)
+    if at < history.size - 1 { lineup.note_sound_renders(edit earlier, found, speeds) }
+  }
+}
+
+fn Lineup.note_sound_renders(
+  self,
+  edit earlier: Map<Int, Usual>,
+  suspects: Suspects,
+  speeds: Speeds,
+) {
+  for render in @renders {
+    if suspects.has(render.frame) { continue }
+    earlier[render.frame] = Usual { cost: speeds.cost(render), bytes: render.bytes }
+  }
+}
+
+// Where several rules fit, the last one here says what's usual.
+fn Lineup.find_suspects(self, edit suspects: Suspects, earlier: Map<Int, Usual>, speeds: Speeds) {
+  for render in @renders {
+    usual = earlier.get(render.frame) else continue
+    if compare(render, usual, speeds) is some(found) { suspects[render.frame] = found }
   }
 
   for dip in @dips.sorted_by(dip => dip.after - dip.before) {
-    (before, after) = (@renders[dip.before], @renders[dip.after])
-    cost = min(speeds.cost(before), speeds.cost(after))
-    usual = Usual { cost, bytes: min(before.bytes, after.bytes) }
-    for index in dip.before + 1..dip.after {
-      if compare(@renders[index], usual, speeds) is some(found) { @suspects[index] = found }
-    }
+    @find_suspects_in_dip(edit suspects, dip, speeds)
   }
 
-  for index in 0..@renders.size {
-    if @suspicion(index, speeds) is some(found) { @suspects[index] = found }
+  for index, render in @renders {
+    if @suspicion(index, speeds) is some(found) { suspects[render.frame] = found }
+  }
+}
+
+fn Lineup.find_suspects_in_dip(self, edit suspects: Suspects, dip: Dip, speeds: Speeds) {
+  (before, after) = (@renders[dip.before], @renders[dip.after])
+  cost = min(speeds.cost(before), speeds.cost(after))
+  usual = Usual { cost, bytes: min(before.bytes, after.bytes) }
+  for index in dip.before + 1..dip.after {
+    render = @renders[index]
+    if compare(render, usual, speeds) is some(found) { suspects[render.frame] = found }
   }
 }
 

@@ -29,6 +29,7 @@ pub type Costs {
   usual_by_layer: Map<Text, Duration> = Map(),
   usual: Duration? = none,
 }
+  claim every _, curve in @curves { is_in_order(curve) }
 
 pub fn Costs.of(ledger: Ledger) -> Costs {
   lineups = line_up(ledger)
@@ -40,17 +41,26 @@ pub fn Costs.of(ledger: Ledger) -> Costs {
 }
 
 fn Costs.add_track(edit self, track: Track, lineup: Lineup) {
-  var points = List<Point>()
-  suspects = @suspects[track]
-  for render in lineup.renders {
-    if suspects.has(render.frame) { continue }
-    points.push(Point { frame: render.frame, cost: @speeds.cost(render) })
-  }
-
+  points = sound_points(lineup, @suspects[track], @speeds)
   if points.is_empty() { return }
   @curves[track] = points
   edit newest = @newest.get_or_insert((track.shot, track.layer), track.version)
   newest = max(newest, track.version)
+}
+
+fn sound_points(lineup: Lineup, suspects: Suspects, speeds: Speeds) -> List<Point> {
+  claim is_in_order(result)
+
+  var points = List<Point>()
+  for at, render in lineup.renders {
+    invariant is_in_order(points)
+    invariant every point in points, later in lineup.renders[at..] { point.frame < later.frame }
+
+    if suspects.has(render.frame) { continue }
+    points.push(Point { frame: render.frame, cost: speeds.cost(render) })
+  }
+
+  points
 }
 
 fn Costs.find_usual_costs(edit self) {
@@ -99,9 +109,11 @@ spec fn is_in_order(curve: [Point]) -> Bool {
 }
 
 fn cost_at(curve: Curve, frame: Int) -> Duration {
+  proved require is_in_order(curve)
+
   // A frame between two finished ones costs no less than the cheaper, and no more than the dearer.
   claim every i in 1..curve.size {
-    if is_in_order(curve) and curve[i - 1].frame < frame < curve[i].frame {
+    if curve[i - 1].frame < frame < curve[i].frame {
       min(curve[i - 1].cost, curve[i].cost) <= result <= max(curve[i - 1].cost, curve[i].cost)
     }
   }

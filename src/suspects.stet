@@ -31,6 +31,24 @@ pub type Lineup {
   outside_witness: Render? = none,
   dips: List<Dip>,
 }
+  claim is_in_frame_order(@renders)
+
+spec fn is_in_frame_order(renders: [Render]) -> Bool {
+  every i in 0..renders.size, j in 0..i { renders[j].frame < renders[i].frame }
+}
+
+pub spec fn Lineup.has_just(self, renders: Map<Int, Render>) -> Bool {
+  (every render in @renders { renders.get(render.frame) == render })
+    and every _, render in renders { @renders.has(render) }
+}
+
+// Whether each of the ledger's tracks has a lineup of just its renders, and nothing else does.
+pub spec fn lines_up(lineups: Map<Track, Lineup>, ledger: Ledger) -> Bool {
+  (every track, _ in lineups { ledger.tracks.has(track) })
+    and every track, renders in ledger.tracks {
+      lineups.get(track) is some(lineup) and lineup.has_just(renders)
+    }
+}
 
 // A track's suspect renders, by frame.
 pub type Suspects = Map<Int, Suspicion>
@@ -42,10 +60,10 @@ pub data Findings { speeds: Speeds, suspects: Map<Track, Suspects> }
 type Withheld = Map<Track, Set<Int>>
 
 pub fn line_up(ledger: Ledger) -> Map<Track, Lineup> {
+  claim lines_up(result, ledger)
+
   var lineups = Map<Track, Lineup>()
-  for track, renders in ledger.tracks {
-    lineups[track] = Lineup.new(renders.values().sorted_by(render => render.frame))
-  }
+  for track, renders in ledger.tracks { lineups[track] = Lineup.of(renders) }
 
   find_outside_witnesses(edit lineups)
   lineups
@@ -54,6 +72,10 @@ pub fn line_up(ledger: Ledger) -> Map<Track, Lineup> {
 // A broken machine can take a whole track, and leave no witness in it. So if it has written tiny
 // files elsewhere, such a track is held up against a usual render of the same layer.
 fn find_outside_witnesses(edit lineups: Map<Track, Lineup>) {
+  claim every track: Track {
+    lineups.get(track)?.renders == (old lineups).get(track)?.renders
+  }
+
   var doubted = Set<Text>(), examples = Map<Text, List<Render>>()
   for track, lineup in lineups {
     var example: Render? = none
@@ -83,7 +105,17 @@ fn Lineup.sole_machine(self) -> Text? {
   if @renders.all(render => render.machine == first.machine) { first.machine } else { none }
 }
 
+fn Lineup.of(renders: Map<Int, Render>) -> Lineup {
+  proved require every frame, render in renders { render.frame == frame }
+  claim result.has_just(renders)
+
+  Lineup.new(renders.values().sorted_by(render => render.frame))
+}
+
 fn Lineup.new(take renders: List<Render>) -> Lineup {
+  proved require is_in_frame_order(renders)
+  claim result.renders == old renders
+
   var witnesses = List.filled(renders.size, List<Int>())
   var earlier = List<Int>(), later = List<Int>()
   for index in 0..renders.size { pass(renders, index, edit earlier, edit witnesses[index]) }

@@ -1,4 +1,6 @@
 // Estimates what a frame's layer will cost, which is the time that a typical machine takes for it.
+part proofs/costs
+
 import ./ledger { Ledger, Track }
 import ./speeds { Speeds }
 import ./suspects { Findings, Lineup, Suspects, Suspicion, judge, line_up }
@@ -23,33 +25,82 @@ type Curve = List<Point> where not it.is_empty()
 pub type Costs {
   pub readonly speeds: Speeds,
   suspects: Map<Track, Suspects>,
-  curves: Map<Track, Curve> = Map(),
+  curves: Map<Track, Curve>,
   // The highest version that has a curve, for each shot and layer.
-  newest: Map<(Text, Text), Int> = Map(),
-  usual_by_layer: Map<Text, Duration> = Map(),
-  usual: Duration? = none,
+  newest: Map<(Text, Text), Int>,
+  usual_by_layer: Map<Text, Duration>,
+  usual: Duration?,
 }
   claim every _, curve in @curves { is_in_order(curve) }
 
-pub fn Costs.of(ledger: Ledger) -> Costs {
-  lineups = line_up(ledger)
-  Findings { speeds, suspects } = take judge(lineups)
-  var costs = Costs { speeds, suspects }
-  for track, lineup in lineups { costs.add_track(track, lineup) }
-  costs.find_usual_costs()
-  costs
+// What the render cost, unless it's missing or suspect.
+pub spec fn Costs.trusted_cost(self, ledger: Ledger, track: Track, frame: Int) -> Duration? {
+  render = try ledger.render(track, frame)
+  if @is_suspect(track, frame) { none } else { @speeds.cost(render) }
 }
 
-fn Costs.add_track(edit self, track: Track, lineup: Lineup) {
-  points = sound_points(lineup, @suspects[track], @speeds)
-  if points.is_empty() { return }
-  @curves[track] = points
-  edit newest = @newest.get_or_insert((track.shot, track.layer), track.version)
-  newest = max(newest, track.version)
+// Whether all that estimates are made from comes from renders that aren't suspect.
+pub spec fn Costs.is_drawn_from(self, ledger: Ledger) -> Bool {
+  @has_usual_costs_from_curves() and every track: Track { @plots(ledger, track) }
+}
+
+pub fn Costs.of(ledger: Ledger) -> Costs {
+  claim result.is_drawn_from(ledger)
+
+  lineups = line_up(ledger)
+  Findings { speeds, suspects } = take judge(lineups)
+  curves = plot(lineups, suspects, speeds)
+  tracks = usual_by_track(curves)
+  usual = if tracks.is_empty() { none } else { some(median(tracks.map(((_, cost)) => cost))) }
+  Costs {
+    speeds,
+    suspects,
+    curves,
+    newest: newest_versions(curves),
+    usual_by_layer: median_by_layer(tracks),
+    usual,
+  }
+}
+
+fn plot(
+  lineups: Map<Track, Lineup>,
+  suspects: Map<Track, Suspects>,
+  speeds: Speeds,
+) -> Map<Track, Curve> {
+  claim every _, curve in result { is_in_order(curve) }
+  claim every track: Track, point: Point {
+    is_plotted(result, track, point)
+      == (lineups.get(track) is some(lineup)
+        and suspects.get(track) is some(found)
+        and is_sound_point(point, lineup, found, speeds))
+  }
+
+  claim every track, _ in lineups { suspects.has(track) }
+
+  var curves = Map<Track, Curve>()
+  for track, lineup in lineups {
+    points = sound_points(lineup, suspects[track], speeds)
+    if not points.is_empty() { curves[track] = points }
+  }
+
+  curves
+}
+
+fn newest_versions(curves: Map<Track, Curve>) -> Map<(Text, Text), Int> {
+  var versions = Map<(Text, Text), Int>()
+  for track, _ in curves {
+    edit newest = versions.get_or_insert((track.shot, track.layer), track.version)
+    newest = max(newest, track.version)
+  }
+
+  versions
 }
 
 fn sound_points(lineup: Lineup, suspects: Suspects, speeds: Speeds) -> List<Point> {
   claim is_in_order(result)
+  claim every point: Point {
+    result.has(point) == is_sound_point(point, lineup, suspects, speeds)
+  }
 
   var points = List<Point>()
   for at, render in lineup.renders {
@@ -63,19 +114,35 @@ fn sound_points(lineup: Lineup, suspects: Suspects, speeds: Speeds) -> List<Poin
   points
 }
 
-fn Costs.find_usual_costs(edit self) {
-  usual_by_track =
-    @curves.map((track, curve) => (track.layer, median(curve.map(point => point.cost))))
-  for layer, tracks in usual_by_track.group_by(((layer, _)) => layer) {
-    @usual_by_layer[layer] = median(tracks.map(((_, cost)) => cost))
+// The median cost of each track, with its layer.
+fn usual_by_track(curves: Map<Track, Curve>) -> List<(Text, Duration)> {
+  claim every pair in result { is_on_a_curve(curves, pair.1) }
+
+  var usual = List<(Text, Duration)>()
+  for track, curve in curves {
+    usual.push((track.layer, median(curve.map(point => point.cost))))
   }
 
-  if not usual_by_track.is_empty() { @usual = median(usual_by_track.map(((_, cost)) => cost)) }
+  usual
+}
+
+fn median_by_layer(tracks: [(Text, Duration)]) -> Map<Text, Duration> {
+  claim every _, cost in result {
+    any pair in tracks { pair.1 == cost }
+  }
+
+  var medians = Map<Text, Duration>()
+  for layer, group in tracks.group_by(((layer, _)) => layer) {
+    medians[layer] = median(group.map(((_, cost)) => cost))
+  }
+
+  medians
 }
 
 // Of two middle values it's the higher, since a forecast had better be late than early.
 fn median(costs: [Duration]) -> Duration {
   require not costs.is_empty()
+  claim costs.has(result)
 
   costs.sorted()[costs.size / 2]
 }
@@ -104,10 +171,6 @@ pub fn Costs.estimate(self, track: Track, frame: Int) -> Estimate? {
   Estimate { cost: try (@usual_by_layer.get(track.layer) else @usual), basis: :other_shots }
 }
 
-spec fn is_in_order(curve: [Point]) -> Bool {
-  every i in 0..curve.size, j in 0..i { curve[j].frame < curve[i].frame }
-}
-
 fn cost_at(curve: Curve, frame: Int) -> Duration {
   proved require is_in_order(curve)
 
@@ -117,6 +180,10 @@ fn cost_at(curve: Curve, frame: Int) -> Duration {
       min(curve[i - 1].cost, curve[i].cost) <= result <= max(curve[i - 1].cost, curve[i].cost)
     }
   }
+
+  // Wherever the frame is, its cost is within those on the curve.
+  claim (any point in curve { point.cost <= result })
+    and any point in curve { point.cost >= result }
 
   next = curve.partition_point(point => point.frame < frame)
   if next == curve.size {

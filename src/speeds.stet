@@ -217,6 +217,9 @@ pub fn Speeds.rating(self, machine: Str) -> Rating { @ratings.get(machine) else 
 
 // How long a typical machine would have taken for this render.
 pub fn Speeds.cost(self, render: Render) -> Duration {
+  // The claims about estimates and suspects use this too.
+  claim result.micros() == render.took.micros() * 1000 / @rating(render.machine).slowness
+
   render.took * typical / @rating(render.machine).slowness
 }
 

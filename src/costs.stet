@@ -2,7 +2,7 @@
 part proofs/costs
 
 import ./ledger { Ledger, Track }
-import ./speeds { Speeds }
+import ./speeds { Series, Speeds }
 import ./suspects { Findings, Lineup, Suspects, Suspicion, judge, line_up }
 
 // Past the last finished frame, this many decide the estimate, so that one odd frame doesn't.
@@ -44,8 +44,23 @@ pub spec fn Costs.is_drawn_from(self, ledger: Ledger) -> Bool {
   @has_usual_costs_from_curves() and every track: Track { @plots(ledger, track) }
 }
 
+// Whether the series has only renders from one track of its shot, none of them suspect.
+pub spec fn Costs.trusts(self, ledger: Ledger, series: Series) -> Bool {
+  any track, _ in ledger.tracks {
+    track.shot == series.shot and every render in series.renders {
+      ledger.render(track, render.frame) == render and not @is_suspect(track, render.frame)
+    }
+  }
+}
+
 pub fn Costs.of(ledger: Ledger) -> Costs {
   claim result.is_drawn_from(ledger)
+
+  // No suspect makes its machine look fast.
+  claim any all_series: List<Series> {
+    identical(result.speeds, Speeds.of(all_series))
+      and every series in all_series { result.trusts(ledger, series) }
+  }
 
   lineups = line_up(ledger)
   Findings { speeds, suspects } = take judge(lineups)

@@ -70,6 +70,7 @@ spec fn ShotForecast.is_true_to(self, facts: Facts, review: Moment) -> Bool {
 
 pub fn Forecast.of(farm: Farm, now: Moment, review: Moment) -> Forecast {
   claim result.now == now and result.review == review
+  claim identical(result.costs, Costs.of(farm.ledger))
 
   // Each shot that was announced is there once, at its current version.
   claim result.shots.size == farm.ledger.plans.size

@@ -6,6 +6,8 @@
 // A missing file spoils frames on every machine, witnesses included. So a run of tiny renders is
 // also held against the two on either side of it, and each render against its frame in an earlier
 // version.
+part proofs/suspects
+
 import ./ledger { Ledger, Render, Track }
 import ./speeds { Series, Speeds }
 
@@ -32,10 +34,6 @@ pub type Lineup {
   dips: List<Dip>,
 }
   claim is_in_frame_order(@renders)
-
-spec fn is_in_frame_order(renders: [Render]) -> Bool {
-  every i in 0..renders.size, j in 0..i { renders[j].frame < renders[i].frame }
-}
 
 pub spec fn Lineup.has_just(self, renders: Map<Int, Render>) -> Bool {
   (every render in @renders { renders.get(render.frame) == render })
@@ -197,18 +195,33 @@ fn find_dips(renders: [Render]) -> List<Dip> {
 // withheld from the ratings until its time has cleared it. The ratings may then change and turn up
 // more suspects. None is ever taken back, so the rounds come to an end.
 pub fn judge(lineups: Map<Track, Lineup>) -> Findings {
+  // No suspect counts toward any machine's speed.
+  claim any all_series: List<Series> {
+    identical(result.speeds, Speeds.of(all_series))
+      and has_no_suspects(all_series, lineups, result.suspects)
+  }
+
   histories = find_histories(lineups)
   var withheld = Withheld(), suspects = Map<Track, Suspects>()
   for history in histories { withhold_small_renders(edit withheld, lineups, history) }
 
   loop {
-    speeds = Speeds.of(rated_series(lineups, withheld))
+    all_series = rated_series(lineups, withheld)
+    speeds = Speeds.of(all_series)
     for history in histories { find_suspects_in(edit suspects, lineups, history, speeds) }
 
     still_withheld = withhold_suspects(lineups, suspects)
-    if still_withheld == withheld { return Findings { speeds, suspects } }
+    if still_withheld == withheld {
+      prove has_no_suspects(all_series, lineups, suspects)
+      return Findings { speeds, suspects }
+    }
+
     withheld = still_withheld
   }
+}
+
+pub spec fn is_among(suspects: Map<Track, Suspects>, track: Track, frame: Int) -> Bool {
+  suspects.get(track) is some(found) and found.has(frame)
 }
 
 // For each layer of each shot, its tracks from the oldest version to the newest.
@@ -241,12 +254,16 @@ fn withhold_small_renders(edit withheld: Withheld, lineups: Map<Track, Lineup>, 
 }
 
 fn withhold_suspects(lineups: Map<Track, Lineup>, suspects: Map<Track, Suspects>) -> Withheld {
+  claim withholds(result, lineups, suspects)
+
   var withheld = Withheld()
   for track, lineup in lineups { withheld[track] = lineup.full_sized_among(suspects[track]) }
   withheld
 }
 
 fn Lineup.full_sized_among(self, suspects: Suspects) -> Set<Int> {
+  claim @is_withholding(result, suspects)
+
   var positions = Set<Int>()
   for index, render in @renders {
     if suspects.has(render.frame) and not @is_tiny(index) { positions.add(index) }
@@ -257,6 +274,14 @@ fn Lineup.full_sized_among(self, suspects: Suspects) -> Set<Int> {
 
 // Machines are rated on these alone.
 fn rated_series(lineups: Map<Track, Lineup>, withheld: Withheld) -> List<Series> {
+  claim every series in result {
+    any track, lineup in lineups {
+      track.shot == series.shot
+        and withheld.get(track) is some(positions)
+        and lineup.may_rate(series.renders, positions)
+    }
+  }
+
   lineups.map((track, lineup) => Series {
     shot: track.shot,
     renders: lineup.rated(withheld[track]),
@@ -264,6 +289,8 @@ fn rated_series(lineups: Map<Track, Lineup>, withheld: Withheld) -> List<Series>
 }
 
 fn Lineup.rated(self, withheld: Set<Int>) -> List<Render> {
+  claim @may_rate(result, withheld)
+
   var kept = List<Render>()
   for index, render in @renders {
     if not withheld.has(index) and not @is_tiny(index) { kept.push(render) }

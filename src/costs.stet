@@ -3,7 +3,10 @@ part proofs/costs
 
 import ./ledger { Ledger, Track }
 import ./speeds { Series, Speeds }
-import ./suspects { Findings, Lineup, Suspects, Suspicion, judge, line_up }
+import ./spoiled { looks_spoiled }
+import ./suspects {
+  is_among, spoiled_renders_are_found, Findings, Lineup, Suspects, Suspicion, judge, line_up,
+}
 
 // Past the last finished frame, this many decide the estimate, so that one odd frame doesn't.
 const edge_neighbors = 3
@@ -32,6 +35,7 @@ pub type Costs {
   usual: Duration?,
 }
   claim every _, curve in @curves { is_in_order(curve) }
+  claim every key, version in @newest { @curves.has(Track { shot: key.0, version, layer: key.1 }) }
 
 // What the render cost, unless it's missing or suspect.
 pub spec fn Costs.trusted_cost(self, ledger: Ledger, track: Track, frame: Int) -> Duration? {
@@ -42,6 +46,12 @@ pub spec fn Costs.trusted_cost(self, ledger: Ledger, track: Track, frame: Int) -
 // Whether all that estimates are made from comes from renders that aren't suspect.
 pub spec fn Costs.is_drawn_from(self, ledger: Ledger) -> Bool {
   @has_usual_costs_from_curves() and every track: Track { @plots(ledger, track) }
+}
+
+pub spec fn Costs.suspects_all_spoiled(self, ledger: Ledger) -> Bool {
+  every track: Track, frame: Int {
+    if looks_spoiled(ledger, track, frame, @speeds) { @is_suspect(track, frame) }
+  }
 }
 
 // Whether the series has only renders from one track of its shot, none of them suspect.
@@ -55,6 +65,7 @@ pub spec fn Costs.trusts(self, ledger: Ledger, series: Series) -> Bool {
 
 pub fn Costs.of(ledger: Ledger) -> Costs {
   claim result.is_drawn_from(ledger)
+  claim result.suspects_all_spoiled(ledger)
 
   // No suspect makes its machine look fast.
   claim any all_series: List<Series> {
@@ -64,6 +75,12 @@ pub fn Costs.of(ledger: Ledger) -> Costs {
 
   lineups = line_up(ledger)
   Findings { speeds, suspects } = take judge(lineups)
+  prove every track: Track, frame: Int {
+    if looks_spoiled(ledger, track, frame, speeds) { is_among(suspects, track, frame) }
+  } by {
+    spoiled_renders_are_found(ledger, lineups, suspects, speeds, track, frame)
+  }
+
   curves = plot(lineups, suspects, speeds)
   tracks = usual_by_track(curves)
   usual = if tracks.is_empty() { none } else { some(median(tracks.map(((_, cost)) => cost))) }
@@ -102,6 +119,8 @@ fn plot(
 }
 
 fn newest_versions(curves: Map<Track, Curve>) -> Map<(Text, Text), Int> {
+  claim every key, version in result { curves.has(Track { shot: key.0, version, layer: key.1 }) }
+
   var versions = Map<(Text, Text), Int>()
   for track, _ in curves {
     edit newest = versions.get_or_insert((track.shot, track.layer), track.version)

@@ -9,6 +9,7 @@ import ./jobs { Job }
 import ./ledger { Ledger, Track, track_of }
 import ./outlook { Outlook, State, Verdict, combine, verdict_on }
 import ./pool { Pool }
+import ./spoiled { looks_spoiled }
 
 pub data ShotForecast {
   plan: Plan,
@@ -71,6 +72,7 @@ spec fn ShotForecast.is_true_to(self, facts: Facts, review: Moment) -> Bool {
 pub fn Forecast.of(farm: Farm, now: Moment, review: Moment) -> Forecast {
   claim result.now == now and result.review == review
   claim identical(result.costs, Costs.of(farm.ledger))
+  claim result.costs.suspects_all_spoiled(farm.ledger)
 
   // Each shot that was announced is there once, at its current version.
   claim result.shots.size == farm.ledger.plans.size

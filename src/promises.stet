@@ -31,6 +31,11 @@ pub proof fn no_false_promise(
     }
   }
 
+  // Nor if this render looks spoiled, however many frames and machines are involved.
+  claim if shot.verdict.is_watchable {
+    not looks_spoiled(farm.ledger, track, frame, forecast.costs.speeds)
+  }
+
   spec facts = Facts { ledger: farm.ledger, costs: forecast.costs, jobs: forecast.jobs }
   prove shot.is_true_to(facts, review)
   prove range_list(shot.plan.first, shot.plan.last + 1)[frame - shot.plan.first] == frame

@@ -10,6 +10,7 @@ part proofs/suspects
 
 import ./ledger { Ledger, Render, Track }
 import ./speeds { Series, Speeds }
+import ./spoiled { falls_between, falls_in_a_dip, looks_spoiled }
 
 const witnesses_on_each_side = 3
 
@@ -34,6 +35,7 @@ pub type Lineup {
   dips: List<Dip>,
 }
   claim is_in_frame_order(@renders)
+  claim every dip: Dip { @dips.has(dip) == is_dip(@renders, dip.before, dip.after) }
 
 pub spec fn Lineup.has_just(self, renders: Map<Int, Render>) -> Bool {
   (every render in @renders { renders.get(render.frame) == render })
@@ -195,6 +197,8 @@ fn find_dips(renders: [Render]) -> List<Dip> {
 // withheld from the ratings until its time has cleared it. The ratings may then change and turn up
 // more suspects. None is ever taken back, so the rounds come to an end.
 pub fn judge(lineups: Map<Track, Lineup>) -> Findings {
+  claim every track, _ in lineups { is_judged(track, lineups, result.suspects, result.speeds) }
+
   // No suspect counts toward any machine's speed.
   claim any all_series: List<Series> {
     identical(result.speeds, Speeds.of(all_series))
@@ -208,11 +212,11 @@ pub fn judge(lineups: Map<Track, Lineup>) -> Findings {
   loop {
     all_series = rated_series(lineups, withheld)
     speeds = Speeds.of(all_series)
-    for history in histories { find_suspects_in(edit suspects, lineups, history, speeds) }
+    find_all_suspects(edit suspects, lineups, histories, speeds)
 
     still_withheld = withhold_suspects(lineups, suspects)
     if still_withheld == withheld {
-      prove has_no_suspects(all_series, lineups, suspects)
+      proof settled_series_have_no_suspects(all_series, lineups, withheld, still_withheld, suspects)
       return Findings { speeds, suspects }
     }
 
@@ -226,10 +230,16 @@ pub spec fn is_among(suspects: Map<Track, Suspects>, track: Track, frame: Int) -
 
 // For each layer of each shot, its tracks from the oldest version to the newest.
 fn find_histories(lineups: Map<Track, Lineup>) -> List<List<Track>> {
-  lineups.keys()
-    .sorted_by(track => track.version)
-    .group_by(track => (track.shot, track.layer))
-    .values()
+  claim are_histories(result, lineups)
+
+  tracks = lineups.keys().sorted_by(track => track.version)
+  by_layer = tracks.group_by(track => (track.shot, track.layer))
+  prove every track, _ in lineups { tracks.has(track) }
+  prove every track in tracks {
+    by_layer.get((track.shot, track.layer)) is some(history) and history.has(track)
+  }
+
+  by_layer.values()
 }
 
 // It isn't yet known which earlier version a render will be held against, so this takes the
@@ -274,13 +284,7 @@ fn Lineup.full_sized_among(self, suspects: Suspects) -> Set<Int> {
 
 // Machines are rated on these alone.
 fn rated_series(lineups: Map<Track, Lineup>, withheld: Withheld) -> List<Series> {
-  claim every series in result {
-    any track, lineup in lineups {
-      track.shot == series.shot
-        and withheld.get(track) is some(positions)
-        and lineup.may_rate(series.renders, positions)
-    }
-  }
+  claim leave_out(result, lineups, withheld)
 
   lineups.map((track, lineup) => Series {
     shot: track.shot,
@@ -299,15 +303,49 @@ fn Lineup.rated(self, withheld: Set<Int>) -> List<Render> {
   kept
 }
 
+fn find_all_suspects(
+  edit suspects: Map<Track, Suspects>,
+  lineups: Map<Track, Lineup>,
+  histories: [List<Track>],
+  speeds: Speeds,
+) {
+  proved require are_histories(histories, lineups)
+  claim every track, _ in lineups { is_judged(track, lineups, suspects, speeds) }
+  claim keeps_all(old suspects, suspects)
+
+  for at, history in histories {
+    invariant keeps_all(old suspects, suspects)
+    invariant every done in histories[..at], track in done {
+      is_judged(track, lineups, suspects, speeds)
+    }
+
+    find_suspects_in(edit suspects, lineups, history, speeds)
+  }
+}
+
 fn find_suspects_in(
   edit suspects: Map<Track, Suspects>,
   lineups: Map<Track, Lineup>,
   history: [Track],
   speeds: Speeds,
 ) {
+  claim every track in history { is_judged(track, lineups, suspects, speeds) }
+  claim every track: Track {
+    history.has(track) or identical(suspects.get(track), (old suspects).get(track))
+  }
+
+  claim keeps_all(old suspects, suspects)
+
   // This has each frame as it was in the newest earlier version where it isn't suspect.
   var earlier = Map<Int, Usual>()
   for at, track in history {
+    invariant every done in history[..at] { is_judged(done, lineups, suspects, speeds) }
+    invariant every other: Track {
+      history[..at].has(other) or identical(suspects.get(other), (old suspects).get(other))
+    }
+
+    invariant keeps_all(old suspects, suspects)
+
     lineup = lineups[track]
     edit found = suspects.get_or_insert(track, Map())
     lineup.find_suspects(edit found, earlier, speeds)
@@ -329,21 +367,40 @@ fn Lineup.note_sound_renders(
 
 // Where several rules fit, the last one here says what's usual.
 fn Lineup.find_suspects(self, edit suspects: Suspects, earlier: Map<Int, Usual>, speeds: Speeds) {
+  claim @flags_dips(suspects, speeds)
+  claim every render in @renders {
+    if render.bytes == 0 { suspects.has(render.frame) }
+  }
+
+  claim keeps(old suspects, suspects)
+
   for render in @renders {
     usual = earlier.get(render.frame) else continue
     if compare(render, usual, speeds) is some(found) { suspects[render.frame] = found }
   }
 
-  for dip in @dips.sorted_by(dip => dip.after - dip.before) {
+  dips = @dips.sorted_by(dip => dip.after - dip.before)
+  for at, dip in dips {
+    invariant every done in dips[..at] { @flags_dip(done, suspects, speeds) }
+
     @find_suspects_in_dip(edit suspects, dip, speeds)
   }
 
+  prove every dip: Dip { dips.has(dip) == is_dip(@renders, dip.before, dip.after) }
+  prove @flags_dips(suspects, speeds)
+  spec so_far = suspects
   for index, render in @renders {
+    invariant keeps(so_far, suspects)
+
     if @suspicion(index, speeds) is some(found) { suspects[render.frame] = found }
   }
 }
 
 fn Lineup.find_suspects_in_dip(self, edit suspects: Suspects, dip: Dip, speeds: Speeds) {
+  proved require is_dip(@renders, dip.before, dip.after)
+  claim @flags_dip(dip, suspects, speeds)
+  claim keeps(old suspects, suspects)
+
   (before, after) = (@renders[dip.before], @renders[dip.after])
   cost = min(speeds.cost(before), speeds.cost(after))
   usual = Usual { cost, bytes: min(before.bytes, after.bytes) }

@@ -1,0 +1,36 @@
+// The renders that must be suspect, in terms of the ledger alone. Only claims use this.
+import ./ledger { Ledger, Render, Track }
+import ./speeds { Speeds }
+
+// Under a fifth of the size and a quarter of the time, corrected for machine speed.
+pub spec fn falls_far_below(render: Render, other: Render, speeds: Speeds) -> Bool {
+  render.bytes * 5 < other.bytes and speeds.cost(render) * 4 < speeds.cost(other)
+}
+
+// Whether these two are around a dip, and the render is in it and far below both.
+pub spec fn falls_between(
+  render: Render,
+  before: Render,
+  after: Render,
+  renders: Map<Int, Render>,
+  speeds: Speeds,
+) -> Bool {
+  before.frame < render.frame < after.frame
+    and falls_far_below(render, before, speeds)
+    and falls_far_below(render, after, speeds)
+    and every frame, other in renders {
+      if before.frame < frame < after.frame { other.bytes * 5 < min(before.bytes, after.bytes) }
+    }
+}
+
+pub spec fn falls_in_a_dip(render: Render, renders: Map<Int, Render>, speeds: Speeds) -> Bool {
+  any _, before in renders, _, after in renders {
+    falls_between(render, before, after, renders, speeds)
+  }
+}
+
+pub spec fn looks_spoiled(ledger: Ledger, track: Track, frame: Int, speeds: Speeds) -> Bool {
+  renders = ledger.tracks.get(track) else return false
+  render = renders.get(frame) else return false
+  render.bytes == 0 or falls_in_a_dip(render, renders, speeds)
+}

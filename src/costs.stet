@@ -48,9 +48,13 @@ pub spec fn Costs.is_drawn_from(self, ledger: Ledger) -> Bool {
   @has_usual_costs_from_curves() and every track: Track { @plots(ledger, track) }
 }
 
+pub spec fn Costs.has_spoiled(self, ledger: Ledger, track: Track, frame: Int) -> Bool {
+  looks_spoiled(ledger, track, frame, @suspects, @speeds)
+}
+
 pub spec fn Costs.suspects_all_spoiled(self, ledger: Ledger) -> Bool {
   every track: Track, frame: Int {
-    if looks_spoiled(ledger, track, frame, @speeds) { @is_suspect(track, frame) }
+    if @has_spoiled(ledger, track, frame) { @is_suspect(track, frame) }
   }
 }
 
@@ -76,7 +80,7 @@ pub fn Costs.of(ledger: Ledger) -> Costs {
   lineups = line_up(ledger)
   Findings { speeds, suspects } = take judge(lineups)
   prove every track: Track, frame: Int {
-    if looks_spoiled(ledger, track, frame, speeds) { is_among(suspects, track, frame) }
+    if looks_spoiled(ledger, track, frame, suspects, speeds) { is_among(suspects, track, frame) }
   } by {
     spoiled_renders_are_found(ledger, lineups, suspects, speeds, track, frame)
   }

@@ -9,7 +9,6 @@ import ./jobs { Job }
 import ./ledger { Ledger, Track, track_of }
 import ./outlook { Outlook, State, Verdict, combine, verdict_on }
 import ./pool { Pool }
-import ./spoiled { looks_spoiled }
 
 pub data ShotForecast {
   plan: Plan,

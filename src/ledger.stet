@@ -4,6 +4,14 @@ import ./entry { Done, Plan, RenderTime }
 // One layer of one version of a shot. Frames are only neighbors within a track.
 pub data Track { shot: Text, version: Int, layer: Text }
 
+pub spec fn Track.is_same_layer(self, other: Track) -> Bool {
+  @shot == other.shot and @layer == other.layer
+}
+
+pub spec fn Track.precedes(self, other: Track) -> Bool {
+  @is_same_layer(other) and @version < other.version
+}
+
 // A finished layer of a frame.
 pub data Render { frame: Int, at: Moment, machine: Text, took: RenderTime, bytes: Size }
 

@@ -32,9 +32,7 @@ pub proof fn no_false_promise(
   }
 
   // Nor if this render looks spoiled, however many frames and machines are involved.
-  claim if shot.verdict.is_watchable {
-    not looks_spoiled(farm.ledger, track, frame, forecast.costs.speeds)
-  }
+  claim if shot.verdict.is_watchable { not forecast.costs.has_spoiled(farm.ledger, track, frame) }
 
   spec facts = Facts { ledger: farm.ledger, costs: forecast.costs, jobs: forecast.jobs }
   prove shot.is_true_to(facts, review)

@@ -1,6 +1,7 @@
 // The renders that must be suspect, in terms of the ledger alone. Only claims use this.
 import ./ledger { Ledger, Render, Track }
 import ./speeds { Speeds }
+import ./suspects { Suspects, is_among }
 
 // Under a fifth of the size and a quarter of the time, corrected for machine speed.
 pub spec fn falls_far_below(render: Render, other: Render, speeds: Speeds) -> Bool {
@@ -29,8 +30,48 @@ pub spec fn falls_in_a_dip(render: Render, renders: Map<Int, Render>, speeds: Sp
   }
 }
 
-pub spec fn looks_spoiled(ledger: Ledger, track: Track, frame: Int, speeds: Speeds) -> Bool {
+// Whether `source` is the newest version before `track` that has the frame and isn't suspect there.
+pub spec fn is_newest_trusted(
+  source: Track,
+  frame: Int,
+  track: Track,
+  ledger: Ledger,
+  suspects: Map<Track, Suspects>,
+) -> Bool {
+  source.precedes(track)
+    and ledger.holds(source, frame)
+    and not is_among(suspects, source, frame)
+    and every between, renders in ledger.tracks {
+      if source.precedes(between) and between.precedes(track) and renders.has(frame) {
+        is_among(suspects, between, frame)
+      }
+    }
+}
+
+pub spec fn falls_since_earlier(
+  render: Render,
+  track: Track,
+  ledger: Ledger,
+  suspects: Map<Track, Suspects>,
+  speeds: Speeds,
+) -> Bool {
+  any source, renders in ledger.tracks {
+    is_newest_trusted(source, render.frame, track, ledger, suspects)
+      and renders.get(render.frame) is some(other)
+      and falls_far_below(render, other, speeds)
+  }
+}
+
+pub spec fn looks_spoiled(
+  ledger: Ledger,
+  track: Track,
+  frame: Int,
+  suspects: Map<Track, Suspects>,
+  speeds: Speeds,
+) -> Bool {
   renders = ledger.tracks.get(track) else return false
   render = renders.get(frame) else return false
-  render.bytes == 0 or falls_in_a_dip(render, renders, speeds)
+  render.bytes == 0
+    or falls_in_a_dip(render, renders, speeds)
+    or falls_since_earlier(render, track, ledger, suspects, speeds)
 }

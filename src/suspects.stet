@@ -10,7 +10,10 @@ part proofs/suspects
 
 import ./ledger { Ledger, Render, Track }
 import ./speeds { Series, Speeds }
-import ./spoiled { falls_between, falls_in_a_dip, looks_spoiled }
+import ./spoiled {
+  falls_between, falls_far_below, falls_since_earlier, is_newest_trusted, falls_in_a_dip,
+  looks_spoiled,
+}
 
 const witnesses_on_each_side = 3
 
@@ -234,9 +237,18 @@ fn find_histories(lineups: Map<Track, Lineup>) -> List<List<Track>> {
 
   tracks = lineups.keys().sorted_by(track => track.version)
   by_layer = tracks.group_by(track => (track.shot, track.layer))
-  prove every track, _ in lineups { tracks.has(track) }
+  prove every track: Track { tracks.has(track) == lineups.has(track) }
+  prove every i in 0..tracks.size, j in 0..i {
+    tracks[j] != tracks[i] and tracks[j].version <= tracks[i].version
+  }
+
   prove every track in tracks {
     by_layer.get((track.shot, track.layer)) is some(history) and history.has(track)
+  }
+
+  prove every key, history in by_layer { is_history(history, lineups) } by {
+    prove identical(history, tracks.filter(track => (track.shot, track.layer) == key))
+    layer_is_a_history(tracks, key, lineups)
   }
 
   by_layer.values()
@@ -319,7 +331,13 @@ fn find_all_suspects(
       is_judged(track, lineups, suspects, speeds)
     }
 
+    spec before = suspects
     find_suspects_in(edit suspects, lineups, history, speeds)
+    prove every done in histories[..at], track in done {
+      is_judged(track, lineups, suspects, speeds)
+    } by {
+      if not history.has(track) { stays_judged(track, lineups, before, suspects, speeds) }
+    }
   }
 }
 
@@ -329,6 +347,7 @@ fn find_suspects_in(
   history: [Track],
   speeds: Speeds,
 ) {
+  proved require is_history(history, lineups)
   claim every track in history { is_judged(track, lineups, suspects, speeds) }
   claim every track: Track {
     history.has(track) or identical(suspects.get(track), (old suspects).get(track))
@@ -345,11 +364,26 @@ fn find_suspects_in(
     }
 
     invariant keeps_all(old suspects, suspects)
+    invariant at == history.size or is_usual_for(history[at], earlier, lineups, suspects, speeds)
 
     lineup = lineups[track]
-    edit found = suspects.get_or_insert(track, Map())
-    lineup.find_suspects(edit found, earlier, speeds)
-    if at < history.size - 1 { lineup.note_sound_renders(edit earlier, found, speeds) }
+    spec before = suspects
+    spec remembered = earlier
+    lineup.find_suspects(edit suspects.get_or_insert(track, Map()), earlier, speeds)
+    prove every other: Track {
+      other == track or identical(suspects.get(other), before.get(other))
+    }
+
+    prove every done in history[..at] { is_judged(done, lineups, suspects, speeds) } by {
+      stays_judged(done, lineups, before, suspects, speeds)
+    }
+
+    proof stays_usual(track, earlier, lineups, before, suspects, speeds)
+    proof is_now_judged(track, earlier, lineups, suspects, speeds)
+    if at < history.size - 1 {
+      lineup.note_sound_renders(edit earlier, suspects[track], speeds)
+      proof is_usual_for_next(history, at, remembered, earlier, lineups, suspects, speeds)
+    }
   }
 }
 
@@ -359,6 +393,8 @@ fn Lineup.note_sound_renders(
   suspects: Suspects,
   speeds: Speeds,
 ) {
+  claim @is_noted(old earlier, earlier, suspects, speeds)
+
   for render in @renders {
     if suspects.has(render.frame) { continue }
     earlier[render.frame] = Usual { cost: speeds.cost(render), bytes: render.bytes }
@@ -368,6 +404,7 @@ fn Lineup.note_sound_renders(
 // Where several rules fit, the last one here says what's usual.
 fn Lineup.find_suspects(self, edit suspects: Suspects, earlier: Map<Int, Usual>, speeds: Speeds) {
   claim @flags_dips(suspects, speeds)
+  claim @flags_falls(earlier, suspects, speeds)
   claim every render in @renders {
     if render.bytes == 0 { suspects.has(render.frame) }
   }

@@ -49,8 +49,26 @@ spec fn Lineup.may_rate(self, renders: [Render], withheld: Set<Int>) -> Bool {
   }
 }
 
+// Whether these are all the versions of one layer of one shot, from the oldest.
+spec fn is_history(history: [Track], lineups: Map<Track, Lineup>) -> Bool {
+  (every track in history { lineups.has(track) })
+    and (every i in 0..history.size, j in 0..i { history[j].precedes(history[i]) })
+    and every track in history, other, _ in lineups {
+      if other.is_same_layer(track) { history.has(other) }
+    }
+}
+
+proof fn layer_is_a_history(tracks: [Track], key: (Text, Text), lineups: Map<Track, Lineup>) {
+  require every track: Track { tracks.has(track) == lineups.has(track) }
+  require every i in 0..tracks.size, j in 0..i {
+    tracks[j] != tracks[i] and tracks[j].version <= tracks[i].version
+  }
+
+  claim is_history(tracks.filter(track => (track.shot, track.layer) == key), lineups)
+}
+
 spec fn are_histories(histories: [List<Track>], lineups: Map<Track, Lineup>) -> Bool {
-  every track, _ in lineups {
+  (every history in histories { is_history(history, lineups) }) and every track, _ in lineups {
     any history in histories { history.has(track) }
   }
 }
@@ -92,6 +110,7 @@ spec fn is_judged(
   lineups.get(track) is some(lineup)
     and suspects.get(track) is some(found)
     and lineup.flags_dips(found, speeds)
+    and flags_falls_since_earlier(track, lineups, suspects, speeds)
     and every render in lineup.renders {
       if render.bytes == 0 { found.has(render.frame) }
     }
@@ -152,10 +171,227 @@ pub proof fn spoiled_renders_are_found(
 ) {
   require lines_up(lineups, ledger),
     every judged, _ in lineups { is_judged(judged, lineups, suspects, speeds) }
-  claim if looks_spoiled(ledger, track, frame, speeds) { is_among(suspects, track, frame) }
+  claim if looks_spoiled(ledger, track, frame, suspects, speeds) {
+    is_among(suspects, track, frame)
+  }
 
   if ledger.tracks.get(track) is some(renders) and renders.get(frame) is some(render) {
     prove is_judged(track, lineups, suspects, speeds)
     dip_is_flagged(lineups[track], renders, suspects[track], speeds, render)
+    fall_is_flagged(ledger, lineups, suspects, speeds, track, render)
+  }
+}
+
+spec fn Lineup.has_frame(self, frame: Int) -> Bool {
+  any render in @renders { render.frame == frame }
+}
+
+// Whether `source` is before `track`, its frame isn't suspect, and no version between has a sound
+// one.
+spec fn is_newest_sound(
+  source: Track,
+  frame: Int,
+  track: Track,
+  lineups: Map<Track, Lineup>,
+  suspects: Map<Track, Suspects>,
+) -> Bool {
+  source.precedes(track)
+    and not is_among(suspects, source, frame)
+    and every between, lineup in lineups {
+      if source.precedes(between) and between.precedes(track) and lineup.has_frame(frame) {
+        is_among(suspects, between, frame)
+      }
+    }
+}
+
+spec fn is_usual(earlier: Map<Int, Usual>, render: Render, speeds: Speeds) -> Bool {
+  earlier.get(render.frame) is some(usual)
+    and usual.cost == speeds.cost(render)
+    and usual.bytes == render.bytes
+}
+
+// Whether `earlier` has all that the track's renders should be held against.
+spec fn is_usual_for(
+  track: Track,
+  earlier: Map<Int, Usual>,
+  lineups: Map<Track, Lineup>,
+  suspects: Map<Track, Suspects>,
+  speeds: Speeds,
+) -> Bool {
+  every source, lineup in lineups, other in lineup.renders {
+    if is_newest_sound(source, other.frame, track, lineups, suspects) {
+      is_usual(earlier, other, speeds)
+    }
+  }
+}
+
+spec fn Lineup.is_noted(
+  self,
+  before: Map<Int, Usual>,
+  after: Map<Int, Usual>,
+  suspects: Suspects,
+  speeds: Speeds,
+) -> Bool {
+  (every render in @renders {
+    suspects.has(render.frame) or is_usual(after, render, speeds)
+  })
+    and every frame: Int {
+      (@has_frame(frame) and not suspects.has(frame)) or after.get(frame) == before.get(frame)
+    }
+}
+
+spec fn Lineup.flags_falls(
+  self,
+  earlier: Map<Int, Usual>,
+  suspects: Suspects,
+  speeds: Speeds,
+) -> Bool {
+  every render in @renders {
+    if earlier.get(render.frame) is some(usual)
+        and render.bytes * 5 < usual.bytes
+        and speeds.cost(render) * 4 < usual.cost {
+      suspects.has(render.frame)
+    }
+  }
+}
+
+spec fn flags_falls_since_earlier(
+  track: Track,
+  lineups: Map<Track, Lineup>,
+  suspects: Map<Track, Suspects>,
+  speeds: Speeds,
+) -> Bool {
+  lineups.get(track) is some(own)
+    and every source, lineup in lineups, other in lineup.renders, render in own.renders {
+      if render.frame == other.frame
+          and is_newest_sound(source, other.frame, track, lineups, suspects)
+          and falls_far_below(render, other, speeds) {
+        is_among(suspects, track, render.frame)
+      }
+    }
+}
+
+spec fn agree_before(
+  track: Track,
+  before: Map<Track, Suspects>,
+  after: Map<Track, Suspects>,
+) -> Bool {
+  every other: Track {
+    if other.precedes(track) { identical(before.get(other), after.get(other)) }
+  }
+}
+
+proof fn stays_newest_sound(
+  track: Track,
+  lineups: Map<Track, Lineup>,
+  before: Map<Track, Suspects>,
+  after: Map<Track, Suspects>,
+) {
+  require agree_before(track, before, after)
+  claim every source: Track, frame: Int {
+    if is_newest_sound(source, frame, track, lineups, after) {
+      is_newest_sound(source, frame, track, lineups, before)
+    }
+  }
+}
+
+// Judging a later version, or another layer, can't change what's been found of this track.
+proof fn stays_judged(
+  track: Track,
+  lineups: Map<Track, Lineup>,
+  before: Map<Track, Suspects>,
+  after: Map<Track, Suspects>,
+  speeds: Speeds,
+) {
+  require is_judged(track, lineups, before, speeds),
+    agree_before(track, before, after),
+    identical(before.get(track), after.get(track))
+  claim is_judged(track, lineups, after, speeds)
+
+  stays_newest_sound(track, lineups, before, after)
+}
+
+proof fn stays_usual(
+  track: Track,
+  earlier: Map<Int, Usual>,
+  lineups: Map<Track, Lineup>,
+  before: Map<Track, Suspects>,
+  after: Map<Track, Suspects>,
+  speeds: Speeds,
+) {
+  require is_usual_for(track, earlier, lineups, before, speeds), agree_before(track, before, after)
+  claim is_usual_for(track, earlier, lineups, after, speeds)
+
+  stays_newest_sound(track, lineups, before, after)
+}
+
+proof fn is_now_judged(
+  track: Track,
+  earlier: Map<Int, Usual>,
+  lineups: Map<Track, Lineup>,
+  suspects: Map<Track, Suspects>,
+  speeds: Speeds,
+) {
+  require is_usual_for(track, earlier, lineups, suspects, speeds)
+  require lineups.get(track) is some(lineup)
+    and suspects.get(track) is some(found)
+    and lineup.flags_falls(earlier, found, speeds)
+  claim flags_falls_since_earlier(track, lineups, suspects, speeds)
+}
+
+proof fn is_usual_for_next(
+  history: [Track],
+  at: Int,
+  before: Map<Int, Usual>,
+  after: Map<Int, Usual>,
+  lineups: Map<Track, Lineup>,
+  suspects: Map<Track, Suspects>,
+  speeds: Speeds,
+) {
+  require is_history(history, lineups), 0 <= at < history.size - 1
+  require is_usual_for(history[at], before, lineups, suspects, speeds)
+  require lineups.get(history[at]) is some(lineup)
+    and suspects.get(history[at]) is some(found)
+    and lineup.is_noted(before, after, found, speeds)
+  claim is_usual_for(history[at + 1], after, lineups, suspects, speeds)
+
+  spec track = history[at]
+  spec next = history[at + 1]
+  prove track.precedes(next)
+  prove every source, _ in lineups {
+    if source.precedes(next) { source == track or source.precedes(track) }
+  }
+
+  prove every source, _ in lineups, frame: Int {
+    if source != track and is_newest_sound(source, frame, next, lineups, suspects) {
+      is_newest_sound(source, frame, track, lineups, suspects)
+        and after.get(frame) == before.get(frame)
+    }
+  }
+}
+
+proof fn fall_is_flagged(
+  ledger: Ledger,
+  lineups: Map<Track, Lineup>,
+  suspects: Map<Track, Suspects>,
+  speeds: Speeds,
+  track: Track,
+  render: Render,
+) {
+  require lines_up(lineups, ledger), flags_falls_since_earlier(track, lineups, suspects, speeds)
+  require lineups.get(track) is some(lineup) and lineup.renders.has(render)
+  claim if falls_since_earlier(render, track, ledger, suspects, speeds) {
+    is_among(suspects, track, render.frame)
+  }
+
+  prove every source, renders in ledger.tracks {
+    if is_newest_trusted(source, render.frame, track, ledger, suspects)
+        and renders.get(render.frame) is some(other)
+        and falls_far_below(render, other, speeds) {
+      is_among(suspects, track, render.frame)
+    }
+  } by {
+    prove is_newest_sound(source, render.frame, track, lineups, suspects)
+    prove lineups[source].renders.has(renders[render.frame])
   }
 }

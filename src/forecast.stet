@@ -69,6 +69,9 @@ spec fn ShotForecast.is_true_to(self, facts: Facts, review: Moment) -> Bool {
 }
 
 pub fn Forecast.of(farm: Farm, now: Moment, review: Moment) -> Forecast {
+  // The screen waits for this, whatever the log has said.
+  claim terminates
+
   claim result.now == now and result.review == review
   claim identical(result.costs, Costs.of(farm.ledger))
   claim result.costs.suspects_all_spoiled(farm.ledger)

@@ -200,6 +200,7 @@ fn find_dips(renders: [Render]) -> List<Dip> {
 // withheld from the ratings until its time has cleared it. The ratings may then change and turn up
 // more suspects. None is ever taken back, so the rounds come to an end.
 pub fn judge(lineups: Map<Track, Lineup>) -> Findings {
+  claim terminates
   claim every track, _ in lineups { is_judged(track, lineups, result.suspects, result.speeds) }
 
   // No suspect counts toward any machine's speed.
@@ -212,7 +213,12 @@ pub fn judge(lineups: Map<Track, Lineup>) -> Findings {
   var withheld = Withheld(), suspects = Map<Track, Suspects>()
   for history in histories { withhold_small_renders(edit withheld, lineups, history) }
 
+  spec var is_first_round = true
   loop {
+    invariant is_first_round or withholds(withheld, lineups, suspects)
+    decreases (Int(is_first_round), unsuspected(lineups.entry_list(), suspects))
+
+    spec before = suspects
     all_series = rated_series(lineups, withheld)
     speeds = Speeds.of(all_series)
     find_all_suspects(edit suspects, lineups, histories, speeds)
@@ -223,6 +229,15 @@ pub fn judge(lineups: Map<Track, Lineup>) -> Findings {
       return Findings { speeds, suspects }
     }
 
+    prove is_first_round
+        or unsuspected(lineups.entry_list(), suspects)
+          < unsuspected(lineups.entry_list(), before) by {
+      if not is_first_round {
+        unsettled_round_found_more(lineups, withheld, still_withheld, before, suspects)
+      }
+    }
+
+    spec is_first_round = false
     withheld = still_withheld
   }
 }

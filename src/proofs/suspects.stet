@@ -395,3 +395,77 @@ proof fn fall_is_flagged(
     prove lineups[source].renders.has(renders[render.frame])
   }
 }
+
+spec fn unsuspected_in(track: Track, lineup: Lineup, suspects: Map<Track, Suspects>) -> Int {
+  lineup.renders.count(render => not is_among(suspects, track, render.frame))
+}
+
+// The number of renders that aren't suspect, which each of `judge`'s further rounds brings down.
+spec fn unsuspected(lineups: [MapEntry<Track, Lineup>], suspects: Map<Track, Suspects>) -> Int {
+  lineups.sum(entry => unsuspected_in(entry.key, entry.value, suspects))
+}
+
+proof fn fewer_unsuspected_in(
+  track: Track,
+  renders: [Render],
+  before: Map<Track, Suspects>,
+  after: Map<Track, Suspects>,
+) {
+  require keeps_all(before, after)
+
+  spec was = renders.count(render => not is_among(before, track, render.frame))
+  spec now = renders.count(render => not is_among(after, track, render.frame))
+  claim now <= was
+  claim if now == was {
+    every render in renders {
+      is_among(after, track, render.frame) == is_among(before, track, render.frame)
+    }
+  }
+
+  if renders.size > 0 {
+    fewer_unsuspected_in(track, renders[..renders.size - 1], before, after)
+  }
+}
+
+proof fn fewer_unsuspected(
+  lineups: [MapEntry<Track, Lineup>],
+  before: Map<Track, Suspects>,
+  after: Map<Track, Suspects>,
+) {
+  require keeps_all(before, after)
+  claim unsuspected(lineups, after) <= unsuspected(lineups, before)
+  claim if unsuspected(lineups, after) == unsuspected(lineups, before) {
+    every entry in lineups, render in entry.value.renders {
+      is_among(after, entry.key, render.frame) == is_among(before, entry.key, render.frame)
+    }
+  }
+
+  if lineups.last() is some(last) {
+    fewer_unsuspected_in(last.key, last.value.renders, before, after)
+    fewer_unsuspected(lineups[..lineups.size - 1], before, after)
+  }
+}
+
+proof fn unsettled_round_found_more(
+  lineups: Map<Track, Lineup>,
+  withheld: Withheld,
+  still_withheld: Withheld,
+  before: Map<Track, Suspects>,
+  after: Map<Track, Suspects>,
+) {
+  require withholds(withheld, lineups, before),
+    withholds(still_withheld, lineups, after),
+    keeps_all(before, after),
+    still_withheld != withheld
+  claim unsuspected(lineups.entry_list(), after) < unsuspected(lineups.entry_list(), before)
+
+  fewer_unsuspected(lineups.entry_list(), before, after)
+  if unsuspected(lineups.entry_list(), after) == unsuspected(lineups.entry_list(), before) {
+    prove every track, _ in lineups, index: Int {
+      still_withheld[track].has(index) == withheld[track].has(index)
+    }
+
+    prove every track, _ in lineups { still_withheld[track] == withheld[track] }
+    prove still_withheld == withheld
+  }
+}

@@ -23,6 +23,8 @@ table legend_title(state: State) -> Str {
 // The cell that shows the frame at this index, in a strip that's `width` cells wide at most.
 pub fn column_of(index: Size, frame_count: Size, width: Size) -> Int {
   require index < frame_count
+  claim if frame_count <= width { result == index }
+  claim if width > 0 { 0 <= result < min(width, frame_count) }
 
   index * min(width, frame_count) / frame_count
 }
@@ -35,6 +37,17 @@ pub fn cell_states(frames: [Outlook], width: Size) -> List<State> {
   // However narrow the screen is, no frame looks better than it is.
   claim every index, frame in frames {
     Int(frame.state) <= Int(result[column_of(index, frames.size, width)])
+  }
+
+  // That holds whatever order the states are listed in.
+  claim every index, frame in frames {
+    cell = result[column_of(index, frames.size, width)]
+    match frame.state {
+      :hung | :suspect => cell is :hung | :suspect
+      :late => cell is :late | :hung | :suspect
+      :waiting | :rendering | :unknown => cell is not :complete
+      :complete => true
+    }
   }
 
   var states = List.filled(min(width, frames.size), State.complete)

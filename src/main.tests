@@ -66,6 +66,25 @@ test "a replay runs on the log's clock, and Space pauses it" {
   )
 }
 
+test "lines that can't be read are reported, live or in a replay, and the log is left as it was" {
+  run_as_written()
+  is_replay = each(false, true)
+  if is_replay { Env.arguments = ["night.log", "--replay"] }
+  lines = [json.encode(Entry.shot(plan_of("chase", 2))), "oops", `{"event":"done"}`, `{"eve`]
+  io.save("night.log", lines.join("\n"))
+  Stdin.after(10s, "q")
+  _ = tasks.all(
+    () => { expect main() == 0 },
+    () => {
+      // The last line is cut short. In a live log, its writer may yet finish it.
+      report = if is_replay { "Skipped 3 lines. Line 4" } else { "Skipped 2 lines. Line 3" }
+      screen = screen_in(5s)
+      expect screen.contains(report) and screen.contains("0/2")
+    },
+  )
+  expect io.read_text("night.log") == lines.join("\n")
+}
+
 test "an empty log can't be replayed" {
   Env.arguments = ["night.log", "--replay"]
   write_log([])
@@ -106,5 +125,6 @@ test "it says so if there's no terminal" {
 }
 
 test "it says so if there's no log" {
+  if each(false, true) { Env.arguments = ["night.log", "--replay"] }
   expect main() == 1 and Log.lines.any(line => line.contains("can't read the log"))
 }

@@ -1,4 +1,5 @@
-import ./samples { minute }
+import ./entry { Entry }
+import ./samples { done_of, minute, plan_of }
 
 fn review_after(now: Str, local: Zone, review_time: Str) -> Text {
   start = time.parse(now) else panic("it's a valid time")
@@ -23,4 +24,14 @@ test "the review doesn't move on to tomorrow once it has begun" {
   var app = App.new(Zone.new_utc(), minute(0), TimeOfDay { hour: 9, minute: 0, second: 0, ms: 0 })
   app.advance_to(minute(700))
   expect app.forecast.review == minute(660)
+}
+
+test "a replay loses no line, however many fall due at once" {
+  done = List.filled_by(100, index => Entry.done(done_of("chase", index + 1, at: minute(index))))
+  var app = App.new(Zone.new_utc(), minute(0), TimeOfDay { hour: 9, minute: 0, second: 0, ms: 0 })
+  app.replay = Replay.new([Entry.shot(plan_of("chase", 100))] + done)
+  app.play(10s)
+  expect app.forecast.shots[0].complete_frames == 51
+  app.play(10s)
+  expect app.forecast.shots[0].verdict == :ready
 }

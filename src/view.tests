@@ -63,6 +63,32 @@ test "the mosaic has a strip and a verdict for each shot" {
   ]
 }
 
+test "each verdict has its own word, and only the first three count as watchable" {
+  (frames, now, third, word, watchable) = each(
+    (2, 0, Entry.failed(attempt_of("chase", 3)), "ready", 1),
+    (4, 0, :failed(attempt_of("chase", 3)), "on time", 1),
+    (14, 0, :failed(attempt_of("chase", 3)), "tight", 1),
+    (15, 0, :failed(attempt_of("chase", 3)), "LATE", 0),
+    (3, 31, :failed(attempt_of("chase", 3)), "no ETA", 0),
+    (3, 31, :start(attempt_of("chase", 3)), "STUCK", 0),
+    (3, 0, :done(done_of("chase", 3, "dud", 3s, 800)), "CHECK", 0),
+  )
+  var app = App.new(Zone.new_utc(), minute(0), TimeOfDay { hour: 23, minute: 0, second: 0, ms: 0 })
+  begun: List<Entry> = [
+    :shot(plan_of("chase", frames)),
+    :done(done_of("chase", 1)),
+    :done(done_of("chase", 2, "bea")),
+  ]
+  for entry in begun + [third] { app.receive(:good(entry)) }
+  app.advance_to(minute(now))
+
+  screen = screen_after(edit app)
+  lines = screen.lines()
+  remark = if word == "tight" { ", 1 of them tight" } else { "" }
+  expect lines[0].starts_with("{watchable} of 1 shot watchable at the 23:00 review{remark} now")
+  expect lines[3].ends_with(" {word}")
+}
+
 test "the whole legend fits in 80 columns" {
   var app = busy_night()
   expect screen_after(edit app).lines()[22]
@@ -137,6 +163,22 @@ const busy_alerts: List<Text> = [
 test "hung frames, suspect frames and late shots are listed below the mosaic" {
   var app = busy_night()
   expect screen_after(edit app).lines()[18..21].join("\n") == busy_alerts.join("\n")
+}
+
+test "a suspect layer is still reported when another layer of its frame is hung" {
+  var app = App.new(Zone.new_utc(), minute(0), TimeOfDay { hour: 9, minute: 0, second: 0, ms: 0 })
+  entries: List<Entry> = [
+    :shot(plan_of("chase", 2, layers: ["beauty", "fx"])),
+    :done(done_of("chase", 1, layer: "fx")),
+    :done(done_of("chase", 2, "dud", bytes: 0)),
+    :start(attempt_of("chase", 2, layer: "fx")),
+  ]
+  for entry in entries { app.receive(:good(entry)) }
+  app.advance_to(minute(40))
+
+  screen = screen_after(edit app, "a")
+  expect screen.contains("hung chase 2 fx on ada")
+    and screen.contains("suspect chase 2 beauty: dud")
 }
 
 test "an alert opens on its frame" {

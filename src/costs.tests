@@ -24,6 +24,11 @@ test "one odd frame at the edge doesn't set the cost of all the rest" {
   expect costs.minutes([1, 100]) == [7, 10]
 }
 
+test "past two frames, the estimate is the dearer" {
+  costs = costs_after([done_of("chase", 2, took: 12m), done_of("chase", 3, took: 8m)])
+  expect costs.minutes([1, 4]) == [12, 12]
+}
+
 test "a neighbor from a slow machine is corrected" {
   var finished = List<Done>()
   for shot in ["chase", "calm"] {
@@ -142,6 +147,17 @@ fn version_of(version: Int, machine: Str, took: Duration, bytes: Size) -> List<D
 test "a machine that spoils a version of every shot isn't taken for a fast one" {
   costs = costs_after(version_of(1, "bea", 10m, 5_000_000) + version_of(2, "dud", 2m, 900))
   expect costs.suspicion(Track { ..beauty, version: 2 }, each(1, 3, 5))
+    == :tiny_and_fast(10m, 5_000_000)
+  expect costs.speeds.rating("dud").shots == 0
+}
+
+test "nor is one that spoils the version after a spoiled one" {
+  costs = costs_after(
+    version_of(1, "bea", 10m, 5_000_000)
+      + version_of(2, "cy", 2m, 900)
+      + version_of(3, "dud", 2m, 900)
+  )
+  expect costs.suspicion(Track { ..beauty, version: 3 }, each(1, 3, 5))
     == :tiny_and_fast(10m, 5_000_000)
   expect costs.speeds.rating("dud").shots == 0
 }

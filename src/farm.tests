@@ -23,6 +23,11 @@ test "lines that arrive out of order leave the right job" {
   expect ada_after([start_at(0, 1), start_at(10, 2), done_at(10, 1)]).job?.frame == 2
 }
 
+test "another machine's later completion doesn't hide a start" {
+  other = Entry.done(done_of("chase", 1, "bea", at: minute(10)))
+  expect ada_after([other, start_at(0, 1)]).job?.frame == 1
+}
+
 test "a finished frame can be started again" {
   expect ada_after([done_at(10, 1), start_at(10, 1)]).job?.frame == 1
 }

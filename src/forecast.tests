@@ -37,6 +37,34 @@ test "a shot waits for those before it, unless its priority is higher" {
     == ["calm on_time", "chase late"]
 }
 
+test "of two shots with the same priority the older goes first, wherever its line is" {
+  older = Plan { ..plan_of("calm", 4), at: minute(-1) }
+  expect forecast_at(0, chase_begun(4) + [:shot(older)]).shots.map(shot => shot.plan.shot)
+    == ["calm", "chase"]
+}
+
+test "a time is rough once over a quarter of the work up to it has no neighbors" {
+  (frames, is_rough) = each((2, false), (3, true))
+  finished: List<Entry> = [:shot(plan_of("dawn", 1)), :done(done_of("dawn", 1))]
+  shots = forecast_at(0, chase_begun(8) + [:shot(plan_of("calm", frames))] + finished).shots
+  expect shots.map(shot => shot.is_rough) == [false, is_rough, false]
+}
+
+test "a render that's under way is late if it should end after the review" {
+  (began, states) = each((50, "complete complete rendering"), (51, "complete complete late"))
+  entries = chase_begun(3) + [:start(attempt_of("chase", 3, at: minute(began)))]
+  expect forecast_at(52, entries).shots[0].states() == states
+}
+
+test "a render on two machines is due when the first should finish" {
+  (ada, bea) = each((0, 3), (3, 0))
+  starts: List<Entry> = [
+    :start(attempt_of("chase", 3, at: minute(ada))),
+    :start(attempt_of("chase", 3, "bea", at: minute(bea))),
+  ]
+  expect forecast_at(4, chase_begun(3) + starts).shots[0].ready_at == minute(10)
+}
+
 test "a slow machine takes longer over its share" {
   var entries = List<Entry>()
   for shot in ["chase", "calm"] {

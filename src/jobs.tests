@@ -19,8 +19,8 @@ test "a quick frame gets five minutes more" {
   expect not job_at(5, finished).is_hung and job_at(6, finished).is_hung
 }
 
-test "with only other shots to go by, it gets ten times as long" {
-  finished = [done_of("calm", 8)]
+test "with only other shots or versions to go by, it gets ten times as long" {
+  finished = [each(done_of("calm", 8), done_of("chase", 8, version: 0))]
   expect not job_at(100, finished).is_hung and job_at(101, finished).is_hung
 }
 

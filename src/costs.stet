@@ -142,7 +142,6 @@ fn sound_points(lineup: Lineup, suspects: Suspects, speeds: Speeds) -> List<Poin
 
   var points = List<Point>()
   for at, render in lineup.renders {
-    invariant is_in_order(points)
     invariant every point in points, later in lineup.renders[at..] { point.frame < later.frame }
 
     if suspects.has(render.frame) { continue }

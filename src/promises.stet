@@ -37,9 +37,5 @@ pub proof fn no_false_promise(
   spec facts = Facts { ledger: farm.ledger, costs: forecast.costs, jobs: forecast.jobs }
   prove shot.is_true_to(facts, review)
   prove range_list(shot.plan.first, shot.plan.last + 1)[frame - shot.plan.first] == frame
-  prove if shot.verdict is :ready { facts.is_clean(shot.plan, frame) }
-  prove if shot.verdict.is_watchable { not facts.is_bad(shot.plan, frame) }
-  prove if shot.verdict is :ready { facts.standing(track, frame) is :sound }
   prove if shot.verdict.is_watchable { facts.standing(track, frame) is :sound | :to_come }
-  prove farm.ledger.holds(track, frame) == (last_done(farm.log, track, frame) is not none)
 }

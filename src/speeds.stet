@@ -55,10 +55,7 @@ pub fn Speeds.of(all_series: [Series]) -> Speeds {
 
     var known = relative_to_median(ratings)
     for machine, by_shot in evidence {
-      invariant is_fair(ratings, evidence)
-
       rating = rate(by_shot, known)
-      prove rating.is_borne_out(by_shot, known)
       known[machine] = rating.slowness
       ratings[machine] = rating
     }

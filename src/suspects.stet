@@ -263,7 +263,6 @@ fn find_histories(lineups: Map<Track, Lineup>) -> List<List<Track>> {
 
   prove every key, history in by_layer { is_history(history, lineups) } by {
     prove identical(history, tracks.filter(track => (track.shot, track.layer) == key))
-    layer_is_a_history(tracks, key, lineups)
   }
 
   by_layer.values()
@@ -374,9 +373,6 @@ fn find_suspects_in(
   var earlier = Map<Int, Usual>()
   for at, track in history {
     invariant every done in history[..at] { is_judged(done, lineups, suspects, speeds) }
-    invariant every other: Track {
-      history[..at].has(other) or identical(suspects.get(other), (old suspects).get(other))
-    }
 
     invariant keeps_all(old suspects, suspects)
     invariant at == history.size or is_usual_for(history[at], earlier, lineups, suspects, speeds)
@@ -440,10 +436,7 @@ fn Lineup.find_suspects(self, edit suspects: Suspects, earlier: Map<Int, Usual>,
 
   prove every dip: Dip { dips.has(dip) == is_dip(@renders, dip.before, dip.after) }
   prove @flags_dips(suspects, speeds)
-  spec so_far = suspects
   for index, render in @renders {
-    invariant keeps(so_far, suspects)
-
     if @suspicion(index, speeds) is some(found) { suspects[render.frame] = found }
   }
 }

@@ -59,7 +59,6 @@ pub proof fn estimate_is_between_neighbors(
         and curve.find(Point { frame: after, cost: other }) is some(j) {
       prove i < j
       prove is_plotted(costs.curves, track, curve[i + 1])
-      prove j == i + 1
     }
   }
 }

@@ -80,8 +80,6 @@ proof fn two_entries_are_two_shots(
     spec other = by_shot.entry_list()[1]
     prove is_filed(evidence, machine, one.key, one.value[0])
       and is_filed(evidence, machine, other.key, other.value[0])
-    prove was_compared(all_series, machine, one.key)
-      and was_compared(all_series, machine, other.key)
   }
 }
 

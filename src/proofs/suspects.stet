@@ -58,15 +58,6 @@ spec fn is_history(history: [Track], lineups: Map<Track, Lineup>) -> Bool {
     }
 }
 
-proof fn layer_is_a_history(tracks: [Track], key: (Text, Text), lineups: Map<Track, Lineup>) {
-  require every track: Track { tracks.has(track) == lineups.has(track) }
-  require every i in 0..tracks.size, j in 0..i {
-    tracks[j] != tracks[i] and tracks[j].version <= tracks[i].version
-  }
-
-  claim is_history(tracks.filter(track => (track.shot, track.layer) == key), lineups)
-}
-
 spec fn are_histories(histories: [List<Track>], lineups: Map<Track, Lineup>) -> Bool {
   (every history in histories { is_history(history, lineups) }) and every track, _ in lineups {
     any history in histories { history.has(track) }
@@ -156,7 +147,6 @@ proof fn dip_is_flagged(
   } by {
     prove first < index < last
     prove is_dip(lineup.renders, first, last)
-    prove lineup.flags_dip(Dip { before: first, after: last }, found, speeds)
   }
 }
 
@@ -176,7 +166,6 @@ pub proof fn spoiled_renders_are_found(
   }
 
   if ledger.tracks.get(track) is some(renders) and renders.get(frame) is some(render) {
-    prove is_judged(track, lineups, suspects, speeds)
     dip_is_flagged(lineups[track], renders, suspects[track], speeds, render)
     fall_is_flagged(ledger, lineups, suspects, speeds, track, render)
   }
@@ -321,8 +310,6 @@ proof fn stays_usual(
 ) {
   require is_usual_for(track, earlier, lineups, before, speeds), agree_before(track, before, after)
   claim is_usual_for(track, earlier, lineups, after, speeds)
-
-  stays_newest_sound(track, lineups, before, after)
 }
 
 proof fn is_now_judged(
@@ -354,20 +341,6 @@ proof fn is_usual_for_next(
     and suspects.get(history[at]) is some(found)
     and lineup.is_noted(before, after, found, speeds)
   claim is_usual_for(history[at + 1], after, lineups, suspects, speeds)
-
-  spec track = history[at]
-  spec next = history[at + 1]
-  prove track.precedes(next)
-  prove every source, _ in lineups {
-    if source.precedes(next) { source == track or source.precedes(track) }
-  }
-
-  prove every source, _ in lineups, frame: Int {
-    if source != track and is_newest_sound(source, frame, next, lineups, suspects) {
-      is_newest_sound(source, frame, track, lineups, suspects)
-        and after.get(frame) == before.get(frame)
-    }
-  }
 }
 
 proof fn fall_is_flagged(
@@ -461,10 +434,6 @@ proof fn unsettled_round_found_more(
 
   fewer_unsuspected(lineups.entry_list(), before, after)
   if unsuspected(lineups.entry_list(), after) == unsuspected(lineups.entry_list(), before) {
-    prove every track, _ in lineups, index: Int {
-      still_withheld[track].has(index) == withheld[track].has(index)
-    }
-
     prove every track, _ in lineups { still_withheld[track] == withheld[track] }
     prove still_withheld == withheld
   }

@@ -5,7 +5,7 @@ import ./ledger { Ledger, Track }
 import ./speeds { Series, Speeds }
 import ./spoiled { looks_spoiled }
 import ./suspects {
-  is_among, spoiled_renders_are_found, Findings, Lineup, Suspects, Suspicion, judge, line_up,
+  Findings, Lineup, Suspects, Suspicion, is_among, judge, line_up, spoiled_renders_are_found,
 }
 
 // Past the last finished frame, this many decide the estimate, so that one odd frame doesn't.
@@ -103,6 +103,7 @@ fn plot(
   suspects: Map<Track, Suspects>,
   speeds: Speeds,
 ) -> Map<Track, Curve> {
+  proved require every track, _ in lineups { suspects.has(track) }
   claim every _, curve in result { is_in_order(curve) }
   claim every track: Track, point: Point {
     is_plotted(result, track, point)
@@ -110,8 +111,6 @@ fn plot(
         and suspects.get(track) is some(found)
         and is_sound_point(point, lineup, found, speeds))
   }
-
-  claim every track, _ in lineups { suspects.has(track) }
 
   var curves = Map<Track, Curve>()
   for track, lineup in lineups {

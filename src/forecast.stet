@@ -39,6 +39,7 @@ pub data Forecast {
 type Planner {
   now: Moment,
   review: Moment,
+  // The jobs that `leading_jobs` was made from.
   jobs: ProofOnly<Map<Text, Job>>,
   leading_jobs: Map<Track, Map<Int, Job>>,
   pool: Pool,

@@ -11,7 +11,7 @@ part proofs/suspects
 import ./ledger { Ledger, Render, Track }
 import ./speeds { Series, Speeds }
 import ./spoiled {
-  falls_between, falls_far_below, falls_since_earlier, is_newest_trusted, falls_in_a_dip,
+  falls_between, falls_far_below, falls_in_a_dip, falls_since_earlier, is_newest_trusted,
   looks_spoiled,
 }
 
@@ -40,6 +40,7 @@ pub type Lineup {
   claim is_in_frame_order(@renders)
   claim every dip: Dip { @dips.has(dip) == is_dip(@renders, dip.before, dip.after) }
 
+// Whether it has each of these renders, and no other.
 pub spec fn Lineup.has_just(self, renders: Map<Int, Render>) -> Bool {
   (every render in @renders { renders.get(render.frame) == render })
     and every _, render in renders { @renders.has(render) }
@@ -201,6 +202,8 @@ fn find_dips(renders: [Render]) -> List<Dip> {
 // more suspects. None is ever taken back, so the rounds come to an end.
 pub fn judge(lineups: Map<Track, Lineup>) -> Findings {
   claim terminates
+
+  // The rules hold by the final speeds, and not just by those of an earlier round.
   claim every track, _ in lineups { is_judged(track, lineups, result.suspects, result.speeds) }
 
   // No suspect counts toward any machine's speed.
@@ -373,7 +376,6 @@ fn find_suspects_in(
   var earlier = Map<Int, Usual>()
   for at, track in history {
     invariant every done in history[..at] { is_judged(done, lineups, suspects, speeds) }
-
     invariant keeps_all(old suspects, suspects)
     invariant at == history.size or is_usual_for(history[at], earlier, lineups, suspects, speeds)
 

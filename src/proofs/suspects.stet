@@ -20,6 +20,7 @@ spec fn has_no_suspects(
   }
 }
 
+// Whether the positions are those of the suspects that the witnesses don't find tiny.
 spec fn Lineup.is_withholding(self, positions: Set<Int>, suspects: Suspects) -> Bool {
   every index: Int {
     positions.has(index)
@@ -92,6 +93,8 @@ spec fn Lineup.flags_dips(self, suspects: Suspects, speeds: Speeds) -> Bool {
   every dip: Dip { @flags_dip(dip, suspects, speeds) }
 }
 
+// Whether each of the track's renders is suspect if it's empty, or if the rule for dips or the rule
+// for earlier versions describes it.
 spec fn is_judged(
   track: Track,
   lineups: Map<Track, Lineup>,
@@ -214,6 +217,7 @@ spec fn is_usual_for(
   }
 }
 
+// Whether `after` is `before` with each of the lineup's renders that isn't suspect put in.
 spec fn Lineup.is_noted(
   self,
   before: Map<Int, Usual>,
@@ -260,6 +264,7 @@ spec fn flags_falls_since_earlier(
     }
 }
 
+// Whether the two have the same suspects in each earlier version of the track.
 spec fn agree_before(
   track: Track,
   before: Map<Track, Suspects>,

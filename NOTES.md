@@ -17,7 +17,7 @@ None.
 ## Other rules
 The log:
 - A shot's current version is the highest that a `shot` line has announced, so going back to older work takes a new number.
-- Lines count in the log's order. A later `done` replaces an earlier one, and a finished layer stays finished while it's rendered again.
+- Lines count in the log's order, or in a replay, in the order of their times. A later `done` replaces an earlier one, and a finished layer stays finished while it's rendered again.
 - A second `shot` line for the same version changes its frames, layers or priority, and keeps its place in the queue. One for a lower version is ignored.
 - Renders of a shot or version that hasn't been announced are kept, and raise an alert until it is.
 - A shot may have a million renders (frames times layers), frame numbers may reach a billion either way, and a render may take a year. A line beyond those is skipped and reported, so that a slip can't use up the memory.
@@ -31,8 +31,9 @@ The forecast:
 - A machine isn't counted on while it's hung, or if it has no job and has been silent for 15 minutes and for three times its last render.
 - "Comparison elsewhere" means in another shot. So on a night with only one shot, every machine counts as typical.
 - Machines are compared on neighboring frames that are at most four apart. Each shot casts one vote, and the rating is the median vote, within 20 times typical either way.
-- Past the last finished frame, the estimate is the median of the nearest three. A layer with none goes by its newest version that has some, then by that layer in other shots, and then by all layers.
+- Past the last finished frame, the estimate is the median of the nearest three, or the dearer of two. A layer with none goes by its newest version that has some, then by that layer in other shots, and then by all layers.
 - A time is rough if over a quarter of the work queued up to that shot's end has no neighbors. A shot is tight if a tenth more time would make it late, or half more if it's rough.
+- A render that's on several machines is hung only if it looks hung on all of them. Otherwise it's due when the first of the others should finish.
 - A stuck shot's time assumes that its hung frame is restarted now.
 
 Alerts:

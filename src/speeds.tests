@@ -39,6 +39,12 @@ test "speeds are found whichever machines are neighbors" {
   expect slowness_of("abcde", [one, two]) == [500, 1000, 1000, 1000, 3000]
 }
 
+test "slow machines that work side by side don't vouch for each other" {
+  one = series("one", "abcdefgabcdefg", "22224442222444")
+  expect slowness_of("abcdefg", [one, Series { ..one, shot: "two" }])
+    == [1000, 1000, 1000, 1000, 2000, 2000, 2000]
+}
+
 test "of two machines, the faster is typical" {
   (machines, minutes) = each(("abab", "2424"), ("baba", "4242"))
   found = slowness_of("ab", [series("one", machines, minutes), series("two", machines, minutes)])

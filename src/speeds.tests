@@ -1,3 +1,4 @@
+import random { Rng }
 import ./samples { minute }
 
 // Each letter of `machines` renders one frame, in as many minutes as the digit below it. A space is
@@ -74,4 +75,46 @@ test "nothing in one shot can get a machine blamed" (frames: List<(Letter, u16)>
 
   expect slowness_of("abc", [wild, wild]) == [1000, 1000, 1000]
   expect slowness_of("abc", [wild, series("calm", "abcabca", "3333333")]) == [1000, 1000, 1000]
+}
+
+// A farm of up to four generations of machines, as each one's time for a frame.
+fn draw_farm(edit rng: Rng) -> List<Duration> {
+  var times = List<Duration>()
+  for _ in 0..1 + rng.below(4) {
+    time = 5m * (1 + rng.below(4))
+    times.grow_by(1 + rng.below(10), time)
+  }
+
+  times
+}
+
+// Gives each frame to the first machine that's free. Its time varies by up to `spread` thousandths.
+fn work_through(shots: Int, times: [Duration], spread: Int, edit rng: Rng) -> List<Series> {
+  var free_at = List.filled(times.size, minute(0)), night = List<Series>()
+  for shot in 0..shots {
+    var renders = List<Render>()
+    for frame in 0..100 {
+      node = free_at.find_min_by(time => time) else panic("a farm has a machine")
+      took = times[node] * (1000 - spread + rng.below(2 * spread + 1)) / 1000
+      free_at[node] += took
+      renders.push(Render { frame, at: free_at[node], machine: "node{node}", took, bytes: 1 })
+    }
+
+    night.push(Series { shot: "shot{shot}", renders })
+  }
+
+  night
+}
+
+test "on any farm, a frame costs about the same whichever machine rendered it" (seed: u64) {
+  var rng = random.new(seed)
+  times = draw_farm(edit rng)
+  speeds = Speeds.of(work_through(12, times, spread: [0, 20, 100][rng.below(3)], edit rng))
+  var costs = List<Duration>()
+  for node, time in times {
+    costs.push(time * typical / speeds.rating("node{node}").slowness)
+  }
+
+  costs.sort()
+  expect costs[costs.size - 1] * 4 < costs[0] * 5
 }

@@ -49,16 +49,17 @@ pub fn Speeds.of(all_series: [Series]) -> Speeds {
   }
 
   evidence = gather_evidence(all_series)
-  var ratings = Map<Text, Rating>()
+  var known = first_guess(evidence), ratings = Map<Text, Rating>()
   for _ in 0..rounds {
     invariant is_fair(ratings, evidence)
 
-    var known = relative_to_median(ratings)
     for machine, by_shot in evidence {
       rating = rate(by_shot, known)
-      known[machine] = rating.slowness
+      if rating.is_known() { known[machine] = rating.slowness }
       ratings[machine] = rating
     }
+
+    known = relative_to_median(known)
   }
 
   prove every machine, rating in ratings {
@@ -131,19 +132,73 @@ fn add_comparison(edit evidence: Map<Text, Evidence>, shot: Str, own: Render, ne
   by_shot.get_or_insert(shot, []).push(comparison)
 }
 
-// Comparisons give only ratios, so "typical" is pinned to the median machine.
-fn relative_to_median(ratings: Map<Text, Rating>) -> Map<Text, Slowness> {
+// Machines of one speed come free together, so they mostly have each other for neighbors. If all
+// began as typical, a group of slow ones would keep each other so. The rounds therefore begin from
+// ratings that spread out from one machine, or from one in each pool if the pools never meet.
+fn first_guess(evidence: Map<Text, Evidence>) -> Map<Text, Slowness> {
   var known = Map<Text, Slowness>()
-  rated = ratings.filter_map((_, rating) => if rating.is_known() { rating.slowness } else { none })
-  if rated.is_empty() { return known }
-
-  median = rated.sorted()[(rated.size - 1) / 2]
-  for machine, rating in ratings {
-    if rating.is_known() {
-      known[machine] = within_range(rating.slowness * typical / median)
+  for first in evidence.keys().sorted_by(machine => -evidence[machine].size) {
+    if known.has(first) or evidence[first].size < 2 { continue }
+    for machine, slowness in relative_to_median(spread_from(first, evidence, known)) {
+      known[machine] = slowness
     }
   }
 
+  known
+}
+
+// Rates one machine after another, each against just those that were reached before it. It passes
+// over the machines in `taken`.
+fn spread_from(
+  first: Text,
+  evidence: Map<Text, Evidence>,
+  taken: Map<Text, Slowness>,
+) -> Map<Text, Slowness> {
+  var reached = Map<Text, Slowness>(), meetings = Map<Text, Evidence>()
+  var newest: List<Text> = [first]
+  reached[first] = typical
+  for _ in 0..evidence.size {
+    var met = Set<Text>()
+    for machine in newest {
+      for shot, comparisons in evidence[machine] {
+        for pair in comparisons {
+          if reached.has(pair.neighbor) or taken.has(pair.neighbor) { continue }
+          edit by_shot = meetings.get_or_insert(pair.neighbor, Map())
+          by_shot.get_or_insert(shot, []).push(pair.as_seen_by_neighbor(machine))
+          met.add(pair.neighbor)
+        }
+      }
+    }
+
+    if met.is_empty() { break }
+    newest.clear()
+    for machine in met {
+      reached[machine] = agreed_slowness(meetings[machine], reached) else continue
+      newest.push(machine)
+    }
+  }
+
+  reached
+}
+
+fn Comparison.as_seen_by_neighbor(self, machine: Text) -> Comparison {
+  Comparison { took: @neighbor_took, neighbor_took: @took, neighbor: machine }
+}
+
+// The median vote, if two shots give it to within a tenth. Others will be rated against this
+// machine, so one shot's slow stretch mustn't decide it.
+fn agreed_slowness(by_shot: Evidence, known: Map<Text, Slowness>) -> Slowness? {
+  votes = by_shot.map((_, comparisons) => vote(comparisons, known))
+  median = cautious_median(votes)
+  if votes.count(vote => (vote - median).abs() * 10 <= median) >= 2 { median } else { none }
+}
+
+// Comparisons give only ratios, so "typical" is pinned to the median machine.
+fn relative_to_median(take known: Map<Text, Slowness>) -> Map<Text, Slowness> {
+  if known.is_empty() { return known }
+
+  median = known.values().sorted()[(known.size - 1) / 2]
+  for _, edit slowness in known { slowness = within_range(slowness * typical / median) }
   known
 }
 

@@ -34,6 +34,18 @@ test "a machine that's slow in two shots is blamed for the lesser of the two" {
   expect slowness_of("abc", [stretch, series("calm", "abcabc", "336336")]) == [1000, 1000, 2000]
 }
 
+test "machines that keep pace with all their neighbors aren't blamed for odd frames elsewhere" {
+  night = [
+    series("one", "afaf", "2222"),
+    series("blast", "cdbdbcd", "4787321"),
+    series("two", "aacacaaaacca", "222222222222"),
+    series("three", "czcczdzdcc", "2822828222"),
+    series("four", "dcddd", "22222"),
+    series("five", "ffaaaffa", "22222222"),
+  ]
+  expect slowness_of("af", night) == [1000, 1000]
+}
+
 test "speeds are found whichever machines are neighbors" {
   one = series("one", "abcdeabcde", "1222612226")
   two = series("two", "edcbaedcba", "6222162221")

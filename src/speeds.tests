@@ -130,3 +130,32 @@ test "on any farm, a frame costs about the same whichever machine rendered it" (
   costs.sort()
   expect costs[costs.size - 1] * 4 < costs[0] * 5
 }
+
+// Each shot has a small crew, so that little stands against the first, whose times may be anything.
+// In the others, z is slow and the rest are alike.
+fn draw_wild_night(edit rng: Rng) -> List<Series> {
+  var night = List<Series>()
+  for shot in 0..2 + rng.below(8) {
+    crew = List.filled_by(2 + rng.below(3), _ => Char("abcdefgz"[rng.below(8)]))
+    var machines = "", minutes = ""
+    for _ in 0..2 + rng.below(10) {
+      machine = crew[rng.below(crew.size)]
+      machines.push_char(machine)
+      minutes.add_int(if shot == 0 { 1 + rng.below(9) } else if machine == 'z' { 8 } else { 2 })
+    }
+
+    night.push(series("shot{shot}", machines, minutes))
+  }
+
+  rng.shuffle(edit night)
+  night
+}
+
+// A slip may show on just one night in several thousand.
+test "one wild shot gets no typical machine blamed, whichever machines meet" {
+  set_time_limit(120s)
+  var rng = random.new(1)
+  for _ in 0..30_000 {
+    expect slowness_of("abcdefg", draw_wild_night(edit rng)).all(slowness => slowness <= typical)
+  }
+}

@@ -55,11 +55,9 @@ pub fn Speeds.of(all_series: [Series]) -> Speeds {
 
     for machine, by_shot in evidence {
       rating = rate(by_shot, known)
-      if rating.is_known() { known[machine] = rating.slowness }
+      known[machine] = rating.slowness
       ratings[machine] = rating
     }
-
-    known = relative_to_median(known)
   }
 
   prove every machine, rating in ratings {
@@ -193,9 +191,10 @@ fn agreed_slowness(by_shot: Evidence, known: Map<Text, Slowness>) -> Slowness? {
   if votes.count(vote => (vote - median).abs() * 10 <= median) >= 2 { median } else { none }
 }
 
-// Comparisons give only ratios, so "typical" is pinned to the median machine.
+// Comparisons give only ratios, so "typical" is pinned to the median machine. This is only for
+// machines that were all rated against each other, since it would drag any others along.
 fn relative_to_median(take known: Map<Text, Slowness>) -> Map<Text, Slowness> {
-  if known.is_empty() { return known }
+  require not known.is_empty()
 
   median = known.values().sorted()[(known.size - 1) / 2]
   for _, edit slowness in known { slowness = within_range(slowness * typical / median) }

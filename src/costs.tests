@@ -215,6 +215,17 @@ test "a whole track from one machine is suspect if that machine spoiled a frame 
   expect (costs.suspicion(beauty, each(1, 2)) is not none) == (machine == "dud")
 }
 
+test "a lone machine's spoiled frame isn't cleared by a cheap shot elsewhere" {
+  costs = costs_after([
+    done_of("chase", 1),
+    done_of("chase", 2),
+    done_of("chase", 3, took: 4s, bytes: 2000),
+    done_of("title", 1, "bea", 12s, 300_000),
+    done_of("title", 2, "cy", 12s, 300_000),
+  ])
+  expect costs.suspicion(beauty, 3) == :tiny_and_fast(10m, 5_000_000)
+}
+
 test "with no neighbors, the estimate comes from the nearest thing that's known" {
   costs = costs_after([
     done_of("chase", 1, took: 20m),

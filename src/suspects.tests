@@ -262,6 +262,27 @@ test "each pattern of spoiled frames on a lone machine is judged as the slow rea
   }
 }
 
+// Each machine works on just one of the shots, so all of them are typical.
+test "what other machines make of another shot never clears a suspect" (_seed: u64) {
+  var own = List<Done>(), other = List<Done>()
+  for frame in 1..=2 + Sim.below(5) {
+    machine = sim.one_of(["ada", "ada", "ada", "bea"])
+    own.push(done_of("chase", frame, machine, sim.one_of(drawn_times), sim.one_of(drawn_sizes)))
+  }
+
+  for frame, machine in ["cy", "di"] {
+    other.push(done_of("calm", frame, machine, sim.one_of(drawn_times), sim.one_of(drawn_sizes)))
+  }
+
+  track = Track { shot: "chase", version: 1, layer: "beauty" }
+  before = Costs.of(farm_after(own).ledger)
+  after = Costs.of(farm_after(own + other).ledger)
+  for done in own {
+    if before.suspicion(track, done.frame) is none { continue }
+    expect after.suspicion(track, done.frame) is not none
+  }
+}
+
 // With one shot every machine is typical, so there's just one answer.
 test "nothing is suspect but by a rule" (_seed: u64) {
   farm = farm_after(draw_night(1))

@@ -33,7 +33,7 @@ type Dip { before: Int, after: Int }
 pub type Lineup {
   pub readonly renders: List<Render>,
   witnesses: List<List<Int>>,
-  // A render from another track, which takes the place of all the witnesses.
+  // A render from another track, which each of these is held against as well.
   outside_witness: Render? = none,
   dips: List<Dip>,
 }
@@ -74,7 +74,7 @@ pub fn line_up(ledger: Ledger) -> Map<Track, Lineup> {
 }
 
 // A broken machine can take a whole track, and leave no witness in it. So if it has written tiny
-// files elsewhere, such a track is held up against a usual render of the same layer.
+// files elsewhere, such a track is also held against a usual render of the same layer.
 fn find_outside_witnesses(edit lineups: Map<Track, Lineup>) {
   claim every track: Track {
     lineups.get(track)?.renders == (old lineups).get(track)?.renders
@@ -148,7 +148,6 @@ fn pass(renders: [Render], index: Int, edit recent: List<Int>, edit witnesses: L
 
 // It's the lower median, so that the last empty frame before an effect begins isn't flagged.
 fn Lineup.usual<T: Copy + Ordered>(self, index: Int, measure: fn(Render) -> T) -> T? {
-  if @outside_witness is some(witness) { return measure(witness) }
   var values = @witnesses[index].map(other => measure(@renders[other]))
   if values.is_empty() { return none }
   values.sort()
@@ -159,6 +158,7 @@ fn Lineup.is_tiny(self, index: Int) -> Bool {
   bytes = @renders[index].bytes
   bytes == 0
     or (@usual(index, other => other.bytes) is some(usual) and is_tiny_beside(bytes, usual))
+    or (@outside_witness is some(witness) and is_tiny_beside(bytes, witness.bytes))
 }
 
 spec fn is_dip(renders: [Render], before: Int, after: Int) -> Bool {
@@ -463,8 +463,14 @@ fn Lineup.suspicion(self, index: Int, speeds: Speeds) -> Suspicion? {
   if render.bytes == 0 { return :empty }
   if not @is_tiny(index) { return none }
 
-  cost = try @usual(index, other => speeds.cost(other))
-  compare(render, Usual { cost, bytes: try @usual(index, other => other.bytes) }, speeds)
+  if @usual(index, other => speeds.cost(other)) is some(cost)
+      and @usual(index, other => other.bytes) is some(bytes)
+      and compare(render, Usual { cost, bytes }, speeds) is some(found) {
+    return found
+  }
+
+  witness = try @outside_witness
+  compare(render, Usual { cost: speeds.cost(witness), bytes: witness.bytes }, speeds)
 }
 
 fn compare(render: Render, usual: Usual, speeds: Speeds) -> Suspicion? {

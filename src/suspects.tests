@@ -155,7 +155,7 @@ fn has_written_tiny_files(ledger: Ledger, machine: Str) -> Bool {
   })
 }
 
-// A render of the layer from elsewhere, if that's what the track has to be held against.
+// A render of the layer from elsewhere, if the track has to be held against one too.
 fn stand_in_for(ledger: Ledger, track: Track) -> Render? {
   own = ledger.tracks[track].values()
   if not is_from_one_machine(own) or not has_written_tiny_files(ledger, own[0].machine) {
@@ -173,12 +173,17 @@ fn stand_in_for(ledger: Ledger, track: Track) -> Render? {
   examples.sorted_by(example => example.bytes)[(examples.size - 1) / 2]
 }
 
-// Each of the track's renders in order, with those that count as its nearest.
-fn with_nearest(ledger: Ledger, track: Track) -> List<(Render, List<Render>)> {
+// The groups that count as a render's nearest: those in its track, and then any stand-in.
+type Nearest = List<List<Render>>
+
+// Each of the track's renders in order, with its nearest.
+fn with_nearest(ledger: Ledger, track: Track) -> List<(Render, Nearest)> {
   renders = ledger.tracks[track].values().sorted_by(render => render.frame)
   stand_in = stand_in_for(ledger, track)
   renders.map(render => {
-    (render, if stand_in is some(other) { [other] } else { nearest_in_track(renders, render) })
+    var nearest: Nearest = [nearest_in_track(renders, render)]
+    if stand_in is some(other) { nearest.push([other]) }
+    (render, nearest)
   })
 }
 
@@ -190,6 +195,10 @@ fn suspicion_among(render: Render, nearest: [Render], speeds: Speeds) -> Suspici
   if speeds.cost(render) * 4 >= cost { return none }
   bytes = lower_median(nearest.map(other => other.bytes))
   :tiny_and_fast(speeds.rating(render.machine).time_for(cost), bytes)
+}
+
+fn first_suspicion(render: Render, nearest: Nearest, speeds: Speeds) -> Suspicion? {
+  nearest.filter_map(group => suspicion_among(render, group, speeds)).first()
 }
 
 // Tries every run that the render is part of.
@@ -240,7 +249,7 @@ test "a render that's far below its nearest is suspect, and they say what's usua
   costs = forecast_of(farm).costs
   for track, _ in farm.ledger.tracks {
     for (render, nearest) in with_nearest(farm.ledger, track) {
-      expected = suspicion_among(render, nearest, costs.speeds) else continue
+      expected = first_suspicion(render, nearest, costs.speeds) else continue
       expect costs.suspicion(track, render.frame) == expected
     }
   }
@@ -289,7 +298,7 @@ test "nothing is suspect but by a rule" (_seed: u64) {
   costs = forecast_of(farm).costs
   for track, _ in farm.ledger.tracks {
     for (render, nearest) in with_nearest(farm.ledger, track) {
-      fits_a_rule = suspicion_among(render, nearest, costs.speeds) is not none
+      fits_a_rule = first_suspicion(render, nearest, costs.speeds) is not none
         or is_spoiled(farm.ledger, track, render, costs)
       expect (costs.suspicion(track, render.frame) is not none) == fits_a_rule
     }
@@ -305,7 +314,7 @@ test "suspects are left out of ratings and estimates, and full-sized others aren
     for (render, nearest) in with_nearest(farm.ledger, track) {
       if costs.suspicion(track, render.frame) is not none { continue }
       sound.push(render)
-      if not is_tiny_among(render, nearest) { full_sized.push(render) }
+      if not nearest.any(group => is_tiny_among(render, group)) { full_sized.push(render) }
     }
 
     series.push(Series { shot: track.shot, renders: full_sized })

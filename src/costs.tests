@@ -215,6 +215,18 @@ test "a whole track from one machine is suspect if that machine spoiled a frame 
   expect (costs.suspicion(beauty, each(1, 2)) is not none) == (machine == "dud")
 }
 
+test "that track stays suspect when the frame elsewhere is rendered again" {
+  costs = costs_after([
+    done_of("calm", 1),
+    done_of("calm", 2, "dud", 4s, 900),
+    done_of("calm", 3, "bea"),
+    done_of("chase", 1, "dud", 4s, 900),
+    done_of("chase", 2, "dud", 4s, 900),
+    done_of("calm", 2),
+  ])
+  expect costs.suspicion(beauty, each(1, 2)) == :tiny_and_fast(10m, 5_000_000)
+}
+
 test "a lone machine's spoiled frame isn't cleared by a cheap shot elsewhere" {
   costs = costs_after([
     done_of("chase", 1),

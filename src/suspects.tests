@@ -292,6 +292,23 @@ test "what other machines make of another shot never clears a suspect" (_seed: u
   }
 }
 
+// The middle frames of the calm are tried any number of times, and each try may be spoiled.
+test "a layer that one machine spoiled is suspect if it ever spoiled another frame" (_seed: u64) {
+  var night = List.filled_by(9, index => done_of("calm", index + 1, "node{index}"))
+  night.push(done_of("chase", 1, "dud", 4s, 900))
+  var has_spoiled_another = false
+  for _ in 0..Sim.below(8) {
+    machine = sim.one_of(["dud", "ada", "node0"])
+    (took, bytes) = time_and_size("..x0"[Sim.below(4)])
+    night.push(done_of("calm", 4 + Sim.below(3), machine, took, bytes))
+    if machine == "dud" and bytes <= 900 { has_spoiled_another = true }
+  }
+
+  costs = Costs.of(farm_after(night).ledger)
+  track = Track { shot: "chase", version: 1, layer: "beauty" }
+  expect (costs.suspicion(track, 1) is not none) == has_spoiled_another
+}
+
 // With one shot every machine is typical, so there's just one answer.
 test "nothing is suspect but by a rule" (_seed: u64) {
   farm = farm_after(draw_night(1))

@@ -41,7 +41,7 @@ Alerts:
 - A render looks hung after three times its estimate for that machine (ten times, with no neighbors), once it's also five minutes over. Until something has finished, nothing looks hung.
 - A render is suspect if its output is empty, or if it's under a fifth of the size and a quarter of the time of the nearest frames from other machines. It counts as complete, but its shot isn't called watchable until it's rendered again.
 - The nearest frames are the nearest render from each of three other machines, on each side. Their size and their time are each the lower median.
-- A layer that one machine rendered alone is compared with itself, three renders on each side. If that machine has written tiny files, it's also compared with the same layer elsewhere: of the first full-sized render in each shot and version that several machines shared, the lower median by size.
+- A layer that one machine rendered alone is compared with itself, three renders on each side. If that machine has written tiny files, it's also compared with the same layer elsewhere: of the first full-sized render in each shot and version that several machines shared, the lower median by size. A tiny file still counts against its machine once the frame has been rendered again.
 - Among the finished renders of a layer and version, in frame order, a run is a dip if each is under a fifth of the size of both the render before the run and the one after it. A render in a dip is suspect if it also took under a quarter of the time of both.
 - A render is suspect if it's under a fifth of the size and a quarter of the time of the same frame and layer in the newest earlier version that has it, passing over versions where it's suspect too.
 - For the usual size and time, an alert gives those of the nearest frames if they make the render suspect. Otherwise it gives the smaller size and the smaller time of the two around the dip, and where dips nest, that's the widest one that makes it suspect. Failing both, it gives the earlier version's.

@@ -15,11 +15,16 @@ pub spec fn Track.precedes(self, other: Track) -> Bool {
 // A finished layer of a frame.
 pub data Render { frame: Int, at: Moment, machine: Text, took: RenderTime, bytes: Size }
 
+// A machine's work on a frame, which a later render has taken the place of.
+pub data Replaced { track: Track, frame: Int, machine: Text }
+
 // Renders of every version are kept, since one can reach the log before its shot's line does, and
 // an old one still says something about costs.
 pub type Ledger {
   pub readonly plans: Map<Text, Plan> = Map(),
   pub readonly tracks: Map<Track, Map<Int, Render>> = Map(),
+  // The least that each wrote, since a retry mends a frame but not the machine that spoiled it.
+  pub readonly replaced: Map<Replaced, Size> = Map(),
 }
   claim every shot, plan in @plans { plan.shot == shot }
   claim every _, renders in @tracks {
@@ -99,13 +104,22 @@ pub fn Ledger.record(edit self, done: Done) {
 
   track = Track { shot: done.shot, version: done.version, layer: done.layer }
   edit renders = @tracks.get_or_insert(track, Map())
-  renders[done.frame] = Render {
+  render = Render {
     frame: done.frame,
     at: done.at,
     machine: done.machine,
     took: done.seconds,
     bytes: done.bytes,
   }
+
+  // A log that's rewritten repeats its lines, and those replace nothing.
+  if renders.get(done.frame) is some(earlier) and earlier != render {
+    work = Replaced { track, frame: done.frame, machine: earlier.machine }
+    edit least = @replaced.get_or_insert(work, earlier.bytes)
+    least = min(least, earlier.bytes)
+  }
+
+  renders[done.frame] = render
 }
 
 pub fn Ledger.render(self, track: Track, frame: Int) -> read Render? {

@@ -8,7 +8,7 @@
 // version.
 part proofs/suspects
 
-import ./ledger { Ledger, Render, Track }
+import ./ledger { Ledger, Render, Replaced, Track }
 import ./speeds { Series, Speeds }
 import ./spoiled {
   falls_between, falls_far_below, falls_in_a_dip, falls_since_earlier, is_newest_trusted,
@@ -69,13 +69,13 @@ pub fn line_up(ledger: Ledger) -> Map<Track, Lineup> {
   var lineups = Map<Track, Lineup>()
   for track, renders in ledger.tracks { lineups[track] = Lineup.of(renders) }
 
-  find_outside_witnesses(edit lineups)
+  find_outside_witnesses(edit lineups, ledger.replaced)
   lineups
 }
 
 // A broken machine can take a whole track, and leave no witness in it. So if it has written tiny
 // files elsewhere, such a track is also held against a usual render of the same layer.
-fn find_outside_witnesses(edit lineups: Map<Track, Lineup>) {
+fn find_outside_witnesses(edit lineups: Map<Track, Lineup>, replaced: Map<Replaced, Size>) {
   claim every track: Track {
     lineups.get(track)?.renders == (old lineups).get(track)?.renders
   }
@@ -94,6 +94,12 @@ fn find_outside_witnesses(edit lineups: Map<Track, Lineup>) {
     if lineup.sole_machine() is none and example is some(render) {
       examples.get_or_insert(track.layer, []).push(render)
     }
+  }
+
+  for work, bytes in replaced {
+    lineup = lineups[work.track]
+    index = lineup.renders.partition_point(render => render.frame < work.frame)
+    if lineup.would_be_tiny(index, bytes) { doubted.add(work.machine) }
   }
 
   for track, edit lineup in lineups {
@@ -154,8 +160,9 @@ fn Lineup.usual<T: Copy + Ordered>(self, index: Int, measure: fn(Render) -> T) -
   values[(values.size - 1) / 2]
 }
 
-fn Lineup.is_tiny(self, index: Int) -> Bool {
-  bytes = @renders[index].bytes
+fn Lineup.is_tiny(self, index: Int) -> Bool { @would_be_tiny(index, @renders[index].bytes) }
+
+fn Lineup.would_be_tiny(self, index: Int, bytes: Size) -> Bool {
   bytes == 0
     or (@usual(index, other => other.bytes) is some(usual) and is_tiny_beside(bytes, usual))
     or (@outside_witness is some(witness) and is_tiny_beside(bytes, witness.bytes))

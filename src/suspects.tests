@@ -148,17 +148,18 @@ fn is_tiny_in_track(renders: [Render], render: Render) -> Bool {
   is_tiny_among(render, nearest_in_track(renders, render))
 }
 
-fn has_written_tiny_files(ledger: Ledger, machine: Str) -> Bool {
-  ledger.tracks.any((_, track) => {
-    renders = track.values()
-    renders.any(render => render.machine == machine and is_tiny_in_track(renders, render))
+// Each of its lines counts, and is judged in the place of the render that the frame has now.
+fn has_written_tiny_files(night: [Done], ledger: Ledger, machine: Str) -> Bool {
+  night.filter(done => done.machine == machine).any(done => {
+    track = ledger.tracks[Track { shot: done.shot, version: done.version, layer: done.layer }]
+    is_tiny_in_track(track.values(), Render { ..track[done.frame], bytes: done.bytes })
   })
 }
 
 // A render of the layer from elsewhere, if the track has to be held against one too.
-fn stand_in_for(ledger: Ledger, track: Track) -> Render? {
+fn stand_in_for(night: [Done], ledger: Ledger, track: Track) -> Render? {
   own = ledger.tracks[track].values()
-  if not is_from_one_machine(own) or not has_written_tiny_files(ledger, own[0].machine) {
+  if not is_from_one_machine(own) or not has_written_tiny_files(night, ledger, own[0].machine) {
     return none
   }
 
@@ -177,9 +178,9 @@ fn stand_in_for(ledger: Ledger, track: Track) -> Render? {
 type Nearest = List<List<Render>>
 
 // Each of the track's renders in order, with its nearest.
-fn with_nearest(ledger: Ledger, track: Track) -> List<(Render, Nearest)> {
+fn with_nearest(night: [Done], ledger: Ledger, track: Track) -> List<(Render, Nearest)> {
   renders = ledger.tracks[track].values().sorted_by(render => render.frame)
-  stand_in = stand_in_for(ledger, track)
+  stand_in = stand_in_for(night, ledger, track)
   renders.map(render => {
     var nearest: Nearest = [nearest_in_track(renders, render)]
     if stand_in is some(other) { nearest.push([other]) }
@@ -245,10 +246,11 @@ test "no shot with a spoiled render is watchable" (_seed: u64) {
 }
 
 test "a render that's far below its nearest is suspect, and they say what's usual" (_seed: u64) {
-  farm = farm_after(draw_night(1 + Sim.below(3)))
+  night = draw_night(1 + Sim.below(3))
+  farm = farm_after(night)
   costs = forecast_of(farm).costs
   for track, _ in farm.ledger.tracks {
-    for (render, nearest) in with_nearest(farm.ledger, track) {
+    for (render, nearest) in with_nearest(night, farm.ledger, track) {
       expected = first_suspicion(render, nearest, costs.speeds) else continue
       expect costs.suspicion(track, render.frame) == expected
     }
@@ -311,10 +313,11 @@ test "a layer that one machine spoiled is suspect if it ever spoiled another fra
 
 // With one shot every machine is typical, so there's just one answer.
 test "nothing is suspect but by a rule" (_seed: u64) {
-  farm = farm_after(draw_night(1))
+  night = draw_night(1)
+  farm = farm_after(night)
   costs = forecast_of(farm).costs
   for track, _ in farm.ledger.tracks {
-    for (render, nearest) in with_nearest(farm.ledger, track) {
+    for (render, nearest) in with_nearest(night, farm.ledger, track) {
       fits_a_rule = first_suspicion(render, nearest, costs.speeds) is not none
         or is_spoiled(farm.ledger, track, render, costs)
       expect (costs.suspicion(track, render.frame) is not none) == fits_a_rule
@@ -323,12 +326,13 @@ test "nothing is suspect but by a rule" (_seed: u64) {
 }
 
 test "suspects are left out of ratings and estimates, and full-sized others aren't" (_seed: u64) {
-  farm = farm_after(draw_night(2 + Sim.below(2)))
+  night = draw_night(2 + Sim.below(2))
+  farm = farm_after(night)
   costs = forecast_of(farm).costs
   var series = List<Series>()
   for track, _ in farm.ledger.tracks {
     var sound = List<Render>(), full_sized = List<Render>()
-    for (render, nearest) in with_nearest(farm.ledger, track) {
+    for (render, nearest) in with_nearest(night, farm.ledger, track) {
       if costs.suspicion(track, render.frame) is not none { continue }
       sound.push(render)
       if not nearest.any(group => is_tiny_among(render, group)) { full_sized.push(render) }

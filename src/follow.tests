@@ -57,6 +57,17 @@ test "a rotated log is read to its end, and then the new one" {
   expect log.news() == "2 bad:3 3"
 }
 
+test "a line isn't lost if its writer has yet to reopen a rotated log" {
+  var log = follow("")
+  writer = io.open_to_write("night.log")
+  io.rename("night.log", "night.log.1")
+  append("")
+  expect log.news() == ""
+  writer.add(line_for(1))
+  append(line_for(2))
+  expect log.news() == "1 2"
+}
+
 test "a log that's rewritten is read from the top, even if it has grown" {
   var log = follow(line_for(1) + line_for(2))
   _ = log.news()

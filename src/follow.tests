@@ -19,13 +19,16 @@ fn follow(text: Str) -> Follower {
 // Returns the frame of each new line, or the number of one that's bad.
 fn Follower.news(edit self) -> Text {
   var found = List<Text>()
+  @add_news(edit found)
+  found.join(" ")
+}
+
+fn Follower.add_news(edit self, edit found: List<Text>) {
   @read_new(line => found.push(match line {
     :good(:done(done)) => "{done.frame}"
     :good(_) => "other"
     :bad(bad) => "bad:{bad.number}"
   }))
-
-  found.join(" ")
 }
 
 test "each line is read once, wherever its writer pauses" (pauses: List<u8>) {
@@ -66,6 +69,39 @@ test "a line isn't lost if its writer has yet to reopen a rotated log" {
   writer.add(line_for(1))
   append(line_for(2))
   expect log.news() == "1 2"
+}
+
+type Step = write_part | look | go_on_rotating
+
+// A rotation renames the log, makes a new one, and then has the writer reopen it.
+test "each line is read once, however a rotation falls between writes and looks" (
+  steps: List<Step>,
+) {
+  var log = follow(""), writer = io.open_to_write("night.log"), seen = List<Text>()
+  var stage = 0, lines = 0, unwritten = ""
+  for step in steps + [:write_part, :go_on_rotating, :go_on_rotating, :go_on_rotating] {
+    match step {
+      :write_part => {
+        lines += 1
+        writer.add(unwritten + line_for(lines)[..20])
+        unwritten = line_for(lines)[20..]
+      }
+      :look => log.add_news(edit seen) catch io.Error { reason: :missing, .. } {}
+      :go_on_rotating => {
+        stage += 1
+        if stage == 1 { io.rename("night.log", "night.log.1") }
+        if stage == 2 { append("") }
+        if stage == 3 {
+          writer.add(replace(edit unwritten, ""))
+          writer = io.open_to_write("night.log")
+        }
+      }
+    }
+  }
+
+  writer.add(unwritten)
+  log.add_news(edit seen)
+  expect seen == List.filled_by(lines, index => "{index + 1}")
 }
 
 test "a log that's rewritten is read from the top, even if it has grown" {

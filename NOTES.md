@@ -23,6 +23,7 @@ The log:
 - A shot may have a million renders (frames times layers), frame numbers may reach a billion either way, and a render may take a year. A line beyond those is skipped and reported, so that a slip can't use up the memory.
 - The screen gives the number of skipped lines, and the reason for the last.
 - A log that's rotated or rewritten is read from its top, and what was known before is kept. So restart the program for a new night.
+- A rotated log's old file is followed until the new one has something in it. What's written to the old one after that isn't seen.
 - The log has to be a plain file that exists at the start. If it goes missing later, the screen says so and keeps trying.
 
 The forecast:

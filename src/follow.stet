@@ -33,13 +33,16 @@ pub fn Follower.read_new(edit self, handle: fn(Line)) {
   if @file.read_exact(@position.offset - seen.size, seen.size) != seen { @start_over(handle) }
   @read_to_end(handle)
 
-  // The old file is read to its end first, so that a rotation loses nothing.
   current = io.stat(@path) else fail io.error(@path, :missing)
-  if not current.is_same_file(@file.stat()) {
-    @file = open_plain_file(@path)
-    @start_over(handle)
-    @read_to_end(handle)
-  }
+  if current.is_same_file(@file.stat()) { return }
+
+  // A rotation makes the new file before the writer leaves the old one. So that's followed until
+  // the new one has something in it, and then read to its end once more.
+  if current.kind is :file and current.size == 0 { return }
+  @read_to_end(handle)
+  @file = open_plain_file(@path)
+  @start_over(handle)
+  @read_to_end(handle)
 }
 
 // Reports a last line that was cut short, and goes back to the top.

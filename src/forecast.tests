@@ -50,6 +50,15 @@ test "a time is rough once over a quarter of the work up to it has no neighbors"
   expect shots.map(shot => shot.is_rough) == [false, is_rough, false]
 }
 
+test "a guess is still rough once its renders are under way" {
+  starts: List<Entry> = [
+    :start(attempt_of("calm", 1, at: minute(47))),
+    :start(attempt_of("calm", 2, "bea", at: minute(47))),
+  ]
+  calm = forecast_at(47, chase_begun(2) + [:shot(plan_of("calm", 2))] + starts).shots[1]
+  expect (calm.is_rough, calm.ready_at, calm.verdict) == (true, minute(57), :tight)
+}
+
 test "a render that's under way is late if it should end after the review" {
   (began, states) = each((50, "complete complete rendering"), (51, "complete complete late"))
   entries = chase_begun(3) + [:start(attempt_of("chase", 3, at: minute(began)))]

@@ -59,6 +59,28 @@ test "a guess is still rough once its renders are under way" {
   expect (calm.is_rough, calm.ready_at, calm.verdict) == (true, minute(57), :tight)
 }
 
+type Few = Int where 1 <= it <= 6
+
+// Each shot has this many frames, and its first one may be finished.
+test "starting renders that have no neighbors makes no time firmer" (
+  shots: List<(Few, Bool)>,
+  starts: List<(u8, Few)>,
+) {
+  var waiting = chase_begun(2), started = List<Entry>()
+  for index, (frames, has_begun) in shots {
+    waiting.push(:shot(plan_of("shot{index}", frames)))
+    if has_begun { waiting.push(:done(done_of("shot{index}", 1))) }
+  }
+
+  for machine, (choice, frame) in starts {
+    if shots.is_empty() or shots[choice % shots.size].1 { continue }
+    started.push(:start(attempt_of("shot{choice % shots.size}", frame, "node{machine}")))
+  }
+
+  expect forecast_at(1, waiting + started).shots.map(shot => shot.is_rough)
+    == forecast_at(1, waiting).shots.map(shot => shot.is_rough)
+}
+
 test "a render that's under way is late if it should end after the review" {
   (began, states) = each((50, "complete complete rendering"), (51, "complete complete late"))
   entries = chase_begun(3) + [:start(attempt_of("chase", 3, at: minute(began)))]

@@ -34,7 +34,7 @@ The forecast:
 - Machines are compared on neighboring frames that are at most four apart. Each shot casts one vote, and the rating is the median vote, within 20 times typical either way.
 - A comparison is corrected for the other machine's rating. So a machine that only keeps pace with a slow one is slow too.
 - Past the last finished frame, the estimate is the median of the nearest three, or the dearer of two. A layer with none goes by its newest version that has some, then by that layer in other shots, and then by all layers.
-- A time is rough if over a quarter of the work queued up to that shot's end has no neighbors. A shot is tight if a tenth more time would make it late, or half more if it's rough.
+- A time is rough if over a quarter of the work queued up to that shot's end has no neighbors. Such work counts as queued even while it's under way. A shot is tight if a tenth more time would make it late, or half more if it's rough.
 - A render that's on several machines is hung only if it looks hung on all of them. Otherwise it's due when the first of the others should finish.
 - A stuck shot's time assumes that its hung frame is restarted now.
 

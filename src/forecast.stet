@@ -43,8 +43,9 @@ type Planner {
   jobs: ProofOnly<Map<Text, Job>>,
   leading_jobs: Map<Track, Map<Int, Job>>,
   pool: Pool,
-  // The cost of all that's been booked, and of the part that wasn't estimated from neighbors.
-  booked: Duration = 0s,
+  // The cost of the queue so far, and of the part that wasn't estimated from neighbors. That part
+  // stays in the queue while it's under way.
+  queued: Duration = 0s,
   guessed: Duration = 0s,
 }
   claim agrees_on_what_is_stuck(@leading_jobs, @jobs)
@@ -172,7 +173,7 @@ fn Planner.forecast_shot(edit self, plan: Plan, ledger: Ledger, costs: Costs) ->
   claim @review == old @review and identical(@jobs, old @jobs)
 
   spec facts = Facts { ledger, costs, jobs: @jobs }
-  booked_before = @booked
+  queued_before = @queued
   tracks = plan.layers.map(layer => track_of(plan, layer))
   var layers = List.filled(tracks.size, List<Outlook>()), frames = List<Outlook>()
   for frame in plan.first..plan.last + 1 {
@@ -188,7 +189,7 @@ fn Planner.forecast_shot(edit self, plan: Plan, ledger: Ledger, costs: Costs) ->
 
   complete_frames = ledger.progress(plan)
   ready_at = combine(frames).ready_at
-  is_rough = @booked > booked_before and @guessed * 4 > @booked
+  is_rough = @queued > queued_before and @guessed * 4 > @queued
   verdict = verdict_on(frames, @now, @review, is_rough)
   ShotForecast { plan, layers, frames, complete_frames, ready_at, is_rough, verdict }
 }
@@ -233,6 +234,8 @@ fn Planner.forecast_render(
   cost = estimate?.cost
   job = @leading_job(track, frame)
   if job is some(running) and not running.is_hung {
+    // A guess is no better for being under way.
+    if estimate is some(known) and known.basis is not :neighbors { @count(known) }
     state: State = if @is_late(running.ends_at) { :late } else { :rendering }
     return Outlook { state, ready_at: running.ends_at, cost }
   }
@@ -253,9 +256,13 @@ fn Planner.forecast_render(
 }
 
 fn Planner.book(edit self, estimate: Estimate) -> Moment? {
-  @booked += estimate.cost
-  if estimate.basis is not :neighbors { @guessed += estimate.cost }
+  @count(estimate)
   @pool.book(estimate.cost)
+}
+
+fn Planner.count(edit self, estimate: Estimate) {
+  @queued += estimate.cost
+  if estimate.basis is not :neighbors { @guessed += estimate.cost }
 }
 
 fn Planner.leading_job(self, track: Track, frame: Int) -> Job? {

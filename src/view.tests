@@ -196,6 +196,13 @@ test "a machine is still reported as hung once its frame is retried" {
   expect screen.contains("expected 8m (not needed now)") and not screen.contains("STUCK")
 }
 
+test "a hung retry of a suspect frame is still needed" {
+  var app = busy_night()
+  app.receive(:good(:start(attempt_of("calm", 2, "di", at: minute(5)))))
+  app.advance_to(minute(40))
+  expect screen_after(edit app, "a").lines().has("hung calm 2 beauty on di for 35m, expected 10m")
+}
+
 test "renders of a version or a shot that was never announced are reported" {
   var app = busy_night()
   for shot in ["dawn", "stray"] { app.receive(:good(:done(done_of(shot, 1, version: 2)))) }

@@ -40,6 +40,7 @@ The forecast:
 
 Alerts:
 - A render looks hung after three times its estimate for that machine (ten times, with no neighbors), once it's also five minutes over. Until something has finished, nothing looks hung.
+- A hung job is "not needed now" unless its render is missing or suspect, and no other machine is getting on with it.
 - A render is suspect if its output is empty, or if it's under a fifth of the size and a quarter of the time of the nearest frames from other machines. It counts as complete, but its shot isn't called watchable until it's rendered again.
 - The nearest frames are the nearest render from each of three other machines, on each side. Their size and their time are each the lower median.
 - A layer that one machine rendered alone is compared with itself, three renders on each side. If that machine has written tiny files, it's also compared with the same layer elsewhere: of the first full-sized render in each shot and version that several machines shared, the lower median by size. A tiny file still counts against its machine once the frame has been rendered again.

@@ -36,8 +36,18 @@ fn hung_jobs(app: App) -> List<Alert> {
 fn holds_up_its_shot(app: App, attempt: Attempt) -> Bool {
   shot = app.shot(attempt.shot) else return true
   if attempt.version != shot.plan.version { return attempt.version > shot.plan.version }
-  shot.plan.layers.find(attempt.layer) is some(layer)
-    and shot.layers[layer].get(attempt.frame - shot.plan.first)?.state == :hung
+  layer = shot.plan.layers.find(attempt.layer) else return false
+  outlook = shot.layers[layer].get(attempt.frame - shot.plan.first) else return false
+
+  // A suspect render keeps its state while it's retried, however that's going.
+  outlook.state is :hung or (outlook.state is :suspect and not has_working_machine(app, attempt))
+}
+
+fn has_working_machine(app: App, attempt: Attempt) -> Bool {
+  app.forecast.jobs.any((_, job) => {
+    not job.is_hung
+      and Attempt { ..job.attempt, at: attempt.at, machine: attempt.machine } == attempt
+  })
 }
 
 // A broken machine spoils many renders, so it gets one alert in each shot, with the first of them.

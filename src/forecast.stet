@@ -58,9 +58,7 @@ spec fn ShotForecast.is_true_to(self, facts: Facts, review: Moment) -> Bool {
     and (every frame in frames {
       facts.is_shown_by(@plan, frame, @frames[frame - @plan.first])
     })
-    and (if @ready_at is some(whole) {
-      every outlook in @frames { outlook.ready_at is some(time) and time <= whole }
-    })
+    and @is_due_with_its_last_frame()
     and @complete_frames == facts.ledger.progress(@plan)
     and (@verdict is :ready) == (every frame in frames { facts.is_clean(@plan, frame) })
     and @verdict.is_watchable
@@ -68,6 +66,13 @@ spec fn ShotForecast.is_true_to(self, facts: Facts, review: Moment) -> Bool {
         or (@ready_at is some(time)
           and time <= review
           and not any frame in frames { facts.is_bad(@plan, frame) }))
+}
+
+spec fn ShotForecast.is_due_with_its_last_frame(self) -> Bool {
+  (any outlook in @frames { outlook.ready_at == @ready_at })
+    and if @ready_at is some(whole) {
+      every outlook in @frames { outlook.ready_at is some(time) and time <= whole }
+    }
 }
 
 pub fn Forecast.of(farm: Farm, now: Moment, review: Moment) -> Forecast {
@@ -89,7 +94,8 @@ pub fn Forecast.of(farm: Farm, now: Moment, review: Moment) -> Forecast {
       and Plan { ..shot.plan, at: line.at } == line
   }
 
-  // No machine's job is overlooked.
+  // No machine's job is overlooked, and none is made up, which could hide that a render is stuck.
+  claim every name, job in result.jobs { farm.machines.get(name)?.job == job.attempt }
   claim every name, machine in farm.machines {
     if machine.job is some(attempt) { result.jobs.get(name) == Job.of(attempt, result.costs, now) }
   }

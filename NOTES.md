@@ -1,7 +1,13 @@
 # Notes
 
 ## Open questions
-None.
+SPEC.md doesn't settle these, so each stays as it was built.
+
+1. **Should a machine that only fails be counted on?** It is. With one good machine and one that fails every job, a shot with 6h 30m of work left is on time for a review four hours off. A frame that keeps failing raises no alert either. Several failures in a row could raise one, and take the machine out of the forecast.
+2. **Should a new version take its shape from the last?** One finished frame counts as a neighbor of all the rest. So a version whose first frame took a minute is due in 20 minutes, with no `~`, though the last version's other frames took 18 hours. And once a stretch is over three times its neighbors' cost, each machine in it looks hung. The estimate could follow the last version's costs, or be rough far from any finished frame.
+3. **Should more evidence of spoiled frames count?** A tiny run at the start or end isn't suspect, as the owner chose. But that also passes a whole shot that was full-sized and is rendered again as tiny files under the same version. And a layer that one broken machine spoiled goes from CHECK to ready when a second one spoils a frame of it. A retry could be held against the render that it replaces, and any all-tiny layer from a doubted machine against other shots.
+4. **Can the machines' clocks be trusted?** They are. If one is ten hours ahead, its jobs can't look hung for ten hours, and if it's an hour behind, they look hung at once. A replay goes by those clocks too, so it can say ready where the live screen said CHECK, and a wrong first line puts its review on the wrong day. The live screen could time a job from when its line arrived, and a replay could keep the log's order.
+5. **Is a shot that finishes after the review began watchable at it?** It is, from the moment that it's ready. So the demo ends on "12 of 12 shots watchable at the 09:00 review", though the last finished at 10:01. It could stay LATE.
 
 ## Rules that must always hold
 1. A frame is complete only when all its layers are rendered at the shot's current version.
@@ -21,7 +27,7 @@ The log:
 - A second `shot` line for the same version changes its frames, layers or priority, and keeps its place in the queue. One for a lower version is ignored.
 - Renders of a shot or version that hasn't been announced are kept, and raise an alert until it is.
 - A shot may have a million renders (frames times layers), frame numbers may reach a billion either way, and a render may take a year. A line beyond those is skipped and reported, so that a slip can't use up the memory.
-- The screen gives the number of skipped lines, and the reason for the last.
+- The screen gives the number of skipped lines, and the reason for the last. A line counts again each time that a rewritten log repeats it.
 - A log that's rotated or rewritten is read from its top, and what was known before is kept. So restart the program for a new night.
 - A rotated log's old file is followed until the new one has something in it. What's written to the old one after that isn't seen.
 - The log has to be a plain file that exists at the start. If it goes missing later, the screen says so and keeps trying.
@@ -40,7 +46,7 @@ The forecast:
 
 Alerts:
 - A render looks hung after three times its estimate for that machine (ten times, with no neighbors), once it's also five minutes over. Until something has finished, nothing looks hung.
-- A hung job is "not needed now" unless its render is missing or suspect, and no other machine is getting on with it.
+- A hung job is needed while its render is missing or suspect and no other machine is getting on with it. Otherwise its alert says "not needed now".
 - A render is suspect if its output is empty, or if it's under a fifth of the size and a quarter of the time of the nearest frames from other machines. It counts as complete, but its shot isn't called watchable until it's rendered again.
 - The nearest frames are the nearest render from each of three other machines, on each side. Their size and their time are each the lower median.
 - A layer that one machine rendered alone is compared with itself, three renders on each side. If that machine has written tiny files, it's also compared with the same layer elsewhere: of the first full-sized render in each shot and version that several machines shared, the lower median by size. A tiny file still counts against its machine once the frame has been rendered again.

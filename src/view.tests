@@ -422,3 +422,52 @@ test "a version is suspect only under a fifth of the size and a quarter of the t
   app.render_chase("ssssssssllllllllLLLLLLLL", 2)
   expect chase_row(app) == "■■■■■■■■????????■■■■■■■■ 24/24 CHECK"
 }
+
+// It's 22:05, and the review is four hours off.
+fn night_of(entries: [Entry]) -> App {
+  var app = App.new(Zone.new_utc(), minute(0), TimeOfDay { hour: 2, minute: 5, second: 0, ms: 0 })
+  for entry in entries { app.receive(:good(entry)) }
+  app.advance_to(minute(5))
+  app
+}
+
+fn finished(frame: Int, machine: Str, at: Moment = minute(0)) -> Entry {
+  :done(done_of("chase", frame, machine, bytes: 40_000_000, at: at))
+}
+
+fn failure(frame: Int, machine: Str, at: Moment = minute(1)) -> Entry {
+  :failed(attempt_of("chase", frame, machine, at: at))
+}
+
+// The mosaic's first row, and then each alert.
+fn row_and_alerts(entries: [Entry]) -> List<Text> {
+  var app = night_of(entries)
+  row: Text = screen_after(edit app).lines()[3]
+  listed = screen_after(edit app, "a")
+  alerts =
+    listed.lines()[3..21].filter(line => not line.is_empty() and line != "Nothing needs attention.")
+  [row] + alerts.map(line => "{line}")
+}
+
+test "from its third failure a render holds up its shot, until it's finished or isn't wanted" {
+  var log = [Entry.shot(plan_of("chase", 6))] + [1, 2, 4, 5, 6].map(frame => finished(frame, "m1"))
+  log.extend([failure(3, "m1"), failure(3, "m2"), failure(3, "m2")])
+  expect row_and_alerts(log) == ["chase v1 ■■□■■■ 5/6 22:15 on time"]
+
+  log.push(failure(3, "m3"))
+  alert = "failing chase 3 beauty: 3 failures"
+  expect row_and_alerts(log) == ["chase v1 ■■H■■■ 5/6 22:15 STUCK", alert]
+  expect chase_frame(night_of(log), 3)
+    .contains("3 failures. Waiting. About 10m, going by its neighbors. Due 22:15 if restarted.")
+  var app = night_of(log)
+  expect not screen_after(edit app, "m").contains("failing")
+
+  log.push(:start(attempt_of("chase", 3, "m4", at: minute(2))))
+  expect row_and_alerts(log) == ["chase v1 ■■H■■■ 5/6 22:12 STUCK", alert]
+  expect chase_frame(night_of(log), 3)
+    .contains("3 failures. Rendering on m4 for 3m, expected 10m. Due 22:12.")
+
+  expect row_and_alerts(log + [finished(3, "m4", minute(4))]) == ["chase v1 ■■■■■■ 6/6 22:04 ready"]
+  expect row_and_alerts(log + [:shot(plan_of("chase", 6, version: 2))])
+    == ["chase v2 □□□□□□ 0/6 ~22:25 on time"]
+}

@@ -1,3 +1,4 @@
+import sim
 import time { TimeOfDay }
 import zone { Zone }
 import ./entry { Entry }
@@ -47,4 +48,58 @@ test "a hung job is needed exactly when its shot would be ready with it, and not
     and app_after(entries + finish(app, "stuck")).forecast.shots[0].verdict is :ready
   alert = find(app).first_where(found => found.text.contains("on stuck")) else panic("it's hung")
   expect alert.text.contains("not needed") == not is_needed
+}
+
+// A few machines try a few renders over the last few minutes, and mostly fail. A line may repeat.
+fn draw_tries() -> List<Entry> {
+  var lines = List<Entry>()
+  for _ in 0..Sim.below(40) {
+    (frame, version, layer) = (1 + Sim.below(2), 1 + Sim.below(2), sim.one_of(["fx", "beauty"]))
+    (machine, at) = (sim.one_of(["ada", "bea"]), minute(198 + Sim.below(2)))
+    attempt = attempt_of("chase", frame, machine, version, layer, at)
+    lines.push(match Sim.below(10) {
+      0 => :done(done_of("chase", frame, machine, version: version, layer: layer, at: at))
+      1 | 2 => :start(attempt)
+      else => :failed(attempt)
+    })
+  }
+
+  lines
+}
+
+// The number of different failed lines for a render of version 1, or 0 if it has been finished.
+fn failures_while_missing(lines: [Entry], frame: Int, layer: Str) -> Int {
+  var failed = Set<(Text, Moment)>()
+  for line in lines {
+    if line is :done(it) and (it.version, it.frame) == (1, frame) and it.layer == layer { return 0 }
+    if line is :failed(it) and (it.version, it.frame) == (1, frame) and it.layer == layer {
+      failed.add((it.machine, it.at))
+    }
+  }
+
+  failed.size
+}
+
+test "a shot is held up, with one alert, by just the missing renders that failed three times" (
+  _seed: u64,
+) {
+  plan = plan_of("chase", 2, layers: ["fx", "beauty"])
+  lines = draw_tries()
+  app = app_after([Entry.shot(plan)] + lines)
+  shot = app.forecast.shots[0]
+  var failing = List<(Int, Text, Int)>()
+  for frame in 1..=2 {
+    for index, layer in plan.layers {
+      failures = failures_while_missing(lines, frame, layer)
+      expect (shot.layers[index][frame - 1].state is :hung) == (failures >= 3)
+      if failures >= 3 { failing.push((frame, layer, failures)) }
+    }
+  }
+
+  alerts = find(app).filter(alert => alert.kind.name == "failing" and alert.frame is not none)
+  expect alerts.size == min(failing.size, 1)
+  (frame, layer, failures) = failing.first() else return
+  more = if failing.size > 1 { " +{failing.size - 1}" } else { "" }
+  expect alerts[0].frame == frame and alerts[0].text == "{frame} {layer}{more}: {failures} failures"
+  expect not shot.verdict.is_watchable
 }

@@ -3,7 +3,7 @@
 ## Open questions
 SPEC.md doesn't settle these, so each stays as it was built.
 
-1. **Should a machine that only fails be counted on?** It is. With one good machine and one that fails every job, a shot with 6h 30m of work left is on time for a review four hours off. A frame that keeps failing raises no alert either. Several failures in a row could raise one, and take the machine out of the forecast.
+1. **Should a machine that only fails be counted on?** It is. With one good machine and one that fails every job, a shot with 6h 30m of work left is on time for a review four hours off. Several failures in a row could raise one, and take the machine out of the forecast.
 2. **Should a new version take its shape from the last?** One finished frame counts as a neighbor of all the rest. So a version whose first frame took a minute is due in 20 minutes, with no `~`, though the last version's other frames took 18 hours. And once a stretch is over three times its neighbors' cost, each machine in it looks hung. The estimate could follow the last version's costs, or be rough far from any finished frame.
 3. **Should more evidence of spoiled frames count?** A tiny run at the start or end isn't suspect, as the owner chose. But that also passes a whole shot that was full-sized and is rendered again as tiny files under the same version. And a layer that one broken machine spoiled goes from CHECK to ready when a second one spoils a frame of it. A retry could be held against the render that it replaces, and any all-tiny layer from a doubted machine against other shots.
 4. **Can the machines' clocks be trusted?** They are. If one is ten hours ahead, its jobs can't look hung for ten hours, and if it's an hour behind, they look hung at once. A replay goes by those clocks too, so it can say ready where the live screen said CHECK, and a wrong first line puts its review on the wrong day. The live screen could time a job from when its line arrived, and a replay could keep the log's order.
@@ -19,6 +19,7 @@ SPEC.md doesn't settle these, so each stays as it was built.
 7. The log is never changed, and a line that can't be read is reported, not dropped in silence.
 8. A shot with a render that the rule for dips or the rule for earlier versions describes is never called watchable, however many frames and machines are involved.
 9. A suspect render is never used to estimate another frame, and never makes its machine look fast.
+10. A shot is never promised while a missing render of it has failed three times.
 
 ## Other rules
 The log:
@@ -42,10 +43,12 @@ The forecast:
 - Past the last finished frame, the estimate is the median of the nearest three, or the dearer of two. A layer with none goes by its newest version that has some, then by that layer in other shots, and then by all layers.
 - A time is rough if over a quarter of the work queued up to that shot's end has no neighbors. Such work counts as queued even while it's under way. A shot is tight if a tenth more time would make it late, or half more if it's rough.
 - A render that's on several machines is hung only if it looks hung on all of them. Otherwise it's due when the first of the others should finish.
-- A stuck shot's time assumes that its hung frame is restarted now.
+- From its third failure, on any machines, a missing render counts as hung until it's finished, even during another try. A `failed` line that's repeated exactly counts once.
+- A stuck shot's time assumes that its hung frame is restarted now, or that a try that's under way and doesn't look hung will work.
 
 Alerts:
 - A render looks hung after three times its estimate for that machine (ten times, with no neighbors), once it's also five minutes over. Until something has finished, nothing looks hung.
+- A shot with renders that keep failing gets one "failing" alert. It gives the first of them, by frame and then by layer, its failures, and how many more there are.
 - A hung job is needed while its render is missing or suspect and no other machine is getting on with it. Otherwise its alert says "not needed now".
 - A render is suspect if its output is empty, or if it's under a fifth of the size and a quarter of the time of the nearest frames from other machines. It counts as complete, but its shot isn't called watchable until it's rendered again.
 - The nearest frames are the nearest render from each of three other machines, on each side. Their size and their time are each the lower median.

@@ -3,17 +3,18 @@ import ./app { App }
 import ./entry { Attempt }
 import ./explain
 import ./forecast { ShotForecast }
-import ./ledger { Render, track_of }
+import ./ledger { Render, Track, track_of }
 import ./suspects { Suspicion }
 import ./words
 
-pub type Kind = hung | suspect | late | unplanned
+pub type Kind = hung | failing | suspect | late | unplanned
 
 // `frame` is where to look, in a shot that has a plan.
 pub data Alert { kind: Kind, shot: Text, frame: Int?, text: Text }
 
 pub fn find(app: App) -> List<Alert> {
   hung_jobs(app)
+    + app.forecast.shots.filter_map(shot => failing_renders(app, shot))
     + app.forecast.shots.flat_map(shot => suspect_renders(app, shot))
     + app.forecast.shots.filter_map(shot => lateness(app, shot))
     + unplanned_work(app)
@@ -39,8 +40,8 @@ fn holds_up_its_shot(app: App, attempt: Attempt) -> Bool {
   layer = shot.plan.layers.find(attempt.layer) else return false
   outlook = shot.layers[layer].get(attempt.frame - shot.plan.first) else return false
 
-  // A suspect render keeps its state while it's retried, however that's going.
-  outlook.state is :hung or (outlook.state is :suspect and not has_working_machine(app, attempt))
+  // A render that's suspect or keeps failing has that state however its retry is going.
+  outlook.state is :hung | :suspect and not has_working_machine(app, attempt)
 }
 
 fn has_working_machine(app: App, attempt: Attempt) -> Bool {
@@ -48,6 +49,27 @@ fn has_working_machine(app: App, attempt: Attempt) -> Bool {
     not job.is_hung
       and Attempt { ..job.attempt, at: attempt.at, machine: attempt.machine } == attempt
   })
+}
+
+// A broken shot fails in many renders, so it gets one alert, with the first of them.
+fn failing_renders(app: App, shot: ShotForecast) -> Alert? {
+  tracks = shot.plan.layers.map(layer => track_of(shot.plan, layer))
+  var found = List<(Int, read Track)>()
+  for index, outlook in shot.frames {
+    if outlook.state is not :hung { continue }
+    frame = shot.plan.first + index
+    for track in tracks {
+      if app.farm.ledger.keeps_failing(track, frame) { found.push((frame, track)) }
+    }
+  }
+
+  (frame, track) = try found.first()
+  text = "{frame} {track.layer}{more_than_one(found.size)}: {explain.failures(app, track, frame)}"
+  Alert { kind: :failing, shot: shot.plan.shot, frame, text }
+}
+
+fn more_than_one(count: Size) -> Text {
+  if count > 1 { " +{count - 1}" } else { "" }
 }
 
 // A broken machine spoils many renders, so it gets one alert in each shot, with the first of them.
@@ -68,7 +90,7 @@ fn suspect_renders(app: App, shot: ShotForecast) -> List<Alert> {
 
   found.group_by(((render, _, _)) => render.machine).map((machine, group) => {
     (render, layer, suspicion) = group[0]
-    more = if group.size > 1 { " +{group.size - 1}" } else { "" }
+    more = more_than_one(group.size)
     text = "{render.frame} {layer}{more}: {machine} {explain.suspect_result(render, suspicion)}"
     Alert { kind: :suspect, shot: shot.plan.shot, frame: render.frame, text }
   })

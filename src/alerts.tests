@@ -17,7 +17,7 @@ fn finish(app: App, machine: Str) -> List<Entry> {
   [:done(done_of(shot, frame, machine, version: version, layer: layer, at: minute(200)))]
 }
 
-type Past = missing | sound | empty | tiny_and_fast
+type Past = missing | failing | sound | empty | tiny_and_fast
 type Rival = absent | working | hung
 
 test "a hung job is needed exactly when its shot would be ready with it, and not without" {
@@ -28,6 +28,9 @@ test "a hung job is needed exactly when its shot would be ready with it, and not
   ]
   match each(Past.all) {
     :missing => {}
+    :failing => for machine in ["x", "y", "z"] {
+      entries.push(:failed(attempt_of("chase", 2, machine)))
+    }
     :sound => entries.push(:done(done_of("chase", 2)))
     :empty => entries.push(:done(done_of("chase", 2, "dud", bytes: 0)))
     :tiny_and_fast => entries.push(:done(done_of("chase", 2, "dud", 4s, 900)))
@@ -96,7 +99,7 @@ test "a shot is held up, with one alert, by just the missing renders that failed
     }
   }
 
-  alerts = find(app).filter(alert => alert.kind.name == "failing" and alert.frame is not none)
+  alerts = find(app).filter(alert => alert.kind is :failing and alert.frame is not none)
   expect alerts.size == min(failing.size, 1)
   (frame, layer, failures) = failing.first() else return
   more = if failing.size > 1 { " +{failing.size - 1}" } else { "" }

@@ -7,7 +7,7 @@ import ./app { App }
 const summary_rows = 4
 
 table color(kind: Kind) -> tui.Color {
-  :hung                  => :magenta
+  :hung or :failing      => :magenta
   :suspect or :unplanned => :yellow
   :late                  => :red
 }

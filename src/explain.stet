@@ -17,26 +17,36 @@ pub fn render(app: App, track: Track, frame: Int, outlook: Outlook) -> Text {
     })
   }
 
+  var is_under_way = false
   for machine, running in app.forecast.jobs {
     if track_of_attempt(running.attempt) != track or running.attempt.frame != frame { continue }
+    if not running.is_hung { is_under_way = true }
     parts.push(
       "{if running.is_hung { "Looks hung" } else { "Rendering" }} on {machine} {job(running)}"
     )
   }
 
   if parts.is_empty() {
-    estimate =
-      costs.estimate(track, frame) else return "Waiting, with nothing yet to estimate from."
-    parts.push("Waiting. About {words.duration(estimate.cost)}, going by {estimate.basis.title}")
+    parts.push(match costs.estimate(track, frame) {
+      some(known) => "Waiting. About {words.duration(known.cost)}, going by {known.basis.title}"
+      none => "Waiting, with nothing yet to estimate from"
+    })
   }
+
+  if app.farm.ledger.keeps_failing(track, frame) { parts.insert(0, failures(app, track, frame)) }
 
   if outlook.state is not :complete
       and outlook.state is not :suspect
       and outlook.ready_at is some(time) {
-    parts.push("Due {app.clock(time)}{if outlook.state is :hung { " if restarted" } else { "" }}")
+    needs_restart = outlook.state is :hung and not is_under_way
+    parts.push("Due {app.clock(time)}{if needs_restart { " if restarted" } else { "" }}")
   }
 
   parts.join(". ") + "."
+}
+
+pub fn failures(app: App, track: Track, frame: Int) -> Text {
+  app.farm.ledger.failure_count(track, frame).with_noun("failure", "failures")
 }
 
 fn result(finished: Render) -> Text {

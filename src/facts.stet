@@ -19,8 +19,10 @@ pub spec fn is_stuck(jobs: Map<Text, Job>, track: Track, frame: Int) -> Bool {
 pub spec fn Facts.standing(self, track: Track, frame: Int) -> Standing {
   if @ledger.holds(track, frame) {
     if @costs.is_suspect(track, frame) { :suspect } else { :sound }
+  } else if is_stuck(@jobs, track, frame) or @ledger.failure_count(track, frame) >= 3 {
+    :stuck
   } else {
-    if is_stuck(@jobs, track, frame) { :stuck } else { :to_come }
+    :to_come
   }
 }
 

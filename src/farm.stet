@@ -63,7 +63,10 @@ pub fn Farm.apply(edit self, entry: Entry) {
   match entry {
     :shot(plan) => @ledger.announce(plan)
     :start(attempt) => @start(attempt)
-    :failed(attempt) => @end(attempt)
+    :failed(attempt) => {
+      @ledger.record_failure(attempt)
+      @end(attempt)
+    }
     :done(done) => {
       @ledger.record(done)
       @end(attempt_of(done))

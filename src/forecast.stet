@@ -238,17 +238,25 @@ fn Planner.forecast_render(
 
   estimate = costs.estimate(track, frame)
   cost = estimate?.cost
+  keeps_failing = ledger.keeps_failing(track, frame)
   job = @leading_job(track, frame)
   if job is some(running) and not running.is_hung {
     // A guess is no better for being under way.
     if estimate is some(known) and known.basis is not :neighbors { @count(known) }
-    state: State = if @is_late(running.ends_at) { :late } else { :rendering }
+    state: State = if keeps_failing {
+      :hung
+    } else if @is_late(running.ends_at) {
+      :late
+    } else {
+      :rendering
+    }
+
     return Outlook { state, ready_at: running.ends_at, cost }
   }
 
   // A hung render is booked as if it were restarted, to say whether that would save its shot.
   ready_at = if estimate is some(known) { @book(known) } else { none }
-  state: State = if job is not none {
+  state: State = if job is not none or keeps_failing {
     :hung
   } else if @is_late(ready_at) {
     :late

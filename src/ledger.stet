@@ -1,5 +1,8 @@
 // What has been asked for and what has been rendered, which together say what's complete.
-import ./entry { Done, Plan, RenderTime }
+import ./entry { Attempt, Done, Plan, RenderTime }
+
+// A render that has failed this often can't be expected to work the next time.
+const hopeless_failures = 3
 
 // One layer of one version of a shot. Frames are only neighbors within a track.
 pub data Track { shot: Text, version: Int, layer: Text }
@@ -25,6 +28,8 @@ pub type Ledger {
   pub readonly tracks: Map<Track, Map<Int, Render>> = Map(),
   // The least that each wrote, since a retry mends a frame but not the machine that spoiled it.
   pub readonly replaced: Map<Replaced, Size> = Map(),
+  // Each render's `failed` lines. They're a set, so that one that's repeated counts once.
+  pub readonly failures: Map<Track, Map<Int, Set<Attempt>>> = Map(),
 }
   claim every shot, plan in @plans { plan.shot == shot }
   claim every _, renders in @tracks {
@@ -120,6 +125,20 @@ pub fn Ledger.record(edit self, done: Done) {
   }
 
   renders[done.frame] = render
+}
+
+pub fn Ledger.record_failure(edit self, attempt: Attempt) {
+  track = Track { shot: attempt.shot, version: attempt.version, layer: attempt.layer }
+  @failures.get_or_insert(track, Map()).get_or_insert(attempt.frame, Set()).add(attempt)
+}
+
+pub fn Ledger.failure_count(self, track: Track, frame: Int) -> Size {
+  by_frame = @failures.get(track) else return 0
+  by_frame.get(frame)?.size else 0
+}
+
+pub fn Ledger.keeps_failing(self, track: Track, frame: Int) -> Bool {
+  @failure_count(track, frame) >= hopeless_failures and @render(track, frame) is none
 }
 
 pub fn Ledger.render(self, track: Track, frame: Int) -> read Render? {

@@ -458,6 +458,7 @@ test "from its third failure a render holds up its shot, until it's finished or 
   alert = "failing chase 3 beauty: 3 failures"
   expect row_and_alerts(log) == ["chase v1 ■■H■■■ 5/6 22:15 STUCK", alert]
   expect chase_frame(night_of(log), 3)
+    .replace("\n", " ")
     .contains("3 failures. Waiting. About 10m, going by its neighbors. Due 22:15 if restarted.")
   var app = night_of(log)
   expect not screen_after(edit app, "m").contains("failing")

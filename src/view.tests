@@ -472,3 +472,15 @@ test "from its third failure a render holds up its shot, until it's finished or 
   expect row_and_alerts(log + [:shot(plan_of("chase", 6, version: 2))])
     == ["chase v2 □□□□□□ 0/6 ~22:25 on time"]
 }
+
+test "a start that's dated before its own failure isn't a new try" {
+  (earlier_by, expected) = each(
+    (5s, "chase v1 ■■■□ 3/4 22:15 on time"),
+    (0s, "chase v1 ■■■H 3/4 22:15 STUCK; hung chase 4 beauty on m2 for 50m, expected 10m"),
+  )
+  log = [Entry.shot(plan_of("chase", 4))]
+    + [1, 2, 3].map(frame => finished(frame, "m1"))
+    + [failure(4, "m2", minute(-45))]
+    + [Entry.start(attempt_of("chase", 4, "m2", at: minute(-45) - earlier_by))]
+  expect row_and_alerts(log).join("; ") == expected
+}

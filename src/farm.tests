@@ -48,3 +48,40 @@ test "an idle machine is away after three of its renders, or a quarter of an hou
   expect not quick.is_away(minute(15)) and quick.is_away(minute(16))
   expect not ada_after([start_at(0, 1)]).is_away(minute(600))
 }
+
+type Few = Int where 1 <= it <= 3
+
+// These differ from the first in one thing each.
+fn try_at(count: Few, choice: u8) -> Attempt {
+  first = samples.attempt_of("chase", 1, at: minute(count))
+  match choice % 8 {
+    1 => Attempt { ..first, shot: "calm" }
+    2 => Attempt { ..first, version: 2 }
+    3 => Attempt { ..first, frame: 2 }
+    4 => Attempt { ..first, layer: "fx" }
+    5 => Attempt { ..first, machine: "bea" }
+    else => first
+  }
+}
+
+test "a start is ignored exactly when its machine is known to have failed that render since" (
+  lines: List<(Bool, Few, u8)>,
+) {
+  var farm = Farm.new(), failures = List<Attempt>()
+  for (is_failure, count, choice) in lines {
+    attempt = try_at(count, choice)
+    if is_failure {
+      farm.apply(:failed(attempt))
+      failures.push(attempt)
+      continue
+    }
+
+    before = farm.machines
+    farm.apply(:start(attempt))
+    if failures.any(it => it.at > attempt.at and Attempt { ..it, at: attempt.at } == attempt) {
+      expect farm.machines == before
+    } else {
+      expect farm.machines[attempt.machine].job == attempt
+    }
+  }
+}

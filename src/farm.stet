@@ -8,7 +8,13 @@ const silent_renders = 3
 const min_silence = 15m
 
 // A machine works on one render at a time.
-pub data Machine { last_heard: Moment, last_took: Duration = 0s, job: Attempt? = none }
+pub data Machine {
+  last_heard: Moment,
+  last_took: Duration = 0s,
+  job: Attempt? = none,
+  // The latest time that it has failed each render, by track and frame.
+  failed_at: Map<(Track, Int), Moment> = Map(),
+}
 
 pub type Farm {
   pub readonly ledger: Ledger = Ledger.new(),
@@ -63,10 +69,7 @@ pub fn Farm.apply(edit self, entry: Entry) {
   match entry {
     :shot(plan) => @ledger.announce(plan)
     :start(attempt) => @start(attempt)
-    :failed(attempt) => {
-      @ledger.record_failure(attempt)
-      @end(attempt)
-    }
+    :failed(attempt) => @record_failure(attempt)
     :done(done) => {
       @ledger.record(done)
       @end(attempt_of(done))
@@ -81,17 +84,34 @@ fn attempt_of(done: Done) -> Attempt {
 }
 
 fn Farm.start(edit self, attempt: Attempt) {
-  // A start that reaches the log after its own completion would look hung for the rest of the
-  // night.
-  if @ledger.render(track_of_attempt(attempt), attempt.frame) is some(render)
-      and render.machine == attempt.machine
-      and render.at > attempt.at {
-    return
-  }
+  // A start that reaches the log after its own ending would look hung for the rest of the night.
+  if @has_ended_since(attempt) { return }
 
   edit machine = @machines.get_or_insert(attempt.machine, Machine { last_heard: attempt.at })
   machine.last_heard = attempt.at
   machine.job = attempt
+}
+
+fn Farm.has_ended_since(self, start: Attempt) -> Bool {
+  track = track_of_attempt(start)
+  if @ledger.render(track, start.frame) is some(render)
+      and render.machine == start.machine
+      and render.at > start.at {
+    return true
+  }
+
+  machine = @machines.get(start.machine) else return false
+  machine.failed_at.get((track, start.frame)) is some(time) and time > start.at
+}
+
+fn Farm.record_failure(edit self, attempt: Attempt) {
+  @ledger.record_failure(attempt)
+  @end(attempt)
+
+  edit machine = @machines[attempt.machine]
+  work = (track_of_attempt(attempt), Int(attempt.frame))
+  edit latest = machine.failed_at.get_or_insert(work, attempt.at)
+  latest = max(latest, attempt.at)
 }
 
 fn Farm.end(edit self, ended: Attempt) {

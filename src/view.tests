@@ -484,3 +484,38 @@ test "a start that's dated before its own failure isn't a new try" {
     + [Entry.start(attempt_of("chase", 4, "m2", at: minute(-45) - earlier_by))]
   expect row_and_alerts(log).join("; ") == expected
 }
+
+// Has six machines log these frames of the chase in turn.
+fn App.log_again(edit self, first: Int, took: Duration, bytes: Size, at: Moment) {
+  for frame in first..=24 {
+    @receive(:good(:done(done_of("chase", frame, "m{frame % 6}", took, bytes, at: at))))
+  }
+
+  @advance_to(minute(5))
+}
+
+test "good frames that are overwritten by tiny ones are suspect until they're rendered in full" {
+  var app = night_of([:shot(plan_of("chase", 24))])
+  app.log_again(1, 10m, 40_000_000, minute(0))
+  for count in [1, 2] {
+    app.log_again(15, 4s, 2000, minute(count))
+    expect chase_row(app) == "■■■■■■■■■■■■■■?????????? 24/24 CHECK"
+    expect chase_frame(app, 24).contains("Suspect: m0 wrote 2 kB in 4s, not 40.0 MB in 10m.")
+  }
+
+  app.log_again(15, 10m, 40_000_000, minute(3))
+  expect chase_row(app) == "■■■■■■■■■■■■■■■■■■■■■■■■ 24/24 ready"
+}
+
+test "a retry is suspect only under a fifth of the size and a quarter of the time" {
+  (took, bytes, row) = each(
+    (4s, 2000, "???????????????????????? 24/24 CHECK"),
+    (149s, 7_999_999, "???????????????????????? 24/24 CHECK"),
+    (4s, 8_000_000, "■■■■■■■■■■■■■■■■■■■■■■■■ 24/24 ready"),
+    (150s, 2000, "■■■■■■■■■■■■■■■■■■■■■■■■ 24/24 ready"),
+  )
+  var app = night_of([:shot(plan_of("chase", 24))])
+  app.log_again(1, 10m, 40_000_000, minute(0))
+  app.log_again(1, took, bytes, minute(1))
+  expect chase_row(app) == row
+}

@@ -225,17 +225,28 @@ fn is_spoiled_since_earlier(ledger: Ledger, track: Track, render: Render, costs:
   false
 }
 
-fn is_spoiled(ledger: Ledger, track: Track, render: Render, costs: Costs) -> Bool {
+// Reads the whole night again for the frame's other tries that the render is far below.
+fn far_better_tries(night: [Done], track: Track, render: Render, speeds: Speeds) -> List<Render> {
+  night
+    .filter(done => Track { shot: done.shot, version: done.version, layer: done.layer } == track)
+    .filter(done => done.frame == render.frame)
+    .map(done => Render { ..render, machine: done.machine, took: done.seconds, bytes: done.bytes })
+    .filter(other => is_far_below(render, other, speeds))
+}
+
+fn is_spoiled(night: [Done], ledger: Ledger, track: Track, render: Render, costs: Costs) -> Bool {
   is_spoiled_in_dip(ledger.tracks[track], render, costs.speeds)
     or is_spoiled_since_earlier(ledger, track, render, costs)
+    or not far_better_tries(night, track, render, costs.speeds).is_empty()
 }
 
 test "no shot with a spoiled render is watchable" (_seed: u64) {
-  farm = farm_after(draw_night(1 + Sim.below(3)))
+  night = draw_night(1 + Sim.below(3))
+  farm = farm_after(night)
   forecast = forecast_of(farm)
   for track, renders in farm.ledger.tracks {
     for frame, render in renders {
-      if not is_spoiled(farm.ledger, track, render, forecast.costs) { continue }
+      if not is_spoiled(night, farm.ledger, track, render, forecast.costs) { continue }
       expect forecast.costs.suspicion(track, frame) is not none
       for shot in forecast.shots {
         if (shot.plan.shot, shot.plan.version) != (track.shot, track.version) { continue }
@@ -254,6 +265,28 @@ test "a render that's far below its nearest is suspect, and they say what's usua
       expected = first_suspicion(render, nearest, costs.speeds) else continue
       expect costs.suspicion(track, render.frame) == expected
     }
+  }
+}
+
+// A shot of one frame, in one version, has nothing else that a render could be held against.
+test "after any run of retries, the largest that the last is far below says what's usual" (
+  _seed: u64,
+) {
+  night = List.filled_by(1 + Sim.below(8), _ => {
+    (took, bytes) = (sim.one_of(drawn_times), sim.one_of(drawn_sizes[1..]))
+    done_of("chase", 1, sim.one_of(["ada", "bea"]), took, bytes)
+  })
+
+  ledger = farm_after(night).ledger
+  costs = Costs.of(ledger)
+  track = Track { shot: "chase", version: 1, layer: "beauty" }
+  better = far_better_tries(night, track, ledger.tracks[track][1], costs.speeds)
+  match costs.suspicion(track, 1) {
+    some(:tiny_and_fast(time, bytes)) => {
+      expect better.map(other => other.bytes).max() == bytes
+      expect better.any(other => (other.took, other.bytes) == (time, bytes))
+    }
+    found => expect found is none and better.is_empty()
   }
 }
 
@@ -319,7 +352,7 @@ test "nothing is suspect but by a rule" (_seed: u64) {
   for track, _ in farm.ledger.tracks {
     for (render, nearest) in with_nearest(night, farm.ledger, track) {
       fits_a_rule = first_suspicion(render, nearest, costs.speeds) is not none
-        or is_spoiled(farm.ledger, track, render, costs)
+        or is_spoiled(night, farm.ledger, track, render, costs)
       expect (costs.suspicion(track, render.frame) is not none) == fits_a_rule
     }
   }

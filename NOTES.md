@@ -5,9 +5,8 @@ SPEC.md doesn't settle these, so each stays as it was built.
 
 1. **Should a machine that only fails be counted on?** It is. With one good machine and one that fails every job, a shot with 6h 30m of work left is on time for a review four hours off. Several failures in a row could raise one, and take the machine out of the forecast.
 2. **Should a new version take its shape from the last?** One finished frame counts as a neighbor of all the rest. So a version whose first frame took a minute is due in 20 minutes, with no `~`, though the last version's other frames took 18 hours. And once a stretch is over three times its neighbors' cost, each machine in it looks hung. The estimate could follow the last version's costs, or be rough far from any finished frame.
-3. **Should more evidence of spoiled frames count?** A tiny run at the start or end isn't suspect, as the owner chose. But that also passes a whole shot that was full-sized and is rendered again as tiny files under the same version. And a layer that one broken machine spoiled goes from CHECK to ready when a second one spoils a frame of it. A retry could be held against the render that it replaces, and any all-tiny layer from a doubted machine against other shots.
-4. **Can the machines' clocks be trusted?** They are. If one is ten hours ahead, its jobs can't look hung for ten hours, and if it's an hour behind, they look hung at once. A replay goes by those clocks too, so it can say ready where the live screen said CHECK, and a wrong first line puts its review on the wrong day. The live screen could time a job from when its line arrived, and a replay could keep the log's order.
-5. **Is a shot that finishes after the review began watchable at it?** It is, from the moment that it's ready. So the demo ends on "12 of 12 shots watchable at the 09:00 review", though the last finished at 10:01. It could stay LATE.
+3. **Can the machines' clocks be trusted?** They are. If one is ten hours ahead, its jobs can't look hung for ten hours, and if it's an hour behind, they look hung at once. A replay goes by those clocks too, so it can say ready where the live screen said CHECK, and a wrong first line puts its review on the wrong day. The live screen could time a job from when its line arrived, and a replay could keep the log's order.
+4. **Is a shot that finishes after the review began watchable at it?** It is, from the moment that it's ready. So the demo ends on "12 of 12 shots watchable at the 09:00 review", though the last finished at 10:01. It could stay LATE.
 
 ## Rules that must always hold
 1. A frame is complete only when all its layers are rendered at the shot's current version.
@@ -20,6 +19,7 @@ SPEC.md doesn't settle these, so each stays as it was built.
 8. A shot with a render that the rule for dips or the rule for earlier versions describes is never called watchable, however many frames and machines are involved.
 9. A suspect render is never used to estimate another frame, and never makes its machine look fast.
 10. A shot is never promised while a missing render of it has failed three times.
+11. No run of tiny, fast retries of a full render ever leaves its shot watchable.
 
 ## Other rules
 The log:
@@ -56,5 +56,6 @@ Alerts:
 - A layer that one machine rendered alone is compared with itself, three renders on each side. If that machine has written tiny files, it's also compared with the same layer elsewhere: of the first full-sized render in each shot and version that several machines shared, the lower median by size. A tiny file still counts against its machine once the frame has been rendered again.
 - Among the finished renders of a layer and version, in frame order, a run is a dip if each is under a fifth of the size of both the render before the run and the one after it. A render in a dip is suspect if it also took under a quarter of the time of both.
 - A render is suspect if it's under a fifth of the size and a quarter of the time of the same frame and layer in the newest earlier version that has it, passing over versions where it's suspect too.
-- For the usual size and time, an alert gives those of the nearest frames if they make the render suspect. Otherwise it gives the smaller size and the smaller time of the two around the dip, and where dips nest, that's the widest one that makes it suspect. Failing both, it gives the earlier version's.
+- A render is suspect if it's under a fifth of the size and a quarter of the time of any render that it replaced, of the same frame, layer and version, however many retries ago.
+- For the usual size and time, an alert gives those of the nearest frames if they make the render suspect. Otherwise it gives the smaller size and the smaller time of the two around the dip, and where dips nest, that's the widest one that makes it suspect. Failing both, it gives the earlier version's, and failing that, those of the largest replaced render that makes it suspect.
 - Times are corrected for machine speed. A render that's small enough to be suspect is first judged by ratings that leave out all such renders, so that spoiled frames can't excuse each other. If it's suspect by those, the final ratings don't clear it. If it's cleared it counts toward the ratings, unless it's tiny beside the nearest frames.

@@ -203,6 +203,29 @@ test "what's usual comes from the witnesses, or else the dip, or else the earlie
   expect costs.suspicion(beauty, 18) == :tiny_and_fast(20m, 9_000_000)
 }
 
+test "a machine that spoils retries in every shot isn't taken for a fast one" {
+  costs = costs_after(version_of(1, "bea", 10m, 5_000_000) + version_of(1, "dud", 2m, 900))
+  expect costs.suspicion(beauty, each(1, 3, 5)) == :tiny_and_fast(10m, 5_000_000)
+  expect costs.speeds.rating("dud").shots == 0
+}
+
+test "the times of a retry and of what it replaced are both corrected for machine speed" {
+  rated = version_of(2, "slug", 30m, 5_000_000)
+  dawn = Track { ..beauty, shot: "dawn" }
+  on_slug = costs_after(rated + [done_of("dawn", 1), done_of("dawn", 1, "slug", 6m, 900)])
+  expect on_slug.suspicion(dawn, 1) == :tiny_and_fast(30m, 5_000_000)
+  after_slug =
+    costs_after(rated + [done_of("dawn", 1, "slug", 30m), done_of("dawn", 1, "ada", 6m, 900)])
+  expect after_slug.suspicion(dawn, 1) is none
+}
+
+test "what a retry replaced says what's usual only if no other rule applies" {
+  retried = [done_of("chase", 1, took: 20m, bytes: 9_000_000), done_of("chase", 1, "dud", 4s, 900)]
+  expect costs_after(retried).suspicion(beauty, 1) == :tiny_and_fast(20m, 9_000_000)
+  other = each(done_of("chase", 2), done_of("chase", 1, version: 0))
+  expect costs_after(retried + [other]).suspicion(beauty, 1) == :tiny_and_fast(10m, 5_000_000)
+}
+
 test "a whole track from one machine is suspect if that machine spoiled a frame elsewhere" {
   machine = each("dud", "cy")
   costs = costs_after([

@@ -18,16 +18,14 @@ pub spec fn Track.precedes(self, other: Track) -> Bool {
 // A finished layer of a frame.
 pub data Render { frame: Int, at: Moment, machine: Text, took: RenderTime, bytes: Size }
 
-// A machine's work on a frame, which a later render has taken the place of.
-pub data Replaced { track: Track, frame: Int, machine: Text }
-
 // Renders of every version are kept, since one can reach the log before its shot's line does, and
 // an old one still says something about costs.
 pub type Ledger {
   pub readonly plans: Map<Text, Plan> = Map(),
   pub readonly tracks: Map<Track, Map<Int, Render>> = Map(),
-  // The least that each wrote, since a retry mends a frame but not the machine that spoiled it.
-  pub readonly replaced: Map<Replaced, Size> = Map(),
+  // The renders that retries have taken the place of. They show what a frame should come to, and a
+  // retry mends a frame but not the machine that spoiled it.
+  pub readonly replaced: Map<Track, Set<Render>> = Map(),
   // Each render's `failed` lines. They're a set, so that one that's repeated counts once.
   pub readonly failures: Map<Track, Map<Int, Set<Attempt>>> = Map(),
 }
@@ -119,9 +117,7 @@ pub fn Ledger.record(edit self, done: Done) {
 
   // A log that's rewritten repeats its lines, and those replace nothing.
   if renders.get(done.frame) is some(earlier) and earlier != render {
-    work = Replaced { track, frame: done.frame, machine: earlier.machine }
-    edit least = @replaced.get_or_insert(work, earlier.bytes)
-    least = min(least, earlier.bytes)
+    @replaced.get_or_insert(track, Set()).add(earlier)
   }
 
   renders[done.frame] = render
@@ -145,6 +141,11 @@ pub fn Ledger.render(self, track: Track, frame: Int) -> read Render? {
   claim (result is not none) == @holds(track, frame)
 
   (try @tracks.get(track)).get(frame)
+}
+
+pub fn Ledger.replaced_in(self, track: Track) -> List<Render> {
+  renders = @replaced.get(track) else return []
+  renders.keys()
 }
 
 pub fn Ledger.is_complete(self, plan: Plan, frame: Int) -> Bool {

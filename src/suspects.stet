@@ -5,10 +5,10 @@
 //
 // A missing file spoils frames on every machine, witnesses included. So a run of tiny renders is
 // also held against the two on either side of it, and each render against its frame in an earlier
-// version.
+// version and against those that it replaced.
 part proofs/suspects
 
-import ./ledger { Ledger, Render, Replaced, Track }
+import ./ledger { Ledger, Render, Track }
 import ./speeds { Series, Speeds }
 import ./spoiled {
   falls_between, falls_far_below, falls_in_a_dip, falls_since_earlier, is_newest_trusted,
@@ -36,6 +36,8 @@ pub type Lineup {
   // A render from another track, which each of these is held against as well.
   outside_witness: Render? = none,
   dips: List<Dip>,
+  // The renders that these have taken the place of, from the smallest.
+  replaced: List<Render>,
 }
   claim is_in_frame_order(@renders)
   claim every dip: Dip { @dips.has(dip) == is_dip(@renders, dip.before, dip.after) }
@@ -67,15 +69,17 @@ pub fn line_up(ledger: Ledger) -> Map<Track, Lineup> {
   claim lines_up(result, ledger)
 
   var lineups = Map<Track, Lineup>()
-  for track, renders in ledger.tracks { lineups[track] = Lineup.of(renders) }
+  for track, renders in ledger.tracks {
+    lineups[track] = Lineup.of(renders, ledger.replaced_in(track))
+  }
 
-  find_outside_witnesses(edit lineups, ledger.replaced)
+  find_outside_witnesses(edit lineups)
   lineups
 }
 
 // A broken machine can take a whole track, and leave no witness in it. So if it has written tiny
 // files elsewhere, such a track is also held against a usual render of the same layer.
-fn find_outside_witnesses(edit lineups: Map<Track, Lineup>, replaced: Map<Replaced, Size>) {
+fn find_outside_witnesses(edit lineups: Map<Track, Lineup>) {
   claim every track: Track {
     lineups.get(track)?.renders == (old lineups).get(track)?.renders
   }
@@ -91,15 +95,15 @@ fn find_outside_witnesses(edit lineups: Map<Track, Lineup>, replaced: Map<Replac
       }
     }
 
+    for earlier in lineup.replaced {
+      if lineup.would_be_tiny(lineup.position_of(earlier.frame), earlier.bytes) {
+        doubted.add(earlier.machine)
+      }
+    }
+
     if lineup.sole_machine() is none and example is some(render) {
       examples.get_or_insert(track.layer, []).push(render)
     }
-  }
-
-  for work, bytes in replaced {
-    lineup = lineups[work.track]
-    index = lineup.renders.partition_point(render => render.frame < work.frame)
-    if lineup.would_be_tiny(index, bytes) { doubted.add(work.machine) }
   }
 
   for track, edit lineup in lineups {
@@ -110,19 +114,23 @@ fn find_outside_witnesses(edit lineups: Map<Track, Lineup>, replaced: Map<Replac
   }
 }
 
+fn Lineup.position_of(self, frame: Int) -> Size {
+  @renders.partition_point(render => render.frame < frame)
+}
+
 fn Lineup.sole_machine(self) -> Text? {
   first = try @renders.first()
   if @renders.all(render => render.machine == first.machine) { first.machine } else { none }
 }
 
-fn Lineup.of(renders: Map<Int, Render>) -> Lineup {
+fn Lineup.of(renders: Map<Int, Render>, take replaced: List<Render>) -> Lineup {
   proved require every frame, render in renders { render.frame == frame }
   claim result.has_just(renders)
 
-  Lineup.new(renders.values().sorted_by(render => render.frame))
+  Lineup.new(renders.values().sorted_by(render => render.frame), replaced)
 }
 
-fn Lineup.new(take renders: List<Render>) -> Lineup {
+fn Lineup.new(take renders: List<Render>, take replaced: List<Render> = []) -> Lineup {
   proved require is_in_frame_order(renders)
   claim result.renders == old renders
 
@@ -140,7 +148,8 @@ fn Lineup.new(take renders: List<Render>) -> Lineup {
   }
 
   dips = find_dips(renders)
-  Lineup { renders, witnesses, dips }
+  replaced.sort_by_int(render => render.bytes)
+  Lineup { renders, witnesses, dips, replaced }
 }
 
 // One step of a sweep along the track. `recent` has the last render of each of the last few
@@ -289,6 +298,11 @@ fn withhold_small_renders(edit withheld: Withheld, lineups: Map<Track, Lineup>, 
       for index in dip.before + 1..dip.after { small.push(index) }
     }
 
+    for earlier in lineup.replaced {
+      index = lineup.position_of(earlier.frame)
+      if is_tiny_beside(lineup.renders[index].bytes, earlier.bytes) { small.push(index) }
+    }
+
     for index, render in lineup.renders {
       earlier_bytes = largest.get(render.frame) else 0
       if is_tiny_beside(render.bytes, earlier_bytes) { small.push(index) }
@@ -431,6 +445,7 @@ fn Lineup.find_suspects(self, edit suspects: Suspects, earlier: Map<Int, Usual>,
 
   claim keeps(old suspects, suspects)
 
+  @find_suspect_retries(edit suspects, speeds)
   for render in @renders {
     usual = earlier.get(render.frame) else continue
     if compare(render, usual, speeds) is some(found) { suspects[render.frame] = found }
@@ -447,6 +462,17 @@ fn Lineup.find_suspects(self, edit suspects: Suspects, earlier: Map<Int, Usual>,
   prove @flags_dips(suspects, speeds)
   for index, render in @renders {
     if @suspicion(index, speeds) is some(found) { suspects[render.frame] = found }
+  }
+}
+
+// The largest render that a retry is far below comes last, so that one says what's usual.
+fn Lineup.find_suspect_retries(self, edit suspects: Suspects, speeds: Speeds) {
+  claim keeps(old suspects, suspects)
+
+  for earlier in @replaced {
+    render = @renders[@position_of(earlier.frame)]
+    usual = Usual { cost: speeds.cost(earlier), bytes: earlier.bytes }
+    if compare(render, usual, speeds) is some(found) { suspects[render.frame] = found }
   }
 }
 

@@ -519,3 +519,37 @@ test "a retry is suspect only under a fifth of the size and a quarter of the tim
   app.log_again(1, took, bytes, minute(1))
   expect chase_row(app) == row
 }
+
+// The number of machines that are working, and then the first shot's time and verdict.
+fn working_and_due(entries: [Entry]) -> Text {
+  var app = night_of(entries)
+  screen = screen_after(edit app)
+  counts = screen.lines()[1].words().list()
+  row = screen.lines()[3].words().list()
+  "{counts[5..8].join(" ")} {row[4..].join(" ")}"
+}
+
+test "a machine that has failed three renders isn't counted on until it finishes one" {
+  var log: List<Entry> = [
+    :shot(plan_of("chase", 40)),
+    finished(1, "good"),
+    failure(2, "bad"),
+    failure(3, "bad"),
+  ]
+  expect working_and_due(log) == "2 of 2 01:25 on time"
+
+  log.push(failure(4, "bad"))
+  expect working_and_due(log) == "1 of 2 04:35 LATE"
+  expect row_and_alerts(log)[1] == "failing bad has failed 3 renders in a row"
+  var app = night_of(log)
+  expect screen_after(edit app, "m").contains("bad unrated 0 shots failing: free, last heard at")
+
+  log.push(finished(2, "bad", minute(2)))
+  expect working_and_due(log) == "2 of 2 01:15 on time" and row_and_alerts(log).size == 1
+}
+
+test "a shot that's wholly broken blames no machine" {
+  log = [Entry.shot(plan_of("chase", 40)), :shot(plan_of("calm", 3)), finished(1, "good")]
+    + [1, 2, 3].map(frame => Entry.failed(attempt_of("calm", frame, "bad")))
+  expect working_and_due(log) == "2 of 2 01:25 on time"
+}

@@ -106,3 +106,46 @@ test "a shot is held up, with one alert, by just the missing renders that failed
   expect alerts[0].frame == frame and alerts[0].text == "{frame} {layer}{more}: {failures} failures"
   expect not shot.verdict.is_watchable
 }
+
+// Reads back from the last line, and passes over any that repeats an earlier one.
+fn is_failing(lines: [Entry], machine: Str) -> Bool {
+  var failed = Set<(Int, Text, Int)>()
+  for index, line in reverse lines {
+    if lines[..index].has(line) { continue }
+    if line is :done(done) and done.machine == machine { break }
+    :failed(attempt) = line else continue
+    has_finished_frame = lines.any(other => {
+      other is :done(done) and done.version == attempt.version and done.layer == attempt.layer
+    })
+
+    if attempt.machine == machine and has_finished_frame {
+      failed.add((attempt.version, attempt.layer, attempt.frame))
+    }
+  }
+
+  failed.size >= 3
+}
+
+test "a failing machine is reported, and the work is shared among just the others" (_seed: u64) {
+  var lines = draw_tries()
+
+  // A log that's rewritten repeats all its lines.
+  if Sim.below(4) == 3 { lines = lines + lines }
+  begun: List<Entry> = [
+    :shot(plan_of("chase", 12, layers: ["fx", "beauty"])),
+    :done(done_of("calm", 1, "good", at: minute(199))),
+  ]
+  app = app_after(begun + lines)
+  machines = app.farm.machines.keys()
+  failing = machines.filter(machine => is_failing(lines, machine))
+  working = machines.size - failing.size
+  expect app.forecast.working_machines == working
+  reported = find(app).filter(alert => alert.kind is :failing and alert.frame is none)
+  expect reported.map(alert => alert.shot) == failing
+
+  // Each render takes ten minutes, so the time is plain to see if none is under way.
+  if not app.forecast.jobs.is_empty() { return }
+  shot = app.forecast.shots[0]
+  missing = shot.layers.sum(layer => layer.count(render => render.state is not :complete))
+  expect shot.ready_at == minute(200) + 10m * missing.ceil_div(working)
+}

@@ -3,10 +3,9 @@
 ## Open questions
 SPEC.md doesn't settle these, so each stays as it was built.
 
-1. **Should a machine that only fails be counted on?** It is. With one good machine and one that fails every job, a shot with 6h 30m of work left is on time for a review four hours off. Several failures in a row could raise one, and take the machine out of the forecast.
-2. **Should a new version take its shape from the last?** One finished frame counts as a neighbor of all the rest. So a version whose first frame took a minute is due in 20 minutes, with no `~`, though the last version's other frames took 18 hours. And once a stretch is over three times its neighbors' cost, each machine in it looks hung. The estimate could follow the last version's costs, or be rough far from any finished frame.
-3. **Can the machines' clocks be trusted?** They are. If one is ten hours ahead, its jobs can't look hung for ten hours, and if it's an hour behind, they look hung at once. A replay goes by those clocks too, so it can say ready where the live screen said CHECK, and a wrong first line puts its review on the wrong day. The live screen could time a job from when its line arrived, and a replay could keep the log's order.
-4. **Is a shot that finishes after the review began watchable at it?** It is, from the moment that it's ready. So the demo ends on "12 of 12 shots watchable at the 09:00 review", though the last finished at 10:01. It could stay LATE.
+1. **Should a new version take its shape from the last?** One finished frame counts as a neighbor of all the rest. So a version whose first frame took a minute is due in 20 minutes, with no `~`, though the last version's other frames took 18 hours. And once a stretch is over three times its neighbors' cost, each machine in it looks hung. The estimate could follow the last version's costs, or be rough far from any finished frame.
+2. **Can the machines' clocks be trusted?** They are. If one is ten hours ahead, its jobs can't look hung for ten hours, and if it's an hour behind, they look hung at once. A replay goes by those clocks too, so it can say ready where the live screen said CHECK, and a wrong first line puts its review on the wrong day. The live screen could time a job from when its line arrived, and a replay could keep the log's order.
+3. **Is a shot that finishes after the review began watchable at it?** It is, from the moment that it's ready. So the demo ends on "12 of 12 shots watchable at the 09:00 review", though the last finished at 10:01. It could stay LATE.
 
 ## Rules that must always hold
 1. A frame is complete only when all its layers are rendered at the shot's current version.
@@ -18,7 +17,7 @@ SPEC.md doesn't settle these, so each stays as it was built.
 7. The log is never changed, and a line that can't be read is reported, not dropped in silence.
 8. A shot with a render that the rule for dips or the rule for earlier versions describes is never called watchable, however many frames and machines are involved.
 9. A suspect render is never used to estimate another frame, and never makes its machine look fast.
-10. A shot is never promised while a missing render of it has failed three times.
+10. A shot is never promised while a missing render of it has failed three times, and no promise rests on giving new work to a failing machine.
 11. No run of tiny, fast retries of a full render ever leaves its shot watchable.
 
 ## Other rules
@@ -37,7 +36,9 @@ The log:
 The forecast:
 - The review is the first time that the local clock shows `--review` after the program starts, or in a replay, after the log's first line. It doesn't move on to the next day.
 - The farm is assumed to take shots by priority and then by age, and to give each render, frame by frame, to the first free machine.
-- A machine isn't counted on while it's hung, or if it has no job and has been silent for 15 minutes and for three times its last render.
+- A machine isn't counted on while it's hung or failing, or if it has no job and has been silent for 15 minutes and for three times its last render.
+- A machine is failing if it has failed three different renders since its last `done` line. Only layers that by now have a finished frame at that version count, even a suspect one. A line that's repeated exactly neither counts against the machine nor clears it.
+- A failing machine gets an alert, and the machines page says "failing". A job that it already has is forecast like any other.
 - "Comparison elsewhere" means in another shot. So on a night with only one shot, every machine counts as typical.
 - Machines are compared on neighboring frames that are at most four apart. Each shot casts one vote, and the rating is the median vote, within 20 times typical either way.
 - A comparison is corrected for the other machine's rating. So a machine that only keeps pace with a slow one is slow too.

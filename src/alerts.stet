@@ -9,12 +9,13 @@ import ./words
 
 pub type Kind = hung | failing | suspect | late | unplanned
 
-// `frame` is where to look, in a shot that has a plan.
-pub data Alert { kind: Kind, shot: Text, frame: Int?, text: Text }
+// `subject` is a shot or a machine. `frame` is where to look, in a shot that has a plan.
+pub data Alert { kind: Kind, subject: Text, frame: Int?, text: Text }
 
 pub fn find(app: App) -> List<Alert> {
   hung_jobs(app)
     + app.forecast.shots.filter_map(shot => failing_renders(app, shot))
+    + failing_machines(app)
     + app.forecast.shots.flat_map(shot => suspect_renders(app, shot))
     + app.forecast.shots.filter_map(shot => lateness(app, shot))
     + unplanned_work(app)
@@ -28,7 +29,7 @@ fn hung_jobs(app: App) -> List<Alert> {
     attempt = job.attempt
     remark = if holds_up_its_shot(app, attempt) { "" } else { " (not needed now)" }
     text = "{attempt.frame} {attempt.layer} on {machine} {explain.job(job)}{remark}"
-    alerts.push(Alert { kind: :hung, shot: attempt.shot, frame: attempt.frame, text })
+    alerts.push(Alert { kind: :hung, subject: attempt.shot, frame: attempt.frame, text })
   }
 
   alerts
@@ -65,7 +66,16 @@ fn failing_renders(app: App, shot: ShotForecast) -> Alert? {
 
   (frame, track) = try found.first()
   text = "{frame} {track.layer}{more_than_one(found.size)}: {explain.failures(app, track, frame)}"
-  Alert { kind: :failing, shot: shot.plan.shot, frame, text }
+  Alert { kind: :failing, subject: shot.plan.shot, frame, text }
+}
+
+fn failing_machines(app: App) -> List<Alert> {
+  ledger = app.farm.ledger
+  app.farm.machines.filter_map((name, machine) => {
+    if not machine.is_failing(ledger) { return none }
+    text = "has failed {machine.failures(ledger)} renders in a row"
+    Alert { kind: :failing, subject: name, frame: none, text }
+  })
 }
 
 fn more_than_one(count: Size) -> Text {
@@ -92,7 +102,7 @@ fn suspect_renders(app: App, shot: ShotForecast) -> List<Alert> {
     (render, layer, suspicion) = group[0]
     more = more_than_one(group.size)
     text = "{render.frame} {layer}{more}: {machine} {explain.suspect_result(render, suspicion)}"
-    Alert { kind: :suspect, shot: shot.plan.shot, frame: render.frame, text }
+    Alert { kind: :suspect, subject: shot.plan.shot, frame: render.frame, text }
   })
 }
 
@@ -104,7 +114,7 @@ fn lateness(app: App, shot: ShotForecast) -> Alert? {
   first = is_short.find(true).map(index => shot.plan.first + index)
   var text = "will be {is_short.count(it => it).with_noun("frame", "frames")} short"
   if shot.ready_at is some(time) { text.add(", and needs {words.duration(time - review)} more") }
-  Alert { kind: :late, shot: shot.plan.shot, frame: first, text }
+  Alert { kind: :late, subject: shot.plan.shot, frame: first, text }
 }
 
 // Otherwise a lost `shot` line would leave a shot off the screen, or an old version on it as ready.
@@ -118,6 +128,6 @@ fn unplanned_work(app: App) -> List<Alert> {
 
   versions.map(((shot, version)) => {
     text = "has renders of v{version}, which no shot line has announced"
-    Alert { kind: :unplanned, shot, frame: none, text }
+    Alert { kind: :unplanned, subject: shot, frame: none, text }
   })
 }

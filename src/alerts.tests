@@ -141,7 +141,7 @@ test "a failing machine is reported, and the work is shared among just the other
   working = machines.size - failing.size
   expect app.forecast.working_machines == working
   reported = find(app).filter(alert => alert.kind is :failing and alert.frame is none)
-  expect reported.map(alert => alert.shot) == failing
+  expect reported.map(alert => alert.subject) == failing
 
   // Each render takes ten minutes, so the time is plain to see if none is under way.
   if not app.forecast.jobs.is_empty() { return }

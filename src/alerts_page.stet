@@ -24,9 +24,9 @@ pub fn show(edit app: App) {
   })
 
   alert = found[app.selected_alert]
-  if ui.is_pressed(:enter) and alert.frame is some(frame) and app.shot(alert.shot) is not none {
-    app.selected_shot = alert.shot
-    app.page = :shot(alert.shot, frame)
+  if ui.is_pressed(:enter) and alert.frame is some(frame) and app.shot(alert.subject) is not none {
+    app.selected_shot = alert.subject
+    app.page = :shot(alert.subject, frame)
   }
 }
 
@@ -44,5 +44,5 @@ pub fn show_summary(app: App) {
 
 fn runs(alert: Alert) -> List<Run> {
   style = Style { color: color(alert.kind), bold: true }
-  [Run { text: "{alert.kind.name} ", style }, Run { text: "{alert.shot} {alert.text}" }]
+  [Run { text: "{alert.kind.name} ", style }, Run { text: "{alert.subject} {alert.text}" }]
 }

@@ -7,6 +7,9 @@ import ./ledger { Ledger, Track, is_for }
 const silent_renders = 3
 const min_silence = 15m
 
+// A machine is failing once it has failed this many different renders and finished none.
+const failing_renders = 3
+
 // A machine works on one render at a time.
 pub data Machine {
   last_heard: Moment,
@@ -14,6 +17,9 @@ pub data Machine {
   job: Attempt? = none,
   // The latest time that it has failed each render, by track and frame.
   failed_at: Map<(Track, Int), Moment> = Map(),
+  // The renders that it has failed since its last `done` line. A repeated line changes nothing
+  // here.
+  failed_lately: Set<(Track, Int)> = Set(),
 }
 
 pub type Farm {
@@ -70,11 +76,7 @@ pub fn Farm.apply(edit self, entry: Entry) {
     :shot(plan) => @ledger.announce(plan)
     :start(attempt) => @start(attempt)
     :failed(attempt) => @record_failure(attempt)
-    :done(done) => {
-      @ledger.record(done)
-      @end(attempt_of(done))
-      @machines[done.machine].last_took = done.seconds
-    }
+    :done(done) => @record(done)
   }
 }
 
@@ -104,12 +106,23 @@ fn Farm.has_ended_since(self, start: Attempt) -> Bool {
   machine.failed_at.get((track, start.frame)) is some(time) and time > start.at
 }
 
+fn Farm.record(edit self, done: Done) {
+  is_new = not @ledger.has_recorded(done)
+  @ledger.record(done)
+  @end(attempt_of(done))
+
+  edit machine = @machines[done.machine]
+  machine.last_took = done.seconds
+  if is_new { machine.failed_lately.clear() }
+}
+
 fn Farm.record_failure(edit self, attempt: Attempt) {
-  @ledger.record_failure(attempt)
+  is_new = @ledger.record_failure(attempt)
   @end(attempt)
 
   edit machine = @machines[attempt.machine]
   work = (track_of_attempt(attempt), Int(attempt.frame))
+  if is_new { machine.failed_lately.add(work) }
   edit latest = machine.failed_at.get_or_insert(work, attempt.at)
   latest = max(latest, attempt.at)
 }
@@ -128,3 +141,11 @@ fn Farm.end(edit self, ended: Attempt) {
 pub fn Machine.is_away(self, now: Moment) -> Bool {
   @job is none and now - @last_heard > max(min_silence, @last_took * silent_renders)
 }
+
+// The number of renders that count against the machine. A layer with no finished frame may be
+// broken for every machine, so that blames nobody.
+pub fn Machine.failures(self, ledger: Ledger) -> Size {
+  @failed_lately.count(((track, _)) => ledger.tracks.has(track))
+}
+
+pub fn Machine.is_failing(self, ledger: Ledger) -> Bool { @failures(ledger) >= failing_renders }

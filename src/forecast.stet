@@ -30,7 +30,7 @@ pub data Forecast {
   shots: List<ShotForecast>,
   // What each busy machine is doing.
   jobs: Map<Text, Job>,
-  // The number of machines that are neither hung nor away.
+  // The number of machines that aren't hung, failing or away.
   working_machines: Size,
 }
 
@@ -116,7 +116,8 @@ pub fn Forecast.of(farm: Farm, now: Moment, review: Moment) -> Forecast {
     if machine.is_away(now) { continue }
     job = machine.job.map(attempt => Job.of(attempt, costs, now))
     if job is some(running) { jobs[name] = running }
-    if job?.is_hung != true { pool.add(job?.ends_at else now, costs.speeds.rating(name)) }
+    if job?.is_hung == true or machine.is_failing(farm.ledger) { continue }
+    pool.add(job?.ends_at else now, costs.speeds.rating(name))
   }
 
   working_machines = pool.size()

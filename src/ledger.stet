@@ -107,13 +107,7 @@ pub fn Ledger.record(edit self, done: Done) {
 
   track = Track { shot: done.shot, version: done.version, layer: done.layer }
   edit renders = @tracks.get_or_insert(track, Map())
-  render = Render {
-    frame: done.frame,
-    at: done.at,
-    machine: done.machine,
-    took: done.seconds,
-    bytes: done.bytes,
-  }
+  render = render_of(done)
 
   // A log that's rewritten repeats its lines, and those replace nothing.
   if renders.get(done.frame) is some(earlier) and earlier != render {
@@ -123,7 +117,20 @@ pub fn Ledger.record(edit self, done: Done) {
   renders[done.frame] = render
 }
 
-pub fn Ledger.record_failure(edit self, attempt: Attempt) {
+fn render_of(done: Done) -> Render {
+  Done { frame, at, machine, seconds, bytes, .. } = done
+  Render { frame, at, machine, took: seconds, bytes }
+}
+
+pub fn Ledger.has_recorded(self, done: Done) -> Bool {
+  track = Track { shot: done.shot, version: done.version, layer: done.layer }
+  render = render_of(done)
+  @render(track, done.frame) == render
+    or (@replaced.get(track) is some(renders) and renders.has(render))
+}
+
+// Returns whether the line is new.
+pub fn Ledger.record_failure(edit self, attempt: Attempt) -> Bool {
   track = Track { shot: attempt.shot, version: attempt.version, layer: attempt.layer }
   @failures.get_or_insert(track, Map()).get_or_insert(attempt.frame, Set()).add(attempt)
 }

@@ -15,6 +15,8 @@ const columns = [
 // A machine is picked out if it takes half as long again as a typical one.
 const notably_slow = speeds.typical * 3 / 2
 
+const in_trouble = Style { color: :magenta, bold: true }
+
 pub fn show(edit app: App) {
   names = app.farm.machines.keys().sorted()
   selected = ui.table_list("machines", columns, names.size, app.selected_machine, (row, column) => {
@@ -44,13 +46,17 @@ fn show_rating(rating: Rating) {
 }
 
 fn show_activity(app: App, name: Str) {
+  machine = app.farm.machines[name]
+  is_failing = machine.is_failing(app.farm.ledger)
   if app.forecast.jobs.get(name) is some(job) {
-    text = "{job.attempt.shot} {job.attempt.frame} {job.attempt.layer} {explain.job(job)}"
-    if not job.is_hung { return ui.label(text) }
-    return ui.label("hung: {text}", Style { color: :magenta, bold: true })
+    var text = "{job.attempt.shot} {job.attempt.frame} {job.attempt.layer} {explain.job(job)}"
+    if job.is_hung { text = "hung: {text}" }
+    if is_failing { text = "failing: {text}" }
+    return ui.label(text, if job.is_hung or is_failing { in_trouble } else { Style {} })
   }
 
-  machine = app.farm.machines[name]
+  last_heard = "last heard at {app.clock(machine.last_heard)}"
+  if is_failing { return ui.label("failing, {last_heard}", in_trouble) }
   status = if machine.is_away(app.forecast.now) { "away" } else { "free" }
-  ui.label("{status}, last heard at {app.clock(machine.last_heard)}", Style { dim: true })
+  ui.label("{status}, {last_heard}", Style { dim: true })
 }

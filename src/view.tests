@@ -542,10 +542,19 @@ test "a machine that has failed three renders isn't counted on until it finishes
   expect working_and_due(log) == "1 of 2 04:35 LATE"
   expect row_and_alerts(log)[1] == "failing bad has failed 3 renders in a row"
   var app = night_of(log)
-  expect screen_after(edit app, "m").contains("bad unrated 0 shots failing: free, last heard at")
+  expect screen_after(edit app, "m").contains("bad unrated 0 shots failing, last heard at")
 
   log.push(finished(2, "bad", minute(2)))
   expect working_and_due(log) == "2 of 2 01:15 on time" and row_and_alerts(log).size == 1
+}
+
+test "a failing machine keeps the job that it has, and gets no more" {
+  log = [Entry.shot(plan_of("chase", 5)), finished(1, "good")]
+    + [2, 3, 4].map(frame => failure(frame, "bad"))
+    + [Entry.start(attempt_of("chase", 5, "bad", at: minute(2)))]
+  expect row_and_alerts(log)[0] == "chase v1 ■□□□◆ 1/5 22:35 on time"
+  var app = night_of(log)
+  expect screen_after(edit app, "m").contains("failing: chase 5 beauty for 3m, expected 10m")
 }
 
 test "a shot that's wholly broken blames no machine" {

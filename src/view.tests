@@ -562,3 +562,18 @@ test "a shot that's wholly broken blames no machine" {
     + [1, 2, 3].map(frame => Entry.failed(attempt_of("calm", frame, "bad")))
   expect working_and_due(log) == "2 of 2 01:25 on time"
 }
+
+test "one quick frame doesn't outweigh the last version's other frames" {
+  (first_before, took, due, verdict) =
+    each((1, 1m, 18h, "late"), (1, 30s, 9h, "late"), (2, 1m, 18m, "on_time"))
+  var log: List<Entry> = [:shot(plan_of("chase", 19))]
+  for frame in first_before..=19 {
+    time: Duration = if frame == 1 { 1m } else { 1h }
+    log.push(:done(done_of("chase", frame, took: time, at: minute(-1440))))
+  }
+
+  log.push(:shot(plan_of("chase", 19, version: 2)))
+  log.push(:done(done_of("chase", 1, took: took, version: 2, at: minute(5))))
+  shot = night_of(log).forecast.shots[0]
+  expect shot.ready_at == minute(5) + due and shot.verdict.name == verdict
+}

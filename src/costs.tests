@@ -1,3 +1,4 @@
+import sim
 import ./entry { Done }
 import ./samples { done_of }
 
@@ -274,4 +275,74 @@ test "with no neighbors, the estimate comes from the nearest thing that's known"
   expect costs.estimate(Track { ..beauty, layer: "fur" }, 1)
     == Estimate { cost: 20m, basis: :other_shots }
   expect costs_after([]).estimate(beauty, 1) is none
+}
+
+const drawn_frames = 7
+
+// Some frames of some versions, in any order. A few are empty or took no time.
+fn draw_versions() -> List<Done> {
+  List.filled_by(Sim.below(60), _ => {
+    done_of(
+      sim.one_of(["chase", "chase", "chase", "calm"]),
+      1 + Sim.below(drawn_frames),
+      sim.one_of(["ada", "bea"]),
+      sim.one_of([10m, 1m, 7s, 0s, 1h]),
+      if Sim.below(6) == 5 { 0 } else { 5_000_000 },
+      Sim.below(4),
+      sim.one_of(["beauty", "beauty", "beauty", "fx"]),
+    )
+  })
+}
+
+// The cost of each frame from 0 in a version of the chase, unless it's missing or suspect.
+fn sound_costs(ledger: Ledger, costs: Costs, version: Int) -> List<Duration?> {
+  track = Track { ..beauty, version }
+  List.filled_by(drawn_frames + 2, frame => {
+    render = try ledger.render(track, frame)
+    if costs.suspicion(track, frame) is none { costs.speeds.cost(render) } else { none }
+  })
+}
+
+// What a frame beyond the finished ones costs in the last of these versions. It's none for a frame
+// that isn't beyond them.
+fn slow_estimate(versions: [List<Duration?>], missing: Int) -> Duration? {
+  own = versions[versions.size - 1]
+  finished = List.filled_by(own.size, frame => frame).filter(frame => own[frame] is not none)
+  if (try finished.first()) <= missing <= (try finished.last()) { return none }
+
+  var scaled = List<Duration>()
+  for near in finished.sorted_by(frame => (frame - missing).abs()).first_items(3) {
+    var cost = try own[near]
+    for earlier in reverse versions[..versions.size - 1] {
+      if earlier[missing] is some(wanted)
+          and earlier[near] is some(known)
+          and min(wanted, known) > 0s {
+        cost = 1us * Int(i128(cost.micros()) * wanted.micros() / known.micros())
+        break
+      }
+    }
+
+    scaled.push(cost)
+  }
+
+  scaled.sort()
+  if scaled.size == 3 { scaled[1] } else { scaled.last() }
+}
+
+test "an estimate beyond the finished frames is as a slow reading of the versions says" (
+  _seed: u64,
+) {
+  var ledger = Ledger.new()
+  for done in draw_versions() { ledger.record(done) }
+  costs = Costs.of(ledger)
+  versions = List.filled_by(5, version => sound_costs(ledger, costs, version))
+  newest = versions.find_last_where(frames => frames.any(cost => cost is not none)) else return
+  for version, frames in versions {
+    // A version with nothing to go by has the estimates of the newest that has something.
+    source = if frames.any(cost => cost is not none) { version } else { newest }
+    for frame in 0..frames.size {
+      expected = slow_estimate(versions[..source + 1], frame) else continue
+      expect costs.estimate(Track { ..beauty, version }, frame)?.cost == expected
+    }
+  }
 }

@@ -3,9 +3,8 @@
 ## Open questions
 SPEC.md doesn't settle these, so each stays as it was built.
 
-1. **Should a new version take its shape from the last?** One finished frame counts as a neighbor of all the rest. So a version whose first frame took a minute is due in 20 minutes, with no `~`, though the last version's other frames took 18 hours. And once a stretch is over three times its neighbors' cost, each machine in it looks hung. The estimate could follow the last version's costs, or be rough far from any finished frame.
-2. **Can the machines' clocks be trusted?** They are. If one is ten hours ahead, its jobs can't look hung for ten hours, and if it's an hour behind, they look hung at once. A replay goes by those clocks too, so it can say ready where the live screen said CHECK, and a wrong first line puts its review on the wrong day. The live screen could time a job from when its line arrived, and a replay could keep the log's order.
-3. **Is a shot that finishes after the review began watchable at it?** It is, from the moment that it's ready. So the demo ends on "12 of 12 shots watchable at the 09:00 review", though the last finished at 10:01. It could stay LATE.
+1. **Can the machines' clocks be trusted?** They are. If one is ten hours ahead, its jobs can't look hung for ten hours, and if it's an hour behind, they look hung at once. A replay goes by those clocks too, so it can say ready where the live screen said CHECK, and a wrong first line puts its review on the wrong day. The live screen could time a job from when its line arrived, and a replay could keep the log's order.
+2. **Is a shot that finishes after the review began watchable at it?** It is, from the moment that it's ready. So the demo ends on "12 of 12 shots watchable at the 09:00 review", though the last finished at 10:01. It could stay LATE.
 
 ## Rules that must always hold
 1. A frame is complete only when all its layers are rendered at the shot's current version.
@@ -42,7 +41,8 @@ The forecast:
 - "Comparison elsewhere" means in another shot. So on a night with only one shot, every machine counts as typical.
 - Machines are compared on neighboring frames that are at most four apart. Each shot casts one vote, and the rating is the median vote, within 20 times typical either way.
 - A comparison is corrected for the other machine's rating. So a machine that only keeps pace with a slow one is slow too.
-- Past the last finished frame, the estimate is the median of the nearest three, or the dearer of two. A layer with none goes by its newest version that has some, then by that layer in other shots, and then by all layers.
+- Before a layer's first finished frame and past its last, the estimate is the median of the nearest three costs, or the dearer of two. Each is first multiplied by an earlier version's cost for the missing frame, and divided by its cost for the finished one. That's the newest earlier version where both renders exist, aren't suspect and took some time. With none, that cost is left unscaled.
+- A layer with no finished frame takes the estimates of its newest version that has some, scaled in the same way. Failing that, it goes by that layer in other shots, and then by all layers.
 - A time is rough if over a quarter of the work queued up to that shot's end has no neighbors. Such work counts as queued even while it's under way. A shot is tight if a tenth more time would make it late, or half more if it's rough.
 - A render that's on several machines is hung only if it looks hung on all of them. Otherwise it's due when the first of the others should finish.
 - From its third failure, on any machines, a missing render counts as hung until it's finished, even during another try. A `failed` line that's repeated exactly counts once.

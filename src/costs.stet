@@ -25,12 +25,17 @@ type Point { frame: Int, cost: Duration }
 // The costs of a track's trusted renders, in the order of their frames.
 type Curve = List<Point> where not it.is_empty()
 
+// What a layer of a shot cost in its earlier versions, by frame and then by version. It has only
+// the trusted renders that took some time.
+type History = Map<Int, Map<Int, Duration>>
+
 pub type Costs {
   pub readonly speeds: Speeds,
   suspects: Map<Track, Suspects>,
   curves: Map<Track, Curve>,
   // The highest version that has a curve, for each shot and layer.
   newest: Map<(Text, Text), Int>,
+  histories: Map<(Text, Text), History>,
   usual_by_layer: Map<Text, Duration>,
   usual: Duration?,
 }
@@ -86,13 +91,15 @@ pub fn Costs.of(ledger: Ledger) -> Costs {
   }
 
   curves = plot(lineups, suspects, speeds)
+  newest = newest_versions(curves)
   tracks = usual_by_track(curves)
   usual = if tracks.is_empty() { none } else { some(median(tracks.map(((_, cost)) => cost))) }
   Costs {
     speeds,
     suspects,
     curves,
-    newest: newest_versions(curves),
+    newest,
+    histories: histories_of(curves, newest),
     usual_by_layer: median_by_layer(tracks),
     usual,
   }
@@ -131,6 +138,24 @@ fn newest_versions(curves: Map<Track, Curve>) -> Map<(Text, Text), Int> {
   }
 
   versions
+}
+
+fn histories_of(
+  curves: Map<Track, Curve>,
+  newest: Map<(Text, Text), Int>,
+) -> Map<(Text, Text), History> {
+  var histories = Map<(Text, Text), History>()
+  for track, curve in curves {
+    if track.version == newest[(track.shot, track.layer)] { continue }
+    edit history = histories.get_or_insert((track.shot, track.layer), Map())
+    for point in curve {
+      if point.cost > 0s {
+        history.get_or_insert(point.frame, Map())[track.version] = point.cost
+      }
+    }
+  }
+
+  histories
 }
 
 fn sound_points(lineup: Lineup, suspects: Suspects, speeds: Speeds) -> List<Point> {
@@ -196,18 +221,18 @@ pub fn Costs.suspicion(self, track: Track, frame: Int) -> Suspicion? {
 // Returns none only if nothing at all has been rendered that can be trusted.
 pub fn Costs.estimate(self, track: Track, frame: Int) -> Estimate? {
   if @curves.get(track) is some(curve) {
-    return Estimate { cost: cost_at(curve, frame), basis: :neighbors }
+    return Estimate { cost: @cost_at(track, curve, frame), basis: :neighbors }
   }
 
   if @newest.get((track.shot, track.layer)) is some(version) {
-    curve = @curves[Track { ..track, version }]
-    return Estimate { cost: cost_at(curve, frame), basis: :other_version }
+    source = Track { ..track, version }
+    return Estimate { cost: @cost_at(source, @curves[source], frame), basis: :other_version }
   }
 
   Estimate { cost: try (@usual_by_layer.get(track.layer) else @usual), basis: :other_shots }
 }
 
-fn cost_at(curve: Curve, frame: Int) -> Duration {
+fn Costs.cost_at(self, track: Track, curve: Curve, frame: Int) -> Duration {
   proved require is_in_order(curve)
 
   // A frame between two finished ones costs no less than the cheaper, and no more than the dearer.
@@ -217,22 +242,43 @@ fn cost_at(curve: Curve, frame: Int) -> Duration {
     }
   }
 
-  // Wherever the frame is, its cost is within those on the curve.
-  claim (any point in curve { point.cost <= result })
-    and any point in curve { point.cost >= result }
+  // Unless an earlier version has the frame, its cost is within those on the curve.
+  claim (@histories.get((track.shot, track.layer)) is some(history) and history.has(frame))
+    or ((any point in curve { point.cost <= result })
+      and any point in curve { point.cost >= result })
 
   next = curve.partition_point(point => point.frame < frame)
   if next == curve.size {
-    return median(curve.last_items(edge_neighbors).map(point => point.cost))
+    return @extrapolate(track, curve.last_items(edge_neighbors), frame)
   }
 
   after = curve[next]
   if after.frame == frame { return after.cost }
   if next == 0 {
-    return median(curve.first_items(edge_neighbors).map(point => point.cost))
+    return @extrapolate(track, curve.first_items(edge_neighbors), frame)
   }
 
   interpolate(curve[next - 1], after, frame)
+}
+
+// The nearest frames may be far from this one, so earlier versions say how they compare with it.
+fn Costs.extrapolate(self, track: Track, nearest: [Point], frame: Int) -> Duration {
+  history =
+    @histories.get((track.shot, track.layer)) else return median(nearest.map(point => point.cost))
+  median(nearest.map(point => scaled_cost(point, frame, track.version, history) else point.cost))
+}
+
+// Goes by the newest earlier version that has both frames, and returns none if there's none.
+fn scaled_cost(point: Point, frame: Int, version: Int, history: History) -> Duration? {
+  missing = try history.get(frame)
+  finished = try history.get(point.frame)
+  earlier = try missing.keys().filter(other => other < version and finished.has(other)).max()
+  scale(point.cost, missing[earlier], finished[earlier])
+}
+
+// A result that's too long for a Duration is the longest one, as in any arithmetic on them.
+fn scale(cost: Duration, times: Duration, per: Duration) -> Duration {
+  1us * (cost.micros().mul_div(times.micros(), per.micros(), :floor) else Int.max_value())
 }
 
 fn interpolate(before: Point, after: Point, frame: Int) -> Duration {

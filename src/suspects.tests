@@ -213,16 +213,19 @@ fn is_spoiled_in_dip(track: Map<Int, Render>, render: Render, speeds: Speeds) ->
 }
 
 // Counts down through the earlier versions.
-fn is_spoiled_since_earlier(ledger: Ledger, track: Track, render: Render, costs: Costs) -> Bool {
+fn newest_sound_before(ledger: Ledger, track: Track, frame: Int, costs: Costs) -> Render? {
   for version in reverse 0..track.version {
     earlier = Track { ..track, version }
-    other = ledger.render(earlier, render.frame) else continue
-    if costs.suspicion(earlier, render.frame) is none {
-      return is_far_below(render, other, costs.speeds)
-    }
+    other = ledger.render(earlier, frame) else continue
+    if costs.suspicion(earlier, frame) is none { return other }
   }
 
-  false
+  none
+}
+
+fn is_spoiled_since_earlier(ledger: Ledger, track: Track, render: Render, costs: Costs) -> Bool {
+  newest_sound_before(ledger, track, render.frame, costs) is some(other)
+    and is_far_below(render, other, costs.speeds)
 }
 
 // Reads the whole night again for the frame's other tries that the render is far below.
@@ -377,6 +380,13 @@ test "suspects are left out of ratings and estimates, and full-sized others aren
       estimate = costs.estimate(track, frame) else continue
       expect (estimate.basis is :neighbors) == not sound.is_empty()
       if sound.is_empty() { continue }
+
+      // These are scaled, and costs.tests has their exact values.
+      is_beyond = frame < sound[0].frame or frame > sound[sound.size - 1].frame
+      if is_beyond and newest_sound_before(farm.ledger, track, frame, costs) is not none {
+        continue
+      }
+
       expect sound_costs.any(cost => cost <= estimate.cost)
       expect sound_costs.any(cost => cost >= estimate.cost)
     }

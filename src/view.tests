@@ -577,3 +577,14 @@ test "one quick frame doesn't outweigh the last version's other frames" {
   shot = night_of(log).forecast.shots[0]
   expect shot.ready_at == minute(5) + due and shot.verdict.name == verdict
 }
+
+test "a frame that scales to longer than any time can be shown, and is late" {
+  year = 24h * 365
+  app = night_of([
+    :shot(plan_of("chase", 3, version: 2)),
+    :done(done_of("chase", 1, took: each(1us, 1s))),
+    :done(done_of("chase", 3, took: year)),
+    :done(done_of("chase", 1, took: year, version: 2)),
+  ])
+  expect chase_row(app).ends_with("LATE") and chase_frame(app, 3).contains("days")
+}

@@ -63,7 +63,8 @@ pub proof fn estimate_is_between_neighbors(
   }
 }
 
-// Whatever an estimate rests on, a suspect can't drag it below every render that's trusted.
+// Unless another version can scale it, a suspect can't drag an estimate below every render that's
+// trusted.
 pub proof fn estimate_is_within_trusted_costs(
   costs: Costs,
   ledger: Ledger,
@@ -71,6 +72,8 @@ pub proof fn estimate_is_within_trusted_costs(
   frame: Int,
 ) {
   require costs.is_drawn_from(ledger)
+  require not (costs.histories.get((track.shot, track.layer)) is some(history)
+    and history.has(frame))
   claim if costs.estimate(track, frame) is some(estimate) {
     (any source: Track, low: Int {
       costs.trusted_cost(ledger, source, low) is some(cost) and cost <= estimate.cost

@@ -588,3 +588,19 @@ test "a frame that scales to longer than any time can be shown, and is late" {
   ])
   expect chase_row(app).ends_with("LATE") and chase_frame(app, 3).contains("days")
 }
+
+test "a shot that finishes after the review began is ready, but wasn't watchable at it" {
+  var app = App.new(Zone.new_utc(), minute(0), TimeOfDay { hour: 9, minute: 0, second: 0, ms: 0 })
+  app.replay = Replay.new([
+    :shot(plan_of("chase", 1)),
+    :shot(plan_of("calm", 1)),
+    :done(done_of("chase", 1, at: minute(660))),
+    :done(done_of("calm", 1, at: minute(665))),
+  ])
+  app.play(1h)
+
+  screen = screen_after(edit app)
+  expect screen.lines()[0] == "1 of 2 shots watchable at the 09:00 review, 1 ready since now 09:05"
+  expect screen.lines()[4..6] == ["chase v1 ■ 1/1 09:00 ready", "calm v1 ■ 1/1 09:05 ready"]
+  expect screen_after(edit app, "+").starts_with("2 of 2 shots watchable at the 09:15 review now")
+}

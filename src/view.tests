@@ -604,3 +604,34 @@ test "a shot that finishes after the review began is ready, but wasn't watchable
   expect screen.lines()[4..6] == ["chase v1 ■ 1/1 09:00 ready", "calm v1 ■ 1/1 09:05 ready"]
   expect screen_after(edit app, "+").starts_with("2 of 2 shots watchable at the 09:15 review now")
 }
+
+type Soon = Int where 0 <= it <= 60
+
+// Each shot has one frame, which may be finished at that minute. The review is at 22:30, until
+// it's moved.
+test "the headline counts just the rows that are watchable and no later than the review" (
+  shots: [(Soon?, Bool); 4],
+  now: Soon,
+) {
+  var app = App.new(Zone.new_utc(), minute(0), TimeOfDay { hour: 22, minute: 30, second: 0, ms: 0 })
+  for index, (done_at, is_empty) in shots {
+    app.receive(:good(:shot(plan_of("shot{index}", 1))))
+    at = minute(done_at else continue)
+    app.receive(:good(:done(done_of("shot{index}", 1, bytes: Int(not is_empty), at: at))))
+  }
+
+  app.advance_to(minute(now))
+  (keys, review) = each(("", "22:30"), ("-", "22:15"), ("+", "22:45"))
+  screen = screen_after(edit app, keys)
+  var in_time = 0, since = 0
+  for row in screen.lines()[3..7] {
+    [_, _, _, _, time, verdict, ..] = row.words().list() else panic("a row has these columns")
+    is_later = time.trim_prefix("~") > review
+    if verdict is "ready" | "on" | "tight" and not is_later { in_time += 1 }
+    if verdict == "ready" and is_later { since += 1 }
+  }
+
+  expect screen.starts_with("{in_time} of 4 shots watchable at the {review} review")
+  expect screen.contains("ready since") == (since > 0)
+  expect since == 0 or screen.contains(", {since} ready since")
+}

@@ -4,7 +4,6 @@
 SPEC.md doesn't settle these, so each stays as it was built.
 
 1. **Can the machines' clocks be trusted?** They are. If one is ten hours ahead, its jobs can't look hung for ten hours, and if it's an hour behind, they look hung at once. A replay goes by those clocks too, so it can say ready where the live screen said CHECK, and a wrong first line puts its review on the wrong day. The live screen could time a job from when its line arrived, and a replay could keep the log's order.
-2. **Is a shot that finishes after the review began watchable at it?** It is, from the moment that it's ready. So the demo ends on "12 of 12 shots watchable at the 09:00 review", though the last finished at 10:01. It could stay LATE.
 
 ## Rules that must always hold
 1. A frame is complete only when all its layers are rendered at the shot's current version.
@@ -18,6 +17,7 @@ SPEC.md doesn't settle these, so each stays as it was built.
 9. A suspect render is never used to estimate another frame, and never makes its machine look fast.
 10. A shot is never promised while a missing render of it has failed three times, and no promise rests on giving new work to a failing machine.
 11. No run of tiny, fast retries of a full render ever leaves its shot watchable.
+12. The headline never counts a shot as watchable at the review if its time is later.
 
 ## Other rules
 The log:
@@ -34,6 +34,7 @@ The log:
 
 The forecast:
 - The review is the first time that the local clock shows `--review` after the program starts, or in a replay, after the log's first line. It doesn't move on to the next day.
+- A shot that's finished after the review began says ready in its row, but the headline counts it as "ready since" and not as watchable. That goes by the row's time with its seconds, so 09:00:00 is in time for a 09:00 review, and 09:00:01 isn't.
 - The farm is assumed to take shots by priority and then by age, and to give each render, frame by frame, to the first free machine.
 - A machine isn't counted on while it's hung or failing, or if it has no job and has been silent for 15 minutes and for three times its last render.
 - A machine is failing if it has failed three different renders since its last `done` line. Only layers that by now have a finished frame at that version count, even a suspect one. A line that's repeated exactly neither counts against the machine nor clears it.

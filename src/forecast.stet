@@ -75,6 +75,11 @@ spec fn ShotForecast.is_due_with_its_last_frame(self) -> Bool {
     }
 }
 
+// A shot that was finished after the review began is watchable now, but wasn't then.
+pub fn ShotForecast.is_watchable_at(self, review: Moment) -> Bool {
+  @verdict.is_watchable and @ready_at is some(time) and time <= review
+}
+
 pub fn Forecast.of(farm: Farm, now: Moment, review: Moment) -> Forecast {
   // The screen waits for this, whatever the log has said.
   claim terminates

@@ -59,13 +59,17 @@ fn show_page(edit app: App) {
 
 fn show_headline(app: App) {
   forecast = app.forecast
-  watchable = forecast.shots.count(shot => shot.verdict.is_watchable)
+  watchable = forecast.shots.count(shot => shot.is_watchable_at(forecast.review))
+  since = forecast.shots.count(
+    shot => shot.verdict is :ready and not shot.is_watchable_at(forecast.review)
+  )
   tight = forecast.shots.count(shot => shot.verdict is :tight)
   shots = forecast.shots.size.with_noun("shot", "shots")
   color: tui.Color = if watchable == forecast.shots.size { :green } else { :yellow }
   ui.row(gap: 2, () => {
     var headline = "{watchable} of {shots} watchable at the {app.clock(forecast.review)} review"
     if tight > 0 { headline.add(", {tight} of them tight") }
+    if since > 0 { headline.add(", {since} ready since") }
     ui.label(headline, Style { color, bold: true }, width: :fill)
     ui.label("now {app.clock(forecast.now)}", Style { bold: true })
   })

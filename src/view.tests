@@ -635,3 +635,17 @@ test "the headline counts just the rows that are watchable and no later than the
   expect screen.contains("ready since") == (since > 0)
   expect since == 0 or screen.contains(", {since} ready since")
 }
+
+// The lines of the mosaic for shots with these names, on a screen that's this wide.
+fn rows_of(names: [Text], columns: Int) -> List<Text> {
+  var app = night_of(names.map(name => Entry.shot(plan_of(name, 2))))
+  var session = ui.Session.new((columns, 24))
+  screen = render(edit session, edit app).text()
+  screen.lines()[3..3 + names.size].map(line => "{line.trim()}")
+}
+
+test "long names keep their ends and their versions" {
+  names: List<Text> = ["bigshow_ep101_seq0200_shot_0010", "bigshow_ep101_seq0200_shot_0020"]
+  for index, row in rows_of(names, 120) { expect row.starts_with("{names[index]} v1 ··") }
+  expect rows_of(names, 80)[0].starts_with("…p101_seq0200_shot_0010 v1 ··")
+}

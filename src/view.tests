@@ -649,3 +649,22 @@ test "long names keep their ends and their versions" {
   for index, row in rows_of(names, 120) { expect row.starts_with("{names[index]} v1 ··") }
   expect rows_of(names, 80)[0].starts_with("…p101_seq0200_shot_0010 v1 ··")
 }
+
+type Columns = Int where 50 <= it <= 200
+type Letters = Int where 1 <= it <= 70
+
+test "a title keeps as much of its end as fits in a third of the screen, or in 24 columns" (
+  columns: Columns,
+  letters: Letters,
+) {
+  // The last two are a wide letter, and one with an accent of its own.
+  (letter, width) = each(("a", 1), ("夜", 2), ("e\u{301}", 1))
+  room = max(columns / 3, 24)
+  expected = if letters * width + " v1".size <= room {
+    "{letter.repeat(letters)} v1"
+  } else {
+    "…{letter.repeat((room - 1 - " v1".size) / width)} v1"
+  }
+
+  expect rows_of([letter.repeat(letters)], columns)[0].starts_with("{expected} ")
+}

@@ -61,3 +61,6 @@ Alerts:
 - A render is suspect if it's under a fifth of the size and a quarter of the time of any render that it replaced, of the same frame, layer and version, however many retries ago.
 - For the usual size and time, an alert gives those of the nearest frames if they make the render suspect. Otherwise it gives the smaller size and the smaller time of the two around the dip, and where dips nest, that's the widest one that makes it suspect. Failing both, it gives the earlier version's, and failing that, those of the largest replaced render that makes it suspect.
 - Times are corrected for machine speed. A render that's small enough to be suspect is first judged by ratings that leave out all such renders, so that spoiled frames can't excuse each other. If it's suspect by those, the final ratings don't clear it. If it's cleared it counts toward the ratings, unless it's tiny beside the nearest frames.
+
+The screen:
+- In the mosaic, a shot's name and version may take a third of the screen's width, rounded down, or 24 columns if that's more. What doesn't fit loses its start, marked by "…".

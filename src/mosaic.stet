@@ -1,4 +1,5 @@
 // The main page, with a row for each shot.
+import unicode
 import extra/term_ui as ui
 import extra/tui { Style }
 import ./app { App }
@@ -6,7 +7,8 @@ import ./forecast { ShotForecast }
 import ./outlook { Verdict }
 import ./strip
 
-const max_title_width = 24
+// A title may take a third of the screen, or this much if that's more.
+const min_title_room = 24
 
 // There's always room for a ~, so that the strips don't shift as those come and go.
 const min_time_width = 6
@@ -24,7 +26,7 @@ pub table look(verdict: Verdict) -> (Str, Style) {
 // The widths that every row shares, so that the strips line up.
 type Widths { title: Size, count: Size, time: Size }
 
-pub fn show(edit app: App) {
+pub fn show(edit app: App, screen_width: Size) {
   if app.forecast.shots.is_empty() {
     ui.text("No shots yet. They'll appear as the log announces them.")
     return ui.spacer()
@@ -33,7 +35,7 @@ pub fn show(edit app: App) {
   shots = app.forecast.shots
   order = app.listed_shots()
   widths = Widths {
-    title: min(widest(shots, shot => title(shot)), max_title_width),
+    title: min(widest(shots, shot => title(shot)), max(screen_width / 3, min_title_room)),
     count: widest(shots, shot => "{shot.frames.size}/{shot.frames.size}"),
     time: max(widest(shots, shot => ready_time(app, shot)), min_time_width),
   }
@@ -66,10 +68,22 @@ pub fn ready_time(app: App, shot: ShotForecast) -> Text {
   if shot.is_rough { "~{app.clock(time)}" } else { app.clock(time) }
 }
 
+// Shots' names tend to differ at the end, and the version is there too.
+fn end_of(text: Str, width: Size) -> Text {
+  // Control characters take columns on the screen that `truncate_start` doesn't count.
+  for room in reverse 1..=width {
+    end = unicode.truncate_start(text, room)
+    if tui.display_width(end) <= width { return end }
+  }
+
+  ""
+}
+
 fn show_row(app: App, shot: ShotForecast, widths: Widths, is_selected: Bool) {
   (verdict, style) = look(shot.verdict)
+  name = end_of(title(shot), widths.title)
   ui.row(gap: 1, () => {
-    ui.label(title(shot), Style { reverse: is_selected }, width: :fixed(widths.title))
+    ui.label(name, Style { reverse: is_selected }, width: :fixed(widths.title))
     strip.show(shot.frames)
     ui.label(
       "{shot.complete_frames}/{shot.frames.size}",

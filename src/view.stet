@@ -16,16 +16,16 @@ pub const theme = ui.Theme { selection: Style { bold: true, underline: true } }
 const warning = Style { color: :red, bold: true }
 
 pub fn show(edit app: App) {
-  ui.column(height: :fill, padding: (1, 0), () => {
+  ui.with_size((screen_width, _) => ui.column(height: :fill, padding: (1, 0), () => {
     show_headline(app)
     if edit app.replay is some(replay) { show_replay(edit replay) }
     show_warnings(app)
     ui.separator()
-    show_page(edit app)
+    show_page(edit app, screen_width)
     ui.separator()
     strip.show_legend()
     ui.label("{page_keys(app.page)}  +/- review  q quit", Style { dim: true })
-  })
+  }))
 
   if ui.is_pressed(:char('+')) or ui.is_pressed(:char('=')) { app.move_review(1) }
   if ui.is_pressed(:char('-')) { app.move_review(-1) }
@@ -42,10 +42,10 @@ table page_keys(page: Page) -> Str {
   :shot(_, _) => "←/→ frame  [/] by ten  n next bad frame  Esc back"
 }
 
-fn show_page(edit app: App) {
+fn show_page(edit app: App, screen_width: Size) {
   match app.page {
     :mosaic => {
-      mosaic.show(edit app)
+      mosaic.show(edit app, screen_width)
       alerts_page.show_summary(app)
     }
     :alerts => alerts_page.show(edit app)

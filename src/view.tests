@@ -668,3 +668,8 @@ test "a title keeps as much of its end as fits in a third of the screen, or in 2
 
   expect rows_of([letter.repeat(letters)], columns)[0].starts_with("{expected} ")
 }
+
+test "control characters in a name don't push its version out" {
+  row = rows_of([each("a\t", "a\x01").repeat(30)], 80)[0]
+  expect row.starts_with("…") and row.contains(" v1 ")
+}

@@ -6,6 +6,7 @@ import tasks
 import unix { FakeTerminal }
 import extra/tui
 import ./entry { Entry }
+import ./faults { Unreadable }
 import ./samples { done_of, minute, plan_of }
 
 with Env = FakeEnv { vars: Map(), arguments: ["night.log"] },
@@ -44,6 +45,25 @@ test "the screen follows the log, and says when it can't" {
     },
   )
   expect Terminal.mode is :normal
+}
+
+test "a log that can't be read is given up for the file that takes its name" {
+  write_log([:shot(plan_of("chase", 2)), :shot(plan_of("calm", 3))])
+  var log = Follower.open("night.log")
+  var app = App.new(Zone.new_utc(), minute(0), TimeOfDay { hour: 9, minute: 0, second: 0, ms: 0 })
+  poll(edit app, edit log)
+
+  file = io.stat("night.log") else panic("it was just written")
+  with Disk = Unreadable { file, is_stale: each(false, true) } {
+    poll(edit app, edit log)
+    expect app.log_problem is not none
+    write_log([:shot(plan_of("chase", 2, version: 2))])
+    poll(edit app, edit log)
+  }
+
+  expect app.forecast.shots.map(shot => "{shot.plan.shot} v{shot.plan.version}")
+    == ["chase v2", "calm v1"]
+  expect app.log_problem is none and app.bad_lines == 0
 }
 
 test "a replay runs on the log's clock, and Space pauses it" {

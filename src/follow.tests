@@ -1,5 +1,6 @@
 import json
 import system { FakeDisk }
+import ./faults { Unreadable }
 import ./samples { done_of }
 
 with Fs, Disk, FileInfo, FileControl = FakeDisk.new()
@@ -102,6 +103,60 @@ test "each line is read once, however a rotation falls between writes and looks"
   writer.add(unwritten)
   log.add_news(edit seen)
   expect seen == List.filled_by(lines, index => "{index + 1}")
+}
+
+type Mishap = write | look | break_or_mend | rotate
+
+// Only the first file breaks.
+test "a replacement is always followed, and the old file's lines are lost only if it's broken" (
+  steps: List<Mishap>,
+  is_stale: Bool,
+) {
+  var log = follow(""), seen = List<Text>(), lines = List<Text>()
+  var old_lines: Int? = none, is_broken = false, was_left_broken: Bool? = none
+  file = io.stat("night.log") else panic("it was just made")
+  for step in steps + [:rotate, :write, :look] {
+    match step {
+      :write => {
+        append(line_for(lines.size))
+        lines.push("{lines.size}")
+      }
+      :look => {
+        is_replaced = old_lines is some(count) and lines.size > count
+        if is_replaced and was_left_broken is none { was_left_broken = is_broken }
+        if not is_broken {
+          log.add_news(edit seen)
+          continue
+        }
+
+        with Disk = Unreadable { file, is_stale } {
+          log.add_news(edit seen) catch _ { expect not is_replaced }
+        }
+      }
+      :break_or_mend => is_broken = not is_broken
+      :rotate => if old_lines is none {
+        old_lines = lines.size
+        io.rename("night.log", "night.log.1")
+        append("")
+      }
+    }
+  }
+
+  // What's lost is the end of the old file, and that's reported unless its size can't be had.
+  count = old_lines else panic("it was rotated")
+  read_lines = seen.filter(line => not line.starts_with("bad"))
+  lost = lines.size - read_lines.size
+  expect lost == 0 or (was_left_broken == true and 0 < lost <= count)
+  expect read_lines == lines[..count - lost] + lines[count..]
+  expect seen.size - read_lines.size == Int(lost > 0 and not is_stale)
+}
+
+test "a handle that has died is replaced, and the same file is read on from where it was" {
+  var log = follow(line_for(1))
+  _ = log.news()
+  _ = Disk.close(log.file.handle)
+  append(line_for(2))
+  expect log.news() == "2"
 }
 
 test "a log that's rewritten is read from the top, even if it has grown" {

@@ -30,6 +30,7 @@ The log:
 - The screen gives the number of skipped lines, and the reason for the last. A line counts again each time that a rewritten log repeats it.
 - A log that's rotated or rewritten is read from its top, and what was known before is kept. So restart the program for a new night.
 - A rotated log's old file is followed until the new one has something in it. What's written to the old one after that isn't seen.
+- When reading the open log fails, its name is opened again. The same file is read on from where it was, and a replacement is followed as after a rotation. If the old file's size shows that some of it was never read, that counts as a skipped line. A stale handle gives no size, so nothing is reported then.
 - The log has to be a plain file that exists at the start. If it goes missing later, the screen says so and keeps trying.
 
 The forecast:

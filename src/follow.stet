@@ -1,4 +1,4 @@
-// Follows the log as it grows, and through being rotated or rewritten.
+// Follows the log as it grows, and through being rotated, rewritten or unreadable.
 import io
 import ./entry { Entry }
 
@@ -16,9 +16,14 @@ type Position {
   unfinished_line: List<u8> = [],
 }
 
-pub type Follower { path: Path, file: io.File, position: Position = Position {} }
+// `opened` says which file it is, since one that has gone stale can't be asked.
+pub type Follower { path: Path, file: io.File, opened: io.Stat, position: Position = Position {} }
 
-pub fn Follower.open(path: Path) -> Follower { Follower { path, file: open_plain_file(path) } }
+pub fn Follower.open(path: Path) -> Follower {
+  file = open_plain_file(path)
+  opened = file.stat()
+  Follower { path, file, opened }
+}
 
 // Opening a pipe would freeze the screen until something wrote to it.
 fn open_plain_file(path: Path) -> io.File {
@@ -29,20 +34,47 @@ fn open_plain_file(path: Path) -> io.File {
 // Passes on each line that has been added since the last call. After a failure, the next call
 // carries on from the same place.
 pub fn Follower.read_new(edit self, handle: fn(Line)) {
+  var problem: io.Error? = none
+  @catch_up(handle) catch e { problem = e }
+
+  current = io.stat(@path) else fail io.error(@path, :missing)
+  if current.is_same_file(@opened) {
+    if problem is none { return }
+  } else if current.kind is :file and current.size == 0 {
+    // A rotation makes the new file before the writer leaves the old one. So that's followed until
+    // the new one has something in it, and then read to its end once more.
+    if problem is some(error) { fail error }
+    return
+  }
+
+  Follower { file, opened, .. } = take Follower.open(@path)
+  if not opened.is_same_file(@opened) {
+    // The old file is only given up once it has failed twice running.
+    @catch_up(handle) catch e {
+      if problem is none { fail e }
+      @report_unread_lines(e, handle)
+    }
+
+    @start_over(handle)
+  }
+
+  @file = file
+  @opened = opened
+  @catch_up(handle)
+}
+
+fn Follower.catch_up(edit self, handle: fn(Line)) {
   seen = @position.last_bytes
   if @file.read_exact(@position.offset - seen.size, seen.size) != seen { @start_over(handle) }
   @read_to_end(handle)
+}
 
-  current = io.stat(@path) else fail io.error(@path, :missing)
-  if current.is_same_file(@file.stat()) { return }
-
-  // A rotation makes the new file before the writer leaves the old one. So that's followed until
-  // the new one has something in it, and then read to its end once more.
-  if current.kind is :file and current.size == 0 { return }
-  @read_to_end(handle)
-  @file = open_plain_file(@path)
-  @start_over(handle)
-  @read_to_end(handle)
+// A stale handle can't even give its size, and then there's no telling whether anything was lost.
+fn Follower.report_unread_lines(self, error: io.Error, handle: fn(Line)) {
+  size = @file.size() catch _ { return }
+  if size <= @position.offset { return }
+  reason = "the old log couldn't be read from here on: {error}"
+  handle(:bad(BadLine { number: @position.line_number, reason }))
 }
 
 // Reports a last line that was cut short, and goes back to the top.

@@ -75,8 +75,17 @@ pub fn Farm.apply(edit self, entry: Entry) {
   match entry {
     :shot(plan) => @ledger.announce(plan)
     :start(attempt) => @start(attempt)
-    :failed(attempt) => @record_failure(attempt)
-    :done(done) => @record(done)
+    :failed(attempt) => {
+      is_new = @ledger.record_failure(attempt)
+      edit machine = @machines.get_or_insert(attempt.machine, Machine { last_heard: attempt.at })
+      machine.record_failure(attempt, is_new)
+    }
+    :done(done) => {
+      is_new = not @ledger.has_recorded(done)
+      @ledger.record(done)
+      edit machine = @machines.get_or_insert(done.machine, Machine { last_heard: done.at })
+      machine.record(done, is_new)
+    }
   }
 }
 
@@ -106,35 +115,27 @@ fn Farm.has_ended_since(self, start: Attempt) -> Bool {
   machine.failed_at.get((track, start.frame)) is some(time) and time > start.at
 }
 
-fn Farm.record(edit self, done: Done) {
-  is_new = not @ledger.has_recorded(done)
-  @ledger.record(done)
+fn Machine.record(edit self, done: Done, is_new: Bool) {
   @end(attempt_of(done))
-
-  edit machine = @machines[done.machine]
-  machine.last_took = done.seconds
-  if is_new { machine.failed_lately.clear() }
+  @last_took = done.seconds
+  if is_new { @failed_lately.clear() }
 }
 
-fn Farm.record_failure(edit self, attempt: Attempt) {
-  is_new = @ledger.record_failure(attempt)
+fn Machine.record_failure(edit self, attempt: Attempt, is_new: Bool) {
   @end(attempt)
-
-  edit machine = @machines[attempt.machine]
   work = (track_of_attempt(attempt), Int(attempt.frame))
-  if is_new { machine.failed_lately.add(work) }
-  edit latest = machine.failed_at.get_or_insert(work, attempt.at)
+  if is_new { @failed_lately.add(work) }
+  edit latest = @failed_at.get_or_insert(work, attempt.at)
   latest = max(latest, attempt.at)
 }
 
-fn Farm.end(edit self, ended: Attempt) {
-  edit machine = @machines.get_or_insert(ended.machine, Machine { last_heard: ended.at })
-  machine.last_heard = ended.at
+fn Machine.end(edit self, ended: Attempt) {
+  @last_heard = ended.at
 
   // Other work that ended after the job began shows that the job's own ending was never logged.
-  job = machine.job else return
+  job = @job else return
   is_same_work = Attempt { ..job, at: ended.at } == ended
-  if is_same_work or ended.at > job.at { machine.job = none }
+  if is_same_work or ended.at > job.at { @job = none }
 }
 
 // Returns whether the machine has no job and has been silent for too long to count on.

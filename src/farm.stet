@@ -1,6 +1,6 @@
 // All that the log has said so far: the ledger, and what each machine is doing.
 import ./entry { Attempt, Done, Entry, Plan }
-import ./ledger { Ledger, Track, is_for }
+import ./ledger { Ledger, Track, is_attempt_at, is_for }
 
 // A machine that reports only its completions is silent for a whole render, so its silence is
 // measured against its last one.
@@ -34,6 +34,11 @@ pub type Farm {
       some(done) => @ledger.render(track, frame) is some(render) and render.is_from(done)
       none => not @ledger.holds(track, frame)
     }
+  }
+  // A render's failures are just its `failed` lines.
+  claim every track: Track, frame: Int, attempt: Attempt {
+    @ledger.has_failure(track, frame, attempt)
+      == (is_attempt_at(attempt, track, frame) and @log.has(:failed(attempt)))
   }
   // A shot has a plan exactly when it was announced, with the frames and layers of its current
   // line.

@@ -47,6 +47,17 @@ pub spec fn Ledger.holds(self, track: Track, frame: Int) -> Bool {
   @tracks.get(track) is some(renders) and renders.has(frame)
 }
 
+pub spec fn Ledger.has_failure(self, track: Track, frame: Int, attempt: Attempt) -> Bool {
+  @failures.get(track) is some(by_frame)
+    and by_frame.get(frame) is some(lines)
+    and lines.has(attempt)
+}
+
+pub spec fn is_attempt_at(attempt: Attempt, track: Track, frame: Int) -> Bool {
+  (attempt.shot, attempt.version, attempt.layer, attempt.frame)
+    == (track.shot, track.version, track.layer, frame)
+}
+
 pub spec fn is_for(done: Done, track: Track, frame: Int) -> Bool {
   (done.shot, done.version, done.layer, done.frame)
     == (track.shot, track.version, track.layer, frame)
@@ -131,6 +142,12 @@ pub fn Ledger.has_recorded(self, done: Done) -> Bool {
 
 // Returns whether the line is new.
 pub fn Ledger.record_failure(edit self, attempt: Attempt) -> Bool {
+  claim every track: Track, frame: Int, other: Attempt {
+    @has_failure(track, frame, other)
+      == ((old self).has_failure(track, frame, other)
+        or (other == attempt and is_attempt_at(attempt, track, frame)))
+  }
+
   track = Track { shot: attempt.shot, version: attempt.version, layer: attempt.layer }
   @failures.get_or_insert(track, Map()).get_or_insert(attempt.frame, Set()).add(attempt)
 }

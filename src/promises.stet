@@ -34,8 +34,23 @@ pub proof fn no_false_promise(
   // Nor if this render looks spoiled, however many frames and machines are involved.
   claim if shot.verdict.is_watchable { not forecast.costs.has_spoiled(farm.ledger, track, frame) }
 
+  // Nor if it's missing, and the log has three different lines that say that it failed.
+  claim if shot.verdict.is_watchable and last_done(farm.log, track, frame) is none {
+    every a: Attempt, b: Attempt, c: Attempt {
+      if has_failed(farm, track, frame, a)
+          and has_failed(farm, track, frame, b)
+          and has_failed(farm, track, frame, c) {
+        a == b or b == c or a == c
+      }
+    }
+  }
+
   spec facts = Facts { ledger: farm.ledger, costs: forecast.costs, jobs: forecast.jobs }
   prove shot.is_true_to(facts, review)
   prove range_list(shot.plan.first, shot.plan.last + 1)[frame - shot.plan.first] == frame
   prove if shot.verdict.is_watchable { facts.standing(track, frame) is :sound | :to_come }
+}
+
+spec fn has_failed(farm: Farm, track: Track, frame: Int, attempt: Attempt) -> Bool {
+  is_attempt_at(attempt, track, frame) and farm.log.has(:failed(attempt))
 }

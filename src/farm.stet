@@ -35,6 +35,8 @@ pub type Farm {
       none => not @ledger.holds(track, frame)
     }
   }
+  // It has every other `done` line as a render that was replaced.
+  claim every done: Done { @ledger.has_recorded(done) == @log.has(:done(done)) }
   // A render's failures are just its `failed` lines.
   claim every track: Track, frame: Int, attempt: Attempt {
     @ledger.has_failure(track, frame, attempt)

@@ -2,13 +2,14 @@
 part promises
 
 import ./costs { Costs, Estimate }
-import ./entry { Attempt, Name, Plan }
+import ./entry { Attempt, Done, Name, Plan }
 import ./facts { Facts, is_stuck, standing_shown }
 import ./farm { Farm, current_line, last_done, track_of_attempt }
 import ./jobs { Job }
-import ./ledger { Ledger, Track, is_attempt_at, track_of }
+import ./ledger { Ledger, Render, Track, is_attempt_at, is_for, track_of }
 import ./outlook { Outlook, State, Verdict, combine, verdict_on }
 import ./pool { Pool }
+import ./spoiled { falls_far_below }
 
 pub data ShotForecast {
   plan: Plan,

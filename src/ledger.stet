@@ -47,6 +47,10 @@ pub spec fn Ledger.holds(self, track: Track, frame: Int) -> Bool {
   @tracks.get(track) is some(renders) and renders.has(frame)
 }
 
+pub spec fn Ledger.has_replaced(self, track: Track, render: Render) -> Bool {
+  @replaced.get(track) is some(renders) and renders.has(render)
+}
+
 pub spec fn Ledger.has_failure(self, track: Track, frame: Int, attempt: Attempt) -> Bool {
   @failures.get(track) is some(by_frame)
     and by_frame.get(frame) is some(lines)
@@ -114,6 +118,11 @@ pub fn Ledger.record(edit self, done: Done) {
     }
   }
 
+  // No line is forgotten.
+  claim every other: Done {
+    @has_recorded(other) == (other == done or (old self).has_recorded(other))
+  }
+
   claim identical(@plans, old @plans)
 
   track = Track { shot: done.shot, version: done.version, layer: done.layer }
@@ -168,6 +177,8 @@ pub fn Ledger.render(self, track: Track, frame: Int) -> read Render? {
 }
 
 pub fn Ledger.replaced_in(self, track: Track) -> List<Render> {
+  claim every render: Render { result.has(render) == @has_replaced(track, render) }
+
   renders = @replaced.get(track) else return []
   renders.keys()
 }

@@ -34,6 +34,23 @@ pub proof fn no_false_promise(
   // Nor if this render looks spoiled, however many frames and machines are involved.
   claim if shot.verdict.is_watchable { not forecast.costs.has_spoiled(farm.ledger, track, frame) }
 
+  // Nor if it's tiny and fast beside any `done` line for it, however many retries ago that was.
+  claim if shot.verdict.is_watchable and farm.ledger.render(track, frame) is some(render) {
+    every done: Done {
+      if farm.log.has(:done(done)) and is_for(done, track, frame) {
+        earlier = Render {
+          frame,
+          at: done.at,
+          machine: done.machine,
+          took: done.seconds,
+          bytes: done.bytes,
+        }
+
+        not falls_far_below(render, earlier, forecast.costs.speeds)
+      }
+    }
+  }
+
   // Nor if it's missing, and the log has three different lines that say that it failed.
   claim if shot.verdict.is_watchable and last_done(farm.log, track, frame) is none {
     every a: Attempt, b: Attempt, c: Attempt {

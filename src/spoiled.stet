@@ -62,6 +62,14 @@ pub spec fn falls_since_earlier(
   }
 }
 
+pub spec fn falls_on_retry(render: Render, track: Track, ledger: Ledger, speeds: Speeds) -> Bool {
+  any earlier: Render {
+    ledger.has_replaced(track, earlier)
+      and earlier.frame == render.frame
+      and falls_far_below(render, earlier, speeds)
+  }
+}
+
 pub spec fn looks_spoiled(
   ledger: Ledger,
   track: Track,
@@ -74,4 +82,5 @@ pub spec fn looks_spoiled(
   render.bytes == 0
     or falls_in_a_dip(render, renders, speeds)
     or falls_since_earlier(render, track, ledger, suspects, speeds)
+    or falls_on_retry(render, track, ledger, speeds)
 }

@@ -48,11 +48,14 @@ pub spec fn Lineup.has_just(self, renders: Map<Int, Render>) -> Bool {
     and every _, render in renders { @renders.has(render) }
 }
 
-// Whether each of the ledger's tracks has a lineup of just its renders, and nothing else does.
+// Whether each of the ledger's tracks has a lineup of just its renders, which has all that they
+// replaced too, and nothing else has one.
 pub spec fn lines_up(lineups: Map<Track, Lineup>, ledger: Ledger) -> Bool {
   (every track, _ in lineups { ledger.tracks.has(track) })
     and every track, renders in ledger.tracks {
-      lineups.get(track) is some(lineup) and lineup.has_just(renders)
+      lineups.get(track) is some(lineup) and lineup.has_just(renders) and every earlier: Render {
+        if ledger.has_replaced(track, earlier) { lineup.replaced.has(earlier) }
+      }
     }
 }
 
@@ -82,6 +85,7 @@ pub fn line_up(ledger: Ledger) -> Map<Track, Lineup> {
 fn find_outside_witnesses(edit lineups: Map<Track, Lineup>) {
   claim every track: Track {
     lineups.get(track)?.renders == (old lineups).get(track)?.renders
+      and lineups.get(track)?.replaced == (old lineups).get(track)?.replaced
   }
 
   var doubted = Set<Text>(), examples = Map<Text, List<Render>>()
@@ -126,6 +130,7 @@ fn Lineup.sole_machine(self) -> Text? {
 fn Lineup.of(renders: Map<Int, Render>, take replaced: List<Render>) -> Lineup {
   proved require every frame, render in renders { render.frame == frame }
   claim result.has_just(renders)
+  claim every earlier in old replaced { result.replaced.has(earlier) }
 
   Lineup.new(renders.values().sorted_by(render => render.frame), replaced)
 }
@@ -133,6 +138,7 @@ fn Lineup.of(renders: Map<Int, Render>, take replaced: List<Render>) -> Lineup {
 fn Lineup.new(take renders: List<Render>, take replaced: List<Render> = []) -> Lineup {
   proved require is_in_frame_order(renders)
   claim result.renders == old renders
+  claim every earlier in old replaced { result.replaced.has(earlier) }
 
   var witnesses = List.filled(renders.size, List<Int>())
   var earlier = List<Int>(), later = List<Int>()
@@ -437,7 +443,7 @@ fn Lineup.note_sound_renders(
 
 // Where several rules fit, the last one here says what's usual.
 fn Lineup.find_suspects(self, edit suspects: Suspects, earlier: Map<Int, Usual>, speeds: Speeds) {
-  claim @flags_dips(suspects, speeds)
+  claim @flags_dips(suspects, speeds) and @flags_retries(suspects, speeds)
   claim @flags_falls(earlier, suspects, speeds)
   claim every render in @renders {
     if render.bytes == 0 { suspects.has(render.frame) }
@@ -467,6 +473,7 @@ fn Lineup.find_suspects(self, edit suspects: Suspects, earlier: Map<Int, Usual>,
 
 // The largest render that a retry is far below comes last, so that one says what's usual.
 fn Lineup.find_suspect_retries(self, edit suspects: Suspects, speeds: Speeds) {
+  claim @flags_retries(suspects, speeds)
   claim keeps(old suspects, suspects)
 
   for earlier in @replaced {

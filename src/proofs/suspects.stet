@@ -93,8 +93,16 @@ spec fn Lineup.flags_dips(self, suspects: Suspects, speeds: Speeds) -> Bool {
   every dip: Dip { @flags_dip(dip, suspects, speeds) }
 }
 
-// Whether each of the track's renders is suspect if it's empty, or if the rule for dips or the rule
-// for earlier versions describes it.
+spec fn Lineup.flags_retries(self, suspects: Suspects, speeds: Speeds) -> Bool {
+  every earlier in @replaced, render in @renders {
+    if render.frame == earlier.frame and falls_far_below(render, earlier, speeds) {
+      suspects.has(render.frame)
+    }
+  }
+}
+
+// Whether each of the track's renders is suspect if it's empty, or if the rule for dips, for
+// earlier versions or for retries describes it.
 spec fn is_judged(
   track: Track,
   lineups: Map<Track, Lineup>,
@@ -104,6 +112,7 @@ spec fn is_judged(
   lineups.get(track) is some(lineup)
     and suspects.get(track) is some(found)
     and lineup.flags_dips(found, speeds)
+    and lineup.flags_retries(found, speeds)
     and flags_falls_since_earlier(track, lineups, suspects, speeds)
     and every render in lineup.renders {
       if render.bytes == 0 { found.has(render.frame) }

@@ -42,6 +42,11 @@ pub type Farm {
     @ledger.has_failure(track, frame, attempt)
       == (is_attempt_at(attempt, track, frame) and @log.has(:failed(attempt)))
   }
+  // A machine is held to just the renders that the log says it has failed since it finished one.
+  claim every name: Text, track: Track, frame: Int {
+    (@machines.get(name) is some(machine) and machine.failed_lately.has((track, frame)))
+      == has_failed_lately(@log, name, track, frame)
+  }
   // A shot has a plan exactly when it was announced, with the frames and layers of its current
   // line.
   claim every shot: Text {
@@ -55,6 +60,23 @@ pub spec fn last_done(log: [Entry], track: Track, frame: Int) -> Done? {
   last = try log.last()
   if last is :done(done) and is_for(done, track, frame) { return done }
   last_done(log[..log.size - 1], track, frame)
+}
+
+// Whether the machine has failed the render since its last `done` line, passing over repeated
+// lines.
+pub spec fn has_failed_lately(log: [Entry], name: Text, track: Track, frame: Int) -> Bool {
+  last = log.last() else return false
+  before = log[..log.size - 1]
+  if not before.has(last) {
+    if last is :done(done) and done.machine == name { return false }
+    if last is :failed(attempt)
+        and attempt.machine == name
+        and is_attempt_at(attempt, track, frame) {
+      return true
+    }
+  }
+
+  has_failed_lately(before, name, track, frame)
 }
 
 // The last of the lines that announce the shot's highest version.
@@ -156,4 +178,8 @@ pub fn Machine.failures(self, ledger: Ledger) -> Size {
   @failed_lately.count(((track, _)) => ledger.tracks.has(track))
 }
 
-pub fn Machine.is_failing(self, ledger: Ledger) -> Bool { @failures(ledger) >= failing_renders }
+pub fn Machine.is_failing(self, ledger: Ledger) -> Bool {
+  claim result == (@failed_lately.keys().count(work => ledger.tracks.has(work.0)) >= 3)
+
+  @failures(ledger) >= failing_renders
+}

@@ -4,7 +4,7 @@ part promises
 import ./costs { Costs, Estimate }
 import ./entry { Attempt, Done, Name, Plan }
 import ./facts { Facts, is_stuck, standing_shown }
-import ./farm { Farm, current_line, last_done, track_of_attempt }
+import ./farm { Farm, Machine, current_line, last_done, track_of_attempt }
 import ./jobs { Job }
 import ./ledger { Ledger, Render, Track, is_attempt_at, is_for, track_of }
 import ./outlook { Outlook, State, Verdict, combine, verdict_on }
@@ -76,6 +76,19 @@ spec fn ShotForecast.is_due_with_its_last_frame(self) -> Bool {
     }
 }
 
+spec fn count_working(
+  machines: [MapEntry<Text, Machine>],
+  ledger: Ledger,
+  costs: Costs,
+  now: Moment,
+) -> Int {
+  machines.count(entry => {
+    not entry.value.is_away(now)
+      and not entry.value.is_failing(ledger)
+      and not (entry.value.job is some(attempt) and Job.of(attempt, costs, now).is_hung)
+  })
+}
+
 // A shot that was finished after the review began is watchable now, but wasn't then.
 pub fn ShotForecast.is_watchable_at(self, review: Moment) -> Bool {
   @verdict.is_watchable and @ready_at is some(time) and time <= review
@@ -106,6 +119,10 @@ pub fn Forecast.of(farm: Farm, now: Moment, review: Moment) -> Forecast {
     if machine.job is some(attempt) { result.jobs.get(name) == Job.of(attempt, result.costs, now) }
   }
 
+  // The machines that share the waiting work are as many as aren't away, hung or failing.
+  claim result.working_machines
+    == count_working(farm.machines.entry_list(), farm.ledger, result.costs, now)
+
   claim every shot in result.shots {
     shot.is_true_to(Facts { ledger: farm.ledger, costs: result.costs, jobs: result.jobs }, review)
   }
@@ -118,6 +135,9 @@ pub fn Forecast.of(farm: Farm, now: Moment, review: Moment) -> Forecast {
         jobs.get(other) == Job.of(attempt, costs, now)
       }
     }
+
+    invariant pool.size() + count_working(_rest.entry_list(), farm.ledger, costs, now)
+      == count_working(farm.machines.entry_list(), farm.ledger, costs, now)
 
     if machine.is_away(now) { continue }
     job = machine.job.map(attempt => Job.of(attempt, costs, now))

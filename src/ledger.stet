@@ -151,6 +151,11 @@ pub fn Ledger.has_recorded(self, done: Done) -> Bool {
 
 // Returns whether the line is new.
 pub fn Ledger.record_failure(edit self, attempt: Attempt) -> Bool {
+  claim result == not (old self).has_failure(
+    Track { shot: attempt.shot, version: attempt.version, layer: attempt.layer },
+    attempt.frame,
+    attempt,
+  )
   claim every track: Track, frame: Int, other: Attempt {
     @has_failure(track, frame, other)
       == ((old self).has_failure(track, frame, other)

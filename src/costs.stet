@@ -50,7 +50,9 @@ pub spec fn Costs.trusted_cost(self, ledger: Ledger, track: Track, frame: Int) -
 
 // Whether all that estimates are made from comes from renders that aren't suspect.
 pub spec fn Costs.is_drawn_from(self, ledger: Ledger) -> Bool {
-  @has_usual_costs_from_curves() and every track: Track { @plots(ledger, track) }
+  @has_usual_costs_from_curves()
+    and are_from_curves(@histories, @curves)
+    and every track: Track { @plots(ledger, track) }
 }
 
 pub spec fn Costs.has_spoiled(self, ledger: Ledger, track: Track, frame: Int) -> Bool {
@@ -144,6 +146,8 @@ fn histories_of(
   curves: Map<Track, Curve>,
   newest: Map<(Text, Text), Int>,
 ) -> Map<(Text, Text), History> {
+  claim are_from_curves(result, curves)
+
   var histories = Map<(Text, Text), History>()
   for track, curve in curves {
     if track.version == newest[(track.shot, track.layer)] { continue }
@@ -242,8 +246,9 @@ fn Costs.cost_at(self, track: Track, curve: Curve, frame: Int) -> Duration {
     }
   }
 
-  // Unless an earlier version has the frame, its cost is within those on the curve.
-  claim (@histories.get((track.shot, track.layer)) is some(history) and history.has(frame))
+  // Wherever the frame is, its cost is one on the curve that's been scaled, or else within those.
+  claim (@histories.get((track.shot, track.layer)) is some(history)
+      and any point in curve { scaled_cost(point, frame, track.version, history) == result })
     or ((any point in curve { point.cost <= result })
       and any point in curve { point.cost >= result })
 
@@ -270,6 +275,12 @@ fn Costs.extrapolate(self, track: Track, nearest: [Point], frame: Int) -> Durati
 
 // Goes by the newest earlier version that has both frames, and returns none if there's none.
 fn scaled_cost(point: Point, frame: Int, version: Int, history: History) -> Duration? {
+  claim if result is some(cost) {
+    any earlier: Int {
+      earlier < version and is_scaled_by(earlier, point, frame, history, cost)
+    }
+  }
+
   missing = try history.get(frame)
   finished = try history.get(point.frame)
   earlier = try missing.keys().filter(other => other < version and finished.has(other)).max()
@@ -278,6 +289,11 @@ fn scaled_cost(point: Point, frame: Int, version: Int, history: History) -> Dura
 
 // A result that's too long for a Duration is the longest one, as in any arithmetic on them.
 fn scale(cost: Duration, times: Duration, per: Duration) -> Duration {
+  // The claims about estimates use this too.
+  claim if cost >= 0s and min(times, per) > 0s {
+    result.micros() == min(cost.micros() * times.micros() / per.micros(), 1 << 60)
+  }
+
   1us * (cost.micros().mul_div(times.micros(), per.micros(), :floor) else Int.max_value())
 }
 

@@ -23,6 +23,31 @@ spec fn Costs.has_usual_costs_from_curves(self) -> Bool {
     and if @usual is some(cost) { is_on_a_curve(@curves, cost) }
 }
 
+spec fn cost_in(history: History, frame: Int, version: Int) -> Duration? {
+  (try history.get(frame)).get(version)
+}
+
+spec fn is_scaled_by(
+  version: Int,
+  point: Point,
+  frame: Int,
+  history: History,
+  cost: Duration,
+) -> Bool {
+  cost_in(history, frame, version) is some(times)
+    and cost_in(history, point.frame, version) is some(per)
+    and cost == scale(point.cost, times, per)
+}
+
+spec fn are_from_curves(histories: Map<(Text, Text), History>, curves: Map<Track, Curve>) -> Bool {
+  every track: Track, frame: Int {
+    if histories.get((track.shot, track.layer)) is some(history)
+        and cost_in(history, frame, track.version) is some(cost) {
+      cost > 0s and is_plotted(curves, track, Point { frame, cost })
+    }
+  }
+}
+
 spec fn is_sound_point(point: Point, lineup: Lineup, suspects: Suspects, speeds: Speeds) -> Bool {
   not suspects.has(point.frame) and any render in lineup.renders {
     render.frame == point.frame and speeds.cost(render) == point.cost
@@ -63,24 +88,79 @@ pub proof fn estimate_is_between_neighbors(
   }
 }
 
-// Unless another version can scale it, a suspect can't drag an estimate below every render that's
-// trusted.
-pub proof fn estimate_is_within_trusted_costs(
+// Whether the cost is that of a trusted render of the track's layer, scaled from its frame to this
+// one by two trusted renders of an earlier version.
+spec fn Costs.is_scaled(self, ledger: Ledger, track: Track, frame: Int, cost: Duration) -> Bool {
+  any source: Track, earlier: Track, near: Int {
+    source.is_same_layer(track)
+      and earlier.precedes(source)
+      and @trusted_cost(ledger, source, near) is some(own)
+      and @trusted_cost(ledger, earlier, frame) is some(times)
+      and @trusted_cost(ledger, earlier, near) is some(per)
+      and min(times, per) > 0s
+      and cost == scale(own, times, per)
+  }
+}
+
+proof fn scaling_is_trusted(
+  costs: Costs,
+  ledger: Ledger,
+  track: Track,
+  source: Track,
+  point: Point,
+  frame: Int,
+) {
+  require costs.is_drawn_from(ledger),
+    source.is_same_layer(track),
+    is_plotted(costs.curves, source, point)
+  claim if costs.histories.get((source.shot, source.layer)) is some(history)
+      and scaled_cost(point, frame, source.version, history) is some(cost) {
+    costs.is_scaled(ledger, track, frame, cost)
+  }
+
+  if costs.histories.get((source.shot, source.layer)) is some(history)
+      and scaled_cost(point, frame, source.version, history) is some(cost) {
+    prove every version: Int {
+      if version < source.version and is_scaled_by(version, point, frame, history, cost) {
+        costs.is_scaled(ledger, track, frame, cost)
+      }
+    } by {
+      spec earlier = Track { ..source, version }
+      prove costs.plots(ledger, earlier) and costs.plots(ledger, source)
+      prove costs.trusted_cost(ledger, source, point.frame) == point.cost
+      prove costs.trusted_cost(ledger, earlier, frame) == cost_in(history, frame, earlier.version)
+      prove costs.trusted_cost(ledger, earlier, point.frame)
+        == cost_in(history, point.frame, earlier.version)
+    }
+  }
+}
+
+// Whatever an estimate rests on, a suspect has no part in it.
+pub proof fn estimate_is_from_trusted_costs(
   costs: Costs,
   ledger: Ledger,
   track: Track,
   frame: Int,
 ) {
   require costs.is_drawn_from(ledger)
-  require not (costs.histories.get((track.shot, track.layer)) is some(history)
-    and history.has(frame))
-  claim if costs.estimate(track, frame) is some(estimate) {
+  claim if costs.estimate(track, frame) is some(estimate)
+      and not costs.is_scaled(ledger, track, frame, estimate.cost) {
     (any source: Track, low: Int {
       costs.trusted_cost(ledger, source, low) is some(cost) and cost <= estimate.cost
     })
       and any source: Track, high: Int {
         costs.trusted_cost(ledger, source, high) is some(cost) and cost >= estimate.cost
       }
+  }
+
+  prove every source, curve in costs.curves, point in curve {
+    if source.is_same_layer(track)
+        and costs.histories.get((source.shot, source.layer)) is some(history)
+        and scaled_cost(point, frame, source.version, history) is some(cost) {
+      costs.is_scaled(ledger, track, frame, cost)
+    }
+  } by {
+    scaling_is_trusted(costs, ledger, track, source, point, frame)
   }
 
   prove every source, curve in costs.curves {

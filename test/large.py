@@ -30,6 +30,20 @@ def write_night(log, shots, frames, layers, finished_frames, machines, spoiled=(
                 print(json.dumps({"event": "done", **common, **work, **result}), file=log)
 
 
+def write_trouble(log, frames, machines):
+    """Adds a whole earlier version of the first shot, then tiny retries and many failures."""
+    def write(event, version, frame, machine, **result):
+        work = {"shot": "shot0", "version": version, "frame": frame, "layer": "layer0"}
+        print(json.dumps({"event": event, "at": NOW, **work, "machine": f"node{machine % machines}", **result}), file=log)
+
+    for frame in range(1, frames + 1):
+        write("done", 0, frame, frame, seconds=600 + frame % 89, bytes=5_000_000)
+    for frame in range(1, frames // 10):
+        write("done", 1, frame, frame, seconds=4, bytes=2000)
+        for machine in range(3):
+            write("failed", 1, frames - frame, machine)
+
+
 def wait_for(keyboard, text):
     began, output = time.monotonic(), b""
     while text.encode() not in output:
@@ -39,9 +53,11 @@ def wait_for(keyboard, text):
     print(f"  {text}: {time.monotonic() - began:.2f} s")
 
 
-def check(shots, frames, layers, finished_frames, machines, spoiled=()):
+def check(shots, frames, layers, finished_frames, machines, spoiled=(), is_troubled=False):
     with open("night.log", "w") as log:
         write_night(log, shots, frames, layers, finished_frames, machines, spoiled)
+        if is_troubled:
+            write_trouble(log, frames, machines)
 
     keyboard, terminal = pty.openpty()
     fcntl.ioctl(terminal, termios.TIOCSWINSZ, struct.pack("4H", 40, 120, 0, 0))
@@ -52,6 +68,9 @@ def check(shots, frames, layers, finished_frames, machines, spoiled=()):
         if spoiled:
             os.write(keyboard, b"\x0c")
             wait_for(keyboard, "CHECK")
+        if is_troubled:
+            os.write(keyboard, b"\x0c")
+            wait_for(keyboard, "failures")
         for key, text in [(b"\r", "▲"), (b"m", "Judged"), (b"a", "Enter")]:
             # Only changed cells are sent, so Ctrl-L asks for the whole screen.
             os.write(keyboard, key + b"\x0c")
@@ -76,3 +95,4 @@ def check(shots, frames, layers, finished_frames, machines, spoiled=()):
 check(shots=200, frames=100, layers=5, finished_frames=80, machines=499)
 check(shots=1, frames=100_000, layers=10, finished_frames=90_000, machines=499)
 check(shots=1, frames=1_000_000, layers=1, finished_frames=1_000_000, machines=499, spoiled=range(2, 1_000_000))
+check(shots=1, frames=1_000_000, layers=1, finished_frames=200_000, machines=499, is_troubled=True)

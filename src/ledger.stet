@@ -33,6 +33,8 @@ pub type Ledger {
   claim every _, renders in @tracks {
     every frame, render in renders { render.frame == frame }
   }
+  // So having a track means having a finished frame of it.
+  claim every _, renders in @tracks { not renders.is_empty() }
 
 pub fn Ledger.new() -> Ledger { Ledger {} }
 

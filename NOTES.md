@@ -1,9 +1,11 @@
 # Notes
 
 ## Open questions
-SPEC.md doesn't settle these, so each stays as it was built.
+Neither SPEC.md nor a ticket settles these.
 
-1. **Can the machines' clocks be trusted?** They are. If one is ten hours ahead, its jobs can't look hung for ten hours, and if it's an hour behind, they look hung at once. A replay goes by those clocks too, so it can say ready where the live screen said CHECK, and a wrong first line puts its review on the wrong day. The live screen could time a job from when its line arrived, and a replay could keep the log's order.
+1. **Should a failing machine's current job be counted on?** It is, since the machine is only denied new work. So a shot can be on time while its last frame is on a failing machine, until that try fails too. The render could be booked again on a working machine.
+2. **Should a new version be held against a render that a retry replaced?** It isn't. If a full version is overwritten by tiny retries, and the next version is all tiny too, that one is ready. The rule for earlier versions could go by the replaced render where the last one is suspect.
+3. **Should leaving a stale log be reported?** It isn't, since the warning is to go and a stale handle can't say whether lines were left unread. If some were, they're lost in silence, which rule 7 below would rather not have. The screen could keep a line that says when it switched.
 
 ## Rules that must always hold
 1. A frame is complete only when all its layers are rendered at the shot's current version.

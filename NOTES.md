@@ -3,9 +3,8 @@
 ## Open questions
 Neither SPEC.md nor a ticket settles these.
 
-1. **Should a failing machine's current job be counted on?** It is, since the machine is only denied new work. So a shot can be on time while its last frame is on a failing machine, until that try fails too. The render could be booked again on a working machine.
-2. **Should a new version be held against a render that a retry replaced?** It isn't. If a full version is overwritten by tiny retries, and the next version is all tiny too, that one is ready. The rule for earlier versions could go by the replaced render where the last one is suspect.
-3. **Should leaving a stale log be reported?** It isn't, since the warning is to go and a stale handle can't say whether lines were left unread. If some were, they're lost in silence, which rule 7 below would rather not have. The screen could keep a line that says when it switched.
+1. **With `--share`, does a job on a shot's old version count as under way for it?** It does, like any job with the shot's name that doesn't look hung. A farm that treats each version as a job of its own would give the new one more machines at first.
+2. **With `--share`, should a job that's under way count toward roughness?** It does if it has no neighbors, and then for every shot, since it's been handed out already. One with neighbors doesn't, as without the option. Counting those too would make fewer times rough.
 
 ## Rules that must always hold
 1. A frame is complete only when all its layers are rendered at the shot's current version.
@@ -20,6 +19,9 @@ Neither SPEC.md nor a ticket settles these.
 10. A shot is never promised while a missing render of it has failed three times, and no promise rests on giving new work to a failing machine.
 11. No run of tiny, fast retries of a full render ever leaves its shot watchable.
 12. The headline never counts a shot as watchable at the review if its time is later.
+13. A trial shows exactly what the mosaic would if the log gave those priorities, and never changes what any other page shows.
+14. A suggestion, when it's made, never turns a shot LATE.
+15. Every rule about what may be promised also holds with `--share`, and in a trial.
 
 ## Other rules
 The log:
@@ -39,6 +41,8 @@ The forecast:
 - The review is the first time that the local clock shows `--review` after the program starts, or in a replay, after the log's first line. It doesn't move on to the next day.
 - A shot that's finished after the review began says ready in its row, but the headline counts it as "ready since" and not as watchable. That goes by the row's time with its seconds, so 09:00:00 is in time for a 09:00 review, and 09:00:01 isn't.
 - The farm is assumed to take shots by priority and then by age, and to give each render, frame by frame, to the first free machine.
+- With `--share`, a free machine goes instead to the shot with the fewest renders under way at that moment, among those of the highest priority with work waiting. Ties go to the older shot. Real jobs and forecast ones both count, unless they look hung or end at that very moment. A render that's on two machines counts twice.
+- The demo's own farm never shares, so `--demo --share` forecasts it wrongly.
 - A machine isn't counted on while it's hung or failing, or if it has no job and has been silent for 15 minutes and for three times its last render.
 - A machine is failing if it has failed three different renders since its last `done` line. Only layers that by now have a finished frame at that version count, even a suspect one. A line that's repeated exactly neither counts against the machine nor clears it.
 - A failing machine gets an alert, and the machines page says "failing". A job that it already has is forecast like any other.
@@ -47,7 +51,7 @@ The forecast:
 - A comparison is corrected for the other machine's rating. So a machine that only keeps pace with a slow one is slow too.
 - Before a layer's first finished frame and past its last, the estimate is the median of the nearest three costs, or the dearer of two. Each is first multiplied by an earlier version's cost for the missing frame, and divided by its cost for the finished one. That's the newest earlier version where both renders exist, aren't suspect and took some time. With none, that cost is left unscaled.
 - A layer with no finished frame takes the estimates of its newest version that has some, scaled in the same way. Failing that, it goes by that layer in other shots, and then by all layers.
-- A time is rough if over a quarter of the work queued up to that shot's end has no neighbors. Such work counts as queued even while it's under way. A shot is tight if a tenth more time would make it late, or half more if it's rough.
+- A time is rough if over a quarter of the work queued up to that shot's end has no neighbors. Such work counts as queued even while it's under way. With `--share`, it goes by all the work handed out up to the shot's last render. A shot is tight if a tenth more time would make it late, or half more if it's rough.
 - A render that's on several machines is hung only if it looks hung on all of them. Otherwise it's due when the first of the others should finish.
 - From its third failure, on any machines, a missing render counts as hung until it's finished, even during another try. A `failed` line that's repeated exactly counts once.
 - A stuck shot's time assumes that its hung frame is restarted now, or that a try that's under way and doesn't look hung will work.
@@ -60,10 +64,24 @@ Alerts:
 - The nearest frames are the nearest render from each of three other machines, on each side. Their size and their time are each the lower median.
 - A layer that one machine rendered alone is compared with itself, three renders on each side. If that machine has written tiny files, it's also compared with the same layer elsewhere: of the first full-sized render in each shot and version that several machines shared, the lower median by size. A tiny file still counts against its machine once the frame has been rendered again.
 - Among the finished renders of a layer and version, in frame order, a run is a dip if each is under a fifth of the size of both the render before the run and the one after it. A render in a dip is suspect if it also took under a quarter of the time of both.
-- A render is suspect if it's under a fifth of the size and a quarter of the time of the same frame and layer in the newest earlier version that has it, passing over versions where it's suspect too.
+- A render is suspect if it's under a fifth of the size and a quarter of the time of the same frame and layer in the newest earlier version that has it, passing over versions where it's suspect too. Renders that were replaced in those versions don't count. The owner wants them to, in a later ticket.
 - A render is suspect if it's under a fifth of the size and a quarter of the time of any render that it replaced, of the same frame, layer and version, however many retries ago.
 - For the usual size and time, an alert gives those of the nearest frames if they make the render suspect. Otherwise it gives the smaller size and the smaller time of the two around the dip, and where dips nest, that's the widest one that makes it suspect. Failing both, it gives the earlier version's, and failing that, those of the largest replaced render that makes it suspect.
 - Times are corrected for machine speed. A render that's small enough to be suspect is first judged by ratings that leave out all such renders, so that spoiled frames can't excuse each other. If it's suspect by those, the final ratings don't clear it. If it's cleared it counts toward the ratings, unless it's tiny beside the nearest frames.
 
 The screen:
 - In the mosaic, a shot's name and version may take a third of the screen's width, rounded down, or 24 columns if that's more. What doesn't fit loses its start, marked by "…".
+
+The trial:
+- `t` works on any page. The trial's rows are in its queue's order, whatever `w` has done to the mosaic's. It has its own selection, which starts where the mosaic's was.
+- `f` gives the selected shot one more than the highest trial priority of the others, and `b` one less than their lowest. Finished shots count among those. Neither does anything if the shot is already there alone, or if the number doesn't fit in 32 bits, as the log's must.
+- A change is dropped when it equals the log's priority, or when a `shot` line changes that shot's priority or version. A line that's ignored drops nothing.
+- The trial's headline doesn't count the shots that are tight or "ready since", and the clock moves down a line to make room for it.
+- The changes are listed in the trial's order, and the list scrolls to the selected shot's.
+
+The suggestion:
+- It starts from the real queue, and takes the LATE shots by highest priority, then least estimated work waiting, then queue order. It saves each that fits. A hung render counts as waiting, and one that's under way doesn't.
+- A shot fits if, with the other unsaved LATE shots sent to the back, it's watchable and none but those is LATE.
+- No change is needless: undoing any one loses a saved shot, or makes one LATE that isn't as queued.
+- It lowers the shots that it gives up on. It raises others only if they have the lowest priority that the log can hold, or to keep their order then.
+- "No safe change saves a late shot" and "No shot is late" stay until the trial is changed or opened again, the review is moved, or different shots are LATE.

@@ -1,7 +1,7 @@
 // Works out, for one moment, when every frame should be ready and which shots make the review.
 part promises
 
-import ./costs { Costs, Estimate }
+import ./costs { Costs }
 import ./entry { Attempt, Done, Name, Plan }
 import ./facts { Facts, is_stuck, standing_shown }
 import ./farm { Farm, Machine, current_line, last_done, track_of_attempt }
@@ -9,6 +9,7 @@ import ./jobs { Job }
 import ./ledger { Ledger, Render, Track, is_attempt_at, is_for, track_of }
 import ./outlook { Outlook, State, Verdict, combine, verdict_on }
 import ./pool { Pool }
+import ./queue { Backlog, Booking, Queue }
 import ./spoiled { falls_far_below }
 
 pub data ShotForecast {
@@ -43,13 +44,20 @@ type Planner {
   // The jobs that `leading_jobs` was made from.
   jobs: ProofOnly<Map<Text, Job>>,
   leading_jobs: Map<Track, Map<Int, Job>>,
-  pool: Pool,
-  // The cost of the queue so far, and of the part that wasn't estimated from neighbors. That part
-  // stays in the queue while it's under way.
-  queued: Duration = 0s,
-  guessed: Duration = 0s,
 }
   claim agrees_on_what_is_stuck(@leading_jobs, @jobs)
+
+// A shot's forecast, before the renders that wait for a machine have their times.
+type Draft { plan: Plan, layers: List<List<Outlook>> }
+
+spec fn Draft.is_true_to(self, facts: Facts) -> Bool {
+  @layers.size == @plan.layers.size and every index, layer in @layers {
+    layer.size == @plan.frame_count() and every at, render in layer {
+      standing_shown(render)
+        == facts.standing(track_of(@plan, @plan.layers[index]), @plan.first + at)
+    }
+  }
+}
 
 // A shot is ready exactly when every frame is clean. Otherwise it's watchable exactly when it's
 // expected by the review, and no frame has a layer that's suspect or stuck.
@@ -147,19 +155,20 @@ pub fn Forecast.of(farm: Farm, now: Moment, review: Moment) -> Forecast {
   }
 
   working_machines = pool.size()
-  var planner = Planner {
-    now,
-    review,
-    jobs: proof_only(jobs),
-    leading_jobs: leading_jobs(jobs),
-    pool,
+  planner = Planner { now, review, jobs: proof_only(jobs), leading_jobs: leading_jobs(jobs) }
+  var queue = Queue { pool, backlogs: [] }, drafts = List<Draft>()
+  for plan in farm.ledger.plans.values().sorted_by(plan => plan.at) {
+    var backlog = Backlog { plan }
+    drafts.push(planner.draft_shot(plan, farm.ledger, costs, edit backlog))
+    queue.backlogs.push(backlog)
   }
 
   var shots = List<ShotForecast>()
-  for plan in farm.ledger.plans.values().sorted_by(plan => (-Int(plan.priority), plan.at)) {
-    shots.push(planner.forecast_shot(plan, farm.ledger, costs))
+  for index, booking in queue.book() {
+    shots.push(planner.forecast_shot(drafts[index], booking, farm.ledger, proof_only(costs)))
   }
 
+  shots.sort_by(shot => -Int(shot.plan.priority))
   Forecast { now, review, costs, shots, jobs, working_machines }
 }
 
@@ -200,57 +209,35 @@ fn leading_jobs(jobs: Map<Text, Job>) -> Map<Track, Map<Int, Job>> {
   leading
 }
 
-fn Planner.forecast_shot(edit self, plan: Plan, ledger: Ledger, costs: Costs) -> ShotForecast {
-  claim result.plan == plan
-  claim result.is_true_to(Facts { ledger, costs, jobs: @jobs }, @review)
-  claim @review == old @review and identical(@jobs, old @jobs)
-
-  spec facts = Facts { ledger, costs, jobs: @jobs }
-  queued_before = @queued
-  tracks = plan.layers.map(layer => track_of(plan, layer))
-  var layers = List.filled(tracks.size, List<Outlook>()), frames = List<Outlook>()
-  for frame in plan.first..plan.last + 1 {
-    invariant frames.size == frame - plan.first
-    invariant every done in plan.first..frame {
-      facts.is_shown_by(plan, done, frames[done - plan.first])
-    }
-
-    parts = @forecast_layers(tracks, frame, ledger, costs)
-    for index, part in parts { layers[index].push(part) }
-    frames.push(combine(parts))
-  }
-
-  complete_frames = ledger.progress(plan)
-  ready_at = combine(frames).ready_at
-  is_rough = @queued > queued_before and @guessed * 4 > @queued
-  verdict = verdict_on(frames, @now, @review, is_rough)
-  ShotForecast { plan, layers, frames, complete_frames, ready_at, is_rough, verdict }
-}
-
-fn Planner.forecast_layers(
-  edit self,
-  tracks: [Track],
-  frame: Int,
+fn Planner.draft_shot(
+  self,
+  plan: Plan,
   ledger: Ledger,
   costs: Costs,
-) -> List<Outlook> {
-  claim result.size == tracks.size
-  claim every index, track in tracks {
-    standing_shown(result[index]) == Facts { ledger, costs, jobs: @jobs }.standing(track, frame)
+  edit backlog: Backlog,
+) -> Draft {
+  claim result.plan == plan
+  claim result.is_true_to(Facts { ledger, costs, jobs: @jobs })
+
+  tracks = plan.layers.map(layer => track_of(plan, layer))
+  var layers = List.filled(tracks.size, List<Outlook>())
+  for frame in plan.first..plan.last + 1 {
+    for index, track in tracks {
+      layers[index].push(@draft_render(track, frame, ledger, costs, edit backlog))
+    }
   }
 
-  var parts = List<Outlook>()
-  for track in tracks { parts.push(@forecast_render(track, frame, ledger, costs)) }
-  parts
+  Draft { plan, layers }
 }
 
-// Books the render on a machine, unless it's finished or under way.
-fn Planner.forecast_render(
-  edit self,
+// Adds the render to the backlog, unless it's finished.
+fn Planner.draft_render(
+  self,
   track: Track,
   frame: Int,
   ledger: Ledger,
   costs: Costs,
+  edit backlog: Backlog,
 ) -> Outlook {
   // Nothing is shown as finished unless the log says so for this very version, layer and frame.
   claim (result.state is :complete | :suspect) == (ledger.render(track, frame) is not none)
@@ -268,8 +255,10 @@ fn Planner.forecast_render(
   keeps_failing = ledger.keeps_failing(track, frame)
   job = @leading_job(track, frame)
   if job is some(running) and not running.is_hung {
-    // A guess is no better for being under way.
-    if estimate is some(known) and known.basis is not :neighbors { @count(known) }
+    if estimate is some(known) and known.basis is not :neighbors {
+      backlog.guessed_under_way += known.cost
+    }
+
     state: State = if keeps_failing {
       :hung
     } else if @is_late(running.ends_at) {
@@ -282,28 +271,72 @@ fn Planner.forecast_render(
   }
 
   // A hung render is booked as if it were restarted, to say whether that would save its shot.
-  ready_at = if estimate is some(known) { @book(known) } else { none }
-  state: State = if job is not none or keeps_failing {
-    :hung
-  } else if @is_late(ready_at) {
-    :late
-  } else if ready_at is none {
-    :unknown
-  } else {
-    :waiting
+  if estimate is some(known) { backlog.waiting.push(known) }
+  Outlook { state: if job is not none or keeps_failing { :hung } else { :unknown }, cost }
+}
+
+fn Planner.forecast_shot(
+  self,
+  draft: Draft,
+  booking: Booking,
+  ledger: Ledger,
+  costs: ProofOnly<Costs>,
+) -> ShotForecast {
+  spec facts = Facts { ledger, costs, jobs: @jobs }
+
+  proved require draft.is_true_to(facts)
+  claim result.plan == draft.plan
+  claim result.is_true_to(facts, @review)
+
+  plan = draft.plan
+  var layers = List.filled(plan.layers.size, List<Outlook>()), frames = List<Outlook>()
+  var booked: Size = 0
+  for frame in plan.first..plan.last + 1 {
+    invariant frames.size == frame - plan.first
+    invariant every done in plan.first..frame {
+      facts.is_shown_by(plan, done, frames[done - plan.first])
+    }
+
+    parts = @forecast_layers(draft, frame - plan.first, booking.ends, edit booked)
+    for index, part in parts { layers[index].push(part) }
+    frames.push(combine(parts))
   }
 
-  Outlook { state, ready_at, cost }
+  complete_frames = ledger.progress(plan)
+  ready_at = combine(frames).ready_at
+  is_rough = booking.is_rough
+  verdict = verdict_on(frames, @now, @review, is_rough)
+  ShotForecast { plan, layers, frames, complete_frames, ready_at, is_rough, verdict }
 }
 
-fn Planner.book(edit self, estimate: Estimate) -> Moment? {
-  @count(estimate)
-  @pool.book(estimate.cost)
-}
+// Gives each of a frame's waiting renders the next of `ends`, of which `booked` have been used.
+fn Planner.forecast_layers(
+  self,
+  draft: Draft,
+  at: Size,
+  ends: [Moment],
+  edit booked: Size,
+) -> List<Outlook> {
+  claim result.size == draft.layers.size
+  claim every index, layer in draft.layers {
+    standing_shown(result[index]) == standing_shown(layer[at])
+  }
 
-fn Planner.count(edit self, estimate: Estimate) {
-  @queued += estimate.cost
-  if estimate.basis is not :neighbors { @guessed += estimate.cost }
+  var parts = List<Outlook>()
+  for layer in draft.layers {
+    var part = layer[at]
+    if part.ready_at is none and part.cost is not none and ends.get(booked) is some(end) {
+      booked += 1
+      part.ready_at = end
+      if part.state is :unknown {
+        part.state = if @is_late(end) { :late } else { :waiting }
+      }
+    }
+
+    parts.push(part)
+  }
+
+  parts
 }
 
 fn Planner.leading_job(self, track: Track, frame: Int) -> Job? {

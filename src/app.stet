@@ -4,6 +4,7 @@ import zone { LocalTime, Zone }
 import ./farm { Farm }
 import ./follow { BadLine, Line }
 import ./forecast { Forecast, ShotForecast }
+import ./queue { Policy }
 import ./replay { Replay }
 import ./words
 
@@ -16,6 +17,7 @@ pub type Page = mosaic | shot(name: Text, frame: Int) | alerts | machines
 
 pub type App {
   pub readonly local: Zone,
+  policy: Policy,
   pub readonly farm: Farm,
   pub readonly forecast: Forecast,
   has_news: Bool = false,
@@ -33,15 +35,21 @@ pub type App {
   pub readonly is_worst_first: Bool = false,
 }
   // The forecast that's kept is never behind the log without the app knowing.
-  claim @has_news or is_forecast_of(@farm, @forecast)
+  claim @has_news or is_forecast_of(@farm, @policy, @forecast)
 
-spec fn is_forecast_of(farm: Farm, forecast: Forecast) -> Bool {
-  identical(forecast, Forecast.of(farm, forecast.now, forecast.review))
+spec fn is_forecast_of(farm: Farm, policy: Policy, forecast: Forecast) -> Bool {
+  identical(forecast, Forecast.of(farm, forecast.now, forecast.review, policy))
 }
 
-pub fn App.new(local: Zone, now: Moment, review_time: TimeOfDay) -> App {
+pub fn App.new(
+  local: Zone,
+  now: Moment,
+  review_time: TimeOfDay,
+  policy: Policy = :oldest_first,
+) -> App {
   farm = Farm.new()
-  App { local, farm, forecast: Forecast.of(farm, now, next_review(local, now, review_time)) }
+  review = next_review(local, now, review_time)
+  App { local, policy, farm, forecast: Forecast.of(farm, now, review, policy) }
 }
 
 // The first time after `now` that the local clock shows `review_time`.
@@ -82,10 +90,10 @@ pub fn App.receive(edit self, line: Line) {
 }
 
 pub fn App.advance_to(edit self, now: Moment) {
-  claim is_forecast_of(@farm, @forecast) and (now - @forecast.now).abs() < 5s
+  claim is_forecast_of(@farm, @policy, @forecast) and (now - @forecast.now).abs() < 5s
 
   if not @has_news and (now - @forecast.now).abs() < forecast_life { return }
-  @forecast = Forecast.of(@farm, now, @forecast.review)
+  @forecast = Forecast.of(@farm, now, @forecast.review, @policy)
   @has_news = false
 }
 
@@ -100,7 +108,7 @@ pub fn App.play(edit self, wall_time: Duration) {
 }
 
 pub fn App.move_review(edit self, steps: Int) {
-  @forecast = Forecast.of(@farm, @forecast.now, @forecast.review + review_step * steps)
+  @forecast = Forecast.of(@farm, @forecast.now, @forecast.review + review_step * steps, @policy)
 }
 
 pub fn App.toggle_order(edit self) {

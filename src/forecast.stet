@@ -9,7 +9,7 @@ import ./jobs { Job }
 import ./ledger { Ledger, Render, Track, is_attempt_at, is_for, track_of }
 import ./outlook { Outlook, State, Verdict, combine, verdict_on }
 import ./pool { Pool }
-import ./queue { Backlog, Booking, Queue }
+import ./queue { Backlog, Booking, Policy, Queue }
 import ./spoiled { falls_far_below }
 
 pub data ShotForecast {
@@ -102,7 +102,12 @@ pub fn ShotForecast.is_watchable_at(self, review: Moment) -> Bool {
   @verdict.is_watchable and @ready_at is some(time) and time <= review
 }
 
-pub fn Forecast.of(farm: Farm, now: Moment, review: Moment) -> Forecast {
+pub fn Forecast.of(
+  farm: Farm,
+  now: Moment,
+  review: Moment,
+  policy: Policy = :oldest_first,
+) -> Forecast {
   // The screen waits for this, whatever the log has said.
   claim terminates
 
@@ -156,9 +161,10 @@ pub fn Forecast.of(farm: Farm, now: Moment, review: Moment) -> Forecast {
 
   working_machines = pool.size()
   planner = Planner { now, review, jobs: proof_only(jobs), leading_jobs: leading_jobs(jobs) }
-  var queue = Queue { pool, backlogs: [] }, drafts = List<Draft>()
+  job_ends = job_ends_by_shot(jobs)
+  var queue = Queue { policy, pool, backlogs: [] }, drafts = List<Draft>()
   for plan in farm.ledger.plans.values().sorted_by(plan => plan.at) {
-    var backlog = Backlog { plan }
+    var backlog = Backlog { plan, job_ends: job_ends.get(plan.shot) else [] }
     drafts.push(planner.draft_shot(plan, farm.ledger, costs, edit backlog))
     queue.backlogs.push(backlog)
   }
@@ -170,6 +176,17 @@ pub fn Forecast.of(farm: Farm, now: Moment, review: Moment) -> Forecast {
 
   shots.sort_by(shot => -Int(shot.plan.priority))
   Forecast { now, review, costs, shots, jobs, working_machines }
+}
+
+fn job_ends_by_shot(jobs: Map<Text, Job>) -> Map<Text, List<Moment>> {
+  var ends = Map<Text, List<Moment>>()
+  for _, job in jobs {
+    if not job.is_hung and job.ends_at is some(end) {
+      ends.get_or_insert(job.attempt.shot, []).push(end)
+    }
+  }
+
+  ends
 }
 
 spec fn agrees_on_what_is_stuck(leading: Map<Track, Map<Int, Job>>, jobs: Map<Text, Job>) -> Bool {

@@ -22,6 +22,7 @@ data Options {
   review: TimeOfDay = TimeOfDay { hour: 9, minute: 0, second: 0, ms: 0 },
   replay: Bool,  // play the log from its start, faster than it happened
   demo: Bool,    // play a made-up night, in place of a log
+  share: Bool,   // the farm divides its machines among shots of equal priority
 } where demo == (log is none), "give either a LOG or --demo"
 
 Options is cli.Cli { log as "LOG", review as "--review HH:MM" }
@@ -60,9 +61,13 @@ fn run_on_screen(edit app: App, interval: Duration, keep_up: fn(edit App)) -> ui
   ending
 }
 
-fn follow_log(path: Path, local: Zone, review: TimeOfDay) -> ui.Ending {
+fn new_app(options: Options, local: Zone, now: Moment) -> App {
+  App.new(local, now, options.review, if options.share { :share } else { :oldest_first })
+}
+
+fn follow_log(path: Path, local: Zone, options: Options) -> ui.Ending {
   var log = Follower.open(path) catch e { fail unreadable(e) }
-  var app = App.new(local, Clock.now(), review)
+  var app = new_app(options, local, Clock.now())
   poll(edit app, edit log)
   run_on_screen(edit app, poll_interval, (edit current) => poll(edit current, edit log))
 }
@@ -74,10 +79,10 @@ fn read_log(path: Path) -> List<Line> {
   lines
 }
 
-fn replay_log(lines: [Line], local: Zone, review: TimeOfDay) -> ui.Ending {
+fn replay_log(lines: [Line], local: Zone, options: Options) -> ui.Ending {
   entries = lines.filter_map(line => if line is :good(entry) { entry } else { none })
   replay = Replay.new(entries) else fail Failure { message: "the log has no entries to replay" }
-  var app = App.new(local, replay.now, review)
+  var app = new_app(options, local, replay.now)
   app.replay = replay
   for line in lines {
     if line is :bad(_) { app.receive(line) }
@@ -87,19 +92,19 @@ fn replay_log(lines: [Line], local: Zone, review: TimeOfDay) -> ui.Ending {
   run_on_screen(edit app, replay_interval, (edit current) => current.play(replay_interval))
 }
 
-fn play_demo(local: Zone, review: TimeOfDay) -> ui.Ending {
-  start = next_review(local, Clock.now(), review) - demo.night_length
-  replay_log(demo.night(start).map(entry => Line.good(entry)), local, review)
+fn play_demo(local: Zone, options: Options) -> ui.Ending {
+  start = next_review(local, Clock.now(), options.review) - demo.night_length
+  replay_log(demo.night(start).map(entry => Line.good(entry)), local, options)
 }
 
 fn unreadable(error: io.Error) -> Failure { Failure { message: "can't read the log: {error}" } }
 
 fn run(options: Options) -> ui.Ending {
   local = zone.local(system.time_zone()) catch e { fail Failure { message: "{e}" } }
-  log = options.log else return play_demo(local, options.review)
-  if not options.replay { return follow_log(log.path(), local, options.review) }
+  log = options.log else return play_demo(local, options)
+  if not options.replay { return follow_log(log.path(), local, options) }
   lines = read_log(log.path()) catch e { fail unreadable(e) }
-  replay_log(lines, local, options.review)
+  replay_log(lines, local, options)
 }
 
 fn main() -> u8 {

@@ -5,9 +5,9 @@ import system { FakeDisk, FakeEnv, FakeLog, FakeStdin, FakeStdout }
 import tasks
 import unix { FakeTerminal }
 import extra/tui
-import ./entry { Entry }
+import ./entry { Done, Entry }
 import ./faults { Unreadable }
-import ./samples { done_of, minute, plan_of }
+import ./samples { done_of, minute, plan_of, shot_begun }
 
 with Env = FakeEnv { vars: Map(), arguments: ["night.log"] },
   Fs, Disk, FileInfo, FileControl = FakeDisk.new(),
@@ -82,6 +82,29 @@ test "a replay runs on the log's clock, and Space pauses it" {
         and paused.contains("0/2")
       ended = screen_in(15s)
       expect ended.contains("The replay has ended") and ended.contains("1/2")
+    },
+  )
+}
+
+test "--share describes the farm, live or in a replay" {
+  run_as_written()
+  (is_replay, shares) = (each(false, true), each(false, true))
+  Env.arguments = ["night.log", "--review", if is_replay { "23:15" } else { "10:15" }]
+  if is_replay { Env.arguments.push("--replay") }
+  if shares { Env.arguments.push("--share") }
+
+  // The simulated clock starts just after 09:00.
+  now = if is_replay { minute(0) } else { Clock.now() }
+  write_log((shot_begun("a", 12) + shot_begun("b", 12)).map(entry => match entry {
+    :done(done) => Entry.done(Done { ..done, at: now })
+    else => entry
+  }))
+
+  Stdin.after(2s, "q")
+  _ = tasks.all(
+    () => { expect main() == 0 },
+    () => {
+      expect screen_in(1s).contains("{if shares { 0 } else { 1 }} of 2 shots watchable")
     },
   )
 }

@@ -15,6 +15,8 @@ pub fn Pool.add(edit self, free_at: Moment, rating: Rating) {
 
 pub fn Pool.size(self) -> Size { @workers.size }
 
+pub fn Pool.next_free_at(self) -> Moment? { @workers.peek()?.free_at }
+
 // Books a render, and returns when it will end, or none if there are no machines.
 pub fn Pool.book(edit self, cost: Duration) -> Moment? {
   worker = try @workers.pop(is_free_sooner)

@@ -6,11 +6,12 @@ pub proof fn no_false_promise(
   farm: Farm,
   now: Moment,
   review: Moment,
+  policy: Policy,
   index: Int,
   layer: Name,
   frame: Int,
 ) {
-  spec forecast = Forecast.of(farm, now, review)
+  spec forecast = Forecast.of(farm, now, review, policy)
 
   require 0 <= index < forecast.shots.size
 

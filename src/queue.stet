@@ -2,6 +2,10 @@
 import ./costs { Estimate }
 import ./entry { Plan }
 import ./pool { Pool }
+import ./turns { Turns }
+
+// What a farm does with shots of equal priority.
+pub type Policy = oldest_first | share
 
 // What a shot has left to render.
 pub data Backlog {
@@ -11,13 +15,15 @@ pub data Backlog {
   // The cost of the renders that are under way and weren't estimated from neighbors. A guess is no
   // better for being under way.
   guessed_under_way: Duration = 0s,
+  // When each of the shot's jobs should end, leaving out those that look hung.
+  job_ends: List<Moment> = [],
 }
 
 // When each of a shot's waiting renders should end. There are no times if there are no machines.
-pub data Booking { ends: List<Moment> = [], is_rough: Bool = false }
+pub data Booking { ends: List<Moment>, is_rough: Bool }
 
 // The backlogs go from the oldest shot to the newest.
-pub data Queue { pool: Pool, backlogs: List<Backlog> }
+pub data Queue { policy: Policy, pool: Pool, backlogs: List<Backlog> }
 
 // The cost of the work so far, and of the part that wasn't estimated from neighbors.
 type Tally { total: Duration = 0s, guessed: Duration = 0s }
@@ -39,24 +45,64 @@ pub fn Backlog.work_waiting(self) -> Duration {
 pub fn Queue.book(self) -> List<Booking> {
   claim result.size == @backlogs.size
 
-  var pool = copy @pool, tally = Tally {}, bookings = List.filled(@backlogs.size, Booking {})
-  for shot in @order() {
-    backlog = @backlogs[shot]
-    tally.add(backlog.guessed_under_way, is_guess: true)
-    for estimate in backlog.waiting {
-      tally.add(estimate.cost, is_guess: estimate.basis is not :neighbors)
-      if pool.book(estimate.cost) is some(end) { bookings[shot].ends.push(end) }
-    }
+  // Each shot keeps the tally as it stood at its last render.
+  var pool = copy @pool, tally = Tally {}, tallies = List.filled(@backlogs.size, Tally {})
+  var ends = List.filled(@backlogs.size, List<Moment>())
 
-    has_work = backlog.guessed_under_way + backlog.work_waiting() > 0s
-    bookings[shot].is_rough = has_work and tally.is_rough()
+  // On a farm that shares, work counts from when it's handed out, and this has been already.
+  if @policy is :share {
+    for backlog in @backlogs { tally.add(backlog.guessed_under_way, is_guess: true) }
   }
 
-  bookings
+  for group in @groups() {
+    for shot in group {
+      if @policy is :oldest_first { tally.add(@backlogs[shot].guessed_under_way, is_guess: true) }
+      tallies[shot] = tally
+    }
+
+    @hand_out(group, edit pool, (shot, estimate, ends_at) => {
+      tally.add(estimate.cost, is_guess: estimate.basis is not :neighbors)
+      tallies[shot] = tally
+      if ends_at is some(end) { ends[shot].push(end) }
+    })
+  }
+
+  List.filled_by(@backlogs.size, shot => {
+    has_work = @backlogs[shot].guessed_under_way + @backlogs[shot].work_waiting() > 0s
+    Booking { ends: replace(edit ends[shot], []), is_rough: has_work and tallies[shot].is_rough() }
+  })
 }
 
-// Positions in the backlogs, by priority and then by age.
-fn Queue.order(self) -> List<Int> {
-  range = List.filled_by(@backlogs.size, shot => shot)
-  range.sorted_by(shot => -Int(@backlogs[shot].plan.priority))
+// Positions in the backlogs, by priority and then by age, in groups that share the machines.
+fn Queue.groups(self) -> List<List<Int>> {
+  priorities = @backlogs.map(backlog => Int(backlog.plan.priority))
+  order = List.filled_by(@backlogs.size, shot => shot).sorted_by(shot => -priorities[shot])
+  runs = match @policy {
+    :oldest_first => order.chunks(1).list()
+    :share => order.chunks_by(shot => priorities[shot])
+  }
+
+  runs.map(run => copy run)
+}
+
+// Books the group's renders, and passes on each one's shot, its estimate and when it should end.
+fn Queue.hand_out(self, group: [Int], edit pool: Pool, handle: fn(Int, Estimate, Moment?)) {
+  if group is [shot] {
+    for estimate in @backlogs[shot].waiting { handle(shot, estimate, pool.book(estimate.cost)) }
+    return
+  }
+
+  counts = group.map(shot => @backlogs[shot].waiting.size)
+  var turns = Turns.new(counts)
+  for member, shot in group {
+    for end in @backlogs[shot].job_ends { turns.add_job(member, end) }
+  }
+
+  for _ in 0..counts.sum() {
+    (member, render) = turns.next(pool.next_free_at() else return)
+    estimate = @backlogs[group[member]].waiting[render]
+    ends_at = pool.book(estimate.cost) else panic("a machine is free")
+    turns.add_job(member, ends_at)
+    handle(group[member], estimate, ends_at)
+  }
 }

@@ -1,5 +1,5 @@
 // Short ways for tests to write the entries of a log.
-import ./entry { Attempt, Done, Name, Plan }
+import ./entry { Attempt, Done, Entry, Name, Plan }
 
 // A time in the night, which starts at 22:00 UTC.
 pub fn minute(count: Int) -> Moment { Moment.from_seconds(1_799_445_600) + 1m * count }
@@ -30,4 +30,17 @@ pub fn attempt_of(
   at: Moment = minute(0),
 ) -> Attempt {
   Attempt { at, shot, version, frame, layer, machine }
+}
+
+// Announces a shot whose first frame has just been finished, with `waiting` more to come. Each
+// machine that's named has finished that frame, and so is free.
+pub fn shot_begun(
+  shot: Str,
+  waiting: Int,
+  priority: i32 = 0,
+  took: Duration = 10m,
+  machines: [Text] = ["ada", "bea"],
+) -> List<Entry> {
+  [Entry.shot(Plan { ..plan_of(shot, waiting + 1), priority })]
+    + machines.map(machine => Entry.done(done_of(shot, 1, machine, took, 40_000_000)))
 }

@@ -1,11 +1,13 @@
 // The state of the screen. There are no ports here, so the caller says what time it is.
 import time { TimeOfDay }
 import zone { LocalTime, Zone }
+import ./entry { Entry }
 import ./farm { Farm }
 import ./follow { BadLine, Line }
 import ./forecast { Forecast, ShotForecast }
 import ./queue { Policy }
 import ./replay { Replay }
+import ./trial { End, Trial }
 import ./words
 
 // With nothing new in the log, the forecast is made again this often.
@@ -21,6 +23,9 @@ pub type App {
   pub readonly farm: Farm,
   pub readonly forecast: Forecast,
   has_news: Bool = false,
+  pub readonly trial: Trial = Trial.new(),
+  // The trial's forecast. It's only made on request, so that the other pages never wait for it.
+  tried: Forecast? = none,
   // It's none while a live log is followed.
   pub replay: Replay? = none,
   pub readonly bad_lines: Size = 0,
@@ -36,6 +41,14 @@ pub type App {
 }
   // The forecast that's kept is never behind the log without the app knowing.
   claim @has_news or is_forecast_of(@farm, @policy, @forecast)
+  // Nor is the trial's ever behind the log, the clock, the review or the trial.
+  claim if @tried is some(tried) {
+    identical(tried, Forecast.of(@farm, @forecast.now, @forecast.review, @policy, @trial))
+  }
+  // Each change is to a shot that was announced, and differs from the log.
+  claim every shot, priority in @trial.changes {
+    @farm.ledger.plans.get(shot) is some(plan) and plan.priority != priority
+  }
 
 spec fn is_forecast_of(farm: Farm, policy: Policy, forecast: Forecast) -> Bool {
   identical(forecast, Forecast.of(farm, forecast.now, forecast.review, policy))
@@ -78,10 +91,7 @@ pub fn App.receive(edit self, line: Line) {
   }
 
   match line {
-    :good(entry) => {
-      @farm.apply(entry)
-      @has_news = true
-    }
+    :good(entry) => @apply(entry)
     :bad(bad) => {
       @bad_lines += 1
       @last_bad_line = bad
@@ -89,10 +99,27 @@ pub fn App.receive(edit self, line: Line) {
   }
 }
 
+fn App.apply(edit self, entry: Entry) {
+  @has_news = true
+  @tried = none
+  :shot(line) = entry else return @farm.apply(entry)
+
+  // A change was tried for the shot as it was queued then.
+  before = @version_and_priority(line.shot)
+  @farm.apply(entry)
+  if @version_and_priority(line.shot) != before { @trial.undo(line.shot) }
+}
+
+fn App.version_and_priority(self, shot: Str) -> (Int, Int)? {
+  plan = try @farm.ledger.plans.get(shot)
+  (plan.version, plan.priority)
+}
+
 pub fn App.advance_to(edit self, now: Moment) {
   claim is_forecast_of(@farm, @policy, @forecast) and (now - @forecast.now).abs() < 5s
 
   if not @has_news and (now - @forecast.now).abs() < forecast_life { return }
+  @tried = none
   @forecast = Forecast.of(@farm, now, @forecast.review, @policy)
   @has_news = false
 }
@@ -108,7 +135,36 @@ pub fn App.play(edit self, wall_time: Duration) {
 }
 
 pub fn App.move_review(edit self, steps: Int) {
+  @tried = none
   @forecast = Forecast.of(@farm, @forecast.now, @forecast.review + review_step * steps, @policy)
+}
+
+pub fn App.send_in_trial(edit self, shot: Str, end: End) {
+  plans = @farm.ledger.plans
+  @tried = none
+  @trial.send(plans.get(shot) else panic("a shot is never removed"), end, plans)
+}
+
+pub fn App.clear_trial(edit self) {
+  @tried = none
+  @trial = Trial.new()
+}
+
+// Brings `trial_forecast` up to date.
+pub fn App.forecast_trial(edit self) {
+  claim is_forecast_of(@farm, @policy, @forecast)
+  claim identical(
+    @trial_forecast(),
+    Forecast.of(@farm, @forecast.now, @forecast.review, @policy, @trial),
+  )
+
+  @advance_to(@forecast.now)
+  if @tried is not none or @trial.changes.is_empty() { return }
+  @tried = Forecast.of(@farm, @forecast.now, @forecast.review, @policy, @trial)
+}
+
+pub fn App.trial_forecast(self) -> read Forecast {
+  if @tried is some(tried) { tried } else { @forecast }
 }
 
 pub fn App.toggle_order(edit self) {

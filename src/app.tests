@@ -1,5 +1,6 @@
-import ./entry { Entry }
-import ./samples { done_of, minute, plan_of }
+import sim
+import ./entry { Plan }
+import ./samples { attempt_of, done_of, minute, plan_of, shot_begun }
 
 fn review_after(now: Str, local: Zone, review_time: Str) -> Text {
   start = time.parse(now) else panic("it's a valid time")
@@ -34,4 +35,89 @@ test "a replay loses no line, however many fall due at once" {
   expect app.forecast.shots[0].complete_frames == 51
   app.play(10s)
   expect app.forecast.shots[0].verdict == :ready
+}
+
+// The review is at minute 75.
+fn app_after(entries: [Entry], policy: Policy = :oldest_first) -> App {
+  review = TimeOfDay { hour: 23, minute: 15, second: 0, ms: 0 }
+  var app = App.new(Zone.new_utc(), minute(0), review, policy)
+  for entry in entries { app.receive(:good(entry)) }
+  app.advance_to(minute(0))
+  app
+}
+
+test "a change lasts until a shot line changes that shot's priority or version" {
+  c = plan_of("c", 5)
+  (lines, stays) = each(
+    ([c, Plan { ..c, last: 9 }], true),
+    ([c, Plan { ..c, version: 0, priority: 4 }], true),
+    ([c, Plan { ..plan_of("a", 7), priority: 1 }], true),
+    ([c, Plan { ..c, priority: 1 }], false),
+    ([c, Plan { ..c, priority: -5 }], false),
+    ([c, Plan { ..c, version: 2 }], false),
+    ([Plan { ..c, priority: 3 }, c], false),
+  )
+  var app = app_after(shot_begun("a", 6) + shot_begun("c", 4))
+  app.send_in_trial("c", :front)
+  for line in lines { app.receive(:good(:shot(line))) }
+  expect app.trial.changes.get("c") == if stays { 1 } else { none }
+}
+
+fn draw_entry(now: Moment) -> Entry {
+  (shot, machine, frame) = ("shot{Sim.below(4)}", "node{Sim.below(3)}", Sim.below(4) + 1)
+  version = 1 + Sim.below(8) / 7
+  match Sim.below(6) {
+    0 | 1 => :shot(Plan {
+      ..plan_of(shot, 1 + Sim.below(9), version),
+      at: minute(-Sim.below(2)),
+      priority: i32(Sim.below(2)),
+    })
+    2 => :start(attempt_of(shot, frame, machine, version, at: now - 20m * Sim.below(4)))
+    3 => :failed(attempt_of(shot, frame, machine, version, at: now))
+    else => :done(done_of(shot, frame, machine, 5m * Sim.below(5), Sim.below(9), version, at: now))
+  }
+}
+
+test "a trial is forecast as if the log gave its priorities, and leaves the real one alone" (
+  _seed: u64,
+) {
+  policy = each(Policy.all)
+  var app = app_after([], policy), untried = copy app
+  for _ in 0..40 {
+    now = app.forecast.now
+    names = app.farm.ledger.plans.keys()
+    match Sim.below(10) {
+      0 => {
+        app.advance_to(now + 3m)
+        untried.advance_to(now + 3m)
+      }
+      1 => {
+        steps = Sim.below(3) - 1
+        app.move_review(steps)
+        untried.move_review(steps)
+      }
+      2 | 3 | 4 if not names.is_empty() => {
+        app.send_in_trial(names[Sim.below(names.size)], End.all[Sim.below(2)])
+      }
+      else => {
+        entry = draw_entry(now)
+        app.receive(:good(entry))
+        untried.receive(:good(entry))
+      }
+    }
+
+    app.forecast_trial()
+    untried.advance_to(untried.forecast.now)
+    expect app.forecast.shots == untried.forecast.shots
+
+    var changed = copy untried
+    for shot, priority in app.trial.changes {
+      changed.receive(:good(:shot(Plan { ..app.farm.ledger.plans[shot], priority })))
+    }
+
+    changed.advance_to(changed.forecast.now)
+    expect app.trial_forecast().shots == changed.forecast.shots.map(shot => {
+      ShotForecast { ..shot, plan: app.farm.ledger.plans[shot.plan.shot] }
+    })
+  }
 }

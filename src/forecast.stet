@@ -11,6 +11,7 @@ import ./outlook { Outlook, State, Verdict, combine, verdict_on }
 import ./pool { Pool }
 import ./queue { Backlog, Booking, Policy, Queue }
 import ./spoiled { falls_far_below }
+import ./trial { Trial }
 
 pub data ShotForecast {
   plan: Plan,
@@ -102,11 +103,13 @@ pub fn ShotForecast.is_watchable_at(self, review: Moment) -> Bool {
   @verdict.is_watchable and @ready_at is some(time) and time <= review
 }
 
+// The shots are taken by the trial's priorities, but their plans are still the log's.
 pub fn Forecast.of(
   farm: Farm,
   now: Moment,
   review: Moment,
   policy: Policy = :oldest_first,
+  trial: Trial = Trial.new(),
 ) -> Forecast {
   // The screen waits for this, whatever the log has said.
   claim terminates
@@ -170,11 +173,11 @@ pub fn Forecast.of(
   }
 
   var shots = List<ShotForecast>()
-  for index, booking in queue.book() {
+  for index, booking in queue.book(trial) {
     shots.push(planner.forecast_shot(drafts[index], booking, farm.ledger, proof_only(costs)))
   }
 
-  shots.sort_by(shot => -Int(shot.plan.priority))
+  shots.sort_by(shot => -trial.priority(shot.plan))
   Forecast { now, review, costs, shots, jobs, working_machines }
 }
 

@@ -1,17 +1,19 @@
 // The harm that the forecast must never do, stated from the log to the verdict.
 part of forecast
 
-// This is about any one layer of any one frame of a shot on the screen.
+// This is about any one layer of any one frame of a shot on the screen, on either kind of farm and
+// in any trial.
 pub proof fn no_false_promise(
   farm: Farm,
   now: Moment,
   review: Moment,
   policy: Policy,
+  trial: Trial,
   index: Int,
   layer: Name,
   frame: Int,
 ) {
-  spec forecast = Forecast.of(farm, now, review, policy)
+  spec forecast = Forecast.of(farm, now, review, policy, trial)
 
   require 0 <= index < forecast.shots.size
 

@@ -2,6 +2,7 @@
 import ./costs { Estimate }
 import ./entry { Plan }
 import ./pool { Pool }
+import ./trial { Trial }
 import ./turns { Turns }
 
 // What a farm does with shots of equal priority.
@@ -42,7 +43,7 @@ pub fn Backlog.work_waiting(self) -> Duration {
 }
 
 // Returns a booking for each backlog.
-pub fn Queue.book(self) -> List<Booking> {
+pub fn Queue.book(self, trial: Trial) -> List<Booking> {
   claim result.size == @backlogs.size
 
   // Each shot keeps the tally as it stood at its last render.
@@ -54,7 +55,7 @@ pub fn Queue.book(self) -> List<Booking> {
     for backlog in @backlogs { tally.add(backlog.guessed_under_way, is_guess: true) }
   }
 
-  for group in @groups() {
+  for group in @groups(trial) {
     for shot in group {
       if @policy is :oldest_first { tally.add(@backlogs[shot].guessed_under_way, is_guess: true) }
       tallies[shot] = tally
@@ -74,8 +75,8 @@ pub fn Queue.book(self) -> List<Booking> {
 }
 
 // Positions in the backlogs, by priority and then by age, in groups that share the machines.
-fn Queue.groups(self) -> List<List<Int>> {
-  priorities = @backlogs.map(backlog => Int(backlog.plan.priority))
+fn Queue.groups(self, trial: Trial) -> List<List<Int>> {
+  priorities = @backlogs.map(backlog => trial.priority(backlog.plan))
   order = List.filled_by(@backlogs.size, shot => shot).sorted_by(shot => -priorities[shot])
   runs = match @policy {
     :oldest_first => order.chunks(1).list()

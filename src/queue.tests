@@ -104,7 +104,7 @@ test "sharing agrees with a slow reading of its rule" (
     job_ends: shot.job_ends.map(end => minute(end)),
   })
 
-  bookings = Queue { policy: :share, pool, backlogs }.book()
+  bookings = Queue { policy: :share, pool, backlogs }.book(Trial.new())
   expect bookings.map(booking => booking.ends.map(end => (end - minute(0)) / 1m))
     == ends_when_sharing(shots, machines.map(time => Int(time)))
 }

@@ -15,7 +15,7 @@ const forecast_life = 5s
 
 const review_step = 15m
 
-pub type Page = mosaic | shot(name: Text, frame: Int) | alerts | machines
+pub type Page = mosaic | shot(name: Text, frame: Int) | alerts | machines | trial
 
 pub type App {
   pub readonly local: Zone,
@@ -35,6 +35,7 @@ pub type App {
   pub page: Page = :mosaic,
   // It's a name, so that the selection stays with its shot when the order changes.
   pub selected_shot: Text? = none,
+  pub selected_in_trial: Text? = none,
   pub selected_alert: Size = 0,
   pub selected_machine: Size = 0,
   pub readonly is_worst_first: Bool = false,

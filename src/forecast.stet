@@ -103,6 +103,12 @@ pub fn ShotForecast.is_watchable_at(self, review: Moment) -> Bool {
   @verdict.is_watchable and @ready_at is some(time) and time <= review
 }
 
+pub fn Forecast.watchable_shots(self) -> Size {
+  @shots.count(shot => shot.is_watchable_at(@review))
+}
+
+pub fn Forecast.has_late_shot(self) -> Bool { @shots.any(shot => shot.verdict is :late) }
+
 // The shots are taken by the trial's priorities, but their plans are still the log's.
 pub fn Forecast.of(
   farm: Farm,

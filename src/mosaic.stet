@@ -24,28 +24,13 @@ pub table look(verdict: Verdict) -> (Str, Style) {
 }
 
 // The widths that every row shares, so that the strips line up.
-type Widths { title: Size, count: Size, time: Size }
+type Widths { title: Size, count: Size, time: Size, remark: Size }
 
 pub fn show(edit app: App, screen_width: Size) {
-  if app.forecast.shots.is_empty() {
-    ui.text("No shots yet. They'll appear as the log announces them.")
-    return ui.spacer()
-  }
-
   shots = app.forecast.shots
   order = app.listed_shots()
-  widths = Widths {
-    title: min(widest(shots, shot => title(shot)), max(screen_width / 3, min_title_room)),
-    count: widest(shots, shot => "{shot.frames.size}/{shot.frames.size}"),
-    time: max(widest(shots, shot => ready_time(app, shot)), min_time_width),
-  }
-
-  before = order.find_where(index => app.selected_shot == shots[index].plan.shot) else 0
-  selected = ui.list("shots", order.size, before, row => {
-    show_row(app, shots[order[row]], widths, is_selected: row == before)
-  })
-
-  shot = shots[order[selected]]
+  selected = show_rows(app, "shots", shots, order, app.selected_shot, screen_width, _ => "")
+  shot = shots[selected else return]
   app.selected_shot = shot.plan.shot
 
   if ui.is_pressed(:enter) {
@@ -55,6 +40,39 @@ pub fn show(edit app: App, screen_width: Size) {
   }
 
   if ui.is_pressed(:char('w')) { app.toggle_order() }
+}
+
+// Lists the shots in this order, each with any remark after its verdict. Returns the position in
+// `shots` of the one that's selected after any key.
+pub fn show_rows(
+  app: App,
+  list_name: Str,
+  shots: [ShotForecast],
+  order: [Int],
+  selected: Text?,
+  screen_width: Size,
+  remark: fn(ShotForecast) -> Text,
+) -> Int? {
+  if shots.is_empty() {
+    ui.text("No shots yet. They'll appear as the log announces them.")
+    ui.spacer()
+    return none
+  }
+
+  widths = Widths {
+    title: min(widest(shots, shot => title(shot)), max(screen_width / 3, min_title_room)),
+    count: widest(shots, shot => "{shot.frames.size}/{shot.frames.size}"),
+    time: max(widest(shots, shot => ready_time(app, shot)), min_time_width),
+    remark: widest(shots, remark),
+  }
+
+  before = order.find_where(index => selected == shots[index].plan.shot) else 0
+  after = ui.list(list_name, order.size, before, row => {
+    shot = shots[order[row]]
+    show_row(app, shot, remark(shot), widths, is_selected: row == before)
+  })
+
+  order[after]
 }
 
 fn widest(shots: [ShotForecast], text: fn(ShotForecast) -> Text) -> Size {
@@ -79,7 +97,7 @@ fn end_of(text: Str, width: Size) -> Text {
   ""
 }
 
-fn show_row(app: App, shot: ShotForecast, widths: Widths, is_selected: Bool) {
+fn show_row(app: App, shot: ShotForecast, remark: Str, widths: Widths, is_selected: Bool) {
   (verdict, style) = look(shot.verdict)
   name = end_of(title(shot), widths.title)
   ui.row(gap: 1, () => {
@@ -92,5 +110,6 @@ fn show_row(app: App, shot: ShotForecast, widths: Widths, is_selected: Bool) {
     )
     ui.label(ready_time(app, shot), align: :right, width: :fixed(widths.time))
     ui.label(verdict, style, width: :fixed(7))
+    if widths.remark > 0 { ui.label(remark, width: :fixed(widths.remark)) }
   })
 }

@@ -3,11 +3,13 @@ import extra/term_ui as ui
 import extra/tui { Style }
 import ./alerts_page
 import ./app { App, Page }
+import ./forecast { Forecast }
 import ./machines_page
 import ./mosaic
 import ./replay { Replay }
 import ./shot_page
 import ./strip
+import ./trial_page
 import ./words
 
 // In reverse video a full cell would look like an empty one, so the selection is underlined.
@@ -16,33 +18,39 @@ pub const theme = ui.Theme { selection: Style { bold: true, underline: true } }
 const warning = Style { color: :red, bold: true }
 
 pub fn show(edit app: App) {
-  ui.with_size((screen_width, _) => ui.column(height: :fill, padding: (1, 0), () => {
+  if app.page is :trial { app.forecast_trial() }
+  ui.with_size((screen_width, screen_height) => ui.column(height: :fill, padding: (1, 0), () => {
     show_headline(app)
     if edit app.replay is some(replay) { show_replay(edit replay) }
     show_warnings(app)
     ui.separator()
-    show_page(edit app, screen_width)
+    show_page(edit app, screen_width, screen_height)
     ui.separator()
     strip.show_legend()
-    ui.label("{page_keys(app.page)}  +/- review  q quit", Style { dim: true })
+    ui.label("{page_keys(app.page, app.forecast.has_late_shot())}  +/- review  q quit", Style {
+      dim: true,
+    })
   }))
 
   if ui.is_pressed(:char('+')) or ui.is_pressed(:char('=')) { app.move_review(1) }
   if ui.is_pressed(:char('-')) { app.move_review(-1) }
   if ui.is_pressed(:char('a')) { app.page = :alerts }
   if ui.is_pressed(:char('m')) { app.page = :machines }
+  if ui.is_pressed(:char('t')) { app.page = :trial }
   if ui.is_pressed(:escape) { app.page = :mosaic }
   if ui.is_pressed(:char('q')) { ui.quit() }
 }
 
-table page_keys(page: Page) -> Str {
-  :mosaic     => "Enter open  w worst first  a alerts  m machines"
-  :machines   => "Esc back"
-  :alerts     => "Enter open  Esc back"
-  :shot(_, _) => "←/→ frame  [/] by ten  n next bad frame  Esc back"
+table page_keys(page: Page, has_late_shot: Bool) -> Str {
+  :mosaic     | false => "Enter open  w worst first  a alerts  m machines"
+  :mosaic     | true  => "t trial  Enter open  w worst first  a alerts  m machines"
+  :machines   | _     => "Esc back"
+  :alerts     | _     => "Enter open  Esc back"
+  :trial      | _     => "f to front  b to back  c clear  Esc leave"
+  :shot(_, _) | _     => "←/→ frame  [/] by ten  n next bad frame  Esc back"
 }
 
-fn show_page(edit app: App, screen_width: Size) {
+fn show_page(edit app: App, screen_width: Size, screen_height: Size) {
   match app.page {
     :mosaic => {
       mosaic.show(edit app, screen_width)
@@ -50,6 +58,7 @@ fn show_page(edit app: App, screen_width: Size) {
     }
     :alerts => alerts_page.show(edit app)
     :machines => machines_page.show(edit app)
+    :trial => trial_page.show(edit app, screen_width, screen_height)
     :shot(name, frame) => {
       shot = app.shot(name) else panic("a shot is never removed")
       app.page = :shot(name, shot_page.show(app, shot, frame))
@@ -59,30 +68,56 @@ fn show_page(edit app: App, screen_width: Size) {
 
 fn show_headline(app: App) {
   forecast = app.forecast
-  watchable = forecast.shots.count(shot => shot.is_watchable_at(forecast.review))
+  now = "now {app.clock(forecast.now)}"
+  if app.page is :trial {
+    // This headline leaves no room for the clock in 80 columns.
+    tried = app.trial_forecast()
+    headline = "Trial: {watchable_text(app, tried)}, against {forecast.watchable_shots()} as queued"
+    ui.text(headline, headline_style(tried))
+    return show_progress(app, lead: "{now} · ")
+  }
+
   since = forecast.shots.count(
     shot => shot.verdict is :ready and not shot.is_watchable_at(forecast.review)
   )
   tight = forecast.shots.count(shot => shot.verdict is :tight)
-  shots = forecast.shots.size.with_noun("shot", "shots")
-  color: tui.Color = if watchable == forecast.shots.size { :green } else { :yellow }
   ui.row(gap: 2, () => {
-    var headline = "{watchable} of {shots} watchable at the {app.clock(forecast.review)} review"
+    var headline = watchable_text(app, forecast)
     if tight > 0 { headline.add(", {tight} of them tight") }
     if since > 0 { headline.add(", {since} ready since") }
-    ui.label(headline, Style { color, bold: true }, width: :fill)
-    ui.label("now {app.clock(forecast.now)}", Style { bold: true })
+    ui.label(headline, headline_style(forecast), width: :fill)
+    ui.label(now, Style { bold: true })
   })
 
+  show_progress(app)
+}
+
+fn watchable_text(app: App, forecast: Forecast) -> Text {
+  shots = forecast.shots.size.with_noun("shot", "shots")
+  "{forecast.watchable_shots()} of {shots} watchable at the {app.clock(forecast.review)} review"
+}
+
+fn headline_style(forecast: Forecast) -> Style {
+  is_all_watchable = forecast.watchable_shots() == forecast.shots.size
+  Style { color: if is_all_watchable { :green } else { :yellow }, bold: true }
+}
+
+// `lead` goes before the time that's left.
+fn show_progress(app: App, lead: Str = "") {
+  forecast = app.forecast
   complete = forecast.shots.sum(shot => Int(shot.complete_frames))
   frames = forecast.shots.sum(shot => shot.frames.size)
   machines = "{forecast.working_machines} of {app.farm.machines.size} machines working"
   left = forecast.review - forecast.now
+  time = if left > 0s {
+    "{words.duration(left)} to go"
+  } else {
+    "began {words.duration(-left)} ago"
+  }
+
   ui.row(gap: 2, () => {
     ui.label("{complete.with_commas()} of {frames.with_commas()} frames · {machines}", width: :fill)
-    ui.label(
-      if left > 0s { "{words.duration(left)} to go" } else { "began {words.duration(-left)} ago" }
-    )
+    ui.label("{lead}{time}")
   })
 }
 

@@ -35,6 +35,8 @@ pub data Forecast {
   jobs: Map<Text, Job>,
   // The number of machines that aren't hung, failing or away.
   working_machines: Size,
+  // The work that's waiting, and the machines that it's for.
+  queue: Queue,
 }
 
 // What the forecast of each shot draws on. `leading_jobs` has the best hope for each running
@@ -184,7 +186,7 @@ pub fn Forecast.of(
   }
 
   shots.sort_by(shot => -trial.priority(shot.plan))
-  Forecast { now, review, costs, shots, jobs, working_machines }
+  Forecast { now, review, costs, shots, jobs, working_machines, queue }
 }
 
 fn job_ends_by_shot(jobs: Map<Text, Job>) -> Map<Text, List<Moment>> {
@@ -283,6 +285,10 @@ fn Planner.draft_render(
   if job is some(running) and not running.is_hung {
     if estimate is some(known) and known.basis is not :neighbors {
       backlog.guessed_under_way += known.cost
+    }
+
+    if running.ends_at is some(end) {
+      backlog.under_way_until = max(end, backlog.under_way_until else end)
     }
 
     state: State = if keeps_failing {

@@ -16,6 +16,8 @@ pub data Backlog {
   // The cost of the renders that are under way and weren't estimated from neighbors. A guess is no
   // better for being under way.
   guessed_under_way: Duration = 0s,
+  // When the last of its missing renders that are under way should end.
+  under_way_until: Moment? = none,
   // When each of the shot's jobs should end, leaving out those that look hung.
   job_ends: List<Moment> = [],
 }
@@ -61,10 +63,11 @@ pub fn Queue.book(self, trial: Trial) -> List<Booking> {
       tallies[shot] = tally
     }
 
-    @hand_out(group, edit pool, (shot, estimate, ends_at) => {
+    _ = @hand_out(group, edit pool, (shot, estimate, ends_at) => {
       tally.add(estimate.cost, is_guess: estimate.basis is not :neighbors)
       tallies[shot] = tally
       if ends_at is some(end) { ends[shot].push(end) }
+      true
     })
   }
 
@@ -72,6 +75,29 @@ pub fn Queue.book(self, trial: Trial) -> List<Booking> {
     has_work = @backlogs[shot].guessed_under_way + @backlogs[shot].work_waiting() > 0s
     Booking { ends: replace(edit ends[shot], []), is_rough: has_work and tallies[shot].is_rough() }
   })
+}
+
+// Whether `book` would end every waiting render of these shots by the deadline. A suggestion asks
+// this hundreds of times, so it stops as soon as it knows.
+pub fn Queue.finishes(self, shots: Set<Text>, trial: Trial, deadline: Moment) -> Bool {
+  is_wanted = @backlogs.map(backlog => shots.has(backlog.plan.shot))
+  var pool = copy @pool
+  var left =
+    @backlogs.sum(backlog => if shots.has(backlog.plan.shot) { backlog.waiting.size } else { 0 })
+  for group in @groups(trial) {
+    goes_on = @hand_out(group, edit pool, (shot, _, ends_at) => {
+      if is_wanted[shot] {
+        if not (ends_at is some(end) and end <= deadline) { return false }
+        left -= 1
+      }
+
+      left > 0
+    })
+
+    if not goes_on { break }
+  }
+
+  left == 0
 }
 
 // Positions in the backlogs, by priority and then by age, in groups that share the machines.
@@ -87,10 +113,19 @@ fn Queue.groups(self, trial: Trial) -> List<List<Int>> {
 }
 
 // Books the group's renders, and passes on each one's shot, its estimate and when it should end.
-fn Queue.hand_out(self, group: [Int], edit pool: Pool, handle: fn(Int, Estimate, Moment?)) {
+// If `handle` returns false, this stops and does so too.
+fn Queue.hand_out(
+  self,
+  group: [Int],
+  edit pool: Pool,
+  handle: fn(Int, Estimate, Moment?) -> Bool,
+) -> Bool {
   if group is [shot] {
-    for estimate in @backlogs[shot].waiting { handle(shot, estimate, pool.book(estimate.cost)) }
-    return
+    for estimate in @backlogs[shot].waiting {
+      if not handle(shot, estimate, pool.book(estimate.cost)) { return false }
+    }
+
+    return true
   }
 
   counts = group.map(shot => @backlogs[shot].waiting.size)
@@ -100,10 +135,12 @@ fn Queue.hand_out(self, group: [Int], edit pool: Pool, handle: fn(Int, Estimate,
   }
 
   for _ in 0..counts.sum() {
-    (member, render) = turns.next(pool.next_free_at() else return)
+    (member, render) = turns.next(pool.next_free_at() else break)
     estimate = @backlogs[group[member]].waiting[render]
     ends_at = pool.book(estimate.cost) else panic("a machine is free")
     turns.add_job(member, ends_at)
-    handle(group[member], estimate, ends_at)
+    if not handle(group[member], estimate, ends_at) { return false }
   }
+
+  true
 }

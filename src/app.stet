@@ -7,6 +7,7 @@ import ./follow { BadLine, Line }
 import ./forecast { Forecast, ShotForecast }
 import ./queue { Policy }
 import ./replay { Replay }
+import ./suggestion
 import ./trial { End, Trial }
 import ./words
 
@@ -26,6 +27,8 @@ pub type App {
   pub readonly trial: Trial = Trial.new(),
   // The trial's forecast. It's only made on request, so that the other pages never wait for it.
   tried: Forecast? = none,
+  // The last suggestion saved nothing, and the operator is still to be told so.
+  pub readonly is_suggestion_empty: Bool = false,
   // It's none while a live log is followed.
   pub replay: Replay? = none,
   pub readonly bad_lines: Size = 0,
@@ -120,8 +123,10 @@ pub fn App.advance_to(edit self, now: Moment) {
   claim is_forecast_of(@farm, @policy, @forecast) and (now - @forecast.now).abs() < 5s
 
   if not @has_news and (now - @forecast.now).abs() < forecast_life { return }
+  late_before = @forecast.late_shots()
   @tried = none
   @forecast = Forecast.of(@farm, now, @forecast.review, @policy)
+  if @forecast.late_shots() != late_before { @is_suggestion_empty = false }
   @has_news = false
 }
 
@@ -136,19 +141,49 @@ pub fn App.play(edit self, wall_time: Duration) {
 }
 
 pub fn App.move_review(edit self, steps: Int) {
+  @is_suggestion_empty = false
   @tried = none
   @forecast = Forecast.of(@farm, @forecast.now, @forecast.review + review_step * steps, @policy)
+}
+
+pub fn App.open_trial(edit self) {
+  @page = :trial
+  @is_suggestion_empty = false
 }
 
 pub fn App.send_in_trial(edit self, shot: Str, end: End) {
   plans = @farm.ledger.plans
   @tried = none
   @trial.send(plans.get(shot) else panic("a shot is never removed"), end, plans)
+  if not @trial.changes.is_empty() { @is_suggestion_empty = false }
 }
 
 pub fn App.clear_trial(edit self) {
   @tried = none
   @trial = Trial.new()
+  @is_suggestion_empty = false
+}
+
+pub fn App.suggest(edit self) {
+  // No shot is late in the suggestion unless it's late as queued.
+  claim every shot in Forecast.of(@farm, @forecast.now, @forecast.review, @policy, @trial).shots {
+    if shot.verdict is :late {
+      any queued in @forecast.shots {
+        queued.plan.shot == shot.plan.shot and queued.verdict is :late
+      }
+    }
+  }
+
+  @advance_to(@forecast.now)
+  @tried = none
+  @trial = suggestion.suggest(@forecast)
+  @is_suggestion_empty = @trial.changes.is_empty()
+
+  // The search takes short cuts, so its answer is checked against the whole forecast.
+  @forecast_trial()
+  if not @forecast.late_shots().has_all(@trial_forecast().late_shots()) {
+    panic("a suggestion never turns a shot late")
+  }
 }
 
 // Brings `trial_forecast` up to date.

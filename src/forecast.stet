@@ -111,6 +111,19 @@ pub fn Forecast.watchable_shots(self) -> Size {
 
 pub fn Forecast.has_late_shot(self) -> Bool { @shots.any(shot => shot.verdict is :late) }
 
+pub fn Forecast.late_shots(self) -> Set<Text> {
+  claim every name: Text {
+    result.has(name) == any shot in @shots { shot.plan.shot == name and shot.verdict is :late }
+  }
+
+  var late = Set<Text>()
+  for shot in @shots {
+    if shot.verdict is :late { late.add(shot.plan.shot) }
+  }
+
+  late
+}
+
 // The shots are taken by the trial's priorities, but their plans are still the log's.
 pub fn Forecast.of(
   farm: Farm,

@@ -25,10 +25,18 @@ pub fn show(edit app: App, screen_width: Size, screen_height: Size) {
     if ui.is_pressed(:char('b')) { app.send_in_trial(shot, :back) }
   }
 
+  if ui.is_pressed(:char('s')) { app.suggest() }
   if ui.is_pressed(:char('c')) { app.clear_trial() }
 }
 
 fn show_changes(app: App, shots: [ShotForecast], selected: Text?, max_rows: Size) {
+  if app.is_suggestion_empty {
+    has_late_shot = app.forecast.has_late_shot()
+    return ui.label(
+      if has_late_shot { "No safe change saves a late shot" } else { "No shot is late" }
+    )
+  }
+
   plans =
     shots.filter_map(shot => if app.trial.changes.has(shot.plan.shot) { shot.plan } else { none })
   if plans.is_empty() {

@@ -157,6 +157,41 @@ test "a trial promises no shot that's stuck or suspect" {
   expect suspect.press()[0] == headline(1, 3, 1)
 }
 
+test "s replaces the trial with one that saves a late shot" {
+  var screen = Screen.new(three_shots())
+  _ = screen.press("t" + each("", "b", down + "f"))
+  expect screen.summary("s")
+    == "a 22:30 on time; c 22:50 on time was LATE; b 23:50 LATE; Set b to priority -1 (now 0)"
+  expect screen.press()[0] == headline(2, 3, 1)
+
+  var sharing = Screen.new(three_shots(), :share)
+  expect sharing.summary("ts")
+    == "a 22:50 on time; c 22:40 on time was LATE; b 23:50 LATE; Set b to priority -1 (now 0)"
+}
+
+test "s saves no shot that's suspect, or at the cost of one that's stuck, and says so" {
+  var screen = Screen.new(each(stuck_and_late(), late_and_suspect()))
+  as_queued = screen.summary()
+  expect screen.summary("tbs") == as_queued
+  expect screen.press().has("No safe change saves a late shot")
+}
+
+test "s says when no shot is late, for as long as that's so" {
+  var screen = Screen.new(shot_begun("a", 2) + shot_begun("b", 2))
+  expect screen.press("tbs").has("No shot is late") and screen.app.trial.changes.is_empty()
+  screen.app.advance_to(minute(1))
+  screen.log(shot_begun("c", 2))
+  expect screen.press().has("No shot is late")
+  screen.log(shot_begun("d", 12))
+  expect screen.press().has("No changes to the queue")
+}
+
+test "word of an empty suggestion goes when the trial or the review changes" {
+  var screen = Screen.new(stuck_and_late())
+  expect screen.press("ts").has("No safe change saves a late shot")
+  expect not screen.press(each("b", "c", "-", escape + "t")).join("").contains("No safe change")
+}
+
 test "the mosaic's keys point to t just when a shot is late" {
   var screen = Screen.new(shot_begun("a", 16))
   expect screen.press()[23].starts_with("t trial") and screen.press()[23].ends_with("q quit")
@@ -165,7 +200,7 @@ test "the mosaic's keys point to t just when a shot is late" {
 
 test "a trial can be opened before any shot is announced" {
   var screen = Screen.new([])
-  expect screen.press("tfbc")[0] == headline(0, 0, 0)
+  expect screen.press("tfbsc")[0] == headline(0, 0, 0)
 }
 
 test "a long list of changes can be read in full, by its own keys or by the shots'" {

@@ -36,7 +36,7 @@ pub fn show(edit app: App) {
   if ui.is_pressed(:char('-')) { app.move_review(-1) }
   if ui.is_pressed(:char('a')) { app.page = :alerts }
   if ui.is_pressed(:char('m')) { app.page = :machines }
-  if ui.is_pressed(:char('t')) { app.page = :trial }
+  if ui.is_pressed(:char('t')) { app.open_trial() }
   if ui.is_pressed(:escape) { app.page = :mosaic }
   if ui.is_pressed(:char('q')) { ui.quit() }
 }
@@ -46,7 +46,7 @@ table page_keys(page: Page, has_late_shot: Bool) -> Str {
   :mosaic     | true  => "t trial  Enter open  w worst first  a alerts  m machines"
   :machines   | _     => "Esc back"
   :alerts     | _     => "Enter open  Esc back"
-  :trial      | _     => "f to front  b to back  c clear  Esc leave"
+  :trial      | _     => "f to front  b to back  s suggest  c clear  Esc leave"
   :shot(_, _) | _     => "←/→ frame  [/] by ten  n next bad frame  Esc back"
 }
 

@@ -288,7 +288,7 @@ test "any log can be shown, and no shot is ready without all its renders" (lines
     if shot.verdict is :ready { expect complete == frames.size }
   }
 
-  for keys in ["", "\r", "a", "m", "t", "b", "f"] { _ = screen_after(edit app, keys) }
+  for keys in ["", "\r", "a", "m", "t", "b", "f", "s"] { _ = screen_after(edit app, keys) }
 }
 
 test "a night at either end of the calendar can be shown" {

@@ -194,8 +194,9 @@ pub fn Forecast.of(
   }
 
   var shots = List<ShotForecast>()
-  for index, booking in queue.book(trial) {
-    shots.push(planner.forecast_shot(drafts[index], booking, farm.ledger, proof_only(costs)))
+  bookings = queue.book(trial)
+  for index, draft in take drafts {
+    shots.push(planner.forecast_shot(draft, bookings[index], farm.ledger, proof_only(costs)))
   }
 
   shots.sort_by(shot => -trial.priority(shot.plan))
@@ -322,7 +323,7 @@ fn Planner.draft_render(
 
 fn Planner.forecast_shot(
   self,
-  draft: Draft,
+  take draft: Draft,
   booking: Booking,
   ledger: Ledger,
   costs: ProofOnly<Costs>,
@@ -333,18 +334,16 @@ fn Planner.forecast_shot(
   claim result.plan == draft.plan
   claim result.is_true_to(facts, @review)
 
-  plan = draft.plan
-  var layers = List.filled(plan.layers.size, List<Outlook>()), frames = List<Outlook>()
-  var booked: Size = 0
+  @fill_in_times(edit draft, booking.ends)
+  Draft { plan, layers } = take draft
+  var frames = List<Outlook>()
   for frame in plan.first..plan.last + 1 {
     invariant frames.size == frame - plan.first
     invariant every done in plan.first..frame {
       facts.is_shown_by(plan, done, frames[done - plan.first])
     }
 
-    parts = @forecast_layers(draft, frame - plan.first, booking.ends, edit booked)
-    for index, part in parts { layers[index].push(part) }
-    frames.push(combine(parts))
+    frames.push(combine(layers.map(layer => layer[frame - plan.first])))
   }
 
   complete_frames = ledger.progress(plan)
@@ -354,34 +353,21 @@ fn Planner.forecast_shot(
   ShotForecast { plan, layers, frames, complete_frames, ready_at, is_rough, verdict }
 }
 
-// Gives each of a frame's waiting renders the next of `ends`, of which `booked` have been used.
-fn Planner.forecast_layers(
-  self,
-  draft: Draft,
-  at: Size,
-  ends: [Moment],
-  edit booked: Size,
-) -> List<Outlook> {
-  claim result.size == draft.layers.size
-  claim every index, layer in draft.layers {
-    standing_shown(result[index]) == standing_shown(layer[at])
-  }
-
-  var parts = List<Outlook>()
-  for layer in draft.layers {
-    var part = layer[at]
-    if part.ready_at is none and part.cost is not none and ends.get(booked) is some(end) {
+// Gives the waiting renders their times, in the order that they were added to the backlog.
+fn Planner.fill_in_times(self, edit draft: Draft, ends: [Moment]) {
+  var booked = 0
+  for at in 0..draft.plan.frame_count() {
+    for edit layer in draft.layers {
+      edit render = layer[at]
+      if render.ready_at is not none or render.cost is none { continue }
+      end = ends.get(booked) else return
       booked += 1
-      part.ready_at = end
-      if part.state is :unknown {
-        part.state = if @is_late(end) { :late } else { :waiting }
+      render.ready_at = end
+      if render.state is :unknown {
+        render.state = if @is_late(end) { :late } else { :waiting }
       }
     }
-
-    parts.push(part)
   }
-
-  parts
 }
 
 fn Planner.leading_job(self, track: Track, frame: Int) -> Job? {

@@ -1,7 +1,7 @@
 // The state of the screen. There are no ports here, so the caller says what time it is.
 import time { TimeOfDay }
 import zone { LocalTime, Zone }
-import ./entry { Entry }
+import ./entry { Entry, Plan }
 import ./farm { Farm }
 import ./follow { BadLine, Line }
 import ./forecast { Forecast, ShotForecast }
@@ -45,6 +45,8 @@ pub type App {
 }
   // The forecast that's kept is never behind the log without the app knowing.
   claim @has_news or is_forecast_of(@farm, @policy, @forecast)
+  claim @has_news
+    or every shot in @forecast.shots { @farm.ledger.plans.get(shot.plan.shot) == shot.plan }
   // Nor is the trial's ever behind the log, the clock, the review or the trial.
   claim if @tried is some(tried) {
     identical(tried, Forecast.of(@farm, @forecast.now, @forecast.review, @policy, @trial))
@@ -104,23 +106,34 @@ pub fn App.receive(edit self, line: Line) {
 }
 
 fn App.apply(edit self, entry: Entry) {
+  claim @farm.log == old @farm.log + [entry]
+
+  // A change is dropped just when its shot gets another version or priority.
+  claim every shot, priority in old @trial.changes {
+    is_same = (old @farm.ledger.plans).get(shot) is some(before)
+      and @farm.ledger.plans.get(shot) is some(after)
+      and (before.version, before.priority) == (after.version, after.priority)
+    @trial.changes.get(shot) == if is_same { some(priority) } else { none }
+  }
+
   @has_news = true
   @tried = none
   :shot(line) = entry else return @farm.apply(entry)
 
   // A change was tried for the shot as it was queued then.
-  before = @version_and_priority(line.shot)
+  before = version_and_priority(@farm.ledger.plans, line.shot)
   @farm.apply(entry)
-  if @version_and_priority(line.shot) != before { @trial.undo(line.shot) }
+  if version_and_priority(@farm.ledger.plans, line.shot) != before { @trial.undo(line.shot) }
 }
 
-fn App.version_and_priority(self, shot: Str) -> (Int, Int)? {
-  plan = try @farm.ledger.plans.get(shot)
+fn version_and_priority(plans: Map<Text, Plan>, shot: Str) -> (Int, Int)? {
+  plan = try plans.get(shot)
   (plan.version, plan.priority)
 }
 
 pub fn App.advance_to(edit self, now: Moment) {
   claim is_forecast_of(@farm, @policy, @forecast) and (now - @forecast.now).abs() < 5s
+  claim not @has_news
 
   if not @has_news and (now - @forecast.now).abs() < forecast_life { return }
   late_before = @forecast.late_shots()
@@ -165,8 +178,10 @@ pub fn App.clear_trial(edit self) {
 }
 
 pub fn App.suggest(edit self) {
+  claim @is_trial_forecast_made()
+
   // No shot is late in the suggestion unless it's late as queued.
-  claim every shot in Forecast.of(@farm, @forecast.now, @forecast.review, @policy, @trial).shots {
+  claim every shot in @trial_forecast().shots {
     if shot.verdict is :late {
       any queued in @forecast.shots {
         queued.plan.shot == shot.plan.shot and queued.verdict is :late
@@ -181,18 +196,19 @@ pub fn App.suggest(edit self) {
 
   // The search takes short cuts, so its answer is checked against the whole forecast.
   @forecast_trial()
-  if not @forecast.late_shots().has_all(@trial_forecast().late_shots()) {
+  late = @forecast.late_shots()
+  if @trial_forecast().shots.any(shot => shot.verdict is :late and not late.has(shot.plan.shot)) {
     panic("a suggestion never turns a shot late")
   }
 }
 
+// With no changes, the real forecast serves.
+spec fn App.is_trial_forecast_made(self) -> Bool { @tried is not none or @trial.changes.is_empty() }
+
 // Brings `trial_forecast` up to date.
 pub fn App.forecast_trial(edit self) {
   claim is_forecast_of(@farm, @policy, @forecast)
-  claim identical(
-    @trial_forecast(),
-    Forecast.of(@farm, @forecast.now, @forecast.review, @policy, @trial),
-  )
+  claim @is_trial_forecast_made()
 
   @advance_to(@forecast.now)
   if @tried is not none or @trial.changes.is_empty() { return }

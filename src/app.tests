@@ -1,5 +1,4 @@
 import sim
-import ./entry { Plan }
 import ./samples { attempt_of, done_of, minute, plan_of, shot_begun }
 
 fn review_after(now: Str, local: Zone, review_time: Str) -> Text {

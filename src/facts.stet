@@ -49,3 +49,8 @@ pub spec fn Facts.is_shown_by(self, plan: Plan, frame: Int, outlook: Outlook) ->
   (outlook.state is :complete) == @is_clean(plan, frame)
     and (outlook.state is :suspect | :hung) == @is_bad(plan, frame)
 }
+
+// Whether the outlooks are true to the track's frames, starting from `first`.
+pub spec fn Facts.is_layer_shown_by(self, track: Track, first: Int, outlooks: [Outlook]) -> Bool {
+  every at, outlook in outlooks { standing_shown(outlook) == @standing(track, first + at) }
+}

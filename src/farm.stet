@@ -99,6 +99,10 @@ pub fn track_of_attempt(attempt: Attempt) -> Track {
 // Entries count in the log's order, so that one wrong clock can't outrank every later line.
 pub fn Farm.apply(edit self, entry: Entry) {
   claim @log == old @log + [entry]
+  claim every shot: Text {
+    (entry is :shot(line) and line.shot == shot)
+      or @ledger.plans.get(shot) == (old @ledger.plans).get(shot)
+  }
 
   @log = proof_only(@log + [entry])
   match entry {

@@ -55,10 +55,8 @@ type Draft { plan: Plan, layers: List<List<Outlook>> }
 
 spec fn Draft.is_true_to(self, facts: Facts) -> Bool {
   @layers.size == @plan.layers.size and every index, layer in @layers {
-    layer.size == @plan.frame_count() and every at, render in layer {
-      standing_shown(render)
-        == facts.standing(track_of(@plan, @plan.layers[index]), @plan.first + at)
-    }
+    layer.size == @plan.last + 1 - @plan.first
+      and facts.is_layer_shown_by(track_of(@plan, @plan.layers[index]), @plan.first, layer)
   }
 }
 
@@ -148,6 +146,13 @@ pub fn Forecast.of(
   claim every shot in result.shots {
     current_line(farm.log, shot.plan.shot) is some(line)
       and Plan { ..shot.plan, at: line.at } == line
+  }
+
+  claim every shot in result.shots { farm.ledger.plans.get(shot.plan.shot) == shot.plan }
+
+  // They're listed from the highest priority to the lowest.
+  claim every index in 1..result.shots.size {
+    trial.priority(result.shots[index - 1].plan) >= trial.priority(result.shots[index].plan)
   }
 
   // No machine's job is overlooked, and none is made up, which could hide that a render is stuck.
@@ -261,10 +266,22 @@ fn Planner.draft_shot(
   claim result.plan == plan
   claim result.is_true_to(Facts { ledger, costs, jobs: @jobs })
 
+  spec facts = Facts { ledger, costs, jobs: @jobs }
   tracks = plan.layers.map(layer => track_of(plan, layer))
   var layers = List.filled(tracks.size, List<Outlook>())
   for frame in plan.first..plan.last + 1 {
+    invariant layers.size == tracks.size
+    invariant every other, layer in layers {
+      layer.size == frame - plan.first and facts.is_layer_shown_by(tracks[other], plan.first, layer)
+    }
+
     for index, track in tracks {
+      invariant layers.size == tracks.size
+      invariant every other, layer in layers {
+        layer.size == frame - plan.first + Int(other < index)
+          and facts.is_layer_shown_by(tracks[other], plan.first, layer)
+      }
+
       layers[index].push(@draft_render(track, frame, ledger, costs, edit backlog))
     }
   }
@@ -335,6 +352,7 @@ fn Planner.forecast_shot(
   claim result.is_true_to(facts, @review)
 
   @fill_in_times(edit draft, booking.ends)
+  prove draft.is_true_to(facts)
   Draft { plan, layers } = take draft
   var frames = List<Outlook>()
   for frame in plan.first..plan.last + 1 {
@@ -343,7 +361,12 @@ fn Planner.forecast_shot(
       facts.is_shown_by(plan, done, frames[done - plan.first])
     }
 
-    frames.push(combine(layers.map(layer => layer[frame - plan.first])))
+    parts = layers.map(layer => layer[frame - plan.first])
+    prove every index, layer in plan.layers {
+      standing_shown(parts[index]) == facts.standing(track_of(plan, layer), frame)
+    }
+
+    frames.push(combine(parts))
   }
 
   complete_frames = ledger.progress(plan)
@@ -353,12 +376,25 @@ fn Planner.forecast_shot(
   ShotForecast { plan, layers, frames, complete_frames, ready_at, is_rough, verdict }
 }
 
+spec fn stand_alike(layers: [List<Outlook>], others: [List<Outlook>]) -> Bool {
+  layers.size == others.size and every index, layer in layers {
+    layer.size == others[index].size
+      and every at, render in layer { standing_shown(render) == standing_shown(others[index][at]) }
+  }
+}
+
 // Gives the waiting renders their times, in the order that they were added to the backlog.
 fn Planner.fill_in_times(self, edit draft: Draft, ends: [Moment]) {
+  claim draft.plan == old draft.plan and stand_alike(draft.layers, old draft.layers)
+
   var booked = 0
   for at in 0..draft.plan.frame_count() {
-    for edit layer in draft.layers {
-      edit render = layer[at]
+    invariant stand_alike(draft.layers, old draft.layers)
+
+    for index in 0..draft.layers.size {
+      invariant stand_alike(draft.layers, old draft.layers)
+
+      edit render = draft.layers[index][at]
       if render.ready_at is not none or render.cost is none { continue }
       end = ends.get(booked) else return
       booked += 1

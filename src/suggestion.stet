@@ -5,6 +5,8 @@ import ./trial { Trial }
 
 // Returns a trial with no changes if no late shot fits.
 pub fn suggest(forecast: Forecast) -> Trial {
+  claim result.differs_from(forecast.shots.map(shot => shot.plan))
+
   plans = forecast.shots.map(shot => shot.plan)
 
   // These have to be in time: the shots that aren't late, and those that have been saved.
@@ -46,6 +48,8 @@ fn candidates(forecast: Forecast) -> List<Text> {
 
 // The kept shots stay in their order, with their ties, and all the others go behind them.
 fn send_back_all_but(kept: Set<Text>, plans: [Plan]) -> Trial {
+  claim result.differs_from(plans)
+
   ahead = plans.filter(plan => kept.has(plan.shot)).sorted_by(plan => plan.priority)
 
   // If the log has no number below the lowest, the kept shots move up as far as they need to.
@@ -65,6 +69,9 @@ fn send_back_all_but(kept: Set<Text>, plans: [Plan]) -> Trial {
 
 // Undoing one change can make another needless, so this goes on until a whole round undoes none.
 fn undo_needless(edit trial: Trial, plans: [Plan], works: fn(Trial) -> Bool) {
+  proved require trial.differs_from(plans)
+  claim trial.differs_from(plans)
+
   loop {
     count = trial.changes.size
     for plan in plans {

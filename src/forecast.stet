@@ -392,8 +392,6 @@ fn Planner.fill_in_times(self, edit draft: Draft, ends: [Moment]) {
     invariant stand_alike(draft.layers, old draft.layers)
 
     for index in 0..draft.layers.size {
-      invariant stand_alike(draft.layers, old draft.layers)
-
       edit render = draft.layers[index][at]
       if render.ready_at is not none or render.cost is none { continue }
       end = ends.get(booked) else return

@@ -1,10 +1,7 @@
 # Notes
 
 ## Open questions
-Neither SPEC.md nor a ticket settles these.
-
-1. **With `--share`, does a job on a shot's old version count as under way for it?** It does, like any job with the shot's name that doesn't look hung. A farm that treats each version as a job of its own would give the new one more machines at first.
-2. **With `--share`, should a job that's under way count toward roughness?** It does if it has no neighbors, and then for every shot, since it's been handed out already. One with neighbors doesn't, as without the option. Counting those too would make fewer times rough.
+There are none.
 
 ## Rules that must always hold
 1. A frame is complete only when all its layers are rendered at the shot's current version.
@@ -22,6 +19,8 @@ Neither SPEC.md nor a ticket settles these.
 13. A trial shows exactly what the mosaic would if the log gave those priorities, and never changes what any other page shows.
 14. A suggestion, when it's made, never turns a shot LATE.
 15. Every rule about what may be promised also holds with `--share`, and in a trial.
+16. The redo list has each render that needs sending again once, and no other.
+17. No file is written unless `r` is pressed.
 
 ## Other rules
 The log:
@@ -41,7 +40,7 @@ The forecast:
 - The review is the first time that the local clock shows `--review` after the program starts, or in a replay, after the log's first line. It doesn't move on to the next day.
 - A shot that's finished after the review began says ready in its row, but the headline counts it as "ready since" and not as watchable. That goes by the row's time with its seconds, so 09:00:00 is in time for a 09:00 review, and 09:00:01 isn't.
 - The farm is assumed to take shots by priority and then by age, and to give each render, frame by frame, to the first free machine.
-- With `--share`, a free machine goes instead to the shot with the fewest renders under way at that moment, among those of the highest priority with work waiting. Ties go to the older shot. Real jobs and forecast ones both count, unless they look hung or end at that very moment. A render that's on two machines counts twice.
+- With `--share`, a free machine goes instead to the shot with the fewest renders under way at that moment, among those of the highest priority with work waiting. Ties go to the older shot. Real jobs and forecast ones both count, unless they look hung or end at that very moment. A render that's on two machines counts twice, and a job on an old version counts for its shot.
 - The demo's own farm never shares, so `--demo --share` forecasts it wrongly.
 - A machine isn't counted on while it's hung or failing, or if it has no job and has been silent for 15 minutes and for three times its last render.
 - A machine is failing if it has failed three different renders since its last `done` line. Only layers that by now have a finished frame at that version count, even a suspect one. A line that's repeated exactly neither counts against the machine nor clears it.
@@ -51,7 +50,7 @@ The forecast:
 - A comparison is corrected for the other machine's rating. So a machine that only keeps pace with a slow one is slow too.
 - Before a layer's first finished frame and past its last, the estimate is the median of the nearest three costs, or the dearer of two. Each is first multiplied by an earlier version's cost for the missing frame, and divided by its cost for the finished one. That's the newest earlier version where both renders exist, aren't suspect and took some time. With none, that cost is left unscaled.
 - A layer with no finished frame takes the estimates of its newest version that has some, scaled in the same way. Failing that, it goes by that layer in other shots, and then by all layers.
-- A time is rough if over a quarter of the work queued up to that shot's end has no neighbors. Such work counts as queued even while it's under way. With `--share`, it goes by all the work handed out up to the shot's last render. A shot is tight if a tenth more time would make it late, or half more if it's rough.
+- A time is rough if over a quarter of the work queued up to that shot's end has no neighbors. Such work counts as queued even while it's under way. With `--share`, it goes by all the work handed out up to the shot's last render. There a job under way counts for every shot if it has no neighbors, and otherwise for none. A shot is tight if a tenth more time would make it late, or half more if it's rough.
 - A render that's on several machines is hung only if it looks hung on all of them. Otherwise it's due when the first of the others should finish.
 - From its third failure, on any machines, a missing render counts as hung until it's finished, even during another try. A `failed` line that's repeated exactly counts once.
 - A stuck shot's time assumes that its hung frame is restarted now, or that a try that's under way and doesn't look hung will work.
@@ -85,3 +84,11 @@ The suggestion:
 - No change is needless: undoing any one loses a saved shot, or makes one LATE that isn't as queued.
 - It lowers the shots that it gives up on. It raises others only if they have the lowest priority that the log can hold, or to keep their order then.
 - "No safe change saves a late shot" and "No shot is late" stay until the trial is changed or opened again, the review is moved, or different shots are LATE.
+
+The redo list:
+- A render needs sending again if it's suspect, or is missing and looks hung or has failed three times, unless some machine has a try of it that doesn't look hung. A failing machine's try counts too. Only a shot's current version, frames and layers are listed.
+- It goes by the forecast on the screen, live or replayed. Shots are in the real queue's order, whatever `w` or a trial shows, and layers in their `shot` line's.
+- A name is written as a JSON string if it has a space, a double quote or a control character. Any of Unicode's spaces counts, such as a no-break one.
+- The file is replaced whole, even by an empty list, and a write that fails leaves the old list. Its folder is never made.
+- `r` refuses to write over the log, by any name, since rule 7 comes first.
+- What `r` says stays until the next key, which also does its usual job.

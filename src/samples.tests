@@ -44,3 +44,40 @@ pub fn shot_begun(
   [Entry.shot(Plan { ..plan_of(shot, waiting + 1), priority })]
     + machines.map(machine => Entry.done(done_of(shot, 1, machine, took, 40_000_000)))
 }
+
+// A frame of a shot that six machines took in turn, and finished three hours before the night.
+pub fn done_in_turn(shot: Str, frame: Int, layer: Str, took: Duration, bytes: Size) -> Entry {
+  :done(done_of(shot, frame, "node{frame.floor_mod(6)}", took, bytes, 1, layer, minute(-180)))
+}
+
+// Shot a is finished, but its fx 10 to 13 are tiny, and fx 20 and beauty 5 are empty.
+pub fn spoiled_shot() -> List<Entry> {
+  var entries: List<Entry> = [:shot(plan_of("a", 24, layers: ["fx", "beauty"]))]
+  for frame in 1..=24 {
+    for layer in ["fx", "beauty"] {
+      entries.push(match (layer, frame) {
+        ("fx", 10..=13) => done_in_turn("a", frame, layer, 4s, 2000)
+        ("fx", 20) | ("beauty", 5) => done_in_turn("a", frame, layer, 10m, 0)
+        else => done_in_turn("a", frame, layer, 10m, 40_000_000)
+      })
+    }
+  }
+
+  entries
+}
+
+// Shot b has priority 1. Its frames 1 and 6 are finished, 2 has been on a machine for an hour, 3
+// has failed three times, 4 has failed twice, and 5 is waiting.
+pub fn stuck_shot() -> List<Entry> {
+  var entries: List<Entry> = [
+    :shot(Plan { ..plan_of("b", 6), priority: 1 }),
+    done_in_turn("b", 1, "beauty", 10m, 40_000_000),
+    done_in_turn("b", 6, "beauty", 10m, 40_000_000),
+    :start(attempt_of("b", 2, "node2", at: minute(-60))),
+  ]
+  for (frame, machine) in [(3, 3), (3, 4), (3, 5), (4, 4), (4, 5)] {
+    entries.push(:failed(attempt_of("b", frame, "node{machine}", at: minute(-30))))
+  }
+
+  entries
+}

@@ -1,0 +1,53 @@
+// The renders that the operator should send to the farm again.
+import ./farm { track_of_attempt }
+import ./forecast { Forecast }
+import ./jobs { Job }
+import ./ledger { Track, track_of }
+import ./outlook { Outlook }
+
+// The frames of one layer of a shot, from the lowest.
+pub data Batch { track: Track, frames: List<Int> }
+
+// The shots are in the forecast's order, and the layers in their plan's.
+pub fn find(forecast: Forecast) -> List<Batch> {
+  under_way = renders_under_way(forecast.jobs)
+  var batches = List<Batch>()
+  for shot in forecast.shots {
+    for index, layer in shot.plan.layers {
+      track = track_of(shot.plan, layer)
+      frames = bad_frames(track, shot.plan.first, shot.layers[index], under_way)
+      if not frames.is_empty() { batches.push(Batch { track, frames }) }
+    }
+  }
+
+  batches
+}
+
+// Those with a try that doesn't look hung.
+fn renders_under_way(jobs: Map<Text, Job>) -> Map<Track, Set<Int>> {
+  var under_way = Map<Track, Set<Int>>()
+  for _, job in jobs {
+    if job.is_hung { continue }
+    under_way.get_or_insert(track_of_attempt(job.attempt), Set()).add(job.attempt.frame)
+  }
+
+  under_way
+}
+
+// A render that's suspect or keeps failing has that state however its retry is going.
+fn bad_frames(
+  track: Track,
+  first: Int,
+  outlooks: [Outlook],
+  under_way: Map<Track, Set<Int>>,
+) -> List<Int> {
+  retried = under_way.get(track)
+  var frames = List<Int>()
+  for at, outlook in outlooks {
+    if outlook.state is :suspect | :hung and retried?.has(first + at) != true {
+      frames.push(first + at)
+    }
+  }
+
+  frames
+}

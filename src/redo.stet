@@ -1,4 +1,5 @@
 // The renders that the operator should send to the farm again.
+import json
 import ./farm { track_of_attempt }
 import ./forecast { Forecast }
 import ./jobs { Job }
@@ -50,4 +51,41 @@ fn bad_frames(
   }
 
   frames
+}
+
+// A line for each batch, as in "chase_010 v2 fx 1004-1007,1012".
+pub fn lines(batches: [Batch]) -> Text {
+  var text = ""
+  for batch in batches {
+    track = batch.track
+    frames = ranges(batch.frames).map(range => range.text()).join(",")
+    text.add("{quoted_if_needed(track.shot)} v{track.version} {quoted_if_needed(track.layer)} ")
+    text.add("{frames}\n")
+  }
+
+  text
+}
+
+fn quoted_if_needed(name: Str) -> Text {
+  needs_quotes = name.has_controls() or name.char_list().any(c => c.is_space() or c == '"')
+  if needs_quotes { json.quote(name) } else { name }
+}
+
+type Range { first: Int, last: Int }
+
+fn Range.text(self) -> Text {
+  if @first == @last { "{@first}" } else { "{@first}-{@last}" }
+}
+
+fn ranges(frames: [Int]) -> List<Range> {
+  var found = List<Range>()
+  for frame in frames {
+    if edit found.last() is some(range) and range.last + 1 == frame {
+      range.last = frame
+    } else {
+      found.push(Range { first: frame, last: frame })
+    }
+  }
+
+  found
 }

@@ -2,7 +2,7 @@ import sim
 import ./entry { Entry, Plan }
 import ./farm { Farm }
 import ./queue { Policy }
-import ./samples { attempt_of, done_of, minute, plan_of, spoiled_shot, stuck_shot }
+import ./samples { attempt_of, done_in_turn, done_of, minute, plan_of, spoiled_shot, stuck_shot }
 
 fn farm_after(entries: [Entry]) -> Farm {
   var result = Farm.new()
@@ -108,4 +108,37 @@ test "the list agrees with a slow reading, on drawn nights" (_seed: u64) {
   }
 
   expect find(forecast) == expected
+}
+
+test "each batch is a line, on which two or more frames in a row make a range" {
+  expect lines(batches_after(spoiled_shot() + stuck_shot()))
+    == "b v1 beauty 2-3\na v1 fx 10-13,20\na v1 beauty 5\n"
+  expect lines([batch("a", "fx", [10, 12, 13, 20])]) == "a v1 fx 10,12-13,20\n"
+  expect lines([Batch { track: Track { shot: "c", version: 1200, layer: "fx" }, frames: [1004] }])
+    == "c v1200 fx 1004\n"
+  expect lines([]) == ""
+}
+
+test "frames can be negative" {
+  var entries: List<Entry> = [:shot(Plan { ..plan_of("big chase", 3), first: -3 })]
+  for frame in -3..=3 {
+    bytes = if frame is -2 | -1 | 2 { 0 } else { 40_000_000 }
+    entries.push(done_in_turn("big chase", frame, "beauty", 10m, bytes))
+  }
+
+  expect lines(batches_after(entries)) == "\"big chase\" v1 beauty -2--1,2\n"
+  expect lines([batch("a", "fx", [-1, 0, 1])]) == "a v1 fx -1-1\n"
+}
+
+test "a name with a space, a double quote or a control character is a JSON string" {
+  (name, written) = each(
+    ("key light", `"key light"`),
+    (`6"`, `"6\""`),
+    ("a\nb\\", `"a\nb\\"`),
+    ("\x1b[0m", `"\u001b[0m"`),
+    ("a\x7f", "\"a\x7f\""),
+    ("a\u{a0}b", "\"a\u{a0}b\""),
+    (`café/it's\1,2`, `café/it's\1,2`),
+  )
+  expect lines([batch(name, name, [1])]) == "{written} v1 {written} 1\n"
 }

@@ -18,6 +18,8 @@ const review_step = 15m
 
 pub type Page = mosaic | shot(name: Text, frame: Int) | alerts | machines | trial
 
+pub type Notice = done(Text) | problem(Text)
+
 pub type App {
   pub readonly local: Zone,
   policy: Policy,
@@ -35,6 +37,8 @@ pub type App {
   pub readonly last_bad_line: BadLine? = none,
   // Why the log can't be read just now.
   pub log_problem: Text? = none,
+  // What came of the last key, to be shown until the next.
+  pub notice: Notice? = none,
   pub page: Page = :mosaic,
   // It's a name, so that the selection stays with its shot when the order changes.
   pub selected_shot: Text? = none,

@@ -12,6 +12,7 @@ import extra/term_ui as ui
 import ./app { App, next_review }
 import ./demo
 import ./follow { Follower, Line }
+import ./redo_file { RedoFile }
 import ./replay { Replay }
 import ./view
 
@@ -23,9 +24,13 @@ data Options {
   replay: Bool,  // play the log from its start, faster than it happened
   demo: Bool,    // play a made-up night, in place of a log
   share: Bool,   // the farm divides its machines among shots of equal priority
+  // where the key r writes the renders to send again, in place of redo.txt
+  redo: cli.File?,
 } where demo == (log is none), "give either a LOG or --demo"
 
-Options is cli.Cli { log as "LOG", review as "--review HH:MM" }
+Options is cli.Cli {
+  log as "LOG", review as "--review HH:MM", redo as "--redo FILE"
+}
 
 const poll_interval = 1s
 const replay_interval = 200ms
@@ -42,14 +47,26 @@ fn poll(edit app: App, edit log: Follower) {
   app.advance_to(Clock.now())
 }
 
+fn redo_file_of(options: Options) -> RedoFile {
+  path: Path = if options.redo is some(file) { file.path() } else { "redo.txt" }
+  RedoFile.new(path, options.log?.path())
+}
+
 // A night's renders are too many to copy for each key, so the view runs without undo.
-fn run_on_screen(edit app: App, interval: Duration, keep_up: fn(edit App)) -> ui.Ending {
+fn run_on_screen(
+  edit app: App,
+  options: Options,
+  interval: Duration,
+  keep_up: fn(edit App),
+) -> ui.Ending {
+  redo = redo_file_of(options)
   (ending, received) = terminal.full_screen(time_to_stop, screen => with ScreenIo = screen.io() {
     ui.run_without_undo(
       ui.Options { theme: view.theme },
       (edit provider) => with ui.View = edit provider {
         if ui.every("keep up", interval) { keep_up(edit app) }
         view.show(edit app)
+        if ui.is_pressed(:char('r')) { app.notice = redo.write(app.forecast) }
       },
     )
   }) catch e {
@@ -69,7 +86,7 @@ fn follow_log(path: Path, local: Zone, options: Options) -> ui.Ending {
   var log = Follower.open(path) catch e { fail unreadable(e) }
   var app = new_app(options, local, Clock.now())
   poll(edit app, edit log)
-  run_on_screen(edit app, poll_interval, (edit current) => poll(edit current, edit log))
+  run_on_screen(edit app, options, poll_interval, (edit current) => poll(edit current, edit log))
 }
 
 fn read_log(path: Path) -> List<Line> {
@@ -89,7 +106,7 @@ fn replay_log(lines: [Line], local: Zone, options: Options) -> ui.Ending {
   }
 
   app.play(0s)
-  run_on_screen(edit app, replay_interval, (edit current) => current.play(replay_interval))
+  run_on_screen(edit app, options, replay_interval, (edit current) => current.play(replay_interval))
 }
 
 fn play_demo(local: Zone, options: Options) -> ui.Ending {

@@ -2,7 +2,7 @@
 import extra/term_ui as ui
 import extra/tui { Style }
 import ./alerts_page
-import ./app { App, Page }
+import ./app { App, Notice, Page }
 import ./forecast { Forecast }
 import ./machines_page
 import ./mosaic
@@ -18,6 +18,11 @@ pub const theme = ui.Theme { selection: Style { bold: true, underline: true } }
 const warning = Style { color: :red, bold: true }
 
 pub fn show(edit app: App) {
+  ui.intercept_keys(event => {
+    if event is :key(_, _) { app.notice = none }
+    false
+  })
+
   if app.page is :trial { app.forecast_trial() }
   ui.with_size((screen_width, screen_height) => ui.column(height: :fill, padding: (1, 0), () => {
     show_headline(app)
@@ -26,6 +31,7 @@ pub fn show(edit app: App) {
     ui.separator()
     show_page(edit app, screen_width, screen_height)
     ui.separator()
+    if app.notice is some(notice) { show_notice(notice) }
     strip.show_legend()
     ui.label("{page_keys(app.page, app.forecast.has_late_shot())}  +/- review  q quit", Style {
       dim: true,
@@ -45,7 +51,7 @@ table page_keys(page: Page, has_late_shot: Bool) -> Str {
   :mosaic     | false => "Enter open  w worst first  a alerts  m machines"
   :mosaic     | true  => "t trial  Enter open  w worst first  a alerts  m machines"
   :machines   | _     => "Esc back"
-  :alerts     | _     => "Enter open  Esc back"
+  :alerts     | _     => "Enter open  r write redo list  Esc back"
   :trial      | _     => "f to front  b to back  s suggest  c clear  Esc leave"
   :shot(_, _) | _     => "←/→ frame  [/] by ten  n next bad frame  Esc back"
 }
@@ -135,6 +141,14 @@ fn show_replay(edit replay: Replay) {
   if ui.is_pressed(:char(' ')) { replay.is_paused = not replay.is_paused }
   if ui.is_pressed(:char('<')) { replay.change_pace(-1) }
   if ui.is_pressed(:char('>')) { replay.change_pace(1) }
+}
+
+// It wraps, so that a long path can't hide the reason.
+fn show_notice(notice: Notice) {
+  match notice {
+    :done(text) => ui.text(text, Style { color: :green, bold: true })
+    :problem(text) => ui.text(text, warning)
+  }
 }
 
 // Says when the forecast may be wrong because some of the log is missing from it.

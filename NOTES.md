@@ -91,4 +91,4 @@ The redo list:
 - A name is written as a JSON string if it has a space, a double quote or a control character. Any of Unicode's spaces counts, such as a no-break one.
 - The file is replaced whole, even by an empty list, and a write that fails leaves the old list. Its folder is never made.
 - `r` refuses to write over the log, by any name, since rule 7 comes first.
-- What `r` says stays until the next key, which also does its usual job.
+- What `r` says stays until the next key, which also does its usual job. Ctrl-L, which only redraws the screen, leaves it.

@@ -47,6 +47,7 @@ test "r writes the redo list from any page, and says so until the next key" with
     expect read_file("redo.txt") is none
     expect press(program, "r", 10s).contains("Wrote 6 renders to redo.txt")
     expect read_file("redo.txt") == spoiled_lines
+    expect press(program, "\x0c").contains("Wrote 6 renders to redo.txt")
     expect not press(program, next_key).contains("Wrote")
   })
 }

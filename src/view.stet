@@ -19,7 +19,8 @@ const warning = Style { color: :red, bold: true }
 
 pub fn show(edit app: App) {
   ui.intercept_keys(event => {
-    if event is :key(_, _) { app.notice = none }
+    // Ctrl-L only asks for the same screen again.
+    if event is :key(_, _) and event != :key(:char('l'), :ctrl) { app.notice = none }
     false
   })
 

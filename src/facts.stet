@@ -54,3 +54,11 @@ pub spec fn Facts.is_shown_by(self, plan: Plan, frame: Int, outlook: Outlook) ->
 pub spec fn Facts.is_layer_shown_by(self, track: Track, first: Int, outlooks: [Outlook]) -> Bool {
   every at, outlook in outlooks { standing_shown(outlook) == @standing(track, first + at) }
 }
+
+// Whether there's a true outlook for each of the plan's layers and frames.
+pub spec fn Facts.are_layers_shown_by(self, plan: Plan, layers: [List<Outlook>]) -> Bool {
+  layers.size == plan.layers.size and every index, layer in layers {
+    layer.size == plan.last + 1 - plan.first
+      and @is_layer_shown_by(track_of(plan, plan.layers[index]), plan.first, layer)
+  }
+}

@@ -53,12 +53,7 @@ type Planner {
 // A shot's forecast, before the renders that wait for a machine have their times.
 type Draft { plan: Plan, layers: List<List<Outlook>> }
 
-spec fn Draft.is_true_to(self, facts: Facts) -> Bool {
-  @layers.size == @plan.layers.size and every index, layer in @layers {
-    layer.size == @plan.last + 1 - @plan.first
-      and facts.is_layer_shown_by(track_of(@plan, @plan.layers[index]), @plan.first, layer)
-  }
-}
+spec fn Draft.is_true_to(self, facts: Facts) -> Bool { facts.are_layers_shown_by(@plan, @layers) }
 
 // A shot is ready exactly when every frame is clean. Otherwise it's watchable exactly when it's
 // expected by the review, and no frame has a layer that's suspect or stuck.
@@ -143,6 +138,8 @@ pub fn Forecast.of(
     any shot in result.shots { shot.plan == plan }
   }
 
+  claim result.shots.all_distinct(shot => shot.plan.shot)
+
   claim every shot in result.shots {
     current_line(farm.log, shot.plan.shot) is some(line)
       and Plan { ..shot.plan, at: line.at } == line
@@ -167,6 +164,12 @@ pub fn Forecast.of(
 
   claim every shot in result.shots {
     shot.is_true_to(Facts { ledger: farm.ledger, costs: result.costs, jobs: result.jobs }, review)
+  }
+
+  claim every shot in result.shots {
+    Facts { ledger: farm.ledger, costs: result.costs, jobs: result.jobs }.are_layers_shown_by(
+      shot.plan, shot.layers,
+    )
   }
 
   costs = Costs.of(farm.ledger)
@@ -350,6 +353,7 @@ fn Planner.forecast_shot(
   proved require draft.is_true_to(facts)
   claim result.plan == draft.plan
   claim result.is_true_to(facts, @review)
+  claim facts.are_layers_shown_by(result.plan, result.layers)
 
   @fill_in_times(edit draft, booking.ends)
   prove draft.is_true_to(facts)

@@ -32,6 +32,13 @@ Options is cli.Cli {
   log as "LOG", review as "--review HH:MM", redo as "--redo FILE"
 }
 
+// No file is written unless r is pressed.
+claim before io.save(_, _, _) {
+  last ui.is_pressed(key, _, _) returned true and key == :char('r')
+}
+
+claim never uses files except [files.read, io.save]
+
 const poll_interval = 1s
 const replay_interval = 200ms
 

@@ -1,24 +1,84 @@
 // The renders that the operator should send to the farm again.
+part proofs/redo
+
 import json
-import ./farm { track_of_attempt }
-import ./forecast { Forecast }
+import ./entry { Plan }
+import ./facts { Facts, standing_shown }
+import ./farm { Farm, track_of_attempt }
+import ./forecast { Forecast, ShotForecast }
 import ./jobs { Job }
 import ./ledger { Track, track_of }
 import ./outlook { Outlook }
+import ./queue { Policy }
 
 // The frames of one layer of a shot, from the lowest.
 pub data Batch { track: Track, frames: List<Int> }
 
 // The shots are in the forecast's order, and the layers in their plan's.
 pub fn find(forecast: Forecast) -> List<Batch> {
+  claim every track: Track, frame: Int {
+    is_listed(result, track, frame)
+      == (not is_being_tried(forecast.jobs, track, frame)
+        and any shot in forecast.shots { shows_bad(shot, shot.plan.layers.size, track, frame) })
+  }
+
+  claim every batch in result { ascends(batch.frames) }
+  claim if forecast.shots.all_distinct(shot => shot.plan.shot) {
+    result.all_distinct(batch => batch.track)
+  }
+
   under_way = renders_under_way(forecast.jobs)
   var batches = List<Batch>()
-  for shot in forecast.shots {
-    for index, layer in shot.plan.layers {
-      track = track_of(shot.plan, layer)
-      frames = bad_frames(track, shot.plan.first, shot.layers[index], under_way)
-      if not frames.is_empty() { batches.push(Batch { track, frames }) }
+  for at, shot in forecast.shots {
+    invariant every track: Track, frame: Int {
+      is_listed(batches, track, frame)
+        == (not has_frame(under_way, track, frame) and any done in forecast.shots[..at] {
+          shows_bad(done, done.plan.layers.size, track, frame)
+        })
     }
+
+    invariant every batch in batches {
+      ascends(batch.frames)
+        and any done in forecast.shots[..at] { done.plan.shot == batch.track.shot }
+    }
+
+    invariant if forecast.shots.all_distinct(it => it.plan.shot) {
+      batches.all_distinct(batch => batch.track)
+    }
+
+    batches.append(find_in_shot(shot, under_way))
+  }
+
+  batches
+}
+
+fn find_in_shot(shot: ShotForecast, under_way: Map<Track, Set<Int>>) -> List<Batch> {
+  claim every track: Track, frame: Int {
+    is_listed(result, track, frame)
+      == (not has_frame(under_way, track, frame)
+        and shows_bad(shot, shot.plan.layers.size, track, frame))
+  }
+
+  claim every batch in result { ascends(batch.frames) and batch.track.shot == shot.plan.shot }
+  claim result.all_distinct(batch => batch.track)
+
+  var batches = List<Batch>()
+  for index, layer in shot.plan.layers {
+    invariant every track: Track, frame: Int {
+      is_listed(batches, track, frame)
+        == (not has_frame(under_way, track, frame) and shows_bad(shot, index, track, frame))
+    }
+
+    invariant every batch in batches {
+      ascends(batch.frames)
+        and any done in 0..index { batch.track == track_of(shot.plan, shot.plan.layers[done]) }
+    }
+
+    invariant batches.all_distinct(batch => batch.track)
+
+    track = track_of(shot.plan, layer)
+    frames = bad_frames(track, shot.plan.first, shot.layers[index], under_way)
+    if not frames.is_empty() { batches.push(Batch { track, frames }) }
   }
 
   batches
@@ -26,8 +86,22 @@ pub fn find(forecast: Forecast) -> List<Batch> {
 
 // Those with a try that doesn't look hung.
 fn renders_under_way(jobs: Map<Text, Job>) -> Map<Track, Set<Int>> {
+  claim every track: Track, frame: Int {
+    has_frame(result, track, frame) == is_being_tried(jobs, track, frame)
+  }
+
   var under_way = Map<Track, Set<Int>>()
   for _, job in jobs {
+    invariant every track: Track, frame: Int {
+      if has_frame(under_way, track, frame) { is_being_tried(jobs, track, frame) }
+    }
+
+    invariant every name, other in jobs {
+      if not _rest.has(name) and not other.is_hung {
+        has_frame(under_way, track_of_attempt(other.attempt), other.attempt.frame)
+      }
+    }
+
     if job.is_hung { continue }
     under_way.get_or_insert(track_of_attempt(job.attempt), Set()).add(job.attempt.frame)
   }
@@ -42,6 +116,13 @@ fn bad_frames(
   outlooks: [Outlook],
   under_way: Map<Track, Set<Int>>,
 ) -> List<Int> {
+  claim every frame: Int {
+    result.has(frame)
+      == (is_shown_bad(outlooks, frame - first) and not has_frame(under_way, track, frame))
+  }
+
+  claim ascends(result)
+
   retried = under_way.get(track)
   var frames = List<Int>()
   for at, outlook in outlooks {
@@ -78,8 +159,22 @@ fn Range.text(self) -> Text {
 }
 
 fn ranges(frames: [Int]) -> List<Range> {
+  claim every frame: Int { frames.has(frame) == is_covered(result, frame) }
+
+  // No two ranges overlap, or even touch.
+  claim if ascends(frames) {
+    every i in 1..result.size { result[i - 1].last + 1 < result[i].first }
+  }
+
   var found = List<Range>()
-  for frame in frames {
+  for at, frame in frames {
+    invariant every range in found { range.first <= range.last }
+    invariant if at == 0 { found.is_empty() } else { found.last()?.last == frames[at - 1] }
+    invariant every other: Int { frames[..at].has(other) == is_covered(found, other) }
+    invariant if ascends(frames) {
+      every i in 1..found.size { found[i - 1].last + 1 < found[i].first }
+    }
+
     if edit found.last() is some(range) and range.last + 1 == frame {
       range.last = frame
     } else {

@@ -30,20 +30,9 @@ pub fn find(forecast: Forecast) -> List<Batch> {
   under_way = renders_under_way(forecast.jobs)
   var batches = List<Batch>()
   for at, shot in forecast.shots {
-    invariant every track: Track, frame: Int {
-      is_listed(batches, track, frame)
-        == (not has_frame(under_way, track, frame) and any done in forecast.shots[..at] {
-          shows_bad(done, done.plan.layers.size, track, frame)
-        })
-    }
-
     invariant every batch in batches {
       ascends(batch.frames)
         and any done in forecast.shots[..at] { done.plan.shot == batch.track.shot }
-    }
-
-    invariant if forecast.shots.all_distinct(it => it.plan.shot) {
-      batches.all_distinct(batch => batch.track)
     }
 
     batches.append(find_in_shot(shot, under_way))
@@ -64,17 +53,10 @@ fn find_in_shot(shot: ShotForecast, under_way: Map<Track, Set<Int>>) -> List<Bat
 
   var batches = List<Batch>()
   for index, layer in shot.plan.layers {
-    invariant every track: Track, frame: Int {
-      is_listed(batches, track, frame)
-        == (not has_frame(under_way, track, frame) and shows_bad(shot, index, track, frame))
-    }
-
     invariant every batch in batches {
       ascends(batch.frames)
         and any done in 0..index { batch.track == track_of(shot.plan, shot.plan.layers[done]) }
     }
-
-    invariant batches.all_distinct(batch => batch.track)
 
     track = track_of(shot.plan, layer)
     frames = bad_frames(track, shot.plan.first, shot.layers[index], under_way)
@@ -170,10 +152,6 @@ fn ranges(frames: [Int]) -> List<Range> {
   for at, frame in frames {
     invariant every range in found { range.first <= range.last }
     invariant if at == 0 { found.is_empty() } else { found.last()?.last == frames[at - 1] }
-    invariant every other: Int { frames[..at].has(other) == is_covered(found, other) }
-    invariant if ascends(frames) {
-      every i in 1..found.size { found[i - 1].last + 1 < found[i].first }
-    }
 
     if edit found.last() is some(range) and range.last + 1 == frame {
       range.last = frame

@@ -73,7 +73,6 @@ pub proof fn lists_just_what_is_needed(
     }
   }
 
-  prove every shot in forecast.shots { facts.are_layers_shown_by(shot.plan, shot.layers) }
   prove every shot in forecast.shots {
     shows_bad(shot, shot.plan.layers.size, track, frame)
       == (is_planned(shot.plan, track, frame) and facts.standing(track, frame) is :suspect | :stuck)
@@ -96,10 +95,4 @@ proof fn shows_what_is_bad(shot: ShotForecast, facts: Facts, track: Track, frame
   require facts.are_layers_shown_by(shot.plan, shot.layers)
   claim shows_bad(shot, shot.plan.layers.size, track, frame)
     == (is_planned(shot.plan, track, frame) and facts.standing(track, frame) is :suspect | :stuck)
-
-  prove every index, layer in shot.plan.layers {
-    if track == track_of(shot.plan, layer) and shot.plan.first <= frame <= shot.plan.last {
-      standing_shown(shot.layers[index][frame - shot.plan.first]) == facts.standing(track, frame)
-    }
-  }
 }

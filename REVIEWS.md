@@ -38,7 +38,7 @@ Unless it says otherwise, it's 14:00, the review is at 19:00, the log is live, a
 ### For the owner to decide
 These follow the written rules, or are gaps that were already known, but they could hurt.
 
-1. **With two or three broken machines, the redo list can lack half of the spoiled renders.** On 12 simulated nights of 24 machines, some wrote 2 kB in 4 s for 20 minutes. With one broken machine, all 513 were listed. With two or three, 1,085 of 2,773 weren't, and one shot of 87 spoiled frames was "ready". Every miss was in a run at the start or end of a layer, or a whole layer, which README.md gives as limits. But a broken machine is so quick that these are the usual case. Should a machine that's caught in one place be doubted for its other tiny renders?
+1. **With two or three broken machines, the redo list can lack half of the spoiled renders.** On 12 simulated nights of 24 machines, some wrote 2 kB in 4 s for 20 minutes. With one broken machine, all 513 were listed. With two or three, 1,085 of 2,773 weren't, and two shots with spoiled layers were "ready". Every miss was in a run at the start or end of a layer, or a whole layer, which README.md gives as limits. But a broken machine is so quick that these are the usual case. Should a machine that's caught in one place be doubted for its other tiny renders?
 2. **Spoiling a listed render again can take it off the list.** Frames 1 to 10 of 24 are tiny, from one machine, and all are listed. If two broken machines take the retries in turn, and all are tiny again, only 1 and 10 are listed. The other eight show as good until those two are mended.
 3. **A hung render leaves the list once it's killed.** If the kill logs a first or second `failed` line, or the machine starts other work, the render counts as waiting and its shot is "on time". That's only true if the farm retries it by itself. An operator who kills first and presses `r` second won't get it.
 4. **A real lull is listed for ever.** Three light frames between two effects are on the list again after each identical retry, and their shot stays at CHECK. There's no way to accept them.

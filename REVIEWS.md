@@ -47,3 +47,53 @@ These follow the written rules, or are gaps that were already known, but they co
 7. **Nothing looks hung while every finished render is suspect.** With one empty render and nothing else finished, a try that had run for three hours raised no alert, and wasn't listed.
 8. **`r` overwrites a rotated log** if `--redo` names it, as in `--redo night.log.1`, even while that file is still being followed.
 9. **`s` can freeze the screen on a very long queue.** It took 50 s with `--share`, 3,000 shots and 2,000 machines.
+
+## 2027-01-09, at ede31ed
+A second review, of what the first left alone: machine ratings, forecast times, what `s` says, the log's syntax, clocks and the smaller pages. I ran a release build in a terminal, and found three bugs. The code hasn't changed since the review above, so its four still stand.
+
+What I tried that worked:
+- 40 simulated nights of 24 machines with known speeds. Frames were handed out in order, by layer, every tenth first, shuffled or in fives, with and without `start` lines. Every rating was within 12%, and nothing looked hung. Times without `~` were within 32 minutes, except in fives (point 4).
+- Offsets and nanoseconds in times, CRLF, a byte order mark, and extra fields that are nested, repeated or huge. A log that's written three bytes at a time, and one that's deleted and comes back.
+- Names with escape codes, line breaks and wide or combining characters. Tab and `c` in a trial of 40 shots, and scrolling 12 layers.
+- Reviews across both changes of the clocks and a skipped day, apart from bug 3.
+- Keys while the log keeps growing. At 900,000 renders, 30 presses of ↓ were answered in 7 s.
+
+### Bugs, worst first
+Unless it says otherwise, the review is five hours off, the log is live, shots are at version 1 with the one layer fx, and a render is 40 MB in 10 minutes.
+
+**1. Two machines that each had one slow stretch are both rated slow, which hides a hang.**
+- Input: four shots were finished 70 minutes ago. Each machine took three frames in a row, in this order from frame 1. Those marked * took 30 minutes a frame.
+
+      a: m1 m2
+      b: m1* m3 m4
+      c: m4 m3 m2*
+      d: m1 m2 m3
+
+  Shot e has frames 1 and 2. m2 started frame 2 an hour ago, and m3 has just finished frame 1.
+- Right: every machine is 1.0×, e is STUCK, and `r` writes `e v1 fx 2`. That's what happens if either stretch is given the usual time. m1 is slow only in b and m2 only in c, and in d all three keep pace. See rule 3, and SPEC.md on slow stretches. NOTES.md lets a machine be slow for keeping pace with a slow one, but here neither is slow in two shots to begin with.
+- Seen: m1 and m2 are both 3.0×, "judged on 3 shots". e is "on time", with no alert and an empty redo list.
+- It's rare. It came up in 6 of 30,000 random small farms whose machines were all alike, and had one slow stretch each at most.
+
+**2. A log that's corrected in place isn't read again, if its length stays the same.**
+- Input: shot a has frames 1 to 3, and three `done` lines follow its `shot` line. While the program runs, write the same file again with `"last": 9` for `"last": 3`, as an editor that saves in place would.
+- Right: 3/9, on time. NOTES.md says that a rewritten log is read from its top. That's what happens if the same text is renamed over the log, and an edit to `"last": 19` is seen too.
+- Seen: still 3/3 ready, with no warning, even after more lines are appended.
+
+**3. On the night that the clocks go back, the review can be a day late.** This is minor, since the review has to be in the repeated hour.
+- Input: `TZ=Europe/London`, `--replay --review 01:30`, and a log whose first line is at `2026-10-25T00:45:00Z`, which is the first 01:45 of that night.
+- Right: 45 minutes to go. NOTES.md says that the review is the first time that the local clock shows 01:30 after that line.
+- Seen: "the Mon 01:30 review", and "24h 45m to go".
+
+### For the owner to decide
+These follow the written rules, or the rules can be read either way, but they could hurt.
+
+1. **The renders on the redo list get no time in the forecast, if they're suspect.** On two machines, with the review 90 minutes off, a has 12 empty renders, and b, behind it, has 12 waiting. b is "on time" at 60 minutes, even after `r`. With a's 12 counted as waiting, b is LATE at 120. The log has no line for a render that's been sent again, so b's time only slips as each retry starts. And a's time stays in the past, so nothing says whether redoing it can make the review. Hung renders are booked as if restarted. Should suspect ones be?
+2. **`s` can say "No safe change saves a late shot" when one key does.** On two machines, with the review two hours off, calm has 12 renders waiting, and hero, behind it, has one of 90 minutes. `s` gives that message. `f` on hero gives "2 of 2 shots watchable", with hero on time and calm tight. The ticket's "fits" only tries sending other late shots back, but the operator will take the message at its word.
+3. **When an effect begins, healthy renders look hung and go on the redo list.** Frames 1 to 20 are truly light, at 2 kB in 4 s, and all four machines are six minutes into frames 21 to 24. The screen says "0 of 4 machines working", the next shot has no ETA, and `r` lists 21-24. An operator who kills and resends them starts the same wait again. Should it count that every machine in the stretch is overdue together?
+4. **A farm that hands out frames in batches is promised too much.** With five frames to a batch, all 18 times without `~` were early, by up to two hours. NOTES.md says that the farm is assumed to go frame by frame, but README.md doesn't warn of it.
+5. **A version whose `shot` line was lost raises no alert until one of its renders finishes.** With version 1 finished, and every frame of version 2 failed three times, the row says "v1 ready" and the alerts say "Nothing needs attention". NOTES.md says that an unannounced version's renders raise an alert. A finished render of a layer that wasn't announced raises none either.
+6. **A `done` line that's dated a second after its machine's next `start` hides that job.** A farm could log so if it stamps `done` once the file is copied. A try that had run for two hours was then shown as waiting, its shot was "on time", and `r` left it out.
+7. **A bad last line with no line break isn't reported in a live log,** even if it's a whole JSON object, though a good one is taken at once. A `shot` line for version 2 with its frames the wrong way round left "v1 ready", with no warning. See rule 7.
+8. **A replay's review goes by the log's first line, however old that is.** If that's from 08:30 on the day before, the night is judged against that day's 09:00, and it takes 96 presses of `+` to put right.
+9. **Long layer and machine names look alike.** A shot's page shows `char_hero_beauty` and `char_hero_shadow` both as `char_hero…`. The machines page cuts names at 24 columns, which loses the slot in `render-london-rack04-node17-slot2`.
+10. **A narrow screen loses the strip and the verdict before the name.** With a 23-letter name and 1,000 frames, the strip is gone at 52 columns, and CHECK is gone at 40. The alert still shows.

@@ -3,6 +3,7 @@ import time { TimeOfDay }
 import zone { Zone }
 import ./entry { Entry, RenderTime }
 import ./follow { BadLine }
+import ./redo
 import ./samples { attempt_of, done_of, minute, plan_of }
 
 const down = "\x1b[B"
@@ -308,6 +309,7 @@ table time_and_size(kind: u8) -> (Duration, Size)? {
   'L'  => (4s, 8_000_000)
   'l'  => (149s, 7_999_999)
   's'  => (150s, 2000)
+  'S'  => (600s, 2000)
   else => none
 }
 
@@ -518,6 +520,34 @@ test "a retry is suspect only under a fifth of the size and a quarter of the tim
   app.log_again(1, 10m, 40_000_000, minute(0))
   app.log_again(1, took, bytes, minute(1))
   expect chase_row(app) == row
+}
+
+// What r would write.
+fn redo_list(app: App) -> Text { redo.lines(redo.find(app.forecast)) }
+
+test "a render of a cheap layer is suspect under a hundredth of the size, however long it took" {
+  (took, bytes, is_suspect) =
+    each((30s, 2000, true), (110s, 49_999, true), (30s, 50_000, false), (27s, 50_000, true))
+  var log: List<Entry> = [:shot(plan_of("chase", 24))]
+  for frame in 1..=24 {
+    (time, size) = if frame == 10 { (took, bytes) } else { (110s, 5_000_000) }
+    log.push(:done(done_of("chase", frame, "m{frame % 6}", time, size)))
+  }
+
+  app = night_of(log)
+  expect chase_row(app).ends_with(if is_suspect { "24/24 CHECK" } else { "24/24 ready" })
+  expect redo_list(app) == if is_suspect { "chase v1 beauty 10\n" } else { "" }
+}
+
+test "a run that's nearly blank is suspect though it took its time, unless it begins the shot" {
+  expect redo_list(chase_night(".........SSSSSSSS.......")) == "chase v1 beauty 10-17\n"
+  expect chase_row(chase_night("SSSSSSSSSSSS............")).ends_with("24/24 ready")
+}
+
+test "so is a whole shot that's nearly blank, as a retry or as a new version" {
+  var app = chase_night(".".repeat(24))
+  app.render_chase("S".repeat(24), version: each(1, 2))
+  expect chase_row(app) == "???????????????????????? 24/24 CHECK"
 }
 
 // The number of machines that are working, and then the first shot's time and verdict.

@@ -37,7 +37,7 @@ pub proof fn no_false_promise(
   // Nor if this render looks spoiled, however many frames and machines are involved.
   claim if shot.verdict.is_watchable { not forecast.costs.has_spoiled(farm.ledger, track, frame) }
 
-  // Nor if it's tiny and fast beside any `done` line for it, however many retries ago that was.
+  // Nor if it's far below any `done` line for it, however many retries ago that was.
   claim if shot.verdict.is_watchable and farm.ledger.render(track, frame) is some(render) {
     every done: Done {
       if farm.log.has(:done(done)) and is_for(done, track, frame) {

@@ -4,8 +4,20 @@ import ./speeds { Speeds }
 import ./suspects { Suspects, is_among }
 
 // Under a fifth of the size and a quarter of the time, corrected for machine speed.
-pub spec fn falls_far_below(render: Render, other: Render, speeds: Speeds) -> Bool {
+spec fn is_tiny_and_fast(render: Render, other: Render, speeds: Speeds) -> Bool {
   render.bytes * 5 < other.bytes and speeds.cost(render) * 4 < speeds.cost(other)
+}
+
+// Under a hundredth of the size, however long it took.
+spec fn is_nearly_blank(render: Render, other: Render) -> Bool { render.bytes * 100 < other.bytes }
+
+pub spec fn falls_far_below(render: Render, other: Render, speeds: Speeds) -> Bool {
+  is_tiny_and_fast(render, other, speeds) or is_nearly_blank(render, other)
+}
+
+pub spec fn falls_far_below_both(render: Render, a: Render, b: Render, speeds: Speeds) -> Bool {
+  (is_tiny_and_fast(render, a, speeds) and is_tiny_and_fast(render, b, speeds))
+    or (is_nearly_blank(render, a) and is_nearly_blank(render, b))
 }
 
 // Whether these two are around a dip, and the render is in it and far below both.
@@ -17,8 +29,7 @@ pub spec fn falls_between(
   speeds: Speeds,
 ) -> Bool {
   before.frame < render.frame < after.frame
-    and falls_far_below(render, before, speeds)
-    and falls_far_below(render, after, speeds)
+    and falls_far_below_both(render, before, after, speeds)
     and every frame, other in renders {
       if before.frame < frame < after.frame { other.bytes * 5 < min(before.bytes, after.bytes) }
     }

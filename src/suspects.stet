@@ -11,8 +11,8 @@ part proofs/suspects
 import ./ledger { Ledger, Render, Track }
 import ./speeds { Series, Speeds }
 import ./spoiled {
-  falls_between, falls_far_below, falls_in_a_dip, falls_since_earlier, is_newest_trusted,
-  looks_spoiled,
+  falls_between, falls_far_below, falls_far_below_both, falls_in_a_dip, falls_since_earlier,
+  is_newest_trusted, looks_spoiled,
 }
 
 const witnesses_on_each_side = 3

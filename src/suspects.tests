@@ -52,8 +52,11 @@ test "a lone machine is compared with itself" {
 
 const frames_in_shot = 16
 
-// These lie on both sides of a fifth, and of a quarter, of each other.
-const drawn_sizes = [0, 2000, 2000, 100_000, 7_999_999, 8_000_000, 40_000_000, 300_000_000]
+// These lie on both sides of a hundredth, a fifth and a quarter of each other.
+const drawn_sizes = [
+  0, 2000, 2000, 100_000, 399_999, 400_000, 7_999_999, 8_000_000, 40_000_000, 300_000_000,
+]
+
 const drawn_times = [0s, 4s, 4s, 30s, 60s, 149s, 150s, 600s, 3000s]
 
 // How long each machine takes, in halves of the drawn time.
@@ -109,8 +112,10 @@ fn farm_after(night: [Done]) -> Farm {
 
 fn forecast_of(farm: Farm) -> Forecast { Forecast.of(farm, minute(5), minute(6000)) }
 
-fn is_far_below(render: Render, other: Render, speeds: Speeds) -> Bool {
-  render.bytes * 5 < other.bytes and speeds.cost(render) * 4 < speeds.cost(other)
+fn is_far_below(render: Render, others: [Render], speeds: Speeds) -> Bool {
+  others.all(other => render.bytes * 100 < other.bytes) or others.all(other => {
+    render.bytes * 5 < other.bytes and speeds.cost(render) * 4 < speeds.cost(other)
+  })
 }
 
 fn lower_median<T: Copy + Ordered>(values: [T]) -> T { values.sorted()[(values.size - 1) / 2] }
@@ -193,8 +198,8 @@ fn suspicion_among(render: Render, nearest: [Render], speeds: Speeds) -> Suspici
   if render.bytes == 0 { return :empty }
   if not is_tiny_among(render, nearest) { return none }
   cost = lower_median(nearest.map(other => speeds.cost(other)))
-  if speeds.cost(render) * 4 >= cost { return none }
   bytes = lower_median(nearest.map(other => other.bytes))
+  if speeds.cost(render) * 4 >= cost and render.bytes * 100 >= bytes { return none }
   :tiny_and_fast(speeds.rating(render.machine).time_for(cost), bytes)
 }
 
@@ -205,10 +210,12 @@ fn first_suspicion(render: Render, nearest: Nearest, speeds: Speeds) -> Suspicio
 // Tries every run that the render is part of.
 fn is_spoiled_in_dip(track: Map<Int, Render>, render: Render, speeds: Speeds) -> Bool {
   renders = track.values()
-  bounds = renders.filter(other => is_far_below(render, other, speeds))
+  bounds = renders.filter(other => is_far_below(render, [other], speeds))
   bounds.any(before => bounds.any(after => {
     run = renders.filter(other => before.frame < other.frame < after.frame)
-    run.has(render) and run.all(other => other.bytes * 5 < min(before.bytes, after.bytes))
+    run.has(render)
+      and run.all(other => other.bytes * 5 < min(before.bytes, after.bytes))
+      and is_far_below(render, [before, after], speeds)
   }))
 }
 
@@ -225,7 +232,7 @@ fn newest_sound_before(ledger: Ledger, track: Track, frame: Int, costs: Costs) -
 
 fn is_spoiled_since_earlier(ledger: Ledger, track: Track, render: Render, costs: Costs) -> Bool {
   newest_sound_before(ledger, track, render.frame, costs) is some(other)
-    and is_far_below(render, other, costs.speeds)
+    and is_far_below(render, [other], costs.speeds)
 }
 
 // Reads the whole night again for the frame's other tries that the render is far below.
@@ -234,7 +241,7 @@ fn far_better_tries(night: [Done], track: Track, render: Render, speeds: Speeds)
     .filter(done => Track { shot: done.shot, version: done.version, layer: done.layer } == track)
     .filter(done => done.frame == render.frame)
     .map(done => Render { ..render, machine: done.machine, took: done.seconds, bytes: done.bytes })
-    .filter(other => is_far_below(render, other, speeds))
+    .filter(other => is_far_below(render, [other], speeds))
 }
 
 fn is_spoiled(night: [Done], ledger: Ledger, track: Track, render: Render, costs: Costs) -> Bool {

@@ -81,8 +81,7 @@ spec fn keeps_all(before: Map<Track, Suspects>, after: Map<Track, Suspects>) -> 
 spec fn Lineup.flags_dip(self, dip: Dip, suspects: Suspects, speeds: Speeds) -> Bool {
   if is_dip(@renders, dip.before, dip.after) {
     every index in dip.before + 1..dip.after {
-      if speeds.cost(@renders[index]) * 4
-          < min(speeds.cost(@renders[dip.before]), speeds.cost(@renders[dip.after])) {
+      if falls_far_below_both(@renders[index], @renders[dip.before], @renders[dip.after], speeds) {
         suspects.has(@renders[index].frame)
       }
     }
@@ -250,8 +249,8 @@ spec fn Lineup.flags_falls(
 ) -> Bool {
   every render in @renders {
     if earlier.get(render.frame) is some(usual)
-        and render.bytes * 5 < usual.bytes
-        and speeds.cost(render) * 4 < usual.cost {
+        and (render.bytes * 100 < usual.bytes
+          or (render.bytes * 5 < usual.bytes and speeds.cost(render) * 4 < usual.cost)) {
       suspects.has(render.frame)
     }
   }

@@ -14,13 +14,14 @@ There are none.
 8. A shot with a render that the rule for dips or the rule for earlier versions describes is never called watchable, however many frames and machines are involved.
 9. A suspect render is never used to estimate another frame, and never makes its machine look fast.
 10. A shot is never promised while a missing render of it has failed three times, and no promise rests on giving new work to a failing machine.
-11. No run of tiny, fast retries of a full render ever leaves its shot watchable.
+11. No run of tiny and fast, or nearly blank, retries of a full render ever leaves its shot watchable.
 12. The headline never counts a shot as watchable at the review if its time is later.
 13. A trial shows exactly what the mosaic would if the log gave those priorities, and never changes what any other page shows.
 14. A suggestion, when it's made, never turns a shot LATE.
 15. Every rule about what may be promised also holds with `--share`, and in a trial.
 16. The redo list has each render that needs sending again once, and no other.
 17. No file is written unless `r` is pressed.
+18. No shot is watchable with a render under a hundredth of the size of what any of the rules for suspects holds it against.
 
 ## Other rules
 The log:
@@ -59,12 +60,13 @@ Alerts:
 - A render looks hung after three times its estimate for that machine (ten times, with no neighbors), once it's also five minutes over. Until something has finished, nothing looks hung.
 - A shot with renders that keep failing gets one "failing" alert. It gives the first of them, by frame and then by layer, its failures, and how many more there are.
 - A hung job is needed while its render is missing or suspect and no other machine is getting on with it. Otherwise its alert says "not needed now".
-- A render is suspect if its output is empty, or if it's under a fifth of the size and a quarter of the time of the nearest frames from other machines. It counts as complete, but its shot isn't called watchable until it's rendered again.
+- A render is far below another if it's under a fifth of the size and a quarter of the time, or under a hundredth of the size however long it took.
+- A render is suspect if its output is empty, or if it's far below the nearest frames from other machines. It counts as complete, but its shot isn't called watchable until it's rendered again.
 - The nearest frames are the nearest render from each of three other machines, on each side. Their size and their time are each the lower median.
 - A layer that one machine rendered alone is compared with itself, three renders on each side. If that machine has written tiny files, it's also compared with the same layer elsewhere: of the first full-sized render in each shot and version that several machines shared, the lower median by size. A tiny file still counts against its machine once the frame has been rendered again.
-- Among the finished renders of a layer and version, in frame order, a run is a dip if each is under a fifth of the size of both the render before the run and the one after it. A render in a dip is suspect if it also took under a quarter of the time of both.
-- A render is suspect if it's under a fifth of the size and a quarter of the time of the same frame and layer in the newest earlier version that has it, passing over versions where it's suspect too. Renders that were replaced in those versions don't count. The owner wants them to, in a later ticket.
-- A render is suspect if it's under a fifth of the size and a quarter of the time of any render that it replaced, of the same frame, layer and version, however many retries ago.
+- Among the finished renders of a layer and version, in frame order, a run is a dip if each is under a fifth of the size of both the render before the run and the one after it. A render in a dip is suspect if it also took under a quarter of the time of both, or is under a hundredth of the size of both.
+- A render is suspect if it's far below the same frame and layer in the newest earlier version that has it, passing over versions where it's suspect too. Renders that were replaced in those versions don't count. The owner wants them to, in a later ticket.
+- A render is suspect if it's far below any render that it replaced, of the same frame, layer and version, however many retries ago.
 - For the usual size and time, an alert gives those of the nearest frames if they make the render suspect. Otherwise it gives the smaller size and the smaller time of the two around the dip, and where dips nest, that's the widest one that makes it suspect. Failing both, it gives the earlier version's, and failing that, those of the largest replaced render that makes it suspect.
 - Times are corrected for machine speed. A render that's small enough to be suspect is first judged by ratings that leave out all such renders, so that spoiled frames can't excuse each other. If it's suspect by those, the final ratings don't clear it. If it's cleared it counts toward the ratings, unless it's tiny beside the nearest frames.
 

@@ -56,7 +56,7 @@ fn result(finished: Render) -> Text {
 pub fn suspect_result(finished: Render, suspicion: Suspicion) -> Text {
   match suspicion {
     :empty => "wrote nothing"
-    :tiny_and_fast(time, bytes) => {
+    :far_below(time, bytes) => {
       "{result(finished)}, not {words.size(bytes)} in {words.duration(time)}"
     }
   }

@@ -1,4 +1,4 @@
-// Finds renders that finished suspiciously fast with tiny outputs, as when a texture is missing.
+// Finds renders that are tiny and fast, or nearly blank, as when a texture is missing.
 //
 // A broken machine fails quickly, so it takes many frames in a row, and those would vouch for each
 // other. So a render's witnesses are the nearest renders of other machines, one from each.
@@ -21,7 +21,10 @@ const witnesses_on_each_side = 3
 const tiny_factor = 5
 const fast_factor = 4
 
-pub type Suspicion = empty | tiny_and_fast(usual_time: Duration, usual_bytes: Size)
+// Or if it's this many times larger, since a cheap layer takes little longer than a spoiled one.
+const blank_factor = 100
+
+pub type Suspicion = empty | far_below(usual_time: Duration, usual_bytes: Size)
 
 // What a render is held against. `cost` is on a typical machine.
 type Usual { cost: Duration, bytes: Size }
@@ -515,8 +518,10 @@ fn Lineup.suspicion(self, index: Int, speeds: Speeds) -> Suspicion? {
 
 fn compare(render: Render, usual: Usual, speeds: Speeds) -> Suspicion? {
   if not is_tiny_beside(render.bytes, usual.bytes) { return none }
-  if speeds.cost(render) * fast_factor >= usual.cost { return none }
-  :tiny_and_fast(speeds.rating(render.machine).time_for(usual.cost), usual.bytes)
+  is_fast = speeds.cost(render) * fast_factor < usual.cost
+  is_nearly_blank = render.bytes * blank_factor < usual.bytes
+  if not is_fast and not is_nearly_blank { return none }
+  :far_below(speeds.rating(render.machine).time_for(usual.cost), usual.bytes)
 }
 
 fn is_tiny_beside(bytes: Size, usual: Size) -> Bool { bytes * tiny_factor < usual }

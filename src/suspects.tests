@@ -8,13 +8,15 @@ import ./samples { done_of, minute, plan_of }
 table time_and_size(kind: u8) -> (Duration, Size) {
   'x'  => (5s, 900)
   'f'  => (5s, 5_000_000)
-  't'  => (10m, 900)
+  't'  => (10m, 50_000)
+  'b'  => (10m, 49_999)
   '0'  => (10m, 0)
   else => (10m, 5_000_000)
 }
 
 // Each letter of `machines` renders one frame, of the kind below it: x is fast and tiny, f only
-// fast, t only tiny, 0 empty and . normal. Returns a ? for each frame that's suspect.
+// fast, t only tiny, b nearly blank, 0 empty and . normal. Returns a ? for each frame that's
+// suspect.
 fn flags(machines: Str, kinds: Str) -> Text {
   lineup = Lineup.new(List.filled_by(machines.size, frame => {
     (took, bytes) = time_and_size(kinds[frame])
@@ -27,7 +29,8 @@ fn flags(machines: Str, kinds: Str) -> Text {
   marks.join("")
 }
 
-test "a suspect render is both fast and tiny, or else empty" {
+test "a suspect render is both fast and tiny, or else nearly blank or empty" {
+  expect flags("abcdabcd", "...b....") == "...?...."
   expect flags("abcdabcdabcdabcd", "..x...f...t...0.") == "..?...........?."
 }
 
@@ -200,7 +203,7 @@ fn suspicion_among(render: Render, nearest: [Render], speeds: Speeds) -> Suspici
   cost = lower_median(nearest.map(other => speeds.cost(other)))
   bytes = lower_median(nearest.map(other => other.bytes))
   if speeds.cost(render) * 4 >= cost and render.bytes * 100 >= bytes { return none }
-  :tiny_and_fast(speeds.rating(render.machine).time_for(cost), bytes)
+  :far_below(speeds.rating(render.machine).time_for(cost), bytes)
 }
 
 fn first_suspicion(render: Render, nearest: Nearest, speeds: Speeds) -> Suspicion? {
@@ -292,7 +295,7 @@ test "after any run of retries, the largest that the last is far below says what
   track = Track { shot: "chase", version: 1, layer: "beauty" }
   better = far_better_tries(night, track, ledger.tracks[track][1], costs.speeds)
   match costs.suspicion(track, 1) {
-    some(:tiny_and_fast(time, bytes)) => {
+    some(:far_below(time, bytes)) => {
       expect better.map(other => other.bytes).max() == bytes
       expect better.any(other => (other.took, other.bytes) == (time, bytes))
     }

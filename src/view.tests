@@ -308,7 +308,8 @@ table time_and_size(kind: u8) -> (Duration, Size)? {
   'x'  => (4s, 2000)
   'L'  => (4s, 8_000_000)
   'l'  => (149s, 7_999_999)
-  's'  => (150s, 2000)
+  's'  => (150s, 400_000)
+  'b'  => (150s, 2000)
   'S'  => (600s, 2000)
   else => none
 }
@@ -366,13 +367,15 @@ test "a run is found however many broken machines share it" {
     == "■■■■■■????????????■■■■■■ 24/24 CHECK"
 }
 
-test "a run is suspect only under a fifth of the size and a quarter of the time" {
+test "a run is suspect only if it's tiny and fast, or nearly blank" {
   expect chase_row(chase_night(".........LLLL..........."))
     == "■■■■■■■■■■■■■■■■■■■■■■■■ 24/24 ready"
   expect chase_row(chase_night(".........llll..........."))
     == "■■■■■■■■■????■■■■■■■■■■■ 24/24 CHECK"
   expect chase_row(chase_night(".........xsxx..........."))
     == "■■■■■■■■■?■??■■■■■■■■■■■ 24/24 CHECK"
+  expect chase_row(chase_night(".........xbxx..........."))
+    == "■■■■■■■■■????■■■■■■■■■■■ 24/24 CHECK"
 }
 
 test "a run reaches over unfinished frames, and isn't used to estimate them" {
@@ -419,7 +422,7 @@ test "a run that was just as tiny in the version before is a light part of the s
   expect chase_row(app) == "■■■■■■■■■■■■■■■■■■■■■■■■ 24/24 ready"
 }
 
-test "a version is suspect only under a fifth of the size and a quarter of the time" {
+test "a version that isn't nearly blank is suspect only if it's tiny and fast" {
   var app = chase_night(".".repeat(24))
   app.render_chase("ssssssssllllllllLLLLLLLL", 2)
   expect chase_row(app) == "■■■■■■■■????????■■■■■■■■ 24/24 CHECK"
@@ -509,12 +512,13 @@ test "good frames that are overwritten by tiny ones are suspect until they're re
   expect chase_row(app) == "■■■■■■■■■■■■■■■■■■■■■■■■ 24/24 ready"
 }
 
-test "a retry is suspect only under a fifth of the size and a quarter of the time" {
+test "a retry is suspect only if it's tiny and fast, or nearly blank" {
   (took, bytes, row) = each(
     (4s, 2000, "???????????????????????? 24/24 CHECK"),
     (149s, 7_999_999, "???????????????????????? 24/24 CHECK"),
     (4s, 8_000_000, "■■■■■■■■■■■■■■■■■■■■■■■■ 24/24 ready"),
-    (150s, 2000, "■■■■■■■■■■■■■■■■■■■■■■■■ 24/24 ready"),
+    (150s, 399_999, "???????????????????????? 24/24 CHECK"),
+    (150s, 400_000, "■■■■■■■■■■■■■■■■■■■■■■■■ 24/24 ready"),
   )
   var app = night_of([:shot(plan_of("chase", 24))])
   app.log_again(1, 10m, 40_000_000, minute(0))

@@ -554,6 +554,25 @@ test "so is a whole shot that's nearly blank, as a retry or as a new version" {
   expect chase_row(app) == "???????????????????????? 24/24 CHECK"
 }
 
+test "a version is held against the full renders that tiny retries overwrote in an earlier one" {
+  var app = chase_night(".".repeat(24))
+  app.log_again(1, 4s, 2000, minute(1))
+
+  var lighter = copy app
+  lighter.render_chase("L".repeat(24), 2)
+  expect chase_row(lighter).ends_with("24/24 ready")
+
+  for version in 2..=each(2, 3) {
+    app.render_chase("x".repeat(24), version)
+    expect chase_row(app) == "???????????????????????? 24/24 CHECK"
+    expect screen_after(edit app).contains("1 beauty +3: b wrote 2 kB in 4s, not 40.0 MB in 10m")
+    expect redo_list(app) == "chase v{version} beauty 1-24\n"
+  }
+
+  app.render_chase(".".repeat(24), app.forecast.shots[0].plan.version + 1)
+  expect chase_row(app).ends_with("24/24 ready")
+}
+
 // The number of machines that are working, and then the first shot's time and verdict.
 fn working_and_due(entries: [Entry]) -> Text {
   var app = night_of(entries)

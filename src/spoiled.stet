@@ -52,11 +52,21 @@ pub spec fn is_newest_trusted(
   source.precedes(track)
     and ledger.holds(source, frame)
     and not is_among(suspects, source, frame)
-    and every between, renders in ledger.tracks {
-      if source.precedes(between) and between.precedes(track) and renders.has(frame) {
-        is_among(suspects, between, frame)
-      }
+    and is_suspect_between(source, frame, track, ledger, suspects)
+}
+
+spec fn is_suspect_between(
+  source: Track,
+  frame: Int,
+  track: Track,
+  ledger: Ledger,
+  suspects: Map<Track, Suspects>,
+) -> Bool {
+  every between, renders in ledger.tracks {
+    if source.precedes(between) and between.precedes(track) and renders.has(frame) {
+      is_among(suspects, between, frame)
     }
+  }
 }
 
 pub spec fn falls_since_earlier(
@@ -70,6 +80,34 @@ pub spec fn falls_since_earlier(
     is_newest_trusted(source, render.frame, track, ledger, suspects)
       and renders.get(render.frame) is some(other)
       and falls_far_below(render, other, speeds)
+  }
+}
+
+// Whether `source` is before `track`, and the frame is suspect there and in each version between
+// that has it.
+pub spec fn is_passed_over(
+  source: Track,
+  frame: Int,
+  track: Track,
+  ledger: Ledger,
+  suspects: Map<Track, Suspects>,
+) -> Bool {
+  source.precedes(track)
+    and is_among(suspects, source, frame)
+    and is_suspect_between(source, frame, track, ledger, suspects)
+}
+
+// Whether it's far below a render that a suspect replaced, in a version that's passed over.
+pub spec fn falls_below_overwritten(
+  render: Render,
+  track: Track,
+  ledger: Ledger,
+  suspects: Map<Track, Suspects>,
+  speeds: Speeds,
+) -> Bool {
+  any source, _ in ledger.tracks {
+    is_passed_over(source, render.frame, track, ledger, suspects)
+      and falls_on_retry(render, source, ledger, speeds)
   }
 }
 
@@ -93,5 +131,6 @@ pub spec fn looks_spoiled(
   render.bytes == 0
     or falls_in_a_dip(render, renders, speeds)
     or falls_since_earlier(render, track, ledger, suspects, speeds)
+    or falls_below_overwritten(render, track, ledger, suspects, speeds)
     or falls_on_retry(render, track, ledger, speeds)
 }

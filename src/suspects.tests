@@ -243,14 +243,40 @@ fn far_better_tries(night: [Done], track: Track, render: Render, speeds: Speeds)
   night
     .filter(done => Track { shot: done.shot, version: done.version, layer: done.layer } == track)
     .filter(done => done.frame == render.frame)
-    .map(done => Render { ..render, machine: done.machine, took: done.seconds, bytes: done.bytes })
+    .map(done => Render {
+      frame: done.frame,
+      at: done.at,
+      machine: done.machine,
+      took: done.seconds,
+      bytes: done.bytes,
+    })
     .filter(other => is_far_below(render, [other], speeds))
+}
+
+// Counts down through the earlier versions, for as long as the frame is missing or suspect.
+fn far_better_overwritten(
+  night: [Done],
+  ledger: Ledger,
+  track: Track,
+  render: Render,
+  costs: Costs,
+) -> List<Render> {
+  var better = List<Render>()
+  for version in reverse 0..track.version {
+    earlier = Track { ..track, version }
+    last = ledger.render(earlier, render.frame) else continue
+    if costs.suspicion(earlier, render.frame) is none { break }
+    better.extend(far_better_tries(night, earlier, render, costs.speeds).filter(it => it != last))
+  }
+
+  better
 }
 
 fn is_spoiled(night: [Done], ledger: Ledger, track: Track, render: Render, costs: Costs) -> Bool {
   is_spoiled_in_dip(ledger.tracks[track], render, costs.speeds)
     or is_spoiled_since_earlier(ledger, track, render, costs)
     or not far_better_tries(night, track, render, costs.speeds).is_empty()
+    or not far_better_overwritten(night, ledger, track, render, costs).is_empty()
 }
 
 test "no shot with a spoiled render is watchable" (_seed: u64) {
@@ -300,6 +326,39 @@ test "after any run of retries, the largest that the last is far below says what
       expect better.any(other => (other.took, other.bytes) == (time, bytes))
     }
     found => expect found is none and better.is_empty()
+  }
+}
+
+// The shot has one frame, so only its versions and retries count.
+test "if no other rule applies, the largest that a suspect overwrote says what's usual" (
+  _seed: u64,
+) {
+  night = List.filled_by(1 + Sim.below(12), count => {
+    (took, bytes) = (sim.one_of(drawn_times), sim.one_of(drawn_sizes))
+    done_of("chase", 1, "ada", took, bytes, version: 1 + Sim.below(4), at: minute(count))
+  })
+
+  ledger = farm_after(night).ledger
+  costs = Costs.of(ledger)
+  for track, renders in ledger.tracks {
+    render = renders[1]
+    if render.bytes == 0 { continue }
+    var better = far_better_tries(night, track, render, costs.speeds)
+    if is_spoiled_since_earlier(ledger, track, render, costs) {
+      better = [newest_sound_before(ledger, track, 1, costs) else panic("it's spoiled since one")]
+    }
+
+    if better.is_empty() {
+      better = far_better_overwritten(night, ledger, track, render, costs)
+    }
+
+    match costs.suspicion(track, 1) {
+      some(:far_below(time, bytes)) => {
+        expect better.map(other => other.bytes).max() == bytes
+        expect better.any(other => (other.took, other.bytes) == (time, bytes))
+      }
+      found => expect found is none and better.is_empty()
+    }
   }
 }
 

@@ -22,6 +22,7 @@ There are none.
 16. The redo list has each render that needs sending again once, and no other.
 17. No file is written unless `r` is pressed.
 18. No shot is watchable with a render under a hundredth of the size of what any of the rules for suspects holds it against.
+19. A full render that tiny retries overwrote still counts against the next versions, until one of them is sound.
 
 ## Other rules
 The log:
@@ -65,9 +66,9 @@ Alerts:
 - The nearest frames are the nearest render from each of three other machines, on each side. Their size and their time are each the lower median.
 - A layer that one machine rendered alone is compared with itself, three renders on each side. If that machine has written tiny files, it's also compared with the same layer elsewhere: of the first full-sized render in each shot and version that several machines shared, the lower median by size. A tiny file still counts against its machine once the frame has been rendered again.
 - Among the finished renders of a layer and version, in frame order, a run is a dip if each is under a fifth of the size of both the render before the run and the one after it. A render in a dip is suspect if it also took under a quarter of the time of both, or is under a hundredth of the size of both.
-- A render is suspect if it's far below the same frame and layer in the newest earlier version that has it, passing over versions where it's suspect too. Renders that were replaced in those versions don't count. The owner wants them to, in a later ticket.
+- A render is suspect if it's far below the same frame and layer in the newest earlier version that has it, passing over versions where it's suspect too. It's also suspect if it's far below any render that one of those suspects replaced. What a sound render replaced doesn't count.
 - A render is suspect if it's far below any render that it replaced, of the same frame, layer and version, however many retries ago.
-- For the usual size and time, an alert gives those of the nearest frames if they make the render suspect. Otherwise it gives the smaller size and the smaller time of the two around the dip, and where dips nest, that's the widest one that makes it suspect. Failing both, it gives the earlier version's, and failing that, those of the largest replaced render that makes it suspect.
+- For the usual size and time, an alert gives those of the nearest frames if they make the render suspect. Otherwise it gives the smaller size and the smaller time of the two around the dip, and where dips nest, that's the widest one that makes it suspect. Failing both, it gives the earlier version's, and failing that, those of the largest replaced render that makes it suspect: one of its own version if there is one, and otherwise one that an earlier suspect replaced.
 - Times are corrected for machine speed. A render that's small enough to be suspect is first judged by ratings that leave out all such renders, so that spoiled frames can't excuse each other. If it's suspect by those, the final ratings don't clear it. If it's cleared it counts toward the ratings, unless it's tiny beside the nearest frames.
 
 The screen:

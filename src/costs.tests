@@ -172,6 +172,17 @@ test "nor is one that spoils the version after a spoiled one" {
   expect costs.speeds.rating("dud").shots == 0
 }
 
+test "nor is one that spoils the version after an overwritten one" {
+  costs = costs_after(
+    version_of(1, "bea", 10m, 5_000_000)
+      + version_of(1, "cy", 2m, tiny)
+      + version_of(2, "dud", 2m, tiny)
+  )
+  expect costs.suspicion(Track { ..beauty, version: 2 }, each(1, 3, 5))
+    == :far_below(10m, 5_000_000)
+  expect costs.speeds.rating("dud").shots == 0
+}
+
 test "a version that's only smaller still rates its machines, and is what the next is held against" {
   costs = costs_after(
     version_of(1, "bea", 10m, 5_000_000)

@@ -5,14 +5,14 @@
 //
 // A missing file spoils frames on every machine, witnesses included. So a run of tiny renders is
 // also held against the two on either side of it, and each render against its frame in an earlier
-// version and against those that it replaced.
+// version, against those that it replaced, and against those that an earlier suspect replaced.
 part proofs/suspects
 
 import ./ledger { Ledger, Render, Track }
 import ./speeds { Series, Speeds }
 import ./spoiled {
-  falls_between, falls_far_below, falls_far_below_both, falls_in_a_dip, falls_since_earlier,
-  is_newest_trusted, looks_spoiled,
+  falls_below_overwritten, falls_between, falls_far_below, falls_far_below_both, falls_in_a_dip,
+  falls_since_earlier, is_newest_trusted, is_passed_over, looks_spoiled,
 }
 
 const witnesses_on_each_side = 3
@@ -70,6 +70,9 @@ pub data Findings { speeds: Speeds, suspects: Map<Track, Suspects> }
 // The positions in each track that machines aren't rated on, besides those that the witnesses find
 // tiny.
 type Withheld = Map<Track, Set<Int>>
+
+// By frame, the renders that suspects have replaced since the last version where it wasn't suspect.
+type Overwritten = Map<Int, List<Render>>
 
 pub fn line_up(ledger: Ledger) -> Map<Track, Lineup> {
   claim lines_up(result, ledger)
@@ -296,8 +299,8 @@ fn find_histories(lineups: Map<Track, Lineup>) -> List<List<Track>> {
   by_layer.values()
 }
 
-// It isn't yet known which earlier version a render will be held against, so this takes the
-// largest.
+// It isn't yet known which of the earlier versions' renders a render will be held against, so this
+// takes the largest.
 fn withhold_small_renders(edit withheld: Withheld, lineups: Map<Track, Lineup>, history: [Track]) {
   var largest = Map<Int, Size>()
   for at, track in history {
@@ -319,6 +322,10 @@ fn withhold_small_renders(edit withheld: Withheld, lineups: Map<Track, Lineup>, 
     }
 
     withheld[track] = Set.of(small.filter(index => not lineup.is_tiny(index)))
+    if at == history.size - 1 { break }
+    for earlier in lineup.replaced {
+      largest[earlier.frame] = max(largest[earlier.frame], earlier.bytes)
+    }
   }
 }
 
@@ -403,16 +410,18 @@ fn find_suspects_in(
   claim keeps_all(old suspects, suspects)
 
   // This has each frame as it was in the newest earlier version where it isn't suspect.
-  var earlier = Map<Int, Usual>()
+  var earlier = Map<Int, Usual>(), overwritten = Overwritten()
   for at, track in history {
     invariant every done in history[..at] { is_judged(done, lineups, suspects, speeds) }
     invariant keeps_all(old suspects, suspects)
     invariant at == history.size or is_usual_for(history[at], earlier, lineups, suspects, speeds)
+    invariant at == history.size or is_overwritten_for(history[at], overwritten, lineups, suspects)
 
     lineup = lineups[track]
     spec before = suspects
     spec remembered = earlier
-    lineup.find_suspects(edit suspects.get_or_insert(track, Map()), earlier, speeds)
+    spec was_overwritten = overwritten
+    lineup.find_suspects(edit suspects.get_or_insert(track, Map()), earlier, overwritten, speeds)
     prove every other: Track {
       other == track or identical(suspects.get(other), before.get(other))
     }
@@ -423,9 +432,13 @@ fn find_suspects_in(
 
     proof stays_usual(track, earlier, lineups, before, suspects, speeds)
     proof is_now_judged(track, earlier, lineups, suspects, speeds)
+    proof stays_overwritten(track, overwritten, lineups, before, suspects)
+    proof is_now_held_against(track, overwritten, lineups, suspects, speeds)
     if at < history.size - 1 {
       lineup.note_sound_renders(edit earlier, suspects[track], speeds)
       proof is_usual_for_next(history, at, remembered, earlier, lineups, suspects, speeds)
+      lineup.note_overwritten(edit overwritten, suspects[track])
+      proof is_overwritten_for_next(history, at, was_overwritten, overwritten, lineups, suspects)
     }
   }
 }
@@ -444,16 +457,36 @@ fn Lineup.note_sound_renders(
   }
 }
 
+fn Lineup.note_overwritten(self, edit overwritten: Overwritten, suspects: Suspects) {
+  claim @carries_over(old overwritten, overwritten, suspects)
+
+  for render in @renders {
+    if not suspects.has(render.frame) { _ = overwritten.swap_remove(render.frame) }
+  }
+
+  for earlier in @replaced {
+    if suspects.has(earlier.frame) { overwritten.get_or_insert(earlier.frame, []).push(earlier) }
+  }
+}
+
 // Where several rules fit, the last one here says what's usual.
-fn Lineup.find_suspects(self, edit suspects: Suspects, earlier: Map<Int, Usual>, speeds: Speeds) {
+fn Lineup.find_suspects(
+  self,
+  edit suspects: Suspects,
+  earlier: Map<Int, Usual>,
+  overwritten: Overwritten,
+  speeds: Speeds,
+) {
   claim @flags_dips(suspects, speeds) and @flags_retries(suspects, speeds)
   claim @flags_falls(earlier, suspects, speeds)
+  claim @flags_overwritten(overwritten, suspects, speeds)
   claim every render in @renders {
     if render.bytes == 0 { suspects.has(render.frame) }
   }
 
   claim keeps(old suspects, suspects)
 
+  @find_suspect_successors(edit suspects, overwritten, speeds)
   @find_suspect_retries(edit suspects, speeds)
   for render in @renders {
     usual = earlier.get(render.frame) else continue
@@ -472,6 +505,35 @@ fn Lineup.find_suspects(self, edit suspects: Suspects, earlier: Map<Int, Usual>,
   for index, render in @renders {
     if @suspicion(index, speeds) is some(found) { suspects[render.frame] = found }
   }
+}
+
+fn Lineup.find_suspect_successors(
+  self,
+  edit suspects: Suspects,
+  overwritten: Overwritten,
+  speeds: Speeds,
+) {
+  claim @flags_overwritten(overwritten, suspects, speeds)
+  claim keeps(old suspects, suspects)
+
+  for render in @renders {
+    others = overwritten.get(render.frame) else continue
+    if compare_with_largest(render, others, speeds) is some(found) {
+      suspects[render.frame] = found
+    }
+  }
+}
+
+// Goes by the largest of the others that the render is far below.
+fn compare_with_largest(render: Render, others: [Render], speeds: Speeds) -> Suspicion? {
+  claim (result is not none) == any other in others { falls_far_below(render, other, speeds) }
+
+  for other in others.sorted_by(it => -it.bytes) {
+    usual = Usual { cost: speeds.cost(other), bytes: other.bytes }
+    if compare(render, usual, speeds) is some(found) { return found }
+  }
+
+  none
 }
 
 // The largest render that a retry is far below comes last, so that one says what's usual.

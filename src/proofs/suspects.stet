@@ -113,6 +113,7 @@ spec fn is_judged(
     and lineup.flags_dips(found, speeds)
     and lineup.flags_retries(found, speeds)
     and flags_falls_since_earlier(track, lineups, suspects, speeds)
+    and flags_falls_below_overwritten(track, lineups, suspects, speeds)
     and every render in lineup.renders {
       if render.bytes == 0 { found.has(render.frame) }
     }
@@ -179,6 +180,7 @@ pub proof fn spoiled_renders_are_found(
   if ledger.tracks.get(track) is some(renders) and renders.get(frame) is some(render) {
     dip_is_flagged(lineups[track], renders, suspects[track], speeds, render)
     fall_is_flagged(ledger, lineups, suspects, speeds, track, render)
+    overwritten_is_flagged(ledger, lineups, suspects, speeds, track, render)
   }
 }
 
@@ -197,11 +199,34 @@ spec fn is_newest_sound(
 ) -> Bool {
   source.precedes(track)
     and not is_among(suspects, source, frame)
-    and every between, lineup in lineups {
-      if source.precedes(between) and between.precedes(track) and lineup.has_frame(frame) {
-        is_among(suspects, between, frame)
-      }
+    and has_no_sound_between(source, frame, track, lineups, suspects)
+}
+
+// The same, but its frame is suspect too.
+spec fn is_skipped(
+  source: Track,
+  frame: Int,
+  track: Track,
+  lineups: Map<Track, Lineup>,
+  suspects: Map<Track, Suspects>,
+) -> Bool {
+  source.precedes(track)
+    and is_among(suspects, source, frame)
+    and has_no_sound_between(source, frame, track, lineups, suspects)
+}
+
+spec fn has_no_sound_between(
+  source: Track,
+  frame: Int,
+  track: Track,
+  lineups: Map<Track, Lineup>,
+  suspects: Map<Track, Suspects>,
+) -> Bool {
+  every between, lineup in lineups {
+    if source.precedes(between) and between.precedes(track) and lineup.has_frame(frame) {
+      is_among(suspects, between, frame)
     }
+  }
 }
 
 spec fn is_usual(earlier: Map<Int, Usual>, render: Render, speeds: Speeds) -> Bool {
@@ -311,6 +336,7 @@ proof fn stays_judged(
   claim is_judged(track, lineups, after, speeds)
 
   stays_newest_sound(track, lineups, before, after)
+  stays_skipped(track, lineups, before, after)
 }
 
 proof fn stays_usual(
@@ -379,6 +405,148 @@ proof fn fall_is_flagged(
   } by {
     prove is_newest_sound(source, render.frame, track, lineups, suspects)
     prove lineups[source].renders.has(renders[render.frame])
+  }
+}
+
+spec fn is_kept(overwritten: Overwritten, render: Render) -> Bool {
+  overwritten.get(render.frame) is some(renders) and renders.has(render)
+}
+
+// Whether `overwritten` has all that suspects replaced in the versions that the track passes over.
+spec fn is_overwritten_for(
+  track: Track,
+  overwritten: Overwritten,
+  lineups: Map<Track, Lineup>,
+  suspects: Map<Track, Suspects>,
+) -> Bool {
+  every source, lineup in lineups, other in lineup.replaced {
+    if is_skipped(source, other.frame, track, lineups, suspects) { is_kept(overwritten, other) }
+  }
+}
+
+// Whether `after` has what the lineup's suspects replaced, and all of `before` but its sound
+// frames.
+spec fn Lineup.carries_over(
+  self,
+  before: Overwritten,
+  after: Overwritten,
+  suspects: Suspects,
+) -> Bool {
+  (every other in @replaced {
+    if suspects.has(other.frame) { is_kept(after, other) }
+  })
+    and every other: Render {
+      if is_kept(before, other) and (suspects.has(other.frame) or not @has_frame(other.frame)) {
+        is_kept(after, other)
+      }
+    }
+}
+
+spec fn Lineup.flags_overwritten(
+  self,
+  overwritten: Overwritten,
+  suspects: Suspects,
+  speeds: Speeds,
+) -> Bool {
+  every render in @renders {
+    if overwritten.get(render.frame) is some(others) {
+      every other in others {
+        if falls_far_below(render, other, speeds) { suspects.has(render.frame) }
+      }
+    }
+  }
+}
+
+spec fn flags_falls_below_overwritten(
+  track: Track,
+  lineups: Map<Track, Lineup>,
+  suspects: Map<Track, Suspects>,
+  speeds: Speeds,
+) -> Bool {
+  lineups.get(track) is some(own)
+    and every source, lineup in lineups, other in lineup.replaced, render in own.renders {
+      if render.frame == other.frame
+          and is_skipped(source, other.frame, track, lineups, suspects)
+          and falls_far_below(render, other, speeds) {
+        is_among(suspects, track, render.frame)
+      }
+    }
+}
+
+proof fn stays_skipped(
+  track: Track,
+  lineups: Map<Track, Lineup>,
+  before: Map<Track, Suspects>,
+  after: Map<Track, Suspects>,
+) {
+  require agree_before(track, before, after)
+  claim every source: Track, frame: Int {
+    if is_skipped(source, frame, track, lineups, after) {
+      is_skipped(source, frame, track, lineups, before)
+    }
+  }
+}
+
+proof fn stays_overwritten(
+  track: Track,
+  overwritten: Overwritten,
+  lineups: Map<Track, Lineup>,
+  before: Map<Track, Suspects>,
+  after: Map<Track, Suspects>,
+) {
+  require is_overwritten_for(track, overwritten, lineups, before),
+    agree_before(track, before, after)
+  claim is_overwritten_for(track, overwritten, lineups, after)
+}
+
+proof fn is_now_held_against(
+  track: Track,
+  overwritten: Overwritten,
+  lineups: Map<Track, Lineup>,
+  suspects: Map<Track, Suspects>,
+  speeds: Speeds,
+) {
+  require is_overwritten_for(track, overwritten, lineups, suspects)
+  require lineups.get(track) is some(lineup)
+    and suspects.get(track) is some(found)
+    and lineup.flags_overwritten(overwritten, found, speeds)
+  claim flags_falls_below_overwritten(track, lineups, suspects, speeds)
+}
+
+proof fn is_overwritten_for_next(
+  history: [Track],
+  at: Int,
+  before: Overwritten,
+  after: Overwritten,
+  lineups: Map<Track, Lineup>,
+  suspects: Map<Track, Suspects>,
+) {
+  require is_history(history, lineups), 0 <= at < history.size - 1
+  require is_overwritten_for(history[at], before, lineups, suspects)
+  require lineups.get(history[at]) is some(lineup)
+    and suspects.get(history[at]) is some(found)
+    and lineup.carries_over(before, after, found)
+  claim is_overwritten_for(history[at + 1], after, lineups, suspects)
+}
+
+proof fn overwritten_is_flagged(
+  ledger: Ledger,
+  lineups: Map<Track, Lineup>,
+  suspects: Map<Track, Suspects>,
+  speeds: Speeds,
+  track: Track,
+  render: Render,
+) {
+  require lines_up(lineups, ledger), flags_falls_below_overwritten(track, lineups, suspects, speeds)
+  require lineups.get(track) is some(lineup) and lineup.renders.has(render)
+  claim if falls_below_overwritten(render, track, ledger, suspects, speeds) {
+    is_among(suspects, track, render.frame)
+  }
+
+  prove every source, _ in ledger.tracks {
+    if is_passed_over(source, render.frame, track, ledger, suspects) {
+      is_skipped(source, render.frame, track, lineups, suspects)
+    }
   }
 }
 

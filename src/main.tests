@@ -5,8 +5,9 @@ import system { FakeDisk, FakeEnv, FakeLog, FakeStdin, FakeStdout }
 import tasks
 import unix { FakeTerminal }
 import extra/tui
-import ./entry { Done, Entry }
+import ./entry { Done, Entry, Plan }
 import ./faults { Unreadable }
+import ./redo
 import ./samples { done_of, minute, plan_of, shot_begun }
 
 with Env = FakeEnv { vars: Map(), arguments: ["night.log"] },
@@ -64,6 +65,60 @@ test "a log that can't be read is given up for the file that takes its name" {
   expect app.forecast.shots.map(shot => "{shot.plan.shot} v{shot.plan.version}")
     == ["chase v2", "calm v1"]
   expect app.log_problem is none and app.bad_lines == 0
+}
+
+// Follows a log of these entries. The simulated clock starts just after 09:00, and the review is
+// five hours off.
+fn follow_night(entries: [Entry]) -> (App, Follower) {
+  write_log(entries)
+  var log = Follower.open("night.log")
+  var app =
+    App.new(Zone.new_utc(), Clock.now(), TimeOfDay { hour: 14, minute: 0, second: 0, ms: 0 })
+  poll(edit app, edit log)
+  (app, log)
+}
+
+fn poll_for_row_and_redo(edit app: App, edit log: Follower) -> Text {
+  poll(edit app, edit log)
+  shot = app.forecast.shots[0]
+  list = redo.lines(redo.find(app.forecast))
+  "{shot.complete_frames}/{shot.frames.size} {shot.verdict.name}; {list}"
+}
+
+test "a copy over the log that stops partway undoes nothing" {
+  now = Clock.now()
+  first = [Entry.shot(Plan { ..plan_of("a", 3), at: now - 1h })]
+    + [1, 2, 3].map(frame => Entry.done(done_of("a", frame, "m{frame}", at: now - 30m)))
+  later: List<Entry> = [
+    :done(done_of("a", 2, "m4", bytes: 0, at: now - 3m)),
+    :shot(Plan { ..plan_of("a", 9), at: now - 2m }),
+  ]
+  var (app, log) = follow_night(first + later)
+  expect poll_for_row_and_redo(edit app, edit log) == "3/9 check; a v1 beauty 2\n"
+
+  io.open_to_write("night.log").resize(first.sum(entry => json.encode(entry).size + 1))
+  expect poll_for_row_and_redo(edit app, edit log) == "3/9 check; a v1 beauty 2\n"
+
+  io.append_lines("night.log", json.encode(Entry.done(done_of("a", 2, "m2", at: now))) + "\n")
+  expect poll_for_row_and_redo(edit app, edit log) == "3/9 on_time; "
+}
+
+test "an identical copy of the log keeps a trial's change, and a new priority drops it" {
+  b = plan_of("b", 3)
+  night: List<Entry> = [
+    :shot(plan_of("a", 3)),
+    :shot(Plan { ..b, priority: -1 }),
+    :shot(Plan { ..b, at: minute(1) }),
+  ]
+  var (app, log) = follow_night(night)
+  app.send_in_trial("b", :front)
+  write_log(night)
+  poll(edit app, edit log)
+  expect app.trial.changes.get("b") == 1 and app.farm.ledger.plans["b"].priority == 0
+
+  write_log(night + [:shot(Plan { ..b, at: minute(2), priority: 1 })])
+  poll(edit app, edit log)
+  expect app.trial.changes.is_empty()
 }
 
 test "a replay runs on the log's clock, and Space pauses it" {

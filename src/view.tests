@@ -573,6 +573,32 @@ test "a version is held against the full renders that tiny retries overwrote in 
   expect chase_row(app).ends_with("24/24 ready")
 }
 
+fn started(frame: Int, machine: Str, at: Moment) -> Entry {
+  :start(attempt_of("chase", frame, machine, at: at))
+}
+
+// The chase's progress and verdict, and then the redo list.
+fn verdict_and_redo(entries: [Entry]) -> Text {
+  app = night_of(entries)
+  "{chase_row(app).cut(' ').1 else panic("it follows the strip")}; {redo_list(app).trim()}"
+}
+
+test "a line that comes again neither hides a hung try nor ends one that's under way" {
+  begun: List<Entry> = [:shot(plan_of("chase", 3)), finished(1, "m1"), finished(3, "m2")]
+  tries = [
+    started(2, "m3", minute(-125)),
+    failure(2, "m3", minute(-120)),
+    started(2, "m3", minute(-115)),
+  ]
+  expect verdict_and_redo(begun + tries) == "2/3 STUCK; chase v1 beauty 2"
+  expect verdict_and_redo(begun + tries + [tries[each(1, 0)]]) == "2/3 STUCK; chase v1 beauty 2"
+
+  empty = Entry.done(done_of("chase", 2, "m3", bytes: 0, at: minute(-5)))
+  retried = begun + [empty, started(2, "m3", minute(4))]
+  expect verdict_and_redo(retried) == "3/3 CHECK; "
+  expect verdict_and_redo(retried + [empty]) == "3/3 CHECK; "
+}
+
 // The number of machines that are working, and then the first shot's time and verdict.
 fn working_and_due(entries: [Entry]) -> Text {
   var app = night_of(entries)

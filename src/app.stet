@@ -100,6 +100,11 @@ pub fn App.receive(edit self, line: Line) {
     :bad(bad) => @bad_lines == old @bad_lines + 1 and @last_bad_line == bad
   }
 
+  // Reading a good line again changes nothing that any page or the redo list is made from.
+  claim if line is :good(entry) and (old @farm.log).has(entry) {
+    identical(self, App { ..old self, farm: @farm })
+  }
+
   match line {
     :good(entry) => @apply(entry)
     :bad(bad) => {

@@ -120,3 +120,26 @@ test "a trial is forecast as if the log gave its priorities, and leaves the real
     })
   }
 }
+
+fn app_at_end(entries: [Entry], is_replay: Bool) -> App {
+  if not is_replay { return app_after(entries) }
+  var app = app_after([])
+  app.replay = Replay.new(entries)
+  app.play(1h)
+  app
+}
+
+test "repeats change nothing, live or in a replay, wherever they come" (_seed: u64) {
+  var once = List<Entry>(), repeated = List<Entry>()
+  for _ in 0..Sim.below(40) {
+    entry = draw_entry(minute(Sim.below(3)))
+    if not once.has(entry) { once.push(entry) }
+    repeated.push(entry)
+    for _ in 0..Sim.below(3) { repeated.push(sim.one_of(once)) }
+  }
+
+  is_replay = each(false, true)
+  (expected, found) = (app_at_end(once, is_replay), app_at_end(repeated, is_replay))
+  expect found.forecast.shots == expected.forecast.shots
+  expect found.farm.ledger == expected.farm.ledger and found.farm.machines == expected.farm.machines
+}

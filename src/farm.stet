@@ -99,6 +99,12 @@ pub fn track_of_attempt(attempt: Attempt) -> Track {
 // Entries count in the log's order, so that one wrong clock can't outrank every later line.
 pub fn Farm.apply(edit self, entry: Entry) {
   claim @log == old @log + [entry]
+
+  // A line that has been read before changes nothing.
+  claim if (old @log).has(entry) {
+    identical(@ledger, old @ledger) and identical(@machines, old @machines)
+  }
+
   claim every shot: Text {
     (entry is :shot(line) and line.shot == shot)
       or @ledger.plans.get(shot) == (old @ledger.plans).get(shot)

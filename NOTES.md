@@ -23,16 +23,18 @@ There are none.
 17. No file is written unless `r` is pressed.
 18. No shot is watchable with a render under a hundredth of the size of what any of the rules for suspects holds it against.
 19. A full render that tiny retries overwrote still counts against the next versions, until one of them is sound.
+20. Reading a good line again never changes any page or the redo list.
 
 ## Other rules
 The log:
 - A shot's current version is the highest that a `shot` line has announced, so going back to older work takes a new number.
 - Lines count in the log's order, or in a replay, in the order of their times. A later `done` replaces an earlier one, and a finished layer stays finished while it's rendered again.
-- A `start` line is ignored if it's dated before a `failed` line already read for the same render and machine, or before that machine's finished render of it. One with the same time is a new try.
+- A repeat goes by the values that were read, so spacing, extra fields, a time's offset and a `priority` of 0 that's left out make no difference. A line that was ignored still makes a later one a repeat.
+- A `start` line is ignored if it's dated before a `failed` line already read for the same render and machine, or before that machine's finished render of it. One with the same time is a new try, unless it's a repeat.
 - A second `shot` line for the same version changes its frames, layers or priority, and keeps its place in the queue. One for a lower version is ignored.
 - Renders of a shot or version that hasn't been announced are kept, and raise an alert until it is.
 - A shot may have a million renders (frames times layers), frame numbers may reach a billion either way, and a render may take a year. A line beyond those is skipped and reported, so that a slip can't use up the memory.
-- The screen gives the number of skipped lines, and the reason for the last. A line counts again each time that a rewritten log repeats it.
+- The screen gives the number of skipped lines, and the reason for the last. An unreadable line counts again each time that a rewritten log repeats it.
 - A log that's rotated or rewritten is read from its top, and what was known before is kept. So restart the program for a new night.
 - A rotated log's old file is followed until the new one has something in it. What's written to the old one after that isn't seen.
 - When reading the open log fails, its name is opened again. The same file is read on from where it was, and a replacement is followed as after a rotation. If the old file's size shows that some of it was never read, that counts as a skipped line. A stale handle gives no size, so nothing is reported then.
@@ -45,7 +47,7 @@ The forecast:
 - With `--share`, a free machine goes instead to the shot with the fewest renders under way at that moment, among those of the highest priority with work waiting. Ties go to the older shot. Real jobs and forecast ones both count, unless they look hung or end at that very moment. A render that's on two machines counts twice, and a job on an old version counts for its shot.
 - The demo's own farm never shares, so `--demo --share` forecasts it wrongly.
 - A machine isn't counted on while it's hung or failing, or if it has no job and has been silent for 15 minutes and for three times its last render.
-- A machine is failing if it has failed three different renders since its last `done` line. Only layers that by now have a finished frame at that version count, even a suspect one. A line that's repeated exactly neither counts against the machine nor clears it.
+- A machine is failing if it has failed three different renders since its last `done` line. Only layers that by now have a finished frame at that version count, even a suspect one.
 - A failing machine gets an alert, and the machines page says "failing". A job that it already has is forecast like any other.
 - "Comparison elsewhere" means in another shot. So on a night with only one shot, every machine counts as typical.
 - Machines are compared on neighboring frames that are at most four apart. Each shot casts one vote, and the rating is the median vote, within 20 times typical either way.
@@ -54,7 +56,7 @@ The forecast:
 - A layer with no finished frame takes the estimates of its newest version that has some, scaled in the same way. Failing that, it goes by that layer in other shots, and then by all layers.
 - A time is rough if over a quarter of the work queued up to that shot's end has no neighbors. Such work counts as queued even while it's under way. With `--share`, it goes by all the work handed out up to the shot's last render. There a job under way counts for every shot if it has no neighbors, and otherwise for none. A shot is tight if a tenth more time would make it late, or half more if it's rough.
 - A render that's on several machines is hung only if it looks hung on all of them. Otherwise it's due when the first of the others should finish.
-- From its third failure, on any machines, a missing render counts as hung until it's finished, even during another try. A `failed` line that's repeated exactly counts once.
+- From its third failure, on any machines, a missing render counts as hung until it's finished, even during another try.
 - A stuck shot's time assumes that its hung frame is restarted now, or that a try that's under way and doesn't look hung will work.
 
 Alerts:

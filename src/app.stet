@@ -94,19 +94,16 @@ fn moment_of(local: Zone, wall: LocalTime) -> Moment {
 
 // The screen shows the line after the next `advance_to`.
 pub fn App.receive(edit self, line: Line) {
-  // A line is either applied or reported.
+  // A line is applied or reported, unless it's a good one that has been read before. That changes
+  // nothing that any page or the redo list is made from.
   claim match line {
+    :good(entry) if (old @farm.log).has(entry) => identical(self, old self)
     :good(entry) => @farm.log == old @farm.log + [entry]
     :bad(bad) => @bad_lines == old @bad_lines + 1 and @last_bad_line == bad
   }
 
-  // Reading a good line again changes nothing that any page or the redo list is made from.
-  claim if line is :good(entry) and (old @farm.log).has(entry) {
-    identical(self, App { ..old self, farm: @farm })
-  }
-
   match line {
-    :good(entry) => @apply(entry)
+    :good(entry) => if not @farm.has_read(entry) { @apply(entry) }
     :bad(bad) => {
       @bad_lines += 1
       @last_bad_line = bad
@@ -115,6 +112,7 @@ pub fn App.receive(edit self, line: Line) {
 }
 
 fn App.apply(edit self, entry: Entry) {
+  proved require not @farm.log.has(entry)
   claim @farm.log == old @farm.log + [entry]
 
   // A change is dropped just when its shot gets another version or priority.

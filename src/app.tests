@@ -111,7 +111,8 @@ test "a trial is forecast as if the log gave its priorities, and leaves the real
 
     var changed = copy untried
     for shot, priority in app.trial.changes {
-      changed.receive(:good(:shot(Plan { ..app.farm.ledger.plans[shot], priority })))
+      // It has a new time, since the log may have given this priority before.
+      changed.receive(:good(:shot(Plan { ..app.farm.ledger.plans[shot], at: minute(1), priority })))
     }
 
     changed.advance_to(changed.forecast.now)

@@ -17,15 +17,16 @@ pub data Machine {
   job: Attempt? = none,
   // The latest time that it has failed each render, by track and frame.
   failed_at: Map<(Track, Int), Moment> = Map(),
-  // The renders that it has failed since its last `done` line. A repeated line changes nothing
-  // here.
+  // The renders that it has failed since its last `done` line.
   failed_lately: Set<(Track, Int)> = Set(),
 }
 
 pub type Farm {
   pub readonly ledger: Ledger = Ledger.new(),
   pub readonly machines: Map<Text, Machine> = Map(),
-  // Every entry that has been applied, in order.
+  // The `shot` and `start` lines, to know them if they come again. The ledger has the other kinds.
+  shots_and_starts: Set<Entry> = Set(),
+  // Every entry that has been applied, in order. A repeat never is.
   pub readonly log: ProofOnly<List<Entry>> = proof_only([]),
 }
   // The ledger has a render exactly when the log does, and it's the one from the last such line.
@@ -41,6 +42,10 @@ pub type Farm {
   claim every track: Track, frame: Int, attempt: Attempt {
     @ledger.has_failure(track, frame, attempt)
       == (is_attempt_at(attempt, track, frame) and @log.has(:failed(attempt)))
+  }
+  // No other line is forgotten either.
+  claim every entry: Entry {
+    @shots_and_starts.has(entry) == (entry is :shot(_) | :start(_) and @log.has(entry))
   }
   // A machine is held to just the renders that the log says it has failed since it finished one.
   claim every name: Text, track: Track, frame: Int {
@@ -62,21 +67,15 @@ pub spec fn last_done(log: [Entry], track: Track, frame: Int) -> Done? {
   last_done(log[..log.size - 1], track, frame)
 }
 
-// Whether the machine has failed the render since its last `done` line, passing over repeated
-// lines.
+// Whether the machine has failed the render since its last `done` line.
 pub spec fn has_failed_lately(log: [Entry], name: Text, track: Track, frame: Int) -> Bool {
   last = log.last() else return false
-  before = log[..log.size - 1]
-  if not before.has(last) {
-    if last is :done(done) and done.machine == name { return false }
-    if last is :failed(attempt)
-        and attempt.machine == name
-        and is_attempt_at(attempt, track, frame) {
-      return true
-    }
+  if last is :done(done) and done.machine == name { return false }
+  if last is :failed(attempt) and attempt.machine == name and is_attempt_at(attempt, track, frame) {
+    return true
   }
 
-  has_failed_lately(before, name, track, frame)
+  has_failed_lately(log[..log.size - 1], name, track, frame)
 }
 
 // The last of the lines that announce the shot's highest version.
@@ -96,34 +95,42 @@ pub fn track_of_attempt(attempt: Attempt) -> Track {
   Track { shot: attempt.shot, version: attempt.version, layer: attempt.layer }
 }
 
+pub fn Farm.has_read(self, entry: Entry) -> Bool {
+  claim result == @log.has(entry)
+
+  match entry {
+    :shot(_) | :start(_) => @shots_and_starts.has(entry)
+    :done(done) => @ledger.has_recorded(done)
+    :failed(attempt) => @ledger.has_failure(track_of_attempt(attempt), attempt.frame, attempt)
+  }
+}
+
 // Entries count in the log's order, so that one wrong clock can't outrank every later line.
 pub fn Farm.apply(edit self, entry: Entry) {
-  claim @log == old @log + [entry]
-
   // A line that has been read before changes nothing.
-  claim if (old @log).has(entry) {
-    identical(@ledger, old @ledger) and identical(@machines, old @machines)
-  }
+  claim if (old @log).has(entry) { identical(self, old self) } else { @log == old @log + [entry] }
 
   claim every shot: Text {
     (entry is :shot(line) and line.shot == shot)
       or @ledger.plans.get(shot) == (old @ledger.plans).get(shot)
   }
 
+  if @has_read(entry) { return }
+
   @log = proof_only(@log + [entry])
+  if entry is :shot(_) | :start(_) { _ = @shots_and_starts.add(entry) }
   match entry {
     :shot(plan) => @ledger.announce(plan)
     :start(attempt) => @start(attempt)
     :failed(attempt) => {
-      is_new = @ledger.record_failure(attempt)
+      @ledger.record_failure(attempt)
       edit machine = @machines.get_or_insert(attempt.machine, Machine { last_heard: attempt.at })
-      machine.record_failure(attempt, is_new)
+      machine.record_failure(attempt)
     }
     :done(done) => {
-      is_new = not @ledger.has_recorded(done)
       @ledger.record(done)
       edit machine = @machines.get_or_insert(done.machine, Machine { last_heard: done.at })
-      machine.record(done, is_new)
+      machine.record(done)
     }
   }
 }
@@ -154,16 +161,16 @@ fn Farm.has_ended_since(self, start: Attempt) -> Bool {
   machine.failed_at.get((track, start.frame)) is some(time) and time > start.at
 }
 
-fn Machine.record(edit self, done: Done, is_new: Bool) {
+fn Machine.record(edit self, done: Done) {
   @end(attempt_of(done))
   @last_took = done.seconds
-  if is_new { @failed_lately.clear() }
+  @failed_lately.clear()
 }
 
-fn Machine.record_failure(edit self, attempt: Attempt, is_new: Bool) {
+fn Machine.record_failure(edit self, attempt: Attempt) {
   @end(attempt)
   work = (track_of_attempt(attempt), Int(attempt.frame))
-  if is_new { @failed_lately.add(work) }
+  @failed_lately.add(work)
   edit latest = @failed_at.get_or_insert(work, attempt.at)
   latest = max(latest, attempt.at)
 }

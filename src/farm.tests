@@ -64,10 +64,10 @@ fn try_at(count: Few, choice: u8) -> Attempt {
   }
 }
 
-test "a start is ignored exactly when its machine is known to have failed that render since" (
+test "a start is ignored exactly when it's a repeat, or its machine has failed that render since" (
   lines: List<(Bool, Few, u8)>,
 ) {
-  var farm = Farm.new(), failures = List<Attempt>()
+  var farm = Farm.new(), failures = List<Attempt>(), starts = Set<Attempt>()
   for (is_failure, count, choice) in lines {
     attempt = try_at(count, choice)
     if is_failure {
@@ -78,7 +78,9 @@ test "a start is ignored exactly when its machine is known to have failed that r
 
     before = farm.machines
     farm.apply(:start(attempt))
-    if failures.any(it => it.at > attempt.at and Attempt { ..it, at: attempt.at } == attempt) {
+    is_repeat = not starts.add(attempt)
+    if is_repeat
+        or failures.any(it => it.at > attempt.at and Attempt { ..it, at: attempt.at } == attempt) {
       expect farm.machines == before
     } else {
       expect farm.machines[attempt.machine].job == attempt

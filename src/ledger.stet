@@ -26,7 +26,7 @@ pub type Ledger {
   // The renders that retries have taken the place of. They show what a frame should come to, and a
   // retry mends a frame but not the machine that spoiled it.
   pub readonly replaced: Map<Track, Set<Render>> = Map(),
-  // Each render's `failed` lines. They're a set, so that one that's repeated counts once.
+  // Each render's `failed` lines.
   pub readonly failures: Map<Track, Map<Int, Set<Attempt>>> = Map(),
 }
   claim every shot, plan in @plans { plan.shot == shot }
@@ -53,7 +53,7 @@ pub spec fn Ledger.has_replaced(self, track: Track, render: Render) -> Bool {
   @replaced.get(track) is some(renders) and renders.has(render)
 }
 
-pub spec fn Ledger.has_failure(self, track: Track, frame: Int, attempt: Attempt) -> Bool {
+pub fn Ledger.has_failure(self, track: Track, frame: Int, attempt: Attempt) -> Bool {
   @failures.get(track) is some(by_frame)
     and by_frame.get(frame) is some(lines)
     and lines.has(attempt)
@@ -129,14 +129,9 @@ pub fn Ledger.record(edit self, done: Done) {
 
   track = Track { shot: done.shot, version: done.version, layer: done.layer }
   edit renders = @tracks.get_or_insert(track, Map())
-  render = render_of(done)
+  if renders.get(done.frame) is some(earlier) { @replaced.get_or_insert(track, Set()).add(earlier) }
 
-  // A log that's rewritten repeats its lines, and those replace nothing.
-  if renders.get(done.frame) is some(earlier) and earlier != render {
-    @replaced.get_or_insert(track, Set()).add(earlier)
-  }
-
-  renders[done.frame] = render
+  renders[done.frame] = render_of(done)
 }
 
 fn render_of(done: Done) -> Render {
@@ -151,13 +146,7 @@ pub fn Ledger.has_recorded(self, done: Done) -> Bool {
     or (@replaced.get(track) is some(renders) and renders.has(render))
 }
 
-// Returns whether the line is new.
-pub fn Ledger.record_failure(edit self, attempt: Attempt) -> Bool {
-  claim result == not (old self).has_failure(
-    Track { shot: attempt.shot, version: attempt.version, layer: attempt.layer },
-    attempt.frame,
-    attempt,
-  )
+pub fn Ledger.record_failure(edit self, attempt: Attempt) {
   claim every track: Track, frame: Int, other: Attempt {
     @has_failure(track, frame, other)
       == ((old self).has_failure(track, frame, other)

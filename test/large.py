@@ -77,7 +77,8 @@ def check(shots, frames, layers, finished_frames, machines, spoiled=(), is_troub
             wait_for(keyboard, text)
 
         with open("night.log", "a") as log:
-            write_night(log, 1, frames, layers, 0, machines)
+            # It isn't a repeat, so the whole forecast is made again.
+            write_night(log, 1, frames - 1, layers, 0, machines)
             print("not an entry", file=log)
         wait_for(keyboard, "Skipped")
 

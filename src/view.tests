@@ -599,6 +599,35 @@ test "a line that comes again neither hides a hung try nor ends one that's under
   expect verdict_and_redo(retried + [empty]) == "3/3 CHECK; "
 }
 
+fn first_frame_finished() -> List<Entry> { [:shot(plan_of("chase", 3)), finished(1, "m1")] }
+
+test "a failure that comes late doesn't end the try after it" {
+  tries: List<Entry> = [
+    started(2, "m3", minute(-125)),
+    started(2, "m3", minute(-115)),
+    failure(2, "m3", minute(-120)),
+  ]
+  expect verdict_and_redo(first_frame_finished() + tries) == "1/3 STUCK; chase v1 beauty 2"
+}
+
+test "a start that comes late doesn't hide a hang, though another machine has redone its render" {
+  own = finished(2, "m3", minute(-125))
+  rest: List<Entry> = [
+    finished(2, "m2", minute(-120)),
+    started(3, "m3", minute(-115)),
+    started(2, "m3", minute(-135)),
+  ]
+  log = first_frame_finished() + if each(false, true) { rest + [own] } else { [own] + rest }
+  expect verdict_and_redo(log) == "2/3 STUCK; chase v1 beauty 3"
+  expect row_and_alerts(log)[1..] == ["hung chase 3 beauty on m3 for 2h 00m, expected 10m"]
+}
+
+test "nor does it get an idle machine called hung" {
+  log = first_frame_finished()
+    + [finished(3, "m2", minute(3)), finished(3, "m1", minute(4)), started(3, "m2", minute(-55))]
+  expect working_and_due(log) == "2 of 2 22:15 on time" and row_and_alerts(log).size == 1
+}
+
 // The number of machines that are working, and then the first shot's time and verdict.
 fn working_and_due(entries: [Entry]) -> Text {
   var app = night_of(entries)

@@ -52,6 +52,12 @@ pub type Farm {
     (@machines.get(name) is some(machine) and machine.failed_lately.has((track, frame)))
       == has_failed_lately(@log, name, track, frame)
   }
+  // A machine's try is one that it started, and never one that the log says it has ended since.
+  claim every name, machine in @machines {
+    if machine.job is some(job) {
+      job.machine == name and @log.has(:start(job)) and not has_later_ending(@log, job)
+    }
+  }
   // A shot has a plan exactly when it was announced, with the frames and layers of its current
   // line.
   claim every shot: Text {
@@ -76,6 +82,27 @@ pub spec fn has_failed_lately(log: [Entry], name: Text, track: Track, frame: Int
   }
 
   has_failed_lately(log[..log.size - 1], name, track, frame)
+}
+
+// Whether the log has a `done` or `failed` line for the same render and machine, dated after it.
+spec fn has_later_ending(log: [Entry], start: Attempt) -> Bool {
+  any entry in log {
+    ending_in(entry) is some(ended)
+      and ended.at > start.at
+      and Attempt { ..ended, at: start.at } == start
+  }
+}
+
+spec fn ending_in(entry: Entry) -> Attempt? {
+  match entry {
+    :done(done) => attempt_of(done)
+    :failed(attempt) => attempt
+    :shot(_) | :start(_) => none
+  }
+}
+
+spec fn is_from(entry: Entry, name: Text) -> Bool {
+  (entry is :start(attempt) and attempt.machine == name) or ending_in(entry)?.machine == name
 }
 
 // The last of the lines that announce the shot's highest version.
@@ -113,6 +140,20 @@ pub fn Farm.apply(edit self, entry: Entry) {
   claim every shot: Text {
     (entry is :shot(line) and line.shot == shot)
       or @ledger.plans.get(shot) == (old @ledger.plans).get(shot)
+  }
+
+  // Only a line from its own machine, dated no earlier than it began, can end or replace a try.
+  claim every name, machine in old @machines {
+    if machine.job is some(job) and (entry.time() < job.at or not is_from(entry, name)) {
+      @machines.get(name)?.job == job
+    }
+  }
+
+  // A new start is its machine's try, unless the log has overtaken it.
+  claim if entry is :start(start) and not (old @log).has(entry) {
+    (@machines.get(start.machine)?.job == start)
+      == not (has_later_ending(old @log, start)
+        or ((old @machines).get(start.machine)?.job is some(job) and job.at > start.at))
   }
 
   if @has_read(entry) { return }

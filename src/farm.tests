@@ -1,3 +1,4 @@
+import sim
 import ./samples { done_of, minute }
 
 fn start_at(count: Int, frame: Int) -> Entry {
@@ -86,4 +87,30 @@ test "a start is ignored exactly when it's a repeat, or its machine has failed t
       expect farm.machines[attempt.machine].job == attempt
     }
   }
+}
+
+// Two machines take turns at the same few renders. Each try ends, but for a last one that may not.
+test "whatever order its lines come in, a machine is left with just the try it's really on" (
+  _seed: u64,
+) {
+  var lines = List<Entry>(), truth = Map<Text, Attempt?>()
+  for machine in ["ada", "bea"] {
+    tries = 1 + Sim.below(5)
+    for count in 0..tries {
+      start = samples.attempt_of("chase", 1 + Sim.below(2), machine, at: minute(count * 2))
+      lines.push(:start(start))
+      truth[machine] = start
+      if count == tries - 1 and Sim.below(2) == 0 { break }
+      at = start.at + 1m
+      lines.push(sim.one_of([
+        Entry.failed(Attempt { ..start, at }),
+        :done(done_of("chase", start.frame, machine, at: at)),
+      ]))
+      truth[machine] = none
+    }
+  }
+
+  var farm = Farm.new()
+  while not lines.is_empty() { farm.apply(lines.remove(Sim.below(lines.size))) }
+  for machine, job in truth { expect farm.machines[machine].job == job }
 }

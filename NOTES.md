@@ -30,7 +30,8 @@ The log:
 - A shot's current version is the highest that a `shot` line has announced, so going back to older work takes a new number.
 - Lines count in the log's order, or in a replay, in the order of their times. A later `done` replaces an earlier one, and a finished layer stays finished while it's rendered again.
 - A repeat goes by the values that were read, so spacing, extra fields, a time's offset and a `priority` of 0 that's left out make no difference. A line that was ignored still makes a later one a repeat.
-- A `start` line is ignored if it's dated before a `failed` line already read for the same render and machine, or before that machine's finished render of it. One with the same time is a new try, unless it's a repeat.
+- A `start` line is ignored if it's dated before that machine's current try began, or before any `done` or `failed` line already read for the same render and machine, whoever has rendered it since. One with the same time is a new try, unless it's a repeat.
+- A `done` or `failed` line ends its machine's try if it's dated after that began, or at the same time and for the same render. It never ends one that began after its time, but it still counts as a finished render or a failure, and as the last that was heard from the machine.
 - A second `shot` line for the same version changes its frames, layers or priority, and keeps its place in the queue. One for a lower version is ignored.
 - Renders of a shot or version that hasn't been announced are kept, and raise an alert until it is.
 - A shot may have a million renders (frames times layers), frame numbers may reach a billion either way, and a render may take a year. A line beyond those is skipped and reported, so that a slip can't use up the memory.

@@ -15,8 +15,8 @@ pub data Machine {
   last_heard: Moment,
   last_took: Duration = 0s,
   job: Attempt? = none,
-  // The latest time that it has failed each render, by track and frame.
-  failed_at: Map<(Track, Int), Moment> = Map(),
+  // The latest time that it has finished or failed each render, by track and then by frame.
+  ended_at: Map<Track, Map<Int, Moment>> = Map(),
   // The renders that it has failed since its last `done` line.
   failed_lately: Set<(Track, Int)> = Set(),
 }
@@ -57,6 +57,10 @@ pub type Farm {
     if machine.job is some(job) {
       job.machine == name and @log.has(:start(job)) and not has_later_ending(@log, job)
     }
+  }
+  claim every start: Attempt {
+    (@machines.get(start.machine) is some(machine) and machine.has_ended_since(start))
+      == has_later_ending(@log, start)
   }
   // A shot has a plan exactly when it was announced, with the frames and layers of its current
   // line.
@@ -132,7 +136,8 @@ pub fn Farm.has_read(self, entry: Entry) -> Bool {
   }
 }
 
-// Entries count in the log's order, so that one wrong clock can't outrank every later line.
+// Entries count in the log's order, so that one wrong clock can't outrank every later line. Times
+// only say which of a machine's own tries a line is about.
 pub fn Farm.apply(edit self, entry: Entry) {
   // A line that has been read before changes nothing.
   claim if (old @log).has(entry) { identical(self, old self) } else { @log == old @log + [entry] }
@@ -182,25 +187,23 @@ fn attempt_of(done: Done) -> Attempt {
 }
 
 fn Farm.start(edit self, attempt: Attempt) {
-  // A start that reaches the log after its own ending would look hung for the rest of the night.
-  if @has_ended_since(attempt) { return }
+  proved require @log.has(:start(attempt))
 
   edit machine = @machines.get_or_insert(attempt.machine, Machine { last_heard: attempt.at })
+
+  // A start that reaches the log after its own ending would look hung for the rest of the night,
+  // and one that comes after the next start would hide that try.
+  if machine.has_ended_since(attempt) or machine.has_started_since(attempt.at) { return }
   machine.last_heard = attempt.at
   machine.job = attempt
 }
 
-fn Farm.has_ended_since(self, start: Attempt) -> Bool {
-  track = track_of_attempt(start)
-  if @ledger.render(track, start.frame) is some(render)
-      and render.machine == start.machine
-      and render.at > start.at {
-    return true
-  }
-
-  machine = @machines.get(start.machine) else return false
-  machine.failed_at.get((track, start.frame)) is some(time) and time > start.at
+fn Machine.has_ended_since(self, start: Attempt) -> Bool {
+  by_frame = @ended_at.get(track_of_attempt(start)) else return false
+  by_frame.get(start.frame) is some(time) and time > start.at
 }
+
+fn Machine.has_started_since(self, time: Moment) -> Bool { @job is some(job) and job.at > time }
 
 fn Machine.record(edit self, done: Done) {
   @end(attempt_of(done))
@@ -210,14 +213,15 @@ fn Machine.record(edit self, done: Done) {
 
 fn Machine.record_failure(edit self, attempt: Attempt) {
   @end(attempt)
-  work = (track_of_attempt(attempt), Int(attempt.frame))
-  @failed_lately.add(work)
-  edit latest = @failed_at.get_or_insert(work, attempt.at)
-  latest = max(latest, attempt.at)
+  @failed_lately.add((track_of_attempt(attempt), Int(attempt.frame)))
 }
 
 fn Machine.end(edit self, ended: Attempt) {
   @last_heard = ended.at
+  edit by_frame = @ended_at.get_or_insert(track_of_attempt(ended), Map())
+  edit latest = by_frame.get_or_insert(ended.frame, ended.at)
+  latest = max(latest, ended.at)
+  if @has_started_since(ended.at) { return }
 
   // Other work that ended after the job began shows that the job's own ending was never logged.
   job = @job else return

@@ -38,8 +38,10 @@ test "a job whose ending was never logged ends with the machine's next work" {
   expect ada_after([start_at(0, 1), start_at(20, 2)]).job?.frame == 2
 }
 
-test "a line from the far future doesn't outrank later ones" {
-  expect ada_after([start_at(9_000_000, 1), done_at(10, 1)]) == ada_after([done_at(10, 1)])
+test "a line from the far future doesn't outrank later ones, unless it's a start" {
+  expect ada_after([done_at(9_000_000, 2), start_at(0, 1)]).job?.frame == 1
+  expect ada_after([done_at(9_000_000, 1), done_at(10, 1)]).last_heard == minute(10)
+  expect ada_after([start_at(9_000_000, 1), done_at(10, 1)]).job?.at == minute(9_000_000)
 }
 
 test "an idle machine is away after three of its renders, or a quarter of an hour" {
@@ -65,26 +67,36 @@ fn try_at(count: Few, choice: u8) -> Attempt {
   }
 }
 
-test "a start is ignored exactly when it's a repeat, or its machine has failed that render since" (
-  lines: List<(Bool, Few, u8)>,
+type Event = start | failed | done
+
+fn is_same_work(a: Attempt, b: Attempt) -> Bool { Attempt { ..a, at: b.at } == b }
+
+test "a line starts or ends a try exactly when the rules say, and ties go by the log's order" (
+  lines: List<(Event, Few, u8)>,
 ) {
-  var farm = Farm.new(), failures = List<Attempt>(), starts = Set<Attempt>()
-  for (is_failure, count, choice) in lines {
+  var farm = Farm.new(), seen = Set<Entry>(), endings = List<Attempt>()
+  for (event, count, choice) in lines {
     attempt = try_at(count, choice)
-    if is_failure {
-      farm.apply(:failed(attempt))
-      failures.push(attempt)
-      continue
+    Attempt { at, shot, version, frame, layer, machine } = attempt
+    entry: Entry = match event {
+      :start => :start(attempt)
+      :failed => :failed(attempt)
+      :done => :done(done_of(shot, frame, machine, version: version, layer: layer, at: at))
     }
 
     before = farm.machines
-    farm.apply(:start(attempt))
-    is_repeat = not starts.add(attempt)
-    if is_repeat
-        or failures.any(it => it.at > attempt.at and Attempt { ..it, at: attempt.at } == attempt) {
+    job = before.get(machine)?.job
+    farm.apply(entry)
+    is_late = (job is some(it) and at < it.at)
+      or endings.any(it => at < it.at and is_same_work(it, attempt))
+    if not seen.add(entry) or (event is :start and is_late) {
       expect farm.machines == before
+    } else if event is :start {
+      expect farm.machines[machine].job == attempt
     } else {
-      expect farm.machines[attempt.machine].job == attempt
+      endings.push(attempt)
+      is_over = job is some(it) and (at > it.at or it == attempt)
+      expect farm.machines[machine].job == if is_over { none } else { job }
     }
   }
 }

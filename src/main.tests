@@ -1,4 +1,5 @@
 // These tests run the real main on a fake terminal. Time is simulated, so waiting takes no time.
+import file_details
 import json
 import sockets { FakeSignals }
 import system { FakeDisk, FakeEnv, FakeLog, FakeStdin, FakeStdout }
@@ -119,6 +120,45 @@ test "an identical copy of the log keeps a trial's change, and a new priority dr
   write_log(night + [:shot(Plan { ..b, at: minute(2), priority: 1 })])
   poll(edit app, edit log)
   expect app.trial.changes.is_empty()
+}
+
+fn line_for(shot: Str) -> Text { json.encode(Entry.shot(plan_of(shot, 2))) + "\n" }
+
+test "r leaves a rotated log alone while it's followed" {
+  run_as_written()
+  Env.arguments = ["night.log", "--redo", "night.log.1"]
+  io.save("night.log", line_for("chase"))
+  Stdin.after(2500ms, "r")
+  Stdin.after(10s, "q")
+  _ = tasks.all(
+    () => { expect main() == 0 },
+    () => {
+      _ = tasks.sleep(each(500ms, 2200ms))
+      io.rename("night.log", "night.log.1")
+      write_log([])
+      expect screen_in(3s).contains("Can't write night.log.1: it's the log")
+      expect io.read_text("night.log.1") == line_for("chase")
+      io.append_lines("night.log.1", line_for("calm"))
+      expect screen_in(2s).contains("calm v1")
+    },
+  )
+}
+
+test "r doesn't follow a link to the log's name while the log is missing" {
+  run_as_written()
+  write_log([])
+  Stdin.after(2500ms, "r")
+  Stdin.after(10s, "q")
+  _ = tasks.all(
+    () => { expect main() == 0 },
+    () => {
+      _ = tasks.sleep(500ms)
+      io.rename("night.log", "away.log")
+      file_details.make_symlink("night.log", "redo.txt")
+      expect screen_in(3s).contains("Can't write redo.txt: it's the log")
+      expect not io.exists("night.log")
+    },
+  )
 }
 
 test "a replay runs on the log's clock, and Space pauses it" {

@@ -76,6 +76,25 @@ with running("--redo", "out/list.txt") as keyboard:
     assert read("out/list.txt") == "a v1 fx 2-3,7\n"
     assert os.listdir("out") == ["list.txt"] and not os.path.exists("redo.txt")
 
+with running("--redo", "night.log.1") as keyboard:
+    os.rename("night.log", "night.log.1")
+    pathlib.Path("night.log").touch()
+    press(keyboard, b"r", "Can't write night.log.1: it's the log")
+    assert read("night.log.1") == log
+os.rename("night.log.1", "night.log")
+
+# The log is missing, and may itself be a link to a file that is.
+for is_link, target in [(False, "night.log"), (False, os.path.abspath("night.log")), (True, "night.log"), (True, "real.log")]:
+    with running() as keyboard:
+        os.rename("night.log", "away.log")
+        if is_link:
+            os.symlink("real.log", "night.log")
+        os.symlink(target, "redo.txt")
+        press(keyboard, b"r", "Can't write redo.txt: it's the log")
+        assert not os.path.exists("night.log")
+    os.remove("redo.txt")
+    os.rename("away.log", "night.log")
+
 # The largest shot, with every render bad, and then with the most ranges.
 for frames, written in [(range(1, 1_000_001), "1-1000000"), (range(1, 1_000_001, 2), None)]:
     write_log(1_000_000, ["fx"], frames)

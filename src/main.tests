@@ -161,6 +161,75 @@ test "r doesn't follow a link to the log's name while the log is missing" {
   )
 }
 
+table Place | file_name: Str {
+  log       | "night.log"
+  list      | "redo.txt"
+  other     | "night.log.1"
+}
+
+fn Place.path(self) -> Path {
+  match self {
+    :log => "night.log"
+    :list => "redo.txt"
+    :other => "night.log.1"
+  }
+}
+
+type Shuffle = move(Place, Place) | link(Place, to: Place) | remove(Place) | make(Place, Bool)
+
+// It does nothing if a name is missing or taken.
+fn Shuffle.carry_out(self) {
+  match self {
+    :move(from, to) => io.rename(from.path(), to.path())
+    :link(place, to) => file_details.make_symlink(to.path(), place.path())
+    :remove(place) => io.remove(place.path())
+    :make(place, is_empty) =>
+      io.save_new(place.path(), if is_empty { "" } else { line_for("calm") })
+  } catch io.Error { reason: :missing | :exists, .. } {}
+}
+
+// Where its links lead, or none if they go round in a circle.
+fn Place.end(self) -> Place? {
+  var place = self
+  for _ in Place.all {
+    target = file_details.link_target(place.path()) catch _ { return place }
+    place = try Place.all.first_where(it => it.file_name.bytes == target)
+  }
+
+  none
+}
+
+fn Place.file(self) -> io.Stat? { io.stat((try @end()).path()) }
+
+fn Place.holds(self, file: io.File) -> Bool { @file()?.is_same_file(file.stat()) == true }
+
+test "however files are moved and linked, r spares the log and its name, and nothing else" (
+  shuffles: [Shuffle; 6],
+) {
+  run_as_written()
+  io.save("night.log", line_for("chase"))
+  for count in 0..shuffles.size { Stdin.after(3s * count + 2500ms, "r") }
+  Stdin.after(3s * shuffles.size + 1s, "q")
+  _ = tasks.all(
+    () => { expect main() == 0 },
+    () => {
+      var followed = io.open("night.log")
+      _ = tasks.sleep(300ms)
+      for shuffle in shuffles {
+        shuffle.carry_out()
+        if Place.log.file() is some(file) and file.size > 0 { followed = io.open("night.log") }
+        before = (Place.log.file(), Place.all.map(place => place.holds(followed)))
+        is_log =
+          Place.list.holds(followed) or (Place.list.end() is some(end) and Place.log.end() == end)
+        screen = screen_in(3s)
+        expect (Place.log.file(), Place.all.map(place => place.holds(followed))) == before
+        expect screen.contains("it's the log") == is_log
+        expect screen.contains("Wrote") == (not is_log and Place.list.end() is not none)
+      }
+    },
+  )
+}
+
 test "a replay runs on the log's clock, and Space pauses it" {
   run_as_written()
   Env.arguments = ["night.log", "--replay", "--review", "07:30"]

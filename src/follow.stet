@@ -17,7 +17,12 @@ type Position {
 }
 
 // `opened` says which file it is, since one that has gone stale can't be asked.
-pub type Follower { path: Path, file: io.File, opened: io.Stat, position: Position = Position {} }
+pub type Follower {
+  path: Path,
+  file: io.File,
+  pub readonly opened: io.Stat,
+  position: Position = Position {},
+}
 
 pub fn Follower.open(path: Path) -> Follower {
   file = open_plain_file(path)

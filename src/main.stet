@@ -51,6 +51,7 @@ type Failure { message: LogLine }
 fn poll(edit app: App, edit log: Follower) {
   app.log_problem = none
   log.read_new(line => app.receive(line)) catch e { app.log_problem = "{e}" }
+  app.followed = log.opened
   app.advance_to(Clock.now())
 }
 
@@ -73,7 +74,7 @@ fn run_on_screen(
       (edit provider) => with ui.View = edit provider {
         if ui.every("keep up", interval) { keep_up(edit app) }
         view.show(edit app)
-        if ui.is_pressed(:char('r')) { app.notice = redo.write(app.forecast) }
+        if ui.is_pressed(:char('r')) { app.notice = redo.write(app.forecast, app.followed) }
       },
     )
   }) catch e {

@@ -161,11 +161,7 @@ test "r doesn't follow a link to the log's name while the log is missing" {
   )
 }
 
-table Place | file_name: Str {
-  log       | "night.log"
-  list      | "redo.txt"
-  other     | "night.log.1"
-}
+type Place = log | list | other
 
 fn Place.path(self) -> Path {
   match self {
@@ -193,7 +189,7 @@ fn Place.end(self) -> Place? {
   var place = self
   for _ in Place.all {
     target = file_details.link_target(place.path()) catch _ { return place }
-    place = try Place.all.first_where(it => it.file_name.bytes == target)
+    place = try Place.all.first_where(it => it.path().display().bytes == target)
   }
 
   none

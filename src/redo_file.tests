@@ -18,16 +18,16 @@ test "the log is never written, by any name, even while it's missing" {
   io.save("night.log", "lines")
   file = RedoFile.new(path, "night.log")
   refusal = Notice.problem("Can't write {path.display()}: it's the log")
-  expect file.write(stuck_night()) == refusal and io.read_text("night.log") == "lines"
+  expect file.write(stuck_night(), none) == refusal and io.read_text("night.log") == "lines"
   io.remove("night.log")
-  expect file.write(stuck_night()) == refusal and not io.exists("night.log")
+  expect file.write(stuck_night(), none) == refusal and not io.exists("night.log")
 }
 
 test "a link to the log is refused though it's made after the start" {
   io.save("night.log", "lines")
   file = RedoFile.new("redo.txt", "night.log")
   file_details.make_symlink("night.log", "redo.txt")
-  expect file.write(stuck_night()) == :problem("Can't write redo.txt: it's the log")
+  expect file.write(stuck_night(), none) == :problem("Can't write redo.txt: it's the log")
 }
 
 test "the list is still written while the log is missing or out of reach" {
@@ -35,14 +35,14 @@ test "the list is still written while the log is missing or out of reach" {
   io.save("redo.txt", "old\n")
   file = RedoFile.new("redo.txt", "night.log")
   if each(false, true) { io.remove("night.log") } else { Fs.denied = ["night.log"] }
-  expect file.write(stuck_night()) == :done("Wrote 2 renders to redo.txt")
+  expect file.write(stuck_night(), none) == :done("Wrote 2 renders to redo.txt")
   expect io.read_text("redo.txt") == "b v1 beauty 2-3\n"
 }
 
 test "a full disk leaves the old list" {
   io.save("redo.txt", "old\n")
   Fs.free_bytes = 0
-  expect RedoFile.new("redo.txt", none).write(stuck_night())
+  expect RedoFile.new("redo.txt", none).write(stuck_night(), none)
     == :problem("Can't write redo.txt: the disk is full")
   expect io.read_text("redo.txt") == "old\n" and io.list_names(".") == ["redo.txt"]
 }

@@ -97,5 +97,5 @@ The redo list:
 - It goes by the forecast on the screen, live or replayed. Shots are in the real queue's order, whatever `w` or a trial shows, and layers in their `shot` line's.
 - A name is written as a JSON string if it has a space, a double quote or a control character. Any of Unicode's spaces counts, such as a no-break one.
 - The file is replaced whole, even by an empty list, and a write that fails leaves the old list. Its folder is never made.
-- `r` refuses to write to the log by any name or link, even while it's missing, and to a rotated log that's still followed. It also goes on refusing a name that led to the log at the start, since rule 7 comes first. A replay follows nothing, so there a rotated log is an ordinary file.
+- `r` refuses to write to the log by any name or link. It goes on refusing a name that led to the log at the start, since rule 7 comes first. A replay follows nothing, so there a rotated log is an ordinary file.
 - What `r` says stays until the next key, which also does its usual job. Ctrl-L, which only redraws the screen, leaves it.

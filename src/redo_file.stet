@@ -5,8 +5,8 @@ import ./app { Notice }
 import ./forecast { Forecast }
 import ./redo
 
-// `log` is none in the demo. It can go missing for a while, as when it's rotated, so `was_log`
-// remembers whether `path` led to it at the start.
+// `log` is none in the demo. `was_log` remembers whether `path` led to it at the start, since then
+// the option was surely a slip.
 pub type RedoFile { path: Path, log: Path?, was_log: Bool }
 
 pub fn RedoFile.new(path: Path, log: Path?) -> RedoFile {

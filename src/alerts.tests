@@ -2,7 +2,7 @@ import sim
 import time { TimeOfDay }
 import zone { Zone }
 import ./entry { Entry }
-import ./samples { attempt_of, done_of, minute, plan_of }
+import ./helpers/samples { attempt_of, done_of, minute, plan_of }
 
 fn app_after(entries: [Entry]) -> App {
   var app = App.new(Zone.new_utc(), minute(0), TimeOfDay { hour: 9, minute: 0, second: 0, ms: 0 })

@@ -1,5 +1,5 @@
 import sim
-import ./samples { attempt_of, done_of, minute, plan_of, shot_begun }
+import ./helpers/samples { attempt_of, done_of, minute, plan_of, shot_begun }
 
 fn review_after(now: Str, local: Zone, review_time: Str) -> Text {
   start = time.parse(now) else panic("it's a valid time")

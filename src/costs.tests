@@ -1,6 +1,6 @@
 import sim
 import ./entry { Done }
-import ./samples { done_of }
+import ./helpers/samples { done_of }
 
 const beauty = Track { shot: "chase", version: 1, layer: "beauty" }
 

@@ -1,7 +1,7 @@
 // The made-up night knows the truth, so these tests hold the whole forecast up against it.
 import ./farm { Farm }
 import ./forecast { Forecast }
-import ./samples { minute }
+import ./helpers/samples { minute }
 
 fn forecast_at(count: Int, log: [Entry]) -> Forecast {
   var farm = Farm.new()

@@ -1,5 +1,5 @@
 import sim
-import ./samples { done_of, minute }
+import ./helpers/samples { done_of, minute }
 
 fn start_at(count: Int, frame: Int) -> Entry {
   :start(samples.attempt_of("chase", frame, at: minute(count)))

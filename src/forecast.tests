@@ -1,5 +1,5 @@
 import ./entry { Entry }
-import ./samples { attempt_of, done_of, minute, plan_of }
+import ./helpers/samples { attempt_of, done_of, minute, plan_of }
 
 // The review is at minute 60.
 fn forecast_at(count: Int, entries: [Entry]) -> Forecast {

@@ -1,6 +1,6 @@
 import ./entry { Done }
 import ./ledger { Ledger }
-import ./samples { attempt_of, done_of, minute }
+import ./helpers/samples { attempt_of, done_of, minute }
 
 // The job of a machine that started frame 9 of the chase at minute 0.
 fn job_at(count: Int, finished: [Done], machine: Str = "ada") -> Job {

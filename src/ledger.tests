@@ -1,4 +1,4 @@
-import ./samples { done_of, minute, plan_of }
+import ./helpers/samples { done_of, minute, plan_of }
 
 fn Ledger.progress_of(self, shot: Str) -> Int? { @progress(try @plans.get(shot)) }
 

@@ -7,9 +7,9 @@ import tasks
 import unix { FakeTerminal }
 import extra/tui
 import ./entry { Done, Entry, Plan }
-import ./faults { Unreadable }
+import ./helpers/unreadable_disk { Unreadable }
 import ./redo
-import ./samples { done_of, minute, plan_of, shot_begun }
+import ./helpers/samples { done_of, minute, plan_of, shot_begun }
 
 with Env = FakeEnv { vars: Map(), arguments: ["night.log"] },
   Fs, Disk, FileInfo, FileControl = FakeDisk.new(),

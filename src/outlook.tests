@@ -1,4 +1,4 @@
-import ./samples { minute }
+import ./helpers/samples { minute }
 
 fn part(state: State, count: Int) -> Outlook {
   Outlook { state, ready_at: minute(count), cost: 5m }

@@ -1,7 +1,7 @@
 import ./entry { Entry }
 import ./farm { Farm }
 import ./forecast { Forecast }
-import ./samples { attempt_of, done_of, minute, plan_of, shot_begun }
+import ./helpers/samples { attempt_of, done_of, minute, plan_of, shot_begun }
 
 // It's minute 0, and the review is at minute 75.
 fn forecast_of(entries: [Entry], policy: Policy) -> Forecast {

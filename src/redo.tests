@@ -2,7 +2,9 @@ import sim
 import ./entry { Entry, Plan }
 import ./farm { Farm }
 import ./queue { Policy }
-import ./samples { attempt_of, done_in_turn, done_of, minute, plan_of, spoiled_shot, stuck_shot }
+import ./helpers/samples {
+  attempt_of, done_in_turn, done_of, minute, plan_of, spoiled_shot, stuck_shot,
+}
 
 fn farm_after(entries: [Entry]) -> Farm {
   var result = Farm.new()

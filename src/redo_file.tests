@@ -1,7 +1,7 @@
 import file_details
 import system { FakeDisk }
 import ./farm { Farm }
-import ./samples { minute, stuck_shot }
+import ./helpers/samples { minute, stuck_shot }
 
 with Fs, Disk, FileInfo, FileControl = FakeDisk.new()
 

@@ -1,4 +1,4 @@
-import ./samples { done_of, minute }
+import ./helpers/samples { done_of, minute }
 
 // Each frame is finished at the minute of its own number.
 fn replay_of(frames: [Int]) -> Replay {

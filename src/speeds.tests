@@ -1,5 +1,5 @@
 import random { Rng }
-import ./samples { minute }
+import ./helpers/samples { minute }
 
 // Each letter of `machines` renders one frame, in as many minutes as the digit below it. A space is
 // a frame that's not finished.

@@ -2,7 +2,7 @@ import sim
 import ./entry { Entry }
 import ./farm { Farm }
 import ./queue { Policy }
-import ./samples { attempt_of, done_of, minute, plan_of, shot_begun }
+import ./helpers/samples { attempt_of, done_of, minute, plan_of, shot_begun }
 
 type Night { farm: Farm, policy: Policy, review: Moment }
 

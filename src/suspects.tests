@@ -3,7 +3,7 @@ import ./costs { Costs }
 import ./entry { Done }
 import ./farm { Farm }
 import ./forecast { Forecast }
-import ./samples { done_of, minute, plan_of }
+import ./helpers/samples { done_of, minute, plan_of }
 
 table time_and_size(kind: u8) -> (Duration, Size) {
   'x'  => (5s, 900)

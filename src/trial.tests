@@ -1,4 +1,4 @@
-import ./samples { plan_of }
+import ./helpers/samples { plan_of }
 
 // Returns the trial's changes, after each of these moves of shots that have these priorities.
 fn changes_after(priorities: [i32], moves: [(Int, End)]) -> Text {

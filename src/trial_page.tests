@@ -3,7 +3,7 @@ import time { TimeOfDay }
 import zone { Zone }
 import ./entry { Entry, Plan }
 import ./queue { Policy }
-import ./samples { attempt_of, done_of, minute, plan_of, shot_begun }
+import ./helpers/samples { attempt_of, done_of, minute, plan_of, shot_begun }
 import ./view
 
 const up = "\x1b[A"

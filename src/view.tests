@@ -4,7 +4,7 @@ import zone { Zone }
 import ./entry { Entry, RenderTime }
 import ./follow { BadLine }
 import ./redo
-import ./samples { attempt_of, done_of, minute, plan_of }
+import ./helpers/samples { attempt_of, done_of, minute, plan_of }
 
 const down = "\x1b[B"
 const right = "\x1b[C"

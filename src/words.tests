@@ -1,4 +1,4 @@
-import ./samples { minute }
+import ./helpers/samples { minute }
 
 test "lengths of time" {
   expect [0s, 59s, 1m, 59m, 61m, 47h, 72h].map(length => duration(length))

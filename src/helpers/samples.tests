@@ -1,5 +1,5 @@
 // Short ways for tests to write the entries of a log.
-import ./entry { Attempt, Done, Entry, Name, Plan }
+import ../entry { Attempt, Done, Entry, Name, Plan }
 
 // A time in the night, which starts at 22:00 UTC.
 pub fn minute(count: Int) -> Moment { Moment.from_seconds(1_799_445_600) + 1m * count }

@@ -1,20 +1,15 @@
 import sim
-import time { TimeOfDay }
-import zone { Zone }
 import ./entry { Entry }
+import ./helpers/nights { app_after }
 import ./helpers/samples { attempt_of, done_of, minute, plan_of }
 
-fn app_after(entries: [Entry]) -> App {
-  var app = App.new(Zone.new_utc(), minute(0), TimeOfDay { hour: 9, minute: 0, second: 0, ms: 0 })
-  for entry in entries { app.receive(:good(entry)) }
-  app.advance_to(minute(200))
-  app
-}
+const now = minute(200)
+const review = minute(660)
 
 // The entries that follow if the machine goes on to finish its job, and does it well.
 fn finish(app: App, machine: Str) -> List<Entry> {
   Attempt { shot, version, frame, layer, .. } = app.forecast.jobs[machine].attempt
-  [:done(done_of(shot, frame, machine, version: version, layer: layer, at: minute(200)))]
+  [:done(done_of(shot, frame, machine, version: version, layer: layer, at: now))]
 }
 
 type Past = missing | failing | sound | empty | tiny_and_fast
@@ -44,11 +39,11 @@ test "a hung job is needed exactly when its shot would be ready with it, and not
 
   job = attempt_of("chase", each(2, 4), "stuck", each(0, 1), each("beauty", "fx"), minute(1))
   entries.push(:start(job))
-  app = app_after(entries)
+  app = app_after(entries, now, review)
 
   if rival is :working { entries.extend(finish(app, "rival")) }
-  is_needed = app_after(entries).forecast.shots[0].verdict is not :ready
-    and app_after(entries + finish(app, "stuck")).forecast.shots[0].verdict is :ready
+  is_needed = app_after(entries, now, review).forecast.shots[0].verdict is not :ready
+    and app_after(entries + finish(app, "stuck"), now, review).forecast.shots[0].verdict is :ready
   alert = find(app).first_where(found => found.text.contains("on stuck")) else panic("it's hung")
   expect alert.text.contains("not needed") == not is_needed
 }
@@ -88,7 +83,7 @@ test "a shot is held up, with one alert, by just the missing renders that failed
 ) {
   plan = plan_of("chase", 2, layers: ["fx", "beauty"])
   lines = draw_tries()
-  app = app_after([Entry.shot(plan)] + lines)
+  app = app_after([Entry.shot(plan)] + lines, now, review)
   shot = app.forecast.shots[0]
   var failing = List<(Int, Text, Int)>()
   for frame in 1..=2 {
@@ -135,7 +130,7 @@ test "a failing machine is reported, and the work is shared among just the other
     :shot(plan_of("chase", 12, layers: ["fx", "beauty"])),
     :done(done_of("calm", 1, "good", at: minute(199))),
   ]
-  app = app_after(begun + lines)
+  app = app_after(begun + lines, now, review)
   machines = app.farm.machines.keys()
   failing = machines.filter(machine => is_failing(lines, machine))
   working = machines.size - failing.size
@@ -147,5 +142,5 @@ test "a failing machine is reported, and the work is shared among just the other
   if not app.forecast.jobs.is_empty() { return }
   shot = app.forecast.shots[0]
   missing = shot.layers.sum(layer => layer.count(render => render.state is not :complete))
-  expect shot.ready_at == minute(200) + 10m * missing.ceil_div(working)
+  expect shot.ready_at == now + 10m * missing.ceil_div(working)
 }

@@ -1,4 +1,5 @@
 import sim
+import ./helpers/nights { app_after }
 import ./helpers/samples { attempt_of, done_of, minute, plan_of, shot_begun }
 
 fn review_after(now: Str, local: Zone, review_time: Str) -> Text {
@@ -21,28 +22,19 @@ test "the night is an hour shorter when the clocks go forward" {
 }
 
 test "the review doesn't move on to tomorrow once it has begun" {
-  var app = App.new(Zone.new_utc(), minute(0), TimeOfDay { hour: 9, minute: 0, second: 0, ms: 0 })
+  var app = app_after([], review: minute(660))
   app.advance_to(minute(700))
   expect app.forecast.review == minute(660)
 }
 
 test "a replay loses no line, however many fall due at once" {
   done = List.filled_by(100, index => Entry.done(done_of("chase", index + 1, at: minute(index))))
-  var app = App.new(Zone.new_utc(), minute(0), TimeOfDay { hour: 9, minute: 0, second: 0, ms: 0 })
+  var app = app_after([], review: minute(660))
   app.replay = Replay.new([Entry.shot(plan_of("chase", 100))] + done)
   app.play(10s)
   expect app.forecast.shots[0].complete_frames == 51
   app.play(10s)
   expect app.forecast.shots[0].verdict == :ready
-}
-
-// The review is at minute 75.
-fn app_after(entries: [Entry], policy: Policy = :oldest_first) -> App {
-  review = TimeOfDay { hour: 23, minute: 15, second: 0, ms: 0 }
-  var app = App.new(Zone.new_utc(), minute(0), review, policy)
-  for entry in entries { app.receive(:good(entry)) }
-  app.advance_to(minute(0))
-  app
 }
 
 test "a change lasts until a shot line changes that shot's priority or version" {
@@ -81,7 +73,7 @@ test "a trial is forecast as if the log gave its priorities, and leaves the real
   _seed: u64,
 ) {
   policy = each(Policy.all)
-  var app = app_after([], policy), untried = copy app
+  var app = app_after([], policy: policy), untried = copy app
   for _ in 0..40 {
     now = app.forecast.now
     names = app.farm.ledger.plans.keys()

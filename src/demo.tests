@@ -1,15 +1,12 @@
 // The made-up night knows the truth, so these tests hold the whole forecast up against it.
-import ./farm { Farm }
 import ./forecast { Forecast }
+import ./helpers/nights { forecast_after }
 import ./helpers/samples { minute }
 
-fn forecast_at(count: Int, log: [Entry]) -> Forecast {
-  var farm = Farm.new()
-  for entry in log {
-    if entry.time() <= minute(count) { farm.apply(entry) }
-  }
-
-  Forecast.of(farm, minute(count), minute(0) + night_length)
+// The forecast at that minute, from what had been logged by then.
+fn forecast_so_far(count: Int, log: [Entry]) -> Forecast {
+  now = minute(count)
+  forecast_after(log.filter(entry => entry.time() <= now), now, review: minute(0) + night_length)
 }
 
 fn true_finish(log: [Entry], shot: Str) -> Moment {
@@ -18,7 +15,7 @@ fn true_finish(log: [Entry], shot: Str) -> Moment {
 }
 
 test "each machine's speed is found to within a tenth" {
-  forecast = forecast_at(360, night(minute(0), each(u64(1), 2, 3), is_troubled: false))
+  forecast = forecast_so_far(360, night(minute(0), each(u64(1), 2, 3), is_troubled: false))
   expect forecast.jobs.size == machine_count
   for name, _ in forecast.jobs {
     found = F64(forecast.costs.speeds.rating(name).slowness) / 1000.0
@@ -30,7 +27,7 @@ test "a shot that's three quarters done is forecast to within twenty minutes" {
   log = night(minute(0), each(u64(1), 2), is_troubled: false)
   var judged = 0
   for count in 120..600 by 10 {
-    for shot in forecast_at(count, log).shots {
+    for shot in forecast_so_far(count, log).shots {
       if shot.verdict is :ready or shot.complete_frames * 4 < shot.frames.size * 3 { continue }
       expect shot.ready_at is some(time) and (time - true_finish(log, shot.plan.shot)).abs() < 20m
       judged += 1
@@ -44,7 +41,7 @@ test "a shot that's three quarters done is forecast to within twenty minutes" {
 test "once the revision is in, shots that are on time make it, and those that are late don't" {
   log = night(minute(0), each(u64(1), 2, 3))
   for count in 240..=660 by 30 {
-    forecast = forecast_at(count, log)
+    forecast = forecast_so_far(count, log)
     for shot in forecast.shots {
       makes_it = true_finish(log, shot.plan.shot) <= forecast.review
       if shot.verdict is :ready | :on_time { expect makes_it }
@@ -52,12 +49,12 @@ test "once the revision is in, shots that are on time make it, and those that ar
     }
   }
 
-  expect forecast_at(540, log).shots.any(shot => shot.verdict is :late)
+  expect forecast_so_far(540, log).shots.any(shot => shot.verdict is :late)
 }
 
 test "the hung machine and the spoiled renders are found, and nothing else is" {
   is_troubled = each(true, false)
-  forecast = forecast_at(200, night(minute(0), 1, is_troubled))
+  forecast = forecast_so_far(200, night(minute(0), 1, is_troubled))
   hung = forecast.jobs.filter_map((name, job) => if job.is_hung { name } else { none })
   suspect = forecast.shots.sum(shot => {
     shot.layers.sum(layer => layer.count(render => render.state is :suspect))
@@ -68,7 +65,7 @@ test "the hung machine and the spoiled renders are found, and nothing else is" {
 }
 
 test "in the end every frame is complete, and counted once" {
-  for shot in forecast_at(2000, night(minute(0))).shots {
+  for shot in forecast_so_far(2000, night(minute(0))).shots {
     expect shot.verdict is :ready and shot.complete_frames == Shot.from_name(shot.plan.shot)?.frames
   }
 }

@@ -1,4 +1,5 @@
 import sim
+import ./helpers/nights { farm_after }
 import ./helpers/samples { done_of, minute }
 
 fn start_at(count: Int, frame: Int) -> Entry {
@@ -7,11 +8,7 @@ fn start_at(count: Int, frame: Int) -> Entry {
 
 fn done_at(count: Int, frame: Int) -> Entry { :done(done_of("chase", frame, at: minute(count))) }
 
-fn ada_after(entries: [Entry]) -> Machine {
-  var farm = Farm.new()
-  for entry in entries { farm.apply(entry) }
-  farm.machines["ada"]
-}
+fn ada_after(entries: [Entry]) -> Machine { farm_after(entries).machines["ada"] }
 
 test "a machine has a job from its start until it's done or fails" {
   failure = Entry.failed(samples.attempt_of("chase", 1, at: minute(5)))

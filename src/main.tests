@@ -7,6 +7,7 @@ import tasks
 import unix { FakeTerminal }
 import extra/tui
 import ./entry { Done, Entry, Plan }
+import ./helpers/nights { app_after }
 import ./helpers/unreadable_disk { Unreadable }
 import ./redo
 import ./helpers/samples { done_of, minute, plan_of, shot_begun }
@@ -52,7 +53,7 @@ test "the screen follows the log, and says when it can't" {
 test "a log that can't be read is given up for the file that takes its name" {
   write_log([:shot(plan_of("chase", 2)), :shot(plan_of("calm", 3))])
   var log = Follower.open("night.log")
-  var app = App.new(Zone.new_utc(), minute(0), TimeOfDay { hour: 9, minute: 0, second: 0, ms: 0 })
+  var app = app_after([], review: minute(660))
   poll(edit app, edit log)
 
   file = io.stat("night.log") else panic("it was just written")

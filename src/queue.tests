@@ -1,18 +1,10 @@
 import ./entry { Entry }
-import ./farm { Farm }
-import ./forecast { Forecast }
+import ./helpers/nights { forecast_after }
 import ./helpers/samples { attempt_of, done_of, minute, plan_of, shot_begun }
 
-// It's minute 0, and the review is at minute 75.
-fn forecast_of(entries: [Entry], policy: Policy) -> Forecast {
-  var farm = Farm.new()
-  for entry in entries { farm.apply(entry) }
-  Forecast.of(farm, minute(0), minute(75), policy)
-}
-
-// Each shot's name, minute and verdict.
+// Each shot's name, minute and verdict. The review is at minute 75.
 fn due(entries: [Entry], policy: Policy = :share) -> Text {
-  rows = forecast_of(entries, policy).shots.map(shot => {
+  rows = forecast_after(entries, policy: policy).shots.map(shot => {
     time = shot.ready_at else return "{shot.plan.shot} {shot.verdict.name}"
     "{shot.plan.shot} {if shot.is_rough { "~" } else { "" }}{(time - minute(0)) / 1m} {shot.verdict.name}"
   })
@@ -96,7 +88,7 @@ test "sharing agrees with a slow reading of its rule" (
   machines: List<Minutes>,
 ) {
   var pool = Pool.new()
-  typical = forecast_of([], :share).costs.speeds.rating("any")
+  typical = forecast_after([]).costs.speeds.rating("any")
   for free_at in machines { pool.add(minute(free_at), typical) }
   backlogs = shots.map(shot => Backlog {
     plan: Plan { ..plan_of("any", 1), priority: i32(shot.priority) },

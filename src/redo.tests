@@ -1,19 +1,13 @@
 import sim
 import ./entry { Entry, Plan }
-import ./farm { Farm }
+import ./helpers/nights { farm_after, forecast_after }
 import ./queue { Policy }
 import ./helpers/samples {
   attempt_of, done_in_turn, done_of, minute, plan_of, spoiled_shot, stuck_shot,
 }
 
-fn farm_after(entries: [Entry]) -> Farm {
-  var result = Farm.new()
-  for entry in entries { result.apply(entry) }
-  result
-}
-
 fn batches_after(entries: [Entry]) -> List<Batch> {
-  find(Forecast.of(farm_after(entries), minute(0), minute(600)))
+  find(forecast_after(entries, review: minute(600)))
 }
 
 fn batch(shot: Str, layer: Str, frames: [Int]) -> Batch {

@@ -1,16 +1,11 @@
 import sim
 import ./entry { Entry }
 import ./farm { Farm }
+import ./helpers/nights { farm_after }
 import ./queue { Policy }
 import ./helpers/samples { attempt_of, done_of, minute, plan_of, shot_begun }
 
-type Night { farm: Farm, policy: Policy, review: Moment }
-
-fn Night.new(entries: [Entry], policy: Policy, review: Moment = minute(75)) -> Night {
-  var farm = Farm.new()
-  for entry in entries { farm.apply(entry) }
-  Night { farm, policy, review }
-}
+type Night { farm: Farm, policy: Policy, review: Moment = minute(75) }
 
 fn Night.forecast(self, trial: Trial = Trial.new()) -> Forecast {
   Forecast.of(@farm, minute(0), @review, @policy, trial)
@@ -28,12 +23,13 @@ fn Night.late(self, trial: Trial) -> List<Text> {
 }
 
 fn watchable_as_suggested(entries: [Entry], policy: Policy) -> Text {
-  night = Night(entries, policy)
+  night = Night { farm: farm_after(entries), policy }
   night.watchable(night.suggestion()).join(" ")
 }
 
 test "a late shot is saved with one change, and the one that was on time stays so" {
-  night = Night(shot_begun("a", 6) + shot_begun("b", 12) + shot_begun("c", 4), each(Policy.all))
+  log = shot_begun("a", 6) + shot_begun("b", 12) + shot_begun("c", 4)
+  night = Night { farm: farm_after(log), policy: each(Policy.all) }
   trial = night.suggestion()
   expect trial.changes.size == 1 and night.watchable(trial) == ["a", "c"]
 }
@@ -41,7 +37,7 @@ test "a late shot is saved with one change, and the one that was on time stays s
 test "the shots are taken by priority, and then by the least work" {
   (a, d, saved) = each((i32(0), i32(0), "b c"), (2, 1, "c d"))
   log = shot_begun("a", 16, a) + shot_begun("b", 8) + shot_begun("c", 6) + shot_begun("d", 8, d)
-  night = Night(log, each(Policy.all))
+  night = Night { farm: farm_after(log), policy: each(Policy.all) }
   expect night.late(Trial.new()).size == 4
 
   trial = night.suggestion()
@@ -71,7 +67,7 @@ test "a shot whose job will end after the review can't be saved" {
     + shot_begun("b", 4, took: 200m)
     + [3, 4].map(frame => Entry.done(done_of("b", frame, took: 1m, bytes: 40_000_000)))
     + [Entry.start(attempt_of("b", 2, "cy"))]
-  night = Night(log, :oldest_first)
+  night = Night { farm: farm_after(log), policy: :oldest_first }
   expect night.late(Trial.new()) == ["a", "b"] and night.suggestion().changes.is_empty()
 }
 
@@ -99,7 +95,7 @@ fn draw_night(policy: Policy) -> Night {
     }
   }
 
-  Night(log, policy, minute(Sim.below(20) * 5 - 5))
+  Night { farm: farm_after(log), policy, review: minute(Sim.below(20) * 5 - 5) }
 }
 
 // The cost of the renders that are neither finished nor under way.

@@ -1,8 +1,8 @@
 import sim
 import ./costs { Costs }
-import ./entry { Done }
-import ./farm { Farm }
+import ./entry { Done, Entry }
 import ./forecast { Forecast }
+import ./helpers/nights { farm_after }
 import ./helpers/samples { done_of, minute, plan_of }
 
 table time_and_size(kind: u8) -> (Duration, Size) {
@@ -103,17 +103,13 @@ fn draw_stretch(edit night: List<Done>, first: Done, last: Int, first_machine: I
   }
 }
 
-fn farm_after(night: [Done]) -> Farm {
-  var farm = Farm.new()
-  for done in night {
-    farm.apply(:shot(plan_of(done.shot, frames_in_shot, done.version, ["beauty", "fx"])))
-    farm.apply(:done(done))
-  }
-
-  farm
+// Announces each render's version just before it.
+fn log_of(night: [Done]) -> List<Entry> {
+  night.flat_map(done => {
+    plan = plan_of(done.shot, frames_in_shot, done.version, ["beauty", "fx"])
+    [Entry.shot(plan), :done(done)]
+  })
 }
-
-fn forecast_of(farm: Farm) -> Forecast { Forecast.of(farm, minute(5), minute(6000)) }
 
 fn is_far_below(render: Render, others: [Render], speeds: Speeds) -> Bool {
   others.all(other => render.bytes * 100 < other.bytes) or others.all(other => {
@@ -281,8 +277,8 @@ fn is_spoiled(night: [Done], ledger: Ledger, track: Track, render: Render, costs
 
 test "no shot with a spoiled render is watchable" (_seed: u64) {
   night = draw_night(1 + Sim.below(3))
-  farm = farm_after(night)
-  forecast = forecast_of(farm)
+  farm = farm_after(log_of(night))
+  forecast = Forecast.of(farm, minute(5), minute(6000))
   for track, renders in farm.ledger.tracks {
     for frame, render in renders {
       if not is_spoiled(night, farm.ledger, track, render, forecast.costs) { continue }
@@ -297,8 +293,8 @@ test "no shot with a spoiled render is watchable" (_seed: u64) {
 
 test "a render that's far below its nearest is suspect, and they say what's usual" (_seed: u64) {
   night = draw_night(1 + Sim.below(3))
-  farm = farm_after(night)
-  costs = forecast_of(farm).costs
+  farm = farm_after(log_of(night))
+  costs = Costs.of(farm.ledger)
   for track, _ in farm.ledger.tracks {
     for (render, nearest) in with_nearest(night, farm.ledger, track) {
       expected = first_suspicion(render, nearest, costs.speeds) else continue
@@ -316,7 +312,7 @@ test "after any run of retries, the largest that the last is far below says what
     done_of("chase", 1, sim.one_of(["ada", "bea"]), took, bytes)
   })
 
-  ledger = farm_after(night).ledger
+  ledger = farm_after(log_of(night)).ledger
   costs = Costs.of(ledger)
   track = Track { shot: "chase", version: 1, layer: "beauty" }
   better = far_better_tries(night, track, ledger.tracks[track][1], costs.speeds)
@@ -338,7 +334,7 @@ test "if no other rule applies, the largest that a suspect overwrote says what's
     done_of("chase", 1, "ada", took, bytes, version: 1 + Sim.below(4), at: minute(count))
   })
 
-  ledger = farm_after(night).ledger
+  ledger = farm_after(log_of(night)).ledger
   costs = Costs.of(ledger)
   for track, renders in ledger.tracks {
     render = renders[1]
@@ -391,8 +387,8 @@ test "what other machines make of another shot never clears a suspect" (_seed: u
   }
 
   track = Track { shot: "chase", version: 1, layer: "beauty" }
-  before = Costs.of(farm_after(own).ledger)
-  after = Costs.of(farm_after(own + other).ledger)
+  before = Costs.of(farm_after(log_of(own)).ledger)
+  after = Costs.of(farm_after(log_of(own + other)).ledger)
   for done in own {
     if before.suspicion(track, done.frame) is none { continue }
     expect after.suspicion(track, done.frame) is not none
@@ -411,7 +407,7 @@ test "a layer that one machine spoiled is suspect if it ever spoiled another fra
     if machine == "dud" and bytes <= 900 { has_spoiled_another = true }
   }
 
-  costs = Costs.of(farm_after(night).ledger)
+  costs = Costs.of(farm_after(log_of(night)).ledger)
   track = Track { shot: "chase", version: 1, layer: "beauty" }
   expect (costs.suspicion(track, 1) is not none) == has_spoiled_another
 }
@@ -419,8 +415,8 @@ test "a layer that one machine spoiled is suspect if it ever spoiled another fra
 // With one shot every machine is typical, so there's just one answer.
 test "nothing is suspect but by a rule" (_seed: u64) {
   night = draw_night(1)
-  farm = farm_after(night)
-  costs = forecast_of(farm).costs
+  farm = farm_after(log_of(night))
+  costs = Costs.of(farm.ledger)
   for track, _ in farm.ledger.tracks {
     for (render, nearest) in with_nearest(night, farm.ledger, track) {
       fits_a_rule = first_suspicion(render, nearest, costs.speeds) is not none
@@ -432,8 +428,8 @@ test "nothing is suspect but by a rule" (_seed: u64) {
 
 test "suspects are left out of ratings and estimates, and full-sized others aren't" (_seed: u64) {
   night = draw_night(2 + Sim.below(2))
-  farm = farm_after(night)
-  costs = forecast_of(farm).costs
+  farm = farm_after(log_of(night))
+  costs = Costs.of(farm.ledger)
   var series = List<Series>()
   for track, _ in farm.ledger.tracks {
     var sound = List<Render>(), full_sized = List<Render>()

@@ -1,7 +1,6 @@
 // These run the whole view, at 80 columns by 24 rows.
-import time { TimeOfDay }
-import zone { Zone }
 import ./entry { Entry, Plan }
+import ./helpers/nights { add_to_log, app_after }
 import ./queue { Policy }
 import ./helpers/samples { attempt_of, done_of, minute, plan_of, shot_begun }
 import ./view
@@ -14,19 +13,7 @@ type Screen { app: App, session: ui.Session }
 
 // It's 22:00, and the review is 75 minutes off.
 fn Screen.new(entries: [Entry], policy: Policy = :oldest_first) -> Screen {
-  review = TimeOfDay { hour: 23, minute: 15, second: 0, ms: 0 }
-  var screen = Screen {
-    app: App.new(Zone.new_utc(), minute(0), review, policy),
-    session: ui.Session.new((80, 24), view.theme),
-  }
-
-  screen.log(entries)
-  screen
-}
-
-fn Screen.log(edit self, entries: [Entry]) {
-  for entry in entries { @app.receive(:good(entry)) }
-  @app.advance_to(@app.forecast.now)
+  Screen { app: app_after(entries, policy: policy), session: ui.Session.new((80, 24), view.theme) }
 }
 
 fn Screen.frame(edit self, keys: Str = "") -> tui.Frame {
@@ -116,7 +103,7 @@ test "the trial follows the log" {
   )
   var screen = Screen.new(three_shots())
   _ = screen.press("t" + down + down + "f")
-  screen.log([:shot(line)])
+  add_to_log(edit screen.app, [:shot(line)])
   expect screen.press()[0] == expected and screen.summary().contains("Set c") == stays
 }
 
@@ -180,9 +167,9 @@ test "s says when no shot is late, for as long as that's so" {
   var screen = Screen.new(shot_begun("a", 2) + shot_begun("b", 2))
   expect screen.press("tbs").has("No shot is late") and screen.app.trial.changes.is_empty()
   screen.app.advance_to(minute(1))
-  screen.log(shot_begun("c", 2))
+  add_to_log(edit screen.app, shot_begun("c", 2))
   expect screen.press().has("No shot is late")
-  screen.log(shot_begun("d", 12))
+  add_to_log(edit screen.app, shot_begun("d", 12))
   expect screen.press().has("No changes to the queue")
 }
 

@@ -1,8 +1,9 @@
 // A Session runs the view with no terminal.
 import time { TimeOfDay }
-import zone { Zone }
+import zone
 import ./entry { Entry, RenderTime }
 import ./follow { BadLine }
+import ./helpers/nights { add_to_log, app_after }
 import ./redo
 import ./helpers/samples { attempt_of, done_of, minute, plan_of }
 
@@ -13,7 +14,6 @@ const escape = "\x1b"
 // It's 22:40 and the review is at 23:15. There's a shot that's ready, one with a suspect frame, one
 // with a hung frame, and one that's late.
 fn busy_night() -> App {
-  var app = App.new(Zone.new_utc(), minute(0), TimeOfDay { hour: 23, minute: 15, second: 0, ms: 0 })
   entries: List<Entry> = [
     :shot(plan_of("dawn", 2)),
     :shot(plan_of("calm", 3)),
@@ -31,9 +31,7 @@ fn busy_night() -> App {
     :start(attempt_of("chase", 2, "cy", version: 2)),
     :start(attempt_of("chase", 3, version: 2, at: minute(39))),
   ]
-  for entry in entries { app.receive(:good(entry)) }
-  app.advance_to(minute(40))
-  app
+  app_after(entries, now: minute(40))
 }
 
 fn render(edit session: ui.Session, edit app: App) -> tui.Frame {
@@ -74,14 +72,12 @@ test "each verdict has its own word, and only the first three count as watchable
     (3, 31, :start(attempt_of("chase", 3)), "STUCK", 0),
     (3, 0, :done(done_of("chase", 3, "dud", 3s, 800)), "CHECK", 0),
   )
-  var app = App.new(Zone.new_utc(), minute(0), TimeOfDay { hour: 23, minute: 0, second: 0, ms: 0 })
   begun: List<Entry> = [
     :shot(plan_of("chase", frames)),
     :done(done_of("chase", 1)),
     :done(done_of("chase", 2, "bea")),
   ]
-  for entry in begun + [third] { app.receive(:good(entry)) }
-  app.advance_to(minute(now))
+  var app = app_after(begun + [third], minute(now), review: minute(60))
 
   screen = screen_after(edit app)
   lines = screen.lines()
@@ -116,8 +112,7 @@ test "w lists the worst shots first" {
 test "the selection stays with its shot when another is put ahead of it" {
   var app = busy_night()
   _ = screen_after(edit app, down)
-  app.receive(:good(:shot(entry.Plan { ..plan_of("rush", 1), priority: 9 })))
-  app.advance_to(minute(40))
+  add_to_log(edit app, [:shot(entry.Plan { ..plan_of("rush", 1), priority: 9 })])
   expect screen_after(edit app).lines()[3].starts_with("rush") and app.selected_shot == "calm"
 }
 
@@ -150,8 +145,7 @@ test "the keys move along a shot, and Esc goes back" {
 test "the cursor stays in a shot that's cut shorter while it's open" {
   var app = busy_night()
   app.page = :shot("blast", 8)
-  app.receive(:good(:shot(plan_of("blast", 2, version: 2))))
-  app.advance_to(minute(40))
+  add_to_log(edit app, [:shot(plan_of("blast", 2, version: 2))])
   expect screen_after(edit app).contains("frame 2")
 }
 
@@ -167,15 +161,13 @@ test "hung frames, suspect frames and late shots are listed below the mosaic" {
 }
 
 test "a suspect layer is still reported when another layer of its frame is hung" {
-  var app = App.new(Zone.new_utc(), minute(0), TimeOfDay { hour: 9, minute: 0, second: 0, ms: 0 })
   entries: List<Entry> = [
     :shot(plan_of("chase", 2, layers: ["beauty", "fx"])),
     :done(done_of("chase", 1, layer: "fx")),
     :done(done_of("chase", 2, "dud", bytes: 0)),
     :start(attempt_of("chase", 2, layer: "fx")),
   ]
-  for entry in entries { app.receive(:good(entry)) }
-  app.advance_to(minute(40))
+  var app = app_after(entries, now: minute(40), review: minute(660))
 
   screen = screen_after(edit app, "a")
   expect screen.contains("hung chase 2 fx on ada")
@@ -191,23 +183,20 @@ test "an alert opens on its frame" {
 
 test "a machine is still reported as hung once its frame is retried" {
   var app = busy_night()
-  app.receive(:good(:start(attempt_of("chase", 2, "bea", version: 2, at: minute(40)))))
-  app.advance_to(minute(40))
+  add_to_log(edit app, [:start(attempt_of("chase", 2, "bea", version: 2, at: minute(40)))])
   screen = screen_after(edit app)
   expect screen.contains("expected 8m (not needed now)") and not screen.contains("STUCK")
 }
 
 test "a hung retry of a suspect frame is still needed" {
   var app = busy_night()
-  app.receive(:good(:start(attempt_of("calm", 2, "di", at: minute(5)))))
-  app.advance_to(minute(40))
+  add_to_log(edit app, [:start(attempt_of("calm", 2, "di", at: minute(5)))])
   expect screen_after(edit app, "a").lines().has("hung calm 2 beauty on di for 35m, expected 10m")
 }
 
 test "renders of a version or a shot that was never announced are reported" {
   var app = busy_night()
-  for shot in ["dawn", "stray"] { app.receive(:good(:done(done_of(shot, 1, version: 2)))) }
-  app.advance_to(minute(40))
+  add_to_log(edit app, ["dawn", "stray"].map(shot => Entry.done(done_of(shot, 1, version: 2))))
   expect screen_after(edit app).contains("and 2 more")
   screen = screen_after(edit app, "a")
   expect screen.contains("unplanned dawn has renders of v2") and screen.contains("unplanned stray")
@@ -277,9 +266,7 @@ fn is_in_log(lines: [AnyLine], plan: entry.Plan, frame: Int, layer: Which) -> Bo
 }
 
 test "any log can be shown, and no shot is ready without all its renders" (lines: List<AnyLine>) {
-  var app = App.new(Zone.new_utc(), minute(0), TimeOfDay { hour: 9, minute: 0, second: 0, ms: 0 })
-  for line in lines { app.receive(:good(line.entry())) }
-  app.advance_to(minute(40))
+  var app = app_after(lines.map(line => line.entry()), now: minute(40), review: minute(660))
 
   for shot in app.forecast.shots {
     frames = List.filled_by(shot.plan.last, index => index + 1)
@@ -323,12 +310,12 @@ fn App.render_chase(edit self, kinds: Str, version: Int = 1, machines: Str = "ab
     @receive(:good(:done(done_of("chase", index + 1, machine, took, bytes, version))))
   }
 
-  @advance_to(minute(5))
+  @advance_to(chase_now)
 }
 
 // The chase is the only shot, and the review is four hours off.
 fn chase_night(kinds: Str, machines: Str = "abcdef") -> App {
-  var app = App.new(Zone.new_utc(), minute(0), TimeOfDay { hour: 2, minute: 5, second: 0, ms: 0 })
+  var app = app_after([], chase_now, chase_review)
   app.render_chase(kinds, machines: machines)
   app
 }
@@ -428,13 +415,9 @@ test "a version that isn't nearly blank is suspect only if it's tiny and fast" {
   expect chase_row(app) == "■■■■■■■■????????■■■■■■■■ 24/24 CHECK"
 }
 
-// It's 22:05, and the review is four hours off.
-fn night_of(entries: [Entry]) -> App {
-  var app = App.new(Zone.new_utc(), minute(0), TimeOfDay { hour: 2, minute: 5, second: 0, ms: 0 })
-  for entry in entries { app.receive(:good(entry)) }
-  app.advance_to(minute(5))
-  app
-}
+// It's 22:05 in the chase's night, and the review is four hours off.
+const chase_now = minute(5)
+const chase_review = minute(245)
 
 fn finished(frame: Int, machine: Str, at: Moment = minute(0)) -> Entry {
   :done(done_of("chase", frame, machine, bytes: 40_000_000, at: at))
@@ -446,7 +429,7 @@ fn failure(frame: Int, machine: Str, at: Moment = minute(1)) -> Entry {
 
 // The mosaic's first row, and then each alert.
 fn row_and_alerts(entries: [Entry]) -> List<Text> {
-  var app = night_of(entries)
+  var app = app_after(entries, chase_now, chase_review)
   row: Text = screen_after(edit app).lines()[3]
   listed = screen_after(edit app, "a")
   alerts =
@@ -462,15 +445,15 @@ test "from its third failure a render holds up its shot, until it's finished or 
   log.push(failure(3, "m3"))
   alert = "failing chase 3 beauty: 3 failures"
   expect row_and_alerts(log) == ["chase v1 ■■H■■■ 5/6 22:15 STUCK", alert]
-  expect chase_frame(night_of(log), 3)
+  expect chase_frame(app_after(log, chase_now, chase_review), 3)
     .replace("\n", " ")
     .contains("3 failures. Waiting. About 10m, going by its neighbors. Due 22:15 if restarted.")
-  var app = night_of(log)
+  var app = app_after(log, chase_now, chase_review)
   expect not screen_after(edit app, "m").contains("failing")
 
   log.push(:start(attempt_of("chase", 3, "m4", at: minute(2))))
   expect row_and_alerts(log) == ["chase v1 ■■H■■■ 5/6 22:12 STUCK", alert]
-  expect chase_frame(night_of(log), 3)
+  expect chase_frame(app_after(log, chase_now, chase_review), 3)
     .contains("3 failures. Rendering on m4 for 3m, expected 10m. Due 22:12.")
 
   expect row_and_alerts(log + [finished(3, "m4", minute(4))]) == ["chase v1 ■■■■■■ 6/6 22:04 ready"]
@@ -496,11 +479,11 @@ fn App.log_again(edit self, first: Int, took: Duration, bytes: Size, at: Moment)
     @receive(:good(:done(done_of("chase", frame, "m{frame % 6}", took, bytes, at: at))))
   }
 
-  @advance_to(minute(5))
+  @advance_to(chase_now)
 }
 
 test "good frames that are overwritten by tiny ones are suspect until they're rendered in full" {
-  var app = night_of([:shot(plan_of("chase", 24))])
+  var app = app_after([:shot(plan_of("chase", 24))], chase_now, chase_review)
   app.log_again(1, 10m, 40_000_000, minute(0))
   for count in [1, 2] {
     app.log_again(15, 4s, 2000, minute(count))
@@ -520,7 +503,7 @@ test "a retry is suspect only if it's tiny and fast, or nearly blank" {
     (150s, 399_999, "???????????????????????? 24/24 CHECK"),
     (150s, 400_000, "■■■■■■■■■■■■■■■■■■■■■■■■ 24/24 ready"),
   )
-  var app = night_of([:shot(plan_of("chase", 24))])
+  var app = app_after([:shot(plan_of("chase", 24))], chase_now, chase_review)
   app.log_again(1, 10m, 40_000_000, minute(0))
   app.log_again(1, took, bytes, minute(1))
   expect chase_row(app) == row
@@ -538,7 +521,7 @@ test "a render of a cheap layer is suspect under a hundredth of the size, howeve
     log.push(:done(done_of("chase", frame, "m{frame % 6}", time, size)))
   }
 
-  app = night_of(log)
+  app = app_after(log, chase_now, chase_review)
   expect chase_row(app).ends_with(if is_suspect { "24/24 CHECK" } else { "24/24 ready" })
   expect redo_list(app) == if is_suspect { "chase v1 beauty 10\n" } else { "" }
 }
@@ -579,7 +562,7 @@ fn started(frame: Int, machine: Str, at: Moment) -> Entry {
 
 // The chase's progress and verdict, and then the redo list.
 fn verdict_and_redo(entries: [Entry]) -> Text {
-  app = night_of(entries)
+  app = app_after(entries, chase_now, chase_review)
   "{chase_row(app).cut(' ').1 else panic("it follows the strip")}; {redo_list(app).trim()}"
 }
 
@@ -630,7 +613,7 @@ test "nor does it get an idle machine called hung" {
 
 // The number of machines that are working, and then the first shot's time and verdict.
 fn working_and_due(entries: [Entry]) -> Text {
-  var app = night_of(entries)
+  var app = app_after(entries, chase_now, chase_review)
   screen = screen_after(edit app)
   counts = screen.lines()[1].words().list()
   row = screen.lines()[3].words().list()
@@ -649,7 +632,7 @@ test "a machine that has failed three renders isn't counted on until it finishes
   log.push(failure(4, "bad"))
   expect working_and_due(log) == "1 of 2 04:35 LATE"
   expect row_and_alerts(log)[1] == "failing bad has failed 3 renders in a row"
-  var app = night_of(log)
+  var app = app_after(log, chase_now, chase_review)
   expect screen_after(edit app, "m").contains("bad unrated 0 shots failing, last heard at")
 
   log.push(finished(2, "bad", minute(2)))
@@ -661,7 +644,7 @@ test "a failing machine keeps the job that it has, and gets no more" {
     + [2, 3, 4].map(frame => failure(frame, "bad"))
     + [Entry.start(attempt_of("chase", 5, "bad", at: minute(2)))]
   expect row_and_alerts(log)[0] == "chase v1 ■□□□◆ 1/5 22:35 on time"
-  var app = night_of(log)
+  var app = app_after(log, chase_now, chase_review)
   expect screen_after(edit app, "m").contains("failing: chase 5 beauty for 3m, expected 10m")
 }
 
@@ -682,23 +665,27 @@ test "one quick frame doesn't outweigh the last version's other frames" {
 
   log.push(:shot(plan_of("chase", 19, version: 2)))
   log.push(:done(done_of("chase", 1, took: took, version: 2, at: minute(5))))
-  shot = night_of(log).forecast.shots[0]
+  shot = app_after(log, chase_now, chase_review).forecast.shots[0]
   expect shot.ready_at == minute(5) + due and shot.verdict.name == verdict
 }
 
 test "a frame that scales to longer than any time can be shown, and is late" {
   year = 24h * 365
-  app = night_of([
-    :shot(plan_of("chase", 3, version: 2)),
-    :done(done_of("chase", 1, took: each(1us, 1s))),
-    :done(done_of("chase", 3, took: year)),
-    :done(done_of("chase", 1, took: year, version: 2)),
-  ])
+  app = app_after(
+    [
+      :shot(plan_of("chase", 3, version: 2)),
+      :done(done_of("chase", 1, took: each(1us, 1s))),
+      :done(done_of("chase", 3, took: year)),
+      :done(done_of("chase", 1, took: year, version: 2)),
+    ],
+    chase_now,
+    chase_review,
+  )
   expect chase_row(app).ends_with("LATE") and chase_frame(app, 3).contains("days")
 }
 
 test "a shot that finishes after the review began is ready, but wasn't watchable at it" {
-  var app = App.new(Zone.new_utc(), minute(0), TimeOfDay { hour: 9, minute: 0, second: 0, ms: 0 })
+  var app = app_after([], review: minute(660))
   app.replay = Replay.new([
     :shot(plan_of("chase", 1)),
     :shot(plan_of("calm", 1)),
@@ -721,14 +708,14 @@ test "the headline counts just the rows that are watchable and no later than the
   shots: [(Soon?, Bool); 4],
   now: Soon,
 ) {
-  var app = App.new(Zone.new_utc(), minute(0), TimeOfDay { hour: 22, minute: 30, second: 0, ms: 0 })
+  var log = List<Entry>()
   for index, (done_at, is_empty) in shots {
-    app.receive(:good(:shot(plan_of("shot{index}", 1))))
+    log.push(:shot(plan_of("shot{index}", 1)))
     at = minute(done_at else continue)
-    app.receive(:good(:done(done_of("shot{index}", 1, bytes: Int(not is_empty), at: at))))
+    log.push(:done(done_of("shot{index}", 1, bytes: Int(not is_empty), at: at)))
   }
 
-  app.advance_to(minute(now))
+  var app = app_after(log, minute(now), review: minute(30))
   (keys, review) = each(("", "22:30"), ("-", "22:15"), ("+", "22:45"))
   screen = screen_after(edit app, keys)
   var in_time = 0, since = 0
@@ -746,7 +733,7 @@ test "the headline counts just the rows that are watchable and no later than the
 
 // The lines of the mosaic for shots with these names, on a screen that's this wide.
 fn rows_of(names: [Text], columns: Int) -> List<Text> {
-  var app = night_of(names.map(name => Entry.shot(plan_of(name, 2))))
+  var app = app_after(names.map(name => Entry.shot(plan_of(name, 2))), chase_now, chase_review)
   var session = ui.Session.new((columns, 24))
   screen = render(edit session, edit app).text()
   screen.lines()[3..3 + names.size].map(line => "{line.trim()}")

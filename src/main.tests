@@ -5,9 +5,9 @@ import sockets { FakeSignals }
 import system { FakeDisk, FakeEnv, FakeLog, FakeStdin, FakeStdout }
 import tasks
 import unix { FakeTerminal }
-import extra/tui
 import ./entry { Done, Entry, Plan }
 import ./helpers/nights { app_after }
+import ./helpers/screen { text_on_terminal }
 import ./helpers/unreadable_disk { Unreadable }
 import ./redo
 import ./helpers/samples { done_of, minute, plan_of, shot_begun }
@@ -26,9 +26,7 @@ fn write_log(entries: [Entry]) {
 
 fn screen_in(delay: Duration) -> Text {
   _ = tasks.sleep(delay)
-  var pane = tui.Pane.new(80, 24, 0)
-  _ = pane.push(Stdout.out)
-  pane.frame(0).text()
+  text_on_terminal(Stdout.out)
 }
 
 test "the screen follows the log, and says when it can't" {

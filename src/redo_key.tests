@@ -1,8 +1,8 @@
 // These press r in the real main. They type as they go, which takes a whole simulated machine.
 import json
-import extra/tui
 import server/scenarios { HostProcess, read_file, start_command, write_file }
 import ./entry { Attempt, Done, Entry, Plan }
+import ./helpers/screen { text_on_terminal }
 import ./main
 import ./helpers/samples { attempt_of, done_of, minute, plan_of, spoiled_shot, stuck_shot }
 
@@ -34,9 +34,7 @@ fn start_on(entries: [Entry], arguments: Str = "night.log") -> HostProcess {
 fn press(program: HostProcess, keys: Str, delay: Duration = 200ms) -> Text {
   program.type_text(keys)
   scenarios.wait(delay)
-  var pane = tui.Pane.new(80, 24, 0)
-  _ = pane.push(program.terminal_output().bytes)
-  pane.frame(0).text()
+  text_on_terminal(program.terminal_output().bytes)
 }
 
 test "r writes the redo list from any page, and says so until the next key" with scenarios {

@@ -1,15 +1,11 @@
-// A Session runs the view with no terminal.
 import time { TimeOfDay }
 import zone
 import ./entry { Entry, RenderTime }
 import ./follow { BadLine }
-import ./helpers/nights { add_to_log, app_after }
+import ./helpers/nights { app_after }
+import ./helpers/screen { Screen, down, escape, right }
 import ./redo
 import ./helpers/samples { attempt_of, done_of, minute, plan_of }
-
-const down = "\x1b[B"
-const right = "\x1b[C"
-const escape = "\x1b"
 
 // It's 22:40 and the review is at 23:15. There's a shot that's ready, one with a suspect frame, one
 // with a hung frame, and one that's late.
@@ -34,24 +30,9 @@ fn busy_night() -> App {
   app_after(entries, now: minute(40))
 }
 
-fn render(edit session: ui.Session, edit app: App) -> tui.Frame {
-  session.render((edit provider) => with ui.View = edit provider { show(edit app) })
-}
-
-// Returns the screen after these keys, with each run of spaces as one.
-fn screen_after(edit app: App, keys: Str = "") -> Text {
-  var session = ui.Session.new((80, 24))
-  session.send_keys(keys)
-  render(edit session, edit app)
-    .text()
-    .lines()
-    .map(line => line.words().list().join(" "))
-    .join("\n")
-}
-
 test "the mosaic has a strip and a verdict for each shot" {
-  var app = busy_night()
-  expect screen_after(edit app).lines()[..7] == [
+  var screen = Screen.new(busy_night())
+  expect screen.lines()[..7] == [
     "1 of 4 shots watchable at the 23:15 review now 22:40",
     "6 of 17 frames · 2 of 4 machines working 35m to go",
     "─".repeat(78),
@@ -77,9 +58,8 @@ test "each verdict has its own word, and only the first three count as watchable
     :done(done_of("chase", 1)),
     :done(done_of("chase", 2, "bea")),
   ]
-  var app = app_after(begun + [third], minute(now), review: minute(60))
+  var screen = Screen.new(app_after(begun + [third], minute(now), review: minute(60)))
 
-  screen = screen_after(edit app)
   lines = screen.lines()
   remark = if word == "tight" { ", 1 of them tight" } else { "" }
   expect lines[0].starts_with("{watchable} of 1 shot watchable at the 23:00 review{remark} now")
@@ -87,38 +67,36 @@ test "each verdict has its own word, and only the first three count as watchable
 }
 
 test "the whole legend fits in 80 columns" {
-  var app = busy_night()
-  expect screen_after(edit app).lines()[22]
-    == "■ complete □ in time ◆ rendering · no ETA × late ? suspect H hung"
+  var screen = Screen.new(busy_night())
+  expect screen.lines()[22] == "■ complete □ in time ◆ rendering · no ETA × late ? suspect H hung"
 }
 
 test "the selected shot's name is in reverse video, and its cells aren't" {
-  var app = busy_night(), session = ui.Session.new((80, 24), theme)
-  session.send_keys(down)
-  expect ui.highlighted_text(render(edit session, edit app)).trim() == "calm v1"
+  var screen = Screen.new(busy_night())
+  expect ui.highlighted_text(screen.frame(down)).trim() == "calm v1"
 }
 
 test "a later review lets more shots in" {
-  var app = busy_night()
-  expect screen_after(edit app, "+++-").starts_with("2 of 4 shots watchable at the 23:45 review")
+  var screen = Screen.new(busy_night())
+  expect screen.text("+++-").starts_with("2 of 4 shots watchable at the 23:45 review")
 }
 
 test "w lists the worst shots first" {
-  var app = busy_night()
-  names = screen_after(edit app, "w").lines()[3..7].map(line => line.cut(' ').0)
+  var screen = Screen.new(busy_night())
+  names = screen.lines("w")[3..7].map(line => line.cut(' ').0)
   expect names == ["blast", "chase", "calm", "dawn"]
 }
 
 test "the selection stays with its shot when another is put ahead of it" {
-  var app = busy_night()
-  _ = screen_after(edit app, down)
-  add_to_log(edit app, [:shot(entry.Plan { ..plan_of("rush", 1), priority: 9 })])
-  expect screen_after(edit app).lines()[3].starts_with("rush") and app.selected_shot == "calm"
+  var screen = Screen.new(busy_night())
+  screen.press(down)
+  screen.log([:shot(entry.Plan { ..plan_of("rush", 1), priority: 9 })])
+  expect screen.lines()[3].starts_with("rush") and screen.app.selected_shot == "calm"
 }
 
 test "Enter opens a shot on its worst frame" {
-  var app = busy_night()
-  expect screen_after(edit app, down + down + "\r").lines()[3..15] == [
+  var screen = Screen.new(busy_night())
+  expect screen.lines(down + down + "\r")[3..15] == [
     "chase v2 · 1 of 4 frames · 22:50 · STUCK",
     "12m █▁",
     "a frame ██▂",
@@ -135,18 +113,18 @@ test "Enter opens a shot on its worst frame" {
 }
 
 test "the keys move along a shot, and Esc goes back" {
-  var app = busy_night()
-  expect screen_after(edit app, down + "\r[").contains("Done at 22:00: ada wrote 5.0 MB in 10m.")
-  expect screen_after(edit app, "]" + right).contains("frame 3")
-  expect screen_after(edit app, "n").contains("Suspect: dud wrote 800 B in 3s, not 5.0 MB in 10m.")
-  expect screen_after(edit app, escape).contains("blast v1")
+  var screen = Screen.new(busy_night())
+  expect screen.text(down + "\r[").contains("Done at 22:00: ada wrote 5.0 MB in 10m.")
+  expect screen.text("]" + right).contains("frame 3")
+  expect screen.text("n").contains("Suspect: dud wrote 800 B in 3s, not 5.0 MB in 10m.")
+  expect screen.text(escape).contains("blast v1")
 }
 
 test "the cursor stays in a shot that's cut shorter while it's open" {
-  var app = busy_night()
-  app.page = :shot("blast", 8)
-  add_to_log(edit app, [:shot(plan_of("blast", 2, version: 2))])
-  expect screen_after(edit app).contains("frame 2")
+  var screen = Screen.new(busy_night())
+  screen.app.page = :shot("blast", 8)
+  screen.log([:shot(plan_of("blast", 2, version: 2))])
+  expect screen.text().contains("frame 2")
 }
 
 const busy_alerts: List<Text> = [
@@ -156,8 +134,8 @@ const busy_alerts: List<Text> = [
 ]
 
 test "hung frames, suspect frames and late shots are listed below the mosaic" {
-  var app = busy_night()
-  expect screen_after(edit app).lines()[18..21].join("\n") == busy_alerts.join("\n")
+  var screen = Screen.new(busy_night())
+  expect screen.lines()[18..21].join("\n") == busy_alerts.join("\n")
 }
 
 test "a suspect layer is still reported when another layer of its frame is hung" {
@@ -167,44 +145,43 @@ test "a suspect layer is still reported when another layer of its frame is hung"
     :done(done_of("chase", 2, "dud", bytes: 0)),
     :start(attempt_of("chase", 2, layer: "fx")),
   ]
-  var app = app_after(entries, now: minute(40), review: minute(660))
+  var screen = Screen.new(app_after(entries, now: minute(40), review: minute(660)))
 
-  screen = screen_after(edit app, "a")
-  expect screen.contains("hung chase 2 fx on ada")
-    and screen.contains("suspect chase 2 beauty: dud")
+  text = screen.text("a")
+  expect text.contains("hung chase 2 fx on ada") and text.contains("suspect chase 2 beauty: dud")
 }
 
 test "an alert opens on its frame" {
-  var app = busy_night()
-  expect screen_after(edit app, "a").lines()[3..6].join("\n") == busy_alerts.join("\n")
-  _ = screen_after(edit app, down + down + "\r")
-  expect app.page == :shot("blast", 5)
+  var screen = Screen.new(busy_night())
+  expect screen.lines("a")[3..6].join("\n") == busy_alerts.join("\n")
+  screen.press(down + down + "\r")
+  expect screen.app.page == :shot("blast", 5)
 }
 
 test "a machine is still reported as hung once its frame is retried" {
-  var app = busy_night()
-  add_to_log(edit app, [:start(attempt_of("chase", 2, "bea", version: 2, at: minute(40)))])
-  screen = screen_after(edit app)
-  expect screen.contains("expected 8m (not needed now)") and not screen.contains("STUCK")
+  var screen = Screen.new(busy_night())
+  screen.log([:start(attempt_of("chase", 2, "bea", version: 2, at: minute(40)))])
+  text = screen.text()
+  expect text.contains("expected 8m (not needed now)") and not text.contains("STUCK")
 }
 
 test "a hung retry of a suspect frame is still needed" {
-  var app = busy_night()
-  add_to_log(edit app, [:start(attempt_of("calm", 2, "di", at: minute(5)))])
-  expect screen_after(edit app, "a").lines().has("hung calm 2 beauty on di for 35m, expected 10m")
+  var screen = Screen.new(busy_night())
+  screen.log([:start(attempt_of("calm", 2, "di", at: minute(5)))])
+  expect screen.lines("a").has("hung calm 2 beauty on di for 35m, expected 10m")
 }
 
 test "renders of a version or a shot that was never announced are reported" {
-  var app = busy_night()
-  add_to_log(edit app, ["dawn", "stray"].map(shot => Entry.done(done_of(shot, 1, version: 2))))
-  expect screen_after(edit app).contains("and 2 more")
-  screen = screen_after(edit app, "a")
-  expect screen.contains("unplanned dawn has renders of v2") and screen.contains("unplanned stray")
+  var screen = Screen.new(busy_night())
+  screen.log(["dawn", "stray"].map(shot => Entry.done(done_of(shot, 1, version: 2))))
+  expect screen.text().contains("and 2 more")
+  text = screen.text("a")
+  expect text.contains("unplanned dawn has renders of v2") and text.contains("unplanned stray")
 }
 
 test "m lists the machines, and rates only those that were compared in two shots" {
-  var app = busy_night()
-  expect screen_after(edit app, "m").lines()[3..8] == [
+  var screen = Screen.new(busy_night())
+  expect screen.lines("m")[3..8] == [
     "Machine Takes Judged on Now",
     "ada 1.0× 3 shots chase 3 beauty for 1m, expected 6m",
     "bea 1.0× 3 shots free, last heard at 22:38",
@@ -214,18 +191,21 @@ test "m lists the machines, and rates only those that were compared in two shots
 }
 
 test "lines that were skipped are reported" {
-  var app = busy_night()
-  for number in [4, 7] { app.receive(:bad(BadLine { number, reason: "it's torn" })) }
-  expect screen_after(edit app).contains("Skipped 2 lines. Line 7: it's torn")
+  var screen = Screen.new(busy_night())
+  for number in [4, 7] {
+    screen.app.receive(:bad(BadLine { number, reason: "it's torn" }))
+  }
+
+  expect screen.text().contains("Skipped 2 lines. Line 7: it's torn")
 }
 
 test "any keys can be pressed on a screen of any size" (columns: u8, rows: u8, choices: List<u8>) {
-  var app = busy_night(), session = ui.Session.new((Int(columns), Int(rows)))
-  _ = render(edit session, edit app)
+  var screen = Screen.new(busy_night(), columns, rows)
+  _ = screen.frame()
   for choice in choices {
-    events = session.active_events()
-    session.send_event(events[choice % events.size])
-    _ = render(edit session, edit app)
+    events = screen.session.active_events()
+    screen.session.send_event(events[choice % events.size])
+    _ = screen.frame()
   }
 }
 
@@ -266,9 +246,10 @@ fn is_in_log(lines: [AnyLine], plan: entry.Plan, frame: Int, layer: Which) -> Bo
 }
 
 test "any log can be shown, and no shot is ready without all its renders" (lines: List<AnyLine>) {
-  var app = app_after(lines.map(line => line.entry()), now: minute(40), review: minute(660))
+  var screen =
+    Screen.new(app_after(lines.map(line => line.entry()), now: minute(40), review: minute(660)))
 
-  for shot in app.forecast.shots {
+  for shot in screen.app.forecast.shots {
     frames = List.filled_by(shot.plan.last, index => index + 1)
     complete =
       frames.count(frame => Which.all.all(layer => is_in_log(lines, shot.plan, frame, layer)))
@@ -276,17 +257,17 @@ test "any log can be shown, and no shot is ready without all its renders" (lines
     if shot.verdict is :ready { expect complete == frames.size }
   }
 
-  for keys in ["", "\r", "a", "m", "t", "b", "f", "s"] { _ = screen_after(edit app, keys) }
+  for keys in ["", "\r", "a", "m", "t", "b", "f", "s"] { screen.press(keys) }
 }
 
 test "a night at either end of the calendar can be shown" {
   now = time.parse(each("0000-01-01T00:00:00Z", "9999-12-31T23:59:59Z")) else panic("it's valid")
   local = zone.parse_posix(each("UTC0", "HST10", "JST-9")) else panic("it's valid")
-  var app = App.new(local, now, TimeOfDay { hour: 9, minute: 0, second: 0, ms: 0 })
-  app.receive(:good(:shot(plan_of("chase", 2))))
-  app.receive(:good(:done(done_of("chase", 1, at: now))))
-  app.advance_to(now)
-  expect screen_after(edit app, "+").contains("1/2")
+  var screen = Screen.new(App.new(local, now, TimeOfDay { hour: 9, minute: 0, second: 0, ms: 0 }))
+  screen.app.receive(:good(:shot(plan_of("chase", 2))))
+  screen.app.receive(:good(:done(done_of("chase", 1, at: now))))
+  screen.app.advance_to(now)
+  expect screen.text("+").contains("1/2")
 }
 
 // What a frame comes out as. A space is one that hasn't begun.
@@ -302,45 +283,51 @@ table time_and_size(kind: u8) -> (Duration, Size)? {
 }
 
 // Announces a version of the chase, and has the machines render it in turn, a letter to a frame.
-fn App.render_chase(edit self, kinds: Str, version: Int = 1, machines: Str = "abcdef") {
-  @receive(:good(:shot(plan_of("chase", kinds.size, version))))
+fn chase_version(kinds: Str, version: Int = 1, machines: Str = "abcdef") -> List<Entry> {
+  var entries: List<Entry> = [:shot(plan_of("chase", kinds.size, version))]
   for index, kind in kinds.bytes {
     (took, bytes) = time_and_size(kind) else continue
     machine = "{Char(machines[(index + 1) % machines.size])}"
-    @receive(:good(:done(done_of("chase", index + 1, machine, took, bytes, version))))
+    entries.push(:done(done_of("chase", index + 1, machine, took, bytes, version)))
   }
 
-  @advance_to(chase_now)
+  entries
 }
 
-// The chase is the only shot, and the review is four hours off.
-fn chase_night(kinds: Str, machines: Str = "abcdef") -> App {
-  var app = app_after([], chase_now, chase_review)
-  app.render_chase(kinds, machines: machines)
-  app
+// It's 22:05, and the review is four hours off.
+fn chase_screen(entries: [Entry]) -> Screen {
+  Screen.new(app_after(entries, now: minute(5), review: minute(245)))
+}
+
+// The chase is the only shot.
+fn chase_night(kinds: Str, machines: Str = "abcdef") -> Screen {
+  chase_screen(chase_version(kinds, machines: machines))
 }
 
 // The chase's strip, progress and verdict, as the mosaic shows them.
-fn chase_row(take app: App) -> Text {
-  screen = screen_after(edit app)
-  row = screen.lines()[3].words().list()
+fn chase_row(screen: Screen) -> Text {
+  var mosaic = Screen.new(screen.app)
+  lines = mosaic.lines()
+  row = lines[3].words().list()
   "{row[2]} {row[3]} {row[5..].join(" ")}"
 }
 
-fn chase_frame(take app: App, frame: Int) -> Text {
-  app.page = :shot("chase", frame)
-  screen_after(edit app)
+// The chase's own page, on this frame.
+fn chase_frame(screen: Screen, frame: Int) -> Text {
+  var page = Screen.new(screen.app)
+  page.app.page = :shot("chase", frame)
+  page.text()
 }
 
 test "a run of spoiled frames holds its shot back until it's rendered again" {
-  var app = chase_night(".........xxxx...........")
-  expect chase_row(app) == "■■■■■■■■■????■■■■■■■■■■■ 24/24 CHECK"
-  screen = screen_after(edit app)
-  expect screen.starts_with("0 of 1 shot")
-  expect screen.contains("suspect chase 10 beauty: e wrote 2 kB in 4s, not 40.0 MB in 10m")
+  var screen = chase_night(".........xxxx...........")
+  expect chase_row(screen) == "■■■■■■■■■????■■■■■■■■■■■ 24/24 CHECK"
+  text = screen.text()
+  expect text.starts_with("0 of 1 shot")
+  expect text.contains("suspect chase 10 beauty: e wrote 2 kB in 4s, not 40.0 MB in 10m")
 
-  app.render_chase(".".repeat(24))
-  expect chase_row(app) == "■■■■■■■■■■■■■■■■■■■■■■■■ 24/24 ready"
+  screen.log(chase_version(".".repeat(24)))
+  expect chase_row(screen) == "■■■■■■■■■■■■■■■■■■■■■■■■ 24/24 ready"
 }
 
 test "a run is found however long it is" {
@@ -366,9 +353,9 @@ test "a run is suspect only if it's tiny and fast, or nearly blank" {
 }
 
 test "a run reaches over unfinished frames, and isn't used to estimate them" {
-  app = chase_night("........xxxx       .....")
-  expect chase_row(app) == "■■■■■■■■????□□□□□□□■■■■■ 17/24 CHECK"
-  expect chase_frame(app, 13).contains("About 10m, going by its neighbors")
+  screen = chase_night("........xxxx       .....")
+  expect chase_row(screen) == "■■■■■■■■????□□□□□□□■■■■■ 17/24 CHECK"
+  expect chase_frame(screen, 13).contains("About 10m, going by its neighbors")
 }
 
 test "a tiny run at the start or the end may be where an effect begins or ends" {
@@ -377,47 +364,43 @@ test "a tiny run at the start or the end may be where an effect begins or ends" 
 }
 
 test "a version that's all spoiled is suspect, and doesn't vouch for the next" {
-  var app = chase_night(".".repeat(24))
+  var screen = chase_night(".".repeat(24))
   for version in [2, 3] {
-    app.render_chase("x".repeat(24), version)
-    expect chase_row(app) == "???????????????????????? 24/24 CHECK"
-    expect chase_frame(app, 1).contains("Suspect: b wrote 2 kB in 4s, not 40.0 MB in 10m.")
+    screen.log(chase_version("x".repeat(24), version))
+    expect chase_row(screen) == "???????????????????????? 24/24 CHECK"
+    expect chase_frame(screen, 1).contains("Suspect: b wrote 2 kB in 4s, not 40.0 MB in 10m.")
   }
 
-  app.render_chase(".".repeat(24), 4)
-  expect chase_row(app) == "■■■■■■■■■■■■■■■■■■■■■■■■ 24/24 ready"
+  screen.log(chase_version(".".repeat(24), 4))
+  expect chase_row(screen) == "■■■■■■■■■■■■■■■■■■■■■■■■ 24/24 ready"
 }
 
 test "a spoiled version isn't used to estimate the rest of itself" {
-  var app = chase_night(".".repeat(24))
-  app.render_chase("xxxxxxxxxxxx            ", 2)
-  expect chase_row(app) == "????????????□□□□□□□□□□□□ 12/24 CHECK"
-  expect chase_frame(app, 13).contains("About 10m, going by another version")
+  var screen = chase_night(".".repeat(24))
+  screen.log(chase_version("xxxxxxxxxxxx            ", 2))
+  expect chase_row(screen) == "????????????□□□□□□□□□□□□ 12/24 CHECK"
+  expect chase_frame(screen, 13).contains("About 10m, going by another version")
 }
 
 test "a tiny run at the end is suspect if it wasn't tiny before, until it's rendered again" {
-  var app = chase_night(".".repeat(24))
-  app.render_chase("............xxxxxxxxxxxx", 2)
-  expect chase_row(app) == "■■■■■■■■■■■■???????????? 24/24 CHECK"
-  app.render_chase("            ............", 2)
-  expect chase_row(app) == "■■■■■■■■■■■■■■■■■■■■■■■■ 24/24 ready"
+  var screen = chase_night(".".repeat(24))
+  screen.log(chase_version("............xxxxxxxxxxxx", 2))
+  expect chase_row(screen) == "■■■■■■■■■■■■???????????? 24/24 CHECK"
+  screen.log(chase_version("            ............", 2))
+  expect chase_row(screen) == "■■■■■■■■■■■■■■■■■■■■■■■■ 24/24 ready"
 }
 
 test "a run that was just as tiny in the version before is a light part of the shot" {
-  var app = chase_night("xxxxxxxxxxxx............")
-  app.render_chase("xxxxxxxxxxxx............", 2)
-  expect chase_row(app) == "■■■■■■■■■■■■■■■■■■■■■■■■ 24/24 ready"
+  var screen = chase_night("xxxxxxxxxxxx............")
+  screen.log(chase_version("xxxxxxxxxxxx............", 2))
+  expect chase_row(screen) == "■■■■■■■■■■■■■■■■■■■■■■■■ 24/24 ready"
 }
 
 test "a version that isn't nearly blank is suspect only if it's tiny and fast" {
-  var app = chase_night(".".repeat(24))
-  app.render_chase("ssssssssllllllllLLLLLLLL", 2)
-  expect chase_row(app) == "■■■■■■■■????????■■■■■■■■ 24/24 CHECK"
+  var screen = chase_night(".".repeat(24))
+  screen.log(chase_version("ssssssssllllllllLLLLLLLL", 2))
+  expect chase_row(screen) == "■■■■■■■■????????■■■■■■■■ 24/24 CHECK"
 }
-
-// It's 22:05 in the chase's night, and the review is four hours off.
-const chase_now = minute(5)
-const chase_review = minute(245)
 
 fn finished(frame: Int, machine: Str, at: Moment = minute(0)) -> Entry {
   :done(done_of("chase", frame, machine, bytes: 40_000_000, at: at))
@@ -429,12 +412,11 @@ fn failure(frame: Int, machine: Str, at: Moment = minute(1)) -> Entry {
 
 // The mosaic's first row, and then each alert.
 fn row_and_alerts(entries: [Entry]) -> List<Text> {
-  var app = app_after(entries, chase_now, chase_review)
-  row: Text = screen_after(edit app).lines()[3]
-  listed = screen_after(edit app, "a")
-  alerts =
-    listed.lines()[3..21].filter(line => not line.is_empty() and line != "Nothing needs attention.")
-  [row] + alerts.map(line => "{line}")
+  var screen = chase_screen(entries)
+  row = screen.lines()[3]
+  listed = screen.lines("a")
+  alerts = listed[3..21].filter(line => not line.is_empty() and line != "Nothing needs attention.")
+  [row] + alerts
 }
 
 test "from its third failure a render holds up its shot, until it's finished or isn't wanted" {
@@ -445,15 +427,15 @@ test "from its third failure a render holds up its shot, until it's finished or 
   log.push(failure(3, "m3"))
   alert = "failing chase 3 beauty: 3 failures"
   expect row_and_alerts(log) == ["chase v1 ■■H■■■ 5/6 22:15 STUCK", alert]
-  expect chase_frame(app_after(log, chase_now, chase_review), 3)
+  expect chase_frame(chase_screen(log), 3)
     .replace("\n", " ")
     .contains("3 failures. Waiting. About 10m, going by its neighbors. Due 22:15 if restarted.")
-  var app = app_after(log, chase_now, chase_review)
-  expect not screen_after(edit app, "m").contains("failing")
+  var screen = chase_screen(log)
+  expect not screen.text("m").contains("failing")
 
   log.push(:start(attempt_of("chase", 3, "m4", at: minute(2))))
   expect row_and_alerts(log) == ["chase v1 ■■H■■■ 5/6 22:12 STUCK", alert]
-  expect chase_frame(app_after(log, chase_now, chase_review), 3)
+  expect chase_frame(chase_screen(log), 3)
     .contains("3 failures. Rendering on m4 for 3m, expected 10m. Due 22:12.")
 
   expect row_and_alerts(log + [finished(3, "m4", minute(4))]) == ["chase v1 ■■■■■■ 6/6 22:04 ready"]
@@ -473,26 +455,27 @@ test "a start that's dated before its own failure isn't a new try" {
   expect row_and_alerts(log).join("; ") == expected
 }
 
-// Has six machines log these frames of the chase in turn.
-fn App.log_again(edit self, first: Int, took: Duration, bytes: Size, at: Moment) {
+// Has six machines render the chase in turn, from this frame to its 24th.
+fn chase_renders(first: Int, took: Duration, bytes: Size, at: Moment) -> List<Entry> {
+  var entries = List<Entry>()
   for frame in first..=24 {
-    @receive(:good(:done(done_of("chase", frame, "m{frame % 6}", took, bytes, at: at))))
+    entries.push(:done(done_of("chase", frame, "m{frame % 6}", took, bytes, at: at)))
   }
 
-  @advance_to(chase_now)
+  entries
 }
 
 test "good frames that are overwritten by tiny ones are suspect until they're rendered in full" {
-  var app = app_after([:shot(plan_of("chase", 24))], chase_now, chase_review)
-  app.log_again(1, 10m, 40_000_000, minute(0))
+  var screen = chase_screen([:shot(plan_of("chase", 24))])
+  screen.log(chase_renders(1, 10m, 40_000_000, minute(0)))
   for count in [1, 2] {
-    app.log_again(15, 4s, 2000, minute(count))
-    expect chase_row(app) == "■■■■■■■■■■■■■■?????????? 24/24 CHECK"
-    expect chase_frame(app, 24).contains("Suspect: m0 wrote 2 kB in 4s, not 40.0 MB in 10m.")
+    screen.log(chase_renders(15, 4s, 2000, minute(count)))
+    expect chase_row(screen) == "■■■■■■■■■■■■■■?????????? 24/24 CHECK"
+    expect chase_frame(screen, 24).contains("Suspect: m0 wrote 2 kB in 4s, not 40.0 MB in 10m.")
   }
 
-  app.log_again(15, 10m, 40_000_000, minute(3))
-  expect chase_row(app) == "■■■■■■■■■■■■■■■■■■■■■■■■ 24/24 ready"
+  screen.log(chase_renders(15, 10m, 40_000_000, minute(3)))
+  expect chase_row(screen) == "■■■■■■■■■■■■■■■■■■■■■■■■ 24/24 ready"
 }
 
 test "a retry is suspect only if it's tiny and fast, or nearly blank" {
@@ -503,14 +486,14 @@ test "a retry is suspect only if it's tiny and fast, or nearly blank" {
     (150s, 399_999, "???????????????????????? 24/24 CHECK"),
     (150s, 400_000, "■■■■■■■■■■■■■■■■■■■■■■■■ 24/24 ready"),
   )
-  var app = app_after([:shot(plan_of("chase", 24))], chase_now, chase_review)
-  app.log_again(1, 10m, 40_000_000, minute(0))
-  app.log_again(1, took, bytes, minute(1))
-  expect chase_row(app) == row
+  var screen = chase_screen([:shot(plan_of("chase", 24))])
+  screen.log(chase_renders(1, 10m, 40_000_000, minute(0)))
+  screen.log(chase_renders(1, took, bytes, minute(1)))
+  expect chase_row(screen) == row
 }
 
 // What r would write.
-fn redo_list(app: App) -> Text { redo.lines(redo.find(app.forecast)) }
+fn redo_list(screen: Screen) -> Text { redo.lines(redo.find(screen.app.forecast)) }
 
 test "a render of a cheap layer is suspect under a hundredth of the size, however long it took" {
   (took, bytes, is_suspect) =
@@ -521,9 +504,9 @@ test "a render of a cheap layer is suspect under a hundredth of the size, howeve
     log.push(:done(done_of("chase", frame, "m{frame % 6}", time, size)))
   }
 
-  app = app_after(log, chase_now, chase_review)
-  expect chase_row(app).ends_with(if is_suspect { "24/24 CHECK" } else { "24/24 ready" })
-  expect redo_list(app) == if is_suspect { "chase v1 beauty 10\n" } else { "" }
+  screen = chase_screen(log)
+  expect chase_row(screen).ends_with(if is_suspect { "24/24 CHECK" } else { "24/24 ready" })
+  expect redo_list(screen) == if is_suspect { "chase v1 beauty 10\n" } else { "" }
 }
 
 test "a run that's nearly blank is suspect though it took its time, unless it begins the shot" {
@@ -532,28 +515,28 @@ test "a run that's nearly blank is suspect though it took its time, unless it be
 }
 
 test "so is a whole shot that's nearly blank, as a retry or as a new version" {
-  var app = chase_night(".".repeat(24))
-  app.render_chase("S".repeat(24), version: each(1, 2))
-  expect chase_row(app) == "???????????????????????? 24/24 CHECK"
+  var screen = chase_night(".".repeat(24))
+  screen.log(chase_version("S".repeat(24), version: each(1, 2)))
+  expect chase_row(screen) == "???????????????????????? 24/24 CHECK"
 }
 
 test "a version is held against the full renders that tiny retries overwrote in an earlier one" {
-  var app = chase_night(".".repeat(24))
-  app.log_again(1, 4s, 2000, minute(1))
+  var screen = chase_night(".".repeat(24))
+  screen.log(chase_renders(1, 4s, 2000, minute(1)))
 
-  var lighter = copy app
-  lighter.render_chase("L".repeat(24), 2)
+  var lighter = Screen.new(screen.app)
+  lighter.log(chase_version("L".repeat(24), 2))
   expect chase_row(lighter).ends_with("24/24 ready")
 
   for version in 2..=each(2, 3) {
-    app.render_chase("x".repeat(24), version)
-    expect chase_row(app) == "???????????????????????? 24/24 CHECK"
-    expect screen_after(edit app).contains("1 beauty +3: b wrote 2 kB in 4s, not 40.0 MB in 10m")
-    expect redo_list(app) == "chase v{version} beauty 1-24\n"
+    screen.log(chase_version("x".repeat(24), version))
+    expect chase_row(screen) == "???????????????????????? 24/24 CHECK"
+    expect screen.text().contains("1 beauty +3: b wrote 2 kB in 4s, not 40.0 MB in 10m")
+    expect redo_list(screen) == "chase v{version} beauty 1-24\n"
   }
 
-  app.render_chase(".".repeat(24), app.forecast.shots[0].plan.version + 1)
-  expect chase_row(app).ends_with("24/24 ready")
+  screen.log(chase_version(".".repeat(24), screen.app.forecast.shots[0].plan.version + 1))
+  expect chase_row(screen).ends_with("24/24 ready")
 }
 
 fn started(frame: Int, machine: Str, at: Moment) -> Entry {
@@ -562,8 +545,8 @@ fn started(frame: Int, machine: Str, at: Moment) -> Entry {
 
 // The chase's progress and verdict, and then the redo list.
 fn verdict_and_redo(entries: [Entry]) -> Text {
-  app = app_after(entries, chase_now, chase_review)
-  "{chase_row(app).cut(' ').1 else panic("it follows the strip")}; {redo_list(app).trim()}"
+  screen = chase_screen(entries)
+  "{chase_row(screen).cut(' ').1 else panic("it follows the strip")}; {redo_list(screen).trim()}"
 }
 
 test "a line that comes again neither hides a hung try nor ends one that's under way" {
@@ -613,10 +596,10 @@ test "nor does it get an idle machine called hung" {
 
 // The number of machines that are working, and then the first shot's time and verdict.
 fn working_and_due(entries: [Entry]) -> Text {
-  var app = app_after(entries, chase_now, chase_review)
-  screen = screen_after(edit app)
-  counts = screen.lines()[1].words().list()
-  row = screen.lines()[3].words().list()
+  var screen = chase_screen(entries)
+  lines = screen.lines()
+  counts = lines[1].words().list()
+  row = lines[3].words().list()
   "{counts[5..8].join(" ")} {row[4..].join(" ")}"
 }
 
@@ -632,8 +615,8 @@ test "a machine that has failed three renders isn't counted on until it finishes
   log.push(failure(4, "bad"))
   expect working_and_due(log) == "1 of 2 04:35 LATE"
   expect row_and_alerts(log)[1] == "failing bad has failed 3 renders in a row"
-  var app = app_after(log, chase_now, chase_review)
-  expect screen_after(edit app, "m").contains("bad unrated 0 shots failing, last heard at")
+  var screen = chase_screen(log)
+  expect screen.text("m").contains("bad unrated 0 shots failing, last heard at")
 
   log.push(finished(2, "bad", minute(2)))
   expect working_and_due(log) == "2 of 2 01:15 on time" and row_and_alerts(log).size == 1
@@ -644,8 +627,8 @@ test "a failing machine keeps the job that it has, and gets no more" {
     + [2, 3, 4].map(frame => failure(frame, "bad"))
     + [Entry.start(attempt_of("chase", 5, "bad", at: minute(2)))]
   expect row_and_alerts(log)[0] == "chase v1 ■□□□◆ 1/5 22:35 on time"
-  var app = app_after(log, chase_now, chase_review)
-  expect screen_after(edit app, "m").contains("failing: chase 5 beauty for 3m, expected 10m")
+  var screen = chase_screen(log)
+  expect screen.text("m").contains("failing: chase 5 beauty for 3m, expected 10m")
 }
 
 test "a shot that's wholly broken blames no machine" {
@@ -665,39 +648,35 @@ test "one quick frame doesn't outweigh the last version's other frames" {
 
   log.push(:shot(plan_of("chase", 19, version: 2)))
   log.push(:done(done_of("chase", 1, took: took, version: 2, at: minute(5))))
-  shot = app_after(log, chase_now, chase_review).forecast.shots[0]
+  shot = chase_screen(log).app.forecast.shots[0]
   expect shot.ready_at == minute(5) + due and shot.verdict.name == verdict
 }
 
 test "a frame that scales to longer than any time can be shown, and is late" {
   year = 24h * 365
-  app = app_after(
-    [
-      :shot(plan_of("chase", 3, version: 2)),
-      :done(done_of("chase", 1, took: each(1us, 1s))),
-      :done(done_of("chase", 3, took: year)),
-      :done(done_of("chase", 1, took: year, version: 2)),
-    ],
-    chase_now,
-    chase_review,
-  )
-  expect chase_row(app).ends_with("LATE") and chase_frame(app, 3).contains("days")
+  screen = chase_screen([
+    :shot(plan_of("chase", 3, version: 2)),
+    :done(done_of("chase", 1, took: each(1us, 1s))),
+    :done(done_of("chase", 3, took: year)),
+    :done(done_of("chase", 1, took: year, version: 2)),
+  ])
+  expect chase_row(screen).ends_with("LATE") and chase_frame(screen, 3).contains("days")
 }
 
 test "a shot that finishes after the review began is ready, but wasn't watchable at it" {
-  var app = app_after([], review: minute(660))
-  app.replay = Replay.new([
+  var screen = Screen.new(app_after([], review: minute(660)))
+  screen.app.replay = Replay.new([
     :shot(plan_of("chase", 1)),
     :shot(plan_of("calm", 1)),
     :done(done_of("chase", 1, at: minute(660))),
     :done(done_of("calm", 1, at: minute(665))),
   ])
-  app.play(1h)
+  screen.app.play(1h)
 
-  screen = screen_after(edit app)
-  expect screen.lines()[0] == "1 of 2 shots watchable at the 09:00 review, 1 ready since now 09:05"
-  expect screen.lines()[4..6] == ["chase v1 ■ 1/1 09:00 ready", "calm v1 ■ 1/1 09:05 ready"]
-  expect screen_after(edit app, "+").starts_with("2 of 2 shots watchable at the 09:15 review now")
+  text = screen.text()
+  expect text.lines()[0] == "1 of 2 shots watchable at the 09:00 review, 1 ready since now 09:05"
+  expect text.lines()[4..6] == ["chase v1 ■ 1/1 09:00 ready", "calm v1 ■ 1/1 09:05 ready"]
+  expect screen.text("+").starts_with("2 of 2 shots watchable at the 09:15 review now")
 }
 
 type Soon = Int where 0 <= it <= 60
@@ -715,28 +694,27 @@ test "the headline counts just the rows that are watchable and no later than the
     log.push(:done(done_of("shot{index}", 1, bytes: Int(not is_empty), at: at)))
   }
 
-  var app = app_after(log, minute(now), review: minute(30))
+  var screen = Screen.new(app_after(log, minute(now), review: minute(30)))
   (keys, review) = each(("", "22:30"), ("-", "22:15"), ("+", "22:45"))
-  screen = screen_after(edit app, keys)
+  text = screen.text(keys)
   var in_time = 0, since = 0
-  for row in screen.lines()[3..7] {
+  for row in text.lines()[3..7] {
     [_, _, _, _, time, verdict, ..] = row.words().list() else panic("a row has these columns")
     is_later = time.trim_prefix("~") > review
     if verdict is "ready" | "on" | "tight" and not is_later { in_time += 1 }
     if verdict == "ready" and is_later { since += 1 }
   }
 
-  expect screen.starts_with("{in_time} of 4 shots watchable at the {review} review")
-  expect screen.contains("ready since") == (since > 0)
-  expect since == 0 or screen.contains(", {since} ready since")
+  expect text.starts_with("{in_time} of 4 shots watchable at the {review} review")
+  expect text.contains("ready since") == (since > 0)
+  expect since == 0 or text.contains(", {since} ready since")
 }
 
 // The lines of the mosaic for shots with these names, on a screen that's this wide.
 fn rows_of(names: [Text], columns: Int) -> List<Text> {
-  var app = app_after(names.map(name => Entry.shot(plan_of(name, 2))), chase_now, chase_review)
-  var session = ui.Session.new((columns, 24))
-  screen = render(edit session, edit app).text()
-  screen.lines()[3..3 + names.size].map(line => "{line.trim()}")
+  var screen = Screen.new(app_after(names.map(name => Entry.shot(plan_of(name, 2)))), columns)
+  text = screen.frame().text()
+  text.lines()[3..3 + names.size].map(line => "{line.trim()}")
 }
 
 test "long names keep their ends and their versions" {

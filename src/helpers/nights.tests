@@ -36,9 +36,3 @@ pub fn app_after(
   app.advance_to(now)
   app
 }
-
-// Adds to the log, and brings the forecast up to date without moving the clock.
-pub fn add_to_log(edit app: App, entries: [Entry]) {
-  for entry in entries { app.receive(:good(entry)) }
-  app.advance_to(app.forecast.now)
-}

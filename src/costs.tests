@@ -1,6 +1,7 @@
 import sim
-import ./entry { Done }
-import ./helpers/samples { done_of }
+import ./entry { Done, Entry }
+import ./helpers/chase { chase_frame, chase_row, chase_screen }
+import ./helpers/samples { done_of, minute, plan_of }
 
 const beauty = Track { shot: "chase", version: 1, layer: "beauty" }
 
@@ -295,6 +296,32 @@ test "with no neighbors, the estimate comes from the nearest thing that's known"
   expect costs.estimate(Track { ..beauty, layer: "fur" }, 1)
     == Estimate { cost: 20m, basis: :other_shots }
   expect costs_after([]).estimate(beauty, 1) is none
+}
+
+test "one quick frame doesn't outweigh the last version's other frames" {
+  (first_before, took, due, verdict) =
+    each((1, 1m, 18h, "late"), (1, 30s, 9h, "late"), (2, 1m, 18m, "on_time"))
+  var log: List<Entry> = [:shot(plan_of("chase", 19))]
+  for frame in first_before..=19 {
+    time: Duration = if frame == 1 { 1m } else { 1h }
+    log.push(:done(done_of("chase", frame, took: time, at: minute(-1440))))
+  }
+
+  log.push(:shot(plan_of("chase", 19, version: 2)))
+  log.push(:done(done_of("chase", 1, took: took, version: 2, at: minute(5))))
+  shot = chase_screen(log).app.forecast.shots[0]
+  expect shot.ready_at == minute(5) + due and shot.verdict.name == verdict
+}
+
+test "a frame that scales to longer than any time can be shown, and is late" {
+  year = 24h * 365
+  screen = chase_screen([
+    :shot(plan_of("chase", 3, version: 2)),
+    :done(done_of("chase", 1, took: each(1us, 1s))),
+    :done(done_of("chase", 3, took: year)),
+    :done(done_of("chase", 1, took: year, version: 2)),
+  ])
+  expect chase_row(screen).ends_with("LATE") and chase_frame(screen, 3).contains("days")
 }
 
 const drawn_frames = 7

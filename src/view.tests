@@ -4,7 +4,6 @@ import ./entry { Entry, RenderTime }
 import ./follow { BadLine }
 import ./helpers/nights { app_after }
 import ./helpers/screen { Screen, down, escape, right }
-import ./redo
 import ./helpers/samples { attempt_of, done_of, minute, plan_of }
 
 // It's 22:40 and the review is at 23:15. There's a shot that's ready, one with a suspect frame, one
@@ -268,399 +267,6 @@ test "a night at either end of the calendar can be shown" {
   screen.app.receive(:good(:done(done_of("chase", 1, at: now))))
   screen.app.advance_to(now)
   expect screen.text("+").contains("1/2")
-}
-
-// What a frame comes out as. A space is one that hasn't begun.
-table time_and_size(kind: u8) -> (Duration, Size)? {
-  '.'  => (600s, 40_000_000)
-  'x'  => (4s, 2000)
-  'L'  => (4s, 8_000_000)
-  'l'  => (149s, 7_999_999)
-  's'  => (150s, 400_000)
-  'b'  => (150s, 2000)
-  'S'  => (600s, 2000)
-  else => none
-}
-
-// Announces a version of the chase, and has the machines render it in turn, a letter to a frame.
-fn chase_version(kinds: Str, version: Int = 1, machines: Str = "abcdef") -> List<Entry> {
-  var entries: List<Entry> = [:shot(plan_of("chase", kinds.size, version))]
-  for index, kind in kinds.bytes {
-    (took, bytes) = time_and_size(kind) else continue
-    machine = "{Char(machines[(index + 1) % machines.size])}"
-    entries.push(:done(done_of("chase", index + 1, machine, took, bytes, version)))
-  }
-
-  entries
-}
-
-// It's 22:05, and the review is four hours off.
-fn chase_screen(entries: [Entry]) -> Screen {
-  Screen.new(app_after(entries, now: minute(5), review: minute(245)))
-}
-
-// The chase is the only shot.
-fn chase_night(kinds: Str, machines: Str = "abcdef") -> Screen {
-  chase_screen(chase_version(kinds, machines: machines))
-}
-
-// The chase's strip, progress and verdict, as the mosaic shows them.
-fn chase_row(screen: Screen) -> Text {
-  var mosaic = Screen.new(screen.app)
-  lines = mosaic.lines()
-  row = lines[3].words().list()
-  "{row[2]} {row[3]} {row[5..].join(" ")}"
-}
-
-// The chase's own page, on this frame.
-fn chase_frame(screen: Screen, frame: Int) -> Text {
-  var page = Screen.new(screen.app)
-  page.app.page = :shot("chase", frame)
-  page.text()
-}
-
-test "a run of spoiled frames holds its shot back until it's rendered again" {
-  var screen = chase_night(".........xxxx...........")
-  expect chase_row(screen) == "■■■■■■■■■????■■■■■■■■■■■ 24/24 CHECK"
-  text = screen.text()
-  expect text.starts_with("0 of 1 shot")
-  expect text.contains("suspect chase 10 beauty: e wrote 2 kB in 4s, not 40.0 MB in 10m")
-
-  screen.log(chase_version(".".repeat(24)))
-  expect chase_row(screen) == "■■■■■■■■■■■■■■■■■■■■■■■■ 24/24 ready"
-}
-
-test "a run is found however long it is" {
-  expect chase_row(chase_night(".xxxxxxxxxxxxxxxxxxxxxx."))
-    == "■??????????????????????■ 24/24 CHECK"
-}
-
-test "a run is found however many broken machines share it" {
-  machines = "abcdefa" + each("xyzxyzxyzxyz", "wxyzwxyzwxyz") + "abcdef"
-  expect chase_row(chase_night("......xxxxxxxxxxxx......", machines))
-    == "■■■■■■????????????■■■■■■ 24/24 CHECK"
-}
-
-test "a run is suspect only if it's tiny and fast, or nearly blank" {
-  expect chase_row(chase_night(".........LLLL..........."))
-    == "■■■■■■■■■■■■■■■■■■■■■■■■ 24/24 ready"
-  expect chase_row(chase_night(".........llll..........."))
-    == "■■■■■■■■■????■■■■■■■■■■■ 24/24 CHECK"
-  expect chase_row(chase_night(".........xsxx..........."))
-    == "■■■■■■■■■?■??■■■■■■■■■■■ 24/24 CHECK"
-  expect chase_row(chase_night(".........xbxx..........."))
-    == "■■■■■■■■■????■■■■■■■■■■■ 24/24 CHECK"
-}
-
-test "a run reaches over unfinished frames, and isn't used to estimate them" {
-  screen = chase_night("........xxxx       .....")
-  expect chase_row(screen) == "■■■■■■■■????□□□□□□□■■■■■ 17/24 CHECK"
-  expect chase_frame(screen, 13).contains("About 10m, going by its neighbors")
-}
-
-test "a tiny run at the start or the end may be where an effect begins or ends" {
-  expect chase_row(chase_night(each("xxxxxxxxxxxx............", "............xxxxxxxxxxxx")))
-    == "■■■■■■■■■■■■■■■■■■■■■■■■ 24/24 ready"
-}
-
-test "a version that's all spoiled is suspect, and doesn't vouch for the next" {
-  var screen = chase_night(".".repeat(24))
-  for version in [2, 3] {
-    screen.log(chase_version("x".repeat(24), version))
-    expect chase_row(screen) == "???????????????????????? 24/24 CHECK"
-    expect chase_frame(screen, 1).contains("Suspect: b wrote 2 kB in 4s, not 40.0 MB in 10m.")
-  }
-
-  screen.log(chase_version(".".repeat(24), 4))
-  expect chase_row(screen) == "■■■■■■■■■■■■■■■■■■■■■■■■ 24/24 ready"
-}
-
-test "a spoiled version isn't used to estimate the rest of itself" {
-  var screen = chase_night(".".repeat(24))
-  screen.log(chase_version("xxxxxxxxxxxx            ", 2))
-  expect chase_row(screen) == "????????????□□□□□□□□□□□□ 12/24 CHECK"
-  expect chase_frame(screen, 13).contains("About 10m, going by another version")
-}
-
-test "a tiny run at the end is suspect if it wasn't tiny before, until it's rendered again" {
-  var screen = chase_night(".".repeat(24))
-  screen.log(chase_version("............xxxxxxxxxxxx", 2))
-  expect chase_row(screen) == "■■■■■■■■■■■■???????????? 24/24 CHECK"
-  screen.log(chase_version("            ............", 2))
-  expect chase_row(screen) == "■■■■■■■■■■■■■■■■■■■■■■■■ 24/24 ready"
-}
-
-test "a run that was just as tiny in the version before is a light part of the shot" {
-  var screen = chase_night("xxxxxxxxxxxx............")
-  screen.log(chase_version("xxxxxxxxxxxx............", 2))
-  expect chase_row(screen) == "■■■■■■■■■■■■■■■■■■■■■■■■ 24/24 ready"
-}
-
-test "a version that isn't nearly blank is suspect only if it's tiny and fast" {
-  var screen = chase_night(".".repeat(24))
-  screen.log(chase_version("ssssssssllllllllLLLLLLLL", 2))
-  expect chase_row(screen) == "■■■■■■■■????????■■■■■■■■ 24/24 CHECK"
-}
-
-fn finished(frame: Int, machine: Str, at: Moment = minute(0)) -> Entry {
-  :done(done_of("chase", frame, machine, bytes: 40_000_000, at: at))
-}
-
-fn failure(frame: Int, machine: Str, at: Moment = minute(1)) -> Entry {
-  :failed(attempt_of("chase", frame, machine, at: at))
-}
-
-// The mosaic's first row, and then each alert.
-fn row_and_alerts(entries: [Entry]) -> List<Text> {
-  var screen = chase_screen(entries)
-  row = screen.lines()[3]
-  listed = screen.lines("a")
-  alerts = listed[3..21].filter(line => not line.is_empty() and line != "Nothing needs attention.")
-  [row] + alerts
-}
-
-test "from its third failure a render holds up its shot, until it's finished or isn't wanted" {
-  var log = [Entry.shot(plan_of("chase", 6))] + [1, 2, 4, 5, 6].map(frame => finished(frame, "m1"))
-  log.extend([failure(3, "m1"), failure(3, "m2"), failure(3, "m2")])
-  expect row_and_alerts(log) == ["chase v1 ■■□■■■ 5/6 22:15 on time"]
-
-  log.push(failure(3, "m3"))
-  alert = "failing chase 3 beauty: 3 failures"
-  expect row_and_alerts(log) == ["chase v1 ■■H■■■ 5/6 22:15 STUCK", alert]
-  expect chase_frame(chase_screen(log), 3)
-    .replace("\n", " ")
-    .contains("3 failures. Waiting. About 10m, going by its neighbors. Due 22:15 if restarted.")
-  var screen = chase_screen(log)
-  expect not screen.text("m").contains("failing")
-
-  log.push(:start(attempt_of("chase", 3, "m4", at: minute(2))))
-  expect row_and_alerts(log) == ["chase v1 ■■H■■■ 5/6 22:12 STUCK", alert]
-  expect chase_frame(chase_screen(log), 3)
-    .contains("3 failures. Rendering on m4 for 3m, expected 10m. Due 22:12.")
-
-  expect row_and_alerts(log + [finished(3, "m4", minute(4))]) == ["chase v1 ■■■■■■ 6/6 22:04 ready"]
-  expect row_and_alerts(log + [:shot(plan_of("chase", 6, version: 2))])
-    == ["chase v2 □□□□□□ 0/6 ~22:25 on time"]
-}
-
-test "a start that's dated before its own failure isn't a new try" {
-  (earlier_by, expected) = each(
-    (5s, "chase v1 ■■■□ 3/4 22:15 on time"),
-    (0s, "chase v1 ■■■H 3/4 22:15 STUCK; hung chase 4 beauty on m2 for 50m, expected 10m"),
-  )
-  log = [Entry.shot(plan_of("chase", 4))]
-    + [1, 2, 3].map(frame => finished(frame, "m1"))
-    + [failure(4, "m2", minute(-45))]
-    + [Entry.start(attempt_of("chase", 4, "m2", at: minute(-45) - earlier_by))]
-  expect row_and_alerts(log).join("; ") == expected
-}
-
-// Has six machines render the chase in turn, from this frame to its 24th.
-fn chase_renders(first: Int, took: Duration, bytes: Size, at: Moment) -> List<Entry> {
-  var entries = List<Entry>()
-  for frame in first..=24 {
-    entries.push(:done(done_of("chase", frame, "m{frame % 6}", took, bytes, at: at)))
-  }
-
-  entries
-}
-
-test "good frames that are overwritten by tiny ones are suspect until they're rendered in full" {
-  var screen = chase_screen([:shot(plan_of("chase", 24))])
-  screen.log(chase_renders(1, 10m, 40_000_000, minute(0)))
-  for count in [1, 2] {
-    screen.log(chase_renders(15, 4s, 2000, minute(count)))
-    expect chase_row(screen) == "■■■■■■■■■■■■■■?????????? 24/24 CHECK"
-    expect chase_frame(screen, 24).contains("Suspect: m0 wrote 2 kB in 4s, not 40.0 MB in 10m.")
-  }
-
-  screen.log(chase_renders(15, 10m, 40_000_000, minute(3)))
-  expect chase_row(screen) == "■■■■■■■■■■■■■■■■■■■■■■■■ 24/24 ready"
-}
-
-test "a retry is suspect only if it's tiny and fast, or nearly blank" {
-  (took, bytes, row) = each(
-    (4s, 2000, "???????????????????????? 24/24 CHECK"),
-    (149s, 7_999_999, "???????????????????????? 24/24 CHECK"),
-    (4s, 8_000_000, "■■■■■■■■■■■■■■■■■■■■■■■■ 24/24 ready"),
-    (150s, 399_999, "???????????????????????? 24/24 CHECK"),
-    (150s, 400_000, "■■■■■■■■■■■■■■■■■■■■■■■■ 24/24 ready"),
-  )
-  var screen = chase_screen([:shot(plan_of("chase", 24))])
-  screen.log(chase_renders(1, 10m, 40_000_000, minute(0)))
-  screen.log(chase_renders(1, took, bytes, minute(1)))
-  expect chase_row(screen) == row
-}
-
-// What r would write.
-fn redo_list(screen: Screen) -> Text { redo.lines(redo.find(screen.app.forecast)) }
-
-test "a render of a cheap layer is suspect under a hundredth of the size, however long it took" {
-  (took, bytes, is_suspect) =
-    each((30s, 2000, true), (110s, 49_999, true), (30s, 50_000, false), (27s, 50_000, true))
-  var log: List<Entry> = [:shot(plan_of("chase", 24))]
-  for frame in 1..=24 {
-    (time, size) = if frame == 10 { (took, bytes) } else { (110s, 5_000_000) }
-    log.push(:done(done_of("chase", frame, "m{frame % 6}", time, size)))
-  }
-
-  screen = chase_screen(log)
-  expect chase_row(screen).ends_with(if is_suspect { "24/24 CHECK" } else { "24/24 ready" })
-  expect redo_list(screen) == if is_suspect { "chase v1 beauty 10\n" } else { "" }
-}
-
-test "a run that's nearly blank is suspect though it took its time, unless it begins the shot" {
-  expect redo_list(chase_night(".........SSSSSSSS.......")) == "chase v1 beauty 10-17\n"
-  expect chase_row(chase_night("SSSSSSSSSSSS............")).ends_with("24/24 ready")
-}
-
-test "so is a whole shot that's nearly blank, as a retry or as a new version" {
-  var screen = chase_night(".".repeat(24))
-  screen.log(chase_version("S".repeat(24), version: each(1, 2)))
-  expect chase_row(screen) == "???????????????????????? 24/24 CHECK"
-}
-
-test "a version is held against the full renders that tiny retries overwrote in an earlier one" {
-  var screen = chase_night(".".repeat(24))
-  screen.log(chase_renders(1, 4s, 2000, minute(1)))
-
-  var lighter = Screen.new(screen.app)
-  lighter.log(chase_version("L".repeat(24), 2))
-  expect chase_row(lighter).ends_with("24/24 ready")
-
-  for version in 2..=each(2, 3) {
-    screen.log(chase_version("x".repeat(24), version))
-    expect chase_row(screen) == "???????????????????????? 24/24 CHECK"
-    expect screen.text().contains("1 beauty +3: b wrote 2 kB in 4s, not 40.0 MB in 10m")
-    expect redo_list(screen) == "chase v{version} beauty 1-24\n"
-  }
-
-  screen.log(chase_version(".".repeat(24), screen.app.forecast.shots[0].plan.version + 1))
-  expect chase_row(screen).ends_with("24/24 ready")
-}
-
-fn started(frame: Int, machine: Str, at: Moment) -> Entry {
-  :start(attempt_of("chase", frame, machine, at: at))
-}
-
-// The chase's progress and verdict, and then the redo list.
-fn verdict_and_redo(entries: [Entry]) -> Text {
-  screen = chase_screen(entries)
-  "{chase_row(screen).cut(' ').1 else panic("it follows the strip")}; {redo_list(screen).trim()}"
-}
-
-test "a line that comes again neither hides a hung try nor ends one that's under way" {
-  begun: List<Entry> = [:shot(plan_of("chase", 3)), finished(1, "m1"), finished(3, "m2")]
-  tries = [
-    started(2, "m3", minute(-125)),
-    failure(2, "m3", minute(-120)),
-    started(2, "m3", minute(-115)),
-  ]
-  expect verdict_and_redo(begun + tries) == "2/3 STUCK; chase v1 beauty 2"
-  expect verdict_and_redo(begun + tries + [tries[each(1, 0)]]) == "2/3 STUCK; chase v1 beauty 2"
-
-  empty = Entry.done(done_of("chase", 2, "m3", bytes: 0, at: minute(-5)))
-  retried = begun + [empty, started(2, "m3", minute(4))]
-  expect verdict_and_redo(retried) == "3/3 CHECK; "
-  expect verdict_and_redo(retried + [empty]) == "3/3 CHECK; "
-}
-
-fn first_frame_finished() -> List<Entry> { [:shot(plan_of("chase", 3)), finished(1, "m1")] }
-
-test "a failure that comes late doesn't end the try after it" {
-  tries: List<Entry> = [
-    started(2, "m3", minute(-125)),
-    started(2, "m3", minute(-115)),
-    failure(2, "m3", minute(-120)),
-  ]
-  expect verdict_and_redo(first_frame_finished() + tries) == "1/3 STUCK; chase v1 beauty 2"
-}
-
-test "a start that comes late doesn't hide a hang, though another machine has redone its render" {
-  own = finished(2, "m3", minute(-125))
-  rest: List<Entry> = [
-    finished(2, "m2", minute(-120)),
-    started(3, "m3", minute(-115)),
-    started(2, "m3", minute(-135)),
-  ]
-  log = first_frame_finished() + if each(false, true) { rest + [own] } else { [own] + rest }
-  expect verdict_and_redo(log) == "2/3 STUCK; chase v1 beauty 3"
-  expect row_and_alerts(log)[1..] == ["hung chase 3 beauty on m3 for 2h 00m, expected 10m"]
-}
-
-test "nor does it get an idle machine called hung" {
-  log = first_frame_finished()
-    + [finished(3, "m2", minute(3)), finished(3, "m1", minute(4)), started(3, "m2", minute(-55))]
-  expect working_and_due(log) == "2 of 2 22:15 on time" and row_and_alerts(log).size == 1
-}
-
-// The number of machines that are working, and then the first shot's time and verdict.
-fn working_and_due(entries: [Entry]) -> Text {
-  var screen = chase_screen(entries)
-  lines = screen.lines()
-  counts = lines[1].words().list()
-  row = lines[3].words().list()
-  "{counts[5..8].join(" ")} {row[4..].join(" ")}"
-}
-
-test "a machine that has failed three renders isn't counted on until it finishes one" {
-  var log: List<Entry> = [
-    :shot(plan_of("chase", 40)),
-    finished(1, "good"),
-    failure(2, "bad"),
-    failure(3, "bad"),
-  ]
-  expect working_and_due(log) == "2 of 2 01:25 on time"
-
-  log.push(failure(4, "bad"))
-  expect working_and_due(log) == "1 of 2 04:35 LATE"
-  expect row_and_alerts(log)[1] == "failing bad has failed 3 renders in a row"
-  var screen = chase_screen(log)
-  expect screen.text("m").contains("bad unrated 0 shots failing, last heard at")
-
-  log.push(finished(2, "bad", minute(2)))
-  expect working_and_due(log) == "2 of 2 01:15 on time" and row_and_alerts(log).size == 1
-}
-
-test "a failing machine keeps the job that it has, and gets no more" {
-  log = [Entry.shot(plan_of("chase", 5)), finished(1, "good")]
-    + [2, 3, 4].map(frame => failure(frame, "bad"))
-    + [Entry.start(attempt_of("chase", 5, "bad", at: minute(2)))]
-  expect row_and_alerts(log)[0] == "chase v1 ■□□□◆ 1/5 22:35 on time"
-  var screen = chase_screen(log)
-  expect screen.text("m").contains("failing: chase 5 beauty for 3m, expected 10m")
-}
-
-test "a shot that's wholly broken blames no machine" {
-  log = [Entry.shot(plan_of("chase", 40)), :shot(plan_of("calm", 3)), finished(1, "good")]
-    + [1, 2, 3].map(frame => Entry.failed(attempt_of("calm", frame, "bad")))
-  expect working_and_due(log) == "2 of 2 01:25 on time"
-}
-
-test "one quick frame doesn't outweigh the last version's other frames" {
-  (first_before, took, due, verdict) =
-    each((1, 1m, 18h, "late"), (1, 30s, 9h, "late"), (2, 1m, 18m, "on_time"))
-  var log: List<Entry> = [:shot(plan_of("chase", 19))]
-  for frame in first_before..=19 {
-    time: Duration = if frame == 1 { 1m } else { 1h }
-    log.push(:done(done_of("chase", frame, took: time, at: minute(-1440))))
-  }
-
-  log.push(:shot(plan_of("chase", 19, version: 2)))
-  log.push(:done(done_of("chase", 1, took: took, version: 2, at: minute(5))))
-  shot = chase_screen(log).app.forecast.shots[0]
-  expect shot.ready_at == minute(5) + due and shot.verdict.name == verdict
-}
-
-test "a frame that scales to longer than any time can be shown, and is late" {
-  year = 24h * 365
-  screen = chase_screen([
-    :shot(plan_of("chase", 3, version: 2)),
-    :done(done_of("chase", 1, took: each(1us, 1s))),
-    :done(done_of("chase", 3, took: year)),
-    :done(done_of("chase", 1, took: year, version: 2)),
-  ])
-  expect chase_row(screen).ends_with("LATE") and chase_frame(screen, 3).contains("days")
 }
 
 test "a shot that finishes after the review began is ready, but wasn't watchable at it" {

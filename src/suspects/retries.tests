@@ -1,0 +1,37 @@
+import ../helpers/chase {
+  chase_frame, chase_night, chase_renders, chase_row, chase_screen, chase_version,
+}
+import ../helpers/samples { minute, plan_of }
+
+test "good frames that are overwritten by tiny ones are suspect until they're rendered in full" {
+  var screen = chase_screen([:shot(plan_of("chase", 24))])
+  screen.log(chase_renders(1, 10m, 40_000_000, minute(0)))
+  for count in [1, 2] {
+    screen.log(chase_renders(15, 4s, 2000, minute(count)))
+    expect chase_row(screen) == "■■■■■■■■■■■■■■?????????? 24/24 CHECK"
+    expect chase_frame(screen, 24).contains("Suspect: m0 wrote 2 kB in 4s, not 40.0 MB in 10m.")
+  }
+
+  screen.log(chase_renders(15, 10m, 40_000_000, minute(3)))
+  expect chase_row(screen) == "■■■■■■■■■■■■■■■■■■■■■■■■ 24/24 ready"
+}
+
+test "a retry is suspect only if it's tiny and fast, or nearly blank" {
+  (took, bytes, row) = each(
+    (4s, 2000, "???????????????????????? 24/24 CHECK"),
+    (149s, 7_999_999, "???????????????????????? 24/24 CHECK"),
+    (4s, 8_000_000, "■■■■■■■■■■■■■■■■■■■■■■■■ 24/24 ready"),
+    (150s, 399_999, "???????????????????????? 24/24 CHECK"),
+    (150s, 400_000, "■■■■■■■■■■■■■■■■■■■■■■■■ 24/24 ready"),
+  )
+  var screen = chase_screen([:shot(plan_of("chase", 24))])
+  screen.log(chase_renders(1, 10m, 40_000_000, minute(0)))
+  screen.log(chase_renders(1, took, bytes, minute(1)))
+  expect chase_row(screen) == row
+}
+
+test "a whole shot that's nearly blank is suspect though it took its time, as a retry or a version" {
+  var screen = chase_night(".".repeat(24))
+  screen.log(chase_version("S".repeat(24), version: each(1, 2)))
+  expect chase_row(screen) == "???????????????????????? 24/24 CHECK"
+}

@@ -1,18 +1,8 @@
 import sim
 import ./entry { Done, Entry }
 import ./helpers/chase { chase_frame, chase_row, chase_screen }
-import ./helpers/samples { done_of, minute, plan_of }
-
-const beauty = Track { shot: "chase", version: 1, layer: "beauty" }
-
-// It's a hundredth of the usual size, so a render's time decides whether it's suspect.
-const tiny = 50_000
-
-fn costs_after(finished: [Done]) -> Costs {
-  var ledger = Ledger.new()
-  for done in finished { ledger.record(done) }
-  Costs.of(ledger)
-}
+import ./helpers/nights { costs_after }
+import ./helpers/samples { beauty, done_of, minute, plan_of }
 
 fn Costs.minutes(self, frames: [Int]) -> List<Int> {
   frames.filter_map(frame => @estimate(beauty, frame).map(estimate => estimate.cost / 1m))
@@ -59,228 +49,6 @@ test "a suspect frame is no neighbor" {
     costs_after([done_of("chase", 1), done_of("chase", 2, "dud", 4s, 900), done_of("chase", 4)])
   expect costs.suspicion(beauty, 2) == :far_below(10m, 5_000_000)
   expect costs.minutes([2, 3]) == [10, 10]
-}
-
-test "a machine that spoils frames in every shot isn't taken for a fast one" {
-  var finished = List<Done>()
-  for shot in ["chase", "calm", "blast"] {
-    finished.extend([done_of(shot, 1), done_of(shot, 2, "dud", 1m, tiny), done_of(shot, 3, "bea")])
-  }
-
-  costs = costs_after(finished)
-  expect costs.suspicion(beauty, 2) is not none and not costs.speeds.rating("dud").is_known()
-}
-
-// Two shots, whose frames 4 to 11 go in turn to four machines that render nothing else.
-fn two_dips(took: Duration, bytes: Size = tiny) -> List<Done> {
-  var finished = List<Done>()
-  for shot in ["chase", "calm"] {
-    for frame in 1..=14 {
-      finished.push(
-        if 4 <= frame <= 11 {
-          done_of(shot, frame, "dud{frame % 4}", took, bytes)
-        } else {
-          done_of(shot, frame, "node{frame % 3}")
-        }
-      )
-    }
-  }
-
-  finished
-}
-
-test "machines that share a dip in every shot aren't taken for fast ones" {
-  costs = costs_after(two_dips(2m))
-  expect costs.suspicion(beauty, each(4..12)) == :far_below(10m, 5_000_000)
-  expect costs.speeds.rating("dud{each(0..4)}").shots == 0
-}
-
-test "nor is one that rushes through a dip while the others there take their time" {
-  finished = two_dips(10m).map(done => {
-    if done.machine == "dud0" { Done { ..done, seconds: 2m } } else { done }
-  })
-
-  costs = costs_after(finished)
-  expect costs.suspicion(beauty, each(4, 8)) == :far_below(10m, 5_000_000)
-  expect costs.speeds.rating("dud0").shots == 0
-}
-
-test "a dip that took its time isn't suspect, and still counts toward the ratings" {
-  costs = costs_after(two_dips(10m))
-  expect costs.suspicion(beauty, each(4..12)) is none
-  expect costs.speeds.rating("dud{each(0..4)}").shots == 2
-}
-
-test "a dip that's nearly blank is suspect though it took its time, and rates no machine" {
-  costs = costs_after(two_dips(10m, tiny - 1))
-  expect costs.suspicion(beauty, each(4..12)) == :far_below(10m, 5_000_000)
-  expect costs.speeds.rating("dud{each(0..4)}").shots == 0
-}
-
-test "times in a dip are corrected for machine speed" {
-  var finished = two_dips(6m)
-  for shot in ["dawn", "blast", "storm"] {
-    for frame in 1..=8 {
-      (machine, took) = if frame == 4 { ("dud3", 30m) } else { ("node{frame % 3}", 10m) }
-      finished.push(done_of(shot, frame, machine, took))
-    }
-  }
-
-  costs = costs_after(finished)
-  expect costs.suspicion(beauty, 7) == :far_below(30m, 5_000_000)
-  expect costs.suspicion(beauty, 8) is none
-}
-
-test "what's usual for a dip is the least of the two around it, and of dips the widest" {
-  finished = two_dips(4s, 900) + [
-    done_of("chase", 3, "node0", 8m, 9_000_000),
-    done_of("chase", 12, "node0", 12m, 4_000_000),
-    done_of("chase", 6, "dud2", 1m, 90_000),
-    done_of("chase", 9, "dud1", 1m, 90_000),
-  ]
-  expect costs_after(finished.filter(done => done.shot == "chase")).suspicion(beauty, each(6..10))
-    == :far_below(8m, 4_000_000)
-}
-
-// A version of two shots. Its odd frames go to `machine`, and its even ones to a typical one.
-fn version_of(version: Int, machine: Str, took: Duration, bytes: Size) -> List<Done> {
-  var finished = List<Done>()
-  for shot in ["chase", "calm"] {
-    for frame in 1..=6 {
-      (name, time) = if frame % 2 == 1 { (machine, took) } else { ("ada", 10m) }
-      finished.push(done_of(shot, frame, name, time, bytes, version))
-    }
-  }
-
-  finished
-}
-
-test "a machine that spoils a version of every shot isn't taken for a fast one" {
-  costs = costs_after(version_of(1, "bea", 10m, 5_000_000) + version_of(2, "dud", 2m, tiny))
-  expect costs.suspicion(Track { ..beauty, version: 2 }, each(1, 3, 5))
-    == :far_below(10m, 5_000_000)
-  expect costs.speeds.rating("dud").shots == 0
-}
-
-test "nor is one that spoils the version after a spoiled one" {
-  costs = costs_after(
-    version_of(1, "bea", 10m, 5_000_000)
-      + version_of(2, "cy", 2m, tiny)
-      + version_of(3, "dud", 2m, tiny)
-  )
-  expect costs.suspicion(Track { ..beauty, version: 3 }, each(1, 3, 5))
-    == :far_below(10m, 5_000_000)
-  expect costs.speeds.rating("dud").shots == 0
-}
-
-test "nor is one that spoils the version after an overwritten one" {
-  costs = costs_after(
-    version_of(1, "bea", 10m, 5_000_000)
-      + version_of(1, "cy", 2m, tiny)
-      + version_of(2, "dud", 2m, tiny)
-  )
-  expect costs.suspicion(Track { ..beauty, version: 2 }, each(1, 3, 5))
-    == :far_below(10m, 5_000_000)
-  expect costs.speeds.rating("dud").shots == 0
-}
-
-test "a version that's only smaller still rates its machines, and is what the next is held against" {
-  costs = costs_after(
-    version_of(1, "bea", 10m, 5_000_000)
-      + version_of(2, "slug", 30m, 500_000)
-      + version_of(3, "dud", 2m, tiny)
-  )
-  expect costs.speeds.rating("slug").slowness == 3000
-  expect costs.suspicion(Track { ..beauty, version: 2 }, 1) is none
-  expect costs.suspicion(Track { ..beauty, version: 3 }, 1) == :far_below(10m, 500_000)
-}
-
-test "a render that's only found once its machine is rated slow is left out of the ratings too" {
-  finished = version_of(1, "bea", 10m, 5_000_000)
-    + version_of(2, "slug", 30m, 500_000)
-    + [done_of("dawn", 1), done_of("dawn", 2)]
-    + [done_of("dawn", 1, "slug", 6m, tiny, 2), done_of("dawn", 2, "ada", 10m, tiny, 2)]
-  costs = costs_after(finished)
-  expect costs.suspicion(Track { ..beauty, shot: "dawn", version: 2 }, 1)
-    == :far_below(30m, 5_000_000)
-  expect costs.speeds.rating("slug").shots == 2
-}
-
-test "what's usual comes from the witnesses, or else the dip, or else the earlier version" {
-  var finished = List<Done>()
-  for frame in 1..=18 {
-    (took, bytes) = match frame {
-      4 | 9..=13 | 16..=18 => (4s, 900)
-      5 | 8 => (8m, 4_000_000)
-      else => (10m, 5_000_000)
-    }
-
-    finished.push(done_of("chase", frame, "node{frame}", took, bytes))
-    finished.push(done_of("chase", frame, "node{frame}", 20m, 9_000_000, version: 0))
-  }
-
-  costs = costs_after(finished)
-  expect costs.suspicion(beauty, 4) == :far_below(10m, 5_000_000)
-  expect costs.suspicion(beauty, 11) == :far_below(8m, 4_000_000)
-  expect costs.suspicion(beauty, 18) == :far_below(20m, 9_000_000)
-}
-
-test "a machine that spoils retries in every shot isn't taken for a fast one" {
-  costs = costs_after(version_of(1, "bea", 10m, 5_000_000) + version_of(1, "dud", 2m, tiny))
-  expect costs.suspicion(beauty, each(1, 3, 5)) == :far_below(10m, 5_000_000)
-  expect costs.speeds.rating("dud").shots == 0
-}
-
-test "the times of a retry and of what it replaced are both corrected for machine speed" {
-  rated = version_of(2, "slug", 30m, 5_000_000)
-  dawn = Track { ..beauty, shot: "dawn" }
-  on_slug = costs_after(rated + [done_of("dawn", 1), done_of("dawn", 1, "slug", 6m, tiny)])
-  expect on_slug.suspicion(dawn, 1) == :far_below(30m, 5_000_000)
-  after_slug =
-    costs_after(rated + [done_of("dawn", 1, "slug", 30m), done_of("dawn", 1, "ada", 6m, tiny)])
-  expect after_slug.suspicion(dawn, 1) is none
-}
-
-test "what a retry replaced says what's usual only if no other rule applies" {
-  retried = [done_of("chase", 1, took: 20m, bytes: 9_000_000), done_of("chase", 1, "dud", 4s, 900)]
-  expect costs_after(retried).suspicion(beauty, 1) == :far_below(20m, 9_000_000)
-  other = each(done_of("chase", 2), done_of("chase", 1, version: 0))
-  expect costs_after(retried + [other]).suspicion(beauty, 1) == :far_below(10m, 5_000_000)
-}
-
-test "a whole track from one machine is suspect if that machine spoiled a frame elsewhere" {
-  machine = each("dud", "cy")
-  costs = costs_after([
-    done_of("calm", 1),
-    done_of("calm", 2, "dud", 4s, 900),
-    done_of("calm", 3, "bea"),
-    done_of("chase", 1, machine, 4s, 900),
-    done_of("chase", 2, machine, 4s, 900),
-  ])
-  expect (costs.suspicion(beauty, each(1, 2)) is not none) == (machine == "dud")
-}
-
-test "that track stays suspect when the frame elsewhere is rendered again" {
-  costs = costs_after([
-    done_of("calm", 1),
-    done_of("calm", 2, "dud", 4s, 900),
-    done_of("calm", 3, "bea"),
-    done_of("chase", 1, "dud", 4s, 900),
-    done_of("chase", 2, "dud", 4s, 900),
-    done_of("calm", 2),
-  ])
-  expect costs.suspicion(beauty, each(1, 2)) == :far_below(10m, 5_000_000)
-}
-
-test "a lone machine's spoiled frame isn't cleared by a cheap shot elsewhere" {
-  costs = costs_after([
-    done_of("chase", 1),
-    done_of("chase", 2),
-    done_of("chase", 3, took: 4s, bytes: 2000),
-    done_of("title", 1, "bea", 12s, 300_000),
-    done_of("title", 2, "cy", 12s, 300_000),
-  ])
-  expect costs.suspicion(beauty, 3) == :far_below(10m, 5_000_000)
 }
 
 test "with no neighbors, the estimate comes from the nearest thing that's known" {

@@ -1,7 +1,7 @@
 import json
 import system { FakeDisk }
-import ./helpers/unreadable_disk { Unreadable }
 import ./helpers/samples { done_of }
+import ./helpers/unreadable_disk { Unreadable }
 
 with Fs, Disk, FileInfo, FileControl = FakeDisk.new()
 

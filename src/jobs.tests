@@ -1,12 +1,10 @@
 import ./entry { Done }
-import ./ledger { Ledger }
+import ./helpers/nights { costs_after }
 import ./helpers/samples { attempt_of, done_of, minute }
 
 // The job of a machine that started frame 9 of the chase at minute 0.
 fn job_at(count: Int, finished: [Done], machine: Str = "ada") -> Job {
-  var ledger = Ledger.new()
-  for done in finished { ledger.record(done) }
-  Job.of(attempt_of("chase", 9, machine), Costs.of(ledger), minute(count))
+  Job.of(attempt_of("chase", 9, machine), costs_after(finished), minute(count))
 }
 
 test "a render looks hung after three times its neighbors' time" {

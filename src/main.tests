@@ -7,10 +7,10 @@ import tasks
 import unix { FakeTerminal }
 import ./entry { Done, Entry, Plan }
 import ./helpers/nights { app_after }
+import ./helpers/samples { done_of, minute, plan_of, shot_begun }
 import ./helpers/screen { text_on_terminal }
 import ./helpers/unreadable_disk { Unreadable }
 import ./redo
-import ./helpers/samples { done_of, minute, plan_of, shot_begun }
 
 with Env = FakeEnv { vars: Map(), arguments: ["night.log"] },
   Fs, Disk, FileInfo, FileControl = FakeDisk.new(),

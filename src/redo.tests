@@ -1,10 +1,10 @@
 import sim
 import ./entry { Entry, Plan }
 import ./helpers/nights { farm_after, forecast_after }
-import ./queue { Policy }
 import ./helpers/samples {
   attempt_of, done_in_turn, done_of, minute, plan_of, spoiled_shot, stuck_shot,
 }
+import ./queue { Policy }
 
 fn batches_after(entries: [Entry]) -> List<Batch> {
   find(forecast_after(entries, review: minute(600)))

@@ -2,9 +2,9 @@
 import json
 import server/scenarios { HostProcess, read_file, start_command, write_file }
 import ./entry { Attempt, Done, Entry, Plan }
+import ./helpers/samples { attempt_of, done_of, minute, plan_of, spoiled_shot, stuck_shot }
 import ./helpers/screen { text_on_terminal }
 import ./main
-import ./helpers/samples { attempt_of, done_of, minute, plan_of, spoiled_shot, stuck_shot }
 
 const spoiled_lines = "a v1 fx 10-13,20\na v1 beauty 5\n"
 

@@ -2,8 +2,8 @@ import sim
 import ./entry { Entry }
 import ./farm { Farm }
 import ./helpers/nights { farm_after }
-import ./queue { Policy }
 import ./helpers/samples { attempt_of, done_of, minute, plan_of, shot_begun }
+import ./queue { Policy }
 
 type Night { farm: Farm, policy: Policy, review: Moment = minute(75) }
 

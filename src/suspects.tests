@@ -2,8 +2,8 @@ import sim
 import ./costs { Costs }
 import ./entry { Done, Entry }
 import ./forecast { Forecast }
-import ./helpers/nights { farm_after }
-import ./helpers/samples { done_of, minute, plan_of }
+import ./helpers/nights { costs_after, farm_after }
+import ./helpers/samples { beauty, done_of, minute, plan_of }
 
 table time_and_size(kind: u8) -> (Duration, Size) {
   'x'  => (5s, 900)
@@ -38,7 +38,7 @@ test "a broken machine's frames don't vouch for each other" {
   expect flags("abzzzzzzzzzzzzzz", "..xxxxxxxxxxxxxx") == "..??????????????"
 }
 
-test "nor do those of two broken machines" {
+test "the frames of two broken machines don't vouch for each other" {
   expect flags("abcyzyzyzyzyzabc", "...xxxxxxxxxx...") == "...??????????..."
 }
 
@@ -49,6 +49,32 @@ test "witnesses take a stretch that's tiny on every machine for a light part of 
 test "a lone machine is compared with itself" {
   expect flags("aaaaaaa", "...x...") == "...?..."
   expect flags("a", "x") == "." and flags("", "") == ""
+}
+
+test "what's usual comes from the witnesses, or else the dip, or else the earlier version" {
+  var finished = List<Done>()
+  for frame in 1..=18 {
+    (took, bytes) = match frame {
+      4 | 9..=13 | 16..=18 => (4s, 900)
+      5 | 8 => (8m, 4_000_000)
+      else => (10m, 5_000_000)
+    }
+
+    finished.push(done_of("chase", frame, "node{frame}", took, bytes))
+    finished.push(done_of("chase", frame, "node{frame}", 20m, 9_000_000, version: 0))
+  }
+
+  costs = costs_after(finished)
+  expect costs.suspicion(beauty, 4) == :far_below(10m, 5_000_000)
+  expect costs.suspicion(beauty, 11) == :far_below(8m, 4_000_000)
+  expect costs.suspicion(beauty, 18) == :far_below(20m, 9_000_000)
+}
+
+test "what a retry replaced says what's usual only if no other rule applies" {
+  retried = [done_of("chase", 1, took: 20m, bytes: 9_000_000), done_of("chase", 1, "dud", 4s, 900)]
+  expect costs_after(retried).suspicion(beauty, 1) == :far_below(20m, 9_000_000)
+  other = each(done_of("chase", 2), done_of("chase", 1, version: 0))
+  expect costs_after(retried + [other]).suspicion(beauty, 1) == :far_below(10m, 5_000_000)
 }
 
 // The rest draws whole nights, and holds the forecast up against a slow reading of the rules.

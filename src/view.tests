@@ -4,8 +4,8 @@ import ./entry { Entry, RenderTime }
 import ./follow { BadLine }
 import ./helpers/busy_night { busy_screen }
 import ./helpers/nights { app_after }
-import ./helpers/screen { Screen }
 import ./helpers/samples { attempt_of, done_of, minute, plan_of }
+import ./helpers/screen { Screen }
 
 test "the whole legend fits in 80 columns" {
   var screen = busy_screen()

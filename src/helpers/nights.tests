@@ -1,10 +1,12 @@
-// Makes a farm, a forecast or an app from the entries of a log. Unless a test says otherwise, it's
-// 22:00 and the review is at 23:15.
+// Makes a farm, a forecast, an app or costs from the entries of a log. Unless a test says
+// otherwise, it's 22:00 and the review is at 23:15.
 import zone { Zone }
 import ../app { App }
-import ../entry { Entry }
+import ../costs { Costs }
+import ../entry { Done, Entry }
 import ../farm { Farm }
 import ../forecast { Forecast }
+import ../ledger { Ledger }
 import ../queue { Policy }
 import ./samples { minute }
 
@@ -35,4 +37,10 @@ pub fn app_after(
   for entry in entries { app.receive(:good(entry)) }
   app.advance_to(now)
   app
+}
+
+pub fn costs_after(finished: [Done]) -> Costs {
+  var ledger = Ledger.new()
+  for done in finished { ledger.record(done) }
+  Costs.of(ledger)
 }

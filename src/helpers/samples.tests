@@ -1,5 +1,12 @@
 // Short ways for tests to write the entries of a log.
 import ../entry { Attempt, Done, Entry, Name, Plan }
+import ../ledger { Track }
+
+// The track that the chase's renders are in, unless a test says otherwise.
+pub const beauty = Track { shot: "chase", version: 1, layer: "beauty" }
+
+// It's a hundredth of the usual size, so a render's time decides whether it's suspect.
+pub const tiny = 50_000
 
 // A time in the night, which starts at 22:00 UTC.
 pub fn minute(count: Int) -> Moment { Moment.from_seconds(1_799_445_600) + 1m * count }
@@ -43,6 +50,19 @@ pub fn shot_begun(
 ) -> List<Entry> {
   [Entry.shot(Plan { ..plan_of(shot, waiting + 1), priority })]
     + machines.map(machine => Entry.done(done_of(shot, 1, machine, took, 40_000_000)))
+}
+
+// A version of two shots. Its odd frames go to `machine`, and its even ones to a typical one.
+pub fn version_of(version: Int, machine: Str, took: Duration, bytes: Size) -> List<Done> {
+  var finished = List<Done>()
+  for shot in ["chase", "calm"] {
+    for frame in 1..=6 {
+      (name, time) = if frame % 2 == 1 { (machine, took) } else { ("ada", 10m) }
+      finished.push(done_of(shot, frame, name, time, bytes, version))
+    }
+  }
+
+  finished
 }
 
 // A frame of a shot that six machines took in turn, and finished three hours before the night.

@@ -1,7 +1,9 @@
 import ../helpers/chase {
   chase_frame, chase_night, chase_renders, chase_row, chase_screen, chase_version,
 }
-import ../helpers/samples { minute, plan_of }
+import ../helpers/nights { costs_after }
+import ../helpers/samples { beauty, done_of, minute, plan_of, tiny, version_of }
+import ../ledger { Track }
 
 test "good frames that are overwritten by tiny ones are suspect until they're rendered in full" {
   var screen = chase_screen([:shot(plan_of("chase", 24))])
@@ -34,4 +36,20 @@ test "a whole shot that's nearly blank is suspect though it took its time, as a 
   var screen = chase_night(".".repeat(24))
   screen.log(chase_version("S".repeat(24), version: each(1, 2)))
   expect chase_row(screen) == "???????????????????????? 24/24 CHECK"
+}
+
+test "a machine that spoils retries in every shot isn't taken for a fast one" {
+  costs = costs_after(version_of(1, "bea", 10m, 5_000_000) + version_of(1, "dud", 2m, tiny))
+  expect costs.suspicion(beauty, each(1, 3, 5)) == :far_below(10m, 5_000_000)
+  expect costs.speeds.rating("dud").shots == 0
+}
+
+test "the times of a retry and of what it replaced are both corrected for machine speed" {
+  rated = version_of(2, "slug", 30m, 5_000_000)
+  dawn = Track { ..beauty, shot: "dawn" }
+  on_slug = costs_after(rated + [done_of("dawn", 1), done_of("dawn", 1, "slug", 6m, tiny)])
+  expect on_slug.suspicion(dawn, 1) == :far_below(30m, 5_000_000)
+  after_slug =
+    costs_after(rated + [done_of("dawn", 1, "slug", 30m), done_of("dawn", 1, "ada", 6m, tiny)])
+  expect after_slug.suspicion(dawn, 1) is none
 }

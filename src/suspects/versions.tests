@@ -1,8 +1,10 @@
 import ../helpers/chase {
-  chase_frame, chase_night, chase_renders, chase_row, chase_version, redo_list,
+  chase_frame, chase_night, chase_renders, chase_row, chase_version, finished, redo_list,
 }
-import ../helpers/samples { minute }
+import ../helpers/nights { costs_after }
+import ../helpers/samples { beauty, done_of, minute, tiny, version_of }
 import ../helpers/screen { Screen }
+import ../ledger { Track }
 
 test "a version that's all spoiled is suspect, and doesn't vouch for the next" {
   var screen = chase_night(".".repeat(24))
@@ -60,4 +62,55 @@ test "a version is held against the full renders that tiny retries overwrote in 
 
   screen.log(chase_version(".".repeat(24), screen.app.forecast.shots[0].plan.version + 1))
   expect chase_row(screen).ends_with("24/24 ready")
+}
+
+test "a machine that spoils a version of every shot isn't taken for a fast one" {
+  costs = costs_after(version_of(1, "bea", 10m, 5_000_000) + version_of(2, "dud", 2m, tiny))
+  expect costs.suspicion(Track { ..beauty, version: 2 }, each(1, 3, 5))
+    == :far_below(10m, 5_000_000)
+  expect costs.speeds.rating("dud").shots == 0
+}
+
+test "a machine that spoils the version after a spoiled one isn't taken for a fast one" {
+  costs = costs_after(
+    version_of(1, "bea", 10m, 5_000_000)
+      + version_of(2, "cy", 2m, tiny)
+      + version_of(3, "dud", 2m, tiny)
+  )
+  expect costs.suspicion(Track { ..beauty, version: 3 }, each(1, 3, 5))
+    == :far_below(10m, 5_000_000)
+  expect costs.speeds.rating("dud").shots == 0
+}
+
+test "a machine that spoils the version after an overwritten one isn't taken for a fast one" {
+  costs = costs_after(
+    version_of(1, "bea", 10m, 5_000_000)
+      + version_of(1, "cy", 2m, tiny)
+      + version_of(2, "dud", 2m, tiny)
+  )
+  expect costs.suspicion(Track { ..beauty, version: 2 }, each(1, 3, 5))
+    == :far_below(10m, 5_000_000)
+  expect costs.speeds.rating("dud").shots == 0
+}
+
+test "a version that's only smaller still rates its machines, and is what the next is held against" {
+  costs = costs_after(
+    version_of(1, "bea", 10m, 5_000_000)
+      + version_of(2, "slug", 30m, 500_000)
+      + version_of(3, "dud", 2m, tiny)
+  )
+  expect costs.speeds.rating("slug").slowness == 3000
+  expect costs.suspicion(Track { ..beauty, version: 2 }, 1) is none
+  expect costs.suspicion(Track { ..beauty, version: 3 }, 1) == :far_below(10m, 500_000)
+}
+
+test "a render that's only found once its machine is rated slow is left out of the ratings too" {
+  finished = version_of(1, "bea", 10m, 5_000_000)
+    + version_of(2, "slug", 30m, 500_000)
+    + [done_of("dawn", 1), done_of("dawn", 2)]
+    + [done_of("dawn", 1, "slug", 6m, tiny, 2), done_of("dawn", 2, "ada", 10m, tiny, 2)]
+  costs = costs_after(finished)
+  expect costs.suspicion(Track { ..beauty, shot: "dawn", version: 2 }, 1)
+    == :far_below(30m, 5_000_000)
+  expect costs.speeds.rating("slug").shots == 2
 }

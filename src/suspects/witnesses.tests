@@ -1,6 +1,7 @@
-import ../entry { Entry }
-import ../helpers/chase { chase_row, chase_screen, redo_list }
-import ../helpers/samples { done_of, plan_of }
+import ../entry { Done, Entry }
+import ../helpers/chase { chase_row, chase_screen, finished, redo_list }
+import ../helpers/nights { costs_after }
+import ../helpers/samples { beauty, done_of, plan_of, tiny }
 
 test "a render of a cheap layer is suspect under a hundredth of the size, however long it took" {
   (took, bytes, is_suspect) =
@@ -14,4 +15,49 @@ test "a render of a cheap layer is suspect under a hundredth of the size, howeve
   screen = chase_screen(log)
   expect chase_row(screen).ends_with(if is_suspect { "24/24 CHECK" } else { "24/24 ready" })
   expect redo_list(screen) == if is_suspect { "chase v1 beauty 10\n" } else { "" }
+}
+
+test "a machine that spoils frames in every shot isn't taken for a fast one" {
+  var finished = List<Done>()
+  for shot in ["chase", "calm", "blast"] {
+    finished.extend([done_of(shot, 1), done_of(shot, 2, "dud", 1m, tiny), done_of(shot, 3, "bea")])
+  }
+
+  costs = costs_after(finished)
+  expect costs.suspicion(beauty, 2) is not none and not costs.speeds.rating("dud").is_known()
+}
+
+test "a whole track from one machine is suspect if that machine spoiled a frame elsewhere" {
+  machine = each("dud", "cy")
+  costs = costs_after([
+    done_of("calm", 1),
+    done_of("calm", 2, "dud", 4s, 900),
+    done_of("calm", 3, "bea"),
+    done_of("chase", 1, machine, 4s, 900),
+    done_of("chase", 2, machine, 4s, 900),
+  ])
+  expect (costs.suspicion(beauty, each(1, 2)) is not none) == (machine == "dud")
+}
+
+test "a track that one machine spoiled stays suspect when its frame elsewhere is rendered again" {
+  costs = costs_after([
+    done_of("calm", 1),
+    done_of("calm", 2, "dud", 4s, 900),
+    done_of("calm", 3, "bea"),
+    done_of("chase", 1, "dud", 4s, 900),
+    done_of("chase", 2, "dud", 4s, 900),
+    done_of("calm", 2),
+  ])
+  expect costs.suspicion(beauty, each(1, 2)) == :far_below(10m, 5_000_000)
+}
+
+test "a lone machine's spoiled frame isn't cleared by a cheap shot elsewhere" {
+  costs = costs_after([
+    done_of("chase", 1),
+    done_of("chase", 2),
+    done_of("chase", 3, took: 4s, bytes: 2000),
+    done_of("title", 1, "bea", 12s, 300_000),
+    done_of("title", 2, "cy", 12s, 300_000),
+  ])
+  expect costs.suspicion(beauty, 3) == :far_below(10m, 5_000_000)
 }

@@ -1,5 +1,6 @@
 import ./entry { Entry }
 import ./helpers/busy_night { busy_screen }
+import ./helpers/chase { chase_frame, chase_screen, finished, redo_list, row_and_alerts, started }
 import ./helpers/nights { app_after }
 import ./helpers/samples { attempt_of, done_of, minute, plan_of }
 import ./helpers/screen { Screen, down }
@@ -54,4 +55,36 @@ test "renders of a version or a shot that was never announced are reported" {
   expect screen.text().contains("and 2 more")
   text = screen.text("a")
   expect text.contains("unplanned dawn has renders of v2") and text.contains("unplanned stray")
+}
+
+test "a hung try isn't needed once the same render is under way, though another version may be" {
+  hung: List<Entry> = [
+    :shot(plan_of("chase", 3)),
+    finished(1, "m1"),
+    finished(3, "m2"),
+    started(2, "m3", minute(-115)),
+  ]
+  alert = "hung chase 2 beauty on m3 for 2h 00m, expected 10m"
+
+  retried = hung + [started(2, "m4", minute(3))]
+  expect row_and_alerts(retried) == ["chase v1 ■◆■ 2/3 22:13 on time", "{alert} (not needed now)"]
+  expect redo_list(chase_screen(retried)) == ""
+  expect chase_frame(chase_screen(retried), 2)
+    .replace("\n", " ")
+    .contains(
+      "Looks hung on m3 for 2h 00m, expected 10m. Rendering on m4 for 2m, expected 10m. Due 22:13."
+    )
+
+  moved_on = hung + [:start(attempt_of("chase", 2, "m4", version: 2, at: minute(3)))]
+  expect row_and_alerts(moved_on) == ["chase v1 ■H■ 2/3 22:15 STUCK", alert]
+  expect redo_list(chase_screen(moved_on)) == "chase v1 beauty 2\n"
+}
+
+test "four alerts fit below the mosaic, and of five the last two are only counted" {
+  empty = [1, 2, 3, 4, 5].map(frame => Entry.done(done_of("chase", frame, "m{frame}", bytes: 0)))
+  alerts = [1, 2, 3, 4].map(frame => "suspect chase {frame} beauty: m{frame} wrote nothing")
+  var screen = chase_screen([Entry.shot(plan_of("chase", 5))] + empty[..4])
+  expect screen.lines()[17..21] == alerts
+  screen.log([empty[4]])
+  expect screen.lines()[17..21] == alerts[..3] + ["and 2 more (a)"]
 }

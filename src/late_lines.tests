@@ -67,3 +67,28 @@ test "a start that comes late doesn't get an idle machine called hung" {
     + [finished(3, "m2", minute(3)), finished(3, "m1", minute(4)), started(3, "m2", minute(-55))]
   expect working_and_due(log) == "2 of 2 22:15 on time" and row_and_alerts(log).size == 1
 }
+
+test "a failure that's dated just as a try began ends it only if it's for the same render" {
+  began = minute(-115)
+  (version, layer, later_by, expected) = each(
+    (2, "beauty", 0s, "2/3 STUCK; chase v1 beauty 2"),
+    (1, "fx", 0s, "2/3 STUCK; chase v1 beauty 2"),
+    (2, "beauty", 1s, "2/3 on time; "),
+    (1, "fx", 1s, "2/3 on time; "),
+    (1, "beauty", 0s, "2/3 on time; "),
+  )
+  failed = Entry.failed(attempt_of("chase", 2, "m3", version, layer, began + later_by))
+  log = first_frame_finished() + [finished(3, "m2"), started(2, "m3", began), failed]
+  expect verdict_and_redo(log) == expected
+}
+
+test "a shot line is a repeat by its values, however they're written" {
+  (time, progress) = each(("11:40:00+01:00", "0/9"), ("10:40:01Z", "0/3"))
+  shot = `"event":"shot","shot":"chase","version":1,"layers":["fx"],"first":1`
+  lines = [
+    `{"at":"2027-01-08T10:40:00Z",` + shot + `,"last":3}`,
+    `{"at":"2027-01-08T12:20:00Z",` + shot + `,"last":9}`,
+    `{"last":3,"priority":0,"note":"again",` + shot + `,"at":"2027-01-08T` + time + `"}`,
+  ]
+  expect chase_row(chase_screen(lines.map(line => entry.parse(line)))).contains(" {progress} ")
+}

@@ -158,6 +158,21 @@ test "word of an empty suggestion goes when the trial or the review changes" {
   expect not screen.lines(each("b", "c", "-", escape + "t")).join("").contains("No safe change")
 }
 
+test "word that no shot is late outlasts an idle f and a new line, but not a move of the review" {
+  begun: List<Entry> = [
+    :shot(plan_of("a", 3)),
+    :done(done_of("a", 1)),
+    :done(done_of("a", 3, "bea")),
+  ]
+  var screen = Screen.new(app_after(begun))
+  expect screen.lines("ts").has("No shot is late")
+  expect screen.lines("f").has("No shot is late")
+  screen.log([:done(done_of("a", 2))])
+  expect screen.lines().has("No shot is late")
+  lines = screen.lines(each("=", "+"))
+  expect lines[0].contains("23:30 review") and lines.has("No changes to the queue")
+}
+
 test "the mosaic's keys point to t just when a shot is late" {
   var screen = Screen.new(app_after(shot_begun("a", 16)))
   expect screen.lines()[23].starts_with("t trial") and screen.lines()[23].ends_with("q quit")

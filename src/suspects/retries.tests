@@ -1,5 +1,6 @@
+import ../entry { Entry }
 import ../helpers/chase {
-  chase_frame, chase_night, chase_renders, chase_row, chase_screen, chase_version,
+  chase_frame, chase_night, chase_renders, chase_row, chase_screen, chase_version, row_and_alerts,
 }
 import ../helpers/nights { costs_after }
 import ../helpers/samples { beauty, done_of, minute, plan_of, tiny, version_of }
@@ -52,4 +53,22 @@ test "the times of a retry and of what it replaced are both corrected for machin
   after_slug =
     costs_after(rated + [done_of("dawn", 1, "slug", 30m), done_of("dawn", 1, "ada", 6m, tiny)])
   expect after_slug.suspicion(dawn, 1) is none
+}
+
+// A version of a one-frame shot, which m1 renders with each of these times and sizes in turn.
+fn tries_at(version: Int, results: [(Duration, Size)]) -> List<Entry> {
+  [Entry.shot(plan_of("chase", 1, version))]
+    + results.map(((took, bytes)) => Entry.done(done_of("chase", 1, "m1", took, bytes, version)))
+}
+
+test "of equally large renders, a retry goes by the last that it replaced, and a version by the first" {
+  first = tries_at(1, [(10m, 40_000_000), (20m, 40_000_000), (4s, 2000)])
+  expect row_and_alerts(first)[1].ends_with("not 40.0 MB in 20m")
+  expect row_and_alerts(first + tries_at(2, [(4s, 2000)]))[1].ends_with("not 40.0 MB in 10m")
+}
+
+test "a replaced render of its own version comes before a larger one of an earlier version" {
+  log = tries_at(1, [(10m, 40_000_000), (20m, 40_000_000), (4s, 2000)])
+    + tries_at(2, [(5m, 1_000_000), (4s, 2000)])
+  expect row_and_alerts(log)[1].ends_with("not 1.0 MB in 5m")
 }

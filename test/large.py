@@ -1,16 +1,10 @@
 #!/usr/bin/env python3
 """Runs the built program, $PROGRAM, on a large studio's night and on the largest shot allowed."""
-import fcntl
 import json
-import os
-import pty
-import select
-import struct
-import subprocess
-import termios
 import time
 
-PATIENCE_SECONDS = 90
+from terminal import following_log
+
 NOW = time.strftime("%Y-%m-%dT%H:%M:%SZ", time.gmtime())
 
 
@@ -44,53 +38,27 @@ def write_trouble(log, frames, machines):
             write("failed", 1, frames - frame, machine)
 
 
-def wait_for(keyboard, text):
-    began, output = time.monotonic(), b""
-    while text.encode() not in output:
-        assert time.monotonic() - began < PATIENCE_SECONDS, f"it didn't show {text}: {output[-2000:]}"
-        if select.select([keyboard], [], [], 1)[0]:
-            output += os.read(keyboard, 65536)
-    print(f"  {text}: {time.monotonic() - began:.2f} s")
-
-
 def check(shots, frames, layers, finished_frames, machines, spoiled=(), is_troubled=False):
     with open("night.log", "w") as log:
         write_night(log, shots, frames, layers, finished_frames, machines, spoiled)
         if is_troubled:
             write_trouble(log, frames, machines)
 
-    keyboard, terminal = pty.openpty()
-    fcntl.ioctl(terminal, termios.TIOCSWINSZ, struct.pack("4H", 40, 120, 0, 0))
-    program = subprocess.Popen([os.environ["PROGRAM"], "night.log"], stdin=terminal, stdout=terminal)
-    os.close(terminal)
-    try:
-        wait_for(keyboard, f"{shots * finished_frames:,} of {shots * frames:,} frames")
+    with following_log(rows=40, columns=120) as terminal:
+        terminal.wait_for(f"{shots * finished_frames:,} of {shots * frames:,} frames")
         if spoiled:
-            os.write(keyboard, b"\x0c")
-            wait_for(keyboard, "CHECK")
+            terminal.press(b"", "CHECK")
         if is_troubled:
-            os.write(keyboard, b"\x0c")
-            wait_for(keyboard, "failures")
+            terminal.press(b"", "failures")
         for key, text in [(b"\r", "▲"), (b"m", "Judged"), (b"a", "Enter")]:
-            # Only changed cells are sent, so Ctrl-L asks for the whole screen.
-            os.write(keyboard, key + b"\x0c")
-            wait_for(keyboard, text)
+            terminal.press(key, text)
 
         with open("night.log", "a") as log:
             # It isn't a repeat, so the whole forecast is made again.
             write_night(log, 1, frames - 1, layers, 0, machines)
             print("not an entry", file=log)
-        wait_for(keyboard, "Skipped")
-
-        os.write(keyboard, b"q")
-        try:
-            while os.read(keyboard, 65536):
-                pass
-        except OSError:
-            pass  # On Linux, this is how a read says that the program has closed the terminal.
-        assert program.wait() == 0
-    finally:
-        program.kill()
+        terminal.wait_for("Skipped")
+        assert terminal.quit() == 0
 
 
 check(shots=200, frames=100, layers=5, finished_frames=80, machines=499)

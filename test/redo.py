@@ -1,19 +1,13 @@
 #!/usr/bin/env python3
 """Presses r in the built program, $PROGRAM, on a real disk and within its real limits."""
 import contextlib
-import fcntl
 import json
 import os
 import pathlib
-import pty
-import re
-import select
-import struct
-import subprocess
-import termios
 import time
 
-PATIENCE_SECONDS = 90
+from terminal import following_log
+
 NOW = time.strftime("%Y-%m-%dT%H:%M:%SZ", time.gmtime())
 
 
@@ -28,34 +22,11 @@ def write_log(frames, layers, empty_frames):
                 print(json.dumps({"event": "done", **common, **work, "seconds": 600, "bytes": 0}), file=log)
 
 
-def words_in(output):
-    """Spaces may be sent as moves of the cursor."""
-    return " ".join(re.sub(r"\x1b\[[0-9;?]*[A-Za-z]", " ", output.decode(errors="replace")).split())
-
-
-def press(keyboard, keys, text):
-    # Only changed cells are sent, so Ctrl-L asks for the whole screen.
-    began, output = time.monotonic(), b""
-    os.write(keyboard, keys + b"\x0c")
-    while text not in words_in(output):
-        assert time.monotonic() - began < PATIENCE_SECONDS, f"it didn't show {text}: {words_in(output)[-2000:]}"
-        if select.select([keyboard], [], [], 0.05)[0]:
-            output += os.read(keyboard, 65536)
-    print(f"  {keys} {text}: {time.monotonic() - began:.2f} s")
-
-
 @contextlib.contextmanager
 def running(*options):
-    keyboard, terminal = pty.openpty()
-    fcntl.ioctl(terminal, termios.TIOCSWINSZ, struct.pack("4H", 24, 80, 0, 0))
-    program = subprocess.Popen([os.environ["PROGRAM"], "night.log", *options], stdin=terminal, stdout=terminal)
-    os.close(terminal)
-    try:
-        press(keyboard, b"", "q quit")
-        yield keyboard
-    finally:
-        program.kill()
-        program.wait()
+    with following_log(*options) as terminal:
+        terminal.press(b"", "q quit")
+        yield terminal
 
 
 def read(path):
@@ -64,33 +35,33 @@ def read(path):
 
 write_log(9, ["fx"], [2, 3, 7])
 files, log = sorted(os.listdir()), read("night.log")
-with running("--redo", "./night.log") as keyboard:
-    press(keyboard, b"r", "Can't write ./night.log: it's the log")
+with running("--redo", "./night.log") as terminal:
+    terminal.press(b"r", "Can't write ./night.log: it's the log")
     assert read("night.log") == log
 
-with running("--redo", "out/list.txt") as keyboard:
-    press(keyboard, b"r", "Can't write out/list.txt: no such file or folder")
+with running("--redo", "out/list.txt") as terminal:
+    terminal.press(b"r", "Can't write out/list.txt: no such file or folder")
     assert sorted(os.listdir()) == files
     os.mkdir("out")
-    press(keyboard, b"r", "Wrote 3 renders to out/list.txt")
+    terminal.press(b"r", "Wrote 3 renders to out/list.txt")
     assert read("out/list.txt") == "a v1 fx 2-3,7\n"
     assert os.listdir("out") == ["list.txt"] and not os.path.exists("redo.txt")
 
-with running("--redo", "night.log.1") as keyboard:
+with running("--redo", "night.log.1") as terminal:
     os.rename("night.log", "night.log.1")
     pathlib.Path("night.log").touch()
-    press(keyboard, b"r", "Can't write night.log.1: it's the log")
+    terminal.press(b"r", "Can't write night.log.1: it's the log")
     assert read("night.log.1") == log
 os.rename("night.log.1", "night.log")
 
 # The log is missing, and may itself be a link to a file that is.
 for is_link, target in [(False, "night.log"), (False, os.path.abspath("night.log")), (True, "night.log"), (True, "real.log")]:
-    with running() as keyboard:
+    with running() as terminal:
         os.rename("night.log", "away.log")
         if is_link:
             os.symlink("real.log", "night.log")
         os.symlink(target, "redo.txt")
-        press(keyboard, b"r", "Can't write redo.txt: it's the log")
+        terminal.press(b"r", "Can't write redo.txt: it's the log")
         assert not os.path.exists("night.log")
     os.remove("redo.txt")
     os.rename("away.log", "night.log")
@@ -98,6 +69,6 @@ for is_link, target in [(False, "night.log"), (False, os.path.abspath("night.log
 # The largest shot, with every render bad, and then with the most ranges.
 for frames, written in [(range(1, 1_000_001), "1-1000000"), (range(1, 1_000_001, 2), None)]:
     write_log(1_000_000, ["fx"], frames)
-    with running() as keyboard:
-        press(keyboard, b"r", f"Wrote {len(frames):,} renders to redo.txt")
+    with running() as terminal:
+        terminal.press(b"r", f"Wrote {len(frames):,} renders to redo.txt")
         assert read("redo.txt") == f"a v1 fx {written or ','.join(map(str, frames))}\n"

@@ -1,18 +1,16 @@
 #!/usr/bin/env python3
 """Times the trial's keys in the built program, $PROGRAM, on long queues and on the largest shots."""
-import fcntl
 import json
 import os
-import pty
-import re
-import select
-import struct
-import subprocess
-import termios
 import time
+
+from terminal import following_log
 
 MACHINES = 500
 PATIENCE_SECONDS = 60
+
+# --review is on the program's local clock.
+os.environ["TZ"] = "UTC"
 
 
 def write_log(shots):
@@ -28,39 +26,15 @@ def write_log(shots):
             print(json.dumps({"event": "done", **common, **done, "bytes": 40_000_000}), file=log)
 
 
-def words_in(output):
-    """Spaces may be sent as moves of the cursor."""
-    return " ".join(re.sub(r"\x1b\[[0-9;?]*[A-Za-z]", " ", output.decode(errors="replace")).split())
-
-
-def press(keyboard, keys, text, limit=PATIENCE_SECONDS):
-    # Only changed cells are sent, so Ctrl-L asks for the whole screen.
-    began, output = time.monotonic(), b""
-    os.write(keyboard, keys + b"\x0c")
-    while text not in words_in(output):
-        assert time.monotonic() - began < limit, f"it didn't show {text} in {limit} s: {words_in(output)[-2000:]}"
-        if select.select([keyboard], [], [], 0.05)[0]:
-            output += os.read(keyboard, 65536)
-    print(f"  {keys} {text}: {time.monotonic() - began:.2f} s")
-
-
 def check(options, shots, suggested, f_limit=1, s_limit=10):
     write_log(shots)
-    keyboard, terminal = pty.openpty()
-    fcntl.ioctl(terminal, termios.TIOCSWINSZ, struct.pack("4H", 24, 80, 0, 0))
     review = time.strftime("%H:%M", time.gmtime(time.time() + 17 * 3600))
-    command = [os.environ["PROGRAM"], "night.log", "--review", review, *options]
-    program = subprocess.Popen(command, stdin=terminal, stdout=terminal, env={**os.environ, "TZ": "UTC"})
-    os.close(terminal)
-    try:
-        press(keyboard, b"", f"{MACHINES} machines working")
-        press(keyboard, b"t", "No changes")
-        press(keyboard, b"\x1b[Ff", "1 change", f_limit)
-        press(keyboard, b"c", "No changes")
-        press(keyboard, b"s", suggested, s_limit)
-    finally:
-        program.kill()
-        program.wait()
+    with following_log("--review", review, *options) as terminal:
+        terminal.press(b"", f"{MACHINES} machines working", PATIENCE_SECONDS)
+        terminal.press(b"t", "No changes", PATIENCE_SECONDS)
+        terminal.press(b"\x1b[Ff", "1 change", f_limit)
+        terminal.press(b"c", "No changes", PATIENCE_SECONDS)
+        terminal.press(b"s", suggested, s_limit)
 
 
 even = [(500, 600, 0)] * 200

@@ -8,6 +8,16 @@ from terminal import following_log
 NOW = time.strftime("%Y-%m-%dT%H:%M:%SZ", time.gmtime())
 
 
+def write_line(log, event, shot, version, frame, layer, machine, result=""):
+    """There are millions of these, and json.dumps would take longer than the program does."""
+    work = f'"shot": "{shot}", "version": {version}, "frame": {frame}, "layer": "{layer}"'
+    log.write(f'{{"event": "{event}", "at": "{NOW}", {work}, "machine": "node{machine}"{result}}}\n')
+
+
+def result_of(seconds, size):
+    return f', "seconds": {seconds}, "bytes": {size}'
+
+
 def write_night(log, shots, frames, layers, finished_frames, machines, spoiled=()):
     names = [f"layer{index}" for index in range(layers)]
     count = 0
@@ -17,23 +27,19 @@ def write_night(log, shots, frames, layers, finished_frames, machines, spoiled=(
         for frame in range(1, finished_frames + 1):
             for layer in names:
                 count += 1
-                work = {"frame": frame, "layer": layer, "machine": f"node{count % machines}"}
-                result = {"seconds": 600 + count % 97, "bytes": 5_000_000}
-                if frame in spoiled:
-                    result = {"seconds": 4, "bytes": 2000}
-                print(json.dumps({"event": "done", **common, **work, **result}), file=log)
+                result = result_of(4, 2000) if frame in spoiled else result_of(600 + count % 97, 5_000_000)
+                write_line(log, "done", f"shot{shot}", 1, frame, layer, count % machines, result)
 
 
 def write_trouble(log, frames, machines):
     """Adds a whole earlier version of the first shot, then tiny retries and many failures."""
-    def write(event, version, frame, machine, **result):
-        work = {"shot": "shot0", "version": version, "frame": frame, "layer": "layer0"}
-        print(json.dumps({"event": event, "at": NOW, **work, "machine": f"node{machine % machines}", **result}), file=log)
+    def write(event, version, frame, machine, result=""):
+        write_line(log, event, "shot0", version, frame, "layer0", machine % machines, result)
 
     for frame in range(1, frames + 1):
-        write("done", 0, frame, frame, seconds=600 + frame % 89, bytes=5_000_000)
+        write("done", 0, frame, frame, result_of(600 + frame % 89, 5_000_000))
     for frame in range(1, frames // 10):
-        write("done", 1, frame, frame, seconds=4, bytes=2000)
+        write("done", 1, frame, frame, result_of(4, 2000))
         for machine in range(3):
             write("failed", 1, frames - frame, machine)
 

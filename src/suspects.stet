@@ -23,6 +23,10 @@ pub type Suspicion = empty | far_below(usual_time: Duration, usual_bytes: Size)
 // What a render is held against. `cost` is on a typical machine.
 type Usual { cost: Duration, bytes: Size }
 
+fn Usual.of(render: Render, speeds: Speeds) -> Usual {
+  Usual { cost: speeds.cost(render), bytes: render.bytes }
+}
+
 // A track's suspect renders, by frame.
 pub type Suspects = Map<Int, Suspicion>
 
@@ -122,7 +126,10 @@ fn Lineup.find_suspects(
   claim keeps(old suspects, suspects)
 
   @find_suspect_successors(edit suspects, overwritten, speeds)
-  @find_suspect_retries(edit suspects, speeds)
+  for index, render in @renders {
+    if @by_retries(index, speeds) is some(found) { suspects[render.frame] = found }
+  }
+
   for render in @renders {
     usual = earlier.get(render.frame) else continue
     if compare(render, usual, speeds) is some(found) { suspects[render.frame] = found }
@@ -142,12 +149,11 @@ fn Lineup.find_suspects(
   }
 }
 
-// Goes by the largest of the others that the render is far below.
-fn compare_with_largest(render: Render, others: [Render], speeds: Speeds) -> Suspicion? {
-  claim (result is not none) == any other in others { falls_far_below(render, other, speeds) }
+// Goes by the largest that the render is far below, and of two that are as large, by the first.
+fn compare_with_largest(render: Render, usuals: [Usual], speeds: Speeds) -> Suspicion? {
+  claim (result is not none) == any usual in usuals { falls_below_usual(render, usual, speeds) }
 
-  for other in others.sorted_by(it => -it.bytes) {
-    usual = Usual { cost: speeds.cost(other), bytes: other.bytes }
+  for usual in usuals.sorted_by(it => -it.bytes) {
     if compare(render, usual, speeds) is some(found) { return found }
   }
 

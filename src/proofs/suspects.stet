@@ -92,11 +92,20 @@ spec fn Lineup.flags_dips(self, suspects: Suspects, speeds: Speeds) -> Bool {
   every dip: Dip { @flags_dip(dip, suspects, speeds) }
 }
 
+spec fn falls_below_usual(render: Render, usual: Usual, speeds: Speeds) -> Bool {
+  render.bytes * 100 < usual.bytes
+    or (render.bytes * 5 < usual.bytes and speeds.cost(render) * 4 < usual.cost)
+}
+
+spec fn Lineup.falls_below_replaced(self, render: Render, speeds: Speeds) -> Bool {
+  any other in @replaced {
+    other.frame == render.frame and falls_far_below(render, other, speeds)
+  }
+}
+
 spec fn Lineup.flags_retries(self, suspects: Suspects, speeds: Speeds) -> Bool {
-  every earlier in @replaced, render in @renders {
-    if render.frame == earlier.frame and falls_far_below(render, earlier, speeds) {
-      suspects.has(render.frame)
-    }
+  every render in @renders {
+    if @falls_below_replaced(render, speeds) { suspects.has(render.frame) }
   }
 }
 

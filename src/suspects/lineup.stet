@@ -9,10 +9,11 @@ pub type Lineup {
   // A render from another track, which each of these is held against as well.
   outside_witness: Render? = none,
   dips: List<Dip>,
-  // The renders that these have taken the place of, from the smallest.
+  // The renders that these have taken the place of, by frame and then in the log's order.
   replaced: List<Render>,
 }
   claim is_in_frame_order(@renders)
+  claim every i in 0..@replaced.size, j in 0..i { @replaced[j].frame <= @replaced[i].frame }
   claim every dip: Dip { @dips.has(dip) == is_dip(@renders, dip.before, dip.after) }
 
 // Whether it has each of these renders, and no other.
@@ -26,8 +27,8 @@ pub spec fn Lineup.has_just(self, renders: Map<Int, Render>) -> Bool {
 pub spec fn lines_up(lineups: Map<Track, Lineup>, ledger: Ledger) -> Bool {
   (every track, _ in lineups { ledger.tracks.has(track) })
     and every track, renders in ledger.tracks {
-      lineups.get(track) is some(lineup) and lineup.has_just(renders) and every earlier: Render {
-        if ledger.has_replaced(track, earlier) { lineup.replaced.has(earlier) }
+      lineups.get(track) is some(lineup) and lineup.has_just(renders) and every render: Render {
+        if ledger.has_replaced(track, render) { lineup.replaced.has(render) }
       }
     }
 }
@@ -47,7 +48,7 @@ pub fn line_up(ledger: Ledger) -> Map<Track, Lineup> {
 fn Lineup.of(renders: Map<Int, Render>, take replaced: List<Render>) -> Lineup {
   proved require every frame, render in renders { render.frame == frame }
   claim result.has_just(renders)
-  claim every earlier in old replaced { result.replaced.has(earlier) }
+  claim every render in old replaced { result.replaced.has(render) }
 
   Lineup.new(renders.values().sorted_by(render => render.frame), replaced)
 }
@@ -55,11 +56,11 @@ fn Lineup.of(renders: Map<Int, Render>, take replaced: List<Render>) -> Lineup {
 fn Lineup.new(take renders: List<Render>, take replaced: List<Render> = []) -> Lineup {
   proved require is_in_frame_order(renders)
   claim result.renders == old renders
-  claim every earlier in old replaced { result.replaced.has(earlier) }
+  claim every render in old replaced { result.replaced.has(render) }
 
   witnesses = find_witnesses(renders)
   dips = find_dips(renders)
-  replaced.sort_by_int(render => render.bytes)
+  replaced.sort_by_int(render => render.frame)
   Lineup { renders, witnesses, dips, replaced }
 }
 

@@ -1,14 +1,20 @@
 // Holds a render against those that it replaced, of the same frame, layer and version.
 part of suspects
 
-// The largest render that a retry is far below comes last, so that one says what's usual.
-fn Lineup.find_suspect_retries(self, edit suspects: Suspects, speeds: Speeds) {
-  claim @flags_retries(suspects, speeds)
-  claim keeps(old suspects, suspects)
+// Of two that are as large, the one that was replaced last says what's usual.
+fn Lineup.by_retries(self, index: Int, speeds: Speeds) -> Suspicion? {
+  claim if @falls_below_replaced(@renders[index], speeds) { result is not none }
 
-  for earlier in @replaced {
-    render = @renders[@position_of(earlier.frame)]
-    usual = Usual { cost: speeds.cost(earlier), bytes: earlier.bytes }
-    if compare(render, usual, speeds) is some(found) { suspects[render.frame] = found }
+  render = @renders[index]
+  usuals = @replaced_at(render.frame).map(replaced => Usual.of(replaced, speeds))
+  compare_with_largest(render, usuals.reversed(), speeds)
+}
+
+fn Lineup.replaced_at(self, frame: Int) -> [Render] {
+  claim every render: Render {
+    result.has(render) == (@replaced.has(render) and render.frame == frame)
   }
+
+  rest = @replaced[@replaced.partition_point(render => render.frame < frame)..]
+  rest[..rest.find_where(render => render.frame > frame) else rest.size]
 }

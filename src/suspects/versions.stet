@@ -15,7 +15,8 @@ fn Lineup.find_suspect_successors(
 
   for render in @renders {
     others = overwritten.get(render.frame) else continue
-    if compare_with_largest(render, others, speeds) is some(found) {
+    usuals = others.map(other => Usual.of(other, speeds))
+    if compare_with_largest(render, usuals, speeds) is some(found) {
       suspects[render.frame] = found
     }
   }
@@ -31,7 +32,7 @@ fn Lineup.note_sound_renders(
 
   for render in @renders {
     if suspects.has(render.frame) { continue }
-    earlier[render.frame] = Usual { cost: speeds.cost(render), bytes: render.bytes }
+    earlier[render.frame] = Usual.of(render, speeds)
   }
 }
 

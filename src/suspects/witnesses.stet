@@ -18,7 +18,7 @@ fn Lineup.suspicion(self, index: Int, speeds: Speeds) -> Suspicion? {
   }
 
   witness = try @outside_witness
-  compare(render, Usual { cost: speeds.cost(witness), bytes: witness.bytes }, speeds)
+  compare(render, Usual.of(witness, speeds), speeds)
 }
 
 // It's the lower median, so that the last empty frame before an effect begins isn't flagged.
@@ -83,9 +83,9 @@ fn find_outside_witnesses(edit lineups: Map<Track, Lineup>) {
       }
     }
 
-    for earlier in lineup.replaced {
-      if lineup.would_be_tiny(lineup.position_of(earlier.frame), earlier.bytes) {
-        doubted.add(earlier.machine)
+    for replaced in lineup.replaced {
+      if lineup.would_be_tiny(lineup.position_of(replaced.frame), replaced.bytes) {
+        doubted.add(replaced.machine)
       }
     }
 

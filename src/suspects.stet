@@ -74,19 +74,17 @@ fn find_suspects_in(
 
   claim keeps_all(old suspects, suspects)
 
-  // This has each frame as it was in the newest earlier version where it isn't suspect.
-  var earlier = Map<Int, Usual>(), overwritten = Overwritten()
+  var precedents = Precedents()
   for at, track in history {
     invariant every done in history[..at] { is_judged(done, lineups, suspects, speeds) }
     invariant keeps_all(old suspects, suspects)
-    invariant at == history.size or is_usual_for(history[at], earlier, lineups, suspects, speeds)
-    invariant at == history.size or is_overwritten_for(history[at], overwritten, lineups, suspects)
+    invariant at == history.size
+      or has_precedents(history[at], precedents, lineups, suspects, speeds)
 
     lineup = lineups[track]
     spec before = suspects
-    spec remembered = earlier
-    spec was_overwritten = overwritten
-    lineup.find_suspects(edit suspects.get_or_insert(track, Map()), earlier, overwritten, speeds)
+    spec inherited = precedents
+    lineup.find_suspects(edit suspects.get_or_insert(track, Map()), precedents, speeds)
     prove every other: Track {
       other == track or identical(suspects.get(other), before.get(other))
     }
@@ -95,44 +93,39 @@ fn find_suspects_in(
       stays_judged(done, lineups, before, suspects, speeds)
     }
 
-    proof stays_usual(track, earlier, lineups, before, suspects, speeds)
-    proof is_now_judged(track, earlier, lineups, suspects, speeds)
-    proof stays_overwritten(track, overwritten, lineups, before, suspects)
-    proof is_now_held_against(track, overwritten, lineups, suspects, speeds)
+    proof keeps_precedents(track, precedents, lineups, before, suspects, speeds)
+    proof is_now_judged(track, precedents, lineups, suspects, speeds)
+
+    // Nothing is held against the last version, so handing that on would only waste time.
     if at < history.size - 1 {
-      lineup.note_sound_renders(edit earlier, suspects[track], speeds)
-      proof is_usual_for_next(history, at, remembered, earlier, lineups, suspects, speeds)
-      lineup.note_overwritten(edit overwritten, suspects[track])
-      proof is_overwritten_for_next(history, at, was_overwritten, overwritten, lineups, suspects)
+      lineup.hand_on(edit precedents, suspects[track], speeds)
+      proof next_has_precedents(history, at, inherited, precedents, lineups, suspects, speeds)
     }
   }
 }
 
 // Where several rules fit, the last one here says what's usual.
-fn Lineup.find_suspects(
-  self,
-  edit suspects: Suspects,
-  earlier: Map<Int, Usual>,
-  overwritten: Overwritten,
-  speeds: Speeds,
-) {
+fn Lineup.find_suspects(self, edit suspects: Suspects, precedents: Precedents, speeds: Speeds) {
   claim @flags_dips(suspects, speeds) and @flags_retries(suspects, speeds)
-  claim @flags_falls(earlier, suspects, speeds)
-  claim @flags_overwritten(overwritten, suspects, speeds)
+  claim @flags_precedents(precedents, suspects, speeds)
   claim every render in @renders {
     if render.bytes == 0 { suspects.has(render.frame) }
   }
 
   claim keeps(old suspects, suspects)
 
-  @find_suspect_successors(edit suspects, overwritten, speeds)
+  for index, render in @renders {
+    if @by_overwritten(index, precedents, speeds) is some(found) { suspects[render.frame] = found }
+  }
+
   for index, render in @renders {
     if @by_retries(index, speeds) is some(found) { suspects[render.frame] = found }
   }
 
-  for render in @renders {
-    usual = earlier.get(render.frame) else continue
-    if compare(render, usual, speeds) is some(found) { suspects[render.frame] = found }
+  for index, render in @renders {
+    if @by_sound_version(index, precedents, speeds) is some(found) {
+      suspects[render.frame] = found
+    }
   }
 
   dips = @dips.sorted_by(dip => dip.after - dip.before)

@@ -109,8 +109,9 @@ spec fn Lineup.flags_retries(self, suspects: Suspects, speeds: Speeds) -> Bool {
   }
 }
 
-// Whether each of the track's renders is suspect if it's empty, or if the rule for dips, for
-// earlier versions or for retries describes it.
+// Whether each of the track's renders is suspect if it's empty, or far below both ends of a dip
+// that it's in, a render that it replaced, its frame in the newest sound version, or a render that
+// a suspect has replaced since that version. That's every rule but the one for witnesses.
 spec fn is_judged(
   track: Track,
   lineups: Map<Track, Lineup>,
@@ -121,8 +122,7 @@ spec fn is_judged(
     and suspects.get(track) is some(found)
     and lineup.flags_dips(found, speeds)
     and lineup.flags_retries(found, speeds)
-    and flags_falls_since_earlier(track, lineups, suspects, speeds)
-    and flags_falls_below_overwritten(track, lineups, suspects, speeds)
+    and flags_falls_below_precedents(track, lineups, suspects, speeds)
     and every render in lineup.renders {
       if render.bytes == 0 { found.has(render.frame) }
     }
@@ -189,39 +189,11 @@ pub proof fn spoiled_renders_are_found(
   if ledger.tracks.get(track) is some(renders) and renders.get(frame) is some(render) {
     dip_is_flagged(lineups[track], renders, suspects[track], speeds, render)
     fall_is_flagged(ledger, lineups, suspects, speeds, track, render)
-    overwritten_is_flagged(ledger, lineups, suspects, speeds, track, render)
   }
 }
 
 spec fn Lineup.has_frame(self, frame: Int) -> Bool {
   any render in @renders { render.frame == frame }
-}
-
-// Whether `source` is before `track`, its frame isn't suspect, and no version between has a sound
-// one.
-spec fn is_newest_sound(
-  source: Track,
-  frame: Int,
-  track: Track,
-  lineups: Map<Track, Lineup>,
-  suspects: Map<Track, Suspects>,
-) -> Bool {
-  source.precedes(track)
-    and not is_among(suspects, source, frame)
-    and has_no_sound_between(source, frame, track, lineups, suspects)
-}
-
-// The same, but its frame is suspect too.
-spec fn is_skipped(
-  source: Track,
-  frame: Int,
-  track: Track,
-  lineups: Map<Track, Lineup>,
-  suspects: Map<Track, Suspects>,
-) -> Bool {
-  source.precedes(track)
-    and is_among(suspects, source, frame)
-    and has_no_sound_between(source, frame, track, lineups, suspects)
 }
 
 spec fn has_no_sound_between(
@@ -238,72 +210,97 @@ spec fn has_no_sound_between(
   }
 }
 
-spec fn is_usual(earlier: Map<Int, Usual>, render: Render, speeds: Speeds) -> Bool {
-  earlier.get(render.frame) is some(usual)
-    and usual.cost == speeds.cost(render)
-    and usual.bytes == render.bytes
+// Whether the render is one that `track` should be held against. `source` is an earlier version
+// with no sound render of that frame after it. It hands on its own render, or if that's suspect,
+// those that it replaced.
+spec fn is_precedent(
+  render: Render,
+  source: Track,
+  track: Track,
+  lineups: Map<Track, Lineup>,
+  suspects: Map<Track, Suspects>,
+) -> Bool {
+  source.precedes(track)
+    and has_no_sound_between(source, render.frame, track, lineups, suspects)
+    and lineups.get(source) is some(lineup)
+    and lineup.hands_on(render, is_among(suspects, source, render.frame))
 }
 
-// Whether `earlier` has all that the track's renders should be held against.
-spec fn is_usual_for(
+spec fn Lineup.hands_on(self, render: Render, is_suspect: Bool) -> Bool {
+  if is_suspect { @replaced.has(render) } else { @renders.has(render) }
+}
+
+spec fn is_in(precedents: Precedents, frame: Int, usual: Usual) -> Bool {
+  precedents.get(frame) is some(precedent)
+    and (precedent.sound == usual or precedent.overwritten.has(usual))
+}
+
+// Whether `precedents` has all that the track's renders should be held against.
+spec fn has_precedents(
   track: Track,
-  earlier: Map<Int, Usual>,
+  precedents: Precedents,
   lineups: Map<Track, Lineup>,
   suspects: Map<Track, Suspects>,
   speeds: Speeds,
 ) -> Bool {
-  every source, lineup in lineups, other in lineup.renders {
-    if is_newest_sound(source, other.frame, track, lineups, suspects) {
-      is_usual(earlier, other, speeds)
+  every source: Track, render: Render {
+    if is_precedent(render, source, track, lineups, suspects) {
+      is_in(precedents, render.frame, Usual.of(render, speeds))
     }
   }
 }
 
-// Whether `after` is `before` with each of the lineup's renders that isn't suspect put in.
-spec fn Lineup.is_noted(
+// Whether `after` has all that the lineup hands on, and all of `before` but the frames that are
+// sound here.
+spec fn Lineup.is_handed_on(
   self,
-  before: Map<Int, Usual>,
-  after: Map<Int, Usual>,
+  before: Precedents,
+  after: Precedents,
   suspects: Suspects,
   speeds: Speeds,
 ) -> Bool {
-  (every render in @renders {
-    suspects.has(render.frame) or is_usual(after, render, speeds)
+  (every render: Render {
+    if @hands_on(render, suspects.has(render.frame)) {
+      is_in(after, render.frame, Usual.of(render, speeds))
+    }
   })
-    and every frame: Int {
-      (@has_frame(frame) and not suspects.has(frame)) or after.get(frame) == before.get(frame)
+    and every frame: Int, usual: Usual {
+      if is_in(before, frame, usual) and (suspects.has(frame) or not @has_frame(frame)) {
+        is_in(after, frame, usual)
+      }
     }
 }
 
-spec fn Lineup.flags_falls(
+spec fn falls_below_precedent(render: Render, precedents: Precedents, speeds: Speeds) -> Bool {
+  any usual: Usual {
+    is_in(precedents, render.frame, usual) and falls_below_usual(render, usual, speeds)
+  }
+}
+
+spec fn Lineup.flags_precedents(
   self,
-  earlier: Map<Int, Usual>,
+  precedents: Precedents,
   suspects: Suspects,
   speeds: Speeds,
 ) -> Bool {
   every render in @renders {
-    if earlier.get(render.frame) is some(usual)
-        and (render.bytes * 100 < usual.bytes
-          or (render.bytes * 5 < usual.bytes and speeds.cost(render) * 4 < usual.cost)) {
-      suspects.has(render.frame)
-    }
+    if falls_below_precedent(render, precedents, speeds) { suspects.has(render.frame) }
   }
 }
 
-spec fn flags_falls_since_earlier(
+spec fn flags_falls_below_precedents(
   track: Track,
   lineups: Map<Track, Lineup>,
   suspects: Map<Track, Suspects>,
   speeds: Speeds,
 ) -> Bool {
-  lineups.get(track) is some(own)
-    and every source, lineup in lineups, other in lineup.renders, render in own.renders {
-      if render.frame == other.frame
-          and is_newest_sound(source, other.frame, track, lineups, suspects)
-          and falls_far_below(render, other, speeds) {
-        is_among(suspects, track, render.frame)
-      }
+  lineups.get(track) is some(own) and every render in own.renders, source: Track, other: Render {
+    if render.frame == other.frame
+        and is_precedent(other, source, track, lineups, suspects)
+        and falls_far_below(render, other, speeds) {
+      is_among(suspects, track, render.frame)
     }
+  }
 }
 
 // Whether the two have the same suspects in each earlier version of the track.
@@ -317,16 +314,16 @@ spec fn agree_before(
   }
 }
 
-proof fn stays_newest_sound(
+proof fn stays_precedent(
   track: Track,
   lineups: Map<Track, Lineup>,
   before: Map<Track, Suspects>,
   after: Map<Track, Suspects>,
 ) {
   require agree_before(track, before, after)
-  claim every source: Track, frame: Int {
-    if is_newest_sound(source, frame, track, lineups, after) {
-      is_newest_sound(source, frame, track, lineups, before)
+  claim every source: Track, render: Render {
+    if is_precedent(render, source, track, lineups, after) {
+      is_precedent(render, source, track, lineups, before)
     }
   }
 }
@@ -344,51 +341,53 @@ proof fn stays_judged(
     identical(before.get(track), after.get(track))
   claim is_judged(track, lineups, after, speeds)
 
-  stays_newest_sound(track, lineups, before, after)
-  stays_skipped(track, lineups, before, after)
+  stays_precedent(track, lineups, before, after)
 }
 
-proof fn stays_usual(
+proof fn keeps_precedents(
   track: Track,
-  earlier: Map<Int, Usual>,
+  precedents: Precedents,
   lineups: Map<Track, Lineup>,
   before: Map<Track, Suspects>,
   after: Map<Track, Suspects>,
   speeds: Speeds,
 ) {
-  require is_usual_for(track, earlier, lineups, before, speeds), agree_before(track, before, after)
-  claim is_usual_for(track, earlier, lineups, after, speeds)
+  require has_precedents(track, precedents, lineups, before, speeds),
+    agree_before(track, before, after)
+  claim has_precedents(track, precedents, lineups, after, speeds)
+
+  stays_precedent(track, lineups, before, after)
 }
 
 proof fn is_now_judged(
   track: Track,
-  earlier: Map<Int, Usual>,
+  precedents: Precedents,
   lineups: Map<Track, Lineup>,
   suspects: Map<Track, Suspects>,
   speeds: Speeds,
 ) {
-  require is_usual_for(track, earlier, lineups, suspects, speeds)
+  require has_precedents(track, precedents, lineups, suspects, speeds)
   require lineups.get(track) is some(lineup)
     and suspects.get(track) is some(found)
-    and lineup.flags_falls(earlier, found, speeds)
-  claim flags_falls_since_earlier(track, lineups, suspects, speeds)
+    and lineup.flags_precedents(precedents, found, speeds)
+  claim flags_falls_below_precedents(track, lineups, suspects, speeds)
 }
 
-proof fn is_usual_for_next(
+proof fn next_has_precedents(
   history: [Track],
   at: Int,
-  before: Map<Int, Usual>,
-  after: Map<Int, Usual>,
+  before: Precedents,
+  after: Precedents,
   lineups: Map<Track, Lineup>,
   suspects: Map<Track, Suspects>,
   speeds: Speeds,
 ) {
   require is_history(history, lineups), 0 <= at < history.size - 1
-  require is_usual_for(history[at], before, lineups, suspects, speeds)
+  require has_precedents(history[at], before, lineups, suspects, speeds)
   require lineups.get(history[at]) is some(lineup)
     and suspects.get(history[at]) is some(found)
-    and lineup.is_noted(before, after, found, speeds)
-  claim is_usual_for(history[at + 1], after, lineups, suspects, speeds)
+    and lineup.is_handed_on(before, after, found, speeds)
+  claim has_precedents(history[at + 1], after, lineups, suspects, speeds)
 }
 
 proof fn fall_is_flagged(
@@ -399,162 +398,27 @@ proof fn fall_is_flagged(
   track: Track,
   render: Render,
 ) {
-  require lines_up(lineups, ledger), flags_falls_since_earlier(track, lineups, suspects, speeds)
+  require lines_up(lineups, ledger), flags_falls_below_precedents(track, lineups, suspects, speeds)
   require lineups.get(track) is some(lineup) and lineup.renders.has(render)
   claim if falls_since_earlier(render, track, ledger, suspects, speeds) {
     is_among(suspects, track, render.frame)
   }
 
-  prove every source, renders in ledger.tracks {
-    if is_newest_trusted(source, render.frame, track, ledger, suspects)
-        and renders.get(render.frame) is some(other)
-        and falls_far_below(render, other, speeds) {
-      is_among(suspects, track, render.frame)
-    }
-  } by {
-    prove is_newest_sound(source, render.frame, track, lineups, suspects)
-    prove lineups[source].renders.has(renders[render.frame])
-  }
-}
-
-spec fn is_kept(overwritten: Overwritten, render: Render) -> Bool {
-  overwritten.get(render.frame) is some(renders) and renders.has(render)
-}
-
-// Whether `overwritten` has all that suspects replaced in the versions that the track passes over.
-spec fn is_overwritten_for(
-  track: Track,
-  overwritten: Overwritten,
-  lineups: Map<Track, Lineup>,
-  suspects: Map<Track, Suspects>,
-) -> Bool {
-  every source, lineup in lineups, other in lineup.replaced {
-    if is_skipped(source, other.frame, track, lineups, suspects) { is_kept(overwritten, other) }
-  }
-}
-
-// Whether `after` has what the lineup's suspects replaced, and all of `before` but its sound
-// frames.
-spec fn Lineup.carries_over(
-  self,
-  before: Overwritten,
-  after: Overwritten,
-  suspects: Suspects,
-) -> Bool {
-  (every other in @replaced {
-    if suspects.has(other.frame) { is_kept(after, other) }
-  })
-    and every other: Render {
-      if is_kept(before, other) and (suspects.has(other.frame) or not @has_frame(other.frame)) {
-        is_kept(after, other)
-      }
-    }
-}
-
-spec fn Lineup.flags_overwritten(
-  self,
-  overwritten: Overwritten,
-  suspects: Suspects,
-  speeds: Speeds,
-) -> Bool {
-  every render in @renders {
-    if overwritten.get(render.frame) is some(others) {
-      every other in others {
-        if falls_far_below(render, other, speeds) { suspects.has(render.frame) }
-      }
-    }
-  }
-}
-
-spec fn flags_falls_below_overwritten(
-  track: Track,
-  lineups: Map<Track, Lineup>,
-  suspects: Map<Track, Suspects>,
-  speeds: Speeds,
-) -> Bool {
-  lineups.get(track) is some(own)
-    and every source, lineup in lineups, other in lineup.replaced, render in own.renders {
-      if render.frame == other.frame
-          and is_skipped(source, other.frame, track, lineups, suspects)
-          and falls_far_below(render, other, speeds) {
-        is_among(suspects, track, render.frame)
-      }
-    }
-}
-
-proof fn stays_skipped(
-  track: Track,
-  lineups: Map<Track, Lineup>,
-  before: Map<Track, Suspects>,
-  after: Map<Track, Suspects>,
-) {
-  require agree_before(track, before, after)
-  claim every source: Track, frame: Int {
-    if is_skipped(source, frame, track, lineups, after) {
-      is_skipped(source, frame, track, lineups, before)
-    }
-  }
-}
-
-proof fn stays_overwritten(
-  track: Track,
-  overwritten: Overwritten,
-  lineups: Map<Track, Lineup>,
-  before: Map<Track, Suspects>,
-  after: Map<Track, Suspects>,
-) {
-  require is_overwritten_for(track, overwritten, lineups, before),
-    agree_before(track, before, after)
-  claim is_overwritten_for(track, overwritten, lineups, after)
-}
-
-proof fn is_now_held_against(
-  track: Track,
-  overwritten: Overwritten,
-  lineups: Map<Track, Lineup>,
-  suspects: Map<Track, Suspects>,
-  speeds: Speeds,
-) {
-  require is_overwritten_for(track, overwritten, lineups, suspects)
-  require lineups.get(track) is some(lineup)
-    and suspects.get(track) is some(found)
-    and lineup.flags_overwritten(overwritten, found, speeds)
-  claim flags_falls_below_overwritten(track, lineups, suspects, speeds)
-}
-
-proof fn is_overwritten_for_next(
-  history: [Track],
-  at: Int,
-  before: Overwritten,
-  after: Overwritten,
-  lineups: Map<Track, Lineup>,
-  suspects: Map<Track, Suspects>,
-) {
-  require is_history(history, lineups), 0 <= at < history.size - 1
-  require is_overwritten_for(history[at], before, lineups, suspects)
-  require lineups.get(history[at]) is some(lineup)
-    and suspects.get(history[at]) is some(found)
-    and lineup.carries_over(before, after, found)
-  claim is_overwritten_for(history[at + 1], after, lineups, suspects)
-}
-
-proof fn overwritten_is_flagged(
-  ledger: Ledger,
-  lineups: Map<Track, Lineup>,
-  suspects: Map<Track, Suspects>,
-  speeds: Speeds,
-  track: Track,
-  render: Render,
-) {
-  require lines_up(lineups, ledger), flags_falls_below_overwritten(track, lineups, suspects, speeds)
-  require lineups.get(track) is some(lineup) and lineup.renders.has(render)
   claim if falls_below_overwritten(render, track, ledger, suspects, speeds) {
     is_among(suspects, track, render.frame)
   }
 
-  prove every source, _ in ledger.tracks {
-    if is_passed_over(source, render.frame, track, ledger, suspects) {
-      is_skipped(source, render.frame, track, lineups, suspects)
+  prove every source, renders in ledger.tracks {
+    if is_newest_trusted(source, render.frame, track, ledger, suspects)
+        and renders.get(render.frame) is some(other) {
+      is_precedent(other, source, track, lineups, suspects)
+    }
+  }
+
+  prove every source, _ in ledger.tracks, other: Render {
+    if is_passed_over(source, other.frame, track, ledger, suspects)
+        and ledger.has_replaced(source, other) {
+      is_precedent(other, source, track, lineups, suspects)
     }
   }
 }

@@ -1,50 +1,41 @@
 // Holds a render against its frame in earlier versions.
 part of suspects
 
-// By frame, the renders that suspects have replaced since the last version where it wasn't suspect.
-type Overwritten = Map<Int, List<Render>>
-
-fn Lineup.find_suspect_successors(
-  self,
-  edit suspects: Suspects,
-  overwritten: Overwritten,
-  speeds: Speeds,
-) {
-  claim @flags_overwritten(overwritten, suspects, speeds)
-  claim keeps(old suspects, suspects)
-
-  for render in @renders {
-    others = overwritten.get(render.frame) else continue
-    usuals = others.map(other => Usual.of(other, speeds))
-    if compare_with_largest(render, usuals, speeds) is some(found) {
-      suspects[render.frame] = found
-    }
-  }
+// What a layer's earlier versions say of one frame.
+type Precedent {
+  // Its render in the newest version where that isn't suspect.
+  sound: Usual? = none,
+  // What its suspects have replaced in the versions since, from the oldest.
+  overwritten: List<Usual> = [],
 }
 
-fn Lineup.note_sound_renders(
-  self,
-  edit earlier: Map<Int, Usual>,
-  suspects: Suspects,
-  speeds: Speeds,
-) {
-  claim @is_noted(old earlier, earlier, suspects, speeds)
+// By frame.
+type Precedents = Map<Int, Precedent>
+
+fn Lineup.by_sound_version(self, index: Int, precedents: Precedents, speeds: Speeds) -> Suspicion? {
+  render = @renders[index]
+  precedent = try precedents.get(render.frame)
+  compare(render, try precedent.sound, speeds)
+}
+
+fn Lineup.by_overwritten(self, index: Int, precedents: Precedents, speeds: Speeds) -> Suspicion? {
+  render = @renders[index]
+  precedent = try precedents.get(render.frame)
+  compare_with_largest(render, precedent.overwritten, speeds)
+}
+
+// Adds this version to the precedents, once it has been judged. A sound render starts afresh.
+fn Lineup.hand_on(self, edit precedents: Precedents, suspects: Suspects, speeds: Speeds) {
+  claim @is_handed_on(old precedents, precedents, suspects, speeds)
 
   for render in @renders {
     if suspects.has(render.frame) { continue }
-    earlier[render.frame] = Usual.of(render, speeds)
-  }
-}
-
-fn Lineup.note_overwritten(self, edit overwritten: Overwritten, suspects: Suspects) {
-  claim @carries_over(old overwritten, overwritten, suspects)
-
-  for render in @renders {
-    if not suspects.has(render.frame) { _ = overwritten.swap_remove(render.frame) }
+    precedents[render.frame] = Precedent { sound: Usual.of(render, speeds) }
   }
 
-  for earlier in @replaced {
-    if suspects.has(earlier.frame) { overwritten.get_or_insert(earlier.frame, []).push(earlier) }
+  for render in @replaced {
+    if not suspects.has(render.frame) { continue }
+    precedents.get_or_insert(render.frame, Precedent {}).overwritten.push(Usual.of(render, speeds))
   }
 }
 

@@ -34,77 +34,7 @@ pub spec fn is_among(suspects: Map<Track, Suspects>, track: Track, frame: Int) -
   suspects.get(track) is some(found) and found.has(frame)
 }
 
-fn find_all_suspects(
-  edit suspects: Map<Track, Suspects>,
-  lineups: Map<Track, Lineup>,
-  histories: [List<Track>],
-  speeds: Speeds,
-) {
-  proved require are_histories(histories, lineups)
-  claim every track, _ in lineups { is_judged(track, lineups, suspects, speeds) }
-  claim keeps_all(old suspects, suspects)
-
-  for at, history in histories {
-    invariant keeps_all(old suspects, suspects)
-    invariant every done in histories[..at], track in done {
-      is_judged(track, lineups, suspects, speeds)
-    }
-
-    spec before = suspects
-    find_suspects_in(edit suspects, lineups, history, speeds)
-    prove every done in histories[..at], track in done {
-      is_judged(track, lineups, suspects, speeds)
-    } by {
-      if not history.has(track) { stays_judged(track, lineups, before, suspects, speeds) }
-    }
-  }
-}
-
-fn find_suspects_in(
-  edit suspects: Map<Track, Suspects>,
-  lineups: Map<Track, Lineup>,
-  history: [Track],
-  speeds: Speeds,
-) {
-  proved require is_history(history, lineups)
-  claim every track in history { is_judged(track, lineups, suspects, speeds) }
-  claim every track: Track {
-    history.has(track) or identical(suspects.get(track), (old suspects).get(track))
-  }
-
-  claim keeps_all(old suspects, suspects)
-
-  var precedents = Precedents()
-  for at, track in history {
-    invariant every done in history[..at] { is_judged(done, lineups, suspects, speeds) }
-    invariant keeps_all(old suspects, suspects)
-    invariant at == history.size
-      or has_precedents(history[at], precedents, lineups, suspects, speeds)
-
-    lineup = lineups[track]
-    spec before = suspects
-    spec inherited = precedents
-    lineup.find_suspects(edit suspects.get_or_insert(track, Map()), precedents, speeds)
-    prove every other: Track {
-      other == track or identical(suspects.get(other), before.get(other))
-    }
-
-    prove every done in history[..at] { is_judged(done, lineups, suspects, speeds) } by {
-      stays_judged(done, lineups, before, suspects, speeds)
-    }
-
-    proof keeps_precedents(track, precedents, lineups, before, suspects, speeds)
-    proof is_now_judged(track, precedents, lineups, suspects, speeds)
-
-    // Nothing is held against the last version, so handing that on would only waste time.
-    if at < history.size - 1 {
-      lineup.hand_on(edit precedents, suspects[track], speeds)
-      proof next_has_precedents(history, at, inherited, precedents, lineups, suspects, speeds)
-    }
-  }
-}
-
-// Where several rules fit, the last one here says what's usual.
+// A suspect from an earlier round stays one, even if no rule fits it by these speeds.
 fn Lineup.find_suspects(self, edit suspects: Suspects, precedents: Precedents, speeds: Speeds) {
   claim @flags_dips(suspects, speeds) and @flags_retries(suspects, speeds)
   claim @flags_precedents(precedents, suspects, speeds)
@@ -115,31 +45,24 @@ fn Lineup.find_suspects(self, edit suspects: Suspects, precedents: Precedents, s
   claim keeps(old suspects, suspects)
 
   for index, render in @renders {
-    if @by_overwritten(index, precedents, speeds) is some(found) { suspects[render.frame] = found }
-  }
-
-  for index, render in @renders {
-    if @by_retries(index, speeds) is some(found) { suspects[render.frame] = found }
-  }
-
-  for index, render in @renders {
-    if @by_sound_version(index, precedents, speeds) is some(found) {
-      suspects[render.frame] = found
+    invariant keeps(old suspects, suspects)
+    invariant every done in 0..index {
+      if @must_suspect(done, precedents, speeds) { suspects.has(@renders[done].frame) }
     }
-  }
 
-  dips = @dips.sorted_by(dip => dip.after - dip.before)
-  for at, dip in dips {
-    invariant every done in dips[..at] { @flags_dip(done, suspects, speeds) }
-
-    @find_suspects_in_dip(edit suspects, dip, speeds)
+    if @suspicion(index, precedents, speeds) is some(found) { suspects[render.frame] = found }
   }
+}
 
-  prove every dip: Dip { dips.has(dip) == is_dip(@renders, dip.before, dip.after) }
-  prove @flags_dips(suspects, speeds)
-  for index, render in @renders {
-    if @suspicion(index, speeds) is some(found) { suspects[render.frame] = found }
-  }
+// Where several rules fit, the first one here says what's usual.
+fn Lineup.suspicion(self, index: Int, precedents: Precedents, speeds: Speeds) -> Suspicion? {
+  claim if @must_suspect(index, precedents, speeds) { result is not none }
+
+  @by_witnesses(index, speeds)
+    else @by_dips(index, speeds)
+    else @by_sound_version(index, precedents, speeds)
+    else @by_retries(index, speeds)
+    else @by_overwritten(index, precedents, speeds)
 }
 
 // Goes by the largest that the render is far below, and of two that are as large, by the first.

@@ -358,7 +358,7 @@ test "each pattern of spoiled frames on a lone machine is judged as the slow rea
   lineup = Lineup.new(renders)
   speeds = Speeds.of([])
   for index, render in renders {
-    expect lineup.suspicion(index, speeds)
+    expect lineup.by_witnesses(index, speeds)
       == suspicion_among(render, nearest_in_track(renders, render), speeds)
   }
 }

@@ -78,18 +78,26 @@ spec fn keeps_all(before: Map<Track, Suspects>, after: Map<Track, Suspects>) -> 
   }
 }
 
-spec fn Lineup.flags_dip(self, dip: Dip, suspects: Suspects, speeds: Speeds) -> Bool {
-  if is_dip(@renders, dip.before, dip.after) {
-    every index in dip.before + 1..dip.after {
-      if falls_far_below_both(@renders[index], @renders[dip.before], @renders[dip.after], speeds) {
-        suspects.has(@renders[index].frame)
-      }
-    }
+// Whether each render has just the dips that it's in.
+spec fn are_dips_around(around: [List<Dip>], renders: [Render]) -> Bool {
+  around.size == renders.size and every index in 0..renders.size, dip: Dip {
+    around[index].has(dip)
+      == (is_dip(renders, dip.before, dip.after) and dip.before < index < dip.after)
+  }
+}
+
+spec fn Lineup.falls_below_a_dip(self, index: Int, speeds: Speeds) -> Bool {
+  any dip: Dip {
+    is_dip(@renders, dip.before, dip.after)
+      and dip.before < index < dip.after
+      and falls_far_below_both(@renders[index], @renders[dip.before], @renders[dip.after], speeds)
   }
 }
 
 spec fn Lineup.flags_dips(self, suspects: Suspects, speeds: Speeds) -> Bool {
-  every dip: Dip { @flags_dip(dip, suspects, speeds) }
+  every index, render in @renders {
+    if @falls_below_a_dip(index, speeds) { suspects.has(render.frame) }
+  }
 }
 
 spec fn falls_below_usual(render: Render, usual: Usual, speeds: Speeds) -> Bool {
@@ -275,6 +283,14 @@ spec fn falls_below_precedent(render: Render, precedents: Precedents, speeds: Sp
   any usual: Usual {
     is_in(precedents, render.frame, usual) and falls_below_usual(render, usual, speeds)
   }
+}
+
+spec fn Lineup.must_suspect(self, index: Int, precedents: Precedents, speeds: Speeds) -> Bool {
+  render = @renders.get(index) else return false
+  render.bytes == 0
+    or @falls_below_a_dip(index, speeds)
+    or @falls_below_replaced(render, speeds)
+    or falls_below_precedent(render, precedents, speeds)
 }
 
 spec fn Lineup.flags_precedents(

@@ -5,18 +5,35 @@ part of suspects
 // The positions of two renders, where all those between are tiny beside both. Dips can nest.
 type Dip { before: Int, after: Int }
 
-fn Lineup.find_suspects_in_dip(self, edit suspects: Suspects, dip: Dip, speeds: Speeds) {
-  proved require is_dip(@renders, dip.before, dip.after)
-  claim @flags_dip(dip, suspects, speeds)
-  claim keeps(old suspects, suspects)
+// Where dips nest, the widest one that makes the render suspect says what's usual.
+fn Lineup.by_dips(self, index: Int, speeds: Speeds) -> Suspicion? {
+  claim if @falls_below_a_dip(index, speeds) { result is not none }
 
-  (before, after) = (@renders[dip.before], @renders[dip.after])
-  cost = min(speeds.cost(before), speeds.cost(after))
-  usual = Usual { cost, bytes: min(before.bytes, after.bytes) }
-  for index in dip.before + 1..dip.after {
-    render = @renders[index]
-    if compare(render, usual, speeds) is some(found) { suspects[render.frame] = found }
+  for dip in @dips[index] {
+    (before, after) = (@renders[dip.before], @renders[dip.after])
+    cost = min(speeds.cost(before), speeds.cost(after))
+    usual = Usual { cost, bytes: min(before.bytes, after.bytes) }
+    if compare(@renders[index], usual, speeds) is some(found) { return found }
   }
+
+  none
+}
+
+fn find_dips_around(renders: [Render]) -> List<List<Dip>> {
+  claim are_dips_around(result, renders)
+
+  dips = find_dips(renders).sorted_by(dip => dip.before - dip.after)
+  var around = List.filled(renders.size, List<Dip>())
+  for at, dip in dips {
+    invariant around.size == renders.size
+    invariant every index in 0..renders.size, other: Dip {
+      around[index].has(other) == (dips[..at].has(other) and other.before < index < other.after)
+    }
+
+    for index in dip.before + 1..dip.after { around[index].push(dip) }
+  }
+
+  around
 }
 
 spec fn is_dip(renders: [Render], before: Int, after: Int) -> Bool {

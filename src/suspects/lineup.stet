@@ -8,13 +8,14 @@ pub type Lineup {
   witnesses: List<List<Int>>,
   // A render from another track, which each of these is held against as well.
   outside_witness: Render? = none,
-  dips: List<Dip>,
+  // The dips that each render is in, from the widest.
+  dips: List<List<Dip>>,
   // The renders that these have taken the place of, by frame and then in the log's order.
   replaced: List<Render>,
 }
   claim is_in_frame_order(@renders)
   claim every i in 0..@replaced.size, j in 0..i { @replaced[j].frame <= @replaced[i].frame }
-  claim every dip: Dip { @dips.has(dip) == is_dip(@renders, dip.before, dip.after) }
+  claim are_dips_around(@dips, @renders)
 
 // Whether it has each of these renders, and no other.
 pub spec fn Lineup.has_just(self, renders: Map<Int, Render>) -> Bool {
@@ -59,7 +60,7 @@ fn Lineup.new(take renders: List<Render>, take replaced: List<Render> = []) -> L
   claim every render in old replaced { result.replaced.has(render) }
 
   witnesses = find_witnesses(renders)
-  dips = find_dips(renders)
+  dips = find_dips_around(renders)
   replaced.sort_by_int(render => render.frame)
   Lineup { renders, witnesses, dips, replaced }
 }

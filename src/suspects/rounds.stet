@@ -65,8 +65,8 @@ fn withhold_small_renders(edit withheld: Withheld, lineups: Map<Track, Lineup>, 
   for at, track in history {
     lineup = lineups[track]
     var small = List<Int>()
-    for dip in lineup.dips {
-      for index in dip.before + 1..dip.after { small.push(index) }
+    for index, dips in lineup.dips {
+      if not dips.is_empty() { small.push(index) }
     }
 
     for earlier in lineup.replaced {

@@ -60,3 +60,73 @@ fn find_histories(lineups: Map<Track, Lineup>) -> List<List<Track>> {
 
   by_layer.values()
 }
+
+fn find_all_suspects(
+  edit suspects: Map<Track, Suspects>,
+  lineups: Map<Track, Lineup>,
+  histories: [List<Track>],
+  speeds: Speeds,
+) {
+  proved require are_histories(histories, lineups)
+  claim every track, _ in lineups { is_judged(track, lineups, suspects, speeds) }
+  claim keeps_all(old suspects, suspects)
+
+  for at, history in histories {
+    invariant keeps_all(old suspects, suspects)
+    invariant every done in histories[..at], track in done {
+      is_judged(track, lineups, suspects, speeds)
+    }
+
+    spec before = suspects
+    find_suspects_in(edit suspects, lineups, history, speeds)
+    prove every done in histories[..at], track in done {
+      is_judged(track, lineups, suspects, speeds)
+    } by {
+      if not history.has(track) { stays_judged(track, lineups, before, suspects, speeds) }
+    }
+  }
+}
+
+fn find_suspects_in(
+  edit suspects: Map<Track, Suspects>,
+  lineups: Map<Track, Lineup>,
+  history: [Track],
+  speeds: Speeds,
+) {
+  proved require is_history(history, lineups)
+  claim every track in history { is_judged(track, lineups, suspects, speeds) }
+  claim every track: Track {
+    history.has(track) or identical(suspects.get(track), (old suspects).get(track))
+  }
+
+  claim keeps_all(old suspects, suspects)
+
+  var precedents = Precedents()
+  for at, track in history {
+    invariant every done in history[..at] { is_judged(done, lineups, suspects, speeds) }
+    invariant keeps_all(old suspects, suspects)
+    invariant at == history.size
+      or has_precedents(history[at], precedents, lineups, suspects, speeds)
+
+    lineup = lineups[track]
+    spec before = suspects
+    spec inherited = precedents
+    lineup.find_suspects(edit suspects.get_or_insert(track, Map()), precedents, speeds)
+    prove every other: Track {
+      other == track or identical(suspects.get(other), before.get(other))
+    }
+
+    prove every done in history[..at] { is_judged(done, lineups, suspects, speeds) } by {
+      stays_judged(done, lineups, before, suspects, speeds)
+    }
+
+    proof keeps_precedents(track, precedents, lineups, before, suspects, speeds)
+    proof is_now_judged(track, precedents, lineups, suspects, speeds)
+
+    // Nothing is held against the last version, so handing that on would only waste time.
+    if at < history.size - 1 {
+      lineup.hand_on(edit precedents, suspects[track], speeds)
+      proof next_has_precedents(history, at, inherited, precedents, lineups, suspects, speeds)
+    }
+  }
+}

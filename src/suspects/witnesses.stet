@@ -5,8 +5,8 @@ part of suspects
 
 const witnesses_on_each_side = 3
 
-// What the render's witnesses make of it.
-fn Lineup.suspicion(self, index: Int, speeds: Speeds) -> Suspicion? {
+// An empty render needs no witnesses.
+fn Lineup.by_witnesses(self, index: Int, speeds: Speeds) -> Suspicion? {
   render = @renders[index]
   if render.bytes == 0 { return :empty }
   if not @is_tiny(index) { return none }

@@ -13,8 +13,12 @@ fn flags(machines: Str, kinds: Str) -> Text {
   }))
 
   speeds = Speeds.of([])
-  marks =
-    List.filled_by(machines.size, i => if lineup.suspicion(i, speeds) is none { "." } else { "?" })
+  marks = List.filled_by(machines.size, i => if lineup.by_witnesses(i, speeds) is none {
+    "."
+  } else {
+    "?"
+  })
+
   marks.join("")
 }
 

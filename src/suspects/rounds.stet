@@ -64,27 +64,34 @@ fn withhold_small_renders(edit withheld: Withheld, lineups: Map<Track, Lineup>, 
   var largest = Map<Int, Size>()
   for at, track in history {
     lineup = lineups[track]
-    var small = List<Int>()
-    for index, dips in lineup.dips {
-      if not dips.is_empty() { small.push(index) }
+    var small = Set<Int>()
+    for index in 0..lineup.renders.size {
+      if lineup.is_small(index, largest) and not lineup.is_tiny(index) { small.add(index) }
     }
 
-    for earlier in lineup.replaced {
-      index = lineup.position_of(earlier.frame)
-      if is_tiny_beside(lineup.renders[index].bytes, earlier.bytes) { small.push(index) }
-    }
+    withheld[track] = small
 
-    for index, render in lineup.renders {
-      earlier_bytes = largest.get(render.frame) else 0
-      if is_tiny_beside(render.bytes, earlier_bytes) { small.push(index) }
-      if at < history.size - 1 { largest[render.frame] = max(earlier_bytes, render.bytes) }
-    }
+    // Nothing is held against the last version, so noting its sizes would only waste time.
+    if at < history.size - 1 { lineup.note_sizes(edit largest) }
+  }
+}
 
-    withheld[track] = Set.of(small.filter(index => not lineup.is_tiny(index)))
-    if at == history.size - 1 { break }
-    for earlier in lineup.replaced {
-      largest[earlier.frame] = max(largest[earlier.frame], earlier.bytes)
-    }
+// Whether a rule for dips, retries or versions could make the render suspect, at some speeds.
+// `largest` has the size of each frame's largest render in the earlier versions.
+fn Lineup.is_small(self, index: Int, largest: Map<Int, Size>) -> Bool {
+  render = @renders[index]
+  not @dips[index].is_empty()
+    or @replaced_at(render.frame).any(replaced => is_tiny_beside(render.bytes, replaced.bytes))
+    or (largest.get(render.frame) is some(bytes) and is_tiny_beside(render.bytes, bytes))
+}
+
+fn Lineup.note_sizes(self, edit largest: Map<Int, Size>) {
+  for render in @renders {
+    largest[render.frame] = max(largest.get(render.frame) else 0, render.bytes)
+  }
+
+  for render in @replaced {
+    largest[render.frame] = max(largest[render.frame], render.bytes)
   }
 }
 

@@ -3,7 +3,7 @@ import ./app { App }
 import ./entry { Attempt }
 import ./explain
 import ./forecast { ShotForecast }
-import ./ledger { Render, Track, track_of }
+import ./ledger { Render, Track, is_try_of, track_of, track_of_attempt }
 import ./suspects { Suspicion }
 import ./words
 
@@ -47,8 +47,7 @@ fn holds_up_its_shot(app: App, attempt: Attempt) -> Bool {
 
 fn has_working_machine(app: App, attempt: Attempt) -> Bool {
   app.forecast.jobs.any((_, job) => {
-    not job.is_hung
-      and Attempt { ..job.attempt, at: attempt.at, machine: attempt.machine } == attempt
+    not job.is_hung and is_try_of(job.attempt, track_of_attempt(attempt), attempt.frame)
   })
 }
 

@@ -1,8 +1,7 @@
 // Puts what's known of a render into words.
 import ./app { App }
-import ./farm { track_of_attempt }
 import ./jobs { Job }
-import ./ledger { Render, Track }
+import ./ledger { Render, Track, is_try_of }
 import ./outlook { Outlook }
 import ./suspects { Suspicion }
 import ./words
@@ -19,7 +18,7 @@ pub fn render(app: App, track: Track, frame: Int, outlook: Outlook) -> Text {
 
   var is_under_way = false
   for machine, running in app.forecast.jobs {
-    if track_of_attempt(running.attempt) != track or running.attempt.frame != frame { continue }
+    if not is_try_of(running.attempt, track, frame) { continue }
     if not running.is_hung { is_under_way = true }
     parts.push(
       "{if running.is_hung { "Looks hung" } else { "Rendering" }} on {machine} {job(running)}"

@@ -1,6 +1,6 @@
 // All that the log has said so far: the ledger, and what each machine is doing.
 import ./entry { Attempt, Done, Entry, Plan }
-import ./ledger { Ledger, Track, is_attempt_at, is_for }
+import ./ledger { Ledger, Track, is_attempt_at, is_for, is_try_of, track_of_attempt }
 
 // A machine that reports only its completions is silent for a whole render, so its silence is
 // measured against its last one.
@@ -122,10 +122,6 @@ pub spec fn current_line(log: [Entry], shot: Text) -> Plan? {
 
 pub fn Farm.new() -> Farm { Farm {} }
 
-pub fn track_of_attempt(attempt: Attempt) -> Track {
-  Track { shot: attempt.shot, version: attempt.version, layer: attempt.layer }
-}
-
 pub fn Farm.has_read(self, entry: Entry) -> Bool {
   claim result == @log.has(entry)
 
@@ -225,8 +221,7 @@ fn Machine.end(edit self, ended: Attempt) {
 
   // Other work that ended after the job began shows that the job's own ending was never logged.
   job = @job else return
-  is_same_work = Attempt { ..job, at: ended.at } == ended
-  if is_same_work or ended.at > job.at { @job = none }
+  if ended.at > job.at or is_try_of(job, track_of_attempt(ended), ended.frame) { @job = none }
 }
 
 // Returns whether the machine has no job and has been silent for too long to count on.

@@ -4,9 +4,9 @@ part promises
 import ./costs { Costs }
 import ./entry { Attempt, Done, Name, Plan }
 import ./facts { Facts, is_stuck, standing_shown }
-import ./farm { Farm, Machine, current_line, last_done, track_of_attempt }
+import ./farm { Farm, Machine, current_line, last_done }
 import ./jobs { Job }
-import ./ledger { Ledger, Render, Track, is_attempt_at, is_for, track_of }
+import ./ledger { Ledger, Render, Track, is_attempt_at, is_for, track_of, track_of_attempt }
 import ./outlook { Outlook, State, Verdict, combine, verdict_on }
 import ./pool { Pool }
 import ./queue { Backlog, Booking, Policy, Queue }

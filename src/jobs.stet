@@ -1,8 +1,7 @@
 // Judges the renders that are under way: when each should end, and whether it looks hung.
 import ./costs { Basis, Costs }
 import ./entry { Attempt }
-import ./farm
-import ./ledger { Track }
+import ./ledger { Track, track_of_attempt }
 
 // A quick frame can take several times as long just by waiting for its files.
 const min_overrun = 5m
@@ -33,7 +32,7 @@ pub fn Job.of(attempt: Attempt, costs: Costs, now: Moment) -> Job {
 
   // A machine whose clock is ahead has still started by now.
   elapsed = max(now - attempt.at, 0s)
-  estimate = costs.estimate(farm.track_of_attempt(attempt), attempt.frame)
+  estimate = costs.estimate(track_of_attempt(attempt), attempt.frame)
     else return Job { attempt, elapsed }
   expected = costs.speeds.rating(attempt.machine).time_for(estimate.cost)
 

@@ -45,6 +45,21 @@ pub fn track_of(plan: Plan, layer: Str) -> Track {
   Track { shot: plan.shot, version: plan.version, layer }
 }
 
+pub fn track_of_attempt(attempt: Attempt) -> Track {
+  Track { shot: attempt.shot, version: attempt.version, layer: attempt.layer }
+}
+
+fn track_of_done(done: Done) -> Track {
+  Track { shot: done.shot, version: done.version, layer: done.layer }
+}
+
+// A render is a frame of a track, whichever machine tries it and when.
+pub fn is_try_of(attempt: Attempt, track: Track, frame: Int) -> Bool {
+  claim result == is_attempt_at(attempt, track, frame)
+
+  attempt.frame == frame and track_of_attempt(attempt) == track
+}
+
 pub spec fn Ledger.holds(self, track: Track, frame: Int) -> Bool {
   @tracks.get(track) is some(renders) and renders.has(frame)
 }
@@ -127,9 +142,9 @@ pub fn Ledger.record(edit self, done: Done) {
 
   claim identical(@plans, old @plans)
 
-  track = Track { shot: done.shot, version: done.version, layer: done.layer }
+  track = track_of_done(done)
   edit renders = @tracks.get_or_insert(track, Map())
-  if renders.get(done.frame) is some(earlier) { @replaced.get_or_insert(track, Set()).add(earlier) }
+  if renders.get(done.frame) is some(last) { @replaced.get_or_insert(track, Set()).add(last) }
 
   renders[done.frame] = render_of(done)
 }
@@ -140,7 +155,7 @@ fn render_of(done: Done) -> Render {
 }
 
 pub fn Ledger.has_recorded(self, done: Done) -> Bool {
-  track = Track { shot: done.shot, version: done.version, layer: done.layer }
+  track = track_of_done(done)
   render = render_of(done)
   @render(track, done.frame) == render
     or (@replaced.get(track) is some(renders) and renders.has(render))
@@ -153,7 +168,7 @@ pub fn Ledger.record_failure(edit self, attempt: Attempt) {
         or (other == attempt and is_attempt_at(attempt, track, frame)))
   }
 
-  track = Track { shot: attempt.shot, version: attempt.version, layer: attempt.layer }
+  track = track_of_attempt(attempt)
   @failures.get_or_insert(track, Map()).get_or_insert(attempt.frame, Set()).add(attempt)
 }
 

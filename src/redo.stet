@@ -4,10 +4,10 @@ part proofs/redo
 import json
 import ./entry { Plan }
 import ./facts { Facts, standing_shown }
-import ./farm { Farm, track_of_attempt }
+import ./farm { Farm }
 import ./forecast { Forecast, ShotForecast }
 import ./jobs { Job }
-import ./ledger { Track, track_of }
+import ./ledger { Track, track_of, track_of_attempt }
 import ./outlook { Outlook }
 import ./queue { Policy }
 

@@ -3,7 +3,7 @@ import ./app { App }
 import ./entry { Attempt }
 import ./explain
 import ./forecast { ShotForecast }
-import ./ledger { Render, Track, is_try_of, track_of, track_of_attempt }
+import ./ledger { Render, Track, track_of, track_of_attempt }
 import ./suspects { Suspicion }
 import ./words
 
@@ -24,7 +24,7 @@ pub fn find(app: App) -> List<Alert> {
 // A job stays here after its frame is retried, since its machine is still stuck.
 fn hung_jobs(app: App) -> List<Alert> {
   var alerts = List<Alert>()
-  for machine, job in app.forecast.jobs {
+  for machine, job in app.forecast.jobs.by_machine {
     if not job.is_hung { continue }
     attempt = job.attempt
     remark = if holds_up_its_shot(app, attempt) { "" } else { " (not needed now)" }
@@ -42,13 +42,8 @@ fn holds_up_its_shot(app: App, attempt: Attempt) -> Bool {
   outlook = shot.layers[layer].get(attempt.frame - shot.plan.first) else return false
 
   // A render that's suspect or keeps failing has that state however its retry is going.
-  outlook.state is :hung | :suspect and not has_working_machine(app, attempt)
-}
-
-fn has_working_machine(app: App, attempt: Attempt) -> Bool {
-  app.forecast.jobs.any((_, job) => {
-    not job.is_hung and is_try_of(job.attempt, track_of_attempt(attempt), attempt.frame)
-  })
+  outlook.state is :hung | :suspect
+    and not app.forecast.jobs.frames_under_way(track_of_attempt(attempt)).has(attempt.frame)
 }
 
 // A broken shot fails in many renders, so it gets one alert, with the first of them.

@@ -8,7 +8,7 @@ const review = minute(660)
 
 // The entries that follow if the machine goes on to finish its job, and does it well.
 fn finish(app: App, machine: Str) -> List<Entry> {
-  Attempt { shot, version, frame, layer, .. } = app.forecast.jobs[machine].attempt
+  Attempt { shot, version, frame, layer, .. } = app.forecast.jobs.by_machine[machine].attempt
   [:done(done_of(shot, frame, machine, version: version, layer: layer, at: now))]
 }
 
@@ -139,7 +139,7 @@ test "a failing machine is reported, and the work is shared among just the other
   expect reported.map(alert => alert.subject) == failing
 
   // Each render takes ten minutes, so the time is plain to see if none is under way.
-  if not app.forecast.jobs.is_empty() { return }
+  if not app.forecast.jobs.by_machine.is_empty() { return }
   shot = app.forecast.shots[0]
   missing = shot.layers.sum(layer => layer.count(render => render.state is not :complete))
   expect shot.ready_at == now + 10m * missing.ceil_div(working)

@@ -16,8 +16,8 @@ fn true_finish(log: [Entry], shot: Str) -> Moment {
 
 test "each machine's speed is found to within a tenth" {
   forecast = forecast_so_far(360, night(minute(0), each(u64(1), 2, 3), is_troubled: false))
-  expect forecast.jobs.size == machine_count
-  for name, _ in forecast.jobs {
+  expect forecast.jobs.by_machine.size == machine_count
+  for name, _ in forecast.jobs.by_machine {
     found = F64(forecast.costs.speeds.rating(name).slowness) / 1000.0
     expect 0.9 < found / true_slowness(name) < 1.1
   }
@@ -55,7 +55,7 @@ test "once the revision is in, shots that are on time make it, and those that ar
 test "the hung machine and the spoiled renders are found, and nothing else is" {
   is_troubled = each(true, false)
   forecast = forecast_so_far(200, night(minute(0), 1, is_troubled))
-  hung = forecast.jobs.filter_map((name, job) => if job.is_hung { name } else { none })
+  hung = forecast.jobs.by_machine.filter_map((name, job) => if job.is_hung { name } else { none })
   suspect = forecast.shots.sum(shot => {
     shot.layers.sum(layer => layer.count(render => render.state is :suspect))
   })

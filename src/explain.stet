@@ -16,10 +16,8 @@ pub fn render(app: App, track: Track, frame: Int, outlook: Outlook) -> Text {
     })
   }
 
-  var is_under_way = false
-  for machine, running in app.forecast.jobs {
+  for machine, running in app.forecast.jobs.by_machine {
     if not is_try_of(running.attempt, track, frame) { continue }
-    if not running.is_hung { is_under_way = true }
     parts.push(
       "{if running.is_hung { "Looks hung" } else { "Rendering" }} on {machine} {job(running)}"
     )
@@ -37,7 +35,8 @@ pub fn render(app: App, track: Track, frame: Int, outlook: Outlook) -> Text {
   if outlook.state is not :complete
       and outlook.state is not :suspect
       and outlook.ready_at is some(time) {
-    needs_restart = outlook.state is :hung and not is_under_way
+    needs_restart =
+      outlook.state is :hung and not app.forecast.jobs.frames_under_way(track).has(frame)
     parts.push("Due {app.clock(time)}{if needs_restart { " if restarted" } else { "" }}")
   }
 

@@ -16,6 +16,11 @@ pub spec fn is_stuck(jobs: Map<Text, Job>, track: Track, frame: Int) -> Bool {
   }
 }
 
+// Whether some machine has a try of the render that doesn't look hung.
+pub spec fn is_being_tried(jobs: Map<Text, Job>, track: Track, frame: Int) -> Bool {
+  any _, job in jobs { job.is_for(track, frame) and not job.is_hung }
+}
+
 pub spec fn Facts.standing(self, track: Track, frame: Int) -> Standing {
   if @ledger.holds(track, frame) {
     if @costs.is_suspect(track, frame) { :suspect } else { :sound }

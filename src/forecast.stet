@@ -5,8 +5,8 @@ import ./costs { Costs }
 import ./entry { Attempt, Done, Name, Plan }
 import ./facts { Facts, is_stuck, standing_shown }
 import ./farm { Farm, Machine, current_line, last_done }
-import ./jobs { Job }
-import ./ledger { Ledger, Render, Track, is_attempt_at, is_for, track_of, track_of_attempt }
+import ./jobs { Job, Jobs }
+import ./ledger { Ledger, Render, Track, is_attempt_at, is_for, track_of }
 import ./outlook { Outlook, State, Verdict, combine, verdict_on }
 import ./pool { Pool }
 import ./queue { Backlog, Booking, Policy, Queue }
@@ -31,24 +31,15 @@ pub data Forecast {
   costs: Costs,
   // These are in the order that the farm is expected to take them.
   shots: List<ShotForecast>,
-  // What each busy machine is doing.
-  jobs: Map<Text, Job>,
+  jobs: Jobs,
   // The number of machines that aren't hung, failing or away.
   working_machines: Size,
   // The work that's waiting, and the machines that it's for.
   queue: Queue,
 }
 
-// What the forecast of each shot draws on. `leading_jobs` has the best hope for each running
-// render.
-type Planner {
-  now: Moment,
-  review: Moment,
-  // The jobs that `leading_jobs` was made from.
-  jobs: ProofOnly<Map<Text, Job>>,
-  leading_jobs: Map<Track, Map<Int, Job>>,
-}
-  claim agrees_on_what_is_stuck(@leading_jobs, @jobs)
+// What the forecast of each shot draws on.
+type Planner { now: Moment, review: Moment, jobs: read Jobs }
 
 // A shot's forecast, before the renders that wait for a machine have their times.
 type Draft { plan: Plan, layers: List<List<Outlook>> }
@@ -153,9 +144,11 @@ pub fn Forecast.of(
   }
 
   // No machine's job is overlooked, and none is made up, which could hide that a render is stuck.
-  claim every name, job in result.jobs { farm.machines.get(name)?.job == job.attempt }
+  claim every name, job in result.jobs.by_machine { farm.machines.get(name)?.job == job.attempt }
   claim every name, machine in farm.machines {
-    if machine.job is some(attempt) { result.jobs.get(name) == Job.of(attempt, result.costs, now) }
+    if machine.job is some(attempt) {
+      result.jobs.by_machine.get(name) == Job.of(attempt, result.costs, now)
+    }
   }
 
   // The machines that share the waiting work are as many as aren't away, hung or failing.
@@ -163,21 +156,26 @@ pub fn Forecast.of(
     == count_working(farm.machines.entry_list(), farm.ledger, result.costs, now)
 
   claim every shot in result.shots {
-    shot.is_true_to(Facts { ledger: farm.ledger, costs: result.costs, jobs: result.jobs }, review)
-  }
-
-  claim every shot in result.shots {
-    Facts { ledger: farm.ledger, costs: result.costs, jobs: result.jobs }.are_layers_shown_by(
-      shot.plan, shot.layers,
+    shot.is_true_to(
+      Facts { ledger: farm.ledger, costs: result.costs, jobs: result.jobs.by_machine },
+      review,
     )
   }
 
+  claim every shot in result.shots {
+    Facts {
+      ledger: farm.ledger,
+      costs: result.costs,
+      jobs: result.jobs.by_machine,
+    }.are_layers_shown_by(shot.plan, shot.layers)
+  }
+
   costs = Costs.of(farm.ledger)
-  var jobs = Map<Text, Job>(), pool = Pool.new()
+  var by_machine = Map<Text, Job>(), pool = Pool.new()
   for name, machine in farm.machines {
     invariant every other, seen in farm.machines {
       if not _rest.has(other) and seen.job is some(attempt) {
-        jobs.get(other) == Job.of(attempt, costs, now)
+        by_machine.get(other) == Job.of(attempt, costs, now)
       }
     }
 
@@ -186,14 +184,15 @@ pub fn Forecast.of(
 
     if machine.is_away(now) { continue }
     job = machine.job.map(attempt => Job.of(attempt, costs, now))
-    if job is some(running) { jobs[name] = running }
+    if job is some(running) { by_machine[name] = running }
     if job?.is_hung == true or machine.is_failing(farm.ledger) { continue }
     pool.add(job?.ends_at else now, costs.speeds.rating(name))
   }
 
   working_machines = pool.size()
-  planner = Planner { now, review, jobs: proof_only(jobs), leading_jobs: leading_jobs(jobs) }
-  job_ends = job_ends_by_shot(jobs)
+  jobs = Jobs.new(by_machine)
+  planner = Planner { now, review, jobs }
+  job_ends = jobs.ends_by_shot()
   var queue = Queue { policy, pool, backlogs: [] }, drafts = List<Draft>()
   for plan in farm.ledger.plans.values().sorted_by(plan => plan.at) {
     var backlog = Backlog { plan, job_ends: job_ends.get(plan.shot) else [] }
@@ -211,54 +210,6 @@ pub fn Forecast.of(
   Forecast { now, review, costs, shots, jobs, working_machines, queue }
 }
 
-fn job_ends_by_shot(jobs: Map<Text, Job>) -> Map<Text, List<Moment>> {
-  var ends = Map<Text, List<Moment>>()
-  for _, job in jobs {
-    if not job.is_hung and job.ends_at is some(end) {
-      ends.get_or_insert(job.attempt.shot, []).push(end)
-    }
-  }
-
-  ends
-}
-
-spec fn agrees_on_what_is_stuck(leading: Map<Track, Map<Int, Job>>, jobs: Map<Text, Job>) -> Bool {
-  every track: Track, frame: Int {
-    (job_in(leading, track, frame)?.is_hung == true) == is_stuck(jobs, track, frame)
-  }
-}
-
-spec fn job_in(leading: Map<Track, Map<Int, Job>>, track: Track, frame: Int) -> Job? {
-  (try leading.get(track)).get(frame)
-}
-
-// A render can be on two machines at once, as when a hung one is retried.
-fn leading_jobs(jobs: Map<Text, Job>) -> Map<Track, Map<Int, Job>> {
-  claim agrees_on_what_is_stuck(result, jobs)
-
-  var leading = Map<Track, Map<Int, Job>>()
-  for _, job in jobs {
-    invariant every track: Track, frame: Int {
-      if job_in(leading, track, frame) is some(best) {
-        best.is_for(track, frame) and any _, other in jobs { other == best }
-      }
-    }
-
-    invariant every name, other in jobs {
-      if not _rest.has(name) {
-        job_in(leading, track_of_attempt(other.attempt), other.attempt.frame) is some(best)
-          and (other.is_hung or not best.is_hung)
-      }
-    }
-
-    edit by_frame = leading.get_or_insert(track_of_attempt(job.attempt), Map())
-    edit best = by_frame.get_or_insert(job.attempt.frame, job)
-    if job.is_better_hope_than(best) { best = job }
-  }
-
-  leading
-}
-
 fn Planner.draft_shot(
   self,
   plan: Plan,
@@ -267,9 +218,9 @@ fn Planner.draft_shot(
   edit backlog: Backlog,
 ) -> Draft {
   claim result.plan == plan
-  claim result.is_true_to(Facts { ledger, costs, jobs: @jobs })
+  claim result.is_true_to(Facts { ledger, costs, jobs: @jobs.by_machine })
 
-  spec facts = Facts { ledger, costs, jobs: @jobs }
+  spec facts = Facts { ledger, costs, jobs: @jobs.by_machine }
   tracks = plan.layers.map(layer => track_of(plan, layer))
   var layers = List.filled(tracks.size, List<Outlook>())
   for frame in plan.first..plan.last + 1 {
@@ -303,7 +254,8 @@ fn Planner.draft_render(
 ) -> Outlook {
   // Nothing is shown as finished unless the log says so for this very version, layer and frame.
   claim (result.state is :complete | :suspect) == (ledger.render(track, frame) is not none)
-  claim standing_shown(result) == Facts { ledger, costs, jobs: @jobs }.standing(track, frame)
+  claim standing_shown(result)
+    == Facts { ledger, costs, jobs: @jobs.by_machine }.standing(track, frame)
 
   if ledger.render(track, frame) is some(render) {
     state: State = if costs.suspicion(track, frame) is none { :complete } else { :suspect }
@@ -315,7 +267,7 @@ fn Planner.draft_render(
   estimate = costs.estimate(track, frame)
   cost = estimate?.cost
   keeps_failing = ledger.keeps_failing(track, frame)
-  job = @leading_job(track, frame)
+  job = @jobs.leading_job(track, frame)
   if job is some(running) and not running.is_hung {
     if estimate is some(known) and known.basis is not :neighbors {
       backlog.guessed_under_way += known.cost
@@ -348,7 +300,7 @@ fn Planner.forecast_shot(
   ledger: Ledger,
   costs: ProofOnly<Costs>,
 ) -> ShotForecast {
-  spec facts = Facts { ledger, costs, jobs: @jobs }
+  spec facts = Facts { ledger, costs, jobs: @jobs.by_machine }
 
   proved require draft.is_true_to(facts)
   claim result.plan == draft.plan
@@ -406,10 +358,6 @@ fn Planner.fill_in_times(self, edit draft: Draft, ends: [Moment]) {
       }
     }
   }
-}
-
-fn Planner.leading_job(self, track: Track, frame: Int) -> Job? {
-  (try @leading_jobs.get(track)).get(frame)
 }
 
 fn Planner.is_late(self, ready_at: Moment?) -> Bool { ready_at is some(time) and time > @review }

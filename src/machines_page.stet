@@ -48,7 +48,7 @@ fn show_rating(rating: Rating) {
 fn show_activity(app: App, name: Str) {
   machine = app.farm.machines[name]
   is_failing = machine.is_failing(app.farm.ledger)
-  if app.forecast.jobs.get(name) is some(job) {
+  if app.forecast.jobs.by_machine.get(name) is some(job) {
     var text = "{job.attempt.shot} {job.attempt.frame} {job.attempt.layer} {explain.job(job)}"
     if job.is_hung { text = "hung: {text}" }
     if is_failing { text = "failing: {text}" }

@@ -28,7 +28,7 @@ pub proof fn no_false_promise(
   // It isn't called watchable if this render is suspect, or is missing and stuck.
   claim if shot.verdict.is_watchable {
     if last_done(farm.log, track, frame) is none {
-      not is_stuck(forecast.jobs, track, frame)
+      not is_stuck(forecast.jobs.by_machine, track, frame)
     } else {
       not forecast.costs.is_suspect(track, frame)
     }
@@ -65,7 +65,7 @@ pub proof fn no_false_promise(
     }
   }
 
-  spec facts = Facts { ledger: farm.ledger, costs: forecast.costs, jobs: forecast.jobs }
+  spec facts = Facts { ledger: farm.ledger, costs: forecast.costs, jobs: forecast.jobs.by_machine }
   prove shot.is_true_to(facts, review)
   prove range_list(shot.plan.first, shot.plan.last + 1)[frame - shot.plan.first] == frame
   prove if shot.verdict.is_watchable { facts.standing(track, frame) is :sound | :to_come }

@@ -3,11 +3,11 @@ part proofs/redo
 
 import json
 import ./entry { Plan }
-import ./facts { Facts, standing_shown }
+import ./facts { Facts, is_being_tried, standing_shown }
 import ./farm { Farm }
 import ./forecast { Forecast, ShotForecast }
-import ./jobs { Job }
-import ./ledger { Track, track_of, track_of_attempt }
+import ./jobs { Jobs }
+import ./ledger { Track, track_of }
 import ./outlook { Outlook }
 import ./queue { Policy }
 
@@ -18,7 +18,7 @@ pub data Batch { track: Track, frames: List<Int> }
 pub fn find(forecast: Forecast) -> List<Batch> {
   claim every track: Track, frame: Int {
     is_listed(result, track, frame)
-      == (not is_being_tried(forecast.jobs, track, frame)
+      == (not is_being_tried(forecast.jobs.by_machine, track, frame)
         and any shot in forecast.shots { shows_bad(shot, shot.plan.layers.size, track, frame) })
   }
 
@@ -27,7 +27,6 @@ pub fn find(forecast: Forecast) -> List<Batch> {
     result.all_distinct(batch => batch.track)
   }
 
-  under_way = renders_under_way(forecast.jobs)
   var batches = List<Batch>()
   for at, shot in forecast.shots {
     invariant every batch in batches {
@@ -35,16 +34,16 @@ pub fn find(forecast: Forecast) -> List<Batch> {
         and any done in forecast.shots[..at] { done.plan.shot == batch.track.shot }
     }
 
-    batches.append(find_in_shot(shot, under_way))
+    batches.append(find_in_shot(shot, forecast.jobs))
   }
 
   batches
 }
 
-fn find_in_shot(shot: ShotForecast, under_way: Map<Track, Set<Int>>) -> List<Batch> {
+fn find_in_shot(shot: ShotForecast, jobs: Jobs) -> List<Batch> {
   claim every track: Track, frame: Int {
     is_listed(result, track, frame)
-      == (not has_frame(under_way, track, frame)
+      == (not is_being_tried(jobs.by_machine, track, frame)
         and shows_bad(shot, shot.plan.layers.size, track, frame))
   }
 
@@ -59,56 +58,24 @@ fn find_in_shot(shot: ShotForecast, under_way: Map<Track, Set<Int>>) -> List<Bat
     }
 
     track = track_of(shot.plan, layer)
-    frames = bad_frames(track, shot.plan.first, shot.layers[index], under_way)
+    frames = bad_frames(shot.plan.first, shot.layers[index], jobs.frames_under_way(track))
     if not frames.is_empty() { batches.push(Batch { track, frames }) }
   }
 
   batches
 }
 
-// Those with a try that doesn't look hung.
-fn renders_under_way(jobs: Map<Text, Job>) -> Map<Track, Set<Int>> {
-  claim every track: Track, frame: Int {
-    has_frame(result, track, frame) == is_being_tried(jobs, track, frame)
-  }
-
-  var under_way = Map<Track, Set<Int>>()
-  for _, job in jobs {
-    invariant every track: Track, frame: Int {
-      if has_frame(under_way, track, frame) { is_being_tried(jobs, track, frame) }
-    }
-
-    invariant every name, other in jobs {
-      if not _rest.has(name) and not other.is_hung {
-        has_frame(under_way, track_of_attempt(other.attempt), other.attempt.frame)
-      }
-    }
-
-    if job.is_hung { continue }
-    under_way.get_or_insert(track_of_attempt(job.attempt), Set()).add(job.attempt.frame)
-  }
-
-  under_way
-}
-
 // A render that's suspect or keeps failing has that state however its retry is going.
-fn bad_frames(
-  track: Track,
-  first: Int,
-  outlooks: [Outlook],
-  under_way: Map<Track, Set<Int>>,
-) -> List<Int> {
+fn bad_frames(first: Int, outlooks: [Outlook], under_way: Set<Int>) -> List<Int> {
   claim every frame: Int {
-    result.has(frame)
-      == (is_shown_bad(outlooks, frame - first) and not has_frame(under_way, track, frame))
+    result.has(frame) == (is_shown_bad(outlooks, frame - first) and not under_way.has(frame))
   }
 
   claim ascends(result)
 
-  retried = under_way.get(track)
   var frames = List<Int>()
   for at, outlook in outlooks {
-    if outlook.state is :suspect | :hung and retried?.has(first + at) != true {
+    if outlook.state is :suspect | :hung and not under_way.has(first + at) {
       frames.push(first + at)
     }
   }

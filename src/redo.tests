@@ -4,6 +4,7 @@ import ./helpers/nights { farm_after, forecast_after }
 import ./helpers/samples {
   attempt_of, done_in_turn, done_of, minute, plan_of, spoiled_shot, stuck_shot,
 }
+import ./ledger { track_of_attempt }
 import ./queue { Policy }
 
 fn batches_after(entries: [Entry]) -> List<Batch> {
@@ -71,7 +72,7 @@ fn draw_entry() -> Entry {
 
 // A slow reading of the rule. It takes from the forecast only what's suspect and what looks hung.
 fn needs_redo(log: [Entry], forecast: Forecast, track: Track, frame: Int) -> Bool {
-  tries = forecast.jobs.values().filter(job => {
+  tries = forecast.jobs.by_machine.values().filter(job => {
     track_of_attempt(job.attempt) == track and job.attempt.frame == frame
   })
 

@@ -104,7 +104,7 @@ fn Night.work_waiting(self, name: Text) -> Duration {
   shot = forecast.shots.first_where(shot => shot.plan.shot == name) else panic("it's a shot")
   var total = 0s
   for index, frame in shot.frames {
-    is_under_way = forecast.jobs.any((_, job) => {
+    is_under_way = forecast.jobs.by_machine.any((_, job) => {
       job.attempt.shot == name and job.attempt.frame == index + 1 and not job.is_hung
     })
 

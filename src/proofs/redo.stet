@@ -21,14 +21,6 @@ spec fn is_planned(plan: Plan, track: Track, frame: Int) -> Bool {
     and plan.first <= frame <= plan.last
 }
 
-spec fn is_being_tried(jobs: Map<Text, Job>, track: Track, frame: Int) -> Bool {
-  any _, job in jobs { job.is_for(track, frame) and not job.is_hung }
-}
-
-spec fn has_frame(by_track: Map<Track, Set<Int>>, track: Track, frame: Int) -> Bool {
-  by_track.get(track) is some(frames) and frames.has(frame)
-}
-
 spec fn is_shown_bad(outlooks: [Outlook], at: Int) -> Bool {
   0 <= at < outlooks.size and outlooks[at].state is :suspect | :hung
 }
@@ -55,13 +47,13 @@ pub proof fn lists_just_what_is_needed(
 ) {
   require identical(forecast, Forecast.of(farm, now, review, policy)), batches == find(forecast)
 
-  spec facts = Facts { ledger: farm.ledger, costs: forecast.costs, jobs: forecast.jobs }
+  spec facts = Facts { ledger: farm.ledger, costs: forecast.costs, jobs: forecast.jobs.by_machine }
 
   claim is_listed(batches, track, frame)
     == (farm.ledger.plans.get(track.shot) is some(plan)
       and is_planned(plan, track, frame)
       and facts.standing(track, frame) is :suspect | :stuck
-      and not is_being_tried(forecast.jobs, track, frame))
+      and not is_being_tried(forecast.jobs.by_machine, track, frame))
 
   claim every batch in batches { ascends(batch.frames) }
   claim batches.all_distinct(batch => batch.track)

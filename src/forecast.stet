@@ -1,5 +1,5 @@
 // Works out, for one moment, when every frame should be ready and which shots make the review.
-part promises
+part proofs/forecast
 
 import ./costs { Costs }
 import ./entry { Attempt, Done, Name, Plan }
@@ -43,46 +43,6 @@ type Planner { now: Moment, review: Moment, jobs: read Jobs }
 
 // A shot's forecast, before the renders that wait for a machine have their times.
 type Draft { plan: Plan, layers: List<List<Outlook>> }
-
-spec fn Draft.is_true_to(self, facts: Facts) -> Bool { facts.are_layers_shown_by(@plan, @layers) }
-
-// A shot is ready exactly when every frame is clean. Otherwise it's watchable exactly when it's
-// expected by the review, and no frame has a layer that's suspect or stuck.
-spec fn ShotForecast.is_true_to(self, facts: Facts, review: Moment) -> Bool {
-  frames = range_list(@plan.first, @plan.last + 1)
-  @frames.size == frames.size
-    and (every frame in frames {
-      facts.is_shown_by(@plan, frame, @frames[frame - @plan.first])
-    })
-    and @is_due_with_its_last_frame()
-    and @complete_frames == facts.ledger.progress(@plan)
-    and (@verdict is :ready) == (every frame in frames { facts.is_clean(@plan, frame) })
-    and @verdict.is_watchable
-      == (@verdict is :ready
-        or (@ready_at is some(time)
-          and time <= review
-          and not any frame in frames { facts.is_bad(@plan, frame) }))
-}
-
-spec fn ShotForecast.is_due_with_its_last_frame(self) -> Bool {
-  (any outlook in @frames { outlook.ready_at == @ready_at })
-    and if @ready_at is some(whole) {
-      every outlook in @frames { outlook.ready_at is some(time) and time <= whole }
-    }
-}
-
-spec fn count_working(
-  machines: [MapEntry<Text, Machine>],
-  ledger: Ledger,
-  costs: Costs,
-  now: Moment,
-) -> Int {
-  machines.count(entry => {
-    not entry.value.is_away(now)
-      and not entry.value.is_failing(ledger)
-      and not (entry.value.job is some(attempt) and Job.of(attempt, costs, now).is_hung)
-  })
-}
 
 // A shot that was finished after the review began is watchable now, but wasn't then.
 pub fn ShotForecast.is_watchable_at(self, review: Moment) -> Bool {
@@ -330,13 +290,6 @@ fn Planner.forecast_shot(
   is_rough = booking.is_rough
   verdict = verdict_on(frames, @now, @review, is_rough)
   ShotForecast { plan, layers, frames, complete_frames, ready_at, is_rough, verdict }
-}
-
-spec fn stand_alike(layers: [List<Outlook>], others: [List<Outlook>]) -> Bool {
-  layers.size == others.size and every index, layer in layers {
-    layer.size == others[index].size
-      and every at, render in layer { standing_shown(render) == standing_shown(others[index][at]) }
-  }
 }
 
 // Gives the waiting renders their times, in the order that they were added to the backlog.

@@ -1,4 +1,5 @@
-// The harm that the forecast must never do, stated from the log to the verdict.
+// The harm that the forecast must never do, from the log to the verdict, and the terms that its
+// claims use.
 part of forecast
 
 // This is about any one layer of any one frame of a shot on the screen, on either kind of farm and
@@ -73,4 +74,51 @@ pub proof fn no_false_promise(
 
 spec fn has_failed(farm: Farm, track: Track, frame: Int, attempt: Attempt) -> Bool {
   is_attempt_at(attempt, track, frame) and farm.log.has(:failed(attempt))
+}
+
+// A shot is ready exactly when every frame is clean. Otherwise it's watchable exactly when it's
+// expected by the review, and no frame has a layer that's suspect or stuck.
+spec fn ShotForecast.is_true_to(self, facts: Facts, review: Moment) -> Bool {
+  frames = range_list(@plan.first, @plan.last + 1)
+  @frames.size == frames.size
+    and (every frame in frames {
+      facts.is_shown_by(@plan, frame, @frames[frame - @plan.first])
+    })
+    and @is_due_with_its_last_frame()
+    and @complete_frames == facts.ledger.progress(@plan)
+    and (@verdict is :ready) == (every frame in frames { facts.is_clean(@plan, frame) })
+    and @verdict.is_watchable
+      == (@verdict is :ready
+        or (@ready_at is some(time)
+          and time <= review
+          and not any frame in frames { facts.is_bad(@plan, frame) }))
+}
+
+spec fn ShotForecast.is_due_with_its_last_frame(self) -> Bool {
+  (any outlook in @frames { outlook.ready_at == @ready_at })
+    and if @ready_at is some(whole) {
+      every outlook in @frames { outlook.ready_at is some(time) and time <= whole }
+    }
+}
+
+spec fn count_working(
+  machines: [MapEntry<Text, Machine>],
+  ledger: Ledger,
+  costs: Costs,
+  now: Moment,
+) -> Int {
+  machines.count(entry => {
+    not entry.value.is_away(now)
+      and not entry.value.is_failing(ledger)
+      and not (entry.value.job is some(attempt) and Job.of(attempt, costs, now).is_hung)
+  })
+}
+
+spec fn Draft.is_true_to(self, facts: Facts) -> Bool { facts.are_layers_shown_by(@plan, @layers) }
+
+spec fn stand_alike(layers: [List<Outlook>], others: [List<Outlook>]) -> Bool {
+  layers.size == others.size and every index, layer in layers {
+    layer.size == others[index].size
+      and every at, render in layer { standing_shown(render) == standing_shown(others[index][at]) }
+  }
 }

@@ -39,7 +39,13 @@ pub data Forecast {
 }
 
 // What the forecast of each shot draws on.
-type Planner { now: Moment, review: Moment, jobs: read Jobs }
+type Planner {
+  now: Moment,
+  review: Moment,
+  ledger: read Ledger,
+  costs: read Costs,
+  jobs: read Jobs,
+}
 
 // A shot's forecast, before the renders that wait for a machine have their times.
 type Draft { plan: Plan, layers: List<List<Outlook>> }
@@ -131,56 +137,57 @@ pub fn Forecast.of(
   }
 
   costs = Costs.of(farm.ledger)
-  var by_machine = Map<Text, Job>(), pool = Pool.new()
-  for name, machine in farm.machines {
-    invariant every other, seen in farm.machines {
-      if not _rest.has(other) and seen.job is some(attempt) {
-        by_machine.get(other) == Job.of(attempt, costs, now)
-      }
-    }
-
-    invariant pool.size() + count_working(_rest.entry_list(), farm.ledger, costs, now)
-      == count_working(farm.machines.entry_list(), farm.ledger, costs, now)
-
-    if machine.is_away(now) { continue }
-    job = machine.job.map(attempt => Job.of(attempt, costs, now))
-    if job is some(running) { by_machine[name] = running }
-    if job?.is_hung == true or machine.is_failing(farm.ledger) { continue }
-    pool.add(job?.ends_at else now, costs.speeds.rating(name))
-  }
-
+  jobs = Jobs.of(farm, costs, now)
+  pool = working_pool(farm, jobs, costs, now)
   working_machines = pool.size()
-  jobs = Jobs.new(by_machine)
-  planner = Planner { now, review, jobs }
-  job_ends = jobs.ends_by_shot()
-  var queue = Queue { policy, pool, backlogs: [] }, drafts = List<Draft>()
-  for plan in farm.ledger.plans.values().sorted_by(plan => plan.at) {
-    var backlog = Backlog { plan, job_ends: job_ends.get(plan.shot) else [] }
-    drafts.push(planner.draft_shot(plan, farm.ledger, costs, edit backlog))
-    queue.backlogs.push(backlog)
-  }
 
-  var shots = List<ShotForecast>()
-  bookings = queue.book(trial)
-  for index, draft in take drafts {
-    shots.push(planner.forecast_shot(draft, bookings[index], farm.ledger, proof_only(costs)))
-  }
-
+  planner = Planner { now, review, ledger: farm.ledger, costs, jobs }
+  var queue = Queue { policy, pool, backlogs: [] }
+  drafts = planner.draft_shots(edit queue.backlogs)
+  var shots = planner.forecast_shots(drafts, queue.book(trial))
   shots.sort_by(shot => -trial.priority(shot.plan))
   Forecast { now, review, costs, shots, jobs, working_machines, queue }
 }
 
-fn Planner.draft_shot(
-  self,
-  plan: Plan,
-  ledger: Ledger,
-  costs: Costs,
-  edit backlog: Backlog,
-) -> Draft {
-  claim result.plan == plan
-  claim result.is_true_to(Facts { ledger, costs, jobs: @jobs.by_machine })
+// The machines that can be given new work, each from when it should be free.
+fn working_pool(farm: Farm, jobs: Jobs, costs: Costs, now: Moment) -> Pool {
+  proved require every name, machine in farm.machines {
+    jobs.by_machine.get(name) == machine.job.map(attempt => Job.of(attempt, costs, now))
+  }
 
-  spec facts = Facts { ledger, costs, jobs: @jobs.by_machine }
+  claim result.size() == count_working(farm.machines.entry_list(), farm.ledger, costs, now)
+
+  var pool = Pool.new()
+  for name, machine in farm.machines {
+    invariant pool.size() + count_working(_rest.entry_list(), farm.ledger, costs, now)
+      == count_working(farm.machines.entry_list(), farm.ledger, costs, now)
+
+    job = jobs.by_machine.get(name)
+    if machine.is_away(now) or job?.is_hung == true or machine.is_failing(farm.ledger) { continue }
+    pool.add(job?.ends_at else now, costs.speeds.rating(name))
+  }
+
+  pool
+}
+
+// Drafts each shot, from the oldest, and adds a backlog for it.
+fn Planner.draft_shots(self, edit backlogs: List<Backlog>) -> List<Draft> {
+  job_ends = @jobs.ends_by_shot()
+  var drafts = List<Draft>()
+  for plan in @ledger.plans.values().sorted_by(plan => plan.at) {
+    var backlog = Backlog { plan, job_ends: job_ends.get(plan.shot) else [] }
+    drafts.push(@draft_shot(plan, edit backlog))
+    backlogs.push(backlog)
+  }
+
+  drafts
+}
+
+fn Planner.draft_shot(self, plan: Plan, edit backlog: Backlog) -> Draft {
+  claim result.plan == plan
+  claim result.is_true_to(@facts())
+
+  spec facts = @facts()
   tracks = plan.layers.map(layer => track_of(plan, layer))
   var layers = List.filled(tracks.size, List<Outlook>())
   for frame in plan.first..plan.last + 1 {
@@ -196,7 +203,7 @@ fn Planner.draft_shot(
           and facts.is_layer_shown_by(tracks[other], plan.first, layer)
       }
 
-      layers[index].push(@draft_render(track, frame, ledger, costs, edit backlog))
+      layers[index].push(@draft_render(track, frame, edit backlog))
     }
   }
 
@@ -204,29 +211,21 @@ fn Planner.draft_shot(
 }
 
 // Adds the render to the backlog, unless it's finished.
-fn Planner.draft_render(
-  self,
-  track: Track,
-  frame: Int,
-  ledger: Ledger,
-  costs: Costs,
-  edit backlog: Backlog,
-) -> Outlook {
+fn Planner.draft_render(self, track: Track, frame: Int, edit backlog: Backlog) -> Outlook {
   // Nothing is shown as finished unless the log says so for this very version, layer and frame.
-  claim (result.state is :complete | :suspect) == (ledger.render(track, frame) is not none)
-  claim standing_shown(result)
-    == Facts { ledger, costs, jobs: @jobs.by_machine }.standing(track, frame)
+  claim (result.state is :complete | :suspect) == (@ledger.render(track, frame) is not none)
+  claim standing_shown(result) == @facts().standing(track, frame)
 
-  if ledger.render(track, frame) is some(render) {
-    state: State = if costs.suspicion(track, frame) is none { :complete } else { :suspect }
+  if @ledger.render(track, frame) is some(render) {
+    state: State = if @costs.suspicion(track, frame) is none { :complete } else { :suspect }
 
     // It's finished by now, whatever its machine's clock said.
-    return Outlook { state, ready_at: min(render.at, @now), cost: costs.speeds.cost(render) }
+    return Outlook { state, ready_at: min(render.at, @now), cost: @costs.speeds.cost(render) }
   }
 
-  estimate = costs.estimate(track, frame)
+  estimate = @costs.estimate(track, frame)
   cost = estimate?.cost
-  keeps_failing = ledger.keeps_failing(track, frame)
+  keeps_failing = @ledger.keeps_failing(track, frame)
   job = @jobs.leading_job(track, frame)
   if job is some(running) and not running.is_hung {
     if estimate is some(known) and known.basis is not :neighbors {
@@ -253,14 +252,26 @@ fn Planner.draft_render(
   Outlook { state: if job is not none or keeps_failing { :hung } else { :unknown }, cost }
 }
 
-fn Planner.forecast_shot(
+// Finishes each draft with its booking.
+fn Planner.forecast_shots(
   self,
-  take draft: Draft,
-  booking: Booking,
-  ledger: Ledger,
-  costs: ProofOnly<Costs>,
-) -> ShotForecast {
-  spec facts = Facts { ledger, costs, jobs: @jobs.by_machine }
+  take drafts: List<Draft>,
+  bookings: [Booking],
+) -> List<ShotForecast> {
+  proved require every draft in drafts { draft.is_true_to(@facts()) }
+  claim result.size == (old drafts).size
+  claim every index, draft in old drafts { result[index].plan == draft.plan }
+  claim every shot in result {
+    shot.is_true_to(@facts(), @review) and @facts().are_layers_shown_by(shot.plan, shot.layers)
+  }
+
+  var shots = List<ShotForecast>()
+  for index, draft in take drafts { shots.push(@forecast_shot(draft, bookings[index])) }
+  shots
+}
+
+fn Planner.forecast_shot(self, take draft: Draft, booking: Booking) -> ShotForecast {
+  spec facts = @facts()
 
   proved require draft.is_true_to(facts)
   claim result.plan == draft.plan
@@ -285,7 +296,7 @@ fn Planner.forecast_shot(
     frames.push(combine(parts))
   }
 
-  complete_frames = ledger.progress(plan)
+  complete_frames = @ledger.progress(plan)
   ready_at = combine(frames).ready_at
   is_rough = booking.is_rough
   verdict = verdict_on(frames, @now, @review, is_rough)

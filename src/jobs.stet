@@ -2,6 +2,7 @@
 import ./costs { Basis, Costs }
 import ./entry { Attempt }
 import ./facts { is_being_tried, is_stuck }
+import ./farm { Farm }
 import ./ledger { Track, track_of_attempt }
 
 // A quick frame can take several times as long just by waiting for its files.
@@ -69,8 +70,16 @@ spec fn job_in(leading: Map<Track, Map<Int, Job>>, track: Track, frame: Int) -> 
   (try leading.get(track)).get(frame)
 }
 
-pub fn Jobs.new(take by_machine: Map<Text, Job>) -> Jobs {
-  claim identical(result.by_machine, old by_machine)
+pub fn Jobs.of(farm: Farm, costs: Costs, now: Moment) -> Jobs {
+  claim every name, job in result.by_machine { farm.machines.get(name)?.job == job.attempt }
+  claim every name, machine in farm.machines {
+    result.by_machine.get(name) == machine.job.map(attempt => Job.of(attempt, costs, now))
+  }
+
+  var by_machine = Map<Text, Job>()
+  for name, machine in farm.machines {
+    if machine.job is some(attempt) { by_machine[name] = Job.of(attempt, costs, now) }
+  }
 
   leading = leading_jobs(by_machine)
   Jobs { by_machine, leading }

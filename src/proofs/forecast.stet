@@ -114,6 +114,10 @@ spec fn count_working(
   })
 }
 
+spec fn Planner.facts(self) -> Facts {
+  Facts { ledger: @ledger, costs: @costs, jobs: @jobs.by_machine }
+}
+
 spec fn Draft.is_true_to(self, facts: Facts) -> Bool { facts.are_layers_shown_by(@plan, @layers) }
 
 spec fn stand_alike(layers: [List<Outlook>], others: [List<Outlook>]) -> Bool {

@@ -10,6 +10,7 @@ import ./queue { Policy }
 import ./replay { Replay }
 import ./suggestion
 import ./trial { End, Trial }
+import ./trial_state { TrialState }
 import ./words
 
 // With nothing new in the log, the forecast is made again this often.
@@ -27,11 +28,7 @@ pub type App {
   pub readonly farm: Farm,
   pub readonly forecast: Forecast,
   has_news: Bool = false,
-  pub readonly trial: Trial = Trial.new(),
-  // The trial's forecast. It's only made on request, so that the other pages never wait for it.
-  tried: Forecast? = none,
-  // The last suggestion saved nothing, and the operator is still to be told so.
-  pub readonly is_suggestion_empty: Bool = false,
+  pub readonly trial_state: TrialState = TrialState.new(),
   // It's none while a live log is followed.
   pub replay: Replay? = none,
   pub readonly bad_lines: Size = 0,
@@ -55,11 +52,14 @@ pub type App {
   claim @has_news
     or every shot in @forecast.shots { @farm.ledger.plans.get(shot.plan.shot) == shot.plan }
   // Nor is the trial's ever behind the log, the clock, the review or the trial.
-  claim if @tried is some(tried) {
-    identical(tried, Forecast.of(@farm, @forecast.now, @forecast.review, @policy, @trial))
+  claim if @trial_state.forecast is some(tried) {
+    identical(
+      tried,
+      Forecast.of(@farm, @forecast.now, @forecast.review, @policy, @trial_state.trial),
+    )
   }
   // Each change is to a shot that was announced, and differs from the log.
-  claim every shot, priority in @trial.changes {
+  claim every shot, priority in @trial_state.trial.changes {
     @farm.ledger.plans.get(shot) is some(plan) and plan.priority != priority
   }
 
@@ -119,21 +119,21 @@ fn App.apply(edit self, entry: Entry) {
   claim @farm.log == old @farm.log + [entry]
 
   // A change is dropped just when its shot gets another version or priority.
-  claim every shot, priority in old @trial.changes {
+  claim every shot, priority in old @trial_state.trial.changes {
     is_same = (old @farm.ledger.plans).get(shot) is some(before)
       and @farm.ledger.plans.get(shot) is some(after)
       and (before.version, before.priority) == (after.version, after.priority)
-    @trial.changes.get(shot) == if is_same { some(priority) } else { none }
+    @trial_state.trial.changes.get(shot) == if is_same { some(priority) } else { none }
   }
 
   @has_news = true
-  @tried = none
+  @trial_state.note(:line_applied)
   :shot(line) = entry else return @farm.apply(entry)
 
   // A change was tried for the shot as it was queued then.
   before = version_and_priority(@farm.ledger.plans, line.shot)
   @farm.apply(entry)
-  if version_and_priority(@farm.ledger.plans, line.shot) != before { @trial.undo(line.shot) }
+  if version_and_priority(@farm.ledger.plans, line.shot) != before { @trial_state.undo(line.shot) }
 }
 
 fn version_and_priority(plans: Map<Text, Plan>, shot: Str) -> (Int, Int)? {
@@ -147,9 +147,9 @@ pub fn App.advance_to(edit self, now: Moment) {
 
   if not @has_news and (now - @forecast.now).abs() < forecast_life { return }
   late_before = @forecast.late_shots()
-  @tried = none
+  @trial_state.note(:forecast_renewed)
   @forecast = Forecast.of(@farm, now, @forecast.review, @policy)
-  if @forecast.late_shots() != late_before { @is_suggestion_empty = false }
+  if @forecast.late_shots() != late_before { @trial_state.note(:late_shots_changed) }
   @has_news = false
 }
 
@@ -164,28 +164,21 @@ pub fn App.play(edit self, wall_time: Duration) {
 }
 
 pub fn App.move_review(edit self, steps: Int) {
-  @is_suggestion_empty = false
-  @tried = none
+  @trial_state.note(:review_moved)
   @forecast = Forecast.of(@farm, @forecast.now, @forecast.review + review_step * steps, @policy)
 }
 
 pub fn App.open_trial(edit self) {
   @page = :trial
-  @is_suggestion_empty = false
+  @trial_state.note(:trial_opened)
 }
 
 pub fn App.send_in_trial(edit self, shot: Str, end: End) {
   plans = @farm.ledger.plans
-  @tried = none
-  @trial.send(plans.get(shot) else panic("a shot is never removed"), end, plans)
-  if not @trial.changes.is_empty() { @is_suggestion_empty = false }
+  @trial_state.send(plans.get(shot) else panic("a shot is never removed"), end, plans)
 }
 
-pub fn App.clear_trial(edit self) {
-  @tried = none
-  @trial = Trial.new()
-  @is_suggestion_empty = false
-}
+pub fn App.clear_trial(edit self) { @trial_state = TrialState.new() }
 
 pub fn App.suggest(edit self) {
   claim @is_trial_forecast_made()
@@ -200,9 +193,7 @@ pub fn App.suggest(edit self) {
   }
 
   @advance_to(@forecast.now)
-  @tried = none
-  @trial = suggestion.suggest(@forecast)
-  @is_suggestion_empty = @trial.changes.is_empty()
+  @trial_state = TrialState.suggested(suggestion.suggest(@forecast))
 
   // The search takes short cuts, so its answer is checked against the whole forecast.
   @forecast_trial()
@@ -213,7 +204,9 @@ pub fn App.suggest(edit self) {
 }
 
 // With no changes, the real forecast serves.
-spec fn App.is_trial_forecast_made(self) -> Bool { @tried is not none or @trial.changes.is_empty() }
+spec fn App.is_trial_forecast_made(self) -> Bool {
+  @trial_state.forecast is not none or @trial_state.trial.changes.is_empty()
+}
 
 // Brings `trial_forecast` up to date.
 pub fn App.forecast_trial(edit self) {
@@ -221,12 +214,14 @@ pub fn App.forecast_trial(edit self) {
   claim @is_trial_forecast_made()
 
   @advance_to(@forecast.now)
-  if @tried is not none or @trial.changes.is_empty() { return }
-  @tried = Forecast.of(@farm, @forecast.now, @forecast.review, @policy, @trial)
+  if @trial_state.forecast is not none or @trial_state.trial.changes.is_empty() { return }
+  @trial_state.keep_forecast(
+    Forecast.of(@farm, @forecast.now, @forecast.review, @policy, @trial_state.trial)
+  )
 }
 
 pub fn App.trial_forecast(self) -> read Forecast {
-  if @tried is some(tried) { tried } else { @forecast }
+  if @trial_state.forecast is some(tried) { tried } else { @forecast }
 }
 
 pub fn App.toggle_order(edit self) {

@@ -51,7 +51,7 @@ test "a change lasts until a shot line changes that shot's priority or version" 
   var app = app_after(shot_begun("a", 6) + shot_begun("c", 4))
   app.send_in_trial("c", :front)
   for line in lines { app.receive(:good(:shot(line))) }
-  expect app.trial.changes.get("c") == if stays { 1 } else { none }
+  expect app.trial_state.trial.changes.get("c") == if stays { 1 } else { none }
 }
 
 fn draw_entry(now: Moment) -> Entry {
@@ -102,7 +102,7 @@ test "a trial is forecast as if the log gave its priorities, and leaves the real
     expect app.forecast.shots == untried.forecast.shots
 
     var changed = copy untried
-    for shot, priority in app.trial.changes {
+    for shot, priority in app.trial_state.trial.changes {
       // It has a new time, since the log may have given this priority before.
       changed.receive(:good(:shot(Plan { ..app.farm.ledger.plans[shot], at: minute(1), priority })))
     }

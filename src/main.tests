@@ -114,11 +114,11 @@ test "an identical copy of the log keeps a trial's change, and a new priority dr
   app.send_in_trial("b", :front)
   write_log(night)
   poll(edit app, edit log)
-  expect app.trial.changes.get("b") == 1 and app.farm.ledger.plans["b"].priority == 0
+  expect app.trial_state.trial.changes.get("b") == 1 and app.farm.ledger.plans["b"].priority == 0
 
   write_log(night + [:shot(Plan { ..b, at: minute(2), priority: 1 })])
   poll(edit app, edit log)
-  expect app.trial.changes.is_empty()
+  expect app.trial_state.trial.changes.is_empty()
 }
 
 fn line_for(shot: Str) -> Text { json.encode(Entry.shot(plan_of(shot, 2))) + "\n" }

@@ -30,15 +30,15 @@ pub fn show(edit app: App, screen_width: Size, screen_height: Size) {
 }
 
 fn show_changes(app: App, shots: [ShotForecast], selected: Text?, max_rows: Size) {
-  if app.is_suggestion_empty {
+  if app.trial_state.is_suggestion_empty {
     has_late_shot = app.forecast.has_late_shot()
     return ui.label(
       if has_late_shot { "No safe change saves a late shot" } else { "No shot is late" }
     )
   }
 
-  plans =
-    shots.filter_map(shot => if app.trial.changes.has(shot.plan.shot) { shot.plan } else { none })
+  trial = app.trial_state.trial
+  plans = shots.filter_map(shot => if trial.changes.has(shot.plan.shot) { shot.plan } else { none })
   if plans.is_empty() {
     return ui.label("No changes to the queue", Style { dim: true })
   }
@@ -53,7 +53,7 @@ fn show_changes(app: App, shots: [ShotForecast], selected: Text?, max_rows: Size
   ui.label("{count} to make on the farm · {hint}", Style { dim: true })
   ui.scroll_list("changes", plans.size, height: :at_most(max_rows), index => {
     plan = plans[index]
-    ui.text("Set {plan.shot} to priority {app.trial.priority(plan)} (now {plan.priority})")
+    ui.text("Set {plan.shot} to priority {trial.priority(plan)} (now {plan.priority})")
   })
 
   position = plans.find_where(plan => selected == plan.shot)

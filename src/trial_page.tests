@@ -144,7 +144,8 @@ test "s saves no shot that's suspect, or at the cost of one that's stuck, and sa
 
 test "s says when no shot is late, for as long as that's so" {
   var screen = Screen.new(app_after(shot_begun("a", 2) + shot_begun("b", 2)))
-  expect screen.lines("tbs").has("No shot is late") and screen.app.trial.changes.is_empty()
+  expect screen.lines("tbs").has("No shot is late")
+    and screen.app.trial_state.trial.changes.is_empty()
   screen.app.advance_to(minute(1))
   screen.log(shot_begun("c", 2))
   expect screen.lines().has("No shot is late")

@@ -106,7 +106,7 @@ pub fn App.receive(edit self, line: Line) {
   }
 
   match line {
-    :good(entry) => if not @farm.has_read(entry) { @apply(entry) }
+    :good(entry) => @apply(entry)
     :bad(bad) => {
       @bad_lines += 1
       @last_bad_line = bad
@@ -115,8 +115,11 @@ pub fn App.receive(edit self, line: Line) {
 }
 
 fn App.apply(edit self, entry: Entry) {
-  proved require not @farm.log.has(entry)
-  claim @farm.log == old @farm.log + [entry]
+  claim if (old @farm.log).has(entry) {
+    identical(self, old self)
+  } else {
+    @farm.log == old @farm.log + [entry]
+  }
 
   // A change is dropped just when its shot gets another version or priority.
   claim every shot, priority in old @trial_state.trial.changes {
@@ -126,14 +129,22 @@ fn App.apply(edit self, entry: Entry) {
     @trial_state.trial.changes.get(shot) == if is_same { some(priority) } else { none }
   }
 
+  before = if entry is :shot(line) {
+    version_and_priority(@farm.ledger.plans, line.shot)
+  } else {
+    none
+  }
+
+  is_new = @farm.apply(entry)
+  if not is_new { return }
+
   @has_news = true
   @trial_state.note(:line_applied)
-  :shot(line) = entry else return @farm.apply(entry)
 
   // A change was tried for the shot as it was queued then.
-  before = version_and_priority(@farm.ledger.plans, line.shot)
-  @farm.apply(entry)
-  if version_and_priority(@farm.ledger.plans, line.shot) != before { @trial_state.undo(line.shot) }
+  if entry is :shot(line) and version_and_priority(@farm.ledger.plans, line.shot) != before {
+    @trial_state.undo(line.shot)
+  }
 }
 
 fn version_and_priority(plans: Map<Text, Plan>, shot: Str) -> (Int, Int)? {

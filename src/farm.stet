@@ -122,7 +122,7 @@ pub spec fn current_line(log: [Entry], shot: Text) -> Plan? {
 
 pub fn Farm.new() -> Farm { Farm {} }
 
-pub fn Farm.has_read(self, entry: Entry) -> Bool {
+fn Farm.has_read(self, entry: Entry) -> Bool {
   claim result == @log.has(entry)
 
   match entry {
@@ -133,8 +133,10 @@ pub fn Farm.has_read(self, entry: Entry) -> Bool {
 }
 
 // Entries count in the log's order, so that one wrong clock can't outrank every later line. Times
-// only say which of a machine's own tries a line is about.
-pub fn Farm.apply(edit self, entry: Entry) {
+// only say which of a machine's own tries a line is about. Returns false for a repeat.
+pub fn Farm.apply(edit self, entry: Entry) -> Bool {
+  claim result == not (old @log).has(entry)
+
   // A line that has been read before changes nothing.
   claim if (old @log).has(entry) { identical(self, old self) } else { @log == old @log + [entry] }
 
@@ -157,7 +159,7 @@ pub fn Farm.apply(edit self, entry: Entry) {
         or ((old @machines).get(start.machine)?.job is some(job) and job.at > start.at))
   }
 
-  if @has_read(entry) { return }
+  if @has_read(entry) { return false }
 
   @log = proof_only(@log + [entry])
   if entry is :shot(_) | :start(_) { _ = @shots_and_starts.add(entry) }
@@ -175,6 +177,8 @@ pub fn Farm.apply(edit self, entry: Entry) {
       machine.record(done)
     }
   }
+
+  true
 }
 
 fn attempt_of(done: Done) -> Attempt {

@@ -83,7 +83,7 @@ test "a line starts or ends a try exactly when the rules say, and ties go by the
 
     before = farm.machines
     job = before.get(machine)?.job
-    farm.apply(entry)
+    _ = farm.apply(entry)
     is_late = (job is some(it) and at < it.at)
       or endings.any(it => at < it.at and is_same_work(it, attempt))
     if not seen.add(entry) or (event is :start and is_late) {
@@ -120,6 +120,6 @@ test "whatever order its lines come in, a machine is left with just the try it's
   }
 
   var farm = Farm.new()
-  while not lines.is_empty() { farm.apply(lines.remove(Sim.below(lines.size))) }
+  while not lines.is_empty() { _ = farm.apply(lines.remove(Sim.below(lines.size))) }
   for machine, job in truth { expect farm.machines[machine].job == job }
 }

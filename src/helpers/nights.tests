@@ -12,7 +12,7 @@ import ./samples { minute }
 
 pub fn farm_after(entries: [Entry]) -> Farm {
   var farm = Farm.new()
-  for entry in entries { farm.apply(entry) }
+  for entry in entries { _ = farm.apply(entry) }
   farm
 }
 

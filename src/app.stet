@@ -1,5 +1,4 @@
 // The state of the screen. There are no ports here, so the caller says what time it is.
-import io
 import time { TimeOfDay }
 import zone { LocalTime, Zone }
 import ./entry { Entry, Plan }
@@ -35,8 +34,6 @@ pub type App {
   pub readonly last_bad_line: BadLine? = none,
   // Why the log can't be read just now.
   pub log_problem: Text? = none,
-  // The file that a live log is being read from.
-  pub followed: io.Stat? = none,
   // What came of the last key, to be shown until the next.
   pub notice: Notice? = none,
   pub page: Page = :mosaic,

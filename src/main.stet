@@ -51,7 +51,6 @@ type Failure { message: LogLine }
 fn poll(edit app: App, edit log: Follower) {
   app.log_problem = none
   log.read_new(line => app.receive(line)) catch e { app.log_problem = "{e}" }
-  app.followed = log.opened
   app.advance_to(Clock.now())
 }
 
@@ -60,21 +59,21 @@ fn redo_file_of(options: Options) -> RedoFile {
   RedoFile.new(path, options.log?.path())
 }
 
-// A night's renders are too many to copy for each key, so the view runs without undo.
-fn run_on_screen(
-  edit app: App,
-  options: Options,
-  interval: Duration,
-  keep_up: fn(edit App),
-) -> ui.Ending {
+// `log` is none in a replay. A night's renders are too many to copy for each key, so the view runs
+// without undo.
+fn run_on_screen(edit app: App, take log: Follower?, options: Options) -> ui.Ending {
+  interval = if log is none { replay_interval } else { poll_interval }
   redo = redo_file_of(options)
   (ending, received) = terminal.full_screen(time_to_stop, screen => with ScreenIo = screen.io() {
     ui.run_without_undo(
       ui.Options { theme: view.theme },
       (edit provider) => with ui.View = edit provider {
-        if ui.every("keep up", interval) { keep_up(edit app) }
+        if ui.every("keep up", interval) {
+          if edit log is some(live) { poll(edit app, edit live) } else { app.play(interval) }
+        }
+
         view.show(edit app)
-        if ui.is_pressed(:char('r')) { app.notice = redo.write(app.forecast, app.followed) }
+        if ui.is_pressed(:char('r')) { app.notice = redo.write(app.forecast, log?.opened) }
       },
     )
   }) catch e {
@@ -94,7 +93,7 @@ fn follow_log(path: Path, local: Zone, options: Options) -> ui.Ending {
   var log = Follower.open(path) catch e { fail unreadable(e) }
   var app = new_app(options, local, Clock.now())
   poll(edit app, edit log)
-  run_on_screen(edit app, options, poll_interval, (edit current) => poll(edit current, edit log))
+  run_on_screen(edit app, log, options)
 }
 
 fn read_log(path: Path) -> List<Line> {
@@ -114,7 +113,7 @@ fn replay_log(lines: [Line], local: Zone, options: Options) -> ui.Ending {
   }
 
   app.play(0s)
-  run_on_screen(edit app, options, replay_interval, (edit current) => current.play(replay_interval))
+  run_on_screen(edit app, none, options)
 }
 
 fn play_demo(local: Zone, options: Options) -> ui.Ending {

@@ -6,6 +6,8 @@ part of suspects
 pub type Lineup {
   pub readonly renders: List<Render>,
   witnesses: List<List<Int>>,
+  // What's usual among each render's witnesses. Every round asks for it several times.
+  usual_sizes: List<Size?>,
   // A render from another track, which each of these is held against as well.
   outside_witness: Render? = none,
   // The dips that each render is in, from the widest.
@@ -15,6 +17,7 @@ pub type Lineup {
 }
   claim is_in_frame_order(@renders)
   claim every i in 0..@replaced.size, j in 0..i { @replaced[j].frame <= @replaced[i].frame }
+  claim @witnesses.size == @renders.size and @usual_sizes.size == @renders.size
   claim are_dips_around(@dips, @renders)
 
 // Whether it has each of these renders, and no other.
@@ -60,9 +63,10 @@ fn Lineup.new(take renders: List<Render>, take replaced: List<Render> = []) -> L
   claim every render in old replaced { result.replaced.has(render) }
 
   witnesses = find_witnesses(renders)
+  usual_sizes = witnesses.map(others => usual_among(others, other => renders[other].bytes))
   dips = find_dips_around(renders)
   replaced.sort_by_int(render => render.frame)
-  Lineup { renders, witnesses, dips, replaced }
+  Lineup { renders, witnesses, usual_sizes, dips, replaced }
 }
 
 fn Lineup.position_of(self, frame: Int) -> Size {

@@ -11,8 +11,8 @@ fn Lineup.by_witnesses(self, index: Int, speeds: Speeds) -> Suspicion? {
   if render.bytes == 0 { return :empty }
   if not @is_tiny(index) { return none }
 
-  if @usual(index, other => speeds.cost(other)) is some(cost)
-      and @usual(index, other => other.bytes) is some(bytes)
+  if usual_among(@witnesses[index], other => speeds.cost(@renders[other])) is some(cost)
+      and @usual_sizes[index] is some(bytes)
       and compare(render, Usual { cost, bytes }, speeds) is some(found) {
     return found
   }
@@ -22,8 +22,8 @@ fn Lineup.by_witnesses(self, index: Int, speeds: Speeds) -> Suspicion? {
 }
 
 // It's the lower median, so that the last empty frame before an effect begins isn't flagged.
-fn Lineup.usual<T: Copy + Ordered>(self, index: Int, measure: fn(Render) -> T) -> T? {
-  var values = @witnesses[index].map(other => measure(@renders[other]))
+fn usual_among<T: Copy + Ordered>(witnesses: [Int], measure: fn(Int) -> T) -> T? {
+  var values = witnesses.map(measure)
   if values.is_empty() { return none }
   values.sort()
   values[(values.size - 1) / 2]
@@ -33,7 +33,7 @@ fn Lineup.is_tiny(self, index: Int) -> Bool { @would_be_tiny(index, @renders[ind
 
 fn Lineup.would_be_tiny(self, index: Int, bytes: Size) -> Bool {
   bytes == 0
-    or (@usual(index, other => other.bytes) is some(usual) and is_tiny_beside(bytes, usual))
+    or (@usual_sizes[index] is some(usual) and is_tiny_beside(bytes, usual))
     or (@outside_witness is some(witness) and is_tiny_beside(bytes, witness.bytes))
 }
 

@@ -245,6 +245,27 @@ test "a replay runs on the log's clock, and Space pauses it" {
   )
 }
 
+const readme: [u8] = embed "../README.md"
+
+test "README.md's first run gives the screen that it shows" {
+  run_as_written()
+  blocks = readme.utf8_lossy().split_text("```").map(block => "{block}")
+  script = blocks.first_where(block => block.contains("cat > night.log")) else panic("it has a log")
+  shown = blocks.first_where(block => block.starts_with("text")) else panic("it has a screen")
+  command = script.lines().last() else panic("it ends with the command")
+  io.save("night.log", script.lines().filter(line => line.starts_with("\{")).join("\n"))
+  Env.arguments = command.trim_prefix("TZ=UTC out/frames ").words().map(word => "{word}")
+  Stdin.after(10s, "q")
+  _ = tasks.all(
+    () => { expect main() == 0 },
+    () => {
+      screen = screen_in(9s)
+      expect screen.lines().map(line => line.trim_end()).filter(line => not line.is_empty())
+        == shown.lines()[1..]
+    },
+  )
+}
+
 test "--share describes the farm, live or in a replay" {
   run_as_written()
   (is_replay, shares) = (each(false, true), each(false, true))

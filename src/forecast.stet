@@ -309,8 +309,6 @@ fn Planner.fill_in_times(self, edit draft: Draft, ends: [Moment]) {
 
   var booked = 0
   for at in 0..draft.plan.frame_count() {
-    invariant stand_alike(draft.layers, old draft.layers)
-
     for index in 0..draft.layers.size {
       edit render = draft.layers[index][at]
       if render.ready_at is not none or render.cost is none { continue }

@@ -45,7 +45,6 @@ fn Lineup.find_suspects(self, edit suspects: Suspects, precedents: Precedents, s
   claim keeps(old suspects, suspects)
 
   for index, render in @renders {
-    invariant keeps(old suspects, suspects)
     invariant every done in 0..index {
       if @must_suspect(done, precedents, speeds) { suspects.has(@renders[done].frame) }
     }

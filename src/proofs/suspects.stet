@@ -371,8 +371,6 @@ proof fn keeps_precedents(
   require has_precedents(track, precedents, lineups, before, speeds),
     agree_before(track, before, after)
   claim has_precedents(track, precedents, lineups, after, speeds)
-
-  stays_precedent(track, lineups, before, after)
 }
 
 proof fn is_now_judged(

@@ -25,7 +25,6 @@ fn find_dips_around(renders: [Render]) -> List<List<Dip>> {
   dips = find_dips(renders).sorted_by(dip => dip.before - dip.after)
   var around = List.filled(renders.size, List<Dip>())
   for at, dip in dips {
-    invariant around.size == renders.size
     invariant every index in 0..renders.size, other: Dip {
       around[index].has(other) == (dips[..at].has(other) and other.before < index < other.after)
     }
